@@ -1,0 +1,36 @@
+// Interval arithmetic on integers. A result includes every value that its operands could give.
+
+// All the numbers from low to high, including both and the fractions between them.
+pub data Interval { low: Int, high: Int }
+
+pub const fraction_bits = 30
+
+// Sines and cosines are in fixed point, where this stands for 1.
+pub const one = 1 << fraction_bits
+
+pub inline fn Interval.exactly(value: Int) -> Interval { Interval { low: value, high: value } }
+
+pub inline fn Interval.plus(self, other: Interval) -> Interval {
+  Interval { low: @low + other.low, high: @high + other.high }
+}
+
+pub inline fn Interval.minus(self, other: Interval) -> Interval {
+  Interval { low: @low - other.high, high: @high - other.low }
+}
+
+pub inline fn Interval.times(self, other: Interval) -> Interval {
+  (a, b, c, d) = (@low * other.low, @low * other.high, @high * other.low, @high * other.high)
+  Interval { low: min(min(a, b), min(c, d)), high: max(max(a, b), max(c, d)) }
+}
+
+// This is tighter than `times`, which can't tell that both factors have the same sign.
+pub inline fn Interval.squared(self) -> Interval {
+  nearest = max(max(@low, -@high), 0)
+  farthest = max(-@low, @high)
+  Interval { low: nearest * nearest, high: farthest * farthest }
+}
+
+// Divides by `one`, rounding both ends outward.
+pub inline fn Interval.unscaled(self) -> Interval {
+  Interval { low: @low >> fraction_bits, high: (@high + one - 1) >> fraction_bits }
+}

@@ -1,0 +1,53 @@
+// Bounds on the sine and cosine over a range of angles. Angles are in thousandths of a degree.
+import ./interval { Interval, one }
+
+const quarter_turn = 90_000
+pub const half_turn = 2 * quarter_turn
+
+// The sine of each angle from 0 to a quarter turn, to the nearest step of the fixed point.
+const sines: List<i32> = List.filled_by(quarter_turn + 1, angle => {
+  sine = (F64(angle) / 1000.0).to_radians().sin()
+  i32((sine * F64(one)).round().to_int(0, one) else panic("these sines are from 0 to 1"))
+})
+
+// What's known about a turn around one axis.
+pub data Turn { sine: Interval, cosine: Interval }
+
+pub fn Turn.over(angles: Interval) -> Turn {
+  require -half_turn <= angles.low <= angles.high <= half_turn
+
+  // Between its peaks, each function only rises or only falls, so the range's ends bound it.
+  (first, last) = (Turn.at(angles.low), Turn.at(angles.high))
+  var sine = hull(first.sine, last.sine), cosine = hull(first.cosine, last.cosine)
+  if angles.low <= quarter_turn <= angles.high { sine.high = one }
+  if angles.low <= -quarter_turn <= angles.high { sine.low = -one }
+  if angles.low <= 0 <= angles.high { cosine.high = one }
+  Turn { sine, cosine }
+}
+
+inline fn Turn.at(angle: Int) -> Turn {
+  require -half_turn <= angle <= half_turn
+
+  size = angle.abs()
+  sine = small_sine(min(size, half_turn - size))
+  cosine = small_sine((quarter_turn - size).abs())
+  Turn {
+    sine: if angle < 0 { negated(sine) } else { sine },
+    cosine: if size > quarter_turn { negated(cosine) } else { cosine },
+  }
+}
+
+// The bounds are exact at 0 and at a quarter turn, so a level cabin is mapped with no rounding.
+inline fn small_sine(angle: Int) -> Interval {
+  require 0 <= angle <= quarter_turn
+
+  nearest = Int(sines[angle])
+  error = Int(0 < angle < quarter_turn)
+  Interval { low: nearest - error, high: min(nearest + error, one) }
+}
+
+inline fn negated(a: Interval) -> Interval { Interval { low: -a.high, high: -a.low } }
+
+inline fn hull(a: Interval, b: Interval) -> Interval {
+  Interval { low: min(a.low, b.low), high: max(a.high, b.high) }
+}
