@@ -1,0 +1,110 @@
+// The grid of poses that's mapped, and boxes of poses within it.
+import arrays
+import ./interval { Interval }
+import ./trig
+
+// Lengths are in thousandths of a millimeter, and angles in thousandths of a degree.
+pub type Thousandths = Decimal(3)
+
+// This is 100 meters, which keeps the square of any leg's length within 64 bits.
+pub const max_length = 100_000_000
+
+// Poses are counted in 64 bits.
+const max_poses = 1_000_000_000_000_000_000
+
+pub const axis_count = 6
+
+pub table Axis | is_angle: Bool | unit: Str {
+  x            | false          | "mm"
+  y            | false          | "mm"
+  z            | false          | "mm"
+  roll         | true           | "deg"
+  pitch        | true           | "deg"
+  yaw          | true           | "deg"
+}
+
+type Value = Int where -max_length <= it <= max_length
+type Step = Int where 1 <= it <= 2 * max_length
+
+// The number of steps from the start of a range.
+pub type Index = i32 where 0 <= it <= 2 * max_length
+
+// One pose of the grid, with an index for each axis.
+pub type Point = [Index; axis_count]
+
+// The evenly spaced values that the grid has along one axis.
+pub type Range { pub readonly start: Value, pub readonly step: Step, pub readonly last: Index }
+
+pub fn Range.only(value: Value) -> Range { Range { start: value, step: 1, last: 0 } }
+
+// Returns none unless a whole number of steps leads from start to end.
+pub fn Range.of(start: Int, end: Int, step: Int) -> Range? {
+  (from, to, by_step) = (try Value.of(start), try Value.of(end), try Step.of(step))
+  if to < from or (to - from) % by_step != 0 { return none }
+  Range { start: from, step: by_step, last: i32((to - from) / by_step) }
+}
+
+pub inline fn Range.value(self, index: Index) -> Int { @start + @step * Int(index) }
+
+pub type GridError = angle_too_large(Axis) | too_many_poses
+
+pub type Grid { ranges: [Range; axis_count], pub readonly pose_count: Int }
+
+pub fn Grid.new(ranges: [Range; axis_count]) -> Grid {
+  var pose_count = 1
+  for axis in Axis.all {
+    range = ranges[Int(axis)]
+    if axis.is_angle and max(-range.start, range.value(range.last)) > trig.half_turn {
+      fail GridError.angle_too_large(axis)
+    }
+
+    size = Int(range.last) + 1
+    if pose_count > max_poses / size { fail GridError.too_many_poses }
+    pose_count *= size
+  }
+
+  Grid { ranges, pose_count }
+}
+
+pub inline fn Grid.range(self, axis: Axis) -> Range { @ranges[Int(axis)] }
+
+pub fn Grid.whole(self) -> PoseBox {
+  PoseBox { sides: arrays.map(@ranges, range => Side { first: 0, last: range.last }) }
+}
+
+// Returns the values that a box spans along an axis.
+pub inline fn Grid.span(self, box: PoseBox, axis: Axis) -> Interval {
+  (range, side) = (@range(axis), box.side(axis))
+  Interval { low: range.value(side.first), high: range.value(side.last) }
+}
+
+// The indexes that a box has along one axis, including both ends.
+pub data Side { first: Index, last: Index }
+
+pub inline fn Side.size(self) -> Int { Int(@last) - Int(@first) + 1 }
+
+pub data PoseBox { sides: [Side; axis_count] }
+
+pub inline fn PoseBox.side(self, axis: Axis) -> Side { @sides[Int(axis)] }
+
+pub fn PoseBox.has(self, point: Point) -> Bool {
+  Axis.all.all(axis => @side(axis).first <= point[Int(axis)] <= @side(axis).last)
+}
+
+pub inline fn PoseBox.pose_count(self) -> Int {
+  var count = 1
+  for side in @sides { count *= side.size() }
+  count
+}
+
+// Cuts the box across an axis. The first half has the lower values, and any odd one out.
+pub inline fn PoseBox.halves(self, axis: Axis) -> (PoseBox, PoseBox) {
+  require @side(axis).size() > 1
+
+  side = @side(axis)
+  middle = (side.first + side.last) / 2
+  var lower = self, upper = self
+  lower.sides[Int(axis)].last = middle
+  upper.sides[Int(axis)].first = middle + 1
+  (lower, upper)
+}
