@@ -1,0 +1,75 @@
+// The platform's legs, and bounds on their lengths over a box of poses.
+//
+// A pose turns the cabin about its own origin, first by roll around x, then by pitch around y and
+// then by yaw around z, and then moves it to its position. A leg reaches from its mount on the base
+// to wherever that leaves its mount on the cabin.
+import json { Json }
+import ./grid { Thousandths }
+import ./interval { Interval }
+import ./trig { Turn }
+
+pub const leg_count = 6
+
+// These are grid.max_length, in millimeters.
+type Coordinate = Thousandths where -100_000 <= it <= 100_000
+type Length = Thousandths where 0 <= it <= 100_000
+
+pub data Leg is Json {
+  base: [Coordinate; 3],
+  cabin: [Coordinate; 3],
+  shortest: Length,
+  longest: Length,
+} where shortest <= longest, "shortest is more than longest"
+
+pub data Platform is Json { legs: [Leg; leg_count] }
+
+pub fn Platform.parse(source: [u8]) -> Platform { json.decode_strict<Platform>(source) }
+
+// Bounds on each coordinate of a vector, in thousandths of a millimeter.
+pub data VectorBounds { x: Interval, y: Interval, z: Interval }
+
+pub data Attitude { roll: Turn, pitch: Turn, yaw: Turn }
+
+// How a leg's length compares with its limits. All but `undecided` hold throughout a box.
+pub type Fit = within | too_short | too_long | undecided
+
+// Bounds the vector along the leg while the cabin is at position zero. This is most of the work,
+// and boxes that differ only in their positions can share it.
+pub inline fn Leg.offset(self, attitude: Attitude) -> VectorBounds {
+  (x, y, z) = (exactly(@cabin[0]), exactly(@cabin[1]), exactly(@cabin[2]))
+  (rolled_y, rolled_z) = rotated(y, z, attitude.roll)
+  (pitched_z, pitched_x) = rotated(rolled_z, x, attitude.pitch)
+  (yawed_x, yawed_y) = rotated(pitched_x, rolled_y, attitude.yaw)
+  VectorBounds {
+    x: yawed_x.minus(exactly(@base[0])),
+    y: yawed_y.minus(exactly(@base[1])),
+    z: pitched_z.minus(exactly(@base[2])),
+  }
+}
+
+// Compares squares, so that no root has to be rounded.
+pub inline fn Leg.fit(self, offset: VectorBounds, position: VectorBounds) -> Fit {
+  square = squared_length(offset, position)
+  least = @shortest.units * @shortest.units
+  most = @longest.units * @longest.units
+  if square.high < least { return :too_short }
+  if square.low > most { return :too_long }
+  if least <= square.low and square.high <= most { :within } else { :undecided }
+}
+
+inline fn squared_length(offset: VectorBounds, position: VectorBounds) -> Interval {
+  x = offset.x.plus(position.x).squared()
+  y = offset.y.plus(position.y).squared()
+  z = offset.z.plus(position.z).squared()
+  x.plus(y).plus(z)
+}
+
+// Turns a point in a plane, from the u axis toward the v axis.
+inline fn rotated(u: Interval, v: Interval, turn: Turn) -> (Interval, Interval) {
+  (
+    u.times(turn.cosine).minus(v.times(turn.sine)).unscaled(),
+    u.times(turn.sine).plus(v.times(turn.cosine)).unscaled(),
+  )
+}
+
+inline fn exactly(coordinate: Coordinate) -> Interval { Interval.exactly(coordinate.units) }
