@@ -1,4 +1,6 @@
-// What the tests share: a sample platform, and the legs' lengths worked out in the textbook way.
+// What the tests share: sample platforms and grids, and lengths worked out in the textbook way.
+import random
+import ./grid { Axis, Grid, Point, PoseBox, Range, Thousandths }
 import ./platform { Leg, Platform }
 
 pub const trainer_json: [u8] = embed "../examples/trainer.json"
@@ -33,3 +35,72 @@ pub fn length(leg: Leg, pose: [Int]) -> F64 {
 
 // This is far more than the floats' error, and a thousandth of the program's own rounding.
 pub const float_error = 1e-6
+
+pub fn is_within_limits(leg: Leg, pose: [Int]) -> Bool {
+  not is_too_short(leg, pose, float_error) and not is_too_long(leg, pose, float_error)
+}
+
+// Says whether the leg is too short by more than a margin in millimeters, which may be negative.
+pub fn is_too_short(leg: Leg, pose: [Int], margin: F64) -> Bool {
+  length(leg, pose) < F64(leg.shortest.units) / 1000.0 - margin
+}
+
+pub fn is_too_long(leg: Leg, pose: [Int], margin: F64) -> Bool {
+  length(leg, pose) > F64(leg.longest.units) / 1000.0 + margin
+}
+
+// Makes a grid from each axis's start, end and step, in whole millimeters and degrees.
+pub fn grid_of(ranges: [(Axis, Int, Int, Int)]) -> Grid {
+  var all = [Range.only(0); 6]
+  for (axis, start, end, step) in ranges {
+    all[Int(axis)] = Range.of(1000 * start, 1000 * end, 1000 * step) else panic("that's a range")
+  }
+
+  Grid(all)
+}
+
+pub fn pose_at(grid: Grid, point: Point) -> List<Int> {
+  Axis.all.map(axis => grid.range(axis).start + grid.range(axis).step * Int(point[Int(axis)]))
+}
+
+pub fn points_in(box: PoseBox) -> List<Point> {
+  var points: List<Point> = [[0; 6]]
+  for axis, side in box.sides {
+    var longer = List<Point>()
+    for point in points {
+      for index in side.first..=side.last {
+        var next = point
+        next[axis] = index
+        longer.push(next)
+      }
+    }
+
+    points = longer
+  }
+
+  points
+}
+
+// Returns the trainer with its mounts and limits moved at random, and a grid of up to 4,096 poses
+// that usually crosses its envelope. One grid in four has angles from the whole circle.
+pub fn random_case(seed: u64) -> (Platform, Grid) {
+  var rng = random.new(seed), platform = trainer()
+  for edit leg in platform.legs {
+    for edit coordinate in leg.base { coordinate += jitter(edit rng) }
+    for edit coordinate in leg.cabin { coordinate += jitter(edit rng) }
+    leg.shortest += jitter(edit rng)
+    leg.longest += jitter(edit rng)
+  }
+
+  max_angle = if rng.below(4) == 0 { 180_000 } else { 20_000 }
+  var ranges = [Range.only(0); 6]
+  for axis in Axis.all {
+    reach = if axis.is_angle { max_angle } else { 500_000 }
+    (start, steps, step) = (-rng.below(reach + 1), rng.below(4), 1 + rng.below(reach / 3))
+    ranges[Int(axis)] = Range.of(start, start + steps * step, step) else panic("that's a range")
+  }
+
+  (platform, Grid(ranges))
+}
+
+fn jitter(edit rng: random.Rng) -> Thousandths { Thousandths.units(rng.below(200_001) - 100_000) }

@@ -1,0 +1,151 @@
+// Splits boxes of poses until the bounds settle each one, or it's too small to split.
+//
+// What happens to a box depends on that box alone, so the map is the same in whatever order, and on
+// whatever thread, its pieces are worked on.
+import ./grid { Axis, Grid, PoseBox, axis_count }
+import ./interval { Interval }
+import ./platform { Attitude, Platform, VectorBounds, leg_count }
+import ./trig { Turn }
+
+// A leg's position in the platform's list. Users count legs from 1.
+pub type LegIndex = u8 where it < leg_count
+
+pub type Stop = too_short | too_long
+
+// One end of one leg's travel.
+pub data Limit { leg: LegIndex, stop: Stop }
+
+pub type Verdict = reachable | impossible(Limit) | uncertain
+
+pub data MarkedBox { box: PoseBox, verdict: Verdict }
+
+// Bit i stands for the leg at index i.
+type LegSet = u8 where it < 1 << leg_count
+
+const all_legs: LegSet = (1 << leg_count) - 1
+
+// A box that's still to be mapped. Only its open legs need bounds, since the others were found to
+// be within their limits over a box that includes it. Near an edge, that usually leaves one.
+pub type Piece { pub readonly box: PoseBox, open_legs: LegSet }
+
+// Between them, these cover the piece that was worked on.
+pub data Progress { marked: List<MarkedBox> = [], unfinished: List<Piece> = [] }
+
+// A side with this many poses, or fewer, isn't split.
+pub type Resolution = Int where it >= 1
+
+pub type Mapper {
+  pub readonly platform: Platform,
+  pub readonly grid: Grid,
+  resolution: Resolution,
+  // How far one step along each axis can move a mount.
+  step_lengths: [Int; axis_count],
+}
+
+// Each open leg's `Leg.offset`. The other legs' entries are never read.
+type Offsets = [VectorBounds; leg_count]
+
+type Decision = mark(Verdict) | split(Axis, open_legs: LegSet)
+
+pub fn Mapper.new(platform: Platform, grid: Grid, resolution: Resolution = 1) -> Mapper {
+  var radius = 0
+  for leg in platform.legs {
+    radius = max(radius, leg.cabin.sum(coordinate => coordinate.units * coordinate.units).isqrt())
+  }
+
+  var step_lengths = [0; axis_count]
+  for axis in Axis.all {
+    step = grid.range(axis).step
+
+    // These are in 57,296ths of a length's unit, as there are that many angle units in a radian.
+    step_lengths[Int(axis)] = step * if axis.is_angle { radius } else { 57_296 }
+  }
+
+  Mapper { platform, grid, resolution, step_lengths }
+}
+
+pub fn Mapper.whole(self) -> Piece { Piece { box: @grid.whole(), open_legs: all_legs } }
+
+// Maps the piece until `budget` boxes have been marked, and hands back the rest.
+pub fn Mapper.work_on(self, piece: Piece, budget: Int) -> Progress {
+  require budget > 0
+
+  var progress = Progress {}
+  @subdivide(piece, @offsets(piece), budget, edit progress)
+  progress
+}
+
+// Each level halves a side, so the grid's size keeps this to under 70 levels.
+fn Mapper.subdivide(self, piece: Piece, offsets: Offsets, budget: Int, edit progress: Progress) {
+  if progress.marked.size >= budget { return progress.unfinished.push(piece) }
+  match @decide(piece, offsets) {
+    :mark(verdict) => progress.marked.push(MarkedBox { box: piece.box, verdict })
+    :split(axis, open_legs) => {
+      (lower, upper) = piece.box.halves(axis)
+      for box in [lower, upper] {
+        half = Piece { box, open_legs }
+        if axis.is_angle {
+          @subdivide(half, @offsets(half), budget, edit progress)
+        } else {
+          @subdivide(half, offsets, budget, edit progress)
+        }
+      }
+    }
+  }
+}
+
+inline fn Mapper.decide(self, piece: Piece, offsets: Offsets) -> Decision {
+  position = VectorBounds {
+    x: @grid.span(piece.box, :x),
+    y: @grid.span(piece.box, :y),
+    z: @grid.span(piece.box, :z),
+  }
+
+  var open_legs: LegSet = 0, remaining = piece.open_legs
+  while remaining != 0 {
+    leg = remaining.trailing_zeros()
+    match @platform.legs[leg].fit(offsets[leg], position) {
+      :within => {}
+      :undecided => open_legs |= 1 << leg
+      :too_short => return :mark(:impossible(Limit { leg: u8(leg), stop: :too_short }))
+      :too_long => return :mark(:impossible(Limit { leg: u8(leg), stop: :too_long }))
+    }
+
+    remaining &= remaining - 1
+  }
+
+  if open_legs == 0 { return :mark(:reachable) }
+  axis = @axis_to_split(piece.box) else return :mark(:uncertain)
+  :split(axis, open_legs)
+}
+
+// Picks the side along which a mount can move the farthest, since it loosens the bounds the most.
+inline fn Mapper.axis_to_split(self, box: PoseBox) -> Axis? {
+  var chosen: Axis? = none, longest = -1
+  for axis in Axis.all {
+    size = box.side(axis).size()
+    length = (size - 1) * @step_lengths[Int(axis)]
+    if size > @resolution and length > longest { (chosen, longest) = (axis, length) }
+  }
+
+  chosen
+}
+
+fn Mapper.offsets(self, piece: Piece) -> Offsets {
+  attitude = Attitude {
+    roll: Turn.over(@grid.span(piece.box, :roll)),
+    pitch: Turn.over(@grid.span(piece.box, :pitch)),
+    yaw: Turn.over(@grid.span(piece.box, :yaw)),
+  }
+
+  unused = Interval.exactly(0)
+  var offsets = [VectorBounds { x: unused, y: unused, z: unused }; leg_count]
+  var remaining = piece.open_legs
+  while remaining != 0 {
+    leg = remaining.trailing_zeros()
+    offsets[leg] = @platform.legs[leg].offset(attitude)
+    remaining &= remaining - 1
+  }
+
+  offsets
+}

@@ -1,0 +1,108 @@
+import ./grid { Point, Range }
+import ./model
+import ./platform { Leg }
+
+type SmallResolution = Int where 1 <= it <= 3
+
+fn Mapper.all_boxes(self) -> List<MarkedBox> { @work_on(@whole(), Int.max_value()).marked }
+
+// The plain version bounds all six legs afresh for each box, and has no budget.
+fn Mapper.plain_boxes(self, box: PoseBox) -> List<MarkedBox> {
+  [x, y, z, roll, pitch, yaw] = Axis.all.map(axis => @grid.span(box, axis)) else panic("six axes")
+  attitude = Attitude { roll: Turn.over(roll), pitch: Turn.over(pitch), yaw: Turn.over(yaw) }
+  fits = @platform.legs.map(leg => leg.fit(leg.offset(attitude), VectorBounds { x, y, z }))
+  if fits.all(fit => fit is :within) { return [MarkedBox { box, verdict: :reachable }] }
+  if fits.find_where(fit => fit is :too_short | :too_long) is some(leg) {
+    stop: Stop = if fits[leg] is :too_short { :too_short } else { :too_long }
+    return [MarkedBox { box, verdict: :impossible(Limit { leg: u8(leg), stop }) }]
+  }
+
+  axis = @axis_to_split(box) else return [MarkedBox { box, verdict: :uncertain }]
+  (lower, upper) = box.halves(axis)
+  @plain_boxes(lower) + @plain_boxes(upper)
+}
+
+test "it marks the same boxes as the plain version" (seed: u64, resolution: SmallResolution) {
+  (platform, grid) = model.random_case(seed)
+  mapper = Mapper(platform, grid, resolution)
+  expect mapper.all_boxes() == mapper.plain_boxes(grid.whole())
+}
+
+test "every pose is in one box, whose verdict is true of it" (
+  seed: u64,
+  resolution: SmallResolution,
+) {
+  (platform, grid) = model.random_case(seed)
+  var seen = Set<Point>()
+  for marked in Mapper(platform, grid, resolution).all_boxes() {
+    for point in model.points_in(marked.box) {
+      expect not seen.has(point)
+      seen.add(point)
+      pose = model.pose_at(grid, point)
+      match marked.verdict {
+        :reachable => expect platform.legs.all(leg => model.is_within_limits(leg, pose))
+        :impossible(Limit { leg, stop: :too_short }) => {
+          expect model.is_too_short(platform.legs[leg], pose, -model.float_error)
+        }
+        :impossible(Limit { leg, stop: :too_long }) => {
+          expect model.is_too_long(platform.legs[leg], pose, -model.float_error)
+        }
+        :uncertain => expect marked.box.sides.all(side => side.size() <= resolution)
+      }
+    }
+  }
+
+  expect seen == Set.of(model.points_in(grid.whole()))
+}
+
+fn is_near_a_limit(leg: Leg, pose: [Int]) -> Bool {
+  length = model.length(leg, pose)
+  [leg.shortest, leg.longest].any(limit => length.is_near(F64(limit.units) / 1000.0, 0.01))
+}
+
+test "a single pose is uncertain only within a hundredth of a millimeter of a limit" {
+  // These steps of a thousandth of a millimeter cross the top of the envelope at a tilt.
+  heights = Range.of(200_000, 500_000, 1) else panic("that's a range")
+  var ranges = [Range.only(5000); 6]
+  ranges[Int(Axis.z)] = heights
+  (platform, grid) = (model.trainer(), Grid(ranges))
+  uncertain = Mapper(platform, grid).all_boxes().filter(marked => marked.verdict is :uncertain)
+  expect not uncertain.is_empty()
+  for marked in uncertain {
+    [point] = model.points_in(marked.box) else panic("it's a single pose")
+    expect platform.legs.any(leg => is_near_a_limit(leg, model.pose_at(grid, point)))
+  }
+}
+
+test "a leg that's exactly at a limit is within it" {
+  leg = Leg { base: [0, 0, 0], cabin: [3, 0, 0], shortest: 5, longest: 5 }
+  mapper = Mapper(Platform { legs: [leg; 6] }, model.grid_of([(:z, 3, 5, 1)]))
+  expect mapper.all_boxes().map(marked => marked.verdict) == [
+    :impossible(Limit { leg: 0, stop: :too_short }),
+    :reachable,
+    :impossible(Limit { leg: 0, stop: :too_long }),
+  ]
+}
+
+test "the largest platform and ranges don't overflow" {
+  leg = Leg { base: [-100_000; 3], cabin: [100_000; 3], shortest: 0, longest: 100_000 }
+  positions = [Axis.x, :y, :z].map(axis => (axis, -100_000, 100_000, 100_000))
+  angles = [Axis.roll, :pitch, :yaw].map(axis => (axis, -180, 180, each(90, 360)))
+  grid = model.grid_of(positions + angles)
+  boxes = Mapper(Platform { legs: [leg; 6] }, grid).all_boxes()
+  expect boxes.sum(marked => marked.box.pose_count()) == grid.pose_count
+}
+
+test "work that runs out of budget can be resumed, to the same boxes" (seed: u64, spare: u8) {
+  (platform, grid) = model.random_case(seed)
+  (mapper, budget) = (Mapper(platform, grid), Int(spare) + 1)
+  var boxes = List<MarkedBox>(), pieces: List<Piece> = [mapper.whole()]
+  while pieces.pop() is some(piece) {
+    progress = mapper.work_on(piece, budget)
+    expect 1 <= progress.marked.size <= budget
+    boxes.extend(progress.marked)
+    pieces.extend(progress.unfinished.reversed())
+  }
+
+  expect boxes == mapper.all_boxes()
+}
