@@ -1,0 +1,50 @@
+import ./grid { PoseBox }
+import ./model
+
+type SmallCount = Int where 1 <= it <= 20
+
+fn corner(marked: MarkedBox) -> List<i32> { marked.box.sides.map(side => i32(side.first)) }
+
+test "at any pace, it finds the boxes of one unbroken run" (
+  seed: u64,
+  boxes_per_piece: SmallCount,
+  pieces_per_round: SmallCount,
+) {
+  (platform, grid) = model.random_case(seed)
+  mapper = Mapper(platform, grid)
+  var boxes = List<MarkedBox>()
+  run(mapper, batch => copy batch, batch => boxes.append(batch), Pace {
+    boxes_per_piece,
+    pieces_per_round,
+  })
+
+  unbroken = mapper.work_on(mapper.whole(), Int.max_value()).marked
+  expect boxes.sorted_by(corner) == unbroken.sorted_by(corner)
+}
+
+test "work that's all in one corner of the grid is still shared out in small batches" {
+  grid = model.grid_of([(:x, -2000, 100_000, 10), (:y, -2000, 100_000, 10)])
+  var sizes = List<Int>()
+  run(Mapper(model.trainer(), grid), batch => batch.size, size => sizes.push(size), Pace {
+    boxes_per_piece: 16,
+  })
+
+  expect sizes.sum() > 1000 and sizes.all(size => size <= 16)
+}
+
+type DiskFull {}
+
+test "it stops at the first result that can't be collected" {
+  mapper = Mapper(model.trainer(), model.grid_of([(:x, -2000, 2000, 10)]))
+  var calls = 0
+  expect run(
+    mapper,
+    batch => batch.size,
+    _ => {
+      calls += 1
+      fail DiskFull {}
+    },
+    Pace { boxes_per_piece: 1 },
+  ) fails DiskFull {}
+  expect calls == 1
+}
