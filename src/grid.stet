@@ -46,6 +46,31 @@ pub fn Range.of(start: Int, end: Int, step: Int) -> Range? {
 
 pub inline fn Range.value(self, index: Index) -> Int { @start + @step * Int(index) }
 
+// Writes thousandths as a user would, as in -2.5.
+pub fn value_text(value: Int) -> Text { Thousandths.units(value).text().without_trailing_zeros() }
+
+pub fn parse_value(text: Str) -> Int? { Thousandths.read(text)?.units }
+
+pub Range is Shown {
+  fn text(self) -> Text {
+    if @last == 0 { return value_text(@start) }
+    "{value_text(@start)}:{value_text(@value(@last))}:{value_text(@step)}"
+  }
+}
+
+pub Range is FromText {
+  misfit = "must be a number or FROM:TO:STEP, rising in whole steps, within ±100000 and to 0.001"
+
+  fn read(text: Str) -> Range? {
+    match text.split(':').list() {
+      [value] => Range.only(try Value.of(try parse_value(value)))
+      [start, end, step] =>
+        Range.of(try parse_value(start), try parse_value(end), try parse_value(step))
+      else => none
+    }
+  }
+}
+
 pub type GridError = angle_too_large(Axis) | too_many_poses
 
 pub type Grid { ranges: [Range; axis_count], pub readonly pose_count: Int }

@@ -13,6 +13,16 @@ test "a range has to end on a step" {
   expect Range.of(0, max_length + 1, 1) is none
 }
 
+test "a range is read from its text, and written the same way" {
+  expect Range.read("-1.5:3:0.5") == range(-1500, 3000, 500)
+  text = each("-1.5:3:0.5", "0", "100", "-0.001", "-100000:100000:200000")
+  expect Range.read(text)?.text() == text
+}
+
+test "text that isn't a range is refused" {
+  expect Range.read(each("", "a", "1:2", "1:2:1:1", "1::1", "0:1:0.0001", "100000.001")) is none
+}
+
 test "a grid counts its poses, and its whole box spans its ranges" {
   grid = Grid([range(-10, 20, 10), fixed, fixed, fixed, range(0, 4, 1), fixed])
   expect grid.pose_count == 20 and grid.whole().pose_count() == 20

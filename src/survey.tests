@@ -1,4 +1,3 @@
-import ./grid { PoseBox }
 import ./model
 
 type SmallCount = Int where 1 <= it <= 20
