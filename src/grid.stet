@@ -46,8 +46,24 @@ pub fn Range.of(start: Int, end: Int, step: Int) -> Range? {
 
 pub inline fn Range.value(self, index: Index) -> Int { @start + @step * Int(index) }
 
-// Writes thousandths as a user would, as in -2.5.
-pub fn value_text(value: Int) -> Text { Thousandths.units(value).text().without_trailing_zeros() }
+// Writes thousandths as a user would, as in -2.5. It makes no Text of its own, since a list of
+// boxes can have a billion of these.
+pub fn write_value(edit out: Text, value: Int) {
+  if value < 0 { out.push('-') }
+  out.add_int(value.abs() / 1000)
+  var fraction = value.abs() % 1000
+  if fraction > 0 { out.push('.') }
+  while fraction > 0 {
+    out.add_int(fraction / 100)
+    fraction = fraction % 100 * 10
+  }
+}
+
+pub fn value_text(value: Int) -> Text {
+  var text = ""
+  write_value(edit text, value)
+  text
+}
 
 pub fn parse_value(text: Str) -> Int? { Thousandths.read(text)?.units }
 

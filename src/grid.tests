@@ -19,6 +19,10 @@ test "a range is read from its text, and written the same way" {
   expect Range.read(text)?.text() == text
 }
 
+test "a value is written as its decimal, with no trailing zeros" (value: Value) {
+  expect value_text(value) == Thousandths.units(value).text().without_trailing_zeros()
+}
+
 test "text that isn't a range is refused" {
   expect Range.read(each("", "a", "1:2", "1:2:1:1", "1::1", "0:1:0.0001", "100000.001")) is none
 }

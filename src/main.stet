@@ -5,6 +5,7 @@ import cli
 import cores
 import io
 import system
+import ./box_list
 import ./grid { Grid, Range }
 import ./mapper { Mapper }
 import ./platform { Platform }
@@ -23,6 +24,7 @@ data Options {
   pitch: Range = Range.only(0),  // degrees around y, after the roll
   yaw: Range = Range.only(0),    // degrees around z, after the pitch
   resolution: Positive = 1,      // don't split a side of N poses or fewer
+  boxes: cli.File?,              // save every box to this file, as CSV
   threads: Positive?,            // use at most N threads
 }
 
@@ -53,18 +55,51 @@ fn read_platform(file: cli.File) -> Platform {
   Platform.parse(source) catch e { fail Failure.bad_input("{file.text()}: {e}") }
 }
 
-fn map_grid(mapper: Mapper) -> Tally {
+fn count_boxes(mapper: Mapper) -> Tally {
   var tally = Tally {}
   survey.run(mapper, boxes => Tally.of(boxes), part => tally.add(part))
-  if tally.total().poses != mapper.grid.pose_count { panic("the boxes don't add up to the grid") }
   tally
+}
+
+// The boxes are written as they're found, as there may be too many to keep in memory.
+fn count_and_save_boxes(mapper: Mapper, path: Path) -> Tally {
+  var tally = Tally {}
+  io.save_or_print(path, write => {
+    write(box_list.header())
+    survey.run(
+      mapper,
+      boxes => (Tally.of(boxes), box_list.rows(mapper.grid, boxes)),
+      ((part, rows)) => {
+        tally.add(part)
+        write(rows)
+      },
+    )
+  }) catch e {
+    fail Failure.write_failed("the boxes weren't saved: {e}")
+  }
+
+  tally
+}
+
+fn map_grid(mapper: Mapper, options: Options) -> Tally {
+  file = options.boxes else return count_boxes(mapper)
+  is_input = io.is_same_file(file.path(), options.platform.path()) catch e {
+    fail Failure.write_failed("the boxes weren't saved: {e}")
+  }
+
+  if is_input {
+    fail Failure.bad_input("--boxes would overwrite the platform's file")
+  }
+
+  count_and_save_boxes(mapper, file.path())
 }
 
 fn run(options: Options) {
   grid = read_grid(options)
   mapper = Mapper(read_platform(options.platform), grid, options.resolution)
   if options.threads is some(threads) { cores.at_most(threads) }
-  tally = map_grid(mapper)
+  tally = map_grid(mapper, options)
+  if tally.total().poses != grid.pose_count { panic("the boxes don't add up to the grid") }
   io.with_stdout(print => print(tally.table())) catch e {
     fail Failure.write_failed("the output is incomplete: {e.text()}")
   }

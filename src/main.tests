@@ -1,5 +1,5 @@
 // These tests run the real main on a simulated machine.
-import server/scenarios { CommandResult, run_command, start_command }
+import server/scenarios { CommandResult, read_file, run_command, start_command }
 import ./model
 
 fn with_tool(scene: fn()) {
@@ -33,6 +33,35 @@ test "a coarse map leaves its unresolved boxes uncertain" with scenarios {
       uncertain                2                       500   25.00%
       total                    6                     2,000  100.00%
       """)
+  })
+}
+
+test "it saves every box" with scenarios {
+  with_tool(() => {
+    arguments = "trainer.json --z -1000:999.5:0.5 --yaw -0.25 --resolution 500"
+    expect run_command("{arguments} --boxes boxes.csv") == run_command(arguments)
+    expect read_file("boxes.csv") == """
+      x_from,x_to,y_from,y_to,z_from,z_to,roll_from,roll_to,pitch_from,pitch_to,yaw_from,yaw_to,verdict,leg,limit
+      0,0,0,0,-1000,-750.5,0,0,0,0,-0.25,-0.25,impossible,1,too_short
+      0,0,0,0,-750,-500.5,0,0,0,0,-0.25,-0.25,uncertain,,
+      0,0,0,0,-500,-0.5,0,0,0,0,-0.25,-0.25,reachable,,
+      0,0,0,0,0,499.5,0,0,0,0,-0.25,-0.25,reachable,,
+      0,0,0,0,500,749.5,0,0,0,0,-0.25,-0.25,uncertain,,
+      0,0,0,0,750,999.5,0,0,0,0,-0.25,-0.25,impossible,1,too_long
+
+      """
+  })
+}
+
+test "it says when the boxes can't be saved, and never saves them over the platform"
+    with scenarios {
+  with_tool(() => {
+    result = run_command("trainer.json --boxes missing/boxes.csv")
+    expect result.exit_code == 3 and result.stdout == ""
+    expect result.stderr.starts_with("reachmap: the boxes weren't saved: ")
+    expect run_command("trainer.json --boxes ./trainer.json")
+      == refused("--boxes would overwrite the platform's file")
+    expect read_file("trainer.json") == model.trainer_json.utf8_lossy()
   })
 }
 

@@ -8,9 +8,10 @@ large="--x -900:900:60 --y -900:900:60 --z -600:600:60 --roll -30:30:3 --pitch -
 # STET_CORES lets it start more threads than the machine has cores.
 export STET_CORES=8
 
-"$PROGRAM" "$platform" $large --threads 1 > expected
+"$PROGRAM" "$platform" $large --threads 1 --boxes expected.csv > expected
 grep -q '^total .* 186,896,241 ' expected
 for threads in 2 3 8; do
-  "$PROGRAM" "$platform" $large --threads $threads > printed
+  "$PROGRAM" "$platform" $large --threads $threads --boxes saved.csv > printed
   cmp expected printed
+  cmp expected.csv saved.csv
 done
