@@ -32,6 +32,9 @@ pub type Index = i32 where 0 <= it <= 2 * max_length
 // One pose of the grid, with an index for each axis.
 pub type Point = [Index; axis_count]
 
+// A value for each axis.
+pub type Pose = [Int; axis_count]
+
 // The evenly spaced values that the grid has along one axis.
 pub type Range { pub readonly start: Value, pub readonly step: Step, pub readonly last: Index }
 
@@ -45,6 +48,11 @@ pub fn Range.of(start: Int, end: Int, step: Int) -> Range? {
 }
 
 pub inline fn Range.value(self, index: Index) -> Int { @start + @step * Int(index) }
+
+pub fn Range.index_of(self, value: Int) -> Index? {
+  if value < @start or value > @value(@last) or (value - @start) % @step != 0 { return none }
+  i32((value - @start) / @step)
+}
 
 // Writes thousandths as a user would, as in -2.5. It makes no Text of its own, since a list of
 // boxes can have a billion of these.
@@ -111,6 +119,12 @@ pub inline fn Grid.range(self, axis: Axis) -> Range { @ranges[Int(axis)] }
 
 pub fn Grid.whole(self) -> PoseBox {
   PoseBox { sides: arrays.map(@ranges, range => Side { first: 0, last: range.last }) }
+}
+
+pub fn Grid.pose(self, point: Point) -> Pose {
+  var pose = [0; axis_count]
+  for axis, range in @ranges { pose[axis] = range.value(point[axis]) }
+  pose
 }
 
 // Returns the values that a box spans along an axis.

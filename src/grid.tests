@@ -13,6 +13,11 @@ test "a range has to end on a step" {
   expect Range.of(0, max_length + 1, 1) is none
 }
 
+test "only a range's own values have an index" {
+  expect [-20, -10, 0, 5, 20, 30].map(value => range(-10, 20, 10).index_of(value))
+    == [none, 0, 1, none, 3, none]
+}
+
 test "a range is read from its text, and written the same way" {
   expect Range.read("-1.5:3:0.5") == range(-1500, 3000, 500)
   text = each("-1.5:3:0.5", "0", "100", "-0.001", "-100000:100000:200000")
@@ -31,6 +36,7 @@ test "a grid counts its poses, and its whole box spans its ranges" {
   grid = Grid([range(-10, 20, 10), fixed, fixed, fixed, range(0, 4, 1), fixed])
   expect grid.pose_count == 20 and grid.whole().pose_count() == 20
   expect grid.span(grid.whole(), :x) == Interval { low: -10, high: 20 }
+  expect grid.pose([1, 0, 0, 0, 3, 0]) == [0, 0, 0, 0, 3, 0]
 }
 
 test "an angle can't pass half a turn" {

@@ -2,18 +2,10 @@
 //
 // What happens to a box depends on that box alone, so the map is the same in whatever order, and on
 // whatever thread, its pieces are worked on.
-import ./grid { Axis, Grid, PoseBox, axis_count }
+import ./grid { Axis, Grid, Point, PoseBox, axis_count }
 import ./interval { Interval }
-import ./platform { Attitude, Platform, VectorBounds, leg_count }
+import ./platform { Attitude, Limit, Platform, VectorBounds, leg_count }
 import ./trig { Turn }
-
-// A leg's position in the platform's list. Users count legs from 1.
-pub type LegIndex = u8 where it < leg_count
-
-pub type Stop = too_short | too_long
-
-// One end of one leg's travel.
-pub data Limit { leg: LegIndex, stop: Stop }
 
 pub type Verdict = reachable | impossible(Limit) | uncertain
 
@@ -73,6 +65,22 @@ pub fn Mapper.work_on(self, piece: Piece, budget: Int) -> Progress {
   var progress = Progress {}
   @subdivide(piece, @offsets(piece), budget, edit progress)
   progress
+}
+
+// Returns the map's box that has this pose, by making only the splits that lead to it.
+pub fn Mapper.box_at(self, point: Point) -> MarkedBox {
+  require @grid.whole().has(point)
+
+  var piece = @whole()
+  loop {
+    match @decide(piece, @offsets(piece)) {
+      :mark(verdict) => return MarkedBox { box: piece.box, verdict }
+      :split(axis, open_legs) => {
+        (lower, upper) = piece.box.halves(axis)
+        piece = Piece { box: if lower.has(point) { lower } else { upper }, open_legs }
+      }
+    }
+  }
 }
 
 // Each level halves a side, so the grid's size keeps this to under 70 levels.

@@ -1,6 +1,6 @@
-import ./grid { Point, Range }
+import ./grid { Range }
 import ./model
-import ./platform { Leg }
+import ./platform { Leg, Stop }
 
 type SmallResolution = Int where 1 <= it <= 3
 
@@ -105,4 +105,16 @@ test "work that runs out of budget can be resumed, to the same boxes" (seed: u64
   }
 
   expect boxes == mapper.all_boxes()
+}
+
+test "looking up a pose finds the box that the whole map has" (
+  seed: u64,
+  resolution: SmallResolution,
+) {
+  (platform, grid) = model.random_case(seed)
+  mapper = Mapper(platform, grid, resolution)
+  for marked in mapper.all_boxes() {
+    points = model.points_in(marked.box)
+    expect mapper.box_at(points[0]) == marked and mapper.box_at(points[points.size - 1]) == marked
+  }
 }

@@ -3,8 +3,9 @@
 // A pose turns the cabin about its own origin, first by roll around x, then by pitch around y and
 // then by yaw around z, and then moves it to its position. A leg reaches from its mount on the base
 // to wherever that leaves its mount on the cabin.
+import arrays
 import json { Json }
-import ./grid { Thousandths }
+import ./grid { Pose, Thousandths }
 import ./interval { Interval }
 import ./trig { Turn }
 
@@ -24,6 +25,29 @@ pub data Leg is Json {
 pub data Platform is Json { legs: [Leg; leg_count] }
 
 pub fn Platform.parse(source: [u8]) -> Platform { json.decode_strict<Platform>(source) }
+
+// A leg's position in the platform's list. Users count legs from 1.
+pub type LegIndex = u8 where it < leg_count
+
+pub type Stop = too_short | too_long
+
+// One end of one leg's travel.
+pub data Limit { leg: LegIndex, stop: Stop }
+
+// Returns the first limit that's certainly exceeded at a pose, which needn't be on any grid.
+pub fn Platform.exceeded_limit(self, pose: Pose) -> Limit? {
+  [x, y, z, roll, pitch, yaw] = arrays.map(pose, value => Interval.exactly(value))
+  attitude = Attitude { roll: Turn.over(roll), pitch: Turn.over(pitch), yaw: Turn.over(yaw) }
+  for index, leg in @legs {
+    match leg.fit(leg.offset(attitude), VectorBounds { x, y, z }) {
+      :too_short => return Limit { leg: u8(index), stop: :too_short }
+      :too_long => return Limit { leg: u8(index), stop: :too_long }
+      :within | :undecided => {}
+    }
+  }
+
+  none
+}
 
 // Bounds on each coordinate of a vector, in thousandths of a millimeter.
 pub data VectorBounds { x: Interval, y: Interval, z: Interval }
