@@ -9,6 +9,7 @@ import ./box_list
 import ./grid { Grid, Range }
 import ./mapper { Mapper }
 import ./platform { Platform }
+import ./slice
 import ./survey
 import ./tally { Tally }
 
@@ -50,9 +51,9 @@ fn read_grid(options: Options) -> Grid {
   }
 }
 
-fn read_platform(file: cli.File) -> Platform {
-  source = io.read(file.path()) catch e { fail Failure.bad_input("{e}") }
-  Platform.parse(source) catch e { fail Failure.bad_input("{file.text()}: {e}") }
+fn read_platform(options: Options) -> Platform {
+  source = io.read(options.platform.path()) catch e { fail Failure.bad_input("{e}") }
+  Platform.parse(source) catch e { fail Failure.bad_input("{options.platform.text()}: {e}") }
 }
 
 fn count_boxes(mapper: Mapper) -> Tally {
@@ -96,11 +97,12 @@ fn map_grid(mapper: Mapper, options: Options) -> Tally {
 
 fn run(options: Options) {
   grid = read_grid(options)
-  mapper = Mapper(read_platform(options.platform), grid, options.resolution)
+  mapper = Mapper(read_platform(options), grid, options.resolution)
   if options.threads is some(threads) { cores.at_most(threads) }
   tally = map_grid(mapper, options)
   if tally.total().poses != grid.pose_count { panic("the boxes don't add up to the grid") }
-  io.with_stdout(print => print(tally.table())) catch e {
+  pictures = slice.default_slices(grid).map(view => "\n{view.draw(mapper)}").join("")
+  io.with_stdout(print => print("{tally.table()}\n{slice.legend}{pictures}")) catch e {
     fail Failure.write_failed("the output is incomplete: {e.text()}")
   }
 }

@@ -1,0 +1,143 @@
+// Draws flat slices through the map, and finds the leg that limits each part of their edges.
+import ./grid { Axis, Grid, Index, Point, Pose, Range }
+import ./mapper { Mapper, Verdict }
+import ./platform { Limit, Platform }
+
+// A range with more poses than this is sampled, so that the picture fits a terminal.
+const max_samples = 41
+
+pub const legend =
+  "## reachable   . impossible   ?? uncertain   3+ leg 3 too long   3- leg 3 too short\n"
+
+// The plane through `anchor` along two axes.
+pub data Slice { across: Axis, up: Axis, anchor: Point } where across != up
+
+// Every other axis is held at the middle of its range.
+pub fn Slice.through_middle(mapped: Grid, across: Axis, up: Axis) -> Slice {
+  require across != up
+
+  var anchor: Point = [0; grid.axis_count]
+  for axis in Axis.all { anchor[Int(axis)] = mapped.range(axis).last / 2 }
+  Slice { across, up, anchor }
+}
+
+// Returns the usual views that this grid has room for, or else one along its first varying axes.
+pub fn default_slices(mapped: Grid) -> List<Slice> {
+  varying = Axis.all.filter(axis => mapped.range(axis).last > 0)
+  usual: List<(Axis, Axis)> = [(:x, :y), (:x, :z), (:roll, :pitch)]
+  var planes = usual.filter(((across, up)) => varying.has(across) and varying.has(up))
+  if planes.is_empty() {
+    axes = varying + Axis.all.filter(axis => not varying.has(axis))
+    planes.push((axes[0], axes[1]))
+  }
+
+  planes.map(((across, up)) => Slice.through_middle(mapped, across, up))
+}
+
+// One sampled pose, and what the map says of it.
+data Sample { pose: Pose, verdict: Verdict }
+
+// An edge is an impossible pose beside one that isn't.
+type Cell = reachable | uncertain | impossible | edge(Limit)
+
+pub fn Slice.draw(self, mapper: Mapper) -> Text {
+  (across, up) = (mapper.grid.range(@across), mapper.grid.range(@up))
+  labels = sampled_indexes(up).map(index => grid.value_text(up.value(index)))
+  margin = labels.map(label => label.size).max() else panic("a range has at least one value")
+  cells = @cells(mapper)
+  var picture = @title(mapper.grid)
+  for row, line in reverse cells {
+    picture += "{labels[row].pad_start(margin)} |{line.map(symbol).join("")}\n"
+  }
+
+  width = 2 * cells[0].size
+  picture += "{" ".repeat(margin)} +{"-".repeat(width)}\n"
+  picture + "{" ".repeat(margin)}  {end_labels(across, width)}\n"
+}
+
+fn Slice.title(self, mapped: Grid) -> Text {
+  held = Axis.all
+    .filter(axis => axis != @across and axis != @up)
+    .map(axis => "{axis.name}={grid.value_text(mapped.pose(@anchor)[Int(axis)])}")
+  "{heading(mapped, @across)} across, {heading(mapped, @up)} up, at {held.join(" ")}\n"
+}
+
+fn heading(mapped: Grid, axis: Axis) -> Text {
+  size = Int(mapped.range(axis).last) + 1
+  if size <= max_samples { return "{axis.name} ({axis.unit})" }
+  "{axis.name} ({axis.unit}, {max_samples} of {size.with_commas()} values)"
+}
+
+fn end_labels(range: Range, width: Int) -> Text {
+  first = grid.value_text(range.start)
+  if range.last == 0 { return first }
+  last = " {grid.value_text(range.value(range.last))}"
+  first.pad_end(max(width - last.size, 0)) + last
+}
+
+fn symbol(cell: Cell) -> Text {
+  match cell {
+    :reachable => "##"
+    :uncertain => "??"
+    :impossible => " ."
+    :edge(Limit { leg, stop: :too_long }) => "{leg + 1}+"
+    :edge(Limit { leg, stop: :too_short }) => "{leg + 1}-"
+  }
+}
+
+// Returns the picture's rows, from the lowest up.
+fn Slice.cells(self, mapper: Mapper) -> List<List<Cell>> {
+  samples = @samples(mapper)
+  List.filled_by(samples.size, row => {
+    List.filled_by(samples[row].size, column => cell_at(mapper.platform, samples, row, column))
+  })
+}
+
+fn Slice.samples(self, mapper: Mapper) -> List<List<Sample>> {
+  columns = sampled_indexes(mapper.grid.range(@across))
+  sampled_indexes(mapper.grid.range(@up)).map(row => columns.map(column => {
+    var point = @anchor
+    (point[Int(@across)], point[Int(@up)]) = (column, row)
+    Sample { pose: mapper.grid.pose(point), verdict: mapper.box_at(point).verdict }
+  }))
+}
+
+// These are evenly spread, and include both ends.
+fn sampled_indexes(range: Range) -> List<Index> {
+  gaps = min(Int(range.last), max_samples - 1)
+  if gaps == 0 { return [0] }
+  List.filled_by(gaps + 1, i => i32(i * Int(range.last) / gaps))
+}
+
+fn cell_at(platform: Platform, samples: [List<Sample>], row: Int, column: Int) -> Cell {
+  sample = samples[row][column]
+  limit = match sample.verdict {
+    :reachable => return :reachable
+    :uncertain => return :uncertain
+    :impossible(limit) => limit
+  }
+
+  for (y, x) in [(row, column - 1), (row, column + 1), (row - 1, column), (row + 1, column)] {
+    neighbor = samples.get(y)?.get(x) else continue
+    if neighbor.verdict is not :impossible(_) {
+      return :edge(limit_between(platform, neighbor.pose, sample.pose, limit))
+    }
+  }
+
+  :impossible
+}
+
+// Several legs may be past their limits at `outside`, and its box names any one of them. To find
+// the one that stops the cabin on its way there, this halves the gap until it's a thousandth wide.
+fn limit_between(platform: Platform, inside: Pose, outside: Pose, limit_outside: Limit) -> Limit {
+  var near = inside, far = outside, limit = limit_outside
+  loop {
+    var middle = near
+    for axis, edit value in middle { value += (far[axis] - value) / 2 }
+    if middle == near { return limit }
+    match platform.exceeded_limit(middle) {
+      some(exceeded) => (far, limit) = (middle, exceeded)
+      none => near = middle
+    }
+  }
+}
