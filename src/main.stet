@@ -9,7 +9,8 @@ import ./box_list
 import ./grid { Grid, Range }
 import ./mapper { Mapper }
 import ./platform { Platform }
-import ./slice
+import ./slice { Slice }
+import ./slice_request { SliceRequest }
 import ./survey
 import ./tally { Tally }
 
@@ -24,6 +25,7 @@ data Options {
   roll: Range = Range.only(0),   // degrees around x
   pitch: Range = Range.only(0),  // degrees around y, after the roll
   yaw: Range = Range.only(0),    // degrees around z, after the pitch
+  slices: List<SliceRequest>,    // draw this slice, as in x,z or x,z,roll=10
   resolution: Positive = 1,      // don't split a side of N poses or fewer
   boxes: cli.File?,              // save every box to this file, as CSV
   threads: Positive?,            // use at most N threads
@@ -36,7 +38,8 @@ Options is cli.Cli {
   z as "--z RANGE",
   roll as "--roll RANGE",
   pitch as "--pitch RANGE",
-  yaw as "--yaw RANGE"
+  yaw as "--yaw RANGE",
+  slices as "--slice AXES"
 }
 
 // The ways that a run can fail. Each one holds the message for the user.
@@ -49,6 +52,15 @@ fn read_grid(options: Options) -> Grid {
       :too_many_poses => "the grid has more than 10^18 poses, so use larger steps"
     })
   }
+}
+
+fn read_slices(requests: [SliceRequest], grid: Grid) -> List<Slice> {
+  if requests.is_empty() { return slice.default_slices(grid) }
+  requests.map(request => request.slice(grid) catch e {
+    fail Failure.bad_input(
+      "--slice {request} is off the grid, which has --{e.axis.name} {grid.range(e.axis)}"
+    )
+  })
 }
 
 fn read_platform(options: Options) -> Platform {
@@ -97,11 +109,12 @@ fn map_grid(mapper: Mapper, options: Options) -> Tally {
 
 fn run(options: Options) {
   grid = read_grid(options)
+  slices = read_slices(options.slices, grid)
   mapper = Mapper(read_platform(options), grid, options.resolution)
   if options.threads is some(threads) { cores.at_most(threads) }
   tally = map_grid(mapper, options)
   if tally.total().poses != grid.pose_count { panic("the boxes don't add up to the grid") }
-  pictures = slice.default_slices(grid).map(view => "\n{view.draw(mapper)}").join("")
+  pictures = slices.map(view => "\n{view.draw(mapper)}").join("")
   io.with_stdout(print => print("{tally.table()}\n{slice.legend}{pictures}")) catch e {
     fail Failure.write_failed("the output is incomplete: {e.text()}")
   }

@@ -36,6 +36,27 @@ test "a coarse map leaves its unresolved boxes uncertain" with scenarios {
   })
 }
 
+test "it draws the slices that are asked for, and otherwise the usual ones" with scenarios {
+  with_tool(() => {
+    ranges = "trainer.json --x -9:9:9 --y -9:9:9 --z -600:600:600"
+    usual = run_command(ranges).stdout
+    expect usual == run_command("{ranges} --slice x,y --slice x,z").stdout
+    expect run_command("{ranges} --slice y,z,x=9").stdout.ends_with("""
+      100.00%
+
+      ## reachable   . impossible   ?? uncertain   3+ leg 3 too long   3- leg 3 too short
+
+      y (mm) across, z (mm) up, at x=9 roll=0 pitch=0 yaw=0
+       600 |2+2+5+
+         0 |######
+      -600 |1-1-6-
+           +------
+            -9   9
+
+      """)
+  })
+}
+
 test "it saves every box" with scenarios {
   with_tool(() => {
     arguments = "trainer.json --z -1000:999.5:0.5 --yaw -0.25 --resolution 500"
@@ -73,7 +94,9 @@ test "bad input is refused" with scenarios {
       == refused("--yaw must stay within 180 degrees of 0")
     expect run_command("trainer.json --x 0:9999:0.001 --y 0:9999:0.001 --z 0:9999:0.001")
       == refused("the grid has more than 10^18 poses, so use larger steps")
-    for option in ["--x 0:10:3", "--threads 0", "--resolution 0"] {
+    expect run_command("trainer.json --z 0:10:5 --slice x,y,z=3")
+      == refused("--slice x,y,z=3 is off the grid, which has --z 0:10:5")
+    for option in ["--x 0:10:3", "--slice x", "--threads 0", "--resolution 0"] {
       result = run_command("trainer.json {option}")
       expect result.exit_code == 2 and result.stderr.contains(option.cut(' ').0)
     }
