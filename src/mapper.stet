@@ -2,8 +2,8 @@
 //
 // What happens to a box depends on that box alone, so the map is the same in whatever order, and on
 // whatever thread, its pieces are worked on.
+import arrays
 import ./grid { Axis, Grid, Point, PoseBox, axis_count }
-import ./interval { Interval }
 import ./platform { Attitude, Limit, Platform, VectorBounds, leg_count }
 import ./trig { Turn }
 
@@ -34,8 +34,9 @@ pub type Mapper {
   step_lengths: [Int; axis_count],
 }
 
-// Each open leg's `Leg.offset`. The other legs' entries are never read.
-type Offsets = [VectorBounds; leg_count]
+// The bounds that depend only on a piece's angles, which its halves can often reuse. Only the open
+// legs' offsets are kept up to date.
+type Orientation { attitude: Attitude, offsets: [VectorBounds; leg_count] }
 
 type Decision = mark(Verdict) | split(Axis, open_legs: LegSet)
 
@@ -63,7 +64,7 @@ pub fn Mapper.work_on(self, piece: Piece, budget: Int) -> Progress {
   require budget > 0
 
   var progress = Progress {}
-  @subdivide(piece, @offsets(piece), budget, edit progress)
+  @subdivide(piece, @orientation(piece), budget, edit progress)
   progress
 }
 
@@ -73,7 +74,7 @@ pub fn Mapper.box_at(self, point: Point) -> MarkedBox {
 
   var piece = @whole()
   loop {
-    match @decide(piece, @offsets(piece)) {
+    match @decide(piece, @orientation(piece)) {
       :mark(verdict) => return MarkedBox { box: piece.box, verdict }
       :split(axis, open_legs) => {
         (lower, upper) = piece.box.halves(axis)
@@ -84,25 +85,33 @@ pub fn Mapper.box_at(self, point: Point) -> MarkedBox {
 }
 
 // Each level halves a side, so the grid's size keeps this to under 70 levels.
-fn Mapper.subdivide(self, piece: Piece, offsets: Offsets, budget: Int, edit progress: Progress) {
+fn Mapper.subdivide(
+  self,
+  piece: Piece,
+  orientation: Orientation,
+  budget: Int,
+  edit progress: Progress,
+) {
   if progress.marked.size >= budget { return progress.unfinished.push(piece) }
-  match @decide(piece, offsets) {
+  match @decide(piece, orientation) {
     :mark(verdict) => progress.marked.push(MarkedBox { box: piece.box, verdict })
     :split(axis, open_legs) => {
       (lower, upper) = piece.box.halves(axis)
-      for box in [lower, upper] {
-        half = Piece { box, open_legs }
-        if axis.is_angle {
-          @subdivide(half, @offsets(half), budget, edit progress)
-        } else {
-          @subdivide(half, offsets, budget, edit progress)
+      halves = [Piece { box: lower, open_legs }, Piece { box: upper, open_legs }]
+      if axis.is_angle {
+        var narrowed = orientation
+        for half in halves {
+          @narrow(edit narrowed, half, axis)
+          @subdivide(half, narrowed, budget, edit progress)
         }
+      } else {
+        for half in halves { @subdivide(half, orientation, budget, edit progress) }
       }
     }
   }
 }
 
-inline fn Mapper.decide(self, piece: Piece, offsets: Offsets) -> Decision {
+inline fn Mapper.decide(self, piece: Piece, orientation: Orientation) -> Decision {
   position = VectorBounds {
     x: @grid.span(piece.box, :x),
     y: @grid.span(piece.box, :y),
@@ -112,7 +121,7 @@ inline fn Mapper.decide(self, piece: Piece, offsets: Offsets) -> Decision {
   var open_legs: LegSet = 0, remaining = piece.open_legs
   while remaining != 0 {
     leg = remaining.trailing_zeros()
-    match @platform.legs[leg].fit(offsets[leg], position) {
+    match @platform.legs[leg].fit(orientation.offsets[leg], position) {
       :within => {}
       :undecided => open_legs |= 1 << leg
       :too_short => return :mark(:impossible(Limit { leg: u8(leg), stop: :too_short }))
@@ -139,21 +148,31 @@ inline fn Mapper.axis_to_split(self, box: PoseBox) -> Axis? {
   chosen
 }
 
-fn Mapper.offsets(self, piece: Piece) -> Offsets {
+fn Mapper.orientation(self, piece: Piece) -> Orientation {
   attitude = Attitude {
     roll: Turn.over(@grid.span(piece.box, :roll)),
     pitch: Turn.over(@grid.span(piece.box, :pitch)),
     yaw: Turn.over(@grid.span(piece.box, :yaw)),
   }
 
-  unused = Interval.exactly(0)
-  var offsets = [VectorBounds { x: unused, y: unused, z: unused }; leg_count]
+  Orientation { attitude, offsets: arrays.map(@platform.legs, leg => leg.offset(attitude)) }
+}
+
+// Updates an orientation for a piece whose angles differ from it along just one axis.
+fn Mapper.narrow(self, edit orientation: Orientation, piece: Piece, axis: Axis) {
+  require axis.is_angle
+
+  turn = Turn.over(@grid.span(piece.box, axis))
+  match axis {
+    :roll => orientation.attitude.roll = turn
+    :pitch => orientation.attitude.pitch = turn
+    else => orientation.attitude.yaw = turn
+  }
+
   var remaining = piece.open_legs
   while remaining != 0 {
     leg = remaining.trailing_zeros()
-    offsets[leg] = @platform.legs[leg].offset(attitude)
+    orientation.offsets[leg] = @platform.legs[leg].offset(orientation.attitude)
     remaining &= remaining - 1
   }
-
-  offsets
 }
