@@ -3,11 +3,14 @@
 // A pose turns the cabin about its own origin, first by roll around x, then by pitch around y and
 // then by yaw around z, and then moves it to its position. A leg reaches from its mount on the base
 // to wherever that leaves its mount on the cabin.
+part exact_legs
+
 import arrays
 import json { Json }
+import ./fraction { Fraction }
 import ./grid { Pose, Thousandths }
-import ./interval { Interval }
-import ./trig { Turn }
+import ./interval { Interval, one }
+import ./trig { ExactTurn, Turn }
 
 pub const leg_count = 6
 
@@ -60,6 +63,10 @@ pub type Fit = within | too_short | too_long | undecided
 // Bounds the vector along the leg while the cabin is at position zero. This is most of the work,
 // and boxes that differ only in their positions can share it.
 pub inline fn Leg.offset(self, attitude: Attitude) -> VectorBounds {
+  claim every exact: ExactAttitude {
+    if attitude.has(exact) { result.has(@exact_offset(exact)) }
+  }
+
   (x, y, z) = (exactly(@cabin[0]), exactly(@cabin[1]), exactly(@cabin[2]))
   (rolled_y, rolled_z) = rotated(y, z, attitude.roll)
   (pitched_z, pitched_x) = rotated(rolled_z, x, attitude.pitch)
@@ -73,6 +80,12 @@ pub inline fn Leg.offset(self, attitude: Attitude) -> VectorBounds {
 
 // Compares squares, so that no root has to be rounded.
 pub inline fn Leg.fit(self, offset: VectorBounds, position: VectorBounds) -> Fit {
+  claim every pose: ExactPose {
+    if offset.has(@exact_offset(pose.attitude)) and position.has(pose.position) {
+      @has_fit(pose, result)
+    }
+  }
+
   square = squared_length(offset, position)
   least = @shortest.units * @shortest.units
   most = @longest.units * @longest.units
@@ -82,6 +95,10 @@ pub inline fn Leg.fit(self, offset: VectorBounds, position: VectorBounds) -> Fit
 }
 
 inline fn squared_length(offset: VectorBounds, position: VectorBounds) -> Interval {
+  claim every a: ExactVector, b: ExactVector {
+    if offset.has(a) and position.has(b) { result.has(exact_squared_length(a, b)) }
+  }
+
   x = offset.x.plus(position.x).squared()
   y = offset.y.plus(position.y).squared()
   z = offset.z.plus(position.z).squared()
@@ -90,6 +107,13 @@ inline fn squared_length(offset: VectorBounds, position: VectorBounds) -> Interv
 
 // Turns a point in a plane, from the u axis toward the v axis.
 inline fn rotated(u: Interval, v: Interval, turn: Turn) -> (Interval, Interval) {
+  claim every a: Fraction, b: Fraction, exact: ExactTurn {
+    if u.has(a) and v.has(b) and turn.has(exact) {
+      result.0.has(a.times(exact.cosine).minus(b.times(exact.sine)).over(one))
+        and result.1.has(a.times(exact.sine).plus(b.times(exact.cosine)).over(one))
+    }
+  }
+
   (
     u.times(turn.cosine).minus(v.times(turn.sine)).unscaled(),
     u.times(turn.sine).plus(v.times(turn.cosine)).unscaled(),

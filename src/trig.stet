@@ -1,4 +1,5 @@
 // Bounds on the sine and cosine over a range of angles. Angles are in thousandths of a degree.
+import ./fraction { Fraction }
 import ./interval { Interval, one }
 
 const quarter_turn = 90_000
@@ -12,6 +13,13 @@ const sines: List<i32> = List.filled_by(quarter_turn + 1, angle => {
 
 // What's known about a turn around one axis.
 pub data Turn { sine: Interval, cosine: Interval }
+
+// An angle's exact sine and cosine, each times `one`.
+pub spec data ExactTurn { sine: Fraction, cosine: Fraction }
+
+pub spec fn Turn.has(self, exact: ExactTurn) -> Bool {
+  @sine.has(exact.sine) and @cosine.has(exact.cosine)
+}
 
 pub fn Turn.over(angles: Interval) -> Turn {
   require -half_turn <= angles.low <= angles.high <= half_turn
