@@ -118,6 +118,11 @@ pub fn Grid.new(ranges: [Range; axis_count]) -> Grid {
 pub inline fn Grid.range(self, axis: Axis) -> Range { @ranges[Int(axis)] }
 
 pub fn Grid.whole(self) -> PoseBox {
+  claim every point: Point {
+    (result.times_covered(point) == 1)
+      == every axis in 0..axis_count { point[axis] <= @ranges[axis].last }
+  }
+
   PoseBox { sides: arrays.map(@ranges, range => Side { first: 0, last: range.last }) }
 }
 
@@ -146,6 +151,15 @@ pub fn PoseBox.has(self, point: Point) -> Bool {
   Axis.all.all(axis => @side(axis).first <= point[Int(axis)] <= @side(axis).last)
 }
 
+// This is 1 or 0, so that a claim can add it up over many boxes.
+pub spec fn PoseBox.times_covered(self, point: Point) -> Int {
+  if every axis in 0..axis_count { @sides[axis].first <= point[axis] <= @sides[axis].last } {
+    1
+  } else {
+    0
+  }
+}
+
 pub inline fn PoseBox.pose_count(self) -> Int {
   var count = 1
   for side in @sides { count *= side.size() }
@@ -155,6 +169,9 @@ pub inline fn PoseBox.pose_count(self) -> Int {
 // Cuts the box across an axis. The first half has the lower values, and any odd one out.
 pub inline fn PoseBox.halves(self, axis: Axis) -> (PoseBox, PoseBox) {
   require @side(axis).size() > 1
+  claim every point: Point {
+    result.0.times_covered(point) + result.1.times_covered(point) == @times_covered(point)
+  }
 
   side = @side(axis)
   middle = (side.first + side.last) / 2

@@ -23,6 +23,11 @@ pub type Piece { pub readonly box: PoseBox, open_legs: LegSet }
 // Between them, these cover the piece that was worked on.
 pub data Progress { marked: List<MarkedBox> = [], unfinished: List<Piece> = [] }
 
+pub spec fn Progress.times_covered(self, point: Point) -> Int {
+  @marked.sum(marked => marked.box.times_covered(point))
+    + @unfinished.sum(piece => piece.box.times_covered(point))
+}
+
 // A side with this many poses, or fewer, isn't split.
 pub type Resolution = Int where it >= 1
 
@@ -63,6 +68,11 @@ pub fn Mapper.whole(self) -> Piece { Piece { box: @grid.whole(), open_legs: all_
 pub fn Mapper.work_on(self, piece: Piece, budget: Int) -> Progress {
   require budget > 0
 
+  // No pose of the piece is lost or repeated, and no other pose is added.
+  claim every point: Point {
+    result.times_covered(point) == piece.box.times_covered(point)
+  }
+
   var progress = Progress {}
   @subdivide(piece, @orientation(piece), budget, edit progress)
   progress
@@ -92,6 +102,11 @@ fn Mapper.subdivide(
   budget: Int,
   edit progress: Progress,
 ) {
+  claim every point: Point {
+    progress.times_covered(point)
+      == (old progress).times_covered(point) + piece.box.times_covered(point)
+  }
+
   if progress.marked.size >= budget { return progress.unfinished.push(piece) }
   match @decide(piece, orientation) {
     :mark(verdict) => progress.marked.push(MarkedBox { box: piece.box, verdict })
