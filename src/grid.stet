@@ -1,5 +1,6 @@
 // The grid of poses that's mapped, and boxes of poses within it.
 import arrays
+import ./fraction { Fraction }
 import ./interval { Interval }
 import ./trig
 
@@ -136,6 +137,28 @@ pub fn Grid.pose(self, point: Point) -> Pose {
 pub inline fn Grid.span(self, box: PoseBox, axis: Axis) -> Interval {
   (range, side) = (@range(axis), box.side(axis))
   Interval { low: range.value(side.first), high: range.value(side.last) }
+}
+
+// Says whether a value is in a box's span, at a step or between two.
+pub spec fn Grid.covers(self, box: PoseBox, axis: Axis, value: Fraction) -> Bool {
+  @span(box, axis).has(value)
+}
+
+pub proof fn inner_box_covers_less(
+  grid: Grid,
+  inner: PoseBox,
+  outer: PoseBox,
+  axis: Axis,
+  value: Fraction,
+) {
+  require outer.side(axis).first <= inner.side(axis).first,
+    inner.side(axis).last <= outer.side(axis).last
+  claim if grid.covers(inner, axis, value) { grid.covers(outer, axis, value) }
+
+  mul_monotonic(outer.side(axis).first, inner.side(axis).first, grid.range(axis).step)
+  mul_monotonic(inner.side(axis).last, outer.side(axis).last, grid.range(axis).step)
+  mul_monotonic(grid.span(outer, axis).low, grid.span(inner, axis).low, value.bottom)
+  mul_monotonic(grid.span(inner, axis).high, grid.span(outer, axis).high, value.bottom)
 }
 
 // The indexes that a box has along one axis, including both ends.

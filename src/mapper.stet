@@ -2,9 +2,12 @@
 //
 // What happens to a box depends on that box alone, so the map is the same in whatever order, and on
 // whatever thread, its pieces are worked on.
+part true_verdicts
+
 import arrays
+import ./fraction { Fraction }
 import ./grid { Axis, Grid, Point, PoseBox, axis_count }
-import ./platform { Attitude, Limit, Platform, VectorBounds, leg_count }
+import ./platform { Attitude, ExactPose, Limit, Platform, VectorBounds, leg_count }
 import ./trig { Turn }
 
 pub type Verdict = reachable | impossible(Limit) | uncertain
@@ -62,7 +65,11 @@ pub fn Mapper.new(platform: Platform, grid: Grid, resolution: Resolution = 1) ->
   Mapper { platform, grid, resolution, step_lengths }
 }
 
-pub fn Mapper.whole(self) -> Piece { Piece { box: @grid.whole(), open_legs: all_legs } }
+pub fn Mapper.whole(self) -> Piece {
+  claim every pose: ExactPose { @is_sound_at(result, pose) }
+
+  Piece { box: @grid.whole(), open_legs: all_legs }
+}
 
 // Maps the piece until `budget` boxes have been marked, and hands back the rest.
 pub fn Mapper.work_on(self, piece: Piece, budget: Int) -> Progress {
@@ -87,8 +94,8 @@ pub fn Mapper.box_at(self, point: Point) -> MarkedBox {
     match @decide(piece, @orientation(piece)) {
       :mark(verdict) => return MarkedBox { box: piece.box, verdict }
       :split(axis, open_legs) => {
-        (lower, upper) = piece.box.halves(axis)
-        piece = Piece { box: if lower.has(point) { lower } else { upper }, open_legs }
+        (lower, upper) = @halves(piece.box, axis, open_legs)
+        piece = if lower.box.has(point) { lower } else { upper }
       }
     }
   }
@@ -107,26 +114,69 @@ fn Mapper.subdivide(
       == (old progress).times_covered(point) + piece.box.times_covered(point)
   }
 
+  claim every pose: ExactPose {
+    if @is_right_at(old progress, pose)
+        and @is_sound_at(piece, pose)
+        and (not @covers(piece.box, pose) or @bounds(orientation, piece.open_legs, pose)) {
+      @is_right_at(progress, pose)
+    }
+  }
+
   if progress.marked.size >= budget { return progress.unfinished.push(piece) }
   match @decide(piece, orientation) {
     :mark(verdict) => progress.marked.push(MarkedBox { box: piece.box, verdict })
     :split(axis, open_legs) => {
-      (lower, upper) = piece.box.halves(axis)
-      halves = [Piece { box: lower, open_legs }, Piece { box: upper, open_legs }]
+      (lower, upper) = @halves(piece.box, axis, open_legs)
       if axis.is_angle {
         var narrowed = orientation
-        for half in halves {
-          @narrow(edit narrowed, half, axis)
-          @subdivide(half, narrowed, budget, edit progress)
-        }
+        @narrow(edit narrowed, lower, axis)
+        @subdivide(lower, narrowed, budget, edit progress)
+        @narrow(edit narrowed, upper, axis)
+        @subdivide(upper, narrowed, budget, edit progress)
       } else {
-        for half in halves { @subdivide(half, orientation, budget, edit progress) }
+        @subdivide(lower, orientation, budget, edit progress)
+        @subdivide(upper, orientation, budget, edit progress)
       }
     }
   }
 }
 
+inline fn Mapper.halves(self, box: PoseBox, axis: Axis, open_legs: LegSet) -> (Piece, Piece) {
+  require box.side(axis).size() > 1
+  claim result.0.open_legs == open_legs and result.1.open_legs == open_legs
+  claim every pose: ExactPose {
+    if @covers(result.0.box, pose) or @covers(result.1.box, pose) { @covers(box, pose) }
+  }
+
+  (lower, upper) = box.halves(axis)
+  prove every along: Axis, value: Fraction {
+    if @grid.covers(lower, along, value) { @grid.covers(box, along, value) }
+  } by {
+    grid.inner_box_covers_less(@grid, lower, box, along, value)
+  }
+
+  prove every along: Axis, value: Fraction {
+    if @grid.covers(upper, along, value) { @grid.covers(box, along, value) }
+  } by {
+    grid.inner_box_covers_less(@grid, upper, box, along, value)
+  }
+
+  (Piece { box: lower, open_legs }, Piece { box: upper, open_legs })
+}
+
 inline fn Mapper.decide(self, piece: Piece, orientation: Orientation) -> Decision {
+  claim every pose: ExactPose {
+    if @covers(piece.box, pose)
+        and @is_sound_at(piece, pose)
+        and @bounds(orientation, piece.open_legs, pose) {
+      match result {
+        :mark(verdict) => @is_true_at(verdict, pose)
+        :split(_, open_legs) =>
+          @are_others_within(open_legs, pose) and @bounds(orientation, open_legs, pose)
+      }
+    }
+  }
+
   position = VectorBounds {
     x: @grid.span(piece.box, :x),
     y: @grid.span(piece.box, :y),
@@ -135,6 +185,22 @@ inline fn Mapper.decide(self, piece: Piece, orientation: Orientation) -> Decisio
 
   var open_legs: LegSet = 0, remaining = piece.open_legs
   while remaining != 0 {
+    invariant every leg in 0..leg_count {
+      if has_leg(open_legs, leg) or has_leg(remaining, leg) { has_leg(piece.open_legs, leg) }
+    }
+
+    invariant every pose: ExactPose {
+      if @covers(piece.box, pose)
+          and @is_sound_at(piece, pose)
+          and @bounds(orientation, piece.open_legs, pose) {
+        every leg in 0..leg_count {
+          has_leg(open_legs, leg)
+            or has_leg(remaining, leg)
+            or @platform.legs[leg].has_fit(pose, :within)
+        }
+      }
+    }
+
     leg = remaining.trailing_zeros()
     match @platform.legs[leg].fit(orientation.offsets[leg], position) {
       :within => {}
@@ -164,6 +230,10 @@ inline fn Mapper.axis_to_split(self, box: PoseBox) -> Axis? {
 }
 
 fn Mapper.orientation(self, piece: Piece) -> Orientation {
+  claim every pose: ExactPose {
+    if @covers(piece.box, pose) { @bounds(result, all_legs, pose) }
+  }
+
   attitude = Attitude {
     roll: Turn.over(@grid.span(piece.box, :roll)),
     pitch: Turn.over(@grid.span(piece.box, :pitch)),
@@ -176,6 +246,14 @@ fn Mapper.orientation(self, piece: Piece) -> Orientation {
 // Updates an orientation for a piece whose angles differ from it along just one axis.
 fn Mapper.narrow(self, edit orientation: Orientation, piece: Piece, axis: Axis) {
   require axis.is_angle
+  claim agree_apart_from(axis, orientation.attitude, old orientation.attitude)
+  claim every pose: ExactPose, wider: Attitude {
+    if @covers(piece.box, pose)
+        and wider.has(pose.attitude)
+        and agree_apart_from(axis, wider, old orientation.attitude) {
+      @bounds(orientation, piece.open_legs, pose)
+    }
+  }
 
   turn = Turn.over(@grid.span(piece.box, axis))
   match axis {

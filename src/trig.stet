@@ -14,8 +14,18 @@ const sines: List<i32> = List.filled_by(quarter_turn + 1, angle => {
 // What's known about a turn around one axis.
 pub data Turn { sine: Interval, cosine: Interval }
 
-// An angle's exact sine and cosine, each times `one`.
-pub spec data ExactTurn { sine: Fraction, cosine: Fraction }
+// An angle with its exact sine and cosine, each times `one`.
+pub spec data ExactTurn { angle: Fraction, sine: Fraction, cosine: Fraction }
+
+// The prover knows nothing of sines. So claims cover any values that `Turn.over` always allows for
+// the angle, and it's left to tests to show that the true ones are among them.
+pub spec fn ExactTurn.is_genuine(self) -> Bool {
+  every angles: Interval {
+    if angles.has(@angle) and -half_turn <= angles.low <= angles.high <= half_turn {
+      if Turn.over(angles) returns turn { turn.has(self) }
+    }
+  }
+}
 
 pub spec fn Turn.has(self, exact: ExactTurn) -> Bool {
   @sine.has(exact.sine) and @cosine.has(exact.cosine)
