@@ -144,23 +144,6 @@ pub spec fn Grid.covers(self, box: PoseBox, axis: Axis, value: Fraction) -> Bool
   @span(box, axis).has(value)
 }
 
-pub proof fn inner_box_covers_less(
-  grid: Grid,
-  inner: PoseBox,
-  outer: PoseBox,
-  axis: Axis,
-  value: Fraction,
-) {
-  require outer.side(axis).first <= inner.side(axis).first,
-    inner.side(axis).last <= outer.side(axis).last
-  claim if grid.covers(inner, axis, value) { grid.covers(outer, axis, value) }
-
-  mul_monotonic(outer.side(axis).first, inner.side(axis).first, grid.range(axis).step)
-  mul_monotonic(inner.side(axis).last, outer.side(axis).last, grid.range(axis).step)
-  mul_monotonic(grid.span(outer, axis).low, grid.span(inner, axis).low, value.bottom)
-  mul_monotonic(grid.span(inner, axis).high, grid.span(outer, axis).high, value.bottom)
-}
-
 // The indexes that a box has along one axis, including both ends.
 pub data Side { first: Index, last: Index }
 

@@ -27,8 +27,6 @@ pub inline fn Interval.exactly(value: Int) -> Interval {
 pub inline fn Interval.plus(self, other: Interval) -> Interval {
   claim every x: Fraction, y: Fraction {
     if @has(x) and other.has(y) { result.has(x.plus(y)) }
-  } by {
-    sum_holds(self, x, other, y, result)
   }
 
   Interval { low: @low + other.low, high: @high + other.high }
@@ -37,8 +35,6 @@ pub inline fn Interval.plus(self, other: Interval) -> Interval {
 pub inline fn Interval.minus(self, other: Interval) -> Interval {
   claim every x: Fraction, y: Fraction {
     if @has(x) and other.has(y) { result.has(x.minus(y)) }
-  } by {
-    difference_holds(self, x, other, y, result)
   }
 
   Interval { low: @low - other.high, high: @high - other.low }
@@ -72,8 +68,6 @@ pub inline fn Interval.squared(self) -> Interval {
 pub inline fn Interval.unscaled(self) -> Interval {
   claim every x: Fraction {
     if @has(x) { result.has(x.over(one)) }
-  } by {
-    unscaled_holds(self, x, result)
   }
 
   Interval { low: @low >> fraction_bits, high: (@high + one - 1) >> fraction_bits }

@@ -149,16 +149,12 @@ inline fn Mapper.halves(self, box: PoseBox, axis: Axis, open_legs: LegSet) -> (P
   }
 
   (lower, upper) = box.halves(axis)
-  prove every along: Axis, value: Fraction {
-    if @grid.covers(lower, along, value) { @grid.covers(box, along, value) }
-  } by {
-    grid.inner_box_covers_less(@grid, lower, box, along, value)
-  }
 
+  // Along each axis, a half spans only values that the whole box does.
   prove every along: Axis, value: Fraction {
-    if @grid.covers(upper, along, value) { @grid.covers(box, along, value) }
-  } by {
-    grid.inner_box_covers_less(@grid, upper, box, along, value)
+    if @grid.covers(lower, along, value) or @grid.covers(upper, along, value) {
+      @grid.covers(box, along, value)
+    }
   }
 
   (Piece { box: lower, open_legs }, Piece { box: upper, open_legs })
