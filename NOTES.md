@@ -9,6 +9,7 @@
 - **Is a leg that's exactly at a limit within it?** Yes. But if rounding hides which side of the
   limit it's on, the pose is uncertain.
 - **Do joint angles or collisions limit a pose?** The spec names only the legs' lengths, so no.
+  Nor is a path to the pose checked, so a mirror image below the base counts as reachable.
 
 ## Rules that must always hold
 1. If the map calls a box reachable, no pose in it takes any leg past either of its limits.
@@ -19,3 +20,16 @@
 5. The boxes, and everything that's printed, are the same on any number of threads.
 6. A slice shows the map's own verdicts, and the leg that it names on an edge is one that stops the
    cabin there.
+
+## Other rules
+- A range has to end on a whole step, and a slice can only hold an axis at one of the grid's values.
+- With no `--slice`, it draws whichever of x,y and x,z and roll,pitch have both axes varying. If none
+  does, it draws one slice along the first axes that vary.
+- The middle of a range with an even number of values is the lower of the two.
+- A slice shows at most 41 evenly spread values of an axis, and its title says when it leaves some out.
+- An edge is an impossible pose that's beside one that isn't. It names the limit that's passed on the
+  way from that neighbor, looking left, right, down and then up. If legs tie, it names the lowest.
+- On a coarse map, an edge beside uncertain poses may lie outside the true one.
+- An impossible box names the lowest leg that the bounds rule out. Others may be past their limits too.
+- `--boxes` replaces its file only when the map is complete, and refuses the platform's own file.
+- A share is shown as 0.00% or 100.00% only if it's exactly that.
