@@ -1,5 +1,4 @@
 // The grid of poses that's mapped, and boxes of poses within it.
-import arrays
 import ./fraction { Fraction }
 import ./interval { Interval }
 import ./trig
@@ -124,7 +123,9 @@ pub fn Grid.whole(self) -> PoseBox {
       == every axis in 0..axis_count { point[axis] <= @ranges[axis].last }
   }
 
-  PoseBox { sides: arrays.map(@ranges, range => Side { first: 0, last: range.last }) }
+  var sides = [Side { first: 0, last: 0 }; axis_count]
+  for axis, range in @ranges { sides[axis].last = range.last }
+  PoseBox { sides }
 }
 
 pub fn Grid.pose(self, point: Point) -> Pose {

@@ -4,7 +4,6 @@
 // whatever thread, its pieces are worked on.
 part true_verdicts
 
-import arrays
 import ./fraction { Fraction }
 import ./grid { Axis, Grid, Point, PoseBox, axis_count }
 import ./platform { Attitude, ExactPose, Limit, Platform, VectorBounds, leg_count }
@@ -236,7 +235,9 @@ fn Mapper.orientation(self, piece: Piece) -> Orientation {
     yaw: Turn.over(@grid.span(piece.box, :yaw)),
   }
 
-  Orientation { attitude, offsets: arrays.map(@platform.legs, leg => leg.offset(attitude)) }
+  var offsets = [@platform.legs[0].offset(attitude); leg_count]
+  for leg in 1..leg_count { offsets[leg] = @platform.legs[leg].offset(attitude) }
+  Orientation { attitude, offsets }
 }
 
 // Updates an orientation for a piece whose angles differ from it along just one axis.

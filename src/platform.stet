@@ -5,7 +5,6 @@
 // to wherever that leaves its mount on the cabin.
 part exact_legs
 
-import arrays
 import json { Json }
 import ./fraction { Fraction }
 import ./grid { Pose, Thousandths }
@@ -39,7 +38,8 @@ pub data Limit { leg: LegIndex, stop: Stop }
 
 // Returns the first limit that's certainly exceeded at a pose, which needn't be on any grid.
 pub fn Platform.exceeded_limit(self, pose: Pose) -> Limit? {
-  [x, y, z, roll, pitch, yaw] = arrays.map(pose, value => Interval.exactly(value))
+  [x, y, z, roll, pitch, yaw] =
+    pose.map(value => Interval.exactly(value)) else panic("a pose has six values")
   attitude = Attitude { roll: Turn.over(roll), pitch: Turn.over(pitch), yaw: Turn.over(yaw) }
   for index, leg in @legs {
     match leg.fit(leg.offset(attitude), VectorBounds { x, y, z }) {
