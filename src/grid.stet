@@ -150,6 +150,14 @@ pub data Side { first: Index, last: Index }
 
 pub inline fn Side.size(self) -> Int { Int(@last) - Int(@first) + 1 }
 
+// The first half has the lower values, and any odd one out.
+pub inline fn Side.halves(self) -> (Side, Side) {
+  require @size() > 1
+
+  middle = (@first + @last) / 2
+  (Side { first: @first, last: middle }, Side { first: middle + 1, last: @last })
+}
+
 pub data PoseBox { sides: [Side; axis_count] }
 
 pub inline fn PoseBox.side(self, axis: Axis) -> Side { @sides[Int(axis)] }
@@ -173,17 +181,14 @@ pub inline fn PoseBox.pose_count(self) -> Int {
   count
 }
 
-// Cuts the box across an axis. The first half has the lower values, and any odd one out.
+// Cuts the box across an axis.
 pub inline fn PoseBox.halves(self, axis: Axis) -> (PoseBox, PoseBox) {
   require @side(axis).size() > 1
   claim every point: Point {
     result.0.times_covered(point) + result.1.times_covered(point) == @times_covered(point)
   }
 
-  side = @side(axis)
-  middle = (side.first + side.last) / 2
   var lower = self, upper = self
-  lower.sides[Int(axis)].last = middle
-  upper.sides[Int(axis)].first = middle + 1
+  (lower.sides[Int(axis)], upper.sides[Int(axis)]) = @side(axis).halves()
   (lower, upper)
 }

@@ -38,7 +38,7 @@ pub type Mapper {
   pub readonly grid: Grid,
   resolution: Resolution,
   // How far one step along each axis can move a mount.
-  step_lengths: [Int; axis_count],
+  pub readonly step_lengths: [Int; axis_count],
 }
 
 // The bounds that depend only on a piece's angles, which its halves can often reuse. Only the open
@@ -213,7 +213,7 @@ inline fn Mapper.decide(self, piece: Piece, orientation: Orientation) -> Decisio
 }
 
 // Picks the side along which a mount can move the farthest, since it loosens the bounds the most.
-inline fn Mapper.axis_to_split(self, box: PoseBox) -> Axis? {
+pub inline fn Mapper.axis_to_split(self, box: PoseBox) -> Axis? {
   var chosen: Axis? = none, longest = -1
   for axis in Axis.all {
     size = box.side(axis).size()

@@ -84,14 +84,8 @@ pub fn points_in(box: PoseBox) -> List<Point> {
 // Returns the trainer with its mounts and limits moved at random, and a grid of up to 4,096 poses
 // that usually crosses its envelope. One grid in four has angles from the whole circle.
 pub fn random_case(seed: u64) -> (Platform, Grid) {
-  var rng = random.new(seed), platform = trainer()
-  for edit leg in platform.legs {
-    for edit coordinate in leg.base { coordinate += jitter(edit rng) }
-    for edit coordinate in leg.cabin { coordinate += jitter(edit rng) }
-    leg.shortest += jitter(edit rng)
-    leg.longest += jitter(edit rng)
-  }
-
+  var rng = random.new(seed)
+  platform = random_platform(edit rng)
   max_angle = if rng.below(4) == 0 { 180_000 } else { 20_000 }
   var ranges = [Range.only(0); 6]
   for axis in Axis.all {
@@ -101,6 +95,38 @@ pub fn random_case(seed: u64) -> (Platform, Grid) {
   }
 
   (platform, Grid(ranges))
+}
+
+// Returns such a platform and a grid with longer sides, which are uneven in their sizes and steps.
+// The cabin stays above the base, and the grid usually crosses its envelope.
+pub fn random_block_case(seed: u64, max_poses: Int) -> (Platform, Grid) {
+  var rng = random.new(seed), axes = copy Axis.all, room = max_poses
+  platform = random_platform(edit rng)
+  rng.shuffle(edit axes)
+  var ranges = [Range.only(0); 6]
+  for axis in axes {
+    size = 1 + rng.below(min(room, if rng.below(4) == 0 { 63 } else { 9 }))
+    room /= size
+    reach = if axis.is_angle { 15_000 } else { 600_000 }
+    step = 1 + rng.below(2 * reach / size)
+    start = -rng.below(reach + 1)
+    ranges[Int(axis)] =
+      Range.of(start, start + (size - 1) * step, step) else panic("that's a range")
+  }
+
+  (platform, Grid(ranges))
+}
+
+fn random_platform(edit rng: random.Rng) -> Platform {
+  var platform = trainer()
+  for edit leg in platform.legs {
+    for edit coordinate in leg.base { coordinate += jitter(edit rng) }
+    for edit coordinate in leg.cabin { coordinate += jitter(edit rng) }
+    leg.shortest += jitter(edit rng)
+    leg.longest += jitter(edit rng)
+  }
+
+  platform
 }
 
 fn jitter(edit rng: random.Rng) -> Thousandths { Thousandths.units(rng.below(200_001) - 100_000) }
