@@ -49,6 +49,10 @@ pub fn Range.of(start: Int, end: Int, step: Int) -> Range? {
 
 pub inline fn Range.value(self, index: Index) -> Int { @start + @step * Int(index) }
 
+pub inline fn Range.span(self, side: Side) -> Interval {
+  Interval { low: @value(side.first), high: @value(side.last) }
+}
+
 pub fn Range.index_of(self, value: Int) -> Index? {
   if value < @start or value > @value(@last) or (value - @start) % @step != 0 { return none }
   i32((value - @start) / @step)
@@ -136,8 +140,7 @@ pub fn Grid.pose(self, point: Point) -> Pose {
 
 // Returns the values that a box spans along an axis.
 pub inline fn Grid.span(self, box: PoseBox, axis: Axis) -> Interval {
-  (range, side) = (@range(axis), box.side(axis))
-  Interval { low: range.value(side.first), high: range.value(side.last) }
+  @range(axis).span(box.side(axis))
 }
 
 // Says whether a value is in a box's span, at a step or between two.

@@ -36,7 +36,7 @@ pub type Resolution = Int where it >= 1
 pub type Mapper {
   pub readonly platform: Platform,
   pub readonly grid: Grid,
-  resolution: Resolution,
+  pub readonly resolution: Resolution,
   // How far one step along each axis can move a mount.
   pub readonly step_lengths: [Int; axis_count],
 }
