@@ -19,7 +19,8 @@ pub type Test = within | possible
 // Bit i stands for leg i being too long, and bit i + leg_count for its being too short.
 pub type LimitSet = u32
 
-pub const all_limits: LimitSet = (1 << (2 * leg_count)) - 1
+pub const limit_count = 2 * leg_count
+pub const all_limits: LimitSet = (1 << limit_count) - 1
 
 // No leg is too short from `bottom` on, and none is too long before `top`. They may have crossed.
 pub data Window { bottom: Level, top: Level }
@@ -36,6 +37,8 @@ pub type Stack {
   pub readonly lowest: Int,
   pub readonly step: Int,
   pub readonly height: Level,
+  // The most poses that any side has.
+  pub readonly tallest: Level,
   // The total weight of the sides that begin below each level, and of those that end below it.
   begun: [u8; max_height + 1],
   ended: [u8; max_height + 1],
@@ -56,7 +59,14 @@ pub fn Stack.new(range: Range, whole: Side, sides: [Side], unit: Unit) -> Stack 
     ended[level] += ended[level - 1]
   }
 
-  Stack { lowest: range.value(whole.first), step: range.step, height: whole.size(), begun, ended }
+  Stack {
+    lowest: range.value(whole.first),
+    step: range.step,
+    height: whole.size(),
+    tallest: sides.map(side => side.size()).max() else panic("a layer has sides"),
+    begun,
+    ended,
+  }
 }
 
 pub fn Stack.whole(self) -> Window { Window { bottom: 0, top: @height } }

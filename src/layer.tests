@@ -1,5 +1,4 @@
 import ./model
-import ./platform { Platform }
 
 type SmallResolution = Int where 1 <= it <= 3
 

@@ -1,0 +1,80 @@
+// What's needed to estimate, in 32-bit floats, where a limit cuts a column, and how far off the
+// estimate may be. An estimate is trusted only if that's too little to change the answer.
+//
+// Lengths are in thousandths of a millimeter. A leg that's at a limit, with its mounts dx and dy
+// apart, rises by sqrt(limit^2 - dx^2 - dy^2). That rise is at a level of (rise - foot) / step + 1.
+import ./column { Stack, limit_count }
+import ./platform { Leg, VectorBounds, leg_count }
+
+pub const lanes = 16
+
+// One vector.
+pub type Row = [F32; lanes]
+
+// The most that one rounding changes a number by, as a share of it.
+const rounding: F32 = F32.epsilon() / 2.0
+
+// Whole numbers and their halves are exact floats up to this, which is over 8 meters.
+const max_exact = 1 << 23
+
+pub type Gauge {
+  // The square of each limit's length.
+  pub readonly squares: [F32; limit_count],
+  pub readonly levels_per_length: F32,
+  // No leg rises by less than this, anywhere in the block.
+  pub readonly least_rise: F32,
+  // How far off dx, dy or a foot may be, just from being worked out in floats.
+  pub readonly blur: F32,
+  // How far off a level may be, from rounding a root and the steps after it.
+  pub readonly slop: F32,
+}
+
+// `offsets` and `position` are the bounds over the whole block.
+pub fn Gauge.new(
+  legs: [Leg; leg_count],
+  offsets: [VectorBounds],
+  position: VectorBounds,
+  step: Int,
+) -> Gauge {
+  var squares = [F32(0); limit_count], longest = 0, least_rise = Int.max_value(), farthest = 0
+  for i, leg in legs {
+    squares[i] = F32(leg.longest.units * leg.longest.units)
+    squares[leg_count + i] = F32(leg.shortest.units * leg.shortest.units)
+    longest = max(longest, leg.longest.units)
+    least_rise = min(least_rise, offsets[i].z.low + position.z.low)
+    farthest = max(farthest, extent(offsets[i]) + extent(position))
+  }
+
+  // A root is rounded once, and the terms of a polynomial that stands for one by less than that in
+  // all. A level that matters is then rounded at most four times.
+  levels = 2.0 * F32(longest) / F32(step) + 4.0 * F32(column.max_height + 2)
+  Gauge {
+    squares,
+    levels_per_length: F32(1.0 / F64(step)),
+    least_rise: F32(least_rise),
+    blur: if farthest < max_exact { 0.0 } else { 4.0 * rounding * F32(farthest) },
+    slop: rounding * levels,
+  }
+}
+
+fn extent(bounds: VectorBounds) -> Int {
+  var extent = 0
+  for along in [bounds.x, bounds.y, bounds.z] { extent = max(extent, max(-along.low, along.high)) }
+  extent
+}
+
+// Bounds the error in a squared rise, if dx and dy add up to at most `across`, and each may be off
+// by `blur`. It takes four roundings, of numbers no larger than `square` unless it's far below 0.
+pub inline fn noise(square: F32, across: F32, blur: F32) -> F32 {
+  (across + 2.0 * blur).mul_add(2.0 * blur, 4.5 * rounding * square)
+}
+
+// Each of these is one instruction. `min` and `max` take more, to allow for NaNs, which never
+// arise.
+pub inline fn lesser(a: F32, b: F32) -> F32 {
+  if a < b { a } else { b }
+}
+
+pub inline fn greater(a: F32, b: F32) -> F32 {
+  if a > b { a } else { b }
+}

@@ -1,0 +1,34 @@
+// A layer of a block, made ready to be counted.
+import ./column { Stack, Test, Unit }
+import ./grid { Grid, PoseBox }
+import ./layer { Layer }
+import ./tile { Strip, Tiles }
+
+pub data Sheet {
+  layer: Layer,
+  unit: Unit,
+  stack: Stack,
+  x_strips: List<Strip>,
+  y_strips: List<Strip>,
+}
+
+pub fn Sheet.new(mapped: Grid, box: PoseBox, take counted: Layer, unit: Unit) -> Sheet {
+  Sheet {
+    unit,
+    stack: Stack(mapped.range(:z), box.side(:z), counted.zs, unit),
+    x_strips: tile.strips_of(mapped.range(:x), counted.xs, unit),
+    y_strips: tile.strips_of(mapped.range(:y), counted.ys, unit),
+    layer: counted,
+  }
+}
+
+pub fn Sheet.all_tiles(self) -> Tiles { Tiles(@x_strips, @y_strips, @stack) }
+
+// How many boxes or poses pass each Test.
+pub data Passes { within: Int = 0, possible: Int = 0 }
+
+pub fn Passes.plus(self, other: Passes) -> Passes {
+  Passes { within: @within + other.within, possible: @possible + other.possible }
+}
+
+pub fn Passes.unsettled(self) -> Int { @possible - @within }
