@@ -1,0 +1,143 @@
+// Bounds the legs' offsets for up to 16 boxes of angles at once, with one box in each lane.
+import ./column { Stack, Unit }
+import ./gauge { Row, greater, lanes }
+import ./grid { Range, Side }
+import ./interval { Interval, one }
+import ./layer { Angles }
+import ./platform { Attitude, Leg, VectorBounds, leg_count }
+import ./tile { Hull }
+import ./trig { Turn }
+
+// A sine or a cosine. Knowing its range lets the offsets be worked out in vectors, with no guards.
+type Ratio = i32 where -one <= it <= one
+
+// The bounds on the sine and then the cosine, for every side that splitting makes along one axis.
+pub type TurnTable { first: Int, turns: List<[Ratio; 4]> }
+
+pub fn TurnTable.new(range: Range, whole: Side) -> TurnTable {
+  var table = TurnTable { first: whole.first, turns: List.filled(2 * whole.size(), [0; 4]) }
+  table.add(range, whole)
+  table
+}
+
+fn TurnTable.add(edit self, range: Range, side: Side) {
+  Turn { sine, cosine } = Turn.over(range.span(side))
+  @turns[@place(side)] = [i32(sine.low), i32(sine.high), i32(cosine.low), i32(cosine.high)]
+  if side.size() == 1 { return }
+  (lower, upper) = side.halves()
+  @add(range, lower)
+  @add(range, upper)
+}
+
+// Single poses get the even places. Any other side gets the odd one where it's split.
+inline fn TurnTable.place(self, side: Side) -> Int {
+  (side.first + side.last - 2 * @first) | Int(side.size() > 1)
+}
+
+pub inline fn TurnTable.get(self, side: Side) -> Turn {
+  turn = @turns[@place(side)]
+  turn_of(turn[0], turn[1], turn[2], turn[3])
+}
+
+inline fn turn_of(a: Ratio, b: Ratio, c: Ratio, d: Ratio) -> Turn {
+  Turn { sine: Interval { low: a, high: b }, cosine: Interval { low: c, high: d } }
+}
+
+// One coordinate of a leg's offset, exactly and in floats.
+pub data Along {
+  exact_low: [i32; lanes] = [0; lanes],
+  exact_high: [i32; lanes] = [0; lanes],
+  low: Row = [0.0; lanes],
+  high: Row = [0.0; lanes],
+}
+
+// The floats along z are rises at a column's lowest pose. A lane that's not in use repeats the last
+// that is, with no weight.
+pub type Bundle {
+  pub readonly offsets: [[Along; 3]; leg_count] = [[Along {}; 3]; leg_count],
+  pub readonly hulls: [Hull; leg_count] = [Hull {}; leg_count],
+  // The widest that the bounds on any coordinate of an offset are.
+  pub readonly width: F32 = 0.0,
+  pub readonly weights: [Int; lanes] = [0; lanes],
+  turns: [[[Ratio; lanes]; 4]; 3] = [[[0; lanes]; 4]; 3],
+}
+
+pub fn Bundle.new() -> Bundle { Bundle {} }
+
+pub fn Bundle.set_angles(edit self, boxes: [Angles], tables: [TurnTable; 3], unit: Unit) {
+  require 1 <= boxes.size <= lanes
+
+  for lane in 0..lanes {
+    angles = boxes[min(lane, boxes.size - 1)]
+    var weight = Int(lane < boxes.size)
+    for axis in 0..3 {
+      turn = tables[axis].turns[tables[axis].place(angles[axis])]
+      for i in 0..4 { @turns[axis][i][lane] = turn[i] }
+      weight *= unit.weight(angles[axis])
+    }
+
+    @weights[lane] = weight
+  }
+}
+
+// Updates the offsets and hulls of just the legs whose bits are set.
+pub simd fn Bundle.bound_legs(edit self, legs: [Leg; leg_count], wanted: u32, stack: Stack) {
+  var remaining = wanted, widths = [i32(0); lanes]
+  while remaining != 0 {
+    leg = remaining.trailing_zeros()
+    var ends = [[i32(0); lanes]; 6]
+    for k in 0..lanes {
+      attitude = Attitude { roll: @turn(0, k), pitch: @turn(1, k), yaw: @turn(2, k) }
+      VectorBounds { x, y, z } = legs[leg].offset(attitude)
+      (ends[0][k], ends[1][k]) = (i32(x.low), i32(x.high))
+      (ends[2][k], ends[3][k]) = (i32(y.low), i32(y.high))
+      (ends[4][k], ends[5][k]) = (i32(z.low), i32(z.high))
+    }
+
+    (x_low, x_high) = @offsets[leg][0].set(ends[0], ends[1], 0, edit widths)
+    (y_low, y_high) = @offsets[leg][1].set(ends[2], ends[3], 0, edit widths)
+    (z_low, z_high) = @offsets[leg][2].set(ends[4], ends[5], i32(stack.lowest), edit widths)
+    @hulls[leg] = Hull { x_low, x_high, y_low, y_high, z_low, z_high }
+    remaining &= remaining - 1
+  }
+
+  var width: i32 = 0
+  for k in 0..lanes { width = max(width, widths[k]) }
+  @width = F32(width)
+}
+
+inline fn Bundle.turn(self, axis: Int, k: Int) -> Turn {
+  turn_of(@turns[axis][0][k], @turns[axis][1][k], @turns[axis][2][k], @turns[axis][3][k])
+}
+
+// Returns the least and the most of the floats, which are moved by `shift`.
+inline fn Along.set(
+  edit self,
+  low: [i32; lanes],
+  high: [i32; lanes],
+  shift: i32,
+  edit widths: [i32; lanes],
+) -> (F32, F32) {
+  (@exact_low, @exact_high) = (low, high)
+  for k in 0..lanes {
+    (@low[k], @high[k]) = (F32(low[k] + shift), F32(high[k] + shift))
+  }
+
+  for k in 0..lanes { widths[k] = max(widths[k], high[k] - low[k]) }
+  var least = i32.max_value(), most = i32.min_value()
+  for k in 0..lanes { least = min(least, low[k]) }
+  for k in 0..lanes { most = max(most, high[k]) }
+  (F32(least + shift), F32(most + shift))
+}
+
+pub inline fn Bundle.offset(self, leg: Int, lane: Int) -> VectorBounds {
+  VectorBounds {
+    x: @offsets[leg][0].exact(lane),
+    y: @offsets[leg][1].exact(lane),
+    z: @offsets[leg][2].exact(lane),
+  }
+}
+
+inline fn Along.exact(self, lane: Int) -> Interval {
+  Interval { low: @exact_low[lane], high: @exact_high[lane] }
+}
