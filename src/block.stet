@@ -2,6 +2,7 @@
 //
 // A half's bounds are never wider than its whole's. So a box is split just if it's splittable and
 // unsettled, whatever became of the boxes around it, and the counts of each layer give the tally.
+import ./bundle { Bundle, TurnTable }
 import ./column { Test, Unit }
 import ./gauge { Gauge, lanes }
 import ./grid { PoseBox }
@@ -9,17 +10,21 @@ import ./layer { Angles, Layer }
 import ./mapper { Mapper }
 import ./platform { Attitude, Leg, VectorBounds, leg_count }
 import ./sheet { Passes, Sheet }
+import ./sweep { Sweep }
 import ./tally { Count, Tally }
 import ./tile { Hull, Tiles, tile_side }
-import ./trig { Turn }
 
-// A box whose columns are short enough to count, and in which the cabin stays above the base.
-pub type Block { mapper: Mapper, box: PoseBox, gauge: Gauge }
+// This keeps a block's tables small, and its counts exact in floats.
+const max_side = 128
+
+// A box whose sides are short enough to count, and in which the cabin stays above the base.
+pub type Block { mapper: Mapper, box: PoseBox, gauge: Gauge, turns: [TurnTable; 3] }
 
 pub fn Block.of(mapper: Mapper, box: PoseBox) -> Block? {
   if box.side(:z).size() > column.max_height { return none }
+  if box.sides.any(side => side.size() > max_side) { return none }
   (legs, mapped) = (mapper.platform.legs, mapper.grid)
-  attitude = attitude_over(mapper, layer.angles_of(box))
+  attitude = mapper.attitude(box)
   position = VectorBounds {
     x: mapped.span(box, :x),
     y: mapped.span(box, :y),
@@ -28,7 +33,13 @@ pub fn Block.of(mapper: Mapper, box: PoseBox) -> Block? {
 
   gauge = Gauge(legs, legs.map(leg => leg.offset(attitude)), position, mapped.range(:z).step)
   if gauge.least_rise <= 0.0 { return none }
-  Block { mapper, box, gauge }
+  turns = [
+    TurnTable(mapped.range(:roll), box.side(:roll)),
+    TurnTable(mapped.range(:pitch), box.side(:pitch)),
+    TurnTable(mapped.range(:yaw), box.side(:yaw)),
+  ]
+
+  Block { mapper, box, gauge, turns }
 }
 
 pub fn Block.tally(self) -> Tally {
@@ -59,22 +70,60 @@ pub fn Block.tally(self) -> Tally {
 
 fn Block.count(self, counted: Layer, unit: Unit) -> Passes {
   sheet = Sheet(@mapper.grid, @box, counted, unit)
-  @count_within(sheet, layer.angles_of(@box), sheet.all_tiles())
+  var scratch = Scratch {}
+  @count_within(sheet, layer.angles_of(@box), sheet.all_tiles(), Int.max_value(), edit scratch)
 }
 
-// Splits the angles, and drops the tiles and limits that the bounds settle on the way.
-fn Block.count_within(self, sheet: Sheet, angles: Angles, wider: Tiles) -> Passes {
-  if sheet.layer.count(angles) == 0 { return Passes {} }
-  tiles = wider.narrowed(@gauge, sheet.stack, @hulls(sheet, angles, wider.legs()))
-  if tiles.patches.is_empty() { return Passes {} }
-  own = if sheet.layer.has(angles) { @count_at(sheet, angles, tiles) } else { Passes {} }
-  (lower, upper) = sheet.layer.halves(angles) else return own
-  own.plus(@count_within(sheet, lower, tiles)).plus(@count_within(sheet, upper, tiles))
+data Scratch { boxes: List<Angles> = [], bundle: Bundle = Bundle(), sweep: Sweep = Sweep() }
+
+// The tiles are narrowed again once the angles have been cut down by this much.
+const narrowing_ratio = 4
+
+// Splits the angles until they fit in a bundle, and drops the tiles and limits that the bounds
+// settle on the way. The tiles were last narrowed for `narrowed_for` boxes of angles.
+fn Block.count_within(
+  self,
+  sheet: Sheet,
+  angles: Angles,
+  tiles: Tiles,
+  narrowed_for: Int,
+  edit scratch: Scratch,
+) -> Passes {
+  count = sheet.layer.count(angles)
+  if count == 0 or tiles.patches.is_empty() { return Passes {} }
+  scratch.boxes.clear()
+  if count <= lanes {
+    sheet.layer.list(angles, edit scratch.boxes)
+    return @count_bundle(sheet, tiles, edit scratch)
+  }
+
+  if count > 2 * lanes and count <= narrowed_for / narrowing_ratio {
+    fewer = tiles.narrowed(@gauge, sheet.stack, @hulls(sheet, angles, tiles.legs()))
+    return @count_within(sheet, angles, fewer, count, edit scratch)
+  }
+
+  var passes = Passes {}
+  if sheet.layer.has(angles) {
+    scratch.boxes.push(angles)
+    passes = @count_bundle(sheet, tiles, edit scratch)
+  }
+
+  (lower, upper) = sheet.layer.halves(angles) else panic("angles with many boxes have halves")
+  for half in [lower, upper] {
+    passes = passes.plus(@count_within(sheet, half, tiles, narrowed_for, edit scratch))
+  }
+
+  passes
 }
 
 // Bounds the offsets of the legs whose bits are set.
 fn Block.hulls(self, sheet: Sheet, angles: Angles, legs: u32) -> [Hull; leg_count] {
-  attitude = attitude_over(@mapper, angles)
+  attitude = Attitude {
+    roll: @turns[0].get(angles[0]),
+    pitch: @turns[1].get(angles[1]),
+    yaw: @turns[2].get(angles[2]),
+  }
+
   var hulls = [Hull {}; leg_count]
   for i, leg in @mapper.platform.legs {
     if (legs >> i) & 1 == 1 { hulls[i] = Hull.of(leg.offset(attitude), sheet.stack) }
@@ -83,36 +132,8 @@ fn Block.hulls(self, sheet: Sheet, angles: Angles, legs: u32) -> [Hull; leg_coun
   hulls
 }
 
-fn Block.count_at(self, sheet: Sheet, angles: Angles, tiles: Tiles) -> Passes {
-  (legs, stack, attitude) = (@mapper.platform.legs, sheet.stack, attitude_over(@mapper, angles))
-  offsets = legs.map(leg => leg.offset(attitude))
-  var counts = [0; 2], weight = 1
-  for side in angles { weight *= sheet.unit.weight(side) }
-  for patch in tiles.patches {
-    for lane in 0..lanes {
-      (xs, ys) = (sheet.x_strips[patch.x_strip[lane]], sheet.y_strips[patch.y_strip[lane]])
-      for i in 0..tile_side {
-        for j in 0..tile_side {
-          columns = (xs.weights[i] * ys.weights[j]).to_int() else panic("weights are whole")
-          for test in Test.all {
-            window = stack.narrowed(patch.window(lane), test, legs, patch.limits[lane], leg => {
-              stack.foot(offsets[leg], xs.spans[i], ys.spans[j])
-            })
-
-            counts[Int(test)] += weight * columns * stack.count(test, window)
-          }
-        }
-      }
-    }
-  }
-
-  Passes { within: counts[0], possible: counts[1] }
-}
-
-fn attitude_over(mapper: Mapper, angles: Angles) -> Attitude {
-  Attitude {
-    roll: Turn.over(mapper.grid.range(:roll).span(angles[0])),
-    pitch: Turn.over(mapper.grid.range(:pitch).span(angles[1])),
-    yaw: Turn.over(mapper.grid.range(:yaw).span(angles[2])),
-  }
+fn Block.count_bundle(self, sheet: Sheet, tiles: Tiles, edit scratch: Scratch) -> Passes {
+  scratch.bundle.set_angles(scratch.boxes, @turns, sheet.unit)
+  scratch.bundle.bound_legs(@mapper.platform.legs, tiles.legs(), sheet.stack)
+  scratch.sweep.count(sheet, @gauge, @mapper.platform, scratch.bundle, tiles)
 }

@@ -39,6 +39,8 @@ pub type Stack {
   pub readonly height: Level,
   // The most poses that any side has.
   pub readonly tallest: Level,
+  // Whether each pose is a side of its own.
+  pub readonly is_plain: Bool,
   // The total weight of the sides that begin below each level, and of those that end below it.
   begun: [u8; max_height + 1],
   ended: [u8; max_height + 1],
@@ -64,6 +66,7 @@ pub fn Stack.new(range: Range, whole: Side, sides: [Side], unit: Unit) -> Stack 
     step: range.step,
     height: whole.size(),
     tallest: sides.map(side => side.size()).max() else panic("a layer has sides"),
+    is_plain: sides.size == whole.size(),
     begun,
     ended,
   }
@@ -72,10 +75,10 @@ pub fn Stack.new(range: Range, whole: Side, sides: [Side], unit: Unit) -> Stack 
 pub fn Stack.whole(self) -> Window { Window { bottom: 0, top: @height } }
 
 // Returns the weight of the boxes that pass a test, given the column's window for that test.
-pub inline fn Stack.count(self, test: Test, window: Window) -> Int {
+pub inline fn Stack.count(self, test: Test, window: Window) -> u8 {
   match test {
-    :within => max(Int(@ended[window.top]) - Int(@begun[window.bottom]), 0)
-    :possible => max(Int(@begun[window.top]) - Int(@ended[window.bottom]), 0)
+    :within => @ended[window.top].saturating_sub(@begun[window.bottom])
+    :possible => @begun[window.top].saturating_sub(@ended[window.bottom])
   }
 }
 

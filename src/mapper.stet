@@ -224,17 +224,20 @@ pub inline fn Mapper.axis_to_split(self, box: PoseBox) -> Axis? {
   chosen
 }
 
+pub inline fn Mapper.attitude(self, box: PoseBox) -> Attitude {
+  Attitude {
+    roll: Turn.over(@grid.span(box, :roll)),
+    pitch: Turn.over(@grid.span(box, :pitch)),
+    yaw: Turn.over(@grid.span(box, :yaw)),
+  }
+}
+
 fn Mapper.orientation(self, piece: Piece) -> Orientation {
   claim every pose: ExactPose {
     if @covers(piece.box, pose) { @bounds(result, all_legs, pose) }
   }
 
-  attitude = Attitude {
-    roll: Turn.over(@grid.span(piece.box, :roll)),
-    pitch: Turn.over(@grid.span(piece.box, :pitch)),
-    yaw: Turn.over(@grid.span(piece.box, :yaw)),
-  }
-
+  attitude = @attitude(piece.box)
   var offsets = [@platform.legs[0].offset(attitude); leg_count]
   for leg in 1..leg_count { offsets[leg] = @platform.legs[leg].offset(attitude) }
   Orientation { attitude, offsets }

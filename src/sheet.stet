@@ -10,6 +10,8 @@ pub data Sheet {
   stack: Stack,
   x_strips: List<Strip>,
   y_strips: List<Strip>,
+  // Whether each column has just one x and one y.
+  has_single_columns: Bool,
 }
 
 pub fn Sheet.new(mapped: Grid, box: PoseBox, take counted: Layer, unit: Unit) -> Sheet {
@@ -18,6 +20,7 @@ pub fn Sheet.new(mapped: Grid, box: PoseBox, take counted: Layer, unit: Unit) ->
     stack: Stack(mapped.range(:z), box.side(:z), counted.zs, unit),
     x_strips: tile.strips_of(mapped.range(:x), counted.xs, unit),
     y_strips: tile.strips_of(mapped.range(:y), counted.ys, unit),
+    has_single_columns: (counted.xs + counted.ys).all(side => side.size() == 1),
     layer: counted,
   }
 }

@@ -71,13 +71,6 @@ pub data Patch {
   limits: [LimitSet; lanes] = [0; lanes],
 }
 
-pub inline fn Patch.window(self, lane: Int) -> Window {
-  Window {
-    bottom: @bottom[lane].to_int(0, column.max_height) else panic("that's a level"),
-    top: @top[lane].to_int(0, column.max_height) else panic("that's a level"),
-  }
-}
-
 pub inline fn Patch.all_limits(self) -> LimitSet {
   var limits: LimitSet = 0
   for k in 0..lanes { limits |= @limits[k] }
