@@ -2,10 +2,11 @@
 //
 // A half's bounds are never wider than its whole's. So a box is split just if it's splittable and
 // unsettled, whatever became of the boxes around it, and the counts of each layer give the tally.
+import parallel
 import ./bundle { Bundle, TurnTable }
 import ./column { Test, Unit }
 import ./gauge { Gauge, lanes }
-import ./grid { PoseBox }
+import ./grid { Axis, PoseBox }
 import ./layer { Angles, Layer }
 import ./mapper { Mapper }
 import ./platform { Attitude, Leg, VectorBounds, leg_count }
@@ -19,6 +20,26 @@ const max_side = 128
 
 // A box whose sides are short enough to count, and in which the cabin stays above the base.
 pub type Block { mapper: Mapper, box: PoseBox, gauge: Gauge, turns: [TurnTable; 3] }
+
+// With fewer positions than this, most of the work is on angles, and splitting does less of it.
+const least_positions = 64
+
+// With steps along z that are finer than this share of a leg, too many estimates are doubtful.
+const most_steps_per_leg = 50_000
+
+// Says whether a box may be a block, or split into some, that would repay the work of setting up.
+pub fn is_worth_seeking(mapper: Mapper, box: PoseBox, least_boxes: Int) -> Bool {
+  var boxes = 1
+  for axis in Axis.all {
+    if axis is :roll and boxes < min(least_positions, least_boxes) { return false }
+    longest = if axis is :z { column.max_height } else { max_side }
+    boxes *= min(box.side(axis).size(), longest).ceil_div(mapper.resolution)
+  }
+
+  step = mapper.grid.range(:z).step
+  boxes >= least_boxes
+    and mapper.platform.legs.all(leg => leg.longest.units <= most_steps_per_leg * step)
+}
 
 pub fn Block.of(mapper: Mapper, box: PoseBox) -> Block? {
   if box.side(:z).size() > column.max_height { return none }
@@ -42,18 +63,38 @@ pub fn Block.of(mapper: Mapper, box: PoseBox) -> Block? {
   Block { mapper, box, gauge, turns }
 }
 
-pub fn Block.tally(self) -> Tally {
-  var splittable = Passes {}, smallest = Passes {}, poses = Passes {}
+// Threads share out a block's work in jobs of up to this many boxes of angles.
+const angles_per_job = 512
+
+// A job counts a sheet's boxes within some angles, or else only those with just these angles.
+data Job { sheet: Int, angles: Angles, has_parts: Bool }
+
+pub fn Block.tally(self, job_size: Int = angles_per_job) -> Tally {
+  var sheets = List<Sheet>(), jobs = List<Job>()
   for each_layer in layer.layers_of(@mapper, @box) {
-    boxes = @count(each_layer, :boxes)
-    match each_layer.role {
-      :splittable => splittable = splittable.plus(boxes)
-      :smallest => {
-        smallest = boxes
-        poses = if @mapper.resolution == 1 { boxes } else { @count(each_layer, :poses) }
-      }
+    sheets.push(Sheet(@mapper.grid, @box, each_layer, :boxes))
+    if each_layer.role is :smallest and @mapper.resolution > 1 {
+      sheets.push(Sheet(@mapper.grid, @box, each_layer, :poses))
     }
   }
+
+  for i, sheet in sheets {
+    add_jobs(edit jobs, i, sheet.layer, layer.angles_of(@box), job_size)
+  }
+
+  var splittable = Passes {}, smallest = Passes {}, poses = Passes {}
+  for i, passes in parallel.map(jobs, job => @count(sheets[job.sheet], job)) {
+    sheet = sheets[jobs[i].sheet]
+    if sheet.unit is :poses {
+      poses = poses.plus(passes)
+    } else if sheet.layer.role is :smallest {
+      smallest = smallest.plus(passes)
+    } else {
+      splittable = splittable.plus(passes)
+    }
+  }
+
+  if @mapper.resolution == 1 { poses = smallest }
 
   // Each split makes one more box. That goes for the splits that are made, and also for those that
   // would cut a reachable box into its smallest ones.
@@ -68,10 +109,23 @@ pub fn Block.tally(self) -> Tally {
   Tally { reachable, impossible, uncertain }
 }
 
-fn Block.count(self, counted: Layer, unit: Unit) -> Passes {
-  sheet = Sheet(@mapper.grid, @box, counted, unit)
+fn add_jobs(edit jobs: List<Job>, sheet: Int, counted: Layer, angles: Angles, job_size: Int) {
+  count = counted.count(angles)
+  if count == 0 { return }
+  if count <= job_size { return jobs.push(Job { sheet, angles, has_parts: true }) }
+  if counted.has(angles) { jobs.push(Job { sheet, angles, has_parts: false }) }
+  (lower, upper) = counted.halves(angles) else panic("angles with many boxes have halves")
+  add_jobs(edit jobs, sheet, counted, lower, job_size)
+  add_jobs(edit jobs, sheet, counted, upper, job_size)
+}
+
+fn Block.count(self, sheet: Sheet, job: Job) -> Passes {
   var scratch = Scratch {}
-  @count_within(sheet, layer.angles_of(@box), sheet.all_tiles(), Int.max_value(), edit scratch)
+  if not job.has_parts {
+    return @count_alone(sheet, job.angles, sheet.tiles, edit scratch)
+  }
+
+  @count_within(sheet, job.angles, sheet.tiles, Int.max_value(), edit scratch)
 }
 
 data Scratch { boxes: List<Angles> = [], bundle: Bundle = Bundle(), sweep: Sweep = Sweep() }
@@ -91,8 +145,8 @@ fn Block.count_within(
 ) -> Passes {
   count = sheet.layer.count(angles)
   if count == 0 or tiles.patches.is_empty() { return Passes {} }
-  scratch.boxes.clear()
   if count <= lanes {
+    scratch.boxes.clear()
     sheet.layer.list(angles, edit scratch.boxes)
     return @count_bundle(sheet, tiles, edit scratch)
   }
@@ -103,11 +157,7 @@ fn Block.count_within(
   }
 
   var passes = Passes {}
-  if sheet.layer.has(angles) {
-    scratch.boxes.push(angles)
-    passes = @count_bundle(sheet, tiles, edit scratch)
-  }
-
+  if sheet.layer.has(angles) { passes = @count_alone(sheet, angles, tiles, edit scratch) }
   (lower, upper) = sheet.layer.halves(angles) else panic("angles with many boxes have halves")
   for half in [lower, upper] {
     passes = passes.plus(@count_within(sheet, half, tiles, narrowed_for, edit scratch))
@@ -130,6 +180,18 @@ fn Block.hulls(self, sheet: Sheet, angles: Angles, legs: u32) -> [Hull; leg_coun
   }
 
   hulls
+}
+
+fn Block.count_alone(
+  self,
+  sheet: Sheet,
+  angles: Angles,
+  tiles: Tiles,
+  edit scratch: Scratch,
+) -> Passes {
+  scratch.boxes.clear()
+  scratch.boxes.push(angles)
+  @count_bundle(sheet, tiles, edit scratch)
 }
 
 fn Block.count_bundle(self, sheet: Sheet, tiles: Tiles, edit scratch: Scratch) -> Passes {

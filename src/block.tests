@@ -6,7 +6,8 @@ type SmallResolution = Int where 1 <= it <= 3
 
 fn expect_plain_tally(mapper: Mapper) {
   block = Block.of(mapper, mapper.grid.whole()) else panic("that's a block")
-  expect block.tally() == Tally.of(mapper.work_on(mapper.whole(), Int.max_value()).marked)
+  plain = Tally.of(mapper.work_on(mapper.whole(), Int.max_value()).marked)
+  expect block.tally() == plain and block.tally(job_size: 5) == plain
 }
 
 test "a block's tally is that of the boxes that it splits into" (

@@ -68,12 +68,6 @@ fn read_platform(options: Options) -> Platform {
   Platform.parse(source) catch e { fail Failure.bad_input("{options.platform.text()}: {e}") }
 }
 
-fn count_boxes(mapper: Mapper) -> Tally {
-  var tally = Tally {}
-  survey.run(mapper, boxes => Tally.of(boxes), part => tally.add(part))
-  tally
-}
-
 // The boxes are written as they're found, as there may be too many to keep in memory.
 fn count_and_save_boxes(mapper: Mapper, path: Path) -> Tally {
   var tally = Tally {}
@@ -95,7 +89,7 @@ fn count_and_save_boxes(mapper: Mapper, path: Path) -> Tally {
 }
 
 fn map_grid(mapper: Mapper, options: Options) -> Tally {
-  file = options.boxes else return count_boxes(mapper)
+  file = options.boxes else return survey.count(mapper)
   is_input = io.is_same_file(file.path(), options.platform.path()) catch e {
     fail Failure.write_failed("the boxes weren't saved: {e}")
   }

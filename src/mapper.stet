@@ -84,6 +84,21 @@ pub fn Mapper.work_on(self, piece: Piece, budget: Int) -> Progress {
   progress
 }
 
+// Marks the piece or splits it once.
+pub fn Mapper.step(self, piece: Piece) -> Progress {
+  claim every point: Point {
+    result.times_covered(point) == piece.box.times_covered(point)
+  }
+
+  match @decide(piece, @orientation(piece)) {
+    :mark(verdict) => Progress { marked: [MarkedBox { box: piece.box, verdict }] }
+    :split(axis, open_legs) => {
+      (lower, upper) = @halves(piece.box, axis, open_legs)
+      Progress { unfinished: [lower, upper] }
+    }
+  }
+}
+
 // Returns the map's box that has this pose, by making only the splits that lead to it.
 pub fn Mapper.box_at(self, point: Point) -> MarkedBox {
   require @grid.whole().has(point)

@@ -10,22 +10,25 @@ pub data Sheet {
   stack: Stack,
   x_strips: List<Strip>,
   y_strips: List<Strip>,
+  tiles: Tiles,
   // Whether each column has just one x and one y.
   has_single_columns: Bool,
 }
 
 pub fn Sheet.new(mapped: Grid, box: PoseBox, take counted: Layer, unit: Unit) -> Sheet {
+  stack = Stack(mapped.range(:z), box.side(:z), counted.zs, unit)
+  x_strips = tile.strips_of(mapped.range(:x), counted.xs, unit)
+  y_strips = tile.strips_of(mapped.range(:y), counted.ys, unit)
   Sheet {
     unit,
-    stack: Stack(mapped.range(:z), box.side(:z), counted.zs, unit),
-    x_strips: tile.strips_of(mapped.range(:x), counted.xs, unit),
-    y_strips: tile.strips_of(mapped.range(:y), counted.ys, unit),
+    tiles: Tiles(x_strips, y_strips, stack),
+    stack,
+    x_strips,
+    y_strips,
     has_single_columns: (counted.xs + counted.ys).all(side => side.size() == 1),
     layer: counted,
   }
 }
-
-pub fn Sheet.all_tiles(self) -> Tiles { Tiles(@x_strips, @y_strips, @stack) }
 
 // How many boxes or poses pass each Test.
 pub data Passes { within: Int = 0, possible: Int = 0 }

@@ -6,13 +6,20 @@
 // rounds. The rounds don't depend on the threads, so even the order of the boxes is always the
 // same.
 import parallel
+import ./block { Block }
 import ./mapper { Mapper, MarkedBox, Piece }
+import ./tally { Tally }
 
 type Count = Int where it >= 1
 
 // A round should be long beside one piece, so that threads seldom wait for the last of them, and
 // short enough that its results don't take much memory.
-pub data Pace { boxes_per_piece: Count = 2048, pieces_per_round: Count = 1024 }
+pub data Pace {
+  boxes_per_piece: Count = 2048,
+  pieces_per_round: Count = 1024,
+  // A box that can't split into this many is quicker to split than to count as a block.
+  least_block_boxes: Count = 32_768,
+}
 
 // Calls `digest` on each batch of boxes, on the thread that found them, and passes the results to
 // `collect` in order.
@@ -22,16 +29,52 @@ pub fn run<R: Owned, E>(
   collect: fn(take R) fails E,
   pace: Pace = Pace {},
 ) {
-  var waiting: List<Piece> = [mapper.whole()]
+  work_in_rounds(mapper.whole(), pace, collect, piece => {
+    progress = mapper.work_on(piece, pace.boxes_per_piece)
+    (digest(progress.marked), take progress.unfinished)
+  })
+}
+
+// Counts the boxes that `run` would find. That's far quicker, as most are counted in blocks.
+pub fn count(mapper: Mapper, pace: Pace = Pace {}) -> Tally {
+  var tally = Tally {}
+  work_in_rounds(
+    mapper.whole(),
+    pace,
+    part => tally.add(part),
+    piece => { count_some(mapper, piece, pace) },
+  )
+
+  tally
+}
+
+// Returns the tally of some of a piece, and the pieces that are left.
+fn count_some(mapper: Mapper, piece: Piece, pace: Pace) -> (Tally, List<Piece>) {
+  seeks_blocks = block.is_worth_seeking(mapper, piece.box, pace.least_block_boxes)
+  progress = if seeks_blocks {
+    mapper.step(piece)
+  } else {
+    mapper.work_on(piece, pace.boxes_per_piece)
+  }
+
+  if seeks_blocks and progress.marked.is_empty() and Block.of(mapper, piece.box) is some(found) {
+    return (found.tally(), [])
+  }
+
+  (Tally.of(progress.marked), take progress.unfinished)
+}
+
+fn work_in_rounds<R: Owned, E>(
+  whole: Piece,
+  pace: Pace,
+  collect: fn(take R) fails E,
+  work: pure fn(Piece) -> (R, List<Piece>),
+) {
+  var waiting: List<Piece> = [whole]
   while not waiting.is_empty() {
     // The newest pieces are the smallest, so taking them first keeps the list short.
     round = waiting.split_off(max(waiting.size - pace.pieces_per_round, 0))
-    results = parallel.map(round, piece => {
-      progress = mapper.work_on(piece, pace.boxes_per_piece)
-      (digest(progress.marked), take progress.unfinished)
-    })
-
-    for (result, unfinished) in take results {
+    for (result, unfinished) in take parallel.map(round, piece => work(piece)) {
       collect(result)
       waiting.append(unfinished)
     }

@@ -21,6 +21,37 @@ test "at any pace, it finds the boxes of one unbroken run" (
   expect boxes.sorted_by(corner) == unbroken.sorted_by(corner)
 }
 
+type SmallResolution = Int where 1 <= it <= 3
+
+test "at any pace, it counts the boxes of one unbroken run" (
+  seed: u64,
+  has_long_sides: Bool,
+  resolution: SmallResolution,
+  pace: [SmallCount; 3],
+) {
+  (platform, grid) = if has_long_sides {
+    model.random_block_case(seed, 5000)
+  } else {
+    model.random_case(seed)
+  }
+
+  mapper = Mapper(platform, grid, resolution)
+  counted = count(mapper, Pace {
+    boxes_per_piece: pace[0],
+    pieces_per_round: pace[1],
+    least_block_boxes: pace[2],
+  })
+
+  expect counted == Tally.of(mapper.work_on(mapper.whole(), Int.max_value()).marked)
+}
+
+test "a grid that's too tall for a block, and reaches below the base, is counted in parts" {
+  grid = model.grid_of([(:x, -1500, 1500, 250), (:z, -5000, 1000, 40), (:roll, -10, 10, 5)])
+  mapper = Mapper(model.trainer(), grid)
+  expect count(mapper, Pace { least_block_boxes: 100 })
+    == Tally.of(mapper.work_on(mapper.whole(), Int.max_value()).marked)
+}
+
 test "work that's all in one corner of the grid is still shared out in small batches" {
   grid = model.grid_of([(:x, -2000, 100_000, 10), (:y, -2000, 100_000, 10)])
   var sizes = List<Int>()
