@@ -4,16 +4,17 @@
 // unsettled, whatever became of the boxes around it, and the counts of each layer give the tally.
 import parallel
 import ./bundle { Bundle, TurnTable }
-import ./column { Test, Unit }
+import ./column { limit_count }
 import ./gauge { Gauge, lanes }
 import ./grid { Axis, PoseBox }
+import ./hull { Hull }
 import ./layer { Angles, Layer }
 import ./mapper { Mapper }
 import ./platform { Attitude, Leg, VectorBounds, leg_count }
 import ./sheet { Passes, Sheet }
 import ./sweep { Sweep }
 import ./tally { Count, Tally }
-import ./tile { Hull, Tiles, tile_side }
+import ./tile { Tiles, tile_side }
 
 // This keeps a block's tables small, and its counts exact in floats.
 const max_side = 128
@@ -167,16 +168,18 @@ fn Block.count_within(
 }
 
 // Bounds the offsets of the legs whose bits are set.
-fn Block.hulls(self, sheet: Sheet, angles: Angles, legs: u32) -> [Hull; leg_count] {
+fn Block.hulls(self, sheet: Sheet, angles: Angles, legs: u32) -> [Hull; limit_count] {
   attitude = Attitude {
     roll: @turns[0].get(angles[0]),
     pitch: @turns[1].get(angles[1]),
     yaw: @turns[2].get(angles[2]),
   }
 
-  var hulls = [Hull {}; leg_count]
+  var hulls = [Hull {}; limit_count]
   for i, leg in @mapper.platform.legs {
-    if (legs >> i) & 1 == 1 { hulls[i] = Hull.of(leg.offset(attitude), sheet.stack) }
+    if (legs >> i) & 1 == 0 { continue }
+    hull = Hull.around(leg.offset(attitude), sheet.stack.lowest)
+    (hulls[i], hulls[leg_count + i]) = (hull, hull)
   }
 
   hulls

@@ -1,11 +1,11 @@
 // Bounds the legs' offsets for up to 16 boxes of angles at once, with one box in each lane.
-import ./column { Stack, Unit }
+import ./column { Bound, Stack, Unit, limit_count }
 import ./gauge { Row, greater, lanes }
 import ./grid { Range, Side }
+import ./hull { Ends, Hull }
 import ./interval { Interval, one }
 import ./layer { Angles }
 import ./platform { Attitude, Leg, VectorBounds, leg_count }
-import ./tile { Hull }
 import ./trig { Turn }
 
 // A sine or a cosine. Knowing its range lets the offsets be worked out in vectors, with no guards.
@@ -49,13 +49,13 @@ pub data Along {
   exact_high: [i32; lanes] = [0; lanes],
   low: Row = [0.0; lanes],
   high: Row = [0.0; lanes],
+  ends: Ends = Ends {},
 }
 
 // The floats along z are rises at a column's lowest pose. A lane that's not in use repeats the last
 // that is, with no weight.
 pub type Bundle {
   pub readonly offsets: [[Along; 3]; leg_count] = [[Along {}; 3]; leg_count],
-  pub readonly hulls: [Hull; leg_count] = [Hull {}; leg_count],
   // The widest that the bounds on any coordinate of an offset are.
   pub readonly width: F32 = 0.0,
   pub readonly weights: [Int; lanes] = [0; lanes],
@@ -80,7 +80,7 @@ pub fn Bundle.set_angles(edit self, boxes: [Angles], tables: [TurnTable; 3], uni
   }
 }
 
-// Updates the offsets and hulls of just the legs whose bits are set.
+// Updates the offsets of just the legs whose bits are set.
 pub simd fn Bundle.bound_legs(edit self, legs: [Leg; leg_count], wanted: u32, stack: Stack) {
   var remaining = wanted, widths = [i32(0); lanes]
   while remaining != 0 {
@@ -94,10 +94,9 @@ pub simd fn Bundle.bound_legs(edit self, legs: [Leg; leg_count], wanted: u32, st
       (ends[4][k], ends[5][k]) = (i32(z.low), i32(z.high))
     }
 
-    (x_low, x_high) = @offsets[leg][0].set(ends[0], ends[1], 0, edit widths)
-    (y_low, y_high) = @offsets[leg][1].set(ends[2], ends[3], 0, edit widths)
-    (z_low, z_high) = @offsets[leg][2].set(ends[4], ends[5], i32(stack.lowest), edit widths)
-    @hulls[leg] = Hull { x_low, x_high, y_low, y_high, z_low, z_high }
+    @offsets[leg][0].set(ends[0], ends[1], 0, edit widths)
+    @offsets[leg][1].set(ends[2], ends[3], 0, edit widths)
+    @offsets[leg][2].set(ends[4], ends[5], i32(stack.lowest), edit widths)
     remaining &= remaining - 1
   }
 
@@ -110,24 +109,46 @@ inline fn Bundle.turn(self, axis: Int, k: Int) -> Turn {
   turn_of(@turns[axis][0][k], @turns[axis][1][k], @turns[axis][2][k], @turns[axis][3][k])
 }
 
-// Returns the least and the most of the floats, which are moved by `shift`.
+// The floats are moved by `shift`.
 inline fn Along.set(
   edit self,
   low: [i32; lanes],
   high: [i32; lanes],
   shift: i32,
   edit widths: [i32; lanes],
-) -> (F32, F32) {
+) {
   (@exact_low, @exact_high) = (low, high)
   for k in 0..lanes {
     (@low[k], @high[k]) = (F32(low[k] + shift), F32(high[k] + shift))
   }
 
   for k in 0..lanes { widths[k] = max(widths[k], high[k] - low[k]) }
+  (least_low, most_low) = extremes(low)
+  (least_high, most_high) = extremes(high)
+  @ends = Ends {
+    least_low: F32(least_low + shift),
+    most_low: F32(most_low + shift),
+    least_high: F32(least_high + shift),
+    most_high: F32(most_high + shift),
+  }
+}
+
+inline fn extremes(values: [i32; lanes]) -> (i32, i32) {
   var least = i32.max_value(), most = i32.min_value()
-  for k in 0..lanes { least = min(least, low[k]) }
-  for k in 0..lanes { most = max(most, high[k]) }
-  (F32(least + shift), F32(most + shift))
+  for k in 0..lanes { least = min(least, values[k]) }
+  for k in 0..lanes { most = max(most, values[k]) }
+  (least, most)
+}
+
+// Returns a hull for each limit, given the bounds that are compared with each kind.
+pub inline fn Bundle.hulls(self, shortest: Bound, longest: Bound) -> [Hull; limit_count] {
+  var hulls = [Hull {}; limit_count]
+  for leg in 0..leg_count {
+    (x, y, z) = (@offsets[leg][0].ends, @offsets[leg][1].ends, @offsets[leg][2].ends)
+    (hulls[leg], hulls[leg_count + leg]) = (Hull.of(x, y, z, longest), Hull.of(x, y, z, shortest))
+  }
+
+  hulls
 }
 
 pub inline fn Bundle.offset(self, leg: Int, lane: Int) -> VectorBounds {

@@ -3,7 +3,9 @@ import ./layer
 import ./mapper { Mapper }
 import ./model
 
-test "each lane has the offsets of its own angles, and the hulls hold them all" (seed: u64) {
+test "each lane has the offsets of its own angles, which lie between the bundle's ends" (
+  seed: u64,
+) {
   (platform, mapped) = model.random_case(seed)
   (whole, axes) = (mapped.whole(), [Axis.roll, :pitch, :yaw])
   tables = [
@@ -27,10 +29,11 @@ test "each lane has the offsets of its own angles, and the hulls hold them all" 
       for i, leg in platform.legs {
         offset = leg.offset(Attitude { roll: turns[0], pitch: turns[1], yaw: turns[2] })
         expect bundle.offset(i, lane) == offset
-        (own, hull) = (Hull.of(offset, stack), bundle.hulls[i])
-        expect hull.x_low <= own.x_low and own.x_high <= hull.x_high
-        expect hull.y_low <= own.y_low and own.y_high <= hull.y_high
-        expect hull.z_low <= own.z_low and own.z_high <= hull.z_high
+        for axis, own in [offset.x, offset.y, offset.z.plus(Interval.exactly(stack.lowest))] {
+          ends = bundle.offsets[i][axis].ends
+          expect ends.least_low <= F32(own.low) <= ends.most_low
+          expect ends.least_high <= F32(own.high) <= ends.most_high
+        }
       }
     }
   }

@@ -16,6 +16,9 @@ pub type Level = Int where 0 <= it <= max_height
 // some leg past one.
 pub type Test = within | possible
 
+// One end of the bounds on a leg's length, or both at once.
+pub type Bound = lower | upper | both
+
 // Bit i stands for leg i being too long, and bit i + leg_count for its being too short.
 pub type LimitSet = u32
 
@@ -37,8 +40,9 @@ pub type Stack {
   pub readonly lowest: Int,
   pub readonly step: Int,
   pub readonly height: Level,
-  // The most poses that any side has.
-  pub readonly tallest: Level,
+  // The fewest and the most poses that a side has.
+  shortest: Level,
+  tallest: Level,
   // Whether each pose is a side of its own.
   pub readonly is_plain: Bool,
   // The total weight of the sides that begin below each level, and of those that end below it.
@@ -61,18 +65,24 @@ pub fn Stack.new(range: Range, whole: Side, sides: [Side], unit: Unit) -> Stack 
     ended[level] += ended[level - 1]
   }
 
+  sizes = sides.map(side => side.size())
   Stack {
     lowest: range.value(whole.first),
     step: range.step,
     height: whole.size(),
-    tallest: sides.map(side => side.size()).max() else panic("a layer has sides"),
+    shortest: sizes.min() else panic("a layer has sides"),
+    tallest: sizes.max() else panic("a layer has sides"),
     is_plain: sides.size == whole.size(),
     begun,
     ended,
   }
 }
 
-pub fn Stack.whole(self) -> Window { Window { bottom: 0, top: @height } }
+// No box passes a test unless the top of its window is this far above the bottom. A tall box can be
+// possible even if they've crossed, as it may span them both.
+pub inline fn Stack.least_gap(self, test: Test) -> Int {
+  if test is :within { @shortest } else { 2 - @tallest }
+}
 
 // Returns the weight of the boxes that pass a test, given the column's window for that test.
 pub inline fn Stack.count(self, test: Test, window: Window) -> u8 {

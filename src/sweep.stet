@@ -4,7 +4,7 @@
 // estimate is too near a pose to be trusted are worked out again in integers.
 import masks
 import ./bundle { Along, Bundle }
-import ./column { LimitSet, Test, Window }
+import ./column { Bound, LimitSet, Test, Window }
 import ./gauge { Gauge, Row, greater, lanes, lesser }
 import ./platform { Platform, leg_count }
 import ./sheet { Passes, Sheet }
@@ -16,10 +16,8 @@ const tile_size = tile_side * tile_side
 // rounds to an end of the column's window, unless it's within twice the tolerance of the next down.
 type Levels = [Row; tile_size]
 
-// Which bound on a leg's length is estimated. If they're very close, one estimate does for both.
-type Bound = lower | upper | both
-
-// If a bundle's bounds are narrower than this share of a step, few poses fall between them.
+// If a bundle's bounds are narrower than this share of a step, few poses fall between them, and one
+// estimate does for both.
 const max_thin_width: F32 = 0.002
 
 // Space that's reused from one bundle to the next.
@@ -48,11 +46,11 @@ data Doubt {
   top: F32,
 }
 
-// The tests that one count stands for.
-table Tests | first: Int | last: Int {
-  within    | 0          | 0
-  possible  | 1          | 1
-  both      | 0          | 1
+// The tests that one estimate is for, and the bounds that set each end of its window.
+table Tests | first: Test | last: Test | at_bottom: Bound | at_top: Bound {
+  within    | :within     | :within    | :lower           | :upper
+  possible  | :possible   | :possible  | :upper           | :lower
+  both      | :within     | :possible  | :both            | :both
 }
 
 pub fn Sweep.count(
@@ -72,7 +70,7 @@ pub fn Sweep.count(
   }
 
   for doubt in @doubts {
-    for test in doubt.tests.first..=doubt.tests.last {
+    for test in Int(doubt.tests.first)..=Int(doubt.tests.last) {
       counts[test] += doubt.correction(Test.all[test], sheet, platform, bundle)
     }
   }
@@ -103,30 +101,45 @@ inline fn Doubt.correction(
 
 // The integer work on doubts has to stay out of here, or the build makes no version for AVX-512.
 simd fn Sweep.estimate_tiles(edit self, sheet: Sheet, gauge: Gauge, bundle: Bundle, tiles: Tiles) {
-  is_thin = sheet.has_single_columns and bundle.width * gauge.levels_per_length < max_thin_width
-  blur = gauge.blur + if is_thin { bundle.width / 2.0 } else { 0.0 }
+  if sheet.has_single_columns and bundle.width * gauge.levels_per_length < max_thin_width {
+    @pass(sheet, gauge, bundle, tiles, :both)
+  } else {
+    @pass(sheet, gauge, bundle, tiles, :within)
+    @pass(sheet, gauge, bundle, tiles, :possible)
+  }
+}
+
+inline fn Sweep.pass(
+  edit self,
+  sheet: Sheet,
+  gauge: Gauge,
+  bundle: Bundle,
+  tiles: Tiles,
+  tests: Tests,
+) {
+  hulls = bundle.hulls(tests.at_bottom, tests.at_top)
+  blur = gauge.blur + if tests is :both { bundle.width / 2.0 } else { 0.0 }
   for wider in tiles.patches {
     var patch = copy wider
-    var live = patch.narrow(gauge, sheet.stack, bundle.hulls, blur, edit @rises)
+    var live = patch.narrow(gauge, sheet.stack, tests.last, hulls, blur, edit @rises)
     if live == 0 { continue }
     tolerances = tolerances(patch, gauge, blur, @rises)
     while live != 0 {
       lane = live.trailing_zeros()
       (xs, ys) = (sheet.x_strips[patch.x_strip[lane]], sheet.y_strips[patch.y_strip[lane]])
       tile = Tile { sheet, gauge, bundle, patch, lane, xs, ys, tolerance: tolerances[lane] }
-      if is_thin {
-        @estimate(tile, at_bottom: :both, at_top: :both)
-        if sheet.stack.is_plain {
-          @add_up(tile, :both)
-        } else {
-          @add_up(tile, :within)
-          @add_up(tile, :possible)
-        }
+      tile.estimate_end(false, tests.at_bottom, edit @bottoms)
+      tile.estimate_end(true, tests.at_top, edit @tops)
+      if sheet.stack.is_plain {
+        @add_up(tile, tests, (bottom, top) => greater(rounded(top) - rounded(bottom), 0.0))
       } else {
-        @estimate(tile, at_bottom: :lower, at_top: :upper)
-        @add_up(tile, :within)
-        @estimate(tile, at_bottom: :upper, at_top: :lower)
-        @add_up(tile, :possible)
+        if tests is not :possible {
+          @add_up(tile, :within, (bottom, top) => tile.count(:within, bottom, top))
+        }
+
+        if tests is not :within {
+          @add_up(tile, :possible, (bottom, top) => tile.count(:possible, bottom, top))
+        }
       }
 
       live &= live - 1
@@ -166,11 +179,6 @@ data Tile {
   xs: read Strip,
   ys: read Strip,
   tolerance: F32,
-}
-
-inline fn Sweep.estimate(edit self, tile: Tile, at_bottom: Bound, at_top: Bound) {
-  tile.estimate_end(false, at_bottom, edit @bottoms)
-  tile.estimate_end(true, at_top, edit @tops)
 }
 
 inline fn Tile.estimate_end(self, is_top: Bool, bound: Bound, edit out: Levels) {
@@ -249,17 +257,11 @@ inline fn window_of(bottom: F32, top: F32) -> Window {
   }
 }
 
-inline fn Sweep.add_up(edit self, tile: Tile, tests: Tests) {
-  stack = tile.sheet.stack
-  if tests is :both or stack.is_plain {
-    @add_counts(tile, tests, (bottom, top) => greater(rounded(top) - rounded(bottom), 0.0))
-  } else {
-    test: Test = if tests is :within { :within } else { :possible }
-    @add_counts(tile, tests, (bottom, top) => F32(i32(stack.count(test, window_of(bottom, top)))))
-  }
+inline fn Tile.count(self, test: Test, bottom: F32, top: F32) -> F32 {
+  F32(i32(@sheet.stack.count(test, window_of(bottom, top))))
 }
 
-inline fn Sweep.add_counts(edit self, tile: Tile, tests: Tests, count: fn(F32, F32) -> F32) {
+inline fn Sweep.add_up(edit self, tile: Tile, tests: Tests, count: fn(F32, F32) -> F32) {
   var sum = [F32(0); lanes], excess = [F32(0); lanes]
   for i in 0..tile_side {
     var strip_sum = [F32(0); lanes]

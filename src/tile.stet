@@ -1,11 +1,12 @@
 // Groups a layer's columns into square tiles, and finds which tiles and limits matter over a range
 // of angles. Most tiles are wholly impossible, and most of the rest are cut by only a few limits.
 import masks
-import ./column { LimitSet, Stack, Unit, Window, all_limits, limit_count }
+import ./column { LimitSet, Stack, Test, Unit, Window, all_limits, limit_count }
 import ./gauge { Gauge, Row, greater, lanes, lesser }
 import ./grid { Range, Side }
+import ./hull { Hull }
 import ./interval { Interval }
-import ./platform { VectorBounds, leg_count }
+import ./platform { leg_count }
 
 pub const tile_side = 4
 
@@ -34,27 +35,6 @@ pub fn strips_of(range: Range, sides: [Side], unit: Unit) -> List<Strip> {
 
     strip
   })
-}
-
-// Bounds on a leg's offset over some angles, where z is its rise at a column's lowest pose.
-pub data Hull {
-  x_low: F32 = 0.0,
-  x_high: F32 = 0.0,
-  y_low: F32 = 0.0,
-  y_high: F32 = 0.0,
-  z_low: F32 = 0.0,
-  z_high: F32 = 0.0,
-}
-
-pub fn Hull.of(offset: VectorBounds, stack: Stack) -> Hull {
-  Hull {
-    x_low: F32(offset.x.low),
-    x_high: F32(offset.x.high),
-    y_low: F32(offset.y.low),
-    y_high: F32(offset.y.high),
-    z_low: F32(offset.z.low + stack.lowest),
-    z_high: F32(offset.z.high + stack.lowest),
-  }
 }
 
 // A tile for each lane. Narrowing a tile's window by its limits gives any of its columns the same
@@ -114,12 +94,12 @@ pub simd fn Tiles.legs(self) -> u32 {
 }
 
 // Returns the tiles that may have a possible box, at the angles that the hulls hold.
-pub simd fn Tiles.narrowed(self, gauge: Gauge, stack: Stack, hulls: [Hull; leg_count]) -> Tiles {
+pub simd fn Tiles.narrowed(self, gauge: Gauge, stack: Stack, hulls: [Hull; limit_count]) -> Tiles {
   var kept = Tiles {}, rises = Rises {}
   kept.patches.reserve(@patches.size)
   for wider in @patches {
     var patch = copy wider
-    var live = patch.narrow(gauge, stack, hulls, gauge.blur, edit rises)
+    var live = patch.narrow(gauge, stack, :possible, hulls, gauge.blur, edit rises)
     while live != 0 {
       k = live.trailing_zeros()
       (index, lane) = kept.add_lane()
@@ -145,12 +125,13 @@ pub data Rises {
 }
 
 // Narrows each tile's window and drops the limits that no longer cut it. Returns a bit for each
-// tile that may have a possible box. A leg's offset may be off by `blur` along each axis.
+// tile where a box may pass the test. A leg's offset may be off by `blur` along each axis.
 pub inline fn Patch.narrow(
   edit self,
   gauge: Gauge,
   stack: Stack,
-  hulls: [Hull; leg_count],
+  test: Test,
+  hulls: [Hull; limit_count],
   blur: F32,
   edit rises: Rises,
 ) -> u16 {
@@ -162,15 +143,16 @@ pub inline fn Patch.narrow(
   var bottom = copy @bottom, top = copy @top, remaining = limits
   while remaining != 0 {
     limit = remaining.trailing_zeros()
-    hull = hulls[limit % leg_count]
+    hull = hulls[limit]
     @bound_rises(hull, gauge.squares[limit], blur, limit, edit rises)
     if limit < leg_count {
       for k in 0..lanes {
-        top[k] = lesser(top[k], (rises.high[limit][k] - hull.z_low).mul_add(scale, over))
+        top[k] = lesser(top[k], (rises.high[limit][k] - hull.lowest_foot).mul_add(scale, over))
       }
     } else {
       for k in 0..lanes {
-        bottom[k] = greater(bottom[k], (rises.low[limit][k] - hull.z_high).mul_add(scale, under))
+        bottom[k] =
+          greater(bottom[k], (rises.low[limit][k] - hull.highest_foot).mul_add(scale, under))
       }
     }
 
@@ -184,15 +166,15 @@ pub inline fn Patch.narrow(
   remaining = limits
   while remaining != 0 {
     limit = remaining.trailing_zeros()
-    (hull, bit) = (hulls[limit % leg_count], LimitSet(1) << limit)
+    (hull, bit) = (hulls[limit], LimitSet(1) << limit)
     if limit < leg_count {
       for k in 0..lanes {
-        lowest = (rises.low[limit][k] - hull.z_high).mul_add(scale, under)
+        lowest = (rises.low[limit][k] - hull.highest_foot).mul_add(scale, under)
         kept[k] |= if lowest < top[k] { bit } else { 0 }
       }
     } else {
       for k in 0..lanes {
-        highest = (rises.high[limit][k] - hull.z_low).mul_add(scale, over)
+        highest = (rises.high[limit][k] - hull.lowest_foot).mul_add(scale, over)
         kept[k] |= if highest >= bottom[k] + 1.0 { bit } else { 0 }
       }
     }
@@ -200,11 +182,10 @@ pub inline fn Patch.narrow(
     remaining &= remaining - 1
   }
 
-  // A tall box can be possible though the window's ends have crossed, if it spans them both.
-  (overlap, height) = (F32(stack.tallest - 1), F32(stack.height))
+  (least_gap, height) = (F32(stack.least_gap(test)), F32(stack.height))
   var is_live = [u32(0); lanes]
   for k in 0..lanes {
-    has_room = (top[k] + overlap > bottom[k]) & (top[k] > 0.0) & (bottom[k] < height)
+    has_room = (top[k] - bottom[k] >= least_gap) & (top[k] > 0.0) & (bottom[k] < height)
     is_live[k] = if has_room { 1 } else { 0 }
     @limits[k] = if has_room { @limits[k] & kept[k] } else { 0 }
   }
@@ -223,10 +204,8 @@ inline fn Patch.bound_rises(
 ) {
   var low = [F32(0); lanes], high = [F32(0); lanes], noise = [F32(0); lanes]
   for k in 0..lanes {
-    (x_low, x_high) = (hull.x_low + @x_low[k], hull.x_high + @x_high[k])
-    (y_low, y_high) = (hull.y_low + @y_low[k], hull.y_high + @y_high[k])
-    (x_near, x_far) = (greater(greater(x_low, -x_high), 0.0), greater(-x_low, x_high))
-    (y_near, y_far) = (greater(greater(y_low, -y_high), 0.0), greater(-y_low, y_high))
+    (x_near, x_far) = hull.x.distances(@x_low[k], @x_high[k])
+    (y_near, y_far) = hull.y.distances(@y_low[k], @y_high[k])
 
     // One share of noise is for these bounds, one for an estimate, and one for adding them in.
     noise[k] = gauge.noise(square, x_far + y_far, blur)
