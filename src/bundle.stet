@@ -49,6 +49,7 @@ pub data Along {
   exact_high: [i32; lanes] = [0; lanes],
   low: Row = [0.0; lanes],
   high: Row = [0.0; lanes],
+  middle: Row = [0.0; lanes],
   ends: Ends = Ends {},
 }
 
@@ -102,7 +103,7 @@ pub simd fn Bundle.bound_legs(edit self, legs: [Leg; leg_count], wanted: u32, st
 
   var width: i32 = 0
   for k in 0..lanes { width = max(width, widths[k]) }
-  @width = F32(width)
+  @width = gauge.length(width)
 }
 
 inline fn Bundle.turn(self, axis: Int, k: Int) -> Turn {
@@ -119,17 +120,18 @@ inline fn Along.set(
 ) {
   (@exact_low, @exact_high) = (low, high)
   for k in 0..lanes {
-    (@low[k], @high[k]) = (F32(low[k] + shift), F32(high[k] + shift))
+    (@low[k], @high[k]) = (gauge.length(low[k] + shift), gauge.length(high[k] + shift))
   }
 
+  for k in 0..lanes { @middle[k] = (@low[k] + @high[k]) * 0.5 }
   for k in 0..lanes { widths[k] = max(widths[k], high[k] - low[k]) }
   (least_low, most_low) = extremes(low)
   (least_high, most_high) = extremes(high)
   @ends = Ends {
-    least_low: F32(least_low + shift),
-    most_low: F32(most_low + shift),
-    least_high: F32(least_high + shift),
-    most_high: F32(most_high + shift),
+    least_low: gauge.length(least_low + shift),
+    most_low: gauge.length(most_low + shift),
+    least_high: gauge.length(least_high + shift),
+    most_high: gauge.length(most_high + shift),
   }
 }
 

@@ -31,8 +31,8 @@ test "each lane has the offsets of its own angles, which lie between the bundle'
         expect bundle.offset(i, lane) == offset
         for axis, own in [offset.x, offset.y, offset.z.plus(Interval.exactly(stack.lowest))] {
           ends = bundle.offsets[i][axis].ends
-          expect ends.least_low <= F32(own.low) <= ends.most_low
-          expect ends.least_high <= F32(own.high) <= ends.most_high
+          expect ends.least_low <= gauge.length(i32(own.low)) <= ends.most_low
+          expect ends.least_high <= gauge.length(i32(own.high)) <= ends.most_high
         }
       }
     }

@@ -1,7 +1,7 @@
 // What's needed to estimate, in 32-bit floats, where a limit cuts a column, and how far off the
 // estimate may be. An estimate is trusted only if that's too little to change the answer.
 //
-// Lengths are in thousandths of a millimeter. A leg that's at a limit, with its mounts dx and dy
+// A leg that's at a limit, with its mounts dx and dy
 // apart, rises by sqrt(limit^2 - dx^2 - dy^2). That rise is at a level of (rise - foot) / step + 1.
 import ./column { Stack, limit_count }
 import ./platform { Leg, VectorBounds, leg_count }
@@ -14,7 +14,15 @@ pub type Row = [F32; lanes]
 // The most that one rounding changes a number by, as a share of it.
 const rounding: F32 = F32.epsilon() / 2.0
 
-// Whole numbers and their halves are exact floats up to this, which is over 8 meters.
+// As a float, a length is in units of about a meter, so that its powers stay in range. That's 2^20
+// thousandths of a millimeter, so the change of units is exact.
+const unit = 1 << 20
+
+pub inline fn length(thousandths: i32) -> F32 { F32(thousandths) * (1.0 / F32(unit)) }
+
+fn squared(thousandths: Int) -> F32 { F32(thousandths * thousandths) / F32(unit * unit) }
+
+// Whole thousandths and their halves are exact floats up to this, which is over 8 meters.
 const max_exact = 1 << 23
 
 pub type Gauge {
@@ -38,8 +46,8 @@ pub fn Gauge.new(
 ) -> Gauge {
   var squares = [F32(0); limit_count], longest = 0, least_rise = Int.max_value(), farthest = 0
   for i, leg in legs {
-    squares[i] = F32(leg.longest.units * leg.longest.units)
-    squares[leg_count + i] = F32(leg.shortest.units * leg.shortest.units)
+    squares[i] = squared(leg.longest.units)
+    squares[leg_count + i] = squared(leg.shortest.units)
     longest = max(longest, leg.longest.units)
     least_rise = min(least_rise, offsets[i].z.low + position.z.low)
     farthest = max(farthest, extent(offsets[i]) + extent(position))
@@ -50,9 +58,9 @@ pub fn Gauge.new(
   levels = 2.0 * F32(longest) / F32(step) + 4.0 * F32(column.max_height + 2)
   Gauge {
     squares,
-    levels_per_length: F32(1.0 / F64(step)),
-    least_rise: F32(least_rise),
-    blur: if farthest < max_exact { 0.0 } else { 4.0 * rounding * F32(farthest) },
+    levels_per_length: F32(F64(unit) / F64(step)),
+    least_rise: length(i32(least_rise)),
+    blur: if farthest < max_exact { 0.0 } else { 4.0 * rounding * length(i32(farthest)) },
     slop: rounding * levels,
   }
 }

@@ -65,6 +65,6 @@ pub fn Hull.around(offset: VectorBounds, lowest: Int) -> Hull {
 }
 
 fn ends_within(span: Interval) -> Ends {
-  (low, high) = (F32(span.low), F32(span.high))
+  (low, high) = (gauge.length(i32(span.low)), gauge.length(i32(span.high)))
   Ends { least_low: low, most_low: high, least_high: low, most_high: high }
 }

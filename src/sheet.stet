@@ -2,7 +2,7 @@
 import ./column { Stack, Test, Unit }
 import ./grid { Grid, PoseBox }
 import ./layer { Layer }
-import ./tile { Strip, Tiles }
+import ./tile { Patch, Strip, Tiles }
 
 pub data Sheet {
   layer: Layer,
@@ -28,6 +28,10 @@ pub fn Sheet.new(mapped: Grid, box: PoseBox, take counted: Layer, unit: Unit) ->
     has_single_columns: (counted.xs + counted.ys).all(side => side.size() == 1),
     layer: counted,
   }
+}
+
+pub inline fn Sheet.strips(self, patch: Patch, tile: Int) -> (read Strip, read Strip) {
+  (@x_strips[patch.x_strip[tile]], @y_strips[patch.y_strip[tile]])
 }
 
 // How many boxes or poses pass each Test.

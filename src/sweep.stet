@@ -5,16 +5,11 @@
 import masks
 import ./bundle { Along, Bundle }
 import ./column { Bound, LimitSet, Test, Window }
+import ./estimate { Estimates, Estimator, Plan, tile_size }
 import ./gauge { Gauge, Row, greater, lanes, lesser }
 import ./platform { Platform, leg_count }
 import ./sheet { Passes, Sheet }
 import ./tile { Patch, Rises, Strip, Tiles, tile_side }
-
-const tile_size = tile_side * tile_side
-
-// An estimate for each column of a tile. It's a level plus the tile's tolerance, less a half. So it
-// rounds to an end of the column's window, unless it's within twice the tolerance of the next down.
-type Levels = [Row; tile_size]
 
 // If a bundle's bounds are narrower than this share of a step, few poses fall between them, and one
 // estimate does for both.
@@ -23,8 +18,9 @@ const max_thin_width: F32 = 0.002
 // Space that's reused from one bundle to the next.
 pub type Sweep {
   rises: Rises = Rises {},
-  bottoms: Levels = [[0.0; lanes]; tile_size],
-  tops: Levels = [[0.0; lanes]; tile_size],
+  plan: Plan = Plan(),
+  bottoms: Estimates = Estimates(:bottom),
+  tops: Estimates = Estimates(:top),
   // These are for each Test. They're exact, as a block has fewer than 2^24 positions.
   sums: [Row; 2] = [[0.0; lanes]; 2],
   doubts: List<Doubt> = [],
@@ -121,122 +117,36 @@ inline fn Sweep.pass(
   blur = gauge.blur + if tests is :both { bundle.width / 2.0 } else { 0.0 }
   for wider in tiles.patches {
     var patch = copy wider
-    var live = patch.narrow(gauge, sheet.stack, tests.last, hulls, blur, edit @rises)
+    live = patch.narrow(gauge, sheet.stack, tests.last, hulls, blur, edit @rises)
     if live == 0 { continue }
-    tolerances = tolerances(patch, gauge, blur, @rises)
-    while live != 0 {
-      lane = live.trailing_zeros()
-      (xs, ys) = (sheet.x_strips[patch.x_strip[lane]], sheet.y_strips[patch.y_strip[lane]])
-      tile = Tile { sheet, gauge, bundle, patch, lane, xs, ys, tolerance: tolerances[lane] }
-      tile.estimate_end(false, tests.at_bottom, edit @bottoms)
-      tile.estimate_end(true, tests.at_top, edit @tops)
-      if sheet.stack.is_plain {
-        @add_up(tile, tests, (bottom, top) => greater(rounded(top) - rounded(bottom), 0.0))
-      } else {
-        if tests is not :possible {
-          @add_up(tile, :within, (bottom, top) => tile.count(:within, bottom, top))
-        }
-
-        if tests is not :within {
-          @add_up(tile, :possible, (bottom, top) => tile.count(:possible, bottom, top))
-        }
-      }
-
-      live &= live - 1
-    }
-  }
-}
-
-// Returns how far off a level may be in each tile.
-inline fn tolerances(patch: Patch, gauge: Gauge, blur: F32, rises: Rises) -> Row {
-  var error = [F32(0); lanes], remaining = patch.all_limits()
-  while remaining != 0 {
-    limit = remaining.trailing_zeros()
-    for k in 0..lanes {
-      // Two roots differ by the difference of their squares, over their sum.
-      low = rises.low[limit][k]
-      own = rises.noise[limit][k] / (low + greater(low, gauge.least_rise))
-      error[k] = if (patch.limits[k] >> limit) & 1 == 1 { greater(error[k], own) } else { error[k] }
+    @plan.prepare(patch, gauge, blur, @rises)
+    estimator = Estimator { sheet, gauge, bundle, patch, plan: @plan }
+    estimator.run(:bottom, tests.at_bottom, edit @bottoms)
+    estimator.run(:top, tests.at_top, edit @tops)
+    if sheet.stack.is_plain {
+      @add_up(
+        sheet,
+        patch,
+        live,
+        tests,
+        (bottom, top) => greater(rounded(top) - rounded(bottom), 0.0),
+      )
+      continue
     }
 
-    remaining &= remaining - 1
-  }
-
-  for k in 0..lanes {
-    error[k] = (error[k] + blur).mul_add(gauge.levels_per_length, gauge.slop)
-  }
-
-  error
-}
-
-// One tile of a patch, and all that's needed to count it.
-data Tile {
-  sheet: read Sheet,
-  gauge: read Gauge,
-  bundle: read Bundle,
-  patch: read Patch,
-  lane: Int,
-  xs: read Strip,
-  ys: read Strip,
-  tolerance: F32,
-}
-
-inline fn Tile.estimate_end(self, is_top: Bool, bound: Bound, edit out: Levels) {
-  (limits, scale) = (@patch.limits[@lane], @gauge.levels_per_length)
-  start = if is_top { @patch.top[@lane] } else { @patch.bottom[@lane] }
-  var levels = [[start; lanes]; tile_size]
-  var legs = if is_top { limits & ((1 << leg_count) - 1) } else { limits >> leg_count }
-  while legs != 0 {
-    leg = legs.trailing_zeros()
-    square = @gauge.squares[if is_top { leg } else { leg_count + leg }]
-    offset = @bundle.offsets[leg]
-    var dy = [[F32(0); lanes]; tile_side], base = [F32(0); lanes]
-    for j in 0..tile_side {
-      for k in 0..lanes { dy[j][k] = distance(offset[1], k, @ys, j, bound) }
+    if tests is not :possible {
+      @add_up(sheet, patch, live, :within, (bottom, top) => count_in(sheet, :within, bottom, top))
     }
 
-    for k in 0..lanes { base[k] = foot(offset[2], k, bound) }
-    for i in 0..tile_side {
-      var room = [F32(0); lanes]
-      for k in 0..lanes {
-        dx = distance(offset[0], k, @xs, i, bound)
-        room[k] = (-dx).mul_add(dx, square)
-      }
-
-      for j in 0..tile_side {
-        for k in 0..lanes {
-          rise = greater((-dy[j][k]).mul_add(dy[j][k], room[k]), 0.0).sqrt()
-          (level, so_far) =
-            ((rise - base[k]).mul_add(scale, 0.5 + @tolerance), levels[tile_side * i + j][k])
-          levels[tile_side * i + j][k] = if is_top {
-            lesser(so_far, level)
-          } else {
-            greater(so_far, level)
-          }
-        }
-      }
+    if tests is not :within {
+      @add_up(
+        sheet,
+        patch,
+        live,
+        :possible,
+        (bottom, top) => count_in(sheet, :possible, bottom, top),
+      )
     }
-
-    legs &= legs - 1
-  }
-
-  out = levels
-}
-
-// Returns a bound on how far apart a leg's mounts are along x or y. It may have either sign.
-inline fn distance(offset: Along, k: Int, strip: Strip, i: Int, bound: Bound) -> F32 {
-  match bound {
-    :lower => greater(greater(offset.low[k] + strip.low[i], -offset.high[k] - strip.high[i]), 0.0)
-    :upper => greater(offset.high[k] + strip.high[i], -offset.low[k] - strip.low[i])
-    :both => (offset.low[k] + offset.high[k]) * 0.5 + strip.low[i]
-  }
-}
-
-inline fn foot(offset: Along, k: Int, bound: Bound) -> F32 {
-  match bound {
-    :lower => offset.low[k]
-    :upper => offset.high[k]
-    :both => (offset.low[k] + offset.high[k]) * 0.5
   }
 }
 
@@ -257,23 +167,48 @@ inline fn window_of(bottom: F32, top: F32) -> Window {
   }
 }
 
-inline fn Tile.count(self, test: Test, bottom: F32, top: F32) -> F32 {
-  F32(i32(@sheet.stack.count(test, window_of(bottom, top))))
+inline fn count_in(sheet: Sheet, test: Test, bottom: F32, top: F32) -> F32 {
+  F32(i32(sheet.stack.count(test, window_of(bottom, top))))
 }
 
-inline fn Sweep.add_up(edit self, tile: Tile, tests: Tests, count: fn(F32, F32) -> F32) {
-  var sum = [F32(0); lanes], excess = [F32(0); lanes]
-  for i in 0..tile_side {
-    var strip_sum = [F32(0); lanes]
-    for j in 0..tile_side {
-      (bottom, top) = (@bottoms[tile_side * i + j], @tops[tile_side * i + j])
-      for k in 0..lanes {
-        strip_sum[k] = count(bottom[k], top[k]).mul_add(tile.ys.weights[j], strip_sum[k])
-        excess[k] = lesser(excess[k], least_excess(bottom[k], top[k]))
+inline fn Sweep.ends(self, patch: Patch, tile: Int, column: Int) -> (Row, Row) {
+  var bottom = copy @bottoms.of(tile)[column], top = copy @tops.of(tile)[column]
+  for k in 0..lanes {
+    (bottom[k], top[k]) = (greater(patch.bottom[tile], bottom[k]), lesser(patch.top[tile], top[k]))
+  }
+
+  (bottom, top)
+}
+
+inline fn Sweep.add_up(
+  edit self,
+  sheet: Sheet,
+  patch: Patch,
+  live: u16,
+  tests: Tests,
+  count: fn(F32, F32) -> F32,
+) {
+  var sum = [F32(0); lanes], tiles = live, doubted: u32 = 0
+  while tiles != 0 {
+    tile = tiles.trailing_zeros()
+    (xs, ys) = sheet.strips(patch, tile)
+    var excess = [F32(0); lanes]
+    for i in 0..tile_side {
+      var strip_sum = [F32(0); lanes]
+      for j in 0..tile_side {
+        (bottom, top) = @ends(patch, tile, tile_side * i + j)
+        for k in 0..lanes {
+          strip_sum[k] = count(bottom[k], top[k]).mul_add(ys.weights[j], strip_sum[k])
+          excess[k] = lesser(excess[k], least_excess(bottom[k], top[k]))
+        }
       }
+
+      for k in 0..lanes { sum[k] = strip_sum[k].mul_add(xs.weights[i], sum[k]) }
     }
 
-    for k in 0..lanes { sum[k] = strip_sum[k].mul_add(tile.xs.weights[i], sum[k]) }
+    doubtful = 2.0 * @plan.tolerances[tile] - 0.5
+    doubted |= u32(masks.bitmask_x16(k => excess[k] <= doubtful) != 0) << tile
+    tiles &= tiles - 1
   }
 
   if tests is not :possible {
@@ -284,16 +219,17 @@ inline fn Sweep.add_up(edit self, tile: Tile, tests: Tests, count: fn(F32, F32) 
     for k in 0..lanes { @sums[1][k] += sum[k] }
   }
 
-  doubtful = 2.0 * tile.tolerance - 0.5
-  if masks.bitmask_x16(k => excess[k] <= doubtful) != 0 {
-    @add_doubts(tile.patch, tile.lane, tests, doubtful)
+  while doubted != 0 {
+    tile = doubted.trailing_zeros()
+    @add_doubts(patch, tile, tests, 2.0 * @plan.tolerances[tile] - 0.5)
+    doubted &= doubted - 1
   }
 }
 
 simd fn Sweep.add_doubts(edit self, patch: Patch, at: Int, tests: Tests, doubtful: F32) {
   var found = [u16(0); tile_size], columns: u32 = 0
   for column in 0..tile_size {
-    (bottom, top) = (@bottoms[column], @tops[column])
+    (bottom, top) = @ends(patch, at, column)
     found[column] = masks.bitmask_x16(k => least_excess(bottom[k], top[k]) <= doubtful)
     columns |= u32(found[column] != 0) << column
   }
@@ -301,6 +237,7 @@ simd fn Sweep.add_doubts(edit self, patch: Patch, at: Int, tests: Tests, doubtfu
   while columns != 0 {
     column = columns.trailing_zeros()
     lane = found[column].trailing_zeros()
+    (bottom, top) = @ends(patch, at, column)
     @doubts.push(Doubt {
       tests,
       x_strip: patch.x_strip[at],
@@ -310,8 +247,8 @@ simd fn Sweep.add_doubts(edit self, patch: Patch, at: Int, tests: Tests, doubtfu
       limits: patch.limits[at],
       tile_bottom: patch.bottom[at],
       tile_top: patch.top[at],
-      bottom: @bottoms[column][lane],
-      top: @tops[column][lane],
+      bottom: bottom[lane],
+      top: top[lane],
     })
 
     found[column] &= found[column] - 1

@@ -29,7 +29,8 @@ pub fn strips_of(range: Range, sides: [Side], unit: Unit) -> List<Strip> {
 
     for i in 0..tile_side {
       span = range.span(some_sides[min(i, some_sides.size - 1)])
-      (strip.spans[i], strip.low[i], strip.high[i]) = (span, F32(span.low), F32(span.high))
+      strip.spans[i] = span
+      (strip.low[i], strip.high[i]) = (gauge.length(i32(span.low)), gauge.length(i32(span.high)))
       if i < some_sides.size { strip.weights[i] = F32(unit.weight(some_sides[i])) }
     }
 
