@@ -99,17 +99,44 @@ pub fn Mapper.step(self, piece: Piece) -> Progress {
   }
 }
 
-// Returns the map's box that has this pose, by making only the splits that lead to it.
-pub fn Mapper.box_at(self, point: Point) -> MarkedBox {
-  require @grid.whole().has(point)
+// Returns the map's box for each pose, by making only the splits that lead to it. It's quickest if
+// each pose is near the one before.
+pub fn Mapper.boxes_at(self, points: [Point]) -> List<MarkedBox> {
+  require points.all(point => @grid.whole().has(point))
 
-  var piece = @whole()
+  // Each half that's passed on the way to a box is kept, as a later pose may be in it.
+  var passed = List<Piece>(), found = List<MarkedBox>()
+  for point in points {
+    if found.last() is some(last) and last.box.has(point) {
+      found.push(last)
+      continue
+    }
+
+    var piece = @whole()
+    while passed.pop() is some(other) {
+      if other.box.has(point) {
+        piece = other
+        break
+      }
+    }
+
+    found.push(@descend(piece, point, edit passed))
+  }
+
+  found
+}
+
+fn Mapper.descend(self, start: Piece, point: Point, edit passed: List<Piece>) -> MarkedBox {
+  var piece = start, orientation = @orientation(start)
   loop {
-    match @decide(piece, @orientation(piece)) {
+    match @decide(piece, orientation) {
       :mark(verdict) => return MarkedBox { box: piece.box, verdict }
       :split(axis, open_legs) => {
         (lower, upper) = @halves(piece.box, axis, open_legs)
-        piece = if lower.box.has(point) { lower } else { upper }
+        is_lower = point[Int(axis)] <= lower.box.side(axis).last
+        piece = if is_lower { lower } else { upper }
+        passed.push(if is_lower { upper } else { lower })
+        if axis.is_angle { @narrow(edit orientation, piece, axis) }
       }
     }
   }

@@ -1,3 +1,4 @@
+import random
 import ./grid { Range }
 import ./model
 import ./platform { Leg, Stop }
@@ -113,8 +114,12 @@ test "looking up a pose finds the box that the whole map has" (
 ) {
   (platform, grid) = model.random_case(seed)
   mapper = Mapper(platform, grid, resolution)
+  var wanted = List<(Point, MarkedBox)>(), rng = random.new(seed)
   for marked in mapper.all_boxes() {
     points = model.points_in(marked.box)
-    expect mapper.box_at(points[0]) == marked and mapper.box_at(points[points.size - 1]) == marked
+    wanted.extend([(points[0], marked), (points[points.size - 1], marked)])
   }
+
+  if each(false, true) { rng.shuffle(edit wanted) }
+  expect mapper.boxes_at(wanted.map(pair => pair.0)) == wanted.map(pair => pair.1)
 }

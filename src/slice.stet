@@ -1,4 +1,5 @@
 // Draws flat slices through the map, and finds the leg that limits each part of their edges.
+import parallel
 import ./grid { Axis, Grid, Index, Point, Pose, Range }
 import ./mapper { Mapper, Verdict }
 import ./platform { Limit, Platform }
@@ -88,18 +89,26 @@ fn symbol(cell: Cell) -> Text {
 // Returns the picture's rows, from the lowest up.
 fn Slice.cells(self, mapper: Mapper) -> List<List<Cell>> {
   samples = @samples(mapper)
-  List.filled_by(samples.size, row => {
+  parallel.filled_by(samples.size, row => {
     List.filled_by(samples[row].size, column => cell_at(mapper.platform, samples, row, column))
   })
 }
 
 fn Slice.samples(self, mapper: Mapper) -> List<List<Sample>> {
   columns = sampled_indexes(mapper.grid.range(@across))
-  sampled_indexes(mapper.grid.range(@up)).map(row => columns.map(column => {
-    var point = @anchor
-    (point[Int(@across)], point[Int(@up)]) = (column, row)
-    Sample { pose: mapper.grid.pose(point), verdict: mapper.box_at(point).verdict }
-  }))
+  parallel.map(sampled_indexes(mapper.grid.range(@up)), row => {
+    points = columns.map(column => {
+      var point = @anchor
+      (point[Int(@across)], point[Int(@up)]) = (column, row)
+      point
+    })
+
+    boxes = mapper.boxes_at(points)
+    List.filled_by(points.size, i => Sample {
+      pose: mapper.grid.pose(points[i]),
+      verdict: boxes[i].verdict,
+    })
+  })
 }
 
 // These are evenly spread, and include both ends.
