@@ -58,22 +58,16 @@ pub fn Range.index_of(self, value: Int) -> Index? {
   i32((value - @start) / @step)
 }
 
-// Writes thousandths as a user would, as in -2.5. It makes no Text of its own, since a list of
-// boxes can have a billion of these.
-pub fn write_value(edit out: Text, value: Int) {
-  if value < 0 { out.push('-') }
-  out.add_int(value.abs() / 1000)
-  var fraction = value.abs() % 1000
-  if fraction > 0 { out.push('.') }
+// Writes thousandths as a user would, as in -2.5.
+pub fn value_text(value: Int) -> Text {
+  var text = if value < 0 { "-" } else { "" }, fraction = value.abs() % 1000
+  text.add_int(value.abs() / 1000)
+  if fraction > 0 { text.push('.') }
   while fraction > 0 {
-    out.add_int(fraction / 100)
+    text.add_int(fraction / 100)
     fraction = fraction % 100 * 10
   }
-}
 
-pub fn value_text(value: Int) -> Text {
-  var text = ""
-  write_value(edit text, value)
   text
 }
 

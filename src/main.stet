@@ -5,7 +5,7 @@ import cli
 import cores
 import io
 import system
-import ./box_list
+import ./box_list { RowWriter }
 import ./grid { Grid, Range }
 import ./mapper { Mapper }
 import ./platform { Platform }
@@ -71,11 +71,12 @@ fn read_platform(options: Options) -> Platform {
 // The boxes are written as they're found, as there may be too many to keep in memory.
 fn count_and_save_boxes(mapper: Mapper, path: Path) -> Tally {
   var tally = Tally {}
+  writer = RowWriter(mapper.grid)
   io.save_or_print(path, write => {
     write(box_list.header())
     survey.run(
       mapper,
-      boxes => (Tally.of(boxes), box_list.rows(mapper.grid, boxes)),
+      boxes => (Tally.of(boxes), writer.rows(boxes)),
       ((part, rows)) => {
         tally.add(part)
         write(rows)

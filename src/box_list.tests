@@ -1,0 +1,65 @@
+import random
+import ./grid { PoseBox, Range, Side }
+
+type Value = Int where -grid.max_length <= it <= grid.max_length
+
+fn cell_text(value: Int) -> Text {
+  cell = cell_of(value)
+  cell[..cell[cell_size - 1]].utf8_lossy()
+}
+
+test "a cell has a value as it's written everywhere else" (value: Value) {
+  expect cell_text(value) == "{grid.value_text(value)},"
+}
+
+test "that holds where a value gains a digit" {
+  value = each(1, -1) * (10.pow(each(0..=8)) - each(0, 1))
+  expect cell_text(value) == "{grid.value_text(value)},"
+}
+
+fn plain_rows(mapped: Grid, boxes: [MarkedBox]) -> Text {
+  var rows = ""
+  for marked in boxes {
+    for axis in Axis.all {
+      span = mapped.span(marked.box, axis)
+      rows.add("{grid.value_text(span.low)},{grid.value_text(span.high)},")
+    }
+
+    match marked.verdict {
+      :reachable => rows.add("reachable,,\n")
+      :impossible(limit) => rows.add("impossible,{limit.leg + 1},{limit.stop.name}\n")
+      :uncertain => rows.add("uncertain,,\n")
+    }
+  }
+
+  rows
+}
+
+test "the rows are the plain version's, on short axes and long ones" (
+  seed: u64,
+  verdicts: List<Verdict>,
+) {
+  var rng = random.new(seed), ranges = [Range.only(0); axis_count]
+  long_axis = rng.below(axis_count)
+  for i, axis in Axis.all {
+    reach = if axis.is_angle { 180_000 } else { grid.max_length }
+    steps = if i == long_axis {
+      max_listed - 2 + rng.below(4) * rng.below(4000)
+    } else {
+      rng.below(9)
+    }
+
+    (start, step) = (-rng.below(reach + 1), 1 + rng.below(reach / (steps + 1)))
+    ranges[i] = Range.of(start, start + steps * step, step) else panic("that's a range")
+  }
+
+  mapped = Grid(ranges)
+  var boxes = List<MarkedBox>()
+  for verdict in verdicts {
+    var box = mapped.whole()
+    for edit side in box.sides { side.first = i32(rng.below(side.last + 1)) }
+    boxes.push(MarkedBox { box, verdict })
+  }
+
+  expect RowWriter(mapped).rows(boxes).utf8_lossy() == plain_rows(mapped, boxes)
+}
