@@ -6,7 +6,7 @@ type SmallResolution = Int where 1 <= it <= 3
 
 fn expect_plain_tally(mapper: Mapper) {
   block = Block.of(mapper, mapper.grid.whole()) else panic("that's a block")
-  plain = Tally.of(mapper.work_on(mapper.whole(), Int.max_value()).marked)
+  plain = Tally.of(mapper.plain_work_on(mapper.whole(), Int.max_value()).marked)
   expect block.tally() == plain and block.tally(job_size: 5) == plain
 }
 
@@ -30,7 +30,7 @@ test "poses that rounding leaves uncertain are counted as such" {
   var ranges = [Range.only(5000); 6]
   ranges[2] = Range.of(200_000, 500_000, 1) else panic("that's a range")
   heights = Mapper(model.trainer(), Grid(ranges))
-  boxes = heights.work_on(heights.whole(), Int.max_value()).marked
+  boxes = heights.plain_work_on(heights.whole(), Int.max_value()).marked
   uncertain = boxes.first_where(marked => marked.verdict is :uncertain) else panic("there's one")
   (z, step) = (heights.grid.span(uncertain.box, :z).low, each(1, 10, 1000, 10_000))
   ranges[2] = Range.of(z - 30 * step, z + 30 * step, step) else panic("that's a range")

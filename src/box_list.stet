@@ -1,39 +1,32 @@
 // Writes boxes as CSV. No cell ever needs quotes.
-import hint
+import ./batch { Batch, Sides }
 import ./grid { Axis, Grid, Index, Range, axis_count }
-import ./mapper { MarkedBox, Verdict }
-import ./platform { leg_count }
 
 pub fn header() -> Text {
   Axis.all.map(axis => "{axis.name}_from,{axis.name}_to,").join("") + "verdict,leg,limit\n"
 }
 
-// A short text, whose last byte holds its size. It's copied whole, which takes one instruction or
-// two, and the next text then overwrites what was spare.
+// A value's text, whose last byte holds its size. It's copied whole, which takes one instruction,
+// and the next text then overwrites what was spare.
 type Cell = [u8; cell_size]
-type Ending = [u8; ending_size]
 
 const cell_size = 16
-const ending_size = 32
 
-// The ends of the rows, in the order that `ending_index` gives.
-const endings: List<Ending> = (
-  ["reachable,,\n", "uncertain,,\n"].map(text => "{text}")
-    + List.filled_by(leg_count, leg => "impossible,{leg + 1},too_short\n")
-    + List.filled_by(leg_count, leg => "impossible,{leg + 1},too_long\n")
-).map(text => {
-  var ending = [u8(text.size); ending_size]
+// Longer texts are copied in steps of this size, so a list that holds them has that much to spare.
+const stride = 32
+
+// The end of a row for each verdict's code. Like a cell, it holds its size in its last byte.
+const endings: List<[u8; stride]> = batch.verdicts.map(verdict => {
+  text = match verdict {
+    :reachable => "reachable,,\n"
+    :impossible(limit) => "impossible,{limit.leg + 1},{limit.stop.name}\n"
+    :uncertain => "uncertain,,\n"
+  }
+
+  var ending = [u8(text.size); stride]
   ending[..text.size].copy_from(text.bytes)
   ending
 })
-
-inline fn ending_index(verdict: Verdict) -> Int {
-  match verdict {
-    :reachable => 0
-    :uncertain => 1
-    :impossible(limit) => 2 + leg_count * Int(limit.stop is :too_long) + limit.leg
-  }
-}
 
 // Returns a value as `grid.value_text` writes it, followed by a comma.
 fn cell_of(value: Int) -> Cell {
@@ -53,49 +46,79 @@ fn cell_of(value: Int) -> Cell {
 // The cells for this many of an axis's values are made just once.
 const max_listed = 4096
 
-pub type RowWriter { mapped: Grid, cells: [List<Cell>; axis_count], longest_row: Int }
+pub type RowWriter { mapped: Grid, cells: [List<Cell>; axis_count] }
 
 pub fn RowWriter.new(mapped: Grid) -> RowWriter {
-  var cells: [List<Cell>; axis_count] = [[], [], [], [], [], []], longest_row = ending_size
-  for axis in Axis.all {
-    range = mapped.range(axis)
-    listed = List.filled_by(min(range.last + 1, max_listed), i => cell_of(range.value(i32(i))))
-    longest = listed.map(cell => cell[cell_size - 1]).max() else panic("a range has a value")
-    longest_row += 2 * if range.last < max_listed { Int(longest) } else { cell_size }
-    cells[Int(axis)] = listed
+  var cells: [List<Cell>; axis_count] = [[], [], [], [], [], []]
+  for axis, range in mapped.ranges {
+    cells[axis] = List.filled_by(min(range.last + 1, max_listed), i => cell_of(range.value(i32(i))))
   }
 
-  RowWriter { mapped, cells, longest_row }
+  RowWriter { mapped, cells }
 }
 
-pub simd fn RowWriter.rows(self, boxes: [MarkedBox]) -> List<u8> {
-  var rows = List.filled(boxes.size * @longest_row, u8(0)), at: Size = 0
-  for marked in boxes {
-    for axis in Axis.all {
-      side = marked.box.side(axis)
-      @add_cell(edit rows, edit at, axis, side.first)
-      @add_cell(edit rows, edit at, axis, side.last)
-    }
+pub simd fn RowWriter.rows(self, marked: Batch) -> List<u8> {
+  (positions, angles) = (@texts(marked.positions, 0), @texts(marked.angles, 3))
+  var size = stride
+  for mark in marked.marks {
+    size += positions.size_of(mark.position)
+      + angles.size_of(mark.angles)
+      + endings[mark.verdict][stride - 1]
+  }
 
-    ending = endings[ending_index(marked.verdict)]
-    rows[at..at + ending_size].copy_from(ending)
-    at += ending[ending_size - 1]
+  var rows = List.filled(size, u8(0)), at: Size = 0
+  for mark in marked.marks {
+    positions.copy_to(edit rows, edit at, mark.position)
+    angles.copy_to(edit rows, edit at, mark.angles)
+    ending = endings[mark.verdict]
+    rows[at..at + stride].copy_from(ending)
+    at += ending[stride - 1]
   }
 
   rows.truncate(at)
   rows
 }
 
-inline fn RowWriter.add_cell(self, edit rows: [u8], edit at: Size, axis: Axis, index: Index) {
-  if @cells[Int(axis)].get(index) is some(cell) {
-    add(edit rows, edit at, cell)
-  } else {
-    hint.cold_path()
-    add(edit rows, edit at, cell_of(@mapped.range(axis).value(index)))
+// The cells for each box of positions, or of angles. Text i runs from start i to the next start.
+data Texts { bytes: List<u8>, starts: List<u32> }
+
+fn RowWriter.texts(self, boxes: [Sides], first_axis: Int) -> Texts {
+  var bytes = List.filled(boxes.size * 6 * cell_size + stride, u8(0)), at: Size = 0
+  var starts = List.filled(boxes.size + 1, u32(0))
+  for i, sides in boxes {
+    for axis in 0..3 {
+      @add_cell(edit bytes, edit at, first_axis + axis, sides[axis].first)
+      @add_cell(edit bytes, edit at, first_axis + axis, sides[axis].last)
+    }
+
+    starts[i + 1] = u32(at)
   }
+
+  Texts { bytes, starts }
 }
 
-inline fn add(edit rows: [u8], edit at: Size, cell: Cell) {
-  rows[at..at + cell_size].copy_from(cell)
+inline fn RowWriter.add_cell(self, edit bytes: [u8], edit at: Size, axis: Int, index: Index) {
+  listed = @cells[axis]
+  cell = if index < listed.size {
+    listed[index]
+  } else {
+    cell_of(@mapped.ranges[axis].value(index))
+  }
+
+  bytes[at..at + cell_size].copy_from(cell)
   at += cell[cell_size - 1]
+}
+
+inline fn Texts.size_of(self, i: u32) -> Int { Int(@starts[Int(i) + 1]) - Int(@starts[i]) }
+
+inline fn Texts.copy_to(self, edit rows: [u8], edit at: Size, i: u32) {
+  (start, size) = (Int(@starts[i]), @size_of(i))
+  var done = 0
+  loop {
+    rows[at + done..at + done + stride].copy_from(@bytes[start + done..start + done + stride])
+    done += stride
+    if done >= size { break }
+  }
+
+  at += size
 }

@@ -1,4 +1,6 @@
 import random
+import ./batch { Mark, VerdictCode }
+import ./mapper { MarkedBox }
 import ./grid { PoseBox, Range, Side }
 
 type Value = Int where -grid.max_length <= it <= grid.max_length
@@ -37,7 +39,7 @@ fn plain_rows(mapped: Grid, boxes: [MarkedBox]) -> Text {
 
 test "the rows are the plain version's, on short axes and long ones" (
   seed: u64,
-  verdicts: List<Verdict>,
+  verdicts: List<VerdictCode>,
 ) {
   var rng = random.new(seed), ranges = [Range.only(0); axis_count]
   long_axis = rng.below(axis_count)
@@ -54,12 +56,15 @@ test "the rows are the plain version's, on short axes and long ones" (
   }
 
   mapped = Grid(ranges)
-  var boxes = List<MarkedBox>()
+  var marked = Batch {}
   for verdict in verdicts {
-    var box = mapped.whole()
-    for edit side in box.sides { side.first = i32(rng.below(side.last + 1)) }
-    boxes.push(MarkedBox { box, verdict })
+    var sides = mapped.whole().sides
+    for edit side in sides { side.first = i32(rng.below(side.last + 1)) }
+    marked.positions.push([sides[0], sides[1], sides[2]])
+    marked.angles.push([sides[3], sides[4], sides[5]])
+    (position, angles) = (rng.below(marked.positions.size), rng.below(marked.angles.size))
+    marked.marks.push(Mark { position: u32(position), angles: u32(angles), verdict })
   }
 
-  expect RowWriter(mapped).rows(boxes).utf8_lossy() == plain_rows(mapped, boxes)
+  expect RowWriter(mapped).rows(marked).utf8_lossy() == plain_rows(mapped, marked.boxes())
 }

@@ -6,23 +6,20 @@ import ./hull { Ends, Hull }
 import ./interval { Interval, one }
 import ./layer { Angles }
 import ./platform { Attitude, Leg, VectorBounds, leg_count }
-import ./trig { Turn }
+import ./trig { PackedTurn, Ratio, Turn }
 
-// A sine or a cosine. Knowing its range lets the offsets be worked out in vectors, with no guards.
-type Ratio = i32 where -one <= it <= one
-
-// The bounds on the sine and then the cosine, for every side that splitting makes along one axis.
-pub type TurnTable { first: Int, turns: List<[Ratio; 4]> }
+// The turn for every side that splitting makes along one axis.
+pub type TurnTable { first: Int, turns: List<PackedTurn> }
 
 pub fn TurnTable.new(range: Range, whole: Side) -> TurnTable {
-  var table = TurnTable { first: whole.first, turns: List.filled(2 * whole.size(), [0; 4]) }
+  turns = List.filled(2 * whole.size(), PackedTurn.of(Turn.over(range.span(whole))))
+  var table = TurnTable { first: whole.first, turns }
   table.add(range, whole)
   table
 }
 
 fn TurnTable.add(edit self, range: Range, side: Side) {
-  Turn { sine, cosine } = Turn.over(range.span(side))
-  @turns[@place(side)] = [i32(sine.low), i32(sine.high), i32(cosine.low), i32(cosine.high)]
+  @turns[@place(side)] = PackedTurn.of(Turn.over(range.span(side)))
   if side.size() == 1 { return }
   (lower, upper) = side.halves()
   @add(range, lower)
@@ -34,14 +31,7 @@ inline fn TurnTable.place(self, side: Side) -> Int {
   (side.first + side.last - 2 * @first) | Int(side.size() > 1)
 }
 
-pub inline fn TurnTable.get(self, side: Side) -> Turn {
-  turn = @turns[@place(side)]
-  turn_of(turn[0], turn[1], turn[2], turn[3])
-}
-
-inline fn turn_of(a: Ratio, b: Ratio, c: Ratio, d: Ratio) -> Turn {
-  Turn { sine: Interval { low: a, high: b }, cosine: Interval { low: c, high: d } }
-}
+pub inline fn TurnTable.get(self, side: Side) -> Turn { @turns[@place(side)].turn() }
 
 // One coordinate of a leg's offset, exactly and in floats.
 pub data Along {
@@ -73,7 +63,8 @@ pub fn Bundle.set_angles(edit self, boxes: [Angles], tables: [TurnTable; 3], uni
     var weight = Int(lane < boxes.size)
     for axis in 0..3 {
       turn = tables[axis].turns[tables[axis].place(angles[axis])]
-      for i in 0..4 { @turns[axis][i][lane] = turn[i] }
+      (@turns[axis][0][lane], @turns[axis][1][lane]) = (turn.sine_low, turn.sine_high)
+      (@turns[axis][2][lane], @turns[axis][3][lane]) = (turn.cosine_low, turn.cosine_high)
       weight *= unit.weight(angles[axis])
     }
 
@@ -107,7 +98,10 @@ pub simd fn Bundle.bound_legs(edit self, legs: [Leg; leg_count], wanted: u32, st
 }
 
 inline fn Bundle.turn(self, axis: Int, k: Int) -> Turn {
-  turn_of(@turns[axis][0][k], @turns[axis][1][k], @turns[axis][2][k], @turns[axis][3][k])
+  Turn {
+    sine: Interval { low: @turns[axis][0][k], high: @turns[axis][1][k] },
+    cosine: Interval { low: @turns[axis][2][k], high: @turns[axis][3][k] },
+  }
 }
 
 // The floats are moved by `shift`.

@@ -95,7 +95,7 @@ pub Range is FromText {
 
 pub type GridError = angle_too_large(Axis) | too_many_poses
 
-pub type Grid { ranges: [Range; axis_count], pub readonly pose_count: Int }
+pub type Grid { pub readonly ranges: [Range; axis_count], pub readonly pose_count: Int }
 
 pub fn Grid.new(ranges: [Range; axis_count]) -> Grid {
   var pose_count = 1

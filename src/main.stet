@@ -76,7 +76,7 @@ fn count_and_save_boxes(mapper: Mapper, path: Path) -> Tally {
     write(box_list.header())
     survey.run(
       mapper,
-      boxes => (Tally.of(boxes), writer.rows(boxes)),
+      boxes => (Tally.of_batch(boxes), writer.rows(boxes)),
       ((part, rows)) => {
         tally.add(part)
         write(rows)

@@ -2,12 +2,15 @@
 //
 // What happens to a box depends on that box alone, so the map is the same in whatever order, and on
 // whatever thread, its pieces are worked on.
-part true_verdicts
+part true_verdicts, walk
 
+import ./batch { Batch, Mark, Sides }
 import ./fraction { Fraction }
-import ./grid { Axis, Grid, Point, PoseBox, axis_count }
-import ./platform { Attitude, ExactPose, Limit, Platform, VectorBounds, leg_count }
-import ./trig { Turn }
+import ./grid { Axis, Grid, Point, PoseBox, Side, axis_count }
+import ./layer
+import ./leg_lanes { Fits, LegLanes, Offsets, Span }
+import ./platform { Attitude, ExactPose, Limit, Platform, Stop, VectorBounds, leg_count }
+import ./trig { PackedTurn, Turn }
 
 pub type Verdict = reachable | impossible(Limit) | uncertain
 
@@ -39,6 +42,7 @@ pub type Mapper {
   pub readonly resolution: Resolution,
   // How far one step along each axis can move a mount.
   pub readonly step_lengths: [Int; axis_count],
+  leg_lanes: LegLanes,
 }
 
 // The bounds that depend only on a piece's angles, which its halves can often reuse. Only the open
@@ -61,7 +65,7 @@ pub fn Mapper.new(platform: Platform, grid: Grid, resolution: Resolution = 1) ->
     step_lengths[Int(axis)] = step * if axis.is_angle { radius } else { 57_296 }
   }
 
-  Mapper { platform, grid, resolution, step_lengths }
+  Mapper { platform, grid, resolution, step_lengths, leg_lanes: LegLanes(platform) }
 }
 
 pub fn Mapper.whole(self) -> Piece {
@@ -71,7 +75,10 @@ pub fn Mapper.whole(self) -> Piece {
 }
 
 // Maps the piece until `budget` boxes have been marked, and hands back the rest.
-pub fn Mapper.work_on(self, piece: Piece, budget: Int) -> Progress {
+//
+// The command doesn't call this. It's what the proofs are about, and what the quicker ways to split
+// and to count are compared with.
+pub fn Mapper.plain_work_on(self, piece: Piece, budget: Int) -> Progress {
   require budget > 0
 
   // No pose of the piece is lost or repeated, and no other pose is added.

@@ -5,7 +5,7 @@ import ./platform { Leg, Stop }
 
 type SmallResolution = Int where 1 <= it <= 3
 
-fn Mapper.all_boxes(self) -> List<MarkedBox> { @work_on(@whole(), Int.max_value()).marked }
+fn Mapper.all_boxes(self) -> List<MarkedBox> { @work_on(@whole(), Int.max_value()).0.boxes() }
 
 // The plain version bounds all six legs afresh for each box, and has no budget.
 fn Mapper.plain_boxes(self, box: PoseBox) -> List<MarkedBox> {
@@ -99,8 +99,10 @@ test "work that runs out of budget can be resumed, to the same boxes" (seed: u64
   (mapper, budget) = (Mapper(platform, grid), Int(spare) + 1)
   var boxes = List<MarkedBox>(), pieces: List<Piece> = [mapper.whole()]
   while pieces.pop() is some(piece) {
-    progress = mapper.work_on(piece, budget)
+    (marked, unfinished) = mapper.work_on(piece, budget)
+    progress = Progress { marked: marked.boxes(), unfinished }
     expect 1 <= progress.marked.size <= budget
+    expect progress == mapper.plain_work_on(piece, budget)
     boxes.extend(progress.marked)
     pieces.extend(progress.unfinished.reversed())
   }

@@ -106,7 +106,7 @@ inline fn squared_length(offset: VectorBounds, position: VectorBounds) -> Interv
 }
 
 // Turns a point in a plane, from the u axis toward the v axis.
-inline fn rotated(u: Interval, v: Interval, turn: Turn) -> (Interval, Interval) {
+pub inline fn rotated(u: Interval, v: Interval, turn: Turn) -> (Interval, Interval) {
   claim every a: Fraction, b: Fraction, exact: ExactTurn {
     if u.has(a) and v.has(b) and turn.has(exact) {
       result.0.has(a.times(exact.cosine).minus(b.times(exact.sine)).over(one))

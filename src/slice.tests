@@ -14,7 +14,7 @@ test "each cell shows the map's verdict, and is an edge just where one should be
 ) {
   (platform, mapped) = model.random_case(seed)
   (mapper, slice) = (Mapper(platform, mapped, resolution), random_slice(mapped, across, up))
-  boxes = mapper.work_on(mapper.whole(), Int.max_value()).marked
+  boxes = mapper.plain_work_on(mapper.whole(), Int.max_value()).marked
   cells = slice.cells(mapper)
   expect cells.size == Int(mapped.range(slice.up).last) + 1
   for row, line in cells {

@@ -6,6 +6,7 @@
 // rounds. The rounds don't depend on the threads, so even the order of the boxes is always the
 // same.
 import parallel
+import ./batch { Batch }
 import ./block { Block }
 import ./mapper { Mapper, MarkedBox, Piece }
 import ./tally { Tally }
@@ -25,13 +26,13 @@ pub data Pace {
 // `collect` in order.
 pub fn run<R: Owned, E>(
   mapper: Mapper,
-  digest: pure fn([MarkedBox]) -> R,
+  digest: pure fn(Batch) -> R,
   collect: fn(take R) fails E,
   pace: Pace = Pace {},
 ) {
   work_in_rounds(mapper.whole(), pace, collect, piece => {
-    progress = mapper.work_on(piece, pace.boxes_per_piece)
-    (digest(progress.marked), take progress.unfinished)
+    (marked, unfinished) = mapper.work_on(piece, pace.boxes_per_piece)
+    (digest(marked), unfinished)
   })
 }
 
@@ -50,14 +51,13 @@ pub fn count(mapper: Mapper, pace: Pace = Pace {}) -> Tally {
 
 // Returns the tally of some of a piece, and the pieces that are left.
 fn count_some(mapper: Mapper, piece: Piece, pace: Pace) -> (Tally, List<Piece>) {
-  seeks_blocks = block.is_worth_seeking(mapper, piece.box, pace.least_block_boxes)
-  progress = if seeks_blocks {
-    mapper.step(piece)
-  } else {
-    mapper.work_on(piece, pace.boxes_per_piece)
+  if not block.is_worth_seeking(mapper, piece.box, pace.least_block_boxes) {
+    (marked, unfinished) = mapper.work_on(piece, pace.boxes_per_piece)
+    return (Tally.of_batch(marked), unfinished)
   }
 
-  if seeks_blocks and progress.marked.is_empty() and Block.of(mapper, piece.box) is some(found) {
+  progress = mapper.step(piece)
+  if progress.marked.is_empty() and Block.of(mapper, piece.box) is some(found) {
     return (found.tally(), [])
   }
 

@@ -1,3 +1,4 @@
+import ./mapper { MarkedBox }
 import ./model
 
 type SmallCount = Int where 1 <= it <= 20
@@ -12,12 +13,12 @@ test "at any pace, it finds the boxes of one unbroken run" (
   (platform, grid) = model.random_case(seed)
   mapper = Mapper(platform, grid)
   var boxes = List<MarkedBox>()
-  run(mapper, batch => copy batch, batch => boxes.append(batch), Pace {
+  run(mapper, batch => batch.boxes(), batch => boxes.append(batch), Pace {
     boxes_per_piece,
     pieces_per_round,
   })
 
-  unbroken = mapper.work_on(mapper.whole(), Int.max_value()).marked
+  unbroken = mapper.plain_work_on(mapper.whole(), Int.max_value()).marked
   expect boxes.sorted_by(corner) == unbroken.sorted_by(corner)
 }
 
@@ -42,20 +43,20 @@ test "at any pace, it counts the boxes of one unbroken run" (
     least_block_boxes: pace[2],
   })
 
-  expect counted == Tally.of(mapper.work_on(mapper.whole(), Int.max_value()).marked)
+  expect counted == Tally.of(mapper.plain_work_on(mapper.whole(), Int.max_value()).marked)
 }
 
 test "a grid that's too tall for a block, and reaches below the base, is counted in parts" {
   grid = model.grid_of([(:x, -1500, 1500, 250), (:z, -5000, 1000, 40), (:roll, -10, 10, 5)])
   mapper = Mapper(model.trainer(), grid)
   expect count(mapper, Pace { least_block_boxes: 100 })
-    == Tally.of(mapper.work_on(mapper.whole(), Int.max_value()).marked)
+    == Tally.of(mapper.plain_work_on(mapper.whole(), Int.max_value()).marked)
 }
 
 test "work that's all in one corner of the grid is still shared out in small batches" {
   grid = model.grid_of([(:x, -2000, 100_000, 10), (:y, -2000, 100_000, 10)])
   var sizes = List<Int>()
-  run(Mapper(model.trainer(), grid), batch => batch.size, size => sizes.push(size), Pace {
+  run(Mapper(model.trainer(), grid), batch => batch.marks.size, size => sizes.push(size), Pace {
     boxes_per_piece: 16,
   })
 
@@ -69,7 +70,7 @@ test "it stops at the first result that can't be collected" {
   var calls = 0
   expect run(
     mapper,
-    batch => batch.size,
+    batch => batch.marks.size,
     _ => {
       calls += 1
       fail DiskFull {}

@@ -1,5 +1,6 @@
 // Counts of the boxes and poses that got each verdict.
-import ./mapper { MarkedBox }
+import ./batch { Batch, Sides }
+import ./mapper { MarkedBox, Verdict }
 
 pub data Count { boxes: Int = 0, poses: Int = 0 }
 
@@ -17,15 +18,34 @@ pub data Tally {
 pub fn Tally.of(boxes: [MarkedBox]) -> Tally {
   var tally = Tally {}
   for marked in boxes {
-    count = Count { boxes: 1, poses: marked.box.pose_count() }
-    match marked.verdict {
-      :reachable => tally.reachable.add(count)
-      :impossible(_) => tally.impossible.add(count)
-      :uncertain => tally.uncertain.add(count)
-    }
+    tally.count(marked.verdict, Count { boxes: 1, poses: marked.box.pose_count() })
   }
 
   tally
+}
+
+pub fn Tally.of_batch(marked: Batch) -> Tally {
+  (positions, angles) = (marked.positions.map(pose_count), marked.angles.map(pose_count))
+  var counts = [Count {}; batch.verdict_count], tally = Tally {}
+  for mark in marked.marks {
+    counts[mark.verdict].add(Count {
+      boxes: 1,
+      poses: positions[mark.position] * angles[mark.angles],
+    })
+  }
+
+  for code, count in counts { tally.count(batch.verdicts[code], count) }
+  tally
+}
+
+fn pose_count(sides: Sides) -> Int { sides[0].size() * sides[1].size() * sides[2].size() }
+
+fn Tally.count(edit self, verdict: Verdict, count: Count) {
+  match verdict {
+    :reachable => @reachable.add(count)
+    :impossible(_) => @impossible.add(count)
+    :uncertain => @uncertain.add(count)
+  }
 }
 
 pub fn Tally.add(edit self, other: Tally) {

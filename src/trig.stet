@@ -14,6 +14,28 @@ const sines: List<i32> = List.filled_by(quarter_turn + 1, angle => {
 // What's known about a turn around one axis.
 pub data Turn { sine: Interval, cosine: Interval }
 
+// Knowing this range lets a leg's offset be worked out in vectors, with no guards.
+pub type Ratio = i32 where -one <= it <= one
+
+// A Turn in half the space.
+pub data PackedTurn { sine_low: Ratio, sine_high: Ratio, cosine_low: Ratio, cosine_high: Ratio }
+
+pub inline fn PackedTurn.of(turn: Turn) -> PackedTurn {
+  PackedTurn {
+    sine_low: i32(turn.sine.low),
+    sine_high: i32(turn.sine.high),
+    cosine_low: i32(turn.cosine.low),
+    cosine_high: i32(turn.cosine.high),
+  }
+}
+
+pub inline fn PackedTurn.turn(self) -> Turn {
+  Turn {
+    sine: Interval { low: @sine_low, high: @sine_high },
+    cosine: Interval { low: @cosine_low, high: @cosine_high },
+  }
+}
+
 // An angle with its exact sine and cosine, each times `one`.
 pub spec data ExactTurn { angle: Fraction, sine: Fraction, cosine: Fraction }
 

@@ -1,0 +1,106 @@
+// Works out the same bounds as `Leg.offset` and `Leg.fit`, with a lane of a vector for each leg.
+import ./grid { max_length }
+import ./interval { Interval }
+import ./platform { Attitude, Platform, leg_count }
+import ./trig { PackedTurn }
+
+// The last two repeat the first leg.
+const lanes = 8
+
+// These ranges show that nothing here can overflow, so the vectors need no guards.
+pub type Coordinate = i32 where -max_length <= it <= max_length
+type Offset = i32 where -8 * max_length <= it <= 8 * max_length
+
+pub type LegLanes {
+  base: [[Coordinate; lanes]; 3],
+  cabin: [[Coordinate; lanes]; 3],
+  // The squares of the limits.
+  least: [Int; lanes],
+  most: [Int; lanes],
+}
+
+pub fn LegLanes.new(platform: Platform) -> LegLanes {
+  var all = LegLanes {
+    base: [[0; lanes]; 3],
+    cabin: [[0; lanes]; 3],
+    least: [0; lanes],
+    most: [0; lanes],
+  }
+
+  for k in 0..lanes {
+    leg = platform.legs[if k < leg_count { k } else { 0 }]
+    for i in 0..3 {
+      (all.base[i][k], all.cabin[i][k]) = (i32(leg.base[i].units), i32(leg.cabin[i].units))
+    }
+
+    all.least[k] = leg.shortest.units * leg.shortest.units
+    all.most[k] = leg.longest.units * leg.longest.units
+  }
+
+  all
+}
+
+// Along each axis, the low end of each leg's offset, and the negative of its high end.
+pub type Offsets { low: [[Offset; lanes]; 3], minus_high: [[Offset; lanes]; 3] }
+
+pub simd fn LegLanes.offsets(self, turns: [PackedTurn; 3]) -> Offsets {
+  attitude = Attitude { roll: turns[0].turn(), pitch: turns[1].turn(), yaw: turns[2].turn() }
+  var low = [[Offset(0); lanes]; 3], minus_high = [[Offset(0); lanes]; 3]
+  for k in 0..lanes {
+    (x, y, z) = (
+      Interval.exactly(@cabin[0][k]),
+      Interval.exactly(@cabin[1][k]),
+      Interval.exactly(@cabin[2][k]),
+    )
+    (rolled_y, rolled_z) = platform.rotated(y, z, attitude.roll)
+    (pitched_z, pitched_x) = platform.rotated(rolled_z, x, attitude.pitch)
+    (yawed_x, yawed_y) = platform.rotated(pitched_x, rolled_y, attitude.yaw)
+    (low[0][k], minus_high[0][k]) = from_base(yawed_x, @base[0][k])
+    (low[1][k], minus_high[1][k]) = from_base(yawed_y, @base[1][k])
+    (low[2][k], minus_high[2][k]) = from_base(pitched_z, @base[2][k])
+  }
+
+  Offsets { low, minus_high }
+}
+
+inline fn from_base(mount: Interval, base: Coordinate) -> (Offset, Offset) {
+  (i32(mount.low - base), i32(base - mount.high))
+}
+
+// The lowest and highest of a box's positions along one axis.
+pub data Span { low: Coordinate, high: Coordinate }
+
+// Each has a bit for each leg. A leg that's in none of them is within its limits.
+pub data Fits { too_short: u8, too_long: u8, not_within: u8 }
+
+pub inline fn LegLanes.fits(self, offsets: Offsets, position: [Span; 3]) -> Fits {
+  var low = [0; lanes], high = [0; lanes]
+  for k in 0..lanes {
+    x = squared(offsets, 0, k, position[0])
+    y = squared(offsets, 1, k, position[1])
+    z = squared(offsets, 2, k, position[2])
+    (low[k], high[k]) = (x.low + y.low + z.low, x.high + y.high + z.high)
+  }
+
+  Fits {
+    too_short: legs_where(k => high[k] < @least[k]),
+    too_long: legs_where(k => low[k] > @most[k]),
+    not_within: legs_where(k => (low[k] < @least[k]) | (high[k] > @most[k])),
+  }
+}
+
+inline fn squared(offsets: Offsets, axis: Int, k: Int, position: Span) -> Interval {
+  (low, minus_high) =
+    (offsets.low[axis][k] + position.low, offsets.minus_high[axis][k] - position.high)
+  (nearest, farthest) = (Int(max(max(low, minus_high), 0)), Int(min(low, minus_high)))
+  Interval { low: nearest * nearest, high: farthest * farthest }
+}
+
+inline fn legs_where(holds: fn(Int) -> Bool) -> u8 {
+  var legs: u8 = 0
+  for k in 0..lanes {
+    legs |= if holds(k) { u8(1) << k } else { 0 }
+  }
+
+  legs
+}
