@@ -5,10 +5,10 @@ import cli
 import cores
 import io
 import system
-import ./box_list { RowWriter }
 import ./grid { Grid, Range }
 import ./mapper { Mapper }
 import ./platform { Platform }
+import ./saving
 import ./slice { Slice }
 import ./slice_request { SliceRequest }
 import ./survey
@@ -68,27 +68,6 @@ fn read_platform(options: Options) -> Platform {
   Platform.parse(source) catch e { fail Failure.bad_input("{options.platform.text()}: {e}") }
 }
 
-// The boxes are written as they're found, as there may be too many to keep in memory.
-fn count_and_save_boxes(mapper: Mapper, path: Path) -> Tally {
-  var tally = Tally {}
-  writer = RowWriter(mapper.grid)
-  io.save_or_print(path, write => {
-    write(box_list.header())
-    survey.run(
-      mapper,
-      boxes => (Tally.of_batch(boxes), writer.rows(boxes)),
-      ((part, rows)) => {
-        tally.add(part)
-        write(rows)
-      },
-    )
-  }) catch e {
-    fail Failure.write_failed("the boxes weren't saved: {e}")
-  }
-
-  tally
-}
-
 fn map_grid(mapper: Mapper, options: Options) -> Tally {
   file = options.boxes else return survey.count(mapper)
   is_input = io.is_same_file(file.path(), options.platform.path()) catch e {
@@ -99,7 +78,9 @@ fn map_grid(mapper: Mapper, options: Options) -> Tally {
     fail Failure.bad_input("--boxes would overwrite the platform's file")
   }
 
-  count_and_save_boxes(mapper, file.path())
+  saving.save_boxes(mapper, file.path()) catch e {
+    fail Failure.write_failed("the boxes weren't saved: {e}")
+  }
 }
 
 fn run(options: Options) {

@@ -1,5 +1,7 @@
 // These tests run the real main on a simulated machine.
-import server/scenarios { CommandResult, read_file, run_command, start_command }
+import server/scenarios {
+  CommandResult, main_host, read_file, run_command, start_command, write_file,
+}
 import ./model
 
 fn with_tool(scene: fn()) {
@@ -83,6 +85,17 @@ test "it says when the boxes can't be saved, and never saves them over the platf
     expect run_command("trainer.json --boxes ./trainer.json")
       == refused("--boxes would overwrite the platform's file")
     expect read_file("trainer.json") == model.trainer_json.utf8_lossy()
+  })
+}
+
+test "a full disk stops it, and leaves the old file" with scenarios {
+  with_tool(() => {
+    write_file("boxes.csv", "old")
+    main_host().edit_disk(disk => { disk.free_bytes = 10_000 })
+    result = run_command("trainer.json --x -900:900:10 --z -900:900:10 --boxes boxes.csv")
+    expect result.exit_code == 3 and result.stdout == ""
+    expect result.stderr.contains("reachmap: the boxes weren't saved: ")
+    expect read_file("boxes.csv") == "old"
   })
 }
 

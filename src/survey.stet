@@ -18,33 +18,53 @@ type Count = Int where it >= 1
 pub data Pace {
   boxes_per_piece: Count = 2048,
   pieces_per_round: Count = 1024,
+  pieces_at_once: Count = 64,
   // A box that can't split into this many is quicker to split than to count as a block.
   least_block_boxes: Count = 32_768,
 }
 
-// Calls `digest` on each batch of boxes, on the thread that found them, and passes the results to
-// `collect` in order.
-pub fn run<R: Owned, E>(
-  mapper: Mapper,
-  digest: pure fn(Batch) -> R,
-  collect: fn(take R) fails E,
-  pace: Pace = Pace {},
-) {
-  work_in_rounds(mapper.whole(), pace, collect, piece => {
-    (marked, unfinished) = mapper.work_on(piece, pace.boxes_per_piece)
-    (digest(marked), unfinished)
-  })
+// Finds every box, a few pieces at a time, so that they needn't all be kept.
+pub type Survey { pace: Pace, waiting: List<Piece>, round: List<Piece> = [], done: Size = 0 }
+
+pub fn Survey.new(mapper: Mapper, pace: Pace = Pace {}) -> Survey {
+  Survey { pace, waiting: [mapper.whole()] }
 }
 
-// Counts the boxes that `run` would find. That's far quicker, as most are counted in blocks.
+// Calls `digest` on each of the next batches of boxes, on the thread that found them, and returns
+// the results in order. There are none once the whole grid is mapped.
+pub fn Survey.next<R: Owned>(edit self, mapper: Mapper, digest: pure fn(Batch) -> R) -> List<R> {
+  if @done == @round.size { (@round, @done) = (next_round(edit @waiting, @pace), 0) }
+  pieces = @round[@done..].first_items(@pace.pieces_at_once)
+  results = parallel.map(pieces, piece => {
+    (marked, unfinished) = mapper.work_on(piece, @pace.boxes_per_piece)
+    (digest(marked), unfinished)
+  })
+
+  @done += results.size
+  var digests = List<R>()
+  for (result, unfinished) in take results {
+    digests.push(result)
+    @waiting.append(unfinished)
+  }
+
+  digests
+}
+
+// The newest pieces are the smallest, so taking them first keeps the list short.
+fn next_round(edit waiting: List<Piece>, pace: Pace) -> List<Piece> {
+  waiting.split_off(max(waiting.size - pace.pieces_per_round, 0))
+}
+
+// Counts the boxes that a Survey would find. That's far quicker, as most are counted in blocks.
 pub fn count(mapper: Mapper, pace: Pace = Pace {}) -> Tally {
-  var tally = Tally {}
-  work_in_rounds(
-    mapper.whole(),
-    pace,
-    part => tally.add(part),
-    piece => { count_some(mapper, piece, pace) },
-  )
+  var waiting: List<Piece> = [mapper.whole()], tally = Tally {}
+  while not waiting.is_empty() {
+    round = next_round(edit waiting, pace)
+    for (part, unfinished) in take parallel.map(round, piece => count_some(mapper, piece, pace)) {
+      tally.add(part)
+      waiting.append(unfinished)
+    }
+  }
 
   tally
 }
@@ -62,21 +82,4 @@ fn count_some(mapper: Mapper, piece: Piece, pace: Pace) -> (Tally, List<Piece>) 
   }
 
   (Tally.of(progress.marked), take progress.unfinished)
-}
-
-fn work_in_rounds<R: Owned, E>(
-  whole: Piece,
-  pace: Pace,
-  collect: fn(take R) fails E,
-  work: pure fn(Piece) -> (R, List<Piece>),
-) {
-  var waiting: List<Piece> = [whole]
-  while not waiting.is_empty() {
-    // The newest pieces are the smallest, so taking them first keeps the list short.
-    round = waiting.split_off(max(waiting.size - pace.pieces_per_round, 0))
-    for (result, unfinished) in take parallel.map(round, piece => work(piece)) {
-      collect(result)
-      waiting.append(unfinished)
-    }
-  }
 }

@@ -3,21 +3,31 @@ import ./model
 
 type SmallCount = Int where 1 <= it <= 20
 
+fn all_batches<R: Owned>(mapper: Mapper, pace: Pace, digest: pure fn(Batch) -> R) -> List<R> {
+  var survey = Survey(mapper, pace), results = List<R>()
+  loop {
+    more = survey.next(mapper, digest)
+    if more.is_empty() { return results }
+    results.append(more)
+  }
+}
+
 fn corner(marked: MarkedBox) -> List<i32> { marked.box.sides.map(side => i32(side.first)) }
 
 test "at any pace, it finds the boxes of one unbroken run" (
   seed: u64,
   boxes_per_piece: SmallCount,
   pieces_per_round: SmallCount,
+  pieces_at_once: SmallCount,
 ) {
   (platform, grid) = model.random_case(seed)
   mapper = Mapper(platform, grid)
-  var boxes = List<MarkedBox>()
-  run(mapper, batch => batch.boxes(), batch => boxes.append(batch), Pace {
-    boxes_per_piece,
-    pieces_per_round,
-  })
+  pace = Pace { boxes_per_piece, pieces_per_round, pieces_at_once }
+  boxes = all_batches(mapper, pace, batch => batch.boxes()).flatten()
 
+  // Only the rounds set the order.
+  whole_rounds = Pace { ..pace, pieces_at_once: pieces_per_round }
+  expect boxes == all_batches(mapper, whole_rounds, batch => batch.boxes()).flatten()
   unbroken = mapper.plain_work_on(mapper.whole(), Int.max_value()).marked
   expect boxes.sorted_by(corner) == unbroken.sorted_by(corner)
 }
@@ -55,27 +65,10 @@ test "a grid that's too tall for a block, and reaches below the base, is counted
 
 test "work that's all in one corner of the grid is still shared out in small batches" {
   grid = model.grid_of([(:x, -2000, 100_000, 10), (:y, -2000, 100_000, 10)])
-  var sizes = List<Int>()
-  run(Mapper(model.trainer(), grid), batch => batch.marks.size, size => sizes.push(size), Pace {
-    boxes_per_piece: 16,
-  })
-
-  expect sizes.sum() > 1000 and sizes.all(size => size <= 16)
-}
-
-type DiskFull {}
-
-test "it stops at the first result that can't be collected" {
-  mapper = Mapper(model.trainer(), model.grid_of([(:x, -2000, 2000, 10)]))
-  var calls = 0
-  expect run(
-    mapper,
+  sizes = all_batches(
+    Mapper(model.trainer(), grid),
+    Pace { boxes_per_piece: 16 },
     batch => batch.marks.size,
-    _ => {
-      calls += 1
-      fail DiskFull {}
-    },
-    Pace { boxes_per_piece: 1 },
-  ) fails DiskFull {}
-  expect calls == 1
+  )
+  expect sizes.sum() > 1000 and sizes.all(size => size <= 16)
 }

@@ -15,3 +15,17 @@ for threads in 2 3 8; do
   cmp expected printed
   cmp expected.csv saved.csv
 done
+
+# A link and a pipe are written to in another way than a file, and get the same rows.
+ln -s target.csv link.csv
+"$PROGRAM" "$platform" $large --boxes link.csv > printed
+test -L link.csv
+cmp expected printed
+cmp expected.csv target.csv
+"$PROGRAM" "$platform" $large --boxes /dev/stdout | cat > piped
+cat expected.csv expected | cmp - piped
+
+# The boxes are counted in another way when they aren't saved.
+for threads in 1 2 3 8; do
+  "$PROGRAM" "$platform" $large --threads $threads | cmp expected -
+done
