@@ -66,16 +66,17 @@ pub simd fn RowWriter.rows(self, marked: Batch) -> List<u8> {
       + endings[mark.verdict][stride - 1]
   }
 
-  var rows = List.filled(size, u8(0)), at: Size = 0
+  var rows = List<u8>()
+  rows.reserve(size)
   for mark in marked.marks {
-    positions.copy_to(edit rows, edit at, mark.position)
-    angles.copy_to(edit rows, edit at, mark.angles)
+    positions.copy_to(edit rows, mark.position)
+    angles.copy_to(edit rows, mark.angles)
     ending = endings[mark.verdict]
-    rows[at..at + stride].copy_from(ending)
-    at += ending[stride - 1]
+    end = rows.size + ending[stride - 1]
+    rows.extend(ending)
+    rows.truncate(end)
   }
 
-  rows.truncate(at)
   rows
 }
 
@@ -111,14 +112,14 @@ inline fn RowWriter.add_cell(self, edit bytes: [u8], edit at: Size, axis: Int, i
 
 inline fn Texts.size_of(self, i: u32) -> Int { Int(@starts[Int(i) + 1]) - Int(@starts[i]) }
 
-inline fn Texts.copy_to(self, edit rows: [u8], edit at: Size, i: u32) {
-  (start, size) = (Int(@starts[i]), @size_of(i))
-  var done = 0
+inline fn Texts.copy_to(self, edit rows: List<u8>, i: u32) {
+  var at = Int(@starts[i])
+  end = rows.size + @size_of(i)
   loop {
-    rows[at + done..at + done + stride].copy_from(@bytes[start + done..start + done + stride])
-    done += stride
-    if done >= size { break }
+    rows.extend(@bytes[at..at + stride])
+    if rows.size >= end { break }
+    at += stride
   }
 
-  at += size
+  rows.truncate(end)
 }

@@ -5,6 +5,7 @@ import ./grid { Range, Side }
 import ./hull { Ends, Hull }
 import ./interval { Interval, one }
 import ./layer { Angles }
+import ./leg_lanes
 import ./platform { Attitude, Leg, VectorBounds, leg_count }
 import ./trig { PackedTurn, Ratio, Turn }
 
@@ -77,10 +78,15 @@ pub simd fn Bundle.bound_legs(edit self, legs: [Leg; leg_count], wanted: u32, st
   var remaining = wanted, widths = [i32(0); lanes]
   while remaining != 0 {
     leg = remaining.trailing_zeros()
+    (cabin, base) = (legs[leg].cabin, legs[leg].base)
     var ends = [[i32(0); lanes]; 6]
     for k in 0..lanes {
       attitude = Attitude { roll: @turn(0, k), pitch: @turn(1, k), yaw: @turn(2, k) }
-      VectorBounds { x, y, z } = legs[leg].offset(attitude)
+      mount =
+        leg_lanes.turned(i32(cabin[0].units), i32(cabin[1].units), i32(cabin[2].units), attitude)
+      x = mount.x.minus(Interval.exactly(base[0].units))
+      y = mount.y.minus(Interval.exactly(base[1].units))
+      z = mount.z.minus(Interval.exactly(base[2].units))
       (ends[0][k], ends[1][k]) = (i32(x.low), i32(x.high))
       (ends[2][k], ends[3][k]) = (i32(y.low), i32(y.high))
       (ends[4][k], ends[5][k]) = (i32(z.low), i32(z.high))

@@ -1,7 +1,7 @@
 // Works out the same bounds as `Leg.offset` and `Leg.fit`, with a lane of a vector for each leg.
 import ./grid { max_length }
 import ./interval { Interval }
-import ./platform { Attitude, Platform, leg_count }
+import ./platform { Attitude, Platform, VectorBounds, leg_count }
 import ./trig { PackedTurn }
 
 // The last two repeat the first leg.
@@ -45,27 +45,39 @@ pub type Offsets { low: [[Offset; lanes]; 3], minus_high: [[Offset; lanes]; 3] }
 
 pub simd fn LegLanes.offsets(self, turns: [PackedTurn; 3]) -> Offsets {
   attitude = Attitude { roll: turns[0].turn(), pitch: turns[1].turn(), yaw: turns[2].turn() }
-  var low = [[Offset(0); lanes]; 3], minus_high = [[Offset(0); lanes]; 3]
+
+  // These rows are 64 bytes long, which gets this a version for AVX-512.
+  var low = [[0; lanes]; 3], high = [[0; lanes]; 3]
   for k in 0..lanes {
-    (x, y, z) = (
-      Interval.exactly(@cabin[0][k]),
-      Interval.exactly(@cabin[1][k]),
-      Interval.exactly(@cabin[2][k]),
-    )
-    (rolled_y, rolled_z) = platform.rotated(y, z, attitude.roll)
-    (pitched_z, pitched_x) = platform.rotated(rolled_z, x, attitude.pitch)
-    (yawed_x, yawed_y) = platform.rotated(pitched_x, rolled_y, attitude.yaw)
-    (low[0][k], minus_high[0][k]) = from_base(yawed_x, @base[0][k])
-    (low[1][k], minus_high[1][k]) = from_base(yawed_y, @base[1][k])
-    (low[2][k], minus_high[2][k]) = from_base(pitched_z, @base[2][k])
+    VectorBounds { x, y, z } = turned(@cabin[0][k], @cabin[1][k], @cabin[2][k], attitude)
+    (low[0][k], low[1][k], low[2][k]) = (x.low, y.low, z.low)
+    (high[0][k], high[1][k], high[2][k]) = (x.high, y.high, z.high)
   }
 
-  Offsets { low, minus_high }
+  var lows = [[Offset(0); lanes]; 3], minus_highs = [[Offset(0); lanes]; 3]
+  for axis in 0..3 {
+    for k in 0..lanes { lows[axis][k] = i32(low[axis][k] - @base[axis][k]) }
+    for k in 0..lanes { minus_highs[axis][k] = i32(@base[axis][k] - high[axis][k]) }
+  }
+
+  Offsets { low: lows, minus_high: minus_highs }
 }
 
-inline fn from_base(mount: Interval, base: Coordinate) -> (Offset, Offset) {
-  (i32(mount.low - base), i32(base - mount.high))
+// Bounds where a mount on the cabin is after the turns, just as `Leg.offset` does.
+pub inline fn turned(
+  x: Coordinate,
+  y: Coordinate,
+  z: Coordinate,
+  attitude: Attitude,
+) -> VectorBounds {
+  (rolled_y, rolled_z) = platform.rotated(Interval.exactly(y), Interval.exactly(z), attitude.roll)
+  (pitched_z, pitched_x) = platform.rotated(narrowed(rolled_z), Interval.exactly(x), attitude.pitch)
+  (yawed_x, yawed_y) = platform.rotated(narrowed(pitched_x), narrowed(rolled_y), attitude.yaw)
+  VectorBounds { x: yawed_x, y: yawed_y, z: pitched_z }
 }
+
+// This changes nothing. But a vector multiplies 32-bit numbers in one instruction, and others in 7.
+inline fn narrowed(a: Interval) -> Interval { Interval { low: i32(a.low), high: i32(a.high) } }
 
 // The lowest and highest of a box's positions along one axis.
 pub data Span { low: Coordinate, high: Coordinate }

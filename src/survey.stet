@@ -18,7 +18,8 @@ type Count = Int where it >= 1
 pub data Pace {
   boxes_per_piece: Count = 2048,
   pieces_per_round: Count = 1024,
-  pieces_at_once: Count = 64,
+  // A Survey takes on pieces until they could make this many boxes.
+  boxes_at_once: Count = 65_536,
   // A box that can't split into this many is quicker to split than to count as a block.
   least_block_boxes: Count = 32_768,
 }
@@ -34,13 +35,18 @@ pub fn Survey.new(mapper: Mapper, pace: Pace = Pace {}) -> Survey {
 // the results in order. There are none once the whole grid is mapped.
 pub fn Survey.next<R: Owned>(edit self, mapper: Mapper, digest: pure fn(Batch) -> R) -> List<R> {
   if @done == @round.size { (@round, @done) = (next_round(edit @waiting, @pace), 0) }
-  pieces = @round[@done..].first_items(@pace.pieces_at_once)
-  results = parallel.map(pieces, piece => {
+  var end = @done, most_boxes = 0
+  while end < @round.size and most_boxes < @pace.boxes_at_once {
+    most_boxes += min(@round[end].box.pose_count(), @pace.boxes_per_piece)
+    end += 1
+  }
+
+  results = parallel.map(@round[@done..end], piece => {
     (marked, unfinished) = mapper.work_on(piece, @pace.boxes_per_piece)
     (digest(marked), unfinished)
   })
 
-  @done += results.size
+  @done = end
   var digests = List<R>()
   for (result, unfinished) in take results {
     digests.push(result)

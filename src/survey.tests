@@ -18,15 +18,15 @@ test "at any pace, it finds the boxes of one unbroken run" (
   seed: u64,
   boxes_per_piece: SmallCount,
   pieces_per_round: SmallCount,
-  pieces_at_once: SmallCount,
+  boxes_at_once: SmallCount,
 ) {
   (platform, grid) = model.random_case(seed)
   mapper = Mapper(platform, grid)
-  pace = Pace { boxes_per_piece, pieces_per_round, pieces_at_once }
+  pace = Pace { boxes_per_piece, pieces_per_round, boxes_at_once }
   boxes = all_batches(mapper, pace, batch => batch.boxes()).flatten()
 
   // Only the rounds set the order.
-  whole_rounds = Pace { ..pace, pieces_at_once: pieces_per_round }
+  whole_rounds = Pace { ..pace, boxes_at_once: Int.max_value() }
   expect boxes == all_batches(mapper, whole_rounds, batch => batch.boxes()).flatten()
   unbroken = mapper.plain_work_on(mapper.whole(), Int.max_value()).marked
   expect boxes.sorted_by(corner) == unbroken.sorted_by(corner)

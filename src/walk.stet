@@ -24,11 +24,8 @@ type Walk {
 pub fn Mapper.work_on(self, piece: Piece, budget: Int) -> (Batch, List<Piece>) {
   require budget > 0
 
-  (sides, angles) = (piece.box.sides, layer.angles_of(piece.box))
   var walk = Walk { budget }
-  walk.add_position(self, [sides[0], sides[1], sides[2]])
-  walk.add_angles(self, angles, [@turn(0, angles), @turn(1, angles), @turn(2, angles)])
-  walk.start(self, piece.open_legs)
+  walk.start(self, piece)
   (take walk.batch, take walk.unfinished)
 }
 
@@ -93,8 +90,15 @@ fn Walk.halve_angles(edit self, mapper: Mapper, angles: u32) {
   }
 }
 
-simd fn Walk.start(edit self, mapper: Mapper, open_legs: LegSet) {
-  @visit(mapper, 0, 0, open_legs, mapper.leg_lanes.fits(@offsets[0], @spans[0]))
+simd fn Walk.start(edit self, mapper: Mapper, piece: Piece) {
+  (sides, angles) = (piece.box.sides, layer.angles_of(piece.box))
+  @add_position(mapper, [sides[0], sides[1], sides[2]])
+  @add_angles(mapper, angles, [
+    mapper.turn(0, angles),
+    mapper.turn(1, angles),
+    mapper.turn(2, angles),
+  ])
+  @visit(mapper, 0, 0, piece.open_legs, mapper.leg_lanes.fits(@offsets[0], @spans[0]))
 }
 
 inline fn Walk.visit(
