@@ -1,5 +1,5 @@
 // Writes boxes as CSV. No cell ever needs quotes.
-import ./batch { Batch, Sides }
+import ./batch { Batch, Mark, Sides }
 import ./grid { Axis, Grid, Index, Range, axis_count }
 
 pub fn header() -> Text {
@@ -27,6 +27,8 @@ const endings: List<[u8; stride]> = batch.verdicts.map(verdict => {
   ending[..text.size].copy_from(text.bytes)
   ending
 })
+
+const longest_ending = "impossible,1,too_short\n".size
 
 // Returns a value as `grid.value_text` writes it, followed by a comma.
 fn cell_of(value: Int) -> Cell {
@@ -57,18 +59,18 @@ pub fn RowWriter.new(mapped: Grid) -> RowWriter {
   RowWriter { mapped, cells }
 }
 
-pub simd fn RowWriter.rows(self, marked: Batch) -> List<u8> {
-  (positions, angles) = (@texts(marked.positions, 0), @texts(marked.angles, 3))
-  var size = stride
-  for mark in marked.marks {
-    size += positions.size_of(mark.position)
-      + angles.size_of(mark.angles)
-      + endings[mark.verdict][stride - 1]
-  }
+// Rows are returned in pages of about one size, so that the memory of each can go to a later one.
+const rows_per_page = 128
 
+pub fn RowWriter.pages(self, marked: Batch) -> List<List<u8>> {
+  (positions, angles) = (@texts(marked.positions, 0), @texts(marked.angles, 3))
+  marked.marks.chunks(rows_per_page).map(marks => page(marks, positions, angles))
+}
+
+simd fn page(marks: [Mark], positions: Texts, angles: Texts) -> List<u8> {
   var rows = List<u8>()
-  rows.reserve(size)
-  for mark in marked.marks {
+  rows.reserve(marks.size * (positions.longest + angles.longest + longest_ending) + stride)
+  for mark in marks {
     positions.copy_to(edit rows, mark.position)
     angles.copy_to(edit rows, mark.angles)
     ending = endings[mark.verdict]
@@ -81,11 +83,11 @@ pub simd fn RowWriter.rows(self, marked: Batch) -> List<u8> {
 }
 
 // The cells for each box of positions, or of angles. Text i runs from start i to the next start.
-data Texts { bytes: List<u8>, starts: List<u32> }
+data Texts { bytes: List<u8>, starts: List<u32>, longest: Int }
 
 fn RowWriter.texts(self, boxes: [Sides], first_axis: Int) -> Texts {
   var bytes = List.filled(boxes.size * 6 * cell_size + stride, u8(0)), at: Size = 0
-  var starts = List.filled(boxes.size + 1, u32(0))
+  var starts = List.filled(boxes.size + 1, u32(0)), longest = 0
   for i, sides in boxes {
     for axis in 0..3 {
       @add_cell(edit bytes, edit at, first_axis + axis, sides[axis].first)
@@ -93,9 +95,10 @@ fn RowWriter.texts(self, boxes: [Sides], first_axis: Int) -> Texts {
     }
 
     starts[i + 1] = u32(at)
+    longest = max(longest, at - starts[i])
   }
 
-  Texts { bytes, starts }
+  Texts { bytes, starts, longest }
 }
 
 inline fn RowWriter.add_cell(self, edit bytes: [u8], edit at: Size, axis: Int, index: Index) {
@@ -110,11 +113,9 @@ inline fn RowWriter.add_cell(self, edit bytes: [u8], edit at: Size, axis: Int, i
   at += cell[cell_size - 1]
 }
 
-inline fn Texts.size_of(self, i: u32) -> Int { Int(@starts[Int(i) + 1]) - Int(@starts[i]) }
-
 inline fn Texts.copy_to(self, edit rows: List<u8>, i: u32) {
   var at = Int(@starts[i])
-  end = rows.size + @size_of(i)
+  end = rows.size + @starts[Int(i) + 1] - at
   loop {
     rows.extend(@bytes[at..at + stride])
     if rows.size >= end { break }

@@ -1,5 +1,5 @@
 import random
-import ./batch { Mark, VerdictCode }
+import ./batch { VerdictCode }
 import ./mapper { MarkedBox }
 import ./grid { PoseBox, Range, Side }
 
@@ -66,5 +66,6 @@ test "the rows are the plain version's, on short axes and long ones" (
     marked.marks.push(Mark { position: u32(position), angles: u32(angles), verdict })
   }
 
-  expect RowWriter(mapped).rows(marked).utf8_lossy() == plain_rows(mapped, marked.boxes())
+  expect RowWriter(mapped).pages(marked).flatten().utf8_lossy()
+    == plain_rows(mapped, marked.boxes())
 }

@@ -9,10 +9,10 @@ import ./mapper { Mapper }
 import ./survey { Survey }
 import ./tally { Tally }
 
-data Part { tally: Tally, text: List<u8> }
+data Part { tally: Tally, pages: List<List<u8>> }
 
 fn Part.of(marked: Batch, rows: RowWriter) -> Part {
-  Part { tally: Tally.of_batch(marked), text: rows.rows(marked) }
+  Part { tally: Tally.of_batch(marked), pages: rows.pages(marked) }
 }
 
 // Returns the tally of the boxes that were saved.
@@ -34,11 +34,13 @@ fn is_ordinary_file(path: Path) -> Bool {
 fn save_to_file(mapper: Mapper, rows: RowWriter, path: Path) -> Tally {
   var tally = Tally {}, listing = Survey(mapper)
   file_changes.save_by_writer(path, (edit out) => {
-    var parts: List<Part> = [Part { tally: Tally {}, text: box_list.header().into_bytes() }]
+    var parts: List<Part> = [Part { tally: Tally {}, pages: [box_list.header().into_bytes()] }]
     while not parts.is_empty() {
       (_, next) = parallel.both_complete(
         () => {
-          for part in parts { out.add(part.text) }
+          for part in parts {
+            for page in part.pages { out.add(page) }
+          }
         },
         () => listing.next(mapper, marked => Part.of(marked, rows)),
       )
@@ -61,7 +63,7 @@ fn send(mapper: Mapper, rows: RowWriter, path: Path) -> Tally {
       if parts.is_empty() { break }
       for part in parts {
         tally.add(part.tally)
-        write(part.text)
+        for page in part.pages { write(page) }
       }
     }
   })
