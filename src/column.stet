@@ -35,6 +35,14 @@ pub inline fn Unit.weight(self, side: Side) -> Int {
   if self is :poses { side.size() } else { 1 }
 }
 
+// For one test, the weight of the sides that a window's top lets in, and that its bottom shuts out.
+pub type Tables { up_to_top: [u8; max_height + 1], up_to_bottom: [u8; max_height + 1] }
+
+// Returns the weight of the boxes that pass the test, given the column's window for that test.
+pub inline fn Tables.count(self, window: Window) -> u8 {
+  @up_to_top[window.top].saturating_sub(@up_to_bottom[window.bottom])
+}
+
 // The sides that a layer's columns have along z.
 pub type Stack {
   pub readonly lowest: Int,
@@ -45,15 +53,14 @@ pub type Stack {
   tallest: Level,
   // Whether each pose is a side of its own.
   pub readonly is_plain: Bool,
-  // The total weight of the sides that begin below each level, and of those that end below it.
-  begun: [u8; max_height + 1],
-  ended: [u8; max_height + 1],
+  by_test: [Tables; 2],
 }
 
 // The sides are parts of `whole`, and there may be gaps between them.
 pub fn Stack.new(range: Range, whole: Side, sides: [Side], unit: Unit) -> Stack {
   require whole.size() <= max_height
 
+  // These are the total weight of the sides that begin below each level, and that end below it.
   var begun = [u8(0); max_height + 1], ended = [u8(0); max_height + 1]
   for side in sides {
     begun[side.first - whole.first + 1] = u8(unit.weight(side))
@@ -73,8 +80,10 @@ pub fn Stack.new(range: Range, whole: Side, sides: [Side], unit: Unit) -> Stack 
     shortest: sizes.min() else panic("a layer has sides"),
     tallest: sizes.max() else panic("a layer has sides"),
     is_plain: sides.size == whole.size(),
-    begun,
-    ended,
+    by_test: [
+      Tables { up_to_top: ended, up_to_bottom: begun },
+      Tables { up_to_top: begun, up_to_bottom: ended },
+    ],
   }
 }
 
@@ -84,13 +93,7 @@ pub inline fn Stack.least_gap(self, test: Test) -> Int {
   if test is :within { @shortest } else { 2 - @tallest }
 }
 
-// Returns the weight of the boxes that pass a test, given the column's window for that test.
-pub inline fn Stack.count(self, test: Test, window: Window) -> u8 {
-  match test {
-    :within => @ended[window.top].saturating_sub(@begun[window.bottom])
-    :possible => @begun[window.top].saturating_sub(@ended[window.bottom])
-  }
-}
+pub inline fn Stack.tables(self, test: Test) -> read Tables { @by_test[Int(test)] }
 
 // Bounds the vector along a leg at a column's lowest pose.
 pub inline fn Stack.foot(self, offset: VectorBounds, x: Interval, y: Interval) -> VectorBounds {

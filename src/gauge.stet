@@ -86,3 +86,5 @@ pub inline fn lesser(a: F32, b: F32) -> F32 {
 pub inline fn greater(a: F32, b: F32) -> F32 {
   if a > b { a } else { b }
 }
+
+pub inline fn whole_number(x: F32) -> Int { x.to_int() else panic("that's a count") }

@@ -3,13 +3,14 @@
 // Each column's window is estimated in floats, with a lane for each box of angles. The few whose
 // estimate is too near a pose to be trusted are worked out again in integers.
 import masks
-import ./bundle { Along, Bundle }
-import ./column { Bound, LimitSet, Test, Window }
+import ./bundle { Bundle }
+import ./column { Bound, Test }
+import ./doubt { Doubt, excess, rounded }
 import ./estimate { Estimates, Estimator, Plan, tile_size }
-import ./gauge { Gauge, Row, greater, lanes, lesser }
-import ./platform { Platform, leg_count }
+import ./gauge { Gauge, Row, greater, lanes, lesser, whole_number }
+import ./platform { Platform }
 import ./sheet { Passes, Sheet }
-import ./tile { Patch, Rises, Strip, Tiles, tile_side }
+import ./tile { Patch, Rises, Tiles, tile_side }
 
 // If a bundle's bounds are narrower than this share of a step, few poses fall between them, and one
 // estimate does for both.
@@ -27,20 +28,6 @@ pub type Sweep {
 }
 
 pub fn Sweep.new() -> Sweep { Sweep {} }
-
-// A column that was counted by an estimate that can't be trusted.
-data Doubt {
-  tests: Tests,
-  x_strip: u32,
-  y_strip: u32,
-  column: Int,
-  lane: Int,
-  limits: LimitSet,
-  tile_bottom: F32,
-  tile_top: F32,
-  bottom: F32,
-  top: F32,
-}
 
 // The tests that one estimate is for, and the bounds that set each end of its window.
 table Tests | first: Test | last: Test | at_bottom: Bound | at_top: Bound {
@@ -65,34 +52,11 @@ pub fn Sweep.count(
     for k in 0..lanes { counts[test] += bundle.weights[k] * whole_number(sums[k]) }
   }
 
-  for doubt in @doubts {
-    for test in Int(doubt.tests.first)..=Int(doubt.tests.last) {
-      counts[test] += doubt.correction(Test.all[test], sheet, platform, bundle)
-    }
+  for found in @doubts {
+    counts[Int(found.test)] += found.correction(sheet, platform, bundle)
   }
 
   Passes { within: counts[0], possible: counts[1] }
-}
-
-inline fn whole_number(x: F32) -> Int { x.to_int() else panic("that's a count") }
-
-// Returns how much the estimate left out of the count.
-inline fn Doubt.correction(
-  self,
-  test: Test,
-  sheet: Sheet,
-  platform: Platform,
-  bundle: Bundle,
-) -> Int {
-  (xs, i) = (sheet.x_strips[@x_strip], @column / tile_side)
-  (ys, j) = (sheet.y_strips[@y_strip], @column % tile_side)
-  (stack, whole_tile) = (sheet.stack, window_of(@tile_bottom, @tile_top))
-  exact = stack.narrowed(whole_tile, test, platform.legs, @limits, leg => {
-    stack.foot(bundle.offset(leg, @lane), xs.spans[i], ys.spans[j])
-  })
-
-  weight = bundle.weights[@lane] * whole_number(xs.weights[i] * ys.weights[j])
-  weight * (Int(stack.count(test, exact)) - stack.count(test, window_of(@bottom, @top)))
 }
 
 // The integer work on doubts has to stay out of here, or the build makes no version for AVX-512.
@@ -124,53 +88,30 @@ inline fn Sweep.pass(
     estimator.run(:bottom, tests.at_bottom, edit @bottoms)
     estimator.run(:top, tests.at_top, edit @tops)
     if sheet.stack.is_plain {
-      @add_up(
-        sheet,
-        patch,
-        live,
-        tests,
-        (bottom, top) => greater(rounded(top) - rounded(bottom), 0.0),
-      )
-      continue
-    }
-
-    if tests is not :possible {
-      @add_up(sheet, patch, live, :within, (bottom, top) => count_in(sheet, :within, bottom, top))
-    }
-
-    if tests is not :within {
-      @add_up(
-        sheet,
-        patch,
-        live,
-        :possible,
-        (bottom, top) => count_in(sheet, :possible, bottom, top),
-      )
+      @add_up_plainly(sheet, patch, live, tests)
+    } else {
+      if tests is not :possible { @add_up_by_tables(sheet, patch, live, :within) }
+      if tests is not :within { @add_up_by_tables(sheet, patch, live, :possible) }
     }
   }
 }
 
-// Adding this to a small number rounds it to a whole one, which is then the sum's low bits.
-const rounder: F32 = 12_582_912.0
-
-inline fn rounded(level: F32) -> F32 { (level + rounder) - rounder }
-
-inline fn least_excess(bottom: F32, top: F32) -> F32 {
-  lesser(bottom - rounded(bottom), top - rounded(top))
+simd fn Sweep.add_up_plainly(edit self, sheet: Sheet, patch: Patch, live: u16, tests: Tests) {
+  @add_up(sheet, patch, live, tests, (bottom, top) => greater(rounded(top) - rounded(bottom), 0.0))
 }
 
-// A window is empty if its bottom is above the stack or its top is below it, by however much.
-inline fn window_of(bottom: F32, top: F32) -> Window {
-  Window {
-    bottom: u8.wrap((lesser(bottom, F32(column.max_height)) + rounder).bits()) & 63,
-    top: u8.wrap((greater(top, 0.0) + rounder).bits()) & 63,
-  }
+simd fn Sweep.add_up_by_tables(edit self, sheet: Sheet, patch: Patch, live: u16, tests: Tests) {
+  tables = sheet.stack.tables(tests.first)
+  @add_up(
+    sheet,
+    patch,
+    live,
+    tests,
+    (bottom, top) => F32(i32(tables.count(doubt.window_of(bottom, top)))),
+  )
 }
 
-inline fn count_in(sheet: Sheet, test: Test, bottom: F32, top: F32) -> F32 {
-  F32(i32(sheet.stack.count(test, window_of(bottom, top))))
-}
-
+// Returns the estimates for the bottom and the top of a column's window.
 inline fn Sweep.ends(self, patch: Patch, tile: Int, column: Int) -> (Row, Row) {
   var bottom = copy @bottoms.of(tile)[column], top = copy @tops.of(tile)[column]
   for k in 0..lanes {
@@ -192,22 +133,22 @@ inline fn Sweep.add_up(
   while tiles != 0 {
     tile = tiles.trailing_zeros()
     (xs, ys) = sheet.strips(patch, tile)
-    var excess = [F32(0); lanes]
+    var least = [F32(0); lanes]
     for i in 0..tile_side {
       var strip_sum = [F32(0); lanes]
       for j in 0..tile_side {
         (bottom, top) = @ends(patch, tile, tile_side * i + j)
         for k in 0..lanes {
           strip_sum[k] = count(bottom[k], top[k]).mul_add(ys.weights[j], strip_sum[k])
-          excess[k] = lesser(excess[k], least_excess(bottom[k], top[k]))
+          least[k] = lesser(least[k], lesser(excess(bottom[k]), excess(top[k])))
         }
       }
 
       for k in 0..lanes { sum[k] = strip_sum[k].mul_add(xs.weights[i], sum[k]) }
     }
 
-    doubtful = 2.0 * @plan.tolerances[tile] - 0.5
-    doubted |= u32(masks.bitmask_x16(k => excess[k] <= doubtful) != 0) << tile
+    doubtful = doubt.doubtful_excess(@plan.tolerances[tile])
+    doubted |= u32(masks.bitmask_x16(k => least[k] <= doubtful) != 0) << tile
     tiles &= tiles - 1
   }
 
@@ -221,35 +162,45 @@ inline fn Sweep.add_up(
 
   while doubted != 0 {
     tile = doubted.trailing_zeros()
-    @add_doubts(patch, tile, tests, 2.0 * @plan.tolerances[tile] - 0.5)
+    @add_doubts(sheet, patch, tile, tests)
     doubted &= doubted - 1
   }
 }
 
-simd fn Sweep.add_doubts(edit self, patch: Patch, at: Int, tests: Tests, doubtful: F32) {
+simd fn Sweep.add_doubts(edit self, sheet: Sheet, patch: Patch, tile: Int, tests: Tests) {
+  doubtful = doubt.doubtful_excess(@plan.tolerances[tile])
+
+  // If the estimates are any closer than this, no box passes however they're rounded.
+  least_gap = F32(sheet.stack.least_gap(tests.last)) - 2.0 - doubtful
   var found = [u16(0); tile_size], columns: u32 = 0
   for column in 0..tile_size {
-    (bottom, top) = @ends(patch, at, column)
-    found[column] = masks.bitmask_x16(k => least_excess(bottom[k], top[k]) <= doubtful)
+    (bottom, top) = @ends(patch, tile, column)
+    found[column] = masks.bitmask_x16(k => {
+      (lesser(excess(bottom[k]), excess(top[k])) <= doubtful) & (top[k] - bottom[k] >= least_gap)
+    })
+
     columns |= u32(found[column] != 0) << column
   }
 
   while columns != 0 {
     column = columns.trailing_zeros()
     lane = found[column].trailing_zeros()
-    (bottom, top) = @ends(patch, at, column)
-    @doubts.push(Doubt {
-      tests,
-      x_strip: patch.x_strip[at],
-      y_strip: patch.y_strip[at],
-      column,
-      lane,
-      limits: patch.limits[at],
-      tile_bottom: patch.bottom[at],
-      tile_top: patch.top[at],
-      bottom: bottom[lane],
-      top: top[lane],
-    })
+    (bottom, top) = @ends(patch, tile, column)
+    for test in Int(tests.first)..=Int(tests.last) {
+      @doubts.push(Doubt {
+        test: Test.all[test],
+        x_strip: patch.x_strip[tile],
+        y_strip: patch.y_strip[tile],
+        column: u8(column),
+        lane: u8(lane),
+        limits: patch.limits[tile],
+        tile_bottom: patch.bottom[tile],
+        tile_top: patch.top[tile],
+        bottom: bottom[lane],
+        top: top[lane],
+        doubtful,
+      })
+    }
 
     found[column] &= found[column] - 1
     if found[column] == 0 { columns &= columns - 1 }
