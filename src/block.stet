@@ -19,32 +19,15 @@ import ./tile { Tiles, tile_side }
 // This keeps a block's tables small, and its counts exact in floats.
 const max_side = 128
 
+pub fn longest_side(axis: Axis) -> Int {
+  if axis is :z { column.max_height } else { max_side }
+}
+
 // A box whose sides are short enough to count, and in which the cabin stays above the base.
 pub type Block { mapper: Mapper, box: PoseBox, gauge: Gauge, turns: [TurnTable; 3] }
 
-// With fewer positions than this, most of the work is on angles, and splitting does less of it.
-const least_positions = 64
-
-// With steps along z that are finer than this share of a leg, too many estimates are doubtful.
-const most_steps_per_leg = 50_000
-
-// Says whether a box may be a block, or split into some, that would repay the work of setting up.
-pub fn is_worth_seeking(mapper: Mapper, box: PoseBox, least_boxes: Int) -> Bool {
-  var boxes = 1
-  for axis in Axis.all {
-    if axis is :roll and boxes < min(least_positions, least_boxes) { return false }
-    longest = if axis is :z { column.max_height } else { max_side }
-    boxes *= min(box.side(axis).size(), longest).ceil_div(mapper.resolution)
-  }
-
-  step = mapper.grid.range(:z).step
-  boxes >= least_boxes
-    and mapper.platform.legs.all(leg => leg.longest.units <= most_steps_per_leg * step)
-}
-
 pub fn Block.of(mapper: Mapper, box: PoseBox) -> Block? {
-  if box.side(:z).size() > column.max_height { return none }
-  if box.sides.any(side => side.size() > max_side) { return none }
+  if Axis.all.any(axis => box.side(axis).size() > longest_side(axis)) { return none }
   (legs, mapped) = (mapper.platform.legs, mapper.grid)
   attitude = mapper.attitude(box)
   position = VectorBounds {

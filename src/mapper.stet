@@ -76,8 +76,7 @@ pub fn Mapper.whole(self) -> Piece {
 
 // Maps the piece until `budget` boxes have been marked, and hands back the rest.
 //
-// The command doesn't call this. It's what the proofs are about, and what the quicker ways to split
-// and to count are compared with.
+// This is the version that's proved, and that `work_on` and the blocks are compared with.
 pub fn Mapper.plain_work_on(self, piece: Piece, budget: Int) -> Progress {
   require budget > 0
 

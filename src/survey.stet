@@ -8,7 +8,8 @@
 import parallel
 import ./batch { Batch }
 import ./block { Block }
-import ./mapper { Mapper, MarkedBox, Piece }
+import ./mapper { Mapper, MarkedBox, Piece, Progress }
+import ./method { BlockRule, Method }
 import ./tally { Tally }
 
 type Count = Int where it >= 1
@@ -20,8 +21,7 @@ pub data Pace {
   pieces_per_round: Count = 1024,
   // A Survey takes on pieces until they could make this many boxes.
   boxes_at_once: Count = 65_536,
-  // A box that can't split into this many is quicker to split than to count as a block.
-  least_block_boxes: Count = 32_768,
+  block_rule: BlockRule = BlockRule {},
 }
 
 // Finds every box, a few pieces at a time, so that they needn't all be kept.
@@ -77,15 +77,23 @@ pub fn count(mapper: Mapper, pace: Pace = Pace {}) -> Tally {
 
 // Returns the tally of some of a piece, and the pieces that are left.
 fn count_some(mapper: Mapper, piece: Piece, pace: Pace) -> (Tally, List<Piece>) {
-  if not block.is_worth_seeking(mapper, piece.box, pace.least_block_boxes) {
-    (marked, unfinished) = mapper.work_on(piece, pace.boxes_per_piece)
-    return (Tally.of_batch(marked), unfinished)
-  }
+  match Method.best(mapper, piece.box, pace.block_rule) {
+    :plain => tally_of(mapper.plain_work_on(piece, pace.boxes_per_piece))
+    :walk => {
+      (marked, unfinished) = mapper.work_on(piece, pace.boxes_per_piece)
+      (Tally.of_batch(marked), unfinished)
+    }
+    :blocks => {
+      progress = mapper.step(piece)
+      if progress.marked.is_empty() and Block.of(mapper, piece.box) is some(found) {
+        return (found.tally(), [])
+      }
 
-  progress = mapper.step(piece)
-  if progress.marked.is_empty() and Block.of(mapper, piece.box) is some(found) {
-    return (found.tally(), [])
+      tally_of(progress)
+    }
   }
+}
 
+fn tally_of(take progress: Progress) -> (Tally, List<Piece>) {
   (Tally.of(progress.marked), take progress.unfinished)
 }

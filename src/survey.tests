@@ -50,7 +50,10 @@ test "at any pace, it counts the boxes of one unbroken run" (
   counted = count(mapper, Pace {
     boxes_per_piece: pace[0],
     pieces_per_round: pace[1],
-    least_block_boxes: pace[2],
+    block_rule: BlockRule {
+      least_boxes: pace[2],
+      most_waste: each(BlockRule {}.most_waste, F64.infinity()),
+    },
   })
 
   expect counted == Tally.of(mapper.plain_work_on(mapper.whole(), Int.max_value()).marked)
@@ -59,8 +62,9 @@ test "at any pace, it counts the boxes of one unbroken run" (
 test "a grid that's too tall for a block, and reaches below the base, is counted in parts" {
   grid = model.grid_of([(:x, -1500, 1500, 250), (:z, -5000, 1000, 40), (:roll, -10, 10, 5)])
   mapper = Mapper(model.trainer(), grid)
-  expect count(mapper, Pace { least_block_boxes: 100 })
-    == Tally.of(mapper.plain_work_on(mapper.whole(), Int.max_value()).marked)
+  expect count(mapper, Pace {
+    block_rule: BlockRule { least_boxes: 100, most_waste: F64.infinity() },
+  }) == Tally.of(mapper.plain_work_on(mapper.whole(), Int.max_value()).marked)
 }
 
 test "work that's all in one corner of the grid is still shared out in small batches" {
