@@ -63,7 +63,14 @@ pub fn RowWriter.new(mapped: Grid) -> RowWriter {
 const rows_per_page = 128
 
 pub fn RowWriter.pages(self, marked: Batch) -> List<List<u8>> {
-  (positions, angles) = (@texts(marked.positions, 0), @texts(marked.angles, 3))
+  var has_position = List.filled(marked.positions.size, false)
+  var has_angles = List.filled(marked.angles.size, false)
+  for mark in marked.marks {
+    (has_position[mark.position], has_angles[mark.angles]) = (true, true)
+  }
+
+  positions = @texts(marked.positions, has_position, 0)
+  angles = @texts(marked.angles, has_angles, 3)
   marked.marks.chunks(rows_per_page).map(marks => page(marks, positions, angles))
 }
 
@@ -82,16 +89,18 @@ simd fn page(marks: [Mark], positions: Texts, angles: Texts) -> List<u8> {
   rows
 }
 
-// The cells for each box of positions, or of angles. Text i runs from start i to the next start.
+// The cells for each box of positions or of angles that's used. Each text ends at the next start.
 data Texts { bytes: List<u8>, starts: List<u32>, longest: Int }
 
-fn RowWriter.texts(self, boxes: [Sides], first_axis: Int) -> Texts {
+fn RowWriter.texts(self, boxes: [Sides], is_used: [Bool], first_axis: Int) -> Texts {
   var bytes = List.filled(boxes.size * 6 * cell_size + stride, u8(0)), at: Size = 0
   var starts = List.filled(boxes.size + 1, u32(0)), longest = 0
   for i, sides in boxes {
-    for axis in 0..3 {
-      @add_cell(edit bytes, edit at, first_axis + axis, sides[axis].first)
-      @add_cell(edit bytes, edit at, first_axis + axis, sides[axis].last)
+    if is_used[i] {
+      for axis in 0..3 {
+        @add_cell(edit bytes, edit at, first_axis + axis, sides[axis].first)
+        @add_cell(edit bytes, edit at, first_axis + axis, sides[axis].last)
+      }
     }
 
     starts[i + 1] = u32(at)
