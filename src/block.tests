@@ -1,8 +1,9 @@
-import ./grid { Grid, Range }
+import ./grid { Grid, Range, Thousandths }
 import ./model
 import ./platform { Leg, Platform }
 
 type SmallResolution = Int where 1 <= it <= 3
+type FineStep = Int where 1 <= it <= 50
 
 fn expect_plain_tally(mapper: Mapper) {
   block = Block.of(mapper, mapper.grid.whole()) else panic("that's a block")
@@ -18,10 +19,71 @@ test "a block's tally is that of the boxes that it splits into" (
   expect_plain_tally(Mapper(platform, grid, resolution))
 }
 
+// Lengths are scaled by a share of 1,000. The largest are no longer exact as floats.
+test "that holds for a platform of any size" (seed: u64) {
+  (platform, grid) = model.random_block_case(seed, max_poses: 5000)
+  var scaled = copy platform, ranges = copy grid.ranges
+  share = each(1, 20, 30_000)
+  for edit leg in scaled.legs {
+    for edit coordinate in leg.base { coordinate = scale(coordinate, share) }
+    for edit coordinate in leg.cabin { coordinate = scale(coordinate, share) }
+    leg = Leg { ..leg, shortest: scale(leg.shortest, share), longest: scale(leg.longest, share) }
+  }
+
+  for edit range in ranges[..3] {
+    (start, step) = (range.start * share / 1000, max(range.step * share / 1000, 1))
+    range = Range.of(start, start + step * range.last, step) else panic("that's a range")
+  }
+
+  expect_plain_tally(Mapper(scaled, Grid(ranges)))
+}
+
+fn scale(length: Thousandths, share: Int) -> Thousandths {
+  Thousandths.units(length.units * share / 1000)
+}
+
+// At steps of a few thousandths of a millimeter, most estimates are too near a pose to be trusted.
+test "it holds when the steps are as fine as the floats' error" (seed: u64, step: FineStep) {
+  (platform, _) = model.random_block_case(seed, max_poses: 1)
+  var ranges = [Range.only(3000); 6]
+  ranges[2] = Range.of(-1_000_000, 1_000_000, 1) else panic("that's a range")
+  heights = Mapper(platform, Grid(ranges))
+  boxes = heights.plain_work_on(heights.whole(), Int.max_value()).marked
+  reachable = boxes
+    .filter(marked => marked.verdict is :reachable)
+    .map(marked => heights.grid.span(marked.box, :z))
+  edge = each(reachable[0].low, reachable[reachable.size - 1].high)
+  for axis, (middle, steps, by_step) in [
+    (3000, 4, step),
+    (3000, 3, step),
+    (edge, 20, step),
+    (3000, 1, 1),
+  ] {
+    ranges[axis] = Range.of(middle - steps * by_step, middle + steps * by_step, by_step)
+      else panic("that's a range")
+  }
+
+  expect_plain_tally(Mapper(platform, Grid(ranges)))
+}
+
 // Many poses of this grid are exactly 9 or 15 mm from the base's mount.
 test "a leg that's exactly at a limit is within it" {
   leg = Leg { base: [0, 0, -1], cabin: [0, 0, 0], shortest: 9, longest: 15 }
   grid = model.grid_of([(:x, -15, 15, 1), (:y, -2, 12, 1), (:z, 0, 16, 1)])
+  expect_plain_tally(Mapper(Platform { legs: [leg; 6] }, grid))
+}
+
+// Many of these poses are exactly 81 or 99 steps away, and the legs are long enough to be smooth.
+test "a leg that's just either side of a limit is told apart" {
+  (size, off) = (each(100, 1000), Thousandths.units(each(-1, 0, 1)))
+  (shortest, longest) =
+    (Thousandths.units(81_000 * size) + off, Thousandths.units(99_000 * size) + off)
+  leg = Leg { base: [0, 0, 0], cabin: [0, 0, 0], shortest, longest }
+  grid = model.grid_of([
+    (:x, 0, 50 * size, size),
+    (:y, 10 * size, 40 * size, size),
+    (:z, 50 * size, 99 * size, size),
+  ])
   expect_plain_tally(Mapper(Platform { legs: [leg; 6] }, grid))
 }
 
