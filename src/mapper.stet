@@ -85,6 +85,10 @@ pub fn Mapper.plain_work_on(self, piece: Piece, budget: Int) -> Progress {
     result.times_covered(point) == piece.box.times_covered(point)
   }
 
+  claim every pose: ExactPose {
+    if @is_sound_at(piece, pose) { @is_right_at(result, pose) }
+  }
+
   var progress = Progress {}
   @subdivide(piece, @orientation(piece), budget, edit progress)
   progress
@@ -94,6 +98,10 @@ pub fn Mapper.plain_work_on(self, piece: Piece, budget: Int) -> Progress {
 pub fn Mapper.step(self, piece: Piece) -> Progress {
   claim every point: Point {
     result.times_covered(point) == piece.box.times_covered(point)
+  }
+
+  claim every pose: ExactPose {
+    if @is_sound_at(piece, pose) { @is_right_at(result, pose) }
   }
 
   match @decide(piece, @orientation(piece)) {
