@@ -6,6 +6,10 @@
   poses, but the map says nothing about the gap of one step between two boxes.
 - **When is a box left unresolved?** The spec gives no point at which splitting stops. It goes on
   down to single poses, unless the user asks for a coarser map.
+- **Does every box have to be made, if only the counts are printed?** The spec says that boxes are
+  split, and it's taken to define the map by that. Without `--boxes`, the grid is split into blocks,
+  and the boxes that each block would split into are counted in bulk, by the same interval bounds.
+  The counts are exactly those of making every box.
 - **Is a leg that's exactly at a limit within it?** Yes. But if rounding hides which side of the
   limit it's on, the pose is uncertain.
 - **Do joint angles or collisions limit a pose?** The spec names only the legs' lengths, so no.
@@ -20,6 +24,8 @@
 5. The boxes, and everything that's printed, are the same on any number of threads.
 6. A slice shows the map's own verdicts, and the leg that it names on an edge is one that stops the
    cabin there.
+7. What's printed is the same with and without `--boxes`. Counting in blocks relies on a half's
+   bounds never being wider than its whole's, so any change to the bounds has to keep that true.
 
 ## Other rules
 - A range has to end on a whole step, and a slice can only hold an axis at one of the grid's values.

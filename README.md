@@ -53,17 +53,35 @@ z), all right-handed and about fixed axes, and then moves the origin to x, y, z.
 | `--boxes FILE` | Saves every box as CSV: its ranges, its verdict and, if it's impossible, a leg and its limit |
 | `--threads N` | Uses at most N threads |
 
-Numbers can have three decimals. The arithmetic is in 64-bit integers, so lengths go up to 100 m and a
+Numbers can have three decimals. The bounds are in 64-bit integers, so lengths go up to 100 m and a
 grid up to 10^18 poses. Angles are from -180 to 180. The exit code is 2 for bad input, and 3 if the
 boxes can't be saved.
 
 ## Speed
-On four cores, the trainer's 2 billion poses at 40 mm and 2 degrees become 22 million boxes in 0.7 s
-(2 s on one core). At 20 mm and 1 degree, 141 billion poses become 698 million boxes in 16 s. Both
-take 13 MB.
+These are the trainer's times on four cores with AVX-512, with all six axes varying.
+
+| Steps | Poses | Boxes | Output | Time | Memory |
+|-|-|-|-|-|-|
+| 25 mm, 1 degree | 142 billion | 401 million | counts and slices | 0.3 s | 5 MB |
+| 40 mm, 2 degrees | 4 billion | 21 million | counts and slices | 0.06 s | 4 MB |
+| 40 mm, 2 degrees | 4 billion | 21 million | also `--boxes`, 1.3 GB | 1.0 to 1.3 s | 20 MB |
+
+The first takes 1.1 to 1.5 s on one core, and 0.5 s on four with only AVX2. The last is mostly the
+time that it takes to write the file.
+
+There are three ways to work on a box, and they all give the same map.
+- **Plain splitting** (src/mapper.stet) bounds a box, halves it and repeats. It finds the slices'
+  boxes, and counts a grid that only moves or only turns.
+- **The walk** (src/walk.stet) makes the same splits, but bounds each box of angles only once, and
+  all the legs in one vector. It finds the boxes for `--boxes`, and counts what doesn't suit blocks.
+- **Blocks** (src/block.stet) count the boxes that the last levels of splitting would make, a whole
+  column along z at a time. They find where each limit cuts a column in floats, and redo it in
+  integers if rounding could change the count. They suit a grid whose steps all move a mount about
+  as far, with the cabin above the base. Other grids can take many times longer for each box.
 
 ## What's proved
-These are proved of the work on one box, which splits it and hands back what it didn't finish.
+These are proved of plain splitting's work on one box, which splits it and hands back what it didn't
+finish. **They aren't proved of the walk or the blocks, which give the CSV and most counts.**
 - In a box that's marked reachable, all six legs are within their limits at every pose, even between
   the grid's steps and after rounding. In one that's marked impossible, the leg that's named is past
   that limit at every pose. This assumes that the bounds on sines and cosines hold the true values,
@@ -71,13 +89,19 @@ These are proved of the work on one box, which splits it and hands back what it 
 - Each pose of the box ends up in exactly one marked or unfinished box, and no other pose does.
 
 ## What's only tested
+- That the walk marks the same boxes as plain splitting, in the same order, on generated platforms
+  and grids. Its verdicts are also checked at every pose of those grids.
+- That the blocks' counts are those of plain splitting, and so that the floats' margins are wide
+  enough. The cases include tiny and huge platforms, very fine steps, and legs that are exactly at a
+  limit. slow/fine_map.sh checks the map of 401 million boxes.
 - The bounds on sines and cosines, at every angle, against a series that uses no floats.
 - Turning grid steps into values, and the order and direction of the turns, which the proof takes as
   given. Lengths and verdicts are compared with a textbook rotation matrix.
 - That a box is left uncertain only when it's too small to split, and a single pose only within
   0.01 mm of a limit.
 - That the threads take up every unfinished box once, and that the output is the same byte for byte on
-  1, 2, 3 and 8 of them. Every run also checks that its boxes' poses add up to the grid's.
+  1, 2, 3 and 8 of them. Every run also checks that its boxes' poses add up to the grid's. That
+  can't catch a slip inside a block, whose impossible poses are counted as whatever is left over.
 - That nothing overflows at the largest inputs. An overflow would stop the program, and never give a
   wrong answer.
 - Reading the input, the counts, the CSV, the slices and the legs that are named on their edges.
