@@ -18,6 +18,11 @@ pub spec fn Interval.has(self, x: Fraction) -> Bool {
   not x.is_below(@low) and not x.is_above(@high)
 }
 
+// Says whether `part` isn't empty, and has no value that this lacks.
+pub spec fn Interval.includes(self, part: Interval) -> Bool {
+  @low <= part.low <= part.high <= @high
+}
+
 pub inline fn Interval.exactly(value: Int) -> Interval {
   claim result.has(Fraction.whole(value))
 

@@ -3,7 +3,7 @@
 // A pose turns the cabin about its own origin, first by roll around x, then by pitch around y and
 // then by yaw around z, and then moves it to its position. A leg reaches from its mount on the base
 // to wherever that leaves its mount on the cabin.
-part exact_legs
+part exact_legs, proofs/platform
 
 import json { Json }
 import ./fraction { Fraction }
@@ -56,6 +56,14 @@ pub fn Platform.exceeded_limit(self, pose: Pose) -> Limit? {
 pub data VectorBounds { x: Interval, y: Interval, z: Interval }
 
 pub data Attitude { roll: Turn, pitch: Turn, yaw: Turn }
+
+pub spec fn VectorBounds.includes(self, part: VectorBounds) -> Bool {
+  @x.includes(part.x) and @y.includes(part.y) and @z.includes(part.z)
+}
+
+pub spec fn Attitude.includes(self, part: Attitude) -> Bool {
+  @roll.includes(part.roll) and @pitch.includes(part.pitch) and @yaw.includes(part.yaw)
+}
 
 // How a leg's length compares with its limits. All but `undecided` hold throughout a box.
 pub type Fit = within | too_short | too_long | undecided

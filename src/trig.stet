@@ -1,15 +1,25 @@
 // Bounds on the sine and cosine over a range of angles. Angles are in thousandths of a degree.
+part proofs/trig
+
 import ./fraction { Fraction }
 import ./interval { Interval, one }
 
 const quarter_turn = 90_000
 pub const half_turn = 2 * quarter_turn
 
-// The sine of each angle from 0 to a quarter turn, to the nearest step of the fixed point.
-const sines: List<i32> = List.filled_by(quarter_turn + 1, angle => {
-  sine = (F64(angle) / 1000.0).to_radians().sin()
-  i32((sine * F64(one)).round().to_int(0, one) else panic("these sines are from 0 to 1"))
-})
+// The sine of each angle from 0 to a quarter turn, to the nearest step of the fixed point. The
+// build checks that they never fall, which keeps a part's bounds within its whole's.
+type Sines { by_angle: List<Ratio> }
+  where by_angle.size == quarter_turn + 1
+    and by_angle[0] < by_angle[1]
+    and every angle in 0..quarter_turn { by_angle[angle] <= by_angle[angle + 1] }
+
+const sines = Sines {
+  by_angle: List.filled_by(quarter_turn + 1, angle => {
+    sine = (F64(angle) / 1000.0).to_radians().sin()
+    i32((sine * F64(one)).round().to_int(0, one) else panic("these sines are from 0 to 1"))
+  }),
+}
 
 // What's known about a turn around one axis.
 pub data Turn { sine: Interval, cosine: Interval }
@@ -53,6 +63,10 @@ pub spec fn Turn.has(self, exact: ExactTurn) -> Bool {
   @sine.has(exact.sine) and @cosine.has(exact.cosine)
 }
 
+pub spec fn Turn.includes(self, part: Turn) -> Bool {
+  @sine.includes(part.sine) and @cosine.includes(part.cosine)
+}
+
 pub fn Turn.over(angles: Interval) -> Turn {
   require -half_turn <= angles.low <= angles.high <= half_turn
 
@@ -81,7 +95,7 @@ inline fn Turn.at(angle: Int) -> Turn {
 inline fn small_sine(angle: Int) -> Interval {
   require 0 <= angle <= quarter_turn
 
-  nearest = Int(sines[angle])
+  nearest = Int(sines.by_angle[angle])
   error = Int(0 < angle < quarter_turn)
   Interval { low: nearest - error, high: min(nearest + error, one) }
 }

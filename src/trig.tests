@@ -24,7 +24,7 @@ fn is_around(bounds: Interval, precise: i128) -> Bool {
   i128(bounds.low) * step - 1024 <= precise <= i128(bounds.high) * step + 1024
 }
 
-fn Turn.includes(self, other: Turn) -> Bool {
+fn Turn.spans(self, other: Turn) -> Bool {
   hull(@sine, other.sine) == @sine and hull(@cosine, other.cosine) == @cosine
 }
 
@@ -64,6 +64,6 @@ test "a range's bounds are the tightest that hold each of its angles' bounds" (a
 
 test "a range that passes a peak includes it" {
   for peak in [-90_000, 0, 90_000] {
-    expect Turn.over(Interval { low: peak - 5000, high: peak + 7000 }).includes(Turn.at(peak))
+    expect Turn.over(Interval { low: peak - 5000, high: peak + 7000 }).spans(Turn.at(peak))
   }
 }

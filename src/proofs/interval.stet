@@ -1,4 +1,5 @@
-// Why a product's or a square's bounds hold the exact answer, for any fractions in the operands.
+// Why a product's or a square's bounds hold the exact answer, for any fractions in the operands,
+// and why they narrow when the operands do.
 part of interval
 
 proof fn product_holds(a: Interval, x: Fraction, b: Interval, y: Fraction, answer: Interval) {
@@ -35,4 +36,35 @@ proof fn between_ends(first: Int, last: Int, x: Fraction, factor: Int, low: Int,
 proof fn squaring_keeps_order(a: Int, b: Int) {
   require 0 <= a <= b
   claim a * a <= b * b
+}
+
+// Narrowing the operands never widens a product or a square.
+pub proof fn product_narrows(a: Interval, a_part: Interval, b: Interval, b_part: Interval) {
+  require a.includes(a_part), b.includes(b_part)
+  claim a.times(b).includes(a_part.times(b_part))
+
+  answer = a.times(b)
+  whole_product_holds(a, a_part.low, b, b_part.low, answer)
+  whole_product_holds(a, a_part.low, b, b_part.high, answer)
+  whole_product_holds(a, a_part.high, b, b_part.low, answer)
+  whole_product_holds(a, a_part.high, b, b_part.high, answer)
+}
+
+pub proof fn square_narrows(a: Interval, part: Interval) {
+  require a.includes(part)
+  claim a.squared().includes(part.squared())
+
+  (nearest, farthest) = (max(max(part.low, -part.high), 0), max(-part.low, part.high))
+  squaring_keeps_order(max(max(a.low, -a.high), 0), nearest)
+  squaring_keeps_order(nearest, farthest)
+  squaring_keeps_order(farthest, max(-a.low, a.high))
+}
+
+proof fn whole_product_holds(a: Interval, x: Int, b: Interval, y: Int, answer: Interval) {
+  require a.low <= x <= a.high, b.low <= y <= b.high
+  require answer.low <= a.low * b.low <= answer.high, answer.low <= a.low * b.high <= answer.high
+  require answer.low <= a.high * b.low <= answer.high, answer.low <= a.high * b.high <= answer.high
+  claim answer.low <= x * y <= answer.high
+
+  product_holds(a, Fraction.whole(x), b, Fraction.whole(y), answer)
 }

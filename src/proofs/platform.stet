@@ -1,0 +1,52 @@
+// Why a leg's bounds over part of a box are never wider than those over all of it.
+part of platform
+
+pub proof fn offset_narrows(leg: Leg, attitude: Attitude, part: Attitude) {
+  require attitude.includes(part)
+  claim leg.offset(attitude).includes(leg.offset(part))
+
+  (x, y, z) = (exactly(leg.cabin[0]), exactly(leg.cabin[1]), exactly(leg.cabin[2]))
+  rotation_narrows(y, y, z, z, attitude.roll, part.roll)
+  (rolled, rolled_part) = (rotated(y, z, attitude.roll), rotated(y, z, part.roll))
+  rotation_narrows(rolled.1, rolled_part.1, x, x, attitude.pitch, part.pitch)
+  pitched = rotated(rolled.1, x, attitude.pitch)
+  pitched_part = rotated(rolled_part.1, x, part.pitch)
+  rotation_narrows(pitched.1, pitched_part.1, rolled.0, rolled_part.0, attitude.yaw, part.yaw)
+}
+
+// So whatever the bounds settle for a box, they settle in the same way for any part of it.
+pub proof fn fit_stays(
+  leg: Leg,
+  offset: VectorBounds,
+  offset_part: VectorBounds,
+  position: VectorBounds,
+  position_part: VectorBounds,
+) {
+  require offset.includes(offset_part), position.includes(position_part)
+  claim squared_length(offset, position).includes(squared_length(offset_part, position_part))
+  claim leg.fit(offset, position) is :undecided
+    or leg.fit(offset_part, position_part) == leg.fit(offset, position)
+
+  interval.square_narrows(offset.x.plus(position.x), offset_part.x.plus(position_part.x))
+  interval.square_narrows(offset.y.plus(position.y), offset_part.y.plus(position_part.y))
+  interval.square_narrows(offset.z.plus(position.z), offset_part.z.plus(position_part.z))
+  prove leg.shortest.units * leg.shortest.units <= leg.longest.units * leg.longest.units
+}
+
+proof fn rotation_narrows(
+  u: Interval,
+  u_part: Interval,
+  v: Interval,
+  v_part: Interval,
+  turn: Turn,
+  turn_part: Turn,
+) {
+  require u.includes(u_part), v.includes(v_part), turn.includes(turn_part)
+  claim rotated(u, v, turn).0.includes(rotated(u_part, v_part, turn_part).0)
+  claim rotated(u, v, turn).1.includes(rotated(u_part, v_part, turn_part).1)
+
+  interval.product_narrows(u, u_part, turn.cosine, turn_part.cosine)
+  interval.product_narrows(u, u_part, turn.sine, turn_part.sine)
+  interval.product_narrows(v, v_part, turn.cosine, turn_part.cosine)
+  interval.product_narrows(v, v_part, turn.sine, turn_part.sine)
+}

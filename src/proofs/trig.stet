@@ -1,0 +1,31 @@
+// Why the bounds on a sine and a cosine never widen when the range of angles narrows.
+part of trig
+
+pub proof fn turn_narrows(angles: Interval, part: Interval) {
+  require -half_turn <= angles.low, angles.high <= half_turn, angles.includes(part)
+  claim Turn.over(angles).includes(Turn.over(part))
+
+  holds_each_angle(angles, part.low)
+  holds_each_angle(angles, part.high)
+}
+
+proof fn holds_each_angle(angles: Interval, angle: Int) {
+  require -half_turn <= angles.low <= angle <= angles.high <= half_turn
+  claim Turn.over(angles).includes(Turn.at(angle))
+
+  prove every a in 0..=quarter_turn {
+    every b in a..=quarter_turn {
+      small_sine(a).low <= small_sine(b).low and small_sine(a).high <= small_sine(b).high
+    }
+  } by {
+    small_sine_rises(a, b)
+  }
+}
+
+proof fn small_sine_rises(a: Int, b: Int) {
+  require 0 <= a <= b <= quarter_turn
+  decreases b - a
+  claim small_sine(a).low <= small_sine(b).low and small_sine(a).high <= small_sine(b).high
+
+  if a < b { small_sine_rises(a + 1, b) }
+}
