@@ -10,7 +10,7 @@ import ./grid { Axis, PoseBox }
 import ./hull { Hull }
 import ./layer { Angles, Layer }
 import ./mapper { Mapper }
-import ./platform { Attitude, Leg, VectorBounds, leg_count }
+import ./platform { Attitude, Leg, leg_count }
 import ./sheet { Passes, Sheet }
 import ./sweep { Sweep }
 import ./tally { Count, Tally }
@@ -30,12 +30,7 @@ pub fn Block.of(mapper: Mapper, box: PoseBox) -> Block? {
   if Axis.all.any(axis => box.side(axis).size() > longest_side(axis)) { return none }
   (legs, mapped) = (mapper.platform.legs, mapper.grid)
   attitude = mapper.attitude(box)
-  position = VectorBounds {
-    x: mapped.span(box, :x),
-    y: mapped.span(box, :y),
-    z: mapped.span(box, :z),
-  }
-
+  position = mapper.position(box)
   gauge = Gauge(legs, legs.map(leg => leg.offset(attitude)), position, mapped.range(:z).step)
   if gauge.least_rise <= 0.0 { return none }
   turns = [

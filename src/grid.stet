@@ -37,6 +37,7 @@ pub type Pose = [Int; axis_count]
 
 // The evenly spaced values that the grid has along one axis.
 pub type Range { pub readonly start: Value, pub readonly step: Step, pub readonly last: Index }
+  claim @start + @step * @last <= max_length
 
 pub fn Range.only(value: Value) -> Range { Range { start: value, step: 1, last: 0 } }
 
@@ -50,8 +51,14 @@ pub fn Range.of(start: Int, end: Int, step: Int) -> Range? {
 pub inline fn Range.value(self, index: Index) -> Int { @start + @step * Int(index) }
 
 pub inline fn Range.span(self, side: Side) -> Interval {
+  claim if @has(side) {
+    @start <= result.low <= result.high <= @start + @step * @last
+  }
+
   Interval { low: @value(side.first), high: @value(side.last) }
 }
+
+pub inline fn Range.has(self, side: Side) -> Bool { side.first <= side.last <= @last }
 
 pub fn Range.index_of(self, value: Int) -> Index? {
   if value < @start or value > @value(@last) or (value - @start) % @step != 0 { return none }
@@ -96,6 +103,11 @@ pub Range is FromText {
 pub type GridError = angle_too_large(Axis) | too_many_poses
 
 pub type Grid { pub readonly ranges: [Range; axis_count], pub readonly pose_count: Int }
+  claim every axis in 3..axis_count { is_within_half_turn(@ranges[axis]) }
+
+spec fn is_within_half_turn(range: Range) -> Bool {
+  -trig.half_turn <= range.start and range.start + range.step * range.last <= trig.half_turn
+}
 
 pub fn Grid.new(ranges: [Range; axis_count]) -> Grid {
   var pose_count = 1
@@ -115,7 +127,13 @@ pub fn Grid.new(ranges: [Range; axis_count]) -> Grid {
 
 pub inline fn Grid.range(self, axis: Axis) -> Range { @ranges[Int(axis)] }
 
+// Says whether a box has at least one pose, and none that's off the grid.
+pub fn Grid.has(self, box: PoseBox) -> Bool {
+  every axis in 0..axis_count { @ranges[axis].has(box.sides[axis]) }
+}
+
 pub fn Grid.whole(self) -> PoseBox {
+  claim @has(result)
   claim every point: Point {
     (result.times_covered(point) == 1)
       == every axis in 0..axis_count { point[axis] <= @ranges[axis].last }
@@ -163,6 +181,13 @@ pub fn PoseBox.has(self, point: Point) -> Bool {
   Axis.all.all(axis => @side(axis).first <= point[Int(axis)] <= @side(axis).last)
 }
 
+// Says whether `part` has at least one pose, and none that this box lacks.
+pub spec fn PoseBox.includes(self, part: PoseBox) -> Bool {
+  every axis in 0..axis_count {
+    @sides[axis].first <= part.sides[axis].first <= part.sides[axis].last <= @sides[axis].last
+  }
+}
+
 // This is 1 or 0, so that a claim can add it up over many boxes.
 pub spec fn PoseBox.times_covered(self, point: Point) -> Int {
   if every axis in 0..axis_count { @sides[axis].first <= point[axis] <= @sides[axis].last } {
@@ -178,9 +203,15 @@ pub inline fn PoseBox.pose_count(self) -> Int {
   count
 }
 
+// Each split makes this smaller.
+pub spec fn PoseBox.extent(self) -> Int { @sides.sum(side => max(side.size(), 0)) }
+
 // Cuts the box across an axis.
 pub inline fn PoseBox.halves(self, axis: Axis) -> (PoseBox, PoseBox) {
   require @side(axis).size() > 1
+  claim never panics
+  claim result.0.extent() < @extent() and result.1.extent() < @extent()
+  claim if @includes(self) { @includes(result.0) and @includes(result.1) }
   claim every point: Point {
     result.0.times_covered(point) + result.1.times_covered(point) == @times_covered(point)
   }

@@ -23,6 +23,13 @@ pub spec fn Interval.includes(self, part: Interval) -> Bool {
   @low <= part.low <= part.high <= @high
 }
 
+pub spec fn Interval.is_within(self, reach: Int) -> Bool {
+  -reach <= @low <= reach and -reach <= @high <= reach
+}
+
+// How far from 0 either end is.
+pub spec fn Interval.reach(self) -> Int { max(max(-@low, @low), max(-@high, @high)) }
+
 pub inline fn Interval.exactly(value: Int) -> Interval {
   claim result.has(Fraction.whole(value))
 
@@ -46,6 +53,13 @@ pub inline fn Interval.minus(self, other: Interval) -> Interval {
 }
 
 pub inline fn Interval.times(self, other: Interval) -> Interval {
+  claim if other.is_within(one) { result.is_within(@reach() * one) } by {
+    product_reach(@low, other.low)
+    product_reach(@low, other.high)
+    product_reach(@high, other.low)
+    product_reach(@high, other.high)
+  }
+
   claim every x: Fraction, y: Fraction {
     if @has(x) and other.has(y) { result.has(x.times(y)) }
   } by {
@@ -58,6 +72,7 @@ pub inline fn Interval.times(self, other: Interval) -> Interval {
 
 // This is tighter than `times`, which can't tell that both factors have the same sign.
 pub inline fn Interval.squared(self) -> Interval {
+  claim if @is_within(one) { result.is_within(one * one) }
   claim every x: Fraction {
     if @has(x) { result.has(x.times(x)) }
   } by {

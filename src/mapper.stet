@@ -2,14 +2,13 @@
 //
 // What happens to a box depends on that box alone, so the map is the same in whatever order, and on
 // whatever thread, its pieces are worked on.
-part true_verdicts, walk
+part definition, true_verdicts, walk, proofs/definition
 
 import ./batch { Batch, Mark, Sides }
-import ./fraction { Fraction }
 import ./grid { Axis, Grid, Point, PoseBox, Side, axis_count }
 import ./layer
 import ./leg_lanes { Fits, LegLanes, Offsets, Span }
-import ./platform { Attitude, ExactPose, Limit, Platform, Stop, VectorBounds, leg_count }
+import ./platform { Attitude, ExactPose, Fit, Limit, Platform, Stop, VectorBounds, leg_count }
 import ./trig { PackedTurn, Turn }
 
 pub type Verdict = reachable | impossible(Limit) | uncertain
@@ -44,6 +43,9 @@ pub type Mapper {
   pub readonly step_lengths: [Int; axis_count],
   leg_lanes: LegLanes,
 }
+  claim every axis in 0..axis_count {
+    0 <= @step_lengths[axis] <= @grid.ranges[axis].step * 2 * grid.max_length
+  }
 
 // The bounds that depend only on a piece's angles, which its halves can often reuse. Only the open
 // legs' offsets are kept up to date.
@@ -69,24 +71,26 @@ pub fn Mapper.new(platform: Platform, grid: Grid, resolution: Resolution = 1) ->
 }
 
 pub fn Mapper.whole(self) -> Piece {
-  claim every pose: ExactPose { @is_sound_at(result, pose) }
+  claim result.box == @grid.whole() and @is_sound(result)
 
   Piece { box: @grid.whole(), open_legs: all_legs }
 }
 
 // Maps the piece until `budget` boxes have been marked, and hands back the rest.
-//
-// This is the version that's proved, and that `work_on` and the blocks are compared with.
 pub fn Mapper.plain_work_on(self, piece: Piece, budget: Int) -> Progress {
-  require budget > 0
+  require budget > 0, @grid.has(piece.box)
+  claim never panics except ["deep recursion"]
+  claim if @is_sound(piece) { @carries_on(piece, result.marked, result.unfinished) }
 
   // No pose of the piece is lost or repeated, and no other pose is added.
   claim every point: Point {
     result.times_covered(point) == piece.box.times_covered(point)
   }
 
-  claim every pose: ExactPose {
-    if @is_sound_at(piece, pose) { @is_right_at(result, pose) }
+  claim if @is_sound(piece) {
+    every marked in result.marked { @is_true(marked) }
+  } by {
+    map_is_true(self, piece.box)
   }
 
   var progress = Progress {}
@@ -96,12 +100,17 @@ pub fn Mapper.plain_work_on(self, piece: Piece, budget: Int) -> Progress {
 
 // Marks the piece or splits it once.
 pub fn Mapper.step(self, piece: Piece) -> Progress {
+  require @grid.has(piece.box)
+  claim never panics
+  claim if @is_sound(piece) { @carries_on(piece, result.marked, result.unfinished) }
   claim every point: Point {
     result.times_covered(point) == piece.box.times_covered(point)
   }
 
-  claim every pose: ExactPose {
-    if @is_sound_at(piece, pose) { @is_right_at(result, pose) }
+  claim if @is_sound(piece) {
+    every marked in result.marked { @is_true(marked) }
+  } by {
+    map_is_true(self, piece.box)
   }
 
   match @decide(piece, @orientation(piece)) {
@@ -141,8 +150,12 @@ pub fn Mapper.boxes_at(self, points: [Point]) -> List<MarkedBox> {
 }
 
 fn Mapper.descend(self, start: Piece, point: Point, edit passed: List<Piece>) -> MarkedBox {
+  require @grid.has(start.box)
+
   var piece = start, orientation = @orientation(start)
   loop {
+    invariant @is_oriented(orientation, piece)
+
     match @decide(piece, orientation) {
       :mark(verdict) => return MarkedBox { box: piece.box, verdict }
       :split(axis, open_legs) => {
@@ -164,17 +177,22 @@ fn Mapper.subdivide(
   budget: Int,
   edit progress: Progress,
 ) {
+  proved require @is_oriented(orientation, piece)
+  proved require progress.unfinished.is_empty() or progress.marked.size >= budget
+  claim never panics except ["deep recursion"]
+  claim progress.unfinished.is_empty() or progress.marked.size >= budget
   claim every point: Point {
     progress.times_covered(point)
       == (old progress).times_covered(point) + piece.box.times_covered(point)
   }
 
-  claim every pose: ExactPose {
-    if @is_right_at(old progress, pose)
-        and @is_sound_at(piece, pose)
-        and (not @covers(piece.box, pose) or @bounds(orientation, piece.open_legs, pose)) {
-      @is_right_at(progress, pose)
-    }
+  claim if @is_sound(piece) {
+    progress.marked + @map_of_all(progress.unfinished)
+      == old progress.marked + @map_of_all(old progress.unfinished) + @map_of(piece.box)
+  }
+
+  claim if @is_sound(piece) and every rest in old progress.unfinished { @is_sound(rest) } {
+    every rest in progress.unfinished { @is_sound(rest) }
   }
 
   if progress.marked.size >= budget { return progress.unfinished.push(piece) }
@@ -198,61 +216,49 @@ fn Mapper.subdivide(
 
 inline fn Mapper.halves(self, box: PoseBox, axis: Axis, open_legs: LegSet) -> (Piece, Piece) {
   require box.side(axis).size() > 1
-  claim result.0.open_legs == open_legs and result.1.open_legs == open_legs
-  claim every pose: ExactPose {
-    if @covers(result.0.box, pose) or @covers(result.1.box, pose) { @covers(box, pose) }
+  claim never panics
+  claim result.0 == Piece { box: box.halves(axis).0, open_legs }
+  claim result.1 == Piece { box: box.halves(axis).1, open_legs }
+  claim if @grid.has(box) { @grid.has(result.0.box) and @grid.has(result.1.box) }
+  claim if @is_sound(Piece { box, open_legs }) { @is_sound(result.0) and @is_sound(result.1) } by {
+    part_is_sound(self, Piece { box, open_legs }, result.0.box)
+    part_is_sound(self, Piece { box, open_legs }, result.1.box)
   }
 
   (lower, upper) = box.halves(axis)
-
-  // Along each axis, a half spans only values that the whole box does.
-  prove every along: Axis, value: Fraction {
-    if @grid.covers(lower, along, value) or @grid.covers(upper, along, value) {
-      @grid.covers(box, along, value)
-    }
-  }
-
   (Piece { box: lower, open_legs }, Piece { box: upper, open_legs })
 }
 
 inline fn Mapper.decide(self, piece: Piece, orientation: Orientation) -> Decision {
-  claim every pose: ExactPose {
-    if @covers(piece.box, pose)
-        and @is_sound_at(piece, pose)
-        and @bounds(orientation, piece.open_legs, pose) {
-      match result {
-        :mark(verdict) => @is_true_at(verdict, pose)
-        :split(_, open_legs) =>
-          @are_others_within(open_legs, pose) and @bounds(orientation, open_legs, pose)
-      }
+  proved require @is_oriented(orientation, piece)
+  claim never panics
+  claim if result is :split(axis, open_legs) {
+    piece.box.side(axis).size() > 1 and every leg in 0..leg_count {
+      if has_leg(open_legs, leg) { has_leg(piece.open_legs, leg) }
     }
   }
 
-  position = VectorBounds {
-    x: @grid.span(piece.box, :x),
-    y: @grid.span(piece.box, :y),
-    z: @grid.span(piece.box, :z),
-  }
+  claim if @is_sound(piece) { @is_decided(piece.box, result) }
 
+  position = @position(piece.box)
   var open_legs: LegSet = 0, remaining = piece.open_legs
   while remaining != 0 {
     invariant every leg in 0..leg_count {
       if has_leg(open_legs, leg) or has_leg(remaining, leg) { has_leg(piece.open_legs, leg) }
     }
 
-    invariant every pose: ExactPose {
-      if @covers(piece.box, pose)
-          and @is_sound_at(piece, pose)
-          and @bounds(orientation, piece.open_legs, pose) {
-        every leg in 0..leg_count {
-          has_leg(open_legs, leg)
-            or has_leg(remaining, leg)
-            or @platform.legs[leg].has_fit(pose, :within)
-        }
+    invariant every leg in 0..leg_count {
+      if has_leg(piece.open_legs, leg) and not has_leg(remaining, leg) {
+        @fit(piece.box, leg) == if has_leg(open_legs, leg) { Fit.undecided } else { Fit.within }
       }
     }
 
+    invariant remaining < 1 << leg_count and open_legs & remaining == 0
+
     leg = remaining.trailing_zeros()
+    prove @fit(piece.box, leg) == @platform.legs[leg].fit(orientation.offsets[leg], position)
+    prove every lower in 0..leg { not has_leg(remaining, lower) }
+    proof first_limit_is_named(self, piece.box, leg)
     match @platform.legs[leg].fit(orientation.offsets[leg], position) {
       :within => {}
       :undecided => open_legs |= 1 << leg
@@ -270,6 +276,8 @@ inline fn Mapper.decide(self, piece: Piece, orientation: Orientation) -> Decisio
 
 // Picks the side along which a mount can move the farthest, since it loosens the bounds the most.
 pub inline fn Mapper.axis_to_split(self, box: PoseBox) -> Axis? {
+  claim result == @widest_axis(box)
+
   var chosen: Axis? = none, longest = -1
   for axis in Axis.all {
     size = box.side(axis).size()
@@ -280,7 +288,17 @@ pub inline fn Mapper.axis_to_split(self, box: PoseBox) -> Axis? {
   chosen
 }
 
+pub inline fn Mapper.position(self, box: PoseBox) -> VectorBounds {
+  claim if @grid.has(box) { result.is_within(grid.max_length) }
+
+  VectorBounds { x: @grid.span(box, :x), y: @grid.span(box, :y), z: @grid.span(box, :z) }
+}
+
 pub inline fn Mapper.attitude(self, box: PoseBox) -> Attitude {
+  require @grid.has(box)
+  claim never panics
+  claim result.is_in_range()
+
   Attitude {
     roll: Turn.over(@grid.span(box, :roll)),
     pitch: Turn.over(@grid.span(box, :pitch)),
@@ -289,9 +307,9 @@ pub inline fn Mapper.attitude(self, box: PoseBox) -> Attitude {
 }
 
 fn Mapper.orientation(self, piece: Piece) -> Orientation {
-  claim every pose: ExactPose {
-    if @covers(piece.box, pose) { @bounds(result, all_legs, pose) }
-  }
+  proved require @grid.has(piece.box)
+  claim never panics
+  claim @is_oriented(result, piece)
 
   attitude = @attitude(piece.box)
   var offsets = [@platform.legs[0].offset(attitude); leg_count]
@@ -302,14 +320,10 @@ fn Mapper.orientation(self, piece: Piece) -> Orientation {
 // Updates an orientation for a piece whose angles differ from it along just one axis.
 fn Mapper.narrow(self, edit orientation: Orientation, piece: Piece, axis: Axis) {
   require axis.is_angle
-  claim agree_apart_from(axis, orientation.attitude, old orientation.attitude)
-  claim every pose: ExactPose, wider: Attitude {
-    if @covers(piece.box, pose)
-        and wider.has(pose.attitude)
-        and agree_apart_from(axis, wider, old orientation.attitude) {
-      @bounds(orientation, piece.open_legs, pose)
-    }
-  }
+  proved require @grid.has(piece.box)
+  proved require agree_apart_from(axis, orientation.attitude, @attitude(piece.box))
+  claim never panics
+  claim @is_oriented(orientation, piece)
 
   turn = Turn.over(@grid.span(piece.box, axis))
   match axis {

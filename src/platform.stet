@@ -38,6 +38,8 @@ pub data Limit { leg: LegIndex, stop: Stop }
 
 // Returns the first limit that's certainly exceeded at a pose, which needn't be on any grid.
 pub fn Platform.exceeded_limit(self, pose: Pose) -> Limit? {
+  require every axis in 0..3 { -grid.max_length <= pose[axis] <= grid.max_length }
+
   [x, y, z, roll, pitch, yaw] =
     pose.map(value => Interval.exactly(value)) else panic("a pose has six values")
   attitude = Attitude { roll: Turn.over(roll), pitch: Turn.over(pitch), yaw: Turn.over(yaw) }
@@ -65,12 +67,26 @@ pub spec fn Attitude.includes(self, part: Attitude) -> Bool {
   @roll.includes(part.roll) and @pitch.includes(part.pitch) and @yaw.includes(part.yaw)
 }
 
+// Bounds add up where a turn mixes two coordinates, so an offset's can reach this far from 0.
+pub const max_offset = 6 * grid.max_length
+
+pub spec fn VectorBounds.is_within(self, reach: Int) -> Bool {
+  @x.is_within(reach) and @y.is_within(reach) and @z.is_within(reach)
+}
+
+pub spec fn Attitude.is_in_range(self) -> Bool {
+  @roll.is_in_range() and @pitch.is_in_range() and @yaw.is_in_range()
+}
+
 // How a leg's length compares with its limits. All but `undecided` hold throughout a box.
 pub type Fit = within | too_short | too_long | undecided
 
 // Bounds the vector along the leg while the cabin is at position zero. This is most of the work,
 // and boxes that differ only in their positions can share it.
 pub inline fn Leg.offset(self, attitude: Attitude) -> VectorBounds {
+  proved require attitude.is_in_range()
+  claim never panics
+  claim result.is_within(max_offset)
   claim every exact: ExactAttitude {
     if attitude.has(exact) { result.has(@exact_offset(exact)) }
   }
@@ -88,6 +104,8 @@ pub inline fn Leg.offset(self, attitude: Attitude) -> VectorBounds {
 
 // Compares squares, so that no root has to be rounded.
 pub inline fn Leg.fit(self, offset: VectorBounds, position: VectorBounds) -> Fit {
+  proved require offset.is_within(max_offset), position.is_within(grid.max_length)
+  claim never panics
   claim every pose: ExactPose {
     if offset.has(@exact_offset(pose.attitude)) and position.has(pose.position) {
       @has_fit(pose, result)
@@ -103,6 +121,8 @@ pub inline fn Leg.fit(self, offset: VectorBounds, position: VectorBounds) -> Fit
 }
 
 inline fn squared_length(offset: VectorBounds, position: VectorBounds) -> Interval {
+  proved require offset.is_within(max_offset), position.is_within(grid.max_length)
+  claim never panics
   claim every a: ExactVector, b: ExactVector {
     if offset.has(a) and position.has(b) { result.has(exact_squared_length(a, b)) }
   }
@@ -115,6 +135,9 @@ inline fn squared_length(offset: VectorBounds, position: VectorBounds) -> Interv
 
 // Turns a point in a plane, from the u axis toward the v axis.
 pub inline fn rotated(u: Interval, v: Interval, turn: Turn) -> (Interval, Interval) {
+  proved require u.is_within(max_offset), v.is_within(max_offset), turn.is_in_range()
+  claim never panics
+  claim result.0.is_within(u.reach() + v.reach()) and result.1.is_within(u.reach() + v.reach())
   claim every a: Fraction, b: Fraction, exact: ExactTurn {
     if u.has(a) and v.has(b) and turn.has(exact) {
       result.0.has(a.times(exact.cosine).minus(b.times(exact.sine)).over(one))

@@ -67,8 +67,12 @@ pub spec fn Turn.includes(self, part: Turn) -> Bool {
   @sine.includes(part.sine) and @cosine.includes(part.cosine)
 }
 
+pub spec fn Turn.is_in_range(self) -> Bool { @sine.is_within(one) and @cosine.is_within(one) }
+
 pub fn Turn.over(angles: Interval) -> Turn {
   require -half_turn <= angles.low <= angles.high <= half_turn
+  claim never panics
+  claim result.is_in_range()
 
   // Between its peaks, each function only rises or only falls, so the range's ends bound it.
   (first, last) = (Turn.at(angles.low), Turn.at(angles.high))

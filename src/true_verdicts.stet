@@ -23,36 +23,14 @@ pub spec fn Mapper.is_true_at(self, verdict: Verdict, pose: ExactPose) -> Bool {
   }
 }
 
-// A piece is sound at a pose if the legs that it no longer checks are within their limits there.
-pub spec fn Mapper.is_sound_at(self, piece: Piece, pose: ExactPose) -> Bool {
-  if @covers(piece.box, pose) { @are_others_within(piece.open_legs, pose) } else { true }
-}
+// A box's verdict is true at each of its poses, and it's uncertain only if it's too small to split.
+pub spec fn Mapper.is_true(self, marked: MarkedBox) -> Bool {
+  opaque
 
-pub spec fn Mapper.is_right_at(self, progress: Progress, pose: ExactPose) -> Bool {
-  (every marked in progress.marked {
-    if @covers(marked.box, pose) { @is_true_at(marked.verdict, pose) }
-  }) and every piece in progress.unfinished { @is_sound_at(piece, pose) }
-}
-
-spec fn Mapper.are_others_within(self, legs: LegSet, pose: ExactPose) -> Bool {
-  every leg in 0..leg_count {
-    has_leg(legs, leg) or @platform.legs[leg].has_fit(pose, :within)
-  }
-}
-
-spec fn Mapper.bounds(self, orientation: Orientation, legs: LegSet, pose: ExactPose) -> Bool {
-  orientation.attitude.has(pose.attitude) and every leg in 0..leg_count {
-    if has_leg(legs, leg) {
-      orientation.offsets[leg].has(@platform.legs[leg].exact_offset(pose.attitude))
-    }
-  }
-}
-
-spec fn has_leg(legs: u8, leg: Int) -> Bool { 0 <= leg < leg_count and (legs >> leg) & 1 == 1 }
-
-// Says whether two attitudes have the same turns, except perhaps around one axis.
-spec fn agree_apart_from(axis: Axis, a: Attitude, b: Attitude) -> Bool {
-  (axis is :roll or a.roll == b.roll)
-    and (axis is :pitch or a.pitch == b.pitch)
-    and (axis is :yaw or a.yaw == b.yaw)
+  @grid.has(marked.box)
+    and (every pose: ExactPose {
+      if @covers(marked.box, pose) { @is_true_at(marked.verdict, pose) }
+    })
+    and (marked.verdict is not :uncertain
+      or every side in marked.box.sides { side.size() <= @resolution })
 }

@@ -68,3 +68,8 @@ proof fn whole_product_holds(a: Interval, x: Int, b: Interval, y: Int, answer: I
 
   product_holds(a, Fraction.whole(x), b, Fraction.whole(y), answer)
 }
+
+proof fn product_reach(a: Int, ratio: Int) {
+  require -one <= ratio <= one
+  claim -max(a, -a) * one <= a * ratio <= max(a, -a) * one
+}

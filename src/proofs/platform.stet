@@ -2,7 +2,7 @@
 part of platform
 
 pub proof fn offset_narrows(leg: Leg, attitude: Attitude, part: Attitude) {
-  require attitude.includes(part)
+  require attitude.is_in_range(), attitude.includes(part)
   claim leg.offset(attitude).includes(leg.offset(part))
 
   (x, y, z) = (exactly(leg.cabin[0]), exactly(leg.cabin[1]), exactly(leg.cabin[2]))
@@ -22,6 +22,7 @@ pub proof fn fit_stays(
   position: VectorBounds,
   position_part: VectorBounds,
 ) {
+  require offset.is_within(max_offset), position.is_within(grid.max_length)
   require offset.includes(offset_part), position.includes(position_part)
   claim squared_length(offset, position).includes(squared_length(offset_part, position_part))
   claim leg.fit(offset, position) is :undecided
@@ -41,6 +42,7 @@ proof fn rotation_narrows(
   turn: Turn,
   turn_part: Turn,
 ) {
+  require u.is_within(max_offset), v.is_within(max_offset), turn.is_in_range()
   require u.includes(u_part), v.includes(v_part), turn.includes(turn_part)
   claim rotated(u, v, turn).0.includes(rotated(u_part, v_part, turn_part).0)
   claim rotated(u, v, turn).1.includes(rotated(u_part, v_part, turn_part).1)

@@ -1,0 +1,118 @@
+// Why the map keeps the rules in NOTES.md.
+part of mapper
+
+// Whatever the bounds settle about a leg over a box, they settle over each part of it.
+pub proof fn fit_is_inherited(mapper: Mapper, box: PoseBox, part: PoseBox, leg: Int) {
+  require mapper.grid.has(box), box.includes(part), 0 <= leg < leg_count
+  claim mapper.fit(box, leg) is :undecided or mapper.fit(part, leg) == mapper.fit(box, leg)
+
+  prove mapper.grid.has(part)
+  prove every axis: Axis {
+    mapper.grid.span(box, axis).includes(mapper.grid.span(part, axis))
+  }
+
+  trig.turn_narrows(mapper.grid.span(box, :roll), mapper.grid.span(part, :roll))
+  trig.turn_narrows(mapper.grid.span(box, :pitch), mapper.grid.span(part, :pitch))
+  trig.turn_narrows(mapper.grid.span(box, :yaw), mapper.grid.span(part, :yaw))
+  own = mapper.platform.legs[leg]
+  platform.offset_narrows(own, mapper.attitude(box), mapper.attitude(part))
+  platform.fit_stays(
+    own,
+    own.offset(mapper.attitude(box)),
+    own.offset(mapper.attitude(part)),
+    mapper.position(box),
+    mapper.position(part),
+  )
+}
+
+// Each pose of a box is in just one box of its map, and no other pose is in any.
+pub proof fn map_covers_once(mapper: Mapper, box: PoseBox, point: Point) {
+  require mapper.grid.has(box)
+  decreases box.extent()
+  claim mapper.map_of(box).sum(marked => marked.box.times_covered(point))
+    == box.times_covered(point)
+
+  if mapper.settled_verdict(box) is none and mapper.widest_axis(box) is some(axis) {
+    map_covers_once(mapper, box.halves(axis).0, point)
+    map_covers_once(mapper, box.halves(axis).1, point)
+  }
+}
+
+pub proof fn map_is_true(mapper: Mapper, box: PoseBox) {
+  require mapper.grid.has(box)
+  decreases box.extent()
+  claim every marked in mapper.map_of(box) { mapper.is_true(marked) }
+
+  match mapper.settled_verdict(box) {
+    some(verdict) => prove every pose: ExactPose {
+      if mapper.covers(box, pose) { mapper.is_true_at(verdict, pose) }
+    } by {
+      prove every leg in 0..leg_count {
+        mapper.platform.legs[leg].has_fit(pose, mapper.fit(box, leg))
+      } by {
+        fit_is_true(mapper, box, leg, pose)
+      }
+    }
+    none => if mapper.widest_axis(box) is some(axis) {
+      map_is_true(mapper, box.halves(axis).0)
+      map_is_true(mapper, box.halves(axis).1)
+    }
+  }
+}
+
+proof fn fit_is_true(mapper: Mapper, box: PoseBox, leg: Int, pose: ExactPose) {
+  require mapper.grid.has(box), 0 <= leg < leg_count, mapper.covers(box, pose)
+  claim mapper.platform.legs[leg].has_fit(pose, mapper.fit(box, leg))
+
+  prove mapper.attitude(box).has(pose.attitude)
+}
+
+proof fn part_is_sound(mapper: Mapper, piece: Piece, part: PoseBox) {
+  require mapper.is_sound(piece), piece.box.includes(part)
+  claim mapper.is_sound(Piece { box: part, open_legs: piece.open_legs })
+
+  prove every leg in 0..leg_count {
+    mapper.fit(piece.box, leg) is not :within or mapper.fit(part, leg) is :within
+  } by {
+    fit_is_inherited(mapper, piece.box, part, leg)
+  }
+}
+
+// Says whether a decision is the one that the map makes of a box.
+spec fn Mapper.is_decided(self, box: PoseBox, decision: Decision) -> Bool {
+  match decision {
+    :mark(verdict) => @map_of(box) == [MarkedBox { box, verdict }]
+    :split(axis, open_legs) => box.side(axis).size() > 1
+      and @is_sound(Piece { box, open_legs })
+      and @map_of(box) == @map_of(box.halves(axis).0) + @map_of(box.halves(axis).1)
+  }
+}
+
+spec fn Mapper.is_oriented(self, orientation: Orientation, piece: Piece) -> Bool {
+  @grid.has(piece.box)
+    and orientation.attitude == @attitude(piece.box)
+    and every leg in 0..leg_count {
+      if has_leg(piece.open_legs, leg) {
+        orientation.offsets[leg] == @platform.legs[leg].offset(orientation.attitude)
+      }
+    }
+}
+
+// Says whether two attitudes have the same turns, except perhaps around one axis.
+spec fn agree_apart_from(axis: Axis, a: Attitude, b: Attitude) -> Bool {
+  (axis is :roll or a.roll == b.roll)
+    and (axis is :pitch or a.pitch == b.pitch)
+    and (axis is :yaw or a.yaw == b.yaw)
+}
+
+proof fn first_limit_is_named(mapper: Mapper, box: PoseBox, leg: Int) {
+  require mapper.grid.has(box), 0 <= leg < leg_count
+  claim if every lower in 0..leg { mapper.fit(box, lower) is :within | :undecided } {
+    verdict = mapper.settled_verdict(box)
+    match mapper.fit(box, leg) {
+      :too_short => verdict == Verdict.impossible(Limit { leg: u8(leg), stop: :too_short })
+      :too_long => verdict == Verdict.impossible(Limit { leg: u8(leg), stop: :too_long })
+      :within | :undecided => true
+    }
+  }
+}
