@@ -178,6 +178,8 @@ pub data PoseBox { sides: [Side; axis_count] }
 pub inline fn PoseBox.side(self, axis: Axis) -> Side { @sides[Int(axis)] }
 
 pub fn PoseBox.has(self, point: Point) -> Bool {
+  claim result == (@times_covered(point) == 1)
+
   Axis.all.all(axis => @side(axis).first <= point[Int(axis)] <= @side(axis).last)
 }
 

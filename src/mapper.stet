@@ -126,10 +126,17 @@ pub fn Mapper.step(self, piece: Piece) -> Progress {
 // each pose is near the one before.
 pub fn Mapper.boxes_at(self, points: [Point]) -> List<MarkedBox> {
   require points.all(point => @grid.whole().has(point))
+  claim never panics
+  claim result.size == points.size
+  claim every i in 0..points.size { result[i].box.has(points[i]) and @map().has(result[i]) }
+  claim every marked in result { @is_true(marked) } by { map_is_true(self, @grid.whole()) }
 
   // Each half that's passed on the way to a box is kept, as a later pose may be in it.
   var passed = List<Piece>(), found = List<MarkedBox>()
-  for point in points {
+  for at, point in points {
+    invariant found.size == at and every other in passed { @is_on_map(other) }
+    invariant every i in 0..at { found[i].box.has(points[i]) and @map().has(found[i]) }
+
     if found.last() is some(last) and last.box.has(point) {
       found.push(last)
       continue
@@ -137,6 +144,9 @@ pub fn Mapper.boxes_at(self, points: [Point]) -> List<MarkedBox> {
 
     var piece = @whole()
     while passed.pop() is some(other) {
+      invariant every rest in passed { @is_on_map(rest) }
+      invariant piece == @whole()
+
       if other.box.has(point) {
         piece = other
         break
@@ -150,11 +160,18 @@ pub fn Mapper.boxes_at(self, points: [Point]) -> List<MarkedBox> {
 }
 
 fn Mapper.descend(self, start: Piece, point: Point, edit passed: List<Piece>) -> MarkedBox {
-  require @grid.has(start.box)
+  proved require @is_on_map(start),
+    start.box.has(point),
+    every other in passed { @is_on_map(other) }
+  claim never panics
+  claim result.box.has(point) and @map().has(result)
+  claim every other in passed { @is_on_map(other) }
 
   var piece = start, orientation = @orientation(start)
   loop {
-    invariant @is_oriented(orientation, piece)
+    invariant @is_oriented(orientation, piece) and @is_on_map(piece) and piece.box.has(point)
+    invariant every other in passed { @is_on_map(other) }
+    decreases piece.box.extent()
 
     match @decide(piece, orientation) {
       :mark(verdict) => return MarkedBox { box: piece.box, verdict }

@@ -116,3 +116,8 @@ proof fn first_limit_is_named(mapper: Mapper, box: PoseBox, leg: Int) {
     }
   }
 }
+
+// Says whether a piece is one that splitting the whole grid could come to.
+spec fn Mapper.is_on_map(self, piece: Piece) -> Bool {
+  @is_sound(piece) and every marked in @map_of(piece.box) { @map().has(marked) }
+}
