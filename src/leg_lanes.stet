@@ -1,7 +1,9 @@
 // Works out the same bounds as `Leg.offset` and `Leg.fit`, with a lane of a vector for each leg.
+part proofs/leg_lanes
+
 import ./grid { max_length }
 import ./interval { Interval }
-import ./platform { Attitude, Platform, VectorBounds, leg_count }
+import ./platform { Attitude, Fit, Leg, Platform, VectorBounds, leg_count, max_offset }
 import ./trig { PackedTurn }
 
 // The last two repeat the first leg.
@@ -20,6 +22,8 @@ pub type LegLanes {
 }
 
 pub fn LegLanes.new(platform: Platform) -> LegLanes {
+  claim result.is_of(platform)
+
   var all = LegLanes {
     base: [[0; lanes]; 3],
     cabin: [[0; lanes]; 3],
@@ -43,8 +47,19 @@ pub fn LegLanes.new(platform: Platform) -> LegLanes {
 // Along each axis, the low end of each leg's offset, and the negative of its high end.
 pub type Offsets { low: [[Offset; lanes]; 3], minus_high: [[Offset; lanes]; 3] }
 
+pub inline fn attitude_of(turns: [PackedTurn; 3]) -> Attitude {
+  Attitude { roll: turns[0].turn(), pitch: turns[1].turn(), yaw: turns[2].turn() }
+}
+
 pub simd fn LegLanes.offsets(self, turns: [PackedTurn; 3]) -> Offsets {
-  attitude = Attitude { roll: turns[0].turn(), pitch: turns[1].turn(), yaw: turns[2].turn() }
+  claim never panics
+  claim every k in 0..leg_count {
+    every leg: Leg {
+      if @has_leg(k, leg) { result.of(k) == leg.offset(attitude_of(turns)) }
+    }
+  }
+
+  attitude = attitude_of(turns)
 
   // These rows are 64 bytes long, which gets this a version for AVX-512.
   var low = [[0; lanes]; 3], high = [[0; lanes]; 3]
@@ -70,6 +85,19 @@ pub inline fn turned(
   z: Coordinate,
   attitude: Attitude,
 ) -> VectorBounds {
+  proved require attitude.is_in_range()
+  claim never panics
+  claim result.is_within(5 * max_length)
+  claim every leg: Leg {
+    if leg.cabin[0].units == x and leg.cabin[1].units == y and leg.cabin[2].units == z {
+      leg.offset(attitude) == VectorBounds {
+        x: result.x.minus(Interval.exactly(leg.base[0].units)),
+        y: result.y.minus(Interval.exactly(leg.base[1].units)),
+        z: result.z.minus(Interval.exactly(leg.base[2].units)),
+      }
+    }
+  }
+
   (rolled_y, rolled_z) = platform.rotated(Interval.exactly(y), Interval.exactly(z), attitude.roll)
   (pitched_z, pitched_x) = platform.rotated(narrowed(rolled_z), Interval.exactly(x), attitude.pitch)
   (yawed_x, yawed_y) = platform.rotated(narrowed(pitched_x), narrowed(rolled_y), attitude.yaw)
@@ -86,22 +114,49 @@ pub data Span { low: Coordinate, high: Coordinate }
 pub data Fits { too_short: u8, too_long: u8, not_within: u8 }
 
 pub inline fn LegLanes.fits(self, offsets: Offsets, position: [Span; 3]) -> Fits {
+  claim never panics
+  claim every k in 0..leg_count {
+    every leg: Leg {
+      if @has_leg(k, leg) and can_fit(offsets.of(k), position_of(position)) {
+        result.says(k, leg.fit(offsets.of(k), position_of(position)))
+      }
+    }
+  } by {
+    lane_has_fit(self, offsets, position, result, k, leg)
+  }
+
   var low = [0; lanes], high = [0; lanes]
   for k in 0..lanes {
+    invariant every j in 0..k {
+      Interval { low: low[j], high: high[j] } == lane_square(offsets, j, position)
+    }
+
     x = squared(offsets, 0, k, position[0])
     y = squared(offsets, 1, k, position[1])
     z = squared(offsets, 2, k, position[2])
     (low[k], high[k]) = (x.low + y.low + z.low, x.high + y.high + z.high)
   }
 
-  Fits {
+  fits = Fits {
     too_short: legs_where(k => high[k] < @least[k]),
     too_long: legs_where(k => low[k] > @most[k]),
     not_within: legs_where(k => (low[k] < @least[k]) | (high[k] > @most[k])),
   }
+
+  prove every k in 0..leg_count { @is_read_off(fits, k, lane_square(offsets, k, position)) }
+  fits
 }
 
 inline fn squared(offsets: Offsets, axis: Int, k: Int, position: Span) -> Interval {
+  require 0 <= axis < 3, 0 <= k < lanes
+  claim never panics
+  claim result.is_within(interval.one * interval.one)
+  claim result
+    == Interval {
+      low: Int(offsets.low[axis][k]) + position.low,
+      high: Int(position.high) - offsets.minus_high[axis][k],
+    }.squared()
+
   (low, minus_high) =
     (offsets.low[axis][k] + position.low, offsets.minus_high[axis][k] - position.high)
   (nearest, farthest) = (Int(max(max(low, minus_high), 0)), Int(min(low, minus_high)))
@@ -109,6 +164,8 @@ inline fn squared(offsets: Offsets, axis: Int, k: Int, position: Span) -> Interv
 }
 
 inline fn legs_where(holds: fn(Int) -> Bool) -> u8 {
+  claim every k in 0..lanes { ((result >> k) & 1 == 1) == holds(k) }
+
   var legs: u8 = 0
   for k in 0..lanes {
     legs |= if holds(k) { u8(1) << k } else { 0 }

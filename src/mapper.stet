@@ -43,6 +43,7 @@ pub type Mapper {
   pub readonly step_lengths: [Int; axis_count],
   leg_lanes: LegLanes,
 }
+  claim @leg_lanes.is_of(@platform)
   claim every axis in 0..axis_count {
     0 <= @step_lengths[axis] <= @grid.ranges[axis].step * 2 * grid.max_length
   }

@@ -120,7 +120,7 @@ pub inline fn Leg.fit(self, offset: VectorBounds, position: VectorBounds) -> Fit
   if least <= square.low and square.high <= most { :within } else { :undecided }
 }
 
-inline fn squared_length(offset: VectorBounds, position: VectorBounds) -> Interval {
+pub inline fn squared_length(offset: VectorBounds, position: VectorBounds) -> Interval {
   proved require offset.is_within(max_offset), position.is_within(grid.max_length)
   claim never panics
   claim every a: ExactVector, b: ExactVector {
