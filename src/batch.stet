@@ -24,12 +24,38 @@ pub data Mark { position: u32, angles: u32, verdict: VerdictCode }
 
 pub data Batch { positions: List<Sides> = [], angles: List<Sides> = [], marks: List<Mark> = [] }
 
+pub inline fn box_of(position: Sides, angles: Sides) -> PoseBox {
+  PoseBox { sides: [position[0], position[1], position[2], angles[0], angles[1], angles[2]] }
+}
+
 pub fn Batch.box(self, position: Int, angles: Int) -> PoseBox {
-  (a, b) = (@positions[position], @angles[angles])
-  PoseBox { sides: [a[0], a[1], a[2], b[0], b[1], b[2]] }
+  require 0 <= position < @positions.size, 0 <= angles < @angles.size
+
+  box_of(@positions[position], @angles[angles])
+}
+
+pub spec fn Batch.is_complete(self) -> Bool {
+  every mark in @marks {
+    mark.position < @positions.size and mark.angles < @angles.size
+  }
+}
+
+// The boxes that the marks stand for.
+pub spec fn Batch.listed(self) -> [MarkedBox] {
+  @marks.map(mark => meaning(@positions, @angles, mark))
+}
+
+pub spec fn meaning(positions: [Sides], angles: [Sides], mark: Mark) -> MarkedBox {
+  nowhere = [Side { first: 0, last: 0 }; 3]
+  MarkedBox {
+    box: box_of(positions.get(mark.position) else nowhere, angles.get(mark.angles) else nowhere),
+    verdict: verdicts[mark.verdict],
+  }
 }
 
 pub fn Batch.boxes(self) -> List<MarkedBox> {
+  claim result == @listed()
+
   @marks.map(mark => MarkedBox {
     box: @box(mark.position, mark.angles),
     verdict: verdicts[mark.verdict],

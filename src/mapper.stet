@@ -2,10 +2,11 @@
 //
 // What happens to a box depends on that box alone, so the map is the same in whatever order, and on
 // whatever thread, its pieces are worked on.
-part definition, true_verdicts, walk, proofs/definition
+part definition, true_verdicts, walk, proofs/definition, proofs/walk
 
-import ./batch { Batch, Mark, Sides }
+import ./batch { Batch, Mark, Sides, VerdictCode }
 import ./grid { Axis, Grid, Point, PoseBox, Side, axis_count }
+import ./interval { Interval }
 import ./layer
 import ./leg_lanes { Fits, LegLanes, Offsets, Span }
 import ./platform { Attitude, ExactPose, Fit, Limit, Platform, Stop, VectorBounds, leg_count }

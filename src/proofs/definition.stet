@@ -121,3 +121,30 @@ proof fn first_limit_is_named(mapper: Mapper, box: PoseBox, leg: Int) {
 spec fn Mapper.is_on_map(self, piece: Piece) -> Bool {
   @is_sound(piece) and every marked in @map_of(piece.box) { @map().has(marked) }
 }
+
+proof fn progress_covers_once(
+  mapper: Mapper,
+  piece: Piece,
+  marked: [MarkedBox],
+  unfinished: [Piece],
+  point: Point,
+) {
+  require mapper.grid.has(piece.box), mapper.carries_on(piece, marked, unfinished)
+  claim marked.sum(each => each.box.times_covered(point))
+      + unfinished.sum(rest => rest.box.times_covered(point))
+    == piece.box.times_covered(point)
+
+  map_covers_once(mapper, piece.box, point)
+  maps_cover_once(mapper, unfinished, point)
+}
+
+proof fn maps_cover_once(mapper: Mapper, pieces: [Piece], point: Point) {
+  require every piece in pieces { mapper.is_sound(piece) }
+  claim mapper.map_of_all(pieces).sum(marked => marked.box.times_covered(point))
+    == pieces.sum(piece => piece.box.times_covered(point))
+
+  if pieces.last() is some(last) {
+    maps_cover_once(mapper, pieces[..pieces.size - 1], point)
+    map_covers_once(mapper, last.box, point)
+  }
+}
