@@ -40,6 +40,11 @@ pub spec fn Batch.is_complete(self) -> Bool {
   }
 }
 
+pub spec fn Batch.is_countable(self) -> Bool {
+  (every sides in @positions { grid.is_countable(sides) })
+    and every sides in @angles { grid.is_countable(sides) }
+}
+
 // The boxes that the marks stand for.
 pub spec fn Batch.listed(self) -> [MarkedBox] {
   @marks.map(mark => meaning(@positions, @angles, mark))

@@ -24,9 +24,11 @@ pub fn longest_side(axis: Axis) -> Int {
 }
 
 // A box whose sides are short enough to count, and in which the cabin stays above the base.
-pub type Block { mapper: Mapper, box: PoseBox, gauge: Gauge, turns: [TurnTable; 3] }
+pub type Block { mapper: Mapper, pub readonly box: PoseBox, gauge: Gauge, turns: [TurnTable; 3] }
 
 pub fn Block.of(mapper: Mapper, box: PoseBox) -> Block? {
+  claim if result is some(block) { block.box == box }
+
   if Axis.all.any(axis => box.side(axis).size() > longest_side(axis)) { return none }
   (legs, mapped) = (mapper.platform.legs, mapper.grid)
   attitude = mapper.attitude(box)
@@ -49,6 +51,8 @@ const angles_per_job = 512
 data Job { sheet: Int, angles: Angles, has_parts: Bool }
 
 pub fn Block.tally(self, job_size: Int = angles_per_job) -> Tally {
+  claim result.shares_out(@box.volume())
+
   var sheets = List<Sheet>(), jobs = List<Job>()
   for each_layer in layer.layers_of(@mapper, @box) {
     sheets.push(Sheet(@mapper.grid, @box, each_layer, :boxes))
@@ -85,7 +89,20 @@ pub fn Block.tally(self, job_size: Int = angles_per_job) -> Tally {
     poses: @box.pose_count() - poses.possible,
   }
 
+  if not (reachable.is_possible() and impossible.is_possible() and uncertain.is_possible()) {
+    panic("a block has more boxes than poses, or fewer than none")
+  }
+
   Tally { reachable, impossible, uncertain }
+}
+
+// Claims about counts that come from blocks have to suppose this, as it isn't proved.
+pub spec fn are_counted_right(mapper: Mapper) -> Bool {
+  every box: PoseBox {
+    if mapper.grid.has(box) and Block.of(mapper, box) returns some(block) {
+      if block.tally() returns counted { counted.counts(mapper.map_of(box)) }
+    }
+  }
 }
 
 fn add_jobs(edit jobs: List<Job>, sheet: Int, counted: Layer, angles: Angles, job_size: Int) {

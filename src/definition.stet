@@ -83,3 +83,5 @@ pub spec fn Mapper.carries_on(
 }
 
 spec fn has_leg(legs: u8, leg: Int) -> Bool { 0 <= leg < leg_count and (legs >> leg) & 1 == 1 }
+
+pub spec fn volume(boxes: [MarkedBox]) -> Int { boxes.sum(marked => marked.box.volume()) }

@@ -1,4 +1,6 @@
 // The grid of poses that's mapped, and boxes of poses within it.
+part proofs/grid
+
 import ./fraction { Fraction }
 import ./interval { Interval }
 import ./trig
@@ -10,7 +12,7 @@ pub type Thousandths = Decimal(3)
 pub const max_length = 100_000_000
 
 // Poses are counted in 64 bits.
-const max_poses = 1_000_000_000_000_000_000
+pub const max_poses = 1_000_000_000_000_000_000
 
 pub const axis_count = 6
 
@@ -104,6 +106,15 @@ pub type GridError = angle_too_large(Axis) | too_many_poses
 
 pub type Grid { pub readonly ranges: [Range; axis_count], pub readonly pose_count: Int }
   claim every axis in 3..axis_count { is_within_half_turn(@ranges[axis]) }
+  claim @pose_count <= max_poses and @pose_count == poses_before(@ranges, axis_count)
+
+spec fn poses_before(ranges: [Range; axis_count], axis: Int) -> Int {
+  if 0 < axis <= axis_count {
+    poses_before(ranges, axis - 1) * (ranges[axis - 1].last + 1)
+  } else {
+    1
+  }
+}
 
 spec fn is_within_half_turn(range: Range) -> Bool {
   -trig.half_turn <= range.start and range.start + range.step * range.last <= trig.half_turn
@@ -111,8 +122,11 @@ spec fn is_within_half_turn(range: Range) -> Bool {
 
 pub fn Grid.new(ranges: [Range; axis_count]) -> Grid {
   var pose_count = 1
-  for axis in Axis.all {
-    range = ranges[Int(axis)]
+  for i, axis in Axis.all {
+    invariant 1 <= pose_count <= max_poses and pose_count == poses_before(ranges, i)
+    invariant every earlier in 3..i { is_within_half_turn(ranges[earlier]) }
+
+    range = ranges[i]
     if axis.is_angle and max(-range.start, range.value(range.last)) > trig.half_turn {
       fail GridError.angle_too_large(axis)
     }
@@ -133,7 +147,11 @@ pub fn Grid.has(self, box: PoseBox) -> Bool {
 }
 
 pub fn Grid.whole(self) -> PoseBox {
-  claim @has(result)
+  claim @has(result) and result.volume() == @pose_count
+  claim every axis in 0..axis_count {
+    result.sides[axis] == Side { first: 0, last: @ranges[axis].last }
+  }
+
   claim every point: Point {
     (result.times_covered(point) == 1)
       == every axis in 0..axis_count { point[axis] <= @ranges[axis].last }
@@ -199,10 +217,26 @@ pub spec fn PoseBox.times_covered(self, point: Point) -> Int {
   }
 }
 
+// A box's number of poses, with no limit on its size.
+pub spec fn PoseBox.volume(self) -> Int {
+  volume_of(@sides[0], @sides[1], @sides[2]) * volume_of(@sides[3], @sides[4], @sides[5])
+}
+
+pub spec fn volume_of(a: Side, b: Side, c: Side) -> Int { a.size() * b.size() * c.size() }
+
+// This is true of any box on a grid.
+pub spec fn PoseBox.is_countable(self) -> Bool { @includes(self) and 1 <= @volume() <= max_poses }
+
 pub inline fn PoseBox.pose_count(self) -> Int {
-  var count = 1
-  for side in @sides { count *= side.size() }
-  count
+  claim result == @volume()
+
+  poses_in([@sides[0], @sides[1], @sides[2]]) * poses_in([@sides[3], @sides[4], @sides[5]])
+}
+
+pub inline fn poses_in(sides: [Side; 3]) -> Int {
+  claim result == volume_of(sides[0], sides[1], sides[2])
+
+  sides[0].size() * sides[1].size() * sides[2].size()
 }
 
 // Each split makes this smaller.
@@ -212,6 +246,10 @@ pub spec fn PoseBox.extent(self) -> Int { @sides.sum(side => max(side.size(), 0)
 pub inline fn PoseBox.halves(self, axis: Axis) -> (PoseBox, PoseBox) {
   require @side(axis).size() > 1
   claim never panics
+  claim result.0.volume() + result.1.volume() == @volume() by {
+    volume_splits(self, result.0, result.1, Int(axis))
+  }
+
   claim result.0.extent() < @extent() and result.1.extent() < @extent()
   claim if @includes(self) { @includes(result.0) and @includes(result.1) }
   claim every point: Point {

@@ -5,6 +5,7 @@ import cli
 import cores
 import io
 import system
+import ./block
 import ./grid { Grid, Range }
 import ./mapper { Mapper }
 import ./platform { Platform }
@@ -69,6 +70,11 @@ fn read_platform(options: Options) -> Platform {
 }
 
 fn map_grid(mapper: Mapper, options: Options) -> Tally {
+  // The counts are the map's, so they're the same with and without --boxes.
+  claim if succeeds and (options.boxes is not none or block.are_counted_right(mapper)) {
+    result.counts(mapper.map())
+  }
+
   file = options.boxes else return survey.count(mapper)
   is_input = io.is_same_file(file.path(), options.platform.path()) catch e {
     fail Failure.write_failed("the boxes weren't saved: {e}")

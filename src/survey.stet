@@ -5,10 +5,13 @@
 // spend only a small budget on any one. What they leave unfinished is shared out again in later
 // rounds. The rounds don't depend on the threads, so even the order of the boxes is always the
 // same.
+part proofs/survey
+
 import parallel
 import ./batch { Batch }
 import ./block { Block }
-import ./mapper { Mapper, MarkedBox, Piece, Progress }
+import ./grid
+import ./mapper { Mapper, MarkedBox, Piece, map_keeps_volume, too_many_boxes, volume }
 import ./method { BlockRule, Method }
 import ./tally { Tally }
 
@@ -24,76 +27,224 @@ pub data Pace {
   block_rule: BlockRule = BlockRule {},
 }
 
-// Finds every box, a few pieces at a time, so that they needn't all be kept.
-pub type Survey { pace: Pace, waiting: List<Piece>, round: List<Piece> = [], done: Size = 0 }
+// What came of some work on a piece. Its tally is for `boxes`, which only the claims need.
+data Outcome { tally: Tally, unfinished: List<Piece>, boxes: ProofOnly<List<MarkedBox>> }
 
-pub fn Survey.new(mapper: Mapper, pace: Pace = Pace {}) -> Survey {
-  Survey { pace, waiting: [mapper.whole()] }
-}
-
-// Calls `digest` on each of the next batches of boxes, on the thread that found them, and returns
-// the results in order. There are none once the whole grid is mapped.
-pub fn Survey.next<R: Owned>(edit self, mapper: Mapper, digest: pure fn(Batch) -> R) -> List<R> {
-  if @done == @round.size { (@round, @done) = (next_round(edit @waiting, @pace), 0) }
-  var end = @done, most_boxes = 0
-  while end < @round.size and most_boxes < @pace.boxes_at_once {
-    most_boxes += min(@round[end].box.pose_count(), @pace.boxes_per_piece)
-    end += 1
-  }
-
-  results = parallel.map(@round[@done..end], piece => {
-    (marked, unfinished) = mapper.work_on(piece, @pace.boxes_per_piece)
-    (digest(marked), unfinished)
-  })
-
-  @done = end
-  var digests = List<R>()
-  for (result, unfinished) in take results {
-    digests.push(result)
-    @waiting.append(unfinished)
-  }
-
-  digests
+// The pieces that no round has taken on yet, and the tally of the work that's done.
+type Ledger {
+  waiting: List<Piece>,
+  tally: Tally = Tally {},
+  boxes: ProofOnly<List<MarkedBox>> = proof_only([]),
 }
 
 // The newest pieces are the smallest, so taking them first keeps the list short.
-fn next_round(edit waiting: List<Piece>, pace: Pace) -> List<Piece> {
-  waiting.split_off(max(waiting.size - pace.pieces_per_round, 0))
+fn Ledger.next_round(edit self, pace: Pace) -> List<Piece> {
+  claim never panics
+  claim @waiting + result == old @waiting and result.is_empty() == (old @waiting).is_empty()
+
+  @waiting.split_off(max(@waiting.size - pace.pieces_per_round, 0))
+}
+
+inline fn Ledger.record(edit self, take outcome: Outcome) {
+  proved require @is_possible(), outcome.tally.shares_out(volume(outcome.boxes))
+  proved require volume(@boxes) + volume(outcome.boxes) <= grid.max_poses
+  claim never panics
+  claim @waiting == old @waiting + outcome.unfinished and @boxes == old @boxes + outcome.boxes
+  claim @is_possible()
+  claim if (old @tally).counts(old @boxes) and outcome.tally.counts(outcome.boxes) {
+    @tally.counts(@boxes)
+  }
+
+  @tally.add(outcome.tally)
+  @boxes = proof_only(@boxes + outcome.boxes)
+  @waiting.append(take outcome.unfinished)
+}
+
+// Finds every box, a few pieces at a time, so that they needn't all be kept.
+pub type Survey {
+  pub readonly mapper: Mapper,
+  pace: Pace,
+  ledger: Ledger,
+  round: List<Piece> = [],
+  done: Size = 0,
+  // Every batch that has been digested.
+  pub readonly batches: ProofOnly<List<Batch>> = proof_only([]),
+}
+  claim @done <= @round.size and @ledger.accounts_for(@mapper, @round[@done..])
+  claim @ledger.boxes == boxes_in(@batches) and @ledger.tally.counts(@ledger.boxes)
+
+pub spec fn boxes_in(batches: [Batch]) -> [MarkedBox] {
+  batches.flat_map(marked => marked.listed())
+}
+
+pub fn Survey.new(mapper: Mapper, pace: Pace = Pace {}) -> Survey {
+  claim result.mapper == mapper and result.batches.is_empty()
+
+  Survey { mapper, pace, ledger: Ledger { waiting: [mapper.whole()] } }
+}
+
+pub fn Survey.is_done(self) -> Bool { @ledger.waiting.is_empty() and @done == @round.size }
+
+// Calls `digest` on each of the next batches of boxes, on the thread that found them, and returns
+// the results in order. There are none once the whole grid is mapped.
+pub fn Survey.next<R: Owned>(edit self, digest: pure fn(Batch) -> R) -> List<R> {
+  claim result.is_empty() == (old self).is_done()
+  claim @mapper == old @mapper and (not result.is_empty() or @is_done())
+  claim (old @batches).is_prefix_of(@batches) and @batches.size == (old @batches).size + result.size
+  claim every i in 0..result.size {
+    identical(result[i], digest(@batches[(old @batches).size + i]))
+  }
+
+  if @done == @round.size {
+    spec before = @ledger
+    (@round, @done) = (@ledger.next_round(@pace), 0)
+    proof round_is_accounted_for(@mapper, before, @ledger, @round)
+  }
+
+  spec pending = @round[@done..]
+  count = count_at_once(@mapper, @round[@done..], @pace)
+  results = parallel.map(@round[@done..@done + count], piece => {
+    (marked, outcome) = walk(@mapper, piece, @pace)
+    (digest(marked), outcome, remembered(marked))
+  })
+
+  spec all = results
+  prove every i in 0..count {
+    all[i].1.is_of(@mapper, pending[i])
+      and all[i].1.tally.counts(all[i].1.boxes)
+      and all[i].1.boxes == all[i].2.listed()
+      and identical(all[i].0, digest(all[i].2))
+  }
+
+  var digests = List<R>()
+  for at, (digested, outcome, marked) in take results {
+    invariant @ledger.accounts_for(@mapper, pending[at..])
+    invariant @ledger.boxes == boxes_in(@batches) and @ledger.tally.counts(@ledger.boxes)
+    invariant digests.size == at
+      and (old @batches).is_prefix_of(@batches)
+      and @batches.size == (old @batches).size + at
+    invariant every i in 0..at {
+      identical(digests[i], all[i].0) and @batches[(old @batches).size + i] == all[i].2
+    }
+
+    proof outcome_is_accounted_for(@mapper, @ledger, pending[at..], outcome)
+    digests.push(digested)
+    @ledger.record(outcome)
+    @batches = proof_only(@batches + [marked])
+  }
+
+  @done += count
+  digests
+}
+
+inline fn remembered(marked: Batch) -> ProofOnly<Batch> { proof_only(marked) }
+
+// Returns the tally of the batches' boxes, which are now just those of the map.
+pub fn Survey.tally(self) -> Tally {
+  require @is_done()
+  claim is_permutation(boxes_in(@batches), @mapper.map())
+  claim result.counts(@mapper.map()) and result.shares_out(@mapper.grid.pose_count)
+
+  proof ledger_is_complete(@mapper, @ledger)
+  @ledger.tally
+}
+
+// Returns how many of the pieces a Survey takes on next.
+fn count_at_once(mapper: Mapper, pieces: [Piece], pace: Pace) -> Size {
+  proved require are_sound(mapper, pieces)
+  claim never panics
+  claim result <= pieces.size and (result == 0) == pieces.is_empty()
+
+  var room = Int(pace.boxes_at_once)
+  for at, piece in pieces {
+    invariant at > 0 or room > 0
+
+    if room <= 0 { return at }
+    proof grid.boxes_are_countable(mapper.grid, piece.box)
+    proof grid.factors_are_countable(piece.box)
+    room -= min(piece.box.pose_count(), pace.boxes_per_piece)
+  }
+
+  pieces.size
 }
 
 // Counts the boxes that a Survey would find. That's far quicker, as most are counted in blocks.
 pub fn count(mapper: Mapper, pace: Pace = Pace {}) -> Tally {
-  var waiting: List<Piece> = [mapper.whole()], tally = Tally {}
-  while not waiting.is_empty() {
-    round = next_round(edit waiting, pace)
-    for (part, unfinished) in take parallel.map(round, piece => count_some(mapper, piece, pace)) {
-      tally.add(part)
-      waiting.append(unfinished)
+  claim result.shares_out(mapper.grid.pose_count)
+  claim if block.are_counted_right(mapper) { result.counts(mapper.map()) }
+
+  var ledger = Ledger { waiting: [mapper.whole()] }
+  while not ledger.waiting.is_empty() {
+    invariant ledger.accounts_for(mapper, [])
+    invariant if block.are_counted_right(mapper) { ledger.tally.counts(ledger.boxes) }
+
+    spec before = ledger
+    round = ledger.next_round(pace)
+    proof round_is_accounted_for(mapper, before, ledger, round)
+    outcomes = parallel.map(round, piece => count_some(mapper, piece, pace))
+    spec all = outcomes
+    prove every i in 0..round.size {
+      all[i].is_of(mapper, round[i])
+        and if block.are_counted_right(mapper) { all[i].tally.counts(all[i].boxes) }
+    }
+
+    for at, outcome in take outcomes {
+      invariant ledger.accounts_for(mapper, round[at..])
+      invariant if block.are_counted_right(mapper) { ledger.tally.counts(ledger.boxes) }
+
+      proof outcome_is_accounted_for(mapper, ledger, round[at..], outcome)
+      ledger.record(outcome)
     }
   }
 
-  tally
+  proof ledger_is_complete(mapper, ledger)
+  ledger.tally
 }
 
-// Returns the tally of some of a piece, and the pieces that are left.
-fn count_some(mapper: Mapper, piece: Piece, pace: Pace) -> (Tally, List<Piece>) {
-  match Method.best(mapper, piece.box, pace.block_rule) {
-    :plain => tally_of(mapper.plain_work_on(piece, pace.boxes_per_piece))
-    :walk => {
-      (marked, unfinished) = mapper.work_on(piece, pace.boxes_per_piece)
-      (Tally.of_batch(marked), unfinished)
-    }
+fn count_some(mapper: Mapper, piece: Piece, pace: Pace) -> Outcome {
+  proved require mapper.is_sound(piece)
+  claim result.is_of(mapper, piece)
+  claim if block.are_counted_right(mapper) { result.tally.counts(result.boxes) }
+
+  progress = match Method.best(mapper, piece.box, pace.block_rule) {
+    :plain => mapper.plain_work_on(piece, pace.boxes_per_piece)
+    :walk => return walk(mapper, piece, pace).1
     :blocks => {
-      progress = mapper.step(piece)
-      if progress.marked.is_empty() and Block.of(mapper, piece.box) is some(found) {
-        return (found.tally(), [])
+      stepped = mapper.step(piece)
+      if stepped.marked.is_empty() and Block.of(mapper, piece.box) is some(found) {
+        proof map_keeps_volume(mapper, piece.box)
+        return Outcome {
+          tally: found.tally(),
+          unfinished: [],
+          boxes: proof_only(mapper.map_of(piece.box)),
+        }
       }
 
-      tally_of(progress)
+      stepped
     }
+  }
+
+  proof start_is_countable(mapper, piece, progress.marked, progress.unfinished)
+  Outcome {
+    tally: Tally.of(progress.marked),
+    boxes: proof_only(progress.marked),
+    unfinished: take progress.unfinished,
   }
 }
 
-fn tally_of(take progress: Progress) -> (Tally, List<Piece>) {
-  (Tally.of(progress.marked), take progress.unfinished)
+fn walk(mapper: Mapper, piece: Piece, pace: Pace) -> (Batch, Outcome) {
+  proved require mapper.is_sound(piece)
+  claim never panics except [too_many_boxes, "deep recursion"]
+  claim result.1.is_of(mapper, piece) and result.1.boxes == result.0.listed()
+  claim result.1.tally.counts(result.1.boxes)
+
+  (marked, unfinished) = mapper.work_on(piece, pace.boxes_per_piece)
+  proof start_is_countable(mapper, piece, marked.listed(), unfinished)
+  outcome = Outcome {
+    tally: Tally.of_batch(marked),
+    unfinished,
+    boxes: proof_only(marked.listed()),
+  }
+
+  (marked, outcome)
 }

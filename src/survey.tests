@@ -6,7 +6,7 @@ type SmallCount = Int where 1 <= it <= 20
 fn all_batches<R: Owned>(mapper: Mapper, pace: Pace, digest: pure fn(Batch) -> R) -> List<R> {
   var survey = Survey(mapper, pace), results = List<R>()
   loop {
-    more = survey.next(mapper, digest)
+    more = survey.next(digest)
     if more.is_empty() { return results }
     results.append(more)
   }

@@ -1,5 +1,8 @@
 // Counts of the boxes and poses that got each verdict.
-import ./batch { Batch, Sides }
+part true_tally, proofs/tally
+
+import ./batch { Batch }
+import ./grid
 import ./mapper { MarkedBox, Verdict }
 
 pub data Count { boxes: Int = 0, poses: Int = 0 }
@@ -16,8 +19,16 @@ pub data Tally {
 }
 
 pub fn Tally.of(boxes: [MarkedBox]) -> Tally {
+  proved require are_countable(boxes)
+  claim never panics
+  claim result.counts(boxes) and result.shares_out(mapper.volume(boxes))
+
   var tally = Tally {}
-  for marked in boxes {
+  for at, marked in boxes {
+    invariant tally.counts(boxes[..at]) and tally.shares_out(mapper.volume(boxes[..at]))
+
+    prove mapper.volume(boxes[..at]) + marked.box.volume() <= grid.max_poses
+    proof grid.factors_are_countable(marked.box)
     tally.count(marked.verdict, Count { boxes: 1, poses: marked.box.pose_count() })
   }
 
@@ -25,22 +36,54 @@ pub fn Tally.of(boxes: [MarkedBox]) -> Tally {
 }
 
 pub fn Tally.of_batch(marked: Batch) -> Tally {
-  (positions, angles) = (marked.positions.map(pose_count), marked.angles.map(pose_count))
+  proved require marked.is_complete(), marked.is_countable(), are_countable(marked.listed())
+  claim never panics
+  claim result.counts(marked.listed()) and result.shares_out(mapper.volume(marked.listed()))
+
+  positions = marked.positions.map(sides => grid.poses_in(sides))
+  angles = marked.angles.map(sides => grid.poses_in(sides))
   var counts = [Count {}; batch.verdict_count], tally = Tally {}
-  for mark in marked.marks {
+  spec boxes = marked.listed()
+  for at, mark in marked.marks {
+    invariant every figure: Figure {
+      figure.of_codes(counts, batch.verdict_count) == figure.of_all(boxes[..at])
+    }
+
+    invariant every count in counts { count.is_possible() }
+    invariant counts.sum(count => count.poses) == mapper.volume(boxes[..at])
+
+    prove positions[mark.position] * angles[mark.angles] == boxes[at].box.volume()
+    prove mapper.volume(boxes[..at]) + boxes[at].box.volume() <= grid.max_poses
+    spec before = counts
     counts[mark.verdict].add(Count {
       boxes: 1,
       poses: positions[mark.position] * angles[mark.angles],
     })
+
+    prove every figure: Figure {
+      figure.of_codes(counts, batch.verdict_count)
+        == figure.of_codes(before, batch.verdict_count) + figure.of(boxes[at])
+    } by {
+      one_code_changes(figure, before, counts, mark.verdict, batch.verdict_count)
+    }
   }
 
-  for code, count in counts { tally.count(batch.verdicts[code], count) }
+  for code, count in counts {
+    invariant every figure: Figure { tally.figure(figure) == figure.of_codes(counts, code) }
+    invariant tally.shares_out(counts[..code].sum(earlier => earlier.poses))
+
+    prove counts[..code].sum(earlier => earlier.poses) + count.poses <= grid.max_poses
+    tally.count(batch.verdicts[code], count)
+  }
+
   tally
 }
 
-fn pose_count(sides: Sides) -> Int { sides[0].size() * sides[1].size() * sides[2].size() }
-
 fn Tally.count(edit self, verdict: Verdict, count: Count) {
+  claim every figure: Figure {
+    @figure(figure) == (old self).figure(figure) + figure.of_count(verdict, count)
+  }
+
   match verdict {
     :reachable => @reachable.add(count)
     :impossible(_) => @impossible.add(count)
@@ -49,6 +92,14 @@ fn Tally.count(edit self, verdict: Verdict, count: Count) {
 }
 
 pub fn Tally.add(edit self, other: Tally) {
+  proved require @shares_out(@poses()), other.shares_out(other.poses())
+  proved require @poses() + other.poses() <= grid.max_poses
+  claim never panics
+  claim @shares_out((old self).poses() + other.poses())
+  claim every figure: Figure {
+    @figure(figure) == (old self).figure(figure) + other.figure(figure)
+  }
+
   @reachable.add(other.reachable)
   @impossible.add(other.impossible)
   @uncertain.add(other.uncertain)

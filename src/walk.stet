@@ -24,7 +24,7 @@ type Walk {
 pub fn Mapper.work_on(self, piece: Piece, budget: Int) -> (Batch, List<Piece>) {
   require budget > 0, @grid.has(piece.box)
   claim never panics except [too_many_boxes, "deep recursion"]
-  claim result.0.is_complete()
+  claim result.0.is_complete() and result.0.is_countable()
   claim if @is_sound(piece) { @carries_on(piece, result.0.listed(), result.1) }
 
   // No pose of the piece is lost or repeated, and no other pose is added.
@@ -46,6 +46,7 @@ pub fn Mapper.work_on(self, piece: Piece, budget: Int) -> (Batch, List<Piece>) {
 
   var walk = Walk { budget }
   walk.start(self, piece)
+  proof batch_is_countable(self, walk)
   (take walk.batch, take walk.unfinished)
 }
 
@@ -85,7 +86,7 @@ inline fn next_place(forks: [Fork]) -> u32 {
 }
 
 // This would take a budget of billions, and over 100 GB.
-fn too_many_boxes() -> never { panic("a walk has too many boxes to number") }
+pub fn too_many_boxes() -> never { panic("a walk has too many boxes to number") }
 
 inline fn Walk.add_position(edit self, mapper: Mapper, sides: Sides) {
   proved require mapper.has_sides(sides, 0)
@@ -164,7 +165,7 @@ fn Walk.halve_angles(edit self, mapper: Mapper, angles: u32) {
 simd fn Walk.start(edit self, mapper: Mapper, piece: Piece) {
   proved require self == Walk { budget: @budget }, mapper.grid.has(piece.box)
   claim never panics except [too_many_boxes, "deep recursion"]
-  claim @batch.is_complete()
+  claim @is_good(mapper)
   claim if mapper.is_sound(piece) { mapper.carries_on(piece, @batch.listed(), @unfinished) }
 
   (sides, angles) = (piece.box.sides, layer.angles_of(piece.box))

@@ -148,3 +148,17 @@ proof fn maps_cover_once(mapper: Mapper, pieces: [Piece], point: Point) {
     map_covers_once(mapper, last.box, point)
   }
 }
+
+// A box's map has as many poses as it does, so no count of the map can pass the grid's limit.
+pub proof fn map_keeps_volume(mapper: Mapper, box: PoseBox) {
+  require mapper.grid.has(box)
+  decreases box.extent()
+  claim volume(mapper.map_of(box)) == box.volume()
+  claim every marked in mapper.map_of(box) { marked.box.is_countable() }
+
+  grid.boxes_are_countable(mapper.grid, box)
+  if mapper.settled_verdict(box) is none and mapper.widest_axis(box) is some(axis) {
+    map_keeps_volume(mapper, box.halves(axis).0)
+    map_keeps_volume(mapper, box.halves(axis).1)
+  }
+}

@@ -235,3 +235,17 @@ proof fn marks_keep_their_meaning(before: Batch, after: Batch) {
   require before.positions.is_prefix_of(after.positions), before.angles.is_prefix_of(after.angles)
   claim after.listed() == before.listed()
 }
+
+proof fn batch_is_countable(mapper: Mapper, walk: Walk) {
+  require walk.is_good(mapper)
+  claim walk.batch.is_countable()
+
+  first = [Side { first: 0, last: 0 }; 3]
+  prove every sides in walk.batch.positions { grid.is_countable(sides) } by {
+    grid.boxes_are_countable(mapper.grid, batch.box_of(sides, first))
+  }
+
+  prove every sides in walk.batch.angles { grid.is_countable(sides) } by {
+    grid.boxes_are_countable(mapper.grid, batch.box_of(first, sides))
+  }
+}
