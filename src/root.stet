@@ -1,5 +1,6 @@
 // Square roots of numbers that are near one whose root is known, by polynomials. A vector's square
 // root takes as long as about 25 multiplications, and these take three or six.
+part proofs/root
 
 // `max_change` is how far the root may be from the known one, as a share of it.
 pub table Polynomial | max_change: F32 {
@@ -50,10 +51,13 @@ pub inline fn Polynomial.start(self, known: F32, foot: F32, scale: F32, bias: F3
 }
 
 pub inline fn Polynomial.at(self, w: F32, start: F32, terms: Terms) -> F32 {
-  third = match self {
+  @third(w, terms).mul_add(w, terms[2]).mul_add(w, terms[1]).mul_add(w, start)
+}
+
+// What the cube of w is multiplied by.
+inline fn Polynomial.third(self, w: F32, terms: Terms) -> F32 {
+  match self {
     :cubic => terms[3]
     :sextic => terms[6].mul_add(w, terms[5]).mul_add(w, terms[4]).mul_add(w, terms[3])
   }
-
-  third.mul_add(w, terms[2]).mul_add(w, terms[1]).mul_add(w, start)
 }
