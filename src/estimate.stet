@@ -4,6 +4,7 @@ import ./bundle { Along, Bundle }
 import ./column { Bound, LimitSet, limit_count }
 import ./gauge { Gauge, Row, greater, lanes, lesser }
 import ./platform { leg_count }
+import ./rise { less_square }
 import ./root { Polynomial, term_count }
 import ./sheet { Sheet }
 import ./tile { Patch, Rises, Strip, tile_side }
@@ -88,7 +89,7 @@ pub inline fn Plan.prepare(edit self, patch: Patch, gauge: Gauge, blur: F32, ris
   @prepare_end(:top, limits, patch, gauge, rises, edit error)
   @prepare_end(:bottom, limits, patch, gauge, rises, edit error)
   for k in 0..lanes {
-    @tolerances[k] = (error[k] + blur).mul_add(gauge.levels_per_length, gauge.slop)
+    @tolerances[k] = rise.tolerance(error[k], blur, gauge.levels_per_length)
   }
 }
 
@@ -105,25 +106,23 @@ inline fn Plan.prepare_end(
   while legs != 0 {
     leg = legs.trailing_zeros()
     limit = end.first_limit() + leg
-    (low, high, bit) = (rises.low[limit], rises.high[limit], LimitSet(1) << limit)
+    bit = LimitSet(1) << limit
     var terms = [[F32(0); lanes]; term_count]
     for k in 0..lanes {
-      known = (low[k] + high[k]) * 0.5
-      @middles[limit][k] = (-known).mul_add(known, gauge.squares[limit])
-      near = root.terms_near(known, gauge.levels_per_length, suits(:cubic, low[k], high[k]))
+      bounds = rises.of(limit, k)
+      known = bounds.middle()
+      @middles[limit][k] = less_square(gauge.squares[limit], known)
+      near = root.terms_near(known, gauge.levels_per_length, bounds.suits(:cubic))
       (terms[0][k], terms[1][k], terms[2][k], terms[3][k]) = (near[0], near[1], near[2], near[3])
       (terms[4][k], terms[5][k], terms[6][k]) = (near[4], near[5], near[6])
-
-      // Two roots differ by the difference of their squares, over their sum.
-      rounding = rises.noise[limit][k] / (low[k] + greater(low[k], gauge.least_rise))
-      own = known.mul_add(root.max_error, rounding)
+      own = bounds.error(gauge.least_rise)
       error[k] = if patch.limits[k] & bit != 0 { greater(error[k], own) } else { error[k] }
     }
 
     for t in 0..term_count { @terms[limit][t] = terms[t] }
     tiles = masks.bitmask_x16(k => patch.limits[k] & bit != 0)
-    cubic = tiles & masks.bitmask_x16(k => suits(:cubic, low[k], high[k]))
-    either = tiles & masks.bitmask_x16(k => suits(:sextic, low[k], high[k]))
+    cubic = tiles & masks.bitmask_x16(k => rises.of(limit, k).suits(:cubic))
+    either = tiles & masks.bitmask_x16(k => rises.of(limit, k).suits(:sextic))
     methods.cubic.add(leg, cubic)
     methods.sextic.add(leg, either ^ cubic)
     methods.roots.add(leg, tiles ^ either)
@@ -131,10 +130,6 @@ inline fn Plan.prepare_end(
   }
 
   @methods[Int(end)] = methods
-}
-
-inline fn suits(polynomial: Polynomial, low: F32, high: F32) -> Bool {
-  (high - low <= polynomial.max_change * (low + high)) & (low >= root.least_known)
 }
 
 // Works on one end of the windows in a patch, which is set by one bound on the legs' lengths.
@@ -184,13 +179,13 @@ inline fn Estimator.cut_by_polynomial(
   for i in 0..tile_side {
     for k in 0..lanes {
       dx = distance(offset[0], k, xs.low[i], xs.high[i], bound)
-      room[i][k] = (-dx).mul_add(dx, @plan.middles[limit][tile])
+      room[i][k] = less_square(@plan.middles[limit][tile], dx)
       dy[i][k] = distance(offset[1], k, ys.low[i], ys.high[i], bound)
     }
   }
 
   found.cut(tile, end, (i, j, k) => {
-    polynomial.at((-dy[j][k]).mul_add(dy[j][k], room[i][k]), start[k], terms)
+    polynomial.at(less_square(room[i][k], dy[j][k]), start[k], terms)
   })
 }
 
@@ -202,8 +197,7 @@ inline fn Estimator.cut_by_roots(self, cut: Int, end: End, bound: Bound, edit fo
   found.cut(tile, end, (i, j, k) => {
     dx = distance(offset[0], k, xs.low[i], xs.high[i], bound)
     dy = distance(offset[1], k, ys.low[j], ys.high[j], bound)
-    rise = greater((-dy).mul_add(dy, (-dx).mul_add(dx, square)), 0.0).sqrt()
-    (rise - foot(offset[2], k, bound)).mul_add(scale, bias)
+    rise.level(rise.by_root(square, dx, dy), foot(offset[2], k, bound), scale, bias)
   })
 }
 

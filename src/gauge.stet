@@ -1,8 +1,4 @@
-// What's needed to estimate, in 32-bit floats, where a limit cuts a column, and how far off the
-// estimate may be. An estimate is trusted only if that's too little to change the answer.
-//
-// A leg that's at a limit, with its mounts dx and dy
-// apart, rises by sqrt(limit^2 - dx^2 - dy^2). That rise is at a level of (rise - foot) / step + 1.
+// What's needed to estimate, in 32-bit floats, where a limit cuts the columns of one block.
 import ./column { Stack, limit_count }
 import ./platform { Leg, VectorBounds, leg_count }
 
@@ -12,15 +8,17 @@ pub const lanes = 16
 pub type Row = [F32; lanes]
 
 // The most that one rounding changes a number by, as a share of it.
-const rounding: F32 = F32.epsilon() / 2.0
+pub const rounding: F32 = F32.epsilon() / 2.0
 
 // As a float, a length is in units of about a meter, so that its powers stay in range. That's 2^20
 // thousandths of a millimeter, so the change of units is exact.
-const unit = 1 << 20
+pub const unit = 1 << 20
 
 pub inline fn length(thousandths: i32) -> F32 { F32(thousandths) * (1.0 / F32(unit)) }
 
-fn squared(thousandths: Int) -> F32 { F32(thousandths * thousandths) / F32(unit * unit) }
+pub fn squared(thousandths: Int) -> F32 { F32(thousandths * thousandths) / F32(unit * unit) }
+
+pub fn scale_of(step: Int) -> F32 { F32(F64(unit) / F64(step)) }
 
 // Whole thousandths and their halves are exact floats up to this, which is over 8 meters.
 const max_exact = 1 << 23
@@ -33,8 +31,6 @@ pub type Gauge {
   pub readonly least_rise: F32,
   // How far off dx, dy or a foot may be, just from being worked out in floats.
   pub readonly blur: F32,
-  // How far off a level may be, from rounding a root and the steps after it.
-  pub readonly slop: F32,
 }
 
 // `offsets` and `position` are the bounds over the whole block.
@@ -44,24 +40,19 @@ pub fn Gauge.new(
   position: VectorBounds,
   step: Int,
 ) -> Gauge {
-  var squares = [F32(0); limit_count], longest = 0, least_rise = Int.max_value(), farthest = 0
+  var squares = [F32(0); limit_count], least_rise = Int.max_value(), farthest = 0
   for i, leg in legs {
     squares[i] = squared(leg.longest.units)
     squares[leg_count + i] = squared(leg.shortest.units)
-    longest = max(longest, leg.longest.units)
     least_rise = min(least_rise, offsets[i].z.low + position.z.low)
     farthest = max(farthest, extent(offsets[i]) + extent(position))
   }
 
-  // A root is rounded once, and the terms of a polynomial that stands for one by less than that in
-  // all. A level that matters is then rounded at most four times.
-  levels = 2.0 * F32(longest) / F32(step) + 4.0 * F32(column.max_height + 2)
   Gauge {
     squares,
-    levels_per_length: F32(F64(unit) / F64(step)),
+    levels_per_length: scale_of(step),
     least_rise: length(i32(least_rise)),
     blur: if farthest < max_exact { 0.0 } else { 4.0 * rounding * length(i32(farthest)) },
-    slop: rounding * levels,
   }
 }
 
@@ -69,12 +60,6 @@ fn extent(bounds: VectorBounds) -> Int {
   var extent = 0
   for along in [bounds.x, bounds.y, bounds.z] { extent = max(extent, max(-along.low, along.high)) }
   extent
-}
-
-// Bounds the error in a squared rise, if dx and dy add up to at most `across`, and each may be off
-// by `blur`. It takes four roundings, of numbers no larger than `square` unless it's far below 0.
-pub inline fn noise(square: F32, across: F32, blur: F32) -> F32 {
-  (across + 2.0 * blur).mul_add(2.0 * blur, 4.5 * rounding * square)
 }
 
 // Each of these is one instruction. `min` and `max` take more, to allow for NaNs, which never

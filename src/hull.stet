@@ -3,6 +3,7 @@ import ./column { Bound }
 import ./gauge { greater }
 import ./interval { Interval }
 import ./platform { VectorBounds }
+import ./rise { Distances }
 
 // The range of each end of some intervals.
 pub data Ends {
@@ -30,11 +31,11 @@ inline fn Spread.of(ends: Ends, bound: Bound) -> Spread {
 }
 
 // Returns the least and the most that the distance can be, at any positions from low to high.
-pub inline fn Spread.distances(self, low: F32, high: F32) -> (F32, F32) {
-  (
-    greater(greater(@near_low + low, -@near_high - high), 0.0),
-    greater(greater(@far_high + high, -@far_low - low), 0.0),
-  )
+pub inline fn Spread.distances(self, low: F32, high: F32) -> Distances {
+  Distances {
+    near: greater(greater(@near_low + low, -@near_high - high), 0.0),
+    far: greater(greater(@far_high + high, -@far_low - low), 0.0),
+  }
 }
 
 // A foot is the leg's rise at a column's lowest pose.

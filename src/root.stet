@@ -11,6 +11,9 @@ pub table Polynomial | max_change: F32 {
 // How far off either polynomial may be, as a share of the known root.
 pub const max_error: F32 = 5.5e-7
 
+// How much more it may be off by, at worst, from rounding its terms and its steps.
+pub const max_rounding: F32 = 2.5 * F32.epsilon()
+
 // A polynomial's terms would overflow for a known root that's much smaller than this.
 pub const least_known: F32 = 0.015
 

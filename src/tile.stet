@@ -7,6 +7,7 @@ import ./grid { Range, Side }
 import ./hull { Hull }
 import ./interval { Interval }
 import ./platform { leg_count }
+import ./rise { Rise }
 
 pub const tile_side = 4
 
@@ -117,12 +118,15 @@ pub simd fn Tiles.narrowed(self, gauge: Gauge, stack: Stack, hulls: [Hull; limit
   kept
 }
 
-// For each limit and tile, bounds on the leg's rise at that limit, whether exact or estimated, and
-// on the error in its square.
+// A Rise for each limit and tile.
 pub data Rises {
   low: [Row; limit_count] = [[0.0; lanes]; limit_count],
   high: [Row; limit_count] = [[0.0; lanes]; limit_count],
   noise: [Row; limit_count] = [[0.0; lanes]; limit_count],
+}
+
+pub inline fn Rises.of(self, limit: Int, tile: Int) -> Rise {
+  Rise { low: @low[limit][tile], high: @high[limit][tile], noise: @noise[limit][tile] }
 }
 
 // Narrows each tile's window and drops the limits that no longer cut it. Returns a bit for each
@@ -137,7 +141,7 @@ pub inline fn Patch.narrow(
   edit rises: Rises,
 ) -> u16 {
   (limits, scale) = (@all_limits(), gauge.levels_per_length)
-  slop = blur.mul_add(scale, gauge.slop)
+  slop = rise.tolerance(0.0, blur, scale)
   (under, over) = (1.0 - slop, 1.0 + slop)
 
   // First each limit narrows the windows as far as it's certain to.
@@ -148,12 +152,12 @@ pub inline fn Patch.narrow(
     @bound_rises(hull, gauge.squares[limit], blur, limit, edit rises)
     if limit < leg_count {
       for k in 0..lanes {
-        top[k] = lesser(top[k], (rises.high[limit][k] - hull.lowest_foot).mul_add(scale, over))
+        top[k] = lesser(top[k], rise.level(rises.high[limit][k], hull.lowest_foot, scale, over))
       }
     } else {
       for k in 0..lanes {
         bottom[k] =
-          greater(bottom[k], (rises.low[limit][k] - hull.highest_foot).mul_add(scale, under))
+          greater(bottom[k], rise.level(rises.low[limit][k], hull.highest_foot, scale, under))
       }
     }
 
@@ -170,12 +174,12 @@ pub inline fn Patch.narrow(
     (hull, bit) = (hulls[limit], LimitSet(1) << limit)
     if limit < leg_count {
       for k in 0..lanes {
-        lowest = (rises.low[limit][k] - hull.highest_foot).mul_add(scale, under)
+        lowest = rise.level(rises.low[limit][k], hull.highest_foot, scale, under)
         kept[k] |= if lowest < top[k] { bit } else { 0 }
       }
     } else {
       for k in 0..lanes {
-        highest = (rises.high[limit][k] - hull.lowest_foot).mul_add(scale, over)
+        highest = rise.level(rises.high[limit][k], hull.lowest_foot, scale, over)
         kept[k] |= if highest >= bottom[k] + 1.0 { bit } else { 0 }
       }
     }
@@ -205,15 +209,9 @@ inline fn Patch.bound_rises(
 ) {
   var low = [F32(0); lanes], high = [F32(0); lanes], noise = [F32(0); lanes]
   for k in 0..lanes {
-    (x_near, x_far) = hull.x.distances(@x_low[k], @x_high[k])
-    (y_near, y_far) = hull.y.distances(@y_low[k], @y_high[k])
-
-    // One share of noise is for these bounds, one for an estimate, and one for adding them in.
-    noise[k] = gauge.noise(square, x_far + y_far, blur)
-    least = (-y_far).mul_add(y_far, (-x_far).mul_add(x_far, square))
-    most = (-y_near).mul_add(y_near, (-x_near).mul_add(x_near, square))
-    low[k] = greater(noise[k].mul_add(-3.0, least), 0.0).sqrt()
-    high[k] = greater(noise[k].mul_add(3.0, most), 0.0).sqrt()
+    (x, y) = (hull.x.distances(@x_low[k], @x_high[k]), hull.y.distances(@y_low[k], @y_high[k]))
+    found = Rise.over(square, x, y, blur)
+    (low[k], high[k], noise[k]) = (found.low, found.high, found.noise)
   }
 
   (rises.low[limit], rises.high[limit], rises.noise[limit]) = (low, high, noise)

@@ -28,7 +28,9 @@ pub proof fn polynomial_is_close(
   w: F32,
   start: F32,
 ) {
-  require are_in_range(known, scale, w), polynomial.reaches(growth(known, w)), -4e9 <= start <= 4e9
+  require are_in_range(known, scale, w),
+    polynomial.reaches(growth(known, w)),
+    -1e18 <= start <= 1e18
   claim {
     found = polynomial.at(w, start, terms_near(known, scale, polynomial is :cubic))
     size = F64(scale) * F64(known)
@@ -285,7 +287,7 @@ proof fn last_step_is_close(
   exact: F64,
   added: F64,
 ) {
-  require are_in_range(known, scale, w), -0.45 <= growth(known, w) <= 0.45, -4e9 <= start <= 4e9
+  require are_in_range(known, scale, w), -0.45 <= growth(known, w) <= 0.45, -1e18 <= start <= 1e18
   require stands_for(first, unit_of(known, scale, 1), exact, 5.0), 0.4 <= exact <= 0.6
   require -1.0 <= added <= 1.0, (growth(known, w) * exact - added).abs() <= 5.4e-7
   claim (F64(first.mul_add(w, start)) - F64(start) - F64(scale) * F64(known) * added).abs()
@@ -304,7 +306,7 @@ proof fn last_step_is_close(
     cases start >= 0.0
   }
 
-  prove -1e10 <= first.mul_add(w, start) <= 1e10
+  prove -2e18 <= first.mul_add(w, start) <= 2e18
   last_step_adds_up(
     F64(first.mul_add(w, start)),
     F64(start),
@@ -324,8 +326,8 @@ proof fn last_step_adds_up(
   size: F64,
 ) {
   require 1e-5 <= size <= 1e9,
-    -4e9 <= start <= 4e9,
-    -1e10 <= found <= 1e10,
+    -1e18 <= start <= 1e18,
+    -2e18 <= found <= 2e18,
     product.abs() <= 0.3 * size
   require (found - (product + start)).abs() <= 0.4 * u * size + 1.005 * u * start.abs()
   require (product - regrouped).abs() <= 1e-14 * size,
@@ -339,9 +341,22 @@ proof fn last_step_adds_up(
   prove (found - start - product).abs() <= 0.45 * u * size + 1.007 * u * start.abs() by {
     cases start >= 0.0
     cases product >= 0.0
+    cases found >= 0.0
   }
 
-  prove (found - start).abs() <= 0.31 * size + 1.008 * u * start.abs()
+  gaps_add(found - start, product, exact, size, start.abs())
+}
+
+proof fn gaps_add(added: F64, product: F64, exact: F64, size: F64, start: F64) {
+  require 1e-5 <= size <= 1e9,
+    0.0 <= start <= 1e18,
+    product.abs() <= 0.3 * size,
+    exact.abs() <= 0.32 * size
+  require -4e18 <= added <= 4e18, (added - product).abs() <= 0.45 * u * size + 1.007 * u * start
+  require (product - exact).abs() <= (5.4e-7 + 2.5 * u) * size
+  claim (added - exact).abs() <= (5.4e-7 + 3.0 * u) * size + 1.01 * u * start
+
+  prove added.abs() <= 0.31 * size + 1.008 * u * start by { cases added >= 0.0 }
 }
 
 proof fn scaling_keeps_gap(a: F64, b: F64, gap: F64, size: F64) {
