@@ -2,18 +2,20 @@
 //
 // A half's bounds are never wider than its whole's. So a box is split just if it's splittable and
 // unsettled, whatever became of the boxes around it, and the counts of each layer give the tally.
+part proofs/block
+
 import parallel
 import ./bundle { Bundle, TurnTable }
-import ./column { limit_count }
+import ./column { Test, limit_count }
 import ./gauge { Gauge, lanes }
 import ./grid { Axis, PoseBox }
 import ./hull { Hull }
 import ./layer { Angles, Layer }
-import ./mapper { Mapper }
+import ./mapper { Mapper, verdict_is_inherited }
 import ./platform { Attitude, Leg, leg_count }
 import ./sheet { Passes, Sheet }
 import ./sweep { Sweep }
-import ./tally { Count, Tally }
+import ./tally { Count, Figure, Tally }
 import ./tile { Tiles, tile_side }
 
 // This keeps a block's tables small, and its counts exact in floats.
@@ -78,6 +80,22 @@ pub fn Block.tally(self, job_size: Int = angles_per_job) -> Tally {
   }
 
   if @mapper.resolution == 1 { poses = smallest }
+  tally_of(@box, splittable, smallest, poses)
+}
+
+// Works out a box's tally from how many of the boxes that it could split into pass each test.
+fn tally_of(box: PoseBox, splittable: Passes, smallest: Passes, poses: Passes) -> Tally {
+  claim result.shares_out(box.volume())
+  claim every mapper: Mapper {
+    if mapper.grid.has(box)
+        and are_passes(splittable, mapper, box, :splittable)
+        and are_passes(smallest, mapper, box, :smallest)
+        and are_passes(poses, mapper, box, :poses) {
+      result.counts(mapper.map_of(box))
+    }
+  } by {
+    layers_give_the_tally(mapper, box)
+  }
 
   // Each split makes one more box. That goes for the splits that are made, and also for those that
   // would cut a reachable box into its smallest ones.
@@ -86,7 +104,7 @@ pub fn Block.tally(self, job_size: Int = angles_per_job) -> Tally {
   uncertain = Count { boxes: smallest.unsettled(), poses: poses.unsettled() }
   impossible = Count {
     boxes: all_boxes - reachable.boxes - uncertain.boxes,
-    poses: @box.pose_count() - poses.possible,
+    poses: box.pose_count() - poses.possible,
   }
 
   if not (reachable.is_possible() and impossible.is_possible() and uncertain.is_possible()) {

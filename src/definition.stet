@@ -17,7 +17,7 @@ pub spec fn Mapper.map_of(self, box: PoseBox) -> [MarkedBox] {
 pub spec fn Mapper.map(self) -> [MarkedBox] { @map_of(@grid.whole()) }
 
 // An impossible box names the lowest leg that its bounds rule out.
-spec fn Mapper.settled_verdict(self, box: PoseBox) -> Verdict? {
+pub spec fn Mapper.settled_verdict(self, box: PoseBox) -> Verdict? {
   opaque
 
   past_limit = range_list(0, leg_count).find_where(leg => @fit(box, leg) is :too_short | :too_long)
@@ -38,7 +38,7 @@ spec fn Mapper.fit(self, box: PoseBox, leg: Int) -> Fit {
 
 // Of the sides that aren't too small to split, this is the first along which a mount moves
 // farthest.
-spec fn Mapper.widest_axis(self, box: PoseBox) -> Axis? {
+pub spec fn Mapper.widest_axis(self, box: PoseBox) -> Axis? {
   opaque
 
   claim if result is some(axis) { box.side(axis).size() > @resolution }

@@ -25,6 +25,23 @@ pub proof fn fit_is_inherited(mapper: Mapper, box: PoseBox, part: PoseBox, leg: 
   )
 }
 
+// So each part of a reachable box is reachable, and each part of an impossible one is impossible.
+pub proof fn verdict_is_inherited(mapper: Mapper, box: PoseBox, part: PoseBox) {
+  require mapper.grid.has(box), box.includes(part)
+  claim match mapper.settled_verdict(box) {
+    some(:reachable) => mapper.settled_verdict(part) is some(:reachable)
+    some(:impossible(_)) => mapper.settled_verdict(part) is some(:impossible(_))
+    some(:uncertain) => false
+    none => true
+  }
+
+  prove every leg in 0..leg_count {
+    mapper.fit(box, leg) is :undecided or mapper.fit(part, leg) == mapper.fit(box, leg)
+  } by {
+    fit_is_inherited(mapper, box, part, leg)
+  }
+}
+
 // Each pose of a box is in just one box of its map, and no other pose is in any.
 pub proof fn map_covers_once(mapper: Mapper, box: PoseBox, point: Point) {
   require mapper.grid.has(box)
