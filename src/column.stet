@@ -2,6 +2,8 @@
 //
 // While a leg's mount on the cabin is above its mount on the base, both bounds on its length rise
 // with z. So each limit cuts a column in one place, which a square root finds.
+part proofs/column
+
 import ./grid { Range, Side }
 import ./interval { Interval }
 import ./platform { Leg, VectorBounds, leg_count }
@@ -134,6 +136,11 @@ pub inline fn Stack.narrowed(
 // `square`.
 inline fn Stack.poses_up_to(self, square: Int, foot: VectorBounds, is_upper: Bool) -> Level {
   require foot.z.low > 0
+  claim every level in 0..@height {
+    if foot.z.low <= foot.z.high and @step > 0 {
+      (level < result) == (bound_on_square(foot, level * @step, is_upper) <= square)
+    }
+  }
 
   across = foot.x.squared().plus(foot.y.squared())
   (room, rise) = if is_upper {
@@ -142,6 +149,25 @@ inline fn Stack.poses_up_to(self, square: Int, foot: VectorBounds, is_upper: Boo
     (square - across.low, foot.z.low)
   }
 
+  prove every level in 0..@height {
+    if rise > 0 and @step > 0 and room < rise * rise {
+      room < (rise + level * @step) * (rise + level * @step)
+    }
+  } by {
+    root_counts_levels(room, 0, rise, @step, level)
+  }
+
   if room < rise * rise { return 0 }
-  min((room.isqrt() - rise) / @step + 1, @height)
+  root = room.isqrt()
+  prove every level in 0..@height {
+    if rise > 0 and @step > 0 {
+      rise <= root
+        and (level <= (root - rise) / @step)
+          == ((rise + level * @step) * (rise + level * @step) <= room)
+    }
+  } by {
+    root_counts_levels(room, root, rise, @step, level)
+  }
+
+  min((root - rise) / @step + 1, @height)
 }
