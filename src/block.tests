@@ -19,6 +19,32 @@ test "a block's tally is that of the boxes that it splits into" (
   expect_plain_tally(Mapper(platform, grid, resolution))
 }
 
+test "that holds for platforms and grids that are nothing like the trainer's" (
+  seed: u64,
+  resolution: SmallResolution,
+) {
+  (platform, grid) = model.extreme_block_case(seed, max_poses: 5000)
+  expect_plain_tally(Mapper(platform, grid, resolution))
+}
+
+// The claims on `survey.count` suppose this of any box, and not just of a whole grid.
+test "it holds for a box within a grid" (seed: u64, is_extreme: Bool, turns: List<Bool>) {
+  (platform, grid) = if is_extreme {
+    model.extreme_block_case(seed, max_poses: 20_000)
+  } else {
+    model.random_block_case(seed, max_poses: 20_000)
+  }
+
+  mapper = Mapper(platform, grid)
+  var piece = mapper.whole()
+  for is_upper in turns.first_items(5) {
+    piece = mapper.step(piece).unfinished.get(Int(is_upper)) else break
+  }
+
+  block = Block.of(mapper, piece.box) else panic("part of a block is a block")
+  expect block.tally() == Tally.of(mapper.plain_work_on(piece, Int.max_value()).marked)
+}
+
 // Lengths are scaled by a share of 1,000. The largest are no longer exact as floats.
 test "that holds for a platform of any size" (seed: u64) {
   (platform, grid) = model.random_block_case(seed, max_poses: 5000)

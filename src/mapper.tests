@@ -29,11 +29,7 @@ test "it marks the same boxes as the plain version" (seed: u64, resolution: Smal
   expect mapper.all_boxes() == mapper.plain_boxes(grid.whole())
 }
 
-test "every pose is in one box, whose verdict is true of it" (
-  seed: u64,
-  resolution: SmallResolution,
-) {
-  (platform, grid) = model.random_case(seed)
+fn expect_true_verdicts(platform: Platform, grid: Grid, resolution: Int) {
   var seen = Set<Point>()
   for marked in Mapper(platform, grid, resolution).all_boxes() {
     for point in model.points_in(marked.box) {
@@ -54,6 +50,22 @@ test "every pose is in one box, whose verdict is true of it" (
   }
 
   expect seen == Set.of(model.points_in(grid.whole()))
+}
+
+test "every pose is in one box, whose verdict is true of it" (
+  seed: u64,
+  resolution: SmallResolution,
+) {
+  (platform, grid) = model.random_case(seed)
+  expect_true_verdicts(platform, grid, resolution)
+}
+
+test "so it is on platforms that are nothing like the trainer" (
+  seed: u64,
+  resolution: SmallResolution,
+) {
+  (platform, grid) = model.extreme_block_case(seed, max_poses: 1000)
+  expect_true_verdicts(platform, grid, resolution)
 }
 
 fn is_near_a_limit(leg: Leg, pose: [Int]) -> Bool {

@@ -1,6 +1,7 @@
 // What the tests share: sample platforms and grids, and lengths worked out in the textbook way.
 import random
-import ./grid { Axis, Grid, Point, PoseBox, Range, Thousandths }
+import ./grid { Axis, Grid, Point, PoseBox, Range, Thousandths, max_length }
+import ./mapper { Mapper }
 import ./platform { Leg, Platform }
 
 pub const trainer_json: [u8] = embed "../examples/trainer.json"
@@ -116,6 +117,70 @@ pub fn random_block_case(seed: u64, max_poses: Int) -> (Platform, Grid) {
 
   (platform, Grid(ranges))
 }
+
+// Returns a block that's nothing like the trainer's. Its legs are from hundredths of a millimeter
+// to tens of meters long, and may be nearly flat. It may be far from the origin, and at any angles.
+// Many limits are within a thousandth of a millimeter of the leg's length at one of its poses.
+pub fn extreme_block_case(seed: u64, max_poses: Int) -> (Platform, Grid) {
+  var rng = random.new(seed), axes = copy Axis.all, room = max_poses
+  size = 30 + any_size(edit rng, 12_000_000)
+  distance = if rng.below(3) == 0 { 40_000_000 } else { size }
+  coarseness = 1 + any_size(edit rng, 100_000)
+  rng.shuffle(edit axes)
+  var ranges = [Range.only(0); 6]
+  for axis in axes {
+    count = 1 + rng.below(min(room, if rng.below(4) == 0 { 63 } else { 9 }))
+    room /= count
+    (reach, width) = if axis.is_angle { (120_000, 59_000) } else { (distance, size) }
+    start = signed(edit rng, reach)
+    step = 1 + rng.below(1 + width / count / if rng.below(4) == 0 { 1 } else { coarseness })
+    ranges[Int(axis)] =
+      Range.of(start, start + (count - 1) * step, step) else panic("that's a range")
+  }
+
+  (mapped, radius) = (Grid(ranges), any_size(edit rng, size / 2))
+  var platform = trainer()
+  for edit leg in platform.legs { leg = extreme_leg(edit rng, mapped, size, radius) }
+  (platform, mapped)
+}
+
+fn extreme_leg(edit rng: random.Rng, mapped: Grid, size: Int, radius: Int) -> Leg {
+  var leg = Leg { base: [0; 3], cabin: [0; 3], shortest: 0, longest: 100_000 }
+  for edit coordinate in leg.cabin { coordinate = Thousandths.units(signed(edit rng, radius)) }
+
+  // The base's mount is below every place that the cabin's can be, if only just.
+  mapper = Mapper(Platform { legs: [leg; 6] }, mapped)
+  (offset, position) =
+    (leg.offset(mapper.attitude(mapped.whole())), mapper.position(mapped.whole()))
+  leg.base = [
+    Thousandths.units(offset.x.low + position.x.low + signed(edit rng, size)),
+    Thousandths.units(offset.y.low + position.y.low + signed(edit rng, size)),
+    Thousandths.units(
+      offset.z.low
+        + position.z.low
+        - 1
+        - if rng.below(3) == 0 { any_size(edit rng, size) } else { rng.below(2 * size) }
+    ),
+  ]
+
+  var ends = [0, 0]
+  for edit end in ends {
+    pose = mapped.ranges.map(range => range.value(i32(rng.below(range.last + 1))))
+    thousandths = (1000.0 * length(leg, pose)).round().to_int() else panic("that's a length")
+    end = (thousandths + signed(edit rng, 1)).clamp(0, max_length)
+  }
+
+  if rng.below(3) == 0 { leg.shortest = Thousandths.units(min(ends[0], ends[1])) }
+  if rng.below(3) == 0 { leg.longest = Thousandths.units(max(ends[0], ends[1])) }
+  leg
+}
+
+// Returns a number up to `most`, with each number of digits about as likely.
+fn any_size(edit rng: random.Rng, most: Int) -> Int {
+  rng.below((most >> rng.below(most.to_radix(2, 1).size)) + 1)
+}
+
+fn signed(edit rng: random.Rng, reach: Int) -> Int { rng.below(2 * reach + 1) - reach }
 
 fn random_platform(edit rng: random.Rng) -> Platform {
   var platform = trainer()
