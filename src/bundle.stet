@@ -1,6 +1,6 @@
 // Bounds the legs' offsets for up to 16 boxes of angles at once, with one box in each lane.
 import ./column { Bound, Stack, Unit, limit_count }
-import ./gauge { Row, greater, lanes }
+import ./gauge { Gauge, Row, greater, lanes }
 import ./grid { Range, Side }
 import ./hull { Ends, Hull }
 import ./interval { Interval, one }
@@ -140,6 +140,12 @@ inline fn extremes(values: [i32; lanes]) -> (i32, i32) {
   for k in 0..lanes { least = min(least, values[k]) }
   for k in 0..lanes { most = max(most, values[k]) }
   (least, most)
+}
+
+// How far off dx, dy or a foot may be. One estimate for both bounds takes their middle, which is
+// off by half of their width, and the margins need a little to spare.
+pub inline fn Bundle.blur(self, block: Gauge, bound: Bound) -> F32 {
+  block.blur + if bound is :both { 0.51 * @width } else { 0.0 }
 }
 
 // Returns a hull for each limit, given the bounds that are compared with each kind.

@@ -16,9 +16,6 @@ import ./tile { Patch, Rises, Tiles, tile_side }
 // estimate does for both.
 const max_thin_width: F32 = 0.002
 
-// Their middle is off by half of their width, and a blur has to leave a little to spare.
-const blur_per_width: F32 = 0.51
-
 // Space that's reused from one bundle to the next.
 pub type Sweep {
   rises: Rises = Rises {},
@@ -81,7 +78,7 @@ inline fn Sweep.pass(
   tests: Tests,
 ) {
   hulls = bundle.hulls(tests.at_bottom, tests.at_top)
-  blur = gauge.blur + if tests is :both { bundle.width * blur_per_width } else { 0.0 }
+  blur = bundle.blur(gauge, tests.at_top)
   for wider in tiles.patches {
     var patch = copy wider
     live = patch.narrow(gauge, sheet.stack, tests.last, hulls, blur, edit @rises)
