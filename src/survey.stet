@@ -13,6 +13,7 @@ import ./block { Block }
 import ./grid
 import ./mapper { Mapper, MarkedBox, Piece, map_keeps_volume, too_many_boxes, volume }
 import ./method { BlockRule, Method }
+import ./spot_check
 import ./tally { Tally }
 
 type Count = Int where it >= 1
@@ -28,7 +29,12 @@ pub data Pace {
 }
 
 // What came of some work on a piece. Its tally is for `boxes`, which only the claims need.
-data Outcome { tally: Tally, unfinished: List<Piece>, boxes: ProofOnly<List<MarkedBox>> }
+data Outcome {
+  tally: Tally,
+  unfinished: List<Piece>,
+  boxes: ProofOnly<List<MarkedBox>>,
+  is_block: Bool = false,
+}
 
 // The pieces that no round has taken on yet, and the tally of the work that's done.
 type Ledger {
@@ -182,6 +188,10 @@ pub fn count(mapper: Mapper, pace: Pace = Pace {}) -> Tally {
     round = ledger.next_round(pace)
     proof round_is_accounted_for(mapper, before, ledger, round)
     outcomes = parallel.map(round, piece => count_some(mapper, piece, pace))
+    if outcomes.find_where(outcome => outcome.is_block) is some(first) {
+      spot_check.run(mapper, round[first])
+    }
+
     spec all = outcomes
     prove every i in 0..round.size {
       all[i].is_of(mapper, round[i])
@@ -217,6 +227,7 @@ fn count_some(mapper: Mapper, piece: Piece, pace: Pace) -> Outcome {
           tally: found.tally(),
           unfinished: [],
           boxes: proof_only(mapper.map_of(piece.box)),
+          is_block: true,
         }
       }
 
@@ -224,7 +235,7 @@ fn count_some(mapper: Mapper, piece: Piece, pace: Pace) -> Outcome {
     }
   }
 
-  proof start_is_countable(mapper, piece, progress.marked, progress.unfinished)
+  proof tally.start_is_countable(mapper, piece, progress.marked, progress.unfinished)
   Outcome {
     tally: Tally.of(progress.marked),
     boxes: proof_only(progress.marked),
@@ -239,7 +250,7 @@ fn walk(mapper: Mapper, piece: Piece, pace: Pace) -> (Batch, Outcome) {
   claim result.1.tally.counts(result.1.boxes)
 
   (marked, unfinished) = mapper.work_on(piece, pace.boxes_per_piece)
-  proof start_is_countable(mapper, piece, marked.listed(), unfinished)
+  proof tally.start_is_countable(mapper, piece, marked.listed(), unfinished)
   outcome = Outcome {
     tally: Tally.of_batch(marked),
     unfinished,

@@ -3,7 +3,7 @@ part true_tally, proofs/tally
 
 import ./batch { Batch }
 import ./grid
-import ./mapper { MarkedBox, Verdict }
+import ./mapper { Mapper, MarkedBox, Piece, Verdict, map_keeps_volume, volume }
 
 pub data Count { boxes: Int = 0, poses: Int = 0 }
 
@@ -21,13 +21,13 @@ pub data Tally {
 pub fn Tally.of(boxes: [MarkedBox]) -> Tally {
   proved require are_countable(boxes)
   claim never panics
-  claim result.counts(boxes) and result.shares_out(mapper.volume(boxes))
+  claim result.counts(boxes) and result.shares_out(volume(boxes))
 
   var tally = Tally {}
   for at, marked in boxes {
-    invariant tally.counts(boxes[..at]) and tally.shares_out(mapper.volume(boxes[..at]))
+    invariant tally.counts(boxes[..at]) and tally.shares_out(volume(boxes[..at]))
 
-    prove mapper.volume(boxes[..at]) + marked.box.volume() <= grid.max_poses
+    prove volume(boxes[..at]) + marked.box.volume() <= grid.max_poses
     proof grid.factors_are_countable(marked.box)
     tally.count(marked.verdict, Count { boxes: 1, poses: marked.box.pose_count() })
   }
@@ -38,7 +38,7 @@ pub fn Tally.of(boxes: [MarkedBox]) -> Tally {
 pub fn Tally.of_batch(marked: Batch) -> Tally {
   proved require marked.is_complete(), marked.is_countable(), are_countable(marked.listed())
   claim never panics
-  claim result.counts(marked.listed()) and result.shares_out(mapper.volume(marked.listed()))
+  claim result.counts(marked.listed()) and result.shares_out(volume(marked.listed()))
 
   positions = marked.positions.map(sides => grid.poses_in(sides))
   angles = marked.angles.map(sides => grid.poses_in(sides))
@@ -50,10 +50,10 @@ pub fn Tally.of_batch(marked: Batch) -> Tally {
     }
 
     invariant every count in counts { count.is_possible() }
-    invariant counts.sum(count => count.poses) == mapper.volume(boxes[..at])
+    invariant counts.sum(count => count.poses) == volume(boxes[..at])
 
     prove positions[mark.position] * angles[mark.angles] == boxes[at].box.volume()
-    prove mapper.volume(boxes[..at]) + boxes[at].box.volume() <= grid.max_poses
+    prove volume(boxes[..at]) + boxes[at].box.volume() <= grid.max_poses
     spec before = counts
     counts[mark.verdict].add(Count {
       boxes: 1,

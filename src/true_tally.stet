@@ -51,5 +51,5 @@ pub fn Count.is_possible(self) -> Bool { 0 <= @boxes <= @poses }
 
 // The counts of a grid's boxes always fit in 64 bits.
 pub spec fn are_countable(boxes: [MarkedBox]) -> Bool {
-  (every marked in boxes { marked.box.is_countable() }) and mapper.volume(boxes) <= grid.max_poses
+  (every marked in boxes { marked.box.is_countable() }) and volume(boxes) <= grid.max_poses
 }

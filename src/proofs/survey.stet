@@ -102,18 +102,3 @@ proof fn ledger_is_complete(mapper: Mapper, ledger: Ledger) {
     permutation_sum(ledger.boxes, mapper.map(), marked => figure.of(marked))
   }
 }
-
-proof fn start_is_countable(
-  mapper: Mapper,
-  piece: Piece,
-  marked: [MarkedBox],
-  unfinished: [Piece],
-) {
-  require mapper.is_sound(piece), mapper.carries_on(piece, marked, unfinished)
-  claim tally.are_countable(marked)
-
-  map_keeps_volume(mapper, piece.box)
-  grid.boxes_are_countable(mapper.grid, piece.box)
-  prove every rest in mapper.map_of_all(unfinished) { rest.box.is_countable() }
-  prove volume(mapper.map_of_all(unfinished)) >= 0
-}

@@ -30,3 +30,19 @@ proof fn one_code_changes(
 
   if end > 0 { one_code_changes(figure, before, after, code, end - 1) }
 }
+
+// The boxes that some work on a piece marks can always be counted.
+pub proof fn start_is_countable(
+  mapper: Mapper,
+  piece: Piece,
+  marked: [MarkedBox],
+  unfinished: [Piece],
+) {
+  require mapper.is_sound(piece), mapper.carries_on(piece, marked, unfinished)
+  claim are_countable(marked)
+
+  map_keeps_volume(mapper, piece.box)
+  grid.boxes_are_countable(mapper.grid, piece.box)
+  prove every rest in mapper.map_of_all(unfinished) { rest.box.is_countable() }
+  prove volume(mapper.map_of_all(unfinished)) >= 0
+}
