@@ -1,7 +1,7 @@
 import random
 import ./batch { VerdictCode }
-import ./mapper { MarkedBox }
 import ./grid { PoseBox, Range, Side }
+import ./model
 
 type Value = Int where -grid.max_length <= it <= grid.max_length
 
@@ -17,24 +17,6 @@ test "a cell has a value as it's written everywhere else" (value: Value) {
 test "that holds where a value gains a digit" {
   value = each(1, -1) * (10.pow(each(0..=8)) - each(0, 1))
   expect cell_text(value) == "{grid.value_text(value)},"
-}
-
-fn plain_rows(mapped: Grid, boxes: [MarkedBox]) -> Text {
-  var rows = ""
-  for marked in boxes {
-    for axis in Axis.all {
-      span = mapped.span(marked.box, axis)
-      rows.add("{grid.value_text(span.low)},{grid.value_text(span.high)},")
-    }
-
-    match marked.verdict {
-      :reachable => rows.add("reachable,,\n")
-      :impossible(limit) => rows.add("impossible,{limit.leg + 1},{limit.stop.name}\n")
-      :uncertain => rows.add("uncertain,,\n")
-    }
-  }
-
-  rows
 }
 
 test "the rows are the plain version's, on short axes and long ones" (
@@ -67,5 +49,5 @@ test "the rows are the plain version's, on short axes and long ones" (
   }
 
   expect RowWriter(mapped).pages(marked).flatten().utf8_lossy()
-    == plain_rows(mapped, marked.boxes())
+    == model.plain_rows(mapped, marked.boxes())
 }

@@ -76,6 +76,20 @@ test "it saves every box" with scenarios {
   })
 }
 
+// The claims stop at the batches. This grid takes several rounds of them, and many pages of rows.
+test "a file that's written in many parts has each box of the map once" with scenarios {
+  mapped = model.grid_of([(:x, -1200, 1200, 20), (:z, -700, 700, 20), (:roll, -30, 30, 2)])
+  mapper = Mapper(model.trainer(), mapped)
+  boxes = mapper.plain_work_on(mapper.whole(), Int.max_value()).marked
+  expect boxes.size > 2 * survey.Pace {}.boxes_per_piece
+  with_tool(() => {
+    arguments = "trainer.json --x -1200:1200:20 --z -700:700:20 --roll -30:30:2 --boxes boxes.csv"
+    expect run_command(arguments).exit_code == 0
+    saved = read_file("boxes.csv") else panic("it was saved")
+    expect saved.lines()[1..].sorted() == model.plain_rows(mapped, boxes).lines().sorted()
+  })
+}
+
 test "it says when the boxes can't be saved, and never saves them over the platform"
     with scenarios {
   with_tool(() => {

@@ -1,7 +1,7 @@
 // What the tests share: sample platforms and grids, and lengths worked out in the textbook way.
 import random
-import ./grid { Axis, Grid, Point, PoseBox, Range, Thousandths, max_length }
-import ./mapper { Mapper }
+import ./grid { Axis, Grid, Point, PoseBox, Range, Thousandths, max_length, value_text }
+import ./mapper { Mapper, MarkedBox }
 import ./platform { Leg, Platform }
 
 pub const trainer_json: [u8] = embed "../examples/trainer.json"
@@ -80,6 +80,25 @@ pub fn points_in(box: PoseBox) -> List<Point> {
   }
 
   points
+}
+
+// Writes boxes as the CSV should have them.
+pub fn plain_rows(mapped: Grid, boxes: [MarkedBox]) -> Text {
+  var rows = ""
+  for marked in boxes {
+    for axis in Axis.all {
+      span = mapped.span(marked.box, axis)
+      rows.add("{value_text(span.low)},{value_text(span.high)},")
+    }
+
+    match marked.verdict {
+      :reachable => rows.add("reachable,,\n")
+      :impossible(limit) => rows.add("impossible,{limit.leg + 1},{limit.stop.name}\n")
+      :uncertain => rows.add("uncertain,,\n")
+    }
+  }
+
+  rows
 }
 
 // Returns the trainer with its mounts and limits moved at random, and a grid of up to 4,096 poses

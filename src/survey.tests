@@ -59,6 +59,15 @@ test "at any pace, it counts the boxes of one unbroken run" (
   expect counted == Tally.of(mapper.plain_work_on(mapper.whole(), Int.max_value()).marked)
 }
 
+test "a survey's tally is that of its boxes, once it has found them all" {
+  (platform, grid) = model.random_block_case(u64(each(0..8)), 5000)
+  mapper = Mapper(platform, grid)
+  var survey = Survey(mapper, Pace { boxes_per_piece: 7, pieces_per_round: 5, boxes_at_once: 20 })
+  var boxes = List<MarkedBox>()
+  while not survey.is_done() { boxes.append(survey.next(batch => batch.boxes()).flatten()) }
+  expect survey.tally() == Tally.of(boxes) and survey.tally() == count(mapper)
+}
+
 test "a grid that's too tall for a block, and reaches below the base, is counted in parts" {
   grid = model.grid_of([(:x, -1500, 1500, 250), (:z, -5000, 1000, 40), (:roll, -10, 10, 5)])
   mapper = Mapper(model.trainer(), grid)
