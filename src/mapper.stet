@@ -179,10 +179,13 @@ fn Mapper.descend(self, start: Piece, point: Point, edit passed: List<Piece>) ->
       :mark(verdict) => return MarkedBox { box: piece.box, verdict }
       :split(axis, open_legs) => {
         (lower, upper) = @halves(piece.box, axis, open_legs)
+        spec box = piece.box
         is_lower = point[Int(axis)] <= lower.box.side(axis).last
         piece = if is_lower { lower } else { upper }
         passed.push(if is_lower { upper } else { lower })
+        proof halves_differ_along(self, box, axis)
         if axis.is_angle { @narrow(edit orientation, piece, axis) }
+        prove @is_oriented(orientation, piece)
       }
     }
   }
@@ -353,6 +356,13 @@ fn Mapper.narrow(self, edit orientation: Orientation, piece: Piece, axis: Axis) 
 
   var remaining = piece.open_legs
   while remaining != 0 {
+    invariant remaining <= all_legs and orientation.attitude == @attitude(piece.box)
+    invariant every leg in 0..leg_count {
+      if has_leg(piece.open_legs, leg) and not has_leg(remaining, leg) {
+        orientation.offsets[leg] == @platform.legs[leg].offset(orientation.attitude)
+      }
+    }
+
     leg = remaining.trailing_zeros()
     orientation.offsets[leg] = @platform.legs[leg].offset(orientation.attitude)
     remaining &= remaining - 1

@@ -89,7 +89,13 @@ pub fn Survey.new(mapper: Mapper, pace: Pace = Pace {}) -> Survey {
   Survey { mapper, pace, ledger: Ledger { waiting: [mapper.whole()] } }
 }
 
-pub fn Survey.is_done(self) -> Bool { @ledger.waiting.is_empty() and @done == @round.size }
+pub fn Survey.is_done(self) -> Bool {
+  claim if result { is_permutation(boxes_in(@batches), @mapper.map()) } by {
+    ledger_is_complete(@mapper, @ledger)
+  }
+
+  @ledger.waiting.is_empty() and @done == @round.size
+}
 
 // Calls `digest` on each of the next batches of boxes, on the thread that found them, and returns
 // the results in order. There are none once the whole grid is mapped.
@@ -148,7 +154,6 @@ inline fn remembered(marked: Batch) -> ProofOnly<Batch> { proof_only(marked) }
 // Returns the tally of the batches' boxes, which are now just those of the map.
 pub fn Survey.tally(self) -> Tally {
   require @is_done()
-  claim is_permutation(boxes_in(@batches), @mapper.map())
   claim result.counts(@mapper.map()) and result.shares_out(@mapper.grid.pose_count)
 
   proof ledger_is_complete(@mapper, @ledger)

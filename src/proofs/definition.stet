@@ -179,3 +179,9 @@ pub proof fn map_keeps_volume(mapper: Mapper, box: PoseBox) {
     map_keeps_volume(mapper, box.halves(axis).1)
   }
 }
+
+proof fn halves_differ_along(mapper: Mapper, box: PoseBox, axis: Axis) {
+  require mapper.grid.has(box), box.side(axis).size() > 1
+  claim agree_apart_from(axis, mapper.attitude(box), mapper.attitude(box.halves(axis).0))
+  claim agree_apart_from(axis, mapper.attitude(box), mapper.attitude(box.halves(axis).1))
+}

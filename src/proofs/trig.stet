@@ -20,6 +20,12 @@ proof fn holds_each_angle(angles: Interval, angle: Int) {
   } by {
     small_sine_rises(a, b)
   }
+
+  prove Turn.over(angles).cosine.includes(Turn.at(angle).cosine) by { cases angle < 0 }
+  prove Turn.over(angles).sine.includes(Turn.at(angle).sine) by {
+    cases angle < 0
+    cases angle.abs() < quarter_turn
+  }
 }
 
 proof fn small_sine_rises(a: Int, b: Int) {
