@@ -124,7 +124,6 @@ pub fn Grid.new(ranges: [Range; axis_count]) -> Grid {
   var pose_count = 1
   for i, axis in Axis.all {
     invariant 1 <= pose_count <= max_poses and pose_count == poses_before(ranges, i)
-    invariant every earlier in 3..i { is_within_half_turn(ranges[earlier]) }
 
     range = ranges[i]
     if axis.is_angle and max(-range.start, range.value(range.last)) > trig.half_turn {

@@ -54,6 +54,7 @@ pub inline fn Interval.minus(self, other: Interval) -> Interval {
 
 pub inline fn Interval.times(self, other: Interval) -> Interval {
   claim if other.is_within(one) { result.is_within(@reach() * one) } by {
+    // The result's ends are among these four products.
     product_reach(@low, other.low)
     product_reach(@low, other.high)
     product_reach(@high, other.low)

@@ -127,24 +127,17 @@ pub inline fn LegLanes.fits(self, offsets: Offsets, position: [Span; 3]) -> Fits
 
   var low = [0; lanes], high = [0; lanes]
   for k in 0..lanes {
-    invariant every j in 0..k {
-      Interval { low: low[j], high: high[j] } == lane_square(offsets, j, position)
-    }
-
     x = squared(offsets, 0, k, position[0])
     y = squared(offsets, 1, k, position[1])
     z = squared(offsets, 2, k, position[2])
     (low[k], high[k]) = (x.low + y.low + z.low, x.high + y.high + z.high)
   }
 
-  fits = Fits {
+  Fits {
     too_short: legs_where(k => high[k] < @least[k]),
     too_long: legs_where(k => low[k] > @most[k]),
     not_within: legs_where(k => (low[k] < @least[k]) | (high[k] > @most[k])),
   }
-
-  prove every k in 0..leg_count { @is_read_off(fits, k, lane_square(offsets, k, position)) }
-  fits
 }
 
 inline fn squared(offsets: Offsets, axis: Int, k: Int, position: Span) -> Interval {

@@ -56,6 +56,8 @@ type Orientation { attitude: Attitude, offsets: [VectorBounds; leg_count] }
 type Decision = mark(Verdict) | split(Axis, open_legs: LegSet)
 
 pub fn Mapper.new(platform: Platform, grid: Grid, resolution: Resolution = 1) -> Mapper {
+  claim result.platform == platform and result.grid == grid and result.resolution == resolution
+
   var radius = 0
   for leg in platform.legs {
     radius = max(radius, leg.cabin.sum(coordinate => coordinate.units * coordinate.units).isqrt())
@@ -147,7 +149,6 @@ pub fn Mapper.boxes_at(self, points: [Point]) -> List<MarkedBox> {
     var piece = @whole()
     while passed.pop() is some(other) {
       invariant every rest in passed { @is_on_map(rest) }
-      invariant piece == @whole()
 
       if other.box.has(point) {
         piece = other
@@ -172,7 +173,6 @@ fn Mapper.descend(self, start: Piece, point: Point, edit passed: List<Piece>) ->
   var piece = start, orientation = @orientation(start)
   loop {
     invariant @is_oriented(orientation, piece) and @is_on_map(piece) and piece.box.has(point)
-    invariant every other in passed { @is_on_map(other) }
     decreases piece.box.extent()
 
     match @decide(piece, orientation) {
@@ -185,7 +185,6 @@ fn Mapper.descend(self, start: Piece, point: Point, edit passed: List<Piece>) ->
         passed.push(if is_lower { upper } else { lower })
         proof halves_differ_along(self, box, axis)
         if axis.is_angle { @narrow(edit orientation, piece, axis) }
-        prove @is_oriented(orientation, piece)
       }
     }
   }

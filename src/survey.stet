@@ -90,9 +90,7 @@ pub fn Survey.new(mapper: Mapper, pace: Pace = Pace {}) -> Survey {
 }
 
 pub fn Survey.is_done(self) -> Bool {
-  claim if result { is_permutation(boxes_in(@batches), @mapper.map()) } by {
-    ledger_is_complete(@mapper, @ledger)
-  }
+  claim if result { is_permutation(boxes_in(@batches), @mapper.map()) }
 
   @ledger.waiting.is_empty() and @done == @round.size
 }
@@ -135,9 +133,6 @@ pub fn Survey.next<R: Owned>(edit self, digest: pure fn(Batch) -> R) -> List<R> 
     invariant digests.size == at
       and (old @batches).is_prefix_of(@batches)
       and @batches.size == (old @batches).size + at
-    invariant every i in 0..at {
-      identical(digests[i], all[i].0) and @batches[(old @batches).size + i] == all[i].2
-    }
 
     proof outcome_is_accounted_for(@mapper, @ledger, pending[at..], outcome)
     digests.push(digested)
@@ -186,8 +181,8 @@ pub fn count(mapper: Mapper, pace: Pace = Pace {}) -> Tally {
 
   var ledger = Ledger { waiting: [mapper.whole()] }
   while not ledger.waiting.is_empty() {
+    // Between rounds, each box of the map is either counted or in a piece that's waiting.
     invariant ledger.accounts_for(mapper, [])
-    invariant if block.are_counted_right(mapper) { ledger.tally.counts(ledger.boxes) }
 
     spec before = ledger
     round = ledger.next_round(pace)

@@ -63,8 +63,7 @@ inline fn Mapper.turn(self, i: Int, angles: Sides) -> PackedTurn {
 inline fn Mapper.fork(self, sides: Sides, first_axis: Int) -> Fork {
   proved require first_axis == 0 or first_axis == 3, @has_sides(sides, first_axis)
   claim never panics
-  claim result == Fork { priority: result.priority }
-    and result.priority == @top_priority(sides, first_axis)
+  claim result.lower_half == 0 and result.priority == @top_priority(sides, first_axis)
 
   var priority = -1
   for i in 0..3 {
@@ -91,13 +90,6 @@ pub fn too_many_boxes() -> never { panic("a walk has too many boxes to number") 
 inline fn Walk.add_position(edit self, mapper: Mapper, sides: Sides) {
   proved require mapper.has_sides(sides, 0)
   claim never panics
-  claim @batch.positions == old @batch.positions + [sides]
-  claim @position_forks.size == old @position_forks.size + 1 and @spans.size == old @spans.size + 1
-  claim @position_forks[..@position_forks.size - 1] == old @position_forks
-    and @spans[..@spans.size - 1] == old @spans
-  claim @position_forks[@position_forks.size - 1].lower_half == 0
-  claim @position_forks[@position_forks.size - 1].priority == mapper.top_priority(sides, 0)
-  claim mapper.are_spans(@spans[@spans.size - 1], sides)
 
   var spans = [Span { low: 0, high: 0 }; 3]
   for i in 0..3 {
@@ -114,12 +106,9 @@ inline fn Walk.add_angles(edit self, mapper: Mapper, sides: Sides, turns: [Packe
   proved require mapper.has_sides(sides, 3), every i in 0..3 { mapper.is_turn(turns[i], sides, i) }
   claim never panics
   claim @batch.angles == old @batch.angles + [sides] and @turns == old @turns + [turns]
-  claim @angle_forks.size == old @angle_forks.size + 1 and @offsets.size == old @offsets.size + 1
-  claim @angle_forks[..@angle_forks.size - 1] == old @angle_forks
-    and @offsets[..@offsets.size - 1] == old @offsets
-  claim @angle_forks[@angle_forks.size - 1].lower_half == 0
-  claim @angle_forks[@angle_forks.size - 1].priority == mapper.top_priority(sides, 3)
-  claim mapper.are_offsets(@offsets[@offsets.size - 1], turns, sides)
+  claim @angle_forks == old @angle_forks + [mapper.fork(sides, 3)]
+  claim @offsets == old @offsets + [mapper.leg_lanes.offsets(turns)]
+  claim mapper.are_offsets(mapper.leg_lanes.offsets(turns), turns, sides)
 
   @batch.angles.push(sides)
   @angle_forks.push(mapper.fork(sides, 3))

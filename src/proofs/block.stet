@@ -94,6 +94,8 @@ proof fn impossible_parts_never_pass(mapper: Mapper, box: PoseBox, measure: Meas
 
   if mapper.widest_axis(box) is some(axis) {
     (lower, upper) = box.halves(axis)
+
+    // Both halves have the box's verdict.
     verdict_is_inherited(mapper, box, lower)
     verdict_is_inherited(mapper, box, upper)
     impossible_parts_never_pass(mapper, lower, measure, test)
@@ -112,6 +114,8 @@ proof fn reachable_parts_all_pass(mapper: Mapper, box: PoseBox) {
 
   if mapper.widest_axis(box) is some(axis) {
     (lower, upper) = box.halves(axis)
+
+    // Both halves have the box's verdict.
     verdict_is_inherited(mapper, box, lower)
     verdict_is_inherited(mapper, box, upper)
     reachable_parts_all_pass(mapper, lower)

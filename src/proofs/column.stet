@@ -26,8 +26,5 @@ proof fn root_counts_levels(room: Int, root: Int, rise: Int, step: Int, level: I
   }
 
   height = rise + level * step
-  prove rise <= height
   prove if rise <= root { (level <= (root - rise) / step) == (height <= root) }
-  prove if height <= root { height * height <= root * root }
-  prove if 0 <= root < height { (root + 1) * (root + 1) <= height * height }
 }

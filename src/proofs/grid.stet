@@ -6,7 +6,6 @@ pub proof fn boxes_are_countable(mapped: Grid, box: PoseBox) {
   claim box.is_countable()
 
   whole = mapped.whole()
-  prove whole.includes(box)
   (a, b) = (box.sides, whole.sides)
   volume_grows(a[0], a[1], a[2], b[0], b[1], b[2])
   volume_grows(a[3], a[4], a[5], b[3], b[4], b[5])
@@ -23,10 +22,6 @@ pub proof fn factors_are_countable(box: PoseBox) {
   require box.is_countable()
   claim is_countable([box.sides[0], box.sides[1], box.sides[2]])
   claim is_countable([box.sides[3], box.sides[4], box.sides[5]])
-
-  (a, one) = (box.sides, Side { first: 0, last: 0 })
-  volume_grows(one, one, one, a[0], a[1], a[2])
-  volume_grows(one, one, one, a[3], a[4], a[5])
 }
 
 pub spec fn is_countable(sides: [Side; 3]) -> Bool {
@@ -39,7 +34,6 @@ proof fn volume_grows(a: Side, b: Side, c: Side, wide_a: Side, wide_b: Side, wid
     1 <= c.size() <= wide_c.size()
   claim 1 <= volume_of(a, b, c) <= volume_of(wide_a, wide_b, wide_c)
 
-  factors_grow(a.size(), b.size(), wide_a.size(), wide_b.size())
   factors_grow(a.size() * b.size(), c.size(), wide_a.size() * wide_b.size(), wide_c.size())
 }
 
@@ -65,11 +59,7 @@ proof fn volume_splits(box: PoseBox, lower: PoseBox, upper: PoseBox, axis: Int) 
     (volume_of(a[3], a[4], a[5]), volume_of(b[3], b[4], b[5]), volume_of(c[3], c[4], c[5]))
   if axis < 3 {
     prove a_move + b_move == c_move by { cases axis }
-    prove a_turn == c_turn and b_turn == c_turn
-    multiply_both_sides(a_move + b_move, c_move, c_turn)
   } else {
-    prove a_turn + b_turn == c_turn by { cases axis }
-    prove a_move == c_move and b_move == c_move
-    multiply_both_sides(a_turn + b_turn, c_turn, c_move)
+    prove a_turn + b_turn == c_turn
   }
 }

@@ -57,7 +57,6 @@ pub proof fn square_narrows(a: Interval, part: Interval) {
   (nearest, farthest) = (max(max(part.low, -part.high), 0), max(-part.low, part.high))
   squaring_keeps_order(max(max(a.low, -a.high), 0), nearest)
   squaring_keeps_order(nearest, farthest)
-  squaring_keeps_order(farthest, max(-a.low, a.high))
 }
 
 proof fn whole_product_holds(a: Interval, x: Int, b: Interval, y: Int, answer: Interval) {
@@ -65,8 +64,6 @@ proof fn whole_product_holds(a: Interval, x: Int, b: Interval, y: Int, answer: I
   require answer.low <= a.low * b.low <= answer.high, answer.low <= a.low * b.high <= answer.high
   require answer.low <= a.high * b.low <= answer.high, answer.low <= a.high * b.high <= answer.high
   claim answer.low <= x * y <= answer.high
-
-  product_holds(a, Fraction.whole(x), b, Fraction.whole(y), answer)
 }
 
 proof fn product_reach(a: Int, ratio: Int) {

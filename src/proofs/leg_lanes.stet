@@ -69,9 +69,7 @@ proof fn lane_has_fit(
   claim fits.says(k, leg.fit(offsets.of(k), position_of(position)))
 
   (offset, spans) = (offsets.of(k), position_of(position))
-  prove lane_square(offsets, k, position) == platform.squared_length(offset, spans)
   platform.fit_stays(leg, offset, offset, spans, spans)
-  prove leg.shortest.units * leg.shortest.units <= leg.longest.units * leg.longest.units
 }
 
 spec fn lane_square(offsets: Offsets, k: Int, position: [Span; 3]) -> Interval {

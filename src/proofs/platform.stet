@@ -11,6 +11,8 @@ pub proof fn offset_narrows(leg: Leg, attitude: Attitude, part: Attitude) {
   rotation_narrows(rolled.1, rolled_part.1, x, x, attitude.pitch, part.pitch)
   pitched = rotated(rolled.1, x, attitude.pitch)
   pitched_part = rotated(rolled_part.1, x, part.pitch)
+
+  // The yaw narrows, just as the roll and the pitch did.
   rotation_narrows(pitched.1, pitched_part.1, rolled.0, rolled_part.0, attitude.yaw, part.yaw)
 }
 

@@ -14,10 +14,7 @@ proof fn less_square_rounds(from: F32, distance: F32) {
   require -1e7 <= from <= 1e7, -1000.0 <= distance <= 1000.0
   claim -2e7 <= less_square(from, distance) <= 2e7
   claim (F64(less_square(from, distance)) - (F64(from) - squared(distance))).abs()
-      <= 1.001 * u * F64(less_square(from, distance)).abs() + 1e-14 * F64(from).abs() + 1e-40 by {
-    cases from >= 0.0
-    cases less_square(from, distance) >= 0.0
-  }
+    <= 1.001 * u * F64(less_square(from, distance)).abs() + 1e-14 * F64(from).abs() + 1e-40
 }
 
 // `across` is dx^2 + dy^2.
@@ -157,13 +154,9 @@ spec fn is_shifted(shifted: F64, room: F64, shift: F64) -> Bool {
 
 proof fn shift_rounds(noise: F32, room: F32) {
   require 1e-20 <= noise <= 4000.0, -1e7 <= room <= 1e7
-  claim is_shifted(F64(noise.mul_add(-3.0, room)), F64(room), -3.0 * F64(noise)) by {
-    cases room >= 0.0
-  }
+  claim is_shifted(F64(noise.mul_add(-3.0, room)), F64(room), -3.0 * F64(noise))
 
-  claim is_shifted(F64(noise.mul_add(3.0, room)), F64(room), 3.0 * F64(noise)) by {
-    cases room >= 0.0
-  }
+  claim is_shifted(F64(noise.mul_add(3.0, room)), F64(room), 3.0 * F64(noise))
 }
 
 proof fn low_adds_up(

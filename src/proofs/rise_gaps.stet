@@ -83,7 +83,6 @@ proof fn roots_keep_order(a: F64, b: F64, noise: F64) {
   require a * a + 0.5 * noise <= b * b, a * a <= 1e9 * noise or b * b <= 1e9 * noise
   claim a <= b
 
-  prove a * a < b * b
   prove if b < a { b * b <= a * a }
 }
 
@@ -96,16 +95,6 @@ proof fn gap_times_sum(a: F64, b: F64, noise: F32, sum: F32) {
   claim (a - b).abs() <= 0.95 * F64(noise / sum) and (b - a).abs() <= 0.95 * F64(noise / sum)
 
   prove (a - b) * F64(sum) <= 0.92 * F64(noise)
-
-  gap_divides(a - b, noise, sum)
-}
-
-proof fn gap_divides(gap: F64, noise: F32, sum: F32) {
-  require 0.0 <= gap <= 20_000.0,
-    1e-20 <= noise <= 4000.0,
-    1e-7 <= sum <= 1e5,
-    gap * F64(sum) <= 0.92 * F64(noise)
-  claim gap <= 0.94 * F64(noise / sum)
 }
 
 proof fn roots_are_near(a: F64, b: F64, bounds: Rise, least: F32) {
@@ -153,10 +142,7 @@ proof fn estimate_is_near(cut: Cut, rise: F64) {
   exact_root_rounds(cut.exact_room(), exact)
   exact_adds_up(exact * exact, cut.exact_room(), square, cut.across(), noise)
   squares_are_near(rise * rise, exact * exact, bounds.low, square, cut.across(), noise)
-  if bounds.low != 0.0 {
-    roots_keep_order(F64(bounds.low), rise, noise)
-    roots_keep_order(F64(bounds.low), exact, noise)
-  }
+  if bounds.low != 0.0 { roots_keep_order(F64(bounds.low), rise, noise) }
 
   least_is_near(cut.least_rise, cut.exact_foot)
   gap_is_finite(bounds, least)
@@ -221,8 +207,7 @@ proof fn nothing_is_left(square: F32, dx: F32, dy: F32) {
   require square == 0.0, -700.0 <= dx <= 700.0, -700.0 <= dy <= 700.0
   claim -1e7 <= squared_rise(square, dx, dy) <= 0.0
 
-  prove -1e6 <= less_square(square, dx) <= 0.0 by { cases dx >= 0.0 }
-  prove squared_rise(square, dx, dy) <= 0.0 by { cases dy >= 0.0 }
+  prove -1e6 <= less_square(square, dx) <= 0.0
 }
 
 proof fn root_is_near(cut: Cut, error: F32) {
@@ -231,11 +216,9 @@ proof fn root_is_near(cut: Cut, error: F32) {
   claim 0.0 <= error and cut.gap() + 0.0 <= 0.98 * F64(error)
 
   least = gauge.length(cut.least_rise)
-  exact_room_is_near(cut)
   bounds_leave_room(cut)
   root_is_estimated(cut)
   estimate_is_near(cut, F64(by_root(cut.square(), cut.dx, cut.dy)))
-  least_is_near(cut.least_rise, cut.exact_foot)
   gap_is_finite(cut.rise(), least)
   error_has_parts(cut.rise(), least, error)
 }

@@ -104,7 +104,6 @@ proof fn lengths_scale(a: F64, b: F64, gap: F64, scale: F64) {
     0.005 <= scale <= 1_048_577.0,
     a <= b + gap
   claim a * scale <= b * scale + 1.001 * (gap * scale) + 1e-14 * (b * scale).abs() + 1e-30 by {
-    cases b >= 0.0
     cases a >= 0.0
   }
 }

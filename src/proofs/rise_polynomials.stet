@@ -10,7 +10,7 @@ spec fn spans(polynomial: Polynomial, known: F32, low: F32, high: F32) -> Bool {
 
 proof fn middle_is_near(bounds: Rise, polynomial: Polynomial) {
   require 0.0 <= bounds.low <= 101.0, bounds.low <= bounds.high <= 400.0, bounds.suits(polynomial)
-  claim spans(polynomial, bounds.middle(), bounds.low, bounds.high) by { cases polynomial }
+  claim spans(polynomial, bounds.middle(), bounds.low, bounds.high)
 }
 
 // With a low bound above 0, there's less noise than room.
@@ -27,8 +27,6 @@ proof fn middle_is_small(low: F32, high: F32, square: F64, across: F64, noise: F
   require are_sizes(square, across, noise), 0.01 <= low <= high <= 400.0
   require is_low(low, square, across, noise), is_high(squared(high), square, across, noise)
   claim 0.0 <= squared((low + high) * 0.5) <= 1.001 * square + 1.1 * noise
-
-  prove squared((low + high) * 0.5) <= 0.5001 * (squared(low) + squared(high))
 }
 
 // This stands for the squared rise, as known^2 + w.
@@ -43,10 +41,7 @@ spec fn is_difference(found: F64, from: F64, less: F64) -> Bool {
 
 proof fn less_square_is_difference(from: F32, distance: F32) {
   require -1e6 <= from <= 1e6, -1000.0 <= distance <= 1000.0
-  claim is_difference(F64(less_square(from, distance)), F64(from), squared(distance)) by {
-    cases from >= 0.0
-    cases less_square(from, distance) >= 0.0
-  }
+  claim is_difference(F64(less_square(from, distance)), F64(from), squared(distance))
 }
 
 proof fn differences_add_up(
@@ -143,14 +138,6 @@ proof fn growth_is_reached(polynomial: Polynomial, known: F32, w: F32, low: F32,
   require squared(low) <= squared(known) + F64(w) <= squared(high)
   claim polynomial.reaches(root.growth(known, w))
 
-  (least, most) = if polynomial is :cubic { (0.90247, 1.10253) } else { (0.63997, 1.44004) }
-  prove least * squared(known) <= squared(low) by { cases polynomial }
-  prove squared(high) <= most * squared(known) by { cases polynomial }
-  prove (least - 1.00001) * squared(known) <= F64(w) <= (most - 0.99999) * squared(known) by {
-    cases polynomial
-    cases w >= 0.0
-  }
-
   prove polynomial.reaches(root.growth(known, w)) by {
     cases polynomial
     cases w >= 0.0
@@ -167,9 +154,7 @@ proof fn grown_is_a_root(known: F32, w: F32) {
     grown(known, w) * grown(known, w),
     squared(known) + F64(w),
     1e-13 * squared(known),
-  ) by {
-    cases w >= 0.0
-  }
+  )
 }
 
 proof fn split_room_is_estimated(
@@ -265,12 +250,8 @@ proof fn start_rounds(known: F32, first: F32, foot: F32, scale: F32, bias: F32) 
   }
 
   (length, exact) = (known.mul_add(first, -foot), F64(known) * F64(first) - F64(foot))
-  prove is_within(F64(length), exact, 1.01 * u * exact.abs() + 4e-13) by {
-    cases exact >= 0.0
-    cases length >= 0.0
-  }
+  prove is_within(F64(length), exact, 1.01 * u * exact.abs() + 4e-13) by { cases length >= 0.0 }
 
-  prove -1001.0 <= length <= 1001.0
   scaled_length_rounds(length, exact, 4e-13, scale, bias)
 }
 

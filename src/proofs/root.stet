@@ -223,8 +223,6 @@ proof fn step_is_close(
   (squared, v) = (F64(known) * F64(known), growth(known, w))
   plain_higher = F64(higher) * (unit * squared)
   product_regroups(higher, w, unit, squared)
-  product_is_close(plain_higher, exact_higher, v)
-  prove (F64(higher) * F64(w) * unit).abs() <= 0.1
   sum_rounds(higher, w, term, unit)
   step_adds_up(
     F64(higher.mul_add(w, term)) * unit,

@@ -69,11 +69,6 @@ proof fn work_moves<T: Exact>(
 ) {
   require is_permutation(done + waiting + (marked + unfinished + later), all)
   claim is_permutation((done + marked) + (waiting + unfinished) + later, all)
-
-  before = done + waiting + (marked + unfinished + later)
-  after = (done + marked) + (waiting + unfinished) + later
-  prove is_permutation(after, before)
-  permutation_transitive(after, before, all)
 }
 
 proof fn start_fits(mapper: Mapper, start: [MarkedBox], rest: [MarkedBox]) {
@@ -95,10 +90,4 @@ proof fn ledger_is_complete(mapper: Mapper, ledger: Ledger) {
   prove is_permutation(ledger.boxes, mapper.map())
 
   map_keeps_volume(mapper, mapper.grid.whole())
-  permutation_sum(ledger.boxes, mapper.map(), marked => marked.box.volume())
-  prove every figure: tally.Figure {
-    figure.of_all(ledger.boxes) == figure.of_all(mapper.map())
-  } by {
-    permutation_sum(ledger.boxes, mapper.map(), marked => figure.of(marked))
-  }
 }

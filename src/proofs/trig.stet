@@ -21,6 +21,7 @@ proof fn holds_each_angle(angles: Interval, angle: Int) {
     small_sine_rises(a, b)
   }
 
+  // Each is monotonic between its peaks. These cases keep the search short.
   prove Turn.over(angles).cosine.includes(Turn.at(angle).cosine) by { cases angle < 0 }
   prove Turn.over(angles).sine.includes(Turn.at(angle).sine) by {
     cases angle < 0

@@ -144,7 +144,6 @@ proof fn lanes_are_the_boxes(
   }
 
   box = batch.box_of(position, angles)
-  prove mapper.grid.has(box)
   attitude = mapper.attitude(box)
   prove leg_lanes.attitude_of(turns) == attitude
   prove leg_lanes.position_of(spans) == mapper.position(box)
