@@ -78,7 +78,7 @@ fn Scene.expect_cuts(
       expect cut.is_set_up()
       expect 0.0 <= @hulls[limit].lowest_foot <= cut.foot <= @hulls[limit].highest_foot <= 700.0
       if (@estimator.patch.limits[tile] >> limit) & 1 == 0 { continue }
-      expect cut.tolerance(cut.error()) <= allowed
+      expect cut.error() <= rise.max_error and cut.tolerance(cut.error()) <= allowed
       expect cut.is_estimated_by(plain_estimate(cut, allowed), allowed)
       tightest = end.tighter(tightest, plain_estimate(cut, allowed))
     }

@@ -1,6 +1,8 @@
 // What it means for the margins to be wide enough. The exact values are in 64-bit floats, whose own
-// error is millions of times smaller than a margin.
+// error is far smaller than a margin.
 part of rise
+
+pub const max_error: F32 = 1e11
 
 // One limit and one column, both exactly and as the vectors have them.
 pub data Cut {
@@ -20,7 +22,8 @@ pub data Cut {
   blur: F32,
 }
 
-// This is all that the claims suppose. No distance in a block is over 700, which is about 730 m.
+// The claims suppose this, and a tile's error of at most `max_error`. No distance in a block is
+// over 700, which is about 730 m.
 pub fn Cut.is_set_up(self) -> Bool {
   0 <= @limit <= max_length
     and 1 <= @step <= 2 * max_length

@@ -3,7 +3,7 @@ part of rise
 
 // `error` is the largest of any limit in the tile.
 pub proof fn roots_are_within_tolerance(cut: Cut, error: F32) {
-  require cut.is_set_up(), cut.error() <= error <= 1e11
+  require cut.is_set_up(), cut.error() <= error <= max_error
   claim cut.is_estimated_by(cut.estimate_by_root(cut.tolerance(error)), cut.tolerance(error))
 
   (found, estimate) =
@@ -20,7 +20,7 @@ pub proof fn roots_are_within_tolerance(cut: Cut, error: F32) {
 }
 
 pub proof fn polynomials_are_within_tolerance(cut: Cut, polynomial: Polynomial, error: F32) {
-  require cut.is_set_up(), cut.rise().suits(polynomial), cut.error() <= error <= 1e11
+  require cut.is_set_up(), cut.rise().suits(polynomial), cut.error() <= error <= max_error
   claim cut.is_estimated_by(
     cut.estimate_by_polynomial(polynomial, cut.tolerance(error)),
     cut.tolerance(error),
