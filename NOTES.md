@@ -19,7 +19,8 @@
 1. If the map calls a box reachable, no pose in it takes any leg past either of its limits.
 2. If the map calls a box impossible, the leg that it names is past the limit that it names at every
    pose in that box.
-3. A box that the bounds don't settle is called uncertain. It's never guessed at or dropped.
+3. A box that the bounds don't settle is split, or is called uncertain if it's too small to split.
+   It's never guessed at or dropped.
 4. Every pose of the grid is in exactly one box.
 5. The boxes, and everything that's printed, are the same on any number of threads.
 6. A slice shows the map's own verdicts, and the leg that it names on an edge is one that stops the
@@ -38,4 +39,5 @@
 - On a coarse map, an edge beside uncertain poses may lie outside the true one.
 - An impossible box names the lowest leg that the bounds rule out. Others may be past their limits too.
 - `--boxes` replaces its file only when the map is complete, and refuses the platform's own file.
+- If a run's checks on its own counts fail, it stops with exit code 101 and prints no map.
 - A share is shown as 0.00% or 100.00% only if it's exactly that.

@@ -80,28 +80,66 @@ There are three ways to work on a box, and they all give the same map.
   as far, with the cabin above the base. Other grids can take many times longer for each box.
 
 ## What's proved
-These are proved of plain splitting's work on one box, which splits it and hands back what it didn't
-finish. **They aren't proved of the walk or the blocks, which give the CSV and most counts.**
+src/definition.stet says what the map is: bound all six legs over a box, mark it if that settles it
+or it's too small to split, and otherwise halve it. The proofs cover the calls that return.
+
+**The map keeps the rules.**
 - In a box that's marked reachable, all six legs are within their limits at every pose, even between
   the grid's steps and after rounding. In one that's marked impossible, the leg that's named is past
   that limit at every pose. This assumes that the bounds on sines and cosines hold the true values,
   which is only tested.
-- Each pose of the box ends up in exactly one marked or unfinished box, and no other pose does.
+- Each pose of the grid is in exactly one box, and no other pose is in any.
+- A box is uncertain only if its bounds don't settle it and it's too small to split.
+- A leg's bounds over part of a box are never wider than over all of it. So what's settled for a box
+  is settled for each of its parts.
+
+**The code gives that map.**
+- Plain splitting and the walk each mark the first of a piece's boxes, in order, and hand back pieces
+  that have just the rest.
+- With `--boxes`, the batches that are turned into rows have each box of the map once, however the
+  rounds share them out, and the counts are the map's. Turning them into text and writing it are only
+  tested.
+- The box that's looked up for each pose of a slice holds that pose, and is one of the map's. Choosing
+  the poses and drawing them are only tested.
+- Without `--boxes`, the rounds take up each unfinished piece once, and the poses add up to the
+  grid's. The counts are the map's **if each block's are, which is only partly proved** (see below).
+- Nothing overflows in plain splitting, the walk, looking up a slice's boxes, or tallying their boxes.
+  That leaves out running out of stack, and a walk of over four billion boxes at once, which would
+  stop with a message. The program asks it for 2,048 at a time.
+
+These proofs take it from Stet that parallel work has the same result as a plain loop.
+
+**Four steps of counting a block are proved, but not `Block.tally` as a whole.**
+- The floats' margins are wide enough for any limit, any step and distances up to 700 m. An estimate
+  of where a limit cuts a column, by a root or by a polynomial, is within its tolerance of the exact
+  level, wherever that could change a count.
+- A tile's bounds on that level hold it too. Both of these suppose that the floats for the distances
+  are within the block's blur of the exact ones, and inside the tile's range (`Cut.is_set_up`). The
+  exact level is taken to be the one that 64-bit floats give.
+- Redoing one cut in integers finds just the poses whose bound is within the limit.
+- If the boxes that pass each test are counted right, the tally that's made from them is the map's.
+
+## What's checked on every run
+- That the boxes' poses add up to the grid's. That can't catch a slip inside a block, whose
+  impossible poses are whatever is left over.
+- That none of a block's counts is negative, or has more boxes than poses.
+- In each round that has blocks, up to 4,096 of the smallest boxes of one of them are counted both as
+  a block and by plain splitting. That's only a sample, so it can miss a rare slip.
 
 ## What's only tested
-- That the walk marks the same boxes as plain splitting, in the same order, on generated platforms
-  and grids. Its verdicts are also checked at every pose of those grids.
-- That the blocks' counts are those of plain splitting, and so that the floats' margins are wide
-  enough. The cases include tiny and huge platforms, very fine steps, and legs that are exactly at a
-  limit. slow/fine_map.sh checks the map of 401 million boxes.
-- The bounds on sines and cosines, at every angle, against a series that uses no floats.
-- Turning grid steps into values, and the order and direction of the turns, which the proof takes as
+- The rest of counting a block: sorting its boxes into layers, giving each lane its numbers, rounding
+  an estimate and deciding to trust it, dropping tiles and limits, and adding up the columns. Each
+  lane's estimate is compared bit for bit with the proved steps, and its numbers are checked against
+  what that proof supposes. Whole tallies are compared with plain splitting, on platforms that are
+  tiny, huge, nearly flat, far from the origin or exactly at a limit. slow/fine_map.sh checks the map
+  of 401 million boxes.
+- The bounds on sines and cosines, at every angle of the grid's precision, against a series that uses
+  no floats.
+- Turning grid steps into values, and the order and direction of the turns, which the proofs take as
   given. Lengths and verdicts are compared with a textbook rotation matrix.
-- That a box is left uncertain only when it's too small to split, and a single pose only within
-  0.01 mm of a limit.
-- That the threads take up every unfinished box once, and that the output is the same byte for byte on
-  1, 2, 3 and 8 of them. Every run also checks that its boxes' poses add up to the grid's. That
-  can't catch a slip inside a block, whose impossible poses are counted as whatever is left over.
-- That nothing overflows at the largest inputs. An overflow would stop the program, and never give a
-  wrong answer.
-- Reading the input, the counts, the CSV, the slices and the legs that are named on their edges.
+- That a single pose is uncertain only within 0.01 mm of a limit.
+- That the output is the same byte for byte on 1, 2, 3 and 8 threads, and that the work ends.
+- That nothing overflows in the rest of the program, such as the blocks and the CSV's text, at the
+  largest inputs. An overflow would stop the program, and never give a wrong answer.
+- Reading the input, printing the counts, the CSV's text, drawing the slices and the legs that are
+  named on their edges.
