@@ -70,6 +70,13 @@ test "an edge names the leg that stops the cabin first, though others are out on
   expect first_limits_passed(platform, [0; 6], outside).has(limit)
 }
 
+// Leg 5 is too short from about y=-240 to -360. Beyond that the legs fit again, as far as -460.
+test "an edge names the leg that stops the cabin first, though the legs fit again beyond it" {
+  mapped = model.grid_of([(:y, -800, 0, 800), (:z, -200, -200, 1), (:yaw, -30, -30, 1)])
+  expect Slice.through_middle(mapped, :y, :x).cells(Mapper(model.trainer(), mapped))
+    == [[:edge(Limit { leg: 4, stop: :too_short }), :reachable]]
+}
+
 test "a long range is sampled evenly, from end to end" {
   range = Range.of(-grid.max_length, grid.max_length, 1) else panic("that's a range")
   expect sampled_indexes(range) == List.filled_by(41, i => i32(5_000_000 * i))
