@@ -1,4 +1,7 @@
+import random
+import ./mapper { Resolution }
 import ./model
+import ./platform { Leg }
 
 fn random_slice(mapped: Grid, across: Axis, up: Axis) -> Slice {
   Slice.through_middle(mapped, across, if up == across { Axis.all[(Int(up) + 1) % 6] } else { up })
@@ -36,25 +39,83 @@ test "each cell shows the map's verdict, and is an edge just where one should be
   }
 }
 
-// Walks from one pose to another in small steps, and returns the limits that it passes first.
-fn first_limits_passed(platform: Platform, from: Pose, to: Pose) -> List<Limit> {
-  var limits = List<Limit>()
-  for step in 0..=2000 {
-    pose = List.filled_by(6, axis => from[axis] + (to[axis] - from[axis]) * step / 2000)
-    for index, leg in platform.legs {
-      if model.is_too_short(leg, pose, 0.0) {
-        limits.push(Limit { leg: u8(index), stop: :too_short })
-      }
+// Rounding can hide whether a leg is past a limit, if it's within this many millimeters of it.
+const rounding = 0.01
 
-      if model.is_too_long(leg, pose, 0.0) {
-        limits.push(Limit { leg: u8(index), stop: :too_long })
-      }
+fn limits_passed(platform: Platform, pose: [Int], margin: F64) -> List<Limit> {
+  var limits = List<Limit>()
+  for index, leg in platform.legs {
+    if model.is_too_short(leg, pose, margin) {
+      limits.push(Limit { leg: u8(index), stop: :too_short })
     }
 
-    if not limits.is_empty() { break }
+    if model.is_too_long(leg, pose, margin) {
+      limits.push(Limit { leg: u8(index), stop: :too_long })
+    }
   }
 
   limits
+}
+
+// Walks along one axis until a limit is clearly passed. Returns each that may have been the first.
+fn first_limits_passed(platform: Platform, from: Pose, to: Pose) -> List<Limit> {
+  var limits = List<Limit>(), pose = from
+  loop {
+    for limit in limits_passed(platform, pose, -model.float_error) { limits.push_unique(limit) }
+    if pose == to or not limits_passed(platform, pose, rounding).is_empty() { return limits }
+
+    // On these platforms, a thousandth of a degree moves a mount by less than 0.03 mm.
+    room = platform.legs.map(leg => room_to_move(leg, pose)).min() else panic("there are six legs")
+    for axis, edit value in pose {
+      safe = (room / if Axis.all[axis].is_angle { 0.03 } else { 0.001 }).to_int_clamped(
+        1,
+        grid.max_length,
+      )
+      value += (to[axis] - value).clamp(-safe, safe)
+    }
+  }
+}
+
+// Returns how many millimeters a leg is from its nearer limit.
+fn room_to_move(leg: Leg, pose: Pose) -> F64 {
+  length = model.length(leg, pose)
+  min(length - F64(leg.shortest.units) / 1000.0, F64(leg.longest.units) / 1000.0 - length)
+}
+
+// Returns a slice whose rows are far apart, so that the cabin may leave the envelope and come back
+// between two of them. The other axes are held near the floor of the envelope, which has ridges.
+fn random_wide_slice(seed: u64, resolution: Resolution) -> (Mapper, Slice) {
+  var rng = random.new(seed), axes = copy Axis.all, ranges = List<(Axis, Int, Int, Int)>()
+  rng.shuffle(edit axes)
+  for i, axis in axes {
+    reach = if axis.is_angle { 60 } else { 1200 }
+    middle = if axis is :z { -rng.below(400) } else { rng.below(reach / 4) - reach / 8 }
+    steps = [15, 1 + rng.below(4), 0, 0, 0, 0][i]
+    step = 1 + rng.below(2 * reach / max(steps, 1))
+    ranges.push((axis, middle - steps * step, middle + steps * step, step))
+  }
+
+  mapped = model.grid_of(ranges)
+  (
+    Mapper(model.random_case(seed).0, mapped, resolution),
+    Slice.through_middle(mapped, axes[0], axes[1]),
+  )
+}
+
+test "each edge names the first limit that's passed on the way from its neighbor" (seed: u64) {
+  (mapper, slice) = random_wide_slice(seed, 1)
+  samples = slice.samples(mapper)
+  for row, line in slice.cells(mapper) {
+    for column, cell in line {
+      :edge(limit) = cell else continue
+      neighbors = [(0, -1), (0, 1), (-1, 0), (1, 0)].filter_map(
+        ((dy, dx)) => samples.get(row + dy)?.get(column + dx)
+      )
+      inside = neighbors.first_where(neighbor => neighbor.verdict is not :impossible(_))
+        else panic("it's an edge")
+      expect first_limits_passed(mapper.platform, inside.pose, samples[row][column].pose).has(limit)
+    }
+  }
 }
 
 test "an edge names the leg that stops the cabin first, though others are out one step away" {
