@@ -34,8 +34,8 @@
   does, it draws one slice along the first axes that vary.
 - The middle of a range with an even number of values is the lower of the two.
 - A slice shows at most 41 evenly spread values of an axis, and its title says when it leaves some out.
-- An edge is an impossible pose that's beside one that isn't. It names the limit that's passed on the
-  way from that neighbor, looking left, right, down and then up. If legs tie, it names the lowest.
+- An edge is an impossible pose that's beside one that isn't. It names the first limit that's passed on
+  the way from that neighbor, looking left, right, down and then up. If legs tie, it names the lowest.
 - On a coarse map, an edge beside uncertain poses may lie outside the true one.
 - An impossible box names the lowest leg that the bounds rule out. Others may be past their limits too.
 - `--boxes` replaces its file only when the map is complete, and refuses the platform's own file.

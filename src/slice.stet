@@ -1,4 +1,5 @@
 // Draws flat slices through the map, and finds the leg that limits each part of their edges.
+import arrays
 import parallel
 import ./grid { Axis, Grid, Index, Point, Pose, Range }
 import ./mapper { Mapper, Verdict }
@@ -120,33 +121,35 @@ fn sampled_indexes(range: Range) -> List<Index> {
 
 fn cell_at(platform: Platform, samples: [List<Sample>], row: Int, column: Int) -> Cell {
   sample = samples[row][column]
-  limit = match sample.verdict {
-    :reachable => return :reachable
-    :uncertain => return :uncertain
-    :impossible(limit) => limit
-  }
-
+  if sample.verdict is :reachable { return :reachable }
+  if sample.verdict is :uncertain { return :uncertain }
   for (y, x) in [(row, column - 1), (row, column + 1), (row - 1, column), (row + 1, column)] {
     neighbor = samples.get(y)?.get(x) else continue
     if neighbor.verdict is not :impossible(_) {
-      return :edge(limit_between(platform, neighbor.pose, sample.pose, limit))
+      return :edge(first_limit(platform, neighbor.pose, sample.pose))
     }
   }
 
   :impossible
 }
 
-// Several legs may be past their limits at `outside`, and its box names any one of them. To find
-// the one that stops the cabin on its way there, this halves the gap until it's a thousandth wide.
-fn limit_between(platform: Platform, inside: Pose, outside: Pose, limit_outside: Limit) -> Limit {
-  var near = inside, far = outside, limit = limit_outside
-  loop {
-    var middle = near
-    for axis, edit value in middle { value += (far[axis] - value) / 2 }
-    if middle == near { return limit }
-    match platform.exceeded_limit(middle) {
-      some(exceeded) => (far, limit) = (middle, exceeded)
-      none => near = middle
-    }
+// Returns the limit that stops the cabin as it moves along one axis to an impossible pose. The legs
+// may fit again beyond that limit, so this maps the whole way, in steps of a thousandth.
+fn first_limit(platform: Platform, from: Pose, to: Pose) -> Limit {
+  var ranges = [Range.only(0); grid.axis_count]
+  for axis, edit range in ranges {
+    (low, high) = (min(from[axis], to[axis]), max(from[axis], to[axis]))
+    range = Range.of(low, high, 1) else panic("both poses are on a grid")
   }
+
+  way = Mapper(platform, Grid(ranges) catch _ { panic("the way is a line within a grid") })
+  boxes = way.plain_work_on(way.whole(), Int.max_value()).marked
+  blocked = boxes.filter(marked => marked.verdict is :impossible(_))
+  nearest: Point = if from < to {
+    arrays.map(blocked[0].box.sides, side => side.first)
+  } else {
+    arrays.map(blocked[blocked.size - 1].box.sides, side => side.last)
+  }
+
+  platform.exceeded_limit(way.grid.pose(nearest)) else panic("that pose is in an impossible box")
 }
