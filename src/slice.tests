@@ -138,6 +138,14 @@ test "an edge names the leg that stops the cabin first, though the legs fit agai
     == [[:edge(Limit { leg: 4, stop: :too_short }), :reachable]]
 }
 
+// The cabin can't roll as far as 26 degrees. By 30, which is still uncertain, leg 2 is too long
+// too.
+test "a coarse map names the leg that stops the cabin, though it does so among uncertain poses" {
+  mapped = model.grid_of([(:x, -100, -100, 1), (:roll, 0, 60, 2)])
+  cells = Slice.through_middle(mapped, :roll, :x).cells(Mapper(model.trainer(), mapped, each(1, 4)))
+  expect cells[0].filter(cell => cell is :edge(_)) == [:edge(Limit { leg: 4, stop: :too_short })]
+}
+
 test "a long range is sampled evenly, from end to end" {
   range = Range.of(-grid.max_length, grid.max_length, 1) else panic("that's a range")
   expect sampled_indexes(range) == List.filled_by(41, i => i32(5_000_000 * i))
