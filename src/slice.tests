@@ -118,6 +118,52 @@ test "each edge names the first limit that's passed on the way from its neighbor
   }
 }
 
+// Returns the limits that stop the cabin as it comes to a cell from each side, out of the poses
+// that a fine map allows and through those that only a coarse one does.
+fn limits_on_the_way(
+  platform: Platform,
+  coarse: [List<Sample>],
+  fine: [List<Sample>],
+  row: Int,
+  column: Int,
+) -> List<Limit> {
+  var limits = List<Limit>()
+  for (dy, dx) in [(-1, 0), (1, 0), (0, -1), (0, 1)] {
+    var y = row + dy, x = column + dx
+    while coarse.get(y)?.get(x)?.verdict is some(:reachable | :uncertain) {
+      if fine[y][x].verdict is not :impossible(_) {
+        limits += first_limits_passed(platform, fine[y][x].pose, fine[row][column].pose)
+        break
+      }
+
+      (y, x) = (y + dy, x + dx)
+    }
+  }
+
+  limits
+}
+
+type CoarseResolution = Int where 2 <= it <= 8
+
+test "a coarse edge names a limit that stops the cabin, or else one that's passed there" (
+  seed: u64,
+  resolution: CoarseResolution,
+) {
+  (mapper, slice) = random_wide_slice(seed, resolution)
+  (coarse, fine) = (slice.samples(mapper), slice.samples(Mapper(mapper.platform, mapper.grid)))
+  for row, line in slice.cells(mapper) {
+    for column, cell in line {
+      :edge(limit) = cell else continue
+      stopping = limits_on_the_way(mapper.platform, coarse, fine, row, column)
+      if stopping.is_empty() {
+        expect limits_passed(mapper.platform, fine[row][column].pose, -model.float_error).has(limit)
+      } else {
+        expect stopping.has(limit)
+      }
+    }
+  }
+}
+
 test "an edge names the leg that stops the cabin first, though others are out one step away" {
   (platform, _) = model.random_case(u64(each(0..4)))
   (axis, direction) = (each(Axis.all), each(-1, 1))
