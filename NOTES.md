@@ -36,7 +36,9 @@
 - A slice shows at most 41 evenly spread values of an axis, and its title says when it leaves some out.
 - An edge is an impossible pose that's beside one that isn't. It names the first limit that's passed on
   the way from that neighbor, looking left, right, down and then up. If legs tie, it names the lowest.
-- On a coarse map, an edge beside uncertain poses may lie outside the true one.
+- On a coarse map, an edge beside uncertain poses may lie outside the true one. Its way then starts
+  at the nearest pose that's past no limit, looking through the uncertain ones in its row and column.
+  If there's none, it names the limit that its own box names.
 - An impossible box names the lowest leg that the bounds rule out. Others may be past their limits too.
 - `--boxes` replaces its file only when the map is complete, and refuses the platform's own file.
 - If a run's checks on its own counts fail, it stops with exit code 101 and prints no map.

@@ -119,23 +119,41 @@ fn sampled_indexes(range: Range) -> List<Index> {
   List.filled_by(gaps + 1, i => i32(i * Int(range.last) / gaps))
 }
 
+// Each is a step in rows and in columns: left, right, down and up.
+const directions = [(0, -1), (0, 1), (-1, 0), (1, 0)]
+
 fn cell_at(platform: Platform, samples: [List<Sample>], row: Int, column: Int) -> Cell {
   sample = samples[row][column]
-  if sample.verdict is :reachable { return :reachable }
-  if sample.verdict is :uncertain { return :uncertain }
-  for (y, x) in [(row, column - 1), (row, column + 1), (row - 1, column), (row + 1, column)] {
-    neighbor = samples.get(y)?.get(x) else continue
-    if neighbor.verdict is not :impossible(_) {
-      return :edge(first_limit(platform, neighbor.pose, sample.pose))
+  own_limit = match sample.verdict {
+    :reachable => return :reachable
+    :uncertain => return :uncertain
+    :impossible(limit) => limit
+  }
+
+  // A coarse map's uncertain poses may be far out of reach, so the cabin has to start from the
+  // nearest pose that isn't. If there's none, all that's known is a limit that's passed here.
+  var cell = Cell.impossible, nearest = max_samples
+  for (dy, dx) in directions {
+    for distance in 1..nearest {
+      start = samples.get(row + distance * dy)?.get(column + distance * dx) else break
+      if start.verdict is :impossible(_) { break }
+      if platform.exceeded_limit(start.pose) is none {
+        (cell, nearest) = (:edge(first_limit(platform, start.pose, sample.pose)), distance)
+        break
+      }
+
+      if cell is :impossible { cell = :edge(own_limit) }
     }
   }
 
-  :impossible
+  cell
 }
 
 // Returns the limit that stops the cabin as it moves along one axis to an impossible pose. The legs
 // may fit again beyond that limit, so this maps the whole way, in steps of a thousandth.
 fn first_limit(platform: Platform, from: Pose, to: Pose) -> Limit {
+  require platform.exceeded_limit(from) is none
+
   var ranges = [Range.only(0); grid.axis_count]
   for axis, edit range in ranges {
     (low, high) = (min(from[axis], to[axis]), max(from[axis], to[axis]))
