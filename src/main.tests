@@ -123,6 +123,8 @@ test "bad input is refused" with scenarios {
       == refused("the grid has more than 10^18 poses, so use larger steps")
     expect run_command("trainer.json --z 0:10:5 --slice x,y,z=3")
       == refused("--slice x,y,z=3 is off the grid, which has --z 0:10:5")
+    expect run_command("trainer.json --slice x,y,z=-9223372036854775.808")
+      == refused("--slice x,y,z=-9223372036854775.808 is off the grid, which has --z 0")
     for option in ["--x 0:10:3", "--slice x", "--threads 0", "--resolution 0"] {
       result = run_command("trainer.json {option}")
       expect result.exit_code == 2 and result.stderr.contains(option.cut(' ').0)
