@@ -45,6 +45,8 @@ pub fn Range.only(value: Value) -> Range { Range { start: value, step: 1, last: 
 
 // Returns none unless a whole number of steps leads from start to end.
 pub fn Range.of(start: Int, end: Int, step: Int) -> Range? {
+  claim never panics
+
   (from, to, by_step) = (try Value.of(start), try Value.of(end), try Step.of(step))
   if to < from or (to - from) % by_step != 0 { return none }
   Range { start: from, step: by_step, last: i32((to - from) / by_step) }
@@ -63,12 +65,16 @@ pub inline fn Range.span(self, side: Side) -> Interval {
 pub inline fn Range.has(self, side: Side) -> Bool { side.first <= side.last <= @last }
 
 pub fn Range.index_of(self, value: Int) -> Index? {
+  claim never panics
+
   if value < @start or value > @value(@last) or (value - @start) % @step != 0 { return none }
   i32((value - @start) / @step)
 }
 
 // Writes thousandths as a user would, as in -2.5.
 pub fn value_text(value: Int) -> Text {
+  claim never panics
+
   var text = if value < 0 { "-" } else { "" }, fraction = value.abs() % 1000
   text.add_int(value.abs() / 1000)
   if fraction > 0 { text.push('.') }
@@ -121,6 +127,8 @@ spec fn is_within_half_turn(range: Range) -> Bool {
 }
 
 pub fn Grid.new(ranges: [Range; axis_count]) -> Grid {
+  claim never panics
+
   var pose_count = 1
   for i, axis in Axis.all {
     invariant 1 <= pose_count <= max_poses and pose_count == poses_before(ranges, i)

@@ -24,7 +24,7 @@ test "a range is read from its text, and written the same way" {
   expect Range.read(text)?.text() == text
 }
 
-test "a value is written as its decimal, with no trailing zeros" (value: Value) {
+test "a value is written as its decimal, with no trailing zeros" (value: Int) {
   expect value_text(value) == Thousandths.units(value).text().without_trailing_zeros()
 }
 

@@ -39,6 +39,8 @@ pub SliceRequest is FromText {
 pub data OffGrid { axis: Axis }
 
 pub fn SliceRequest.slice(self, mapped: Grid) -> Slice {
+  claim never panics
+
   var requested = Slice.through_middle(mapped, @across, @up)
   for Hold { axis, value } in @holds {
     requested.anchor[Int(axis)] = mapped.range(axis).index_of(value) else fail OffGrid { axis }
