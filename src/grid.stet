@@ -75,8 +75,8 @@ pub fn Range.index_of(self, value: Int) -> Index? {
 pub fn value_text(value: Int) -> Text {
   claim never panics
 
-  var text = if value < 0 { "-" } else { "" }, fraction = value.abs() % 1000
-  text.add_int(value.abs() / 1000)
+  var text = if value < 0 { "-" } else { "" }, fraction = (value % 1000).abs()
+  text.add_int((value / 1000).abs())
   if fraction > 0 { text.push('.') }
   while fraction > 0 {
     text.add_int(fraction / 100)
