@@ -1,7 +1,9 @@
 // These tests run the real main on a simulated machine.
 import server/scenarios {
-  CommandResult, main_host, read_file, run_command, start_command, write_file,
+  CommandResult, main_host, read_file, run_command, set_disk_fault, start_command, write_file,
 }
+import tasks
+import unix { SignalKind }
 import ./model
 
 fn with_tool(scene: fn()) {
@@ -110,6 +112,27 @@ test "a full disk stops it, and leaves the old file" with scenarios {
     expect result.exit_code == 3 and result.stdout == ""
     expect result.stderr.contains("reachmap: the boxes weren't saved: ")
     expect read_file("boxes.csv") == "old"
+  })
+}
+
+fn file_names() -> List<Text> { main_host().edit_disk(disk => disk.files.keys().sorted()) }
+
+test "a signal at any point of a save leaves the old file or the new one, and no other"
+    with scenarios {
+  (signal, delay) = (each(SignalKind.int, :term, :hup), Duration.from_ms(5 + 10 * each(0..25)))
+  with_tool(() => {
+    arguments = "trainer.json --x -900:900:5 --z -900:900:5 --boxes boxes.csv"
+    expect run_command(arguments).exit_code == 0
+    (complete, names) = (read_file("boxes.csv"), file_names())
+    write_file("boxes.csv", "old")
+    set_disk_fault(:slow(10ms))
+    process = start_command(arguments)
+    _ = tasks.sleep(delay)
+    has_ended = process.wait_for_exit(0s) is not none
+    process.signal(signal)
+    expect process.wait_for_exit(1m) == if has_ended { 0 } else { Int(signal.exit_code()) }
+    expect file_names() == names
+    expect read_file("boxes.csv") == complete or (not has_ended and read_file("boxes.csv") == "old")
   })
 }
 
