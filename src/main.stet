@@ -43,8 +43,8 @@ Options is cli.Cli {
   slices as "--slice AXES"
 }
 
-// The ways that a run can fail. Each one holds the message for the user.
-type Failure = bad_input(Text) | write_failed(Text)
+// The ways that a run can fail, with any message for the user.
+type Failure = bad_input(Text) | write_failed(Text) | interrupted
 
 fn read_grid(options: Options) -> Grid {
   Grid([options.x, options.y, options.z, options.roll, options.pitch, options.yaw]) catch e {
@@ -85,6 +85,7 @@ fn map_grid(mapper: Mapper, options: Options) -> Tally {
   }
 
   saving.save_boxes(mapper, file.path()) catch e {
+    if e.reason is :canceled { fail Failure.interrupted }
     fail Failure.write_failed("the boxes weren't saved: {e}")
   }
 }
@@ -113,6 +114,7 @@ fn main() -> u8 {
     return match failure {
       :bad_input(message) => report_error(2, message)
       :write_failed(message) => report_error(3, message)
+      :interrupted => 3  // The signal then ends the program, in place of this code.
     }
   }
 

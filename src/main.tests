@@ -125,7 +125,9 @@ test "a signal at any point of a save leaves the old file or the new one, and no
     expect run_command(arguments).exit_code == 0
     (complete, names) = (read_file("boxes.csv"), file_names())
     write_file("boxes.csv", "old")
-    set_disk_fault(:slow(10ms))
+
+    // This spreads the save out in time. The earliest signal comes before anything is written.
+    set_disk_fault(:slow(10ms), optional: true)
     process = start_command(arguments)
     _ = tasks.sleep(delay)
     has_ended = process.wait_for_exit(0s) is not none
@@ -156,8 +158,9 @@ test "bad input is refused" with scenarios {
 }
 
 test "a reader that goes away ends the tool with 141" with scenarios {
+  options = each("", " --boxes boxes.csv")
   with_tool(() => {
-    process = start_command("trainer.json")
+    process = start_command("trainer.json{options}")
     process.close_output()
     expect process.wait_for_exit(1m) == 141
   })

@@ -3,6 +3,8 @@ import file_changes
 import file_details
 import io
 import parallel
+import sockets { SignalQueue }
+import unix { SignalKind }
 import ./box_list { RowWriter }
 import ./mapper { Mapper }
 import ./survey { Survey }
@@ -16,31 +18,53 @@ pub fn save_boxes(mapper: Mapper, path: Path) -> Tally {
 
   rows = RowWriter(mapper.grid)
   var listing = Survey(mapper)
-  if is_ordinary_file(path) {
-    save_to_file(edit listing, rows, path)
+
+  // A save that fails removes its unfinished file, which may have gigabytes. A pipe has no such
+  // file, and a write to it can block, so there a signal is left to end the program at once.
+  caught: List<SignalKind> = if is_ordinary_file(path, follow: true) {
+    [:int, :term, :hup]
   } else {
-    send(edit listing, rows, path)
+    []
   }
+
+  // `until_signal` would do too, but it makes a large save about 15% slower.
+  sockets.receive_signals(caught, signals => {
+    if is_ordinary_file(path, follow: false) {
+      save_to_file(edit listing, rows, path, signals)
+    } else {
+      send(edit listing, rows, path, signals)
+    }
+
+    stop_at_signal(signals, path)
+  })
 
   listing.tally()
 }
 
 // A file that doesn't exist yet counts as one. If this can't tell, `send` will report the reason.
-fn is_ordinary_file(path: Path) -> Bool {
+fn is_ordinary_file(path: Path, follow: Bool) -> Bool {
   // On a Mac, these look like the files that they're open on.
   if "{path}".starts_with("/dev/fd/") { return false }
-  found = file_details.metadata(path, follow: false) catch _ { return false }
+  found = file_details.metadata(path, follow) catch _ { return false }
   if found is some(details) { details.kind is :file } else { true }
+}
+
+// If a signal has come, this fails, and the signal ends the program once main returns.
+fn stop_at_signal(signals: SignalQueue, path: Path) {
+  signal = signals.next(wait: 0s) else return
+  Signals.exit_with_signal(signal)
+  fail io.error(path, :canceled)
 }
 
 // Writing takes about as long as mapping, so this thread writes while the others map what's next.
 // It has to be this thread that writes, or the disk doesn't start on the bytes until the last sync.
-fn save_to_file(edit listing: Survey, rows: RowWriter, path: Path) {
+fn save_to_file(edit listing: Survey, rows: RowWriter, path: Path, signals: SignalQueue) {
   claim listing.mapper == old listing.mapper
 
   file_changes.save_by_writer(path, (edit out) => {
     var parts: List<List<List<u8>>> = [[box_list.header().into_bytes()]]
     while not parts.is_empty() {
+      stop_at_signal(signals, path)
       (_, next) = parallel.both_complete(
         () => {
           for pages in parts {
@@ -56,12 +80,13 @@ fn save_to_file(edit listing: Survey, rows: RowWriter, path: Path) {
 }
 
 // This also works for a link, a pipe or a device, but can't write and map at once.
-fn send(edit listing: Survey, rows: RowWriter, path: Path) {
+fn send(edit listing: Survey, rows: RowWriter, path: Path, signals: SignalQueue) {
   claim listing.mapper == old listing.mapper
 
   io.save_or_print(path, write => {
     write(box_list.header())
     while not listing.is_done() {
+      stop_at_signal(signals, path)
       for pages in listing.next(marked => rows.pages(marked)) {
         for page in pages { write(page) }
       }

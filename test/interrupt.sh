@@ -21,3 +21,7 @@ for name in saved/boxes.csv link.csv; do
   [ "$(ls -A saved)" = boxes.csv ] || { ls -lA saved; exit 1; }
   echo old | cmp - saved/boxes.csv
 done
+
+# A reader of the rows that goes away ends it quietly.
+{ "$PROGRAM" "$platform" $large --boxes /dev/stdout || echo $? >&2; } 2> printed | head -n 1 > header
+echo 141 | cmp - printed
