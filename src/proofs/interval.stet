@@ -70,3 +70,8 @@ proof fn product_reach(a: Int, ratio: Int) {
   require -one <= ratio <= one
   claim -max(a, -a) * one <= a * ratio <= max(a, -a) * one
 }
+
+pub proof fn whole_holds(whole: Interval, part: Interval, x: Fraction) {
+  require whole.includes(part), part.has(x)
+  claim whole.has(x)
+}

@@ -36,3 +36,22 @@ proof fn small_sine_rises(a: Int, b: Int) {
 
   if a < b { small_sine_rises(a + 1, b) }
 }
+
+// The claims on verdicts cover only genuine turns. This shows that the true sine and cosine make
+// one, given what the tests check: that they're within the bounds for that angle alone.
+pub proof fn tested_turns_are_genuine(angle: Int, exact: ExactTurn) {
+  require -half_turn <= angle <= half_turn, exact.angle == Fraction.whole(angle)
+  require Turn.over(Interval.exactly(angle)).has(exact)
+  claim exact.is_genuine()
+
+  prove every angles: Interval {
+    if -half_turn <= angles.low <= angle <= angles.high <= half_turn {
+      Turn.over(angles).has(exact)
+    }
+  } by {
+    turn_narrows(angles, Interval.exactly(angle))
+    (wide, narrow) = (Turn.over(angles), Turn.over(Interval.exactly(angle)))
+    interval.whole_holds(wide.sine, narrow.sine, exact.sine)
+    interval.whole_holds(wide.cosine, narrow.cosine, exact.cosine)
+  }
+}
