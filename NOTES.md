@@ -14,6 +14,14 @@
   limit it's on, the pose is uncertain.
 - **Do joint angles or collisions limit a pose?** The spec names only the legs' lengths, so no.
   Nor is a path to the pose checked, so a mirror image below the base counts as reachable.
+- **Should a slice show more than 41 values of an axis?** It's taken to have to fit a terminal, so
+  it can hide anything that's narrower than the gap between two of them. With `--z -80000:80000:10`,
+  the trainer shows `####` across 2.8 m of impossible poses. A cell could instead sum up its poses.
+- **Which leg limits an edge, if the steps are wide?** It's taken to be the first to stop the cabin,
+  though that leg may fit again at the pose where it's drawn. It could instead be one that's past its
+  limit at that pose, though the cabin never gets that far.
+- **Does a platform whose z points down have to be as fast?** Blocks need the cabin to be above the
+  base. With its base at z = +2000, the trainer's fine map takes about 16 times as long.
 
 ## Rules that must always hold
 1. If the map calls a box reachable, no pose in it takes any leg past either of its limits.

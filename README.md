@@ -89,13 +89,14 @@ or it's too small to split, and otherwise halve it. The proofs cover the calls t
   that limit at every pose. This assumes that the bounds on sines and cosines hold the true values,
   which is only tested.
 - Each pose of the grid is in exactly one box, and no other pose is in any.
-- A box is uncertain only if its bounds don't settle it and it's too small to split.
+- A box is uncertain only if its bounds don't settle it and it's too small to split. That the
+  bounds are tight enough to settle anything is only tested.
 - A leg's bounds over part of a box are never wider than over all of it. So what's settled for a box
   is settled for each of its parts.
 
 **The code gives that map.**
-- Plain splitting and the walk each mark the first of a piece's boxes, in order, and hand back pieces
-  that have just the rest.
+- Plain splitting and the walk each give the map's boxes, in order. If they stop partway, the pieces
+  that they hand back hold just the boxes that are left.
 - With `--boxes`, the batches that are turned into rows have each box of the map once, however the
   rounds share them out, and the counts are the map's. Turning them into text and writing it are only
   tested.
@@ -106,6 +107,7 @@ or it's too small to split, and otherwise halve it. The proofs cover the calls t
 - Nothing overflows in plain splitting, the walk, looking up a slice's boxes, or tallying their boxes.
   That leaves out running out of stack, and a walk of over four billion boxes at once, which would
   stop with a message. The program asks it for 2,048 at a time.
+- Once a number in a range or a slice has been read, checking it and showing it can't overflow.
 
 These proofs take it from Stet that parallel work has the same result as a plain loop.
 
@@ -122,9 +124,11 @@ These proofs take it from Stet that parallel work has the same result as a plain
 ## What's checked on every run
 - That the boxes' poses add up to the grid's. That can't catch a slip inside a block, whose
   impossible poses are whatever is left over.
+- With `--boxes`, that no piece of the grid is left unmapped.
 - That none of a block's counts is negative, or has more boxes than poses.
 - In each round that has blocks, up to 4,096 of the smallest boxes of one of them are counted both as
-  a block and by plain splitting. That's only a sample, so it can miss a rare slip.
+  a block and by plain splitting. That's only a sample, so it often misses a slip that affects
+  few boxes.
 
 ## What's only tested
 - The rest of counting a block: sorting its boxes into layers, giving each lane its numbers, rounding
@@ -143,3 +147,4 @@ These proofs take it from Stet that parallel work has the same result as a plain
   largest inputs. An overflow would stop the program, and never give a wrong answer.
 - Reading the input, printing the counts, the CSV's text, drawing the slices and the legs that are
   named on their edges.
+- That a save which fails, or is stopped by a signal, leaves the old file.

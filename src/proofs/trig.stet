@@ -49,6 +49,7 @@ pub proof fn tested_turns_are_genuine(angle: Int, exact: ExactTurn) {
       Turn.over(angles).has(exact)
     }
   } by {
+    // A range's bounds include the angle's own, and so hold both of its values.
     turn_narrows(angles, Interval.exactly(angle))
     (wide, narrow) = (Turn.over(angles), Turn.over(Interval.exactly(angle)))
     interval.whole_holds(wide.sine, narrow.sine, exact.sine)
