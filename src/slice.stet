@@ -1,5 +1,4 @@
 // Draws flat slices through the map, and finds the leg that limits each part of their edges.
-import arrays
 import parallel
 import ./grid { Axis, Grid, Index, Point, Pose, Range }
 import ./mapper { Mapper, Verdict }
@@ -163,11 +162,12 @@ fn first_limit(platform: Platform, from: Pose, to: Pose) -> Limit {
   way = Mapper(platform, Grid(ranges) catch _ { panic("the way is a line within a grid") })
   boxes = way.plain_work_on(way.whole(), Int.max_value()).marked
   blocked = boxes.filter(marked => marked.verdict is :impossible(_))
-  nearest: Point = if from < to {
-    arrays.map(blocked[0].box.sides, side => side.first)
-  } else {
-    arrays.map(blocked[blocked.size - 1].box.sides, side => side.last)
+  nearest = blocked[if from < to { 0 } else { blocked.size - 1 }].box
+  var stopped_at = from
+  for axis, edit value in stopped_at {
+    span = way.grid.span(nearest, Axis.all[axis])
+    value = value.clamp(span.low, span.high)
   }
 
-  platform.exceeded_limit(way.grid.pose(nearest)) else panic("that pose is in an impossible box")
+  platform.exceeded_limit(stopped_at) else panic("that pose is in an impossible box")
 }
