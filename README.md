@@ -147,4 +147,4 @@ These proofs take it from Stet that parallel work has the same result as a plain
   largest inputs. An overflow would stop the program, and never give a wrong answer.
 - Reading the input, printing the counts, the CSV's text, drawing the slices and the legs that are
   named on their edges.
-- That a save which fails, or is stopped by a signal, leaves the old file.
+- That a save which fails, or is stopped by a signal, leaves no unfinished file.
