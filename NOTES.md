@@ -1,27 +1,11 @@
 # Notes
 
 ## Open questions about the spec
-- **What is "the integer grid"?** It's taken to be the poses at whole steps along each of six ranges:
-  x, y, z, roll, pitch and yaw. A box is a block of those poses. Its verdict also holds between its
-  poses, but the map says nothing about the gap of one step between two boxes.
-- **When is a box left unresolved?** The spec gives no point at which splitting stops. It goes on
-  down to single poses, unless the user asks for a coarser map.
-- **Does every box have to be made, if only the counts are printed?** The spec says that boxes are
-  split, and it's taken to define the map by that. Without `--boxes`, the grid is split into blocks,
-  and the boxes that each block would split into are counted in bulk, by the same interval bounds.
-  The counts are exactly those of making every box.
-- **Is a leg that's exactly at a limit within it?** Yes. But if rounding hides which side of the
-  limit it's on, the pose is uncertain.
-- **Do joint angles or collisions limit a pose?** The spec names only the legs' lengths, so no.
-  Nor is a path to the pose checked, so a mirror image below the base counts as reachable.
-- **Should a slice show more than 41 values of an axis?** It's taken to have to fit a terminal, so
-  it can hide anything that's narrower than the gap between two of them. With `--z -80000:80000:10`,
-  the trainer shows `####` across 2.8 m of impossible poses. A cell could instead sum up its poses.
-- **Which leg limits an edge, if the steps are wide?** It's taken to be the first to stop the cabin,
-  though that leg may fit again at the pose where it's drawn. It could instead be one that's past its
-  limit at that pose, though the cabin never gets that far.
-- **Does a platform whose z points down have to be as fast?** Blocks need the cabin to be above the
-  base. With its base at z = +2000, the trainer's fine map takes about 16 times as long.
+- **What is the travel from a start that rounding leaves in doubt?** That limit stops the cabin at
+  once, so each row shows `-0.0` and `+0.0`. That's taken to be no travel, so rule 8 doesn't vouch
+  for the start, where a leg may be past its limit by less than 0.01 mm.
+- **Does a travel cover the poses between two thousandths?** It's taken not to. Each thousandth is
+  checked, as no finer pose can be asked for.
 
 ## Rules that must always hold
 1. If the map calls a box reachable, no pose in it takes any leg past either of its limits.
@@ -35,18 +19,44 @@
    cabin there.
 7. What's printed is the same with and without `--boxes`. Counting in blocks relies on a half's
    bounds never being wider than its whole's, so any change to the bounds has to keep that true.
+8. Over any travel that's printed, all six legs stay within their limits, at every held combination.
+9. A cell shows `##` only if every pose that it stands for is reachable.
 
 ## Other rules
-- A range has to end on a whole step, and a slice can only hold an axis at one of the grid's values.
-- With no `--slice`, it draws whichever of x,y and x,z and roll,pitch have both axes varying. If none
-  does, it draws one slice along the first axes that vary.
+- The grid is the poses at whole steps along each of six ranges, and a box is a block of them. Its
+  verdict also holds between its poses, but the map says nothing of the step between two boxes.
+- Splitting goes on down to single poses, unless the user asks for a coarser map. Without `--boxes`,
+  boxes may be counted in bulk, and the counts are exactly those of making every box.
+- A leg that's exactly at a limit is within it. If rounding hides which side of the limit it's on,
+  the pose is uncertain.
+- Only the legs' lengths limit a pose, and the map checks no path to it.
+- A platform whose z points down needn't be as fast. The trainer's takes about 16 times as long.
+- A range has to end on a whole step.
+- A slice or a travel holds an axis at one of the grid's values, or over `FROM:TO`, which is every
+  grid value from one to the other. Both have to be grid values, in order. `5:5` is shown as `5`.
+- With no `--slice` and no `--travel`, it draws whichever of x,y and x,z and roll,pitch have both axes
+  varying. If none does, it draws one slice along the first axes that vary.
 - The middle of a range with an even number of values is the lower of the two.
 - A slice shows at most 41 evenly spread values of an axis, and its title says when it leaves some out.
-- An edge is an impossible pose that's beside one that isn't. It names the first limit that's passed on
-  the way from that neighbor, looking left, right, down and then up. If legs tie, it names the lowest.
-- On a coarse map, an edge beside uncertain poses may lie outside the true one. Its way then starts
-  at the nearest pose that's past no limit, looking through the uncertain ones in its row and column.
-  If there's none, it names the limit that its own box names.
+  So it can hide anything that's narrower than the gap between two. Held ranges are never sampled.
+- A cell stands for every combination of held values. It's impossible if the map calls any of those
+  poses impossible, reachable if it calls them all reachable, and otherwise uncertain.
+- An edge is an impossible cell that's beside one that isn't. It names the first limit that's certainly
+  passed on the way from that neighbor, at any held combination, looking left, right, down and then
+  up. That leg may fit again at the cell where it's drawn.
+- On a coarse map, an edge beside uncertain cells may lie outside the true one. Its way then starts
+  at the nearest cell with no pose past a limit, looking through the uncertain ones in its row and
+  column. If there's none, it names the lowest limit that its own boxes name.
+- Ties between limits go to the lowest leg, and then to too short.
+- `--travel` names one to six different axes to move, and then its holds. A moving axis may be given
+  one grid value as its start. The tables come after the legend and any slices, in the order asked.
+- Each axis moves alone, a thousandth at a time, whatever its range and `--resolution` are. It stops
+  before the first pose where a limit is passed or in doubt, at any held combination. The distance's
+  size is rounded down to a tenth, and limits that allow the same printed distance tie.
+- A travel that nothing stops ends at 100 m or 180 degrees from zero, with `--` for its limit.
+- If a starting pose is certainly past a limit, `out of reach` and the lowest such limit replace the
+  rows, and the exit code is still 0.
+- A bad `--slice` or `--travel` exits with 2 and names its option, before anything is printed or saved.
 - An impossible box names the lowest leg that the bounds rule out. Others may be past their limits too.
 - `--boxes` replaces its file only when the map is complete, and refuses the platform's own file.
   Ctrl-C, SIGTERM or SIGHUP stops a save and removes its unfinished file. Ctrl-C does so even if a
