@@ -16,13 +16,14 @@ pub const max_poses = 1_000_000_000_000_000_000
 
 pub const axis_count = 6
 
-pub table Axis | is_angle: Bool | unit: Str {
-  x            | false          | "mm"
-  y            | false          | "mm"
-  z            | false          | "mm"
-  roll         | true           | "deg"
-  pitch        | true           | "deg"
-  yaw          | true           | "deg"
+// No value of an axis is farther from 0 than its reach.
+pub table Axis | is_angle: Bool | unit: Str | reach: Int {
+  x            | false          | "mm"      | max_length
+  y            | false          | "mm"      | max_length
+  z            | false          | "mm"      | max_length
+  roll         | true           | "deg"     | trig.half_turn
+  pitch        | true           | "deg"     | trig.half_turn
+  yaw          | true           | "deg"     | trig.half_turn
 }
 
 type Value = Int where -max_length <= it <= max_length
@@ -36,6 +37,15 @@ pub type Point = [Index; axis_count]
 
 // A value for each axis.
 pub type Pose = [Int; axis_count]
+
+// The values that some poses span along each axis.
+pub type Spans = [Interval; axis_count]
+
+pub inline fn are_in_reach(spans: Spans) -> Bool {
+  every axis in 0..axis_count {
+    -Axis.all[axis].reach <= spans[axis].low <= spans[axis].high <= Axis.all[axis].reach
+  }
+}
 
 // The evenly spaced values that the grid has along one axis.
 pub type Range { pub readonly start: Value, pub readonly step: Step, pub readonly last: Index }
@@ -188,6 +198,8 @@ pub spec fn Grid.covers(self, box: PoseBox, axis: Axis, value: Fraction) -> Bool
 // The indexes that a box has along one axis, including both ends.
 pub data Side { first: Index, last: Index }
 
+pub fn Side.only(index: Index) -> Side { Side { first: index, last: index } }
+
 pub inline fn Side.size(self) -> Int { Int(@last) - Int(@first) + 1 }
 
 // The first half has the lower values, and any odd one out.
@@ -201,6 +213,24 @@ pub inline fn Side.halves(self) -> (Side, Side) {
 pub data PoseBox { sides: [Side; axis_count] }
 
 pub inline fn PoseBox.side(self, axis: Axis) -> Side { @sides[Int(axis)] }
+
+pub fn PoseBox.only(point: Point) -> PoseBox {
+  var sides = [Side.only(0); axis_count]
+  for axis, index in point { sides[axis] = Side.only(index) }
+  PoseBox { sides }
+}
+
+pub fn PoseBox.first_point(self) -> Point {
+  var point: Point = [0; axis_count]
+  for axis, side in @sides { point[axis] = side.first }
+  point
+}
+
+pub inline fn PoseBox.with_side(self, axis: Axis, side: Side) -> PoseBox {
+  var sides = @sides
+  sides[Int(axis)] = side
+  PoseBox { sides }
+}
 
 pub fn PoseBox.has(self, point: Point) -> Bool {
   claim result == (@times_covered(point) == 1)

@@ -68,7 +68,7 @@ pub fn Mapper.new(platform: Platform, grid: Grid, resolution: Resolution = 1) ->
     step = grid.range(axis).step
 
     // These are in 57,296ths of a length's unit, as there are that many angle units in a radian.
-    step_lengths[Int(axis)] = step * if axis.is_angle { radius } else { 57_296 }
+    step_lengths[Int(axis)] = step * if axis.is_angle { radius } else { trig.radian }
   }
 
   Mapper { platform, grid, resolution, step_lengths, leg_lanes: LegLanes(platform) }

@@ -1,8 +1,10 @@
 // What the tests share: sample platforms and grids, and lengths worked out in the textbook way.
 import random
-import ./grid { Axis, Grid, Point, PoseBox, Range, Thousandths, max_length, value_text }
+import ./grid { Axis, Grid, Point, PoseBox, Range, Side, Thousandths, max_length, value_text }
+import ./interval { Interval }
 import ./mapper { Mapper, MarkedBox }
-import ./platform { Leg, Platform }
+import ./platform { Attitude, Leg, Limit, Platform, VectorBounds, squared_length }
+import ./trig { Turn }
 
 pub const trainer_json: [u8] = embed "../examples/trainer.json"
 
@@ -48,6 +50,60 @@ pub fn is_too_short(leg: Leg, pose: [Int], margin: F64) -> Bool {
 
 pub fn is_too_long(leg: Leg, pose: [Int], margin: F64) -> Bool {
   length(leg, pose) > F64(leg.longest.units) / 1000.0 + margin
+}
+
+// Returns the limits, from the lowest, that the program's bounds at one pose show to be passed.
+// With `or_in_doubt`, it adds those that they don't show to be kept.
+pub fn limits_at(platform: Platform, pose: [Int], or_in_doubt: Bool = false) -> List<Limit> {
+  [x, y, z, roll, pitch, yaw] = pose.map(value => Interval.exactly(value)) else panic("six values")
+  attitude = Attitude { roll: Turn.over(roll), pitch: Turn.over(pitch), yaw: Turn.over(yaw) }
+  if [x, y, z].any(span => span.low.abs() > max_length) { panic("no pose is that far") }
+  var limits = List<Limit>()
+  for index, leg in platform.legs {
+    Interval { low, high } = squared_length(leg.offset(attitude), VectorBounds { x, y, z })
+    (short, long) = if or_in_doubt { (low, high) } else { (high, low) }
+    if short < leg.shortest.units.pow(2) { limits.push(Limit { leg: u8(index), stop: :too_short }) }
+    if long > leg.longest.units.pow(2) { limits.push(Limit { leg: u8(index), stop: :too_long }) }
+  }
+
+  limits
+}
+
+pub fn lowest(limits: [Limit]) -> Limit? {
+  limits.min_by(limit => (limit.leg, limit.stop is :too_long))
+}
+
+// Returns any box of the grid that has just one value along each of the `single` axes.
+pub fn random_box(edit rng: random.Rng, mapped: Grid, single: [Axis]) -> PoseBox {
+  var box = mapped.whole()
+  for axis, edit side in box.sides {
+    a = i32(rng.below(side.size()))
+    b = if single.has(Axis.all[axis]) { a } else { i32(rng.below(side.size())) }
+    side = Side { first: min(a, b), last: max(a, b) }
+  }
+
+  box
+}
+
+// Returns a platform a few millimeters across, and a grid that usually crosses its envelope. A test
+// can try each thousandth of a way, and there are many ties and doubts.
+pub fn tiny_case(seed: u64) -> (Platform, Grid) {
+  var rng = random.new(seed), platform = random_platform(edit rng)
+  for edit leg in platform.legs {
+    for edit coordinate in leg.base { coordinate = Thousandths.units(coordinate.units / 1000) }
+    for edit coordinate in leg.cabin { coordinate = Thousandths.units(coordinate.units / 1000) }
+    leg.shortest = Thousandths.units(leg.shortest.units / 1000)
+    leg.longest = Thousandths.units(leg.longest.units / 1000)
+  }
+
+  var ranges = [Range.only(0); 6]
+  for axis in Axis.all {
+    reach = if axis.is_angle { 12_000 } else { 300 }
+    (start, steps, step) = (-rng.below(reach), rng.below(4), 1 + rng.below(reach / 2))
+    ranges[Int(axis)] = Range.of(start, start + steps * step, step) else panic("that's a range")
+  }
+
+  (platform, Grid(ranges))
 }
 
 // Makes a grid from each axis's start, end and step, in whole millimeters and degrees.

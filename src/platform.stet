@@ -7,7 +7,7 @@ part exact_legs, proofs/platform
 
 import json { Json }
 import ./fraction { Fraction }
-import ./grid { Pose, Thousandths }
+import ./grid { Pose, Spans, Thousandths, axis_count }
 import ./interval { Interval, one }
 import ./trig { ExactTurn, Turn }
 
@@ -35,6 +35,10 @@ pub type Stop = too_short | too_long
 
 // One end of one leg's travel.
 pub data Limit { leg: LegIndex, stop: Stop }
+
+// Every limit, from the lowest. That's the order in which they win a tie.
+pub const limits =
+  List.filled_by(2 * leg_count, rank => Limit { leg: u8(rank / 2), stop: Stop.all[rank % 2] })
 
 // Returns the first limit that's certainly exceeded at a pose, which needn't be on any grid.
 pub fn Platform.exceeded_limit(self, pose: Pose) -> Limit? {
@@ -119,6 +123,51 @@ pub inline fn Leg.fit(self, offset: VectorBounds, position: VectorBounds) -> Fit
   if square.low > most { return :too_long }
   if least <= square.low and square.high <= most { :within } else { :undecided }
 }
+
+// Bounds the square of the leg's length, over poses that needn't be on any grid.
+pub fn Leg.square_over(self, spans: Spans) -> Interval {
+  require grid.are_in_reach(spans)
+
+  squared_length(@offset(attitude_over(spans)), position_over(spans))
+}
+
+inline fn position_over(spans: Spans) -> VectorBounds {
+  VectorBounds { x: spans[0], y: spans[1], z: spans[2] }
+}
+
+inline fn attitude_over(spans: Spans) -> Attitude {
+  Attitude { roll: Turn.over(spans[3]), pitch: Turn.over(spans[4]), yaw: Turn.over(spans[5]) }
+}
+
+// The most that a squared length can be past a limit's square. The limit is kept unless it's
+// above 0.
+pub inline fn Leg.most_past(self, stop: Stop, square: Interval) -> Int {
+  match stop {
+    :too_short => @shortest.units * @shortest.units - square.low
+    :too_long => square.high - @longest.units * @longest.units
+  }
+}
+
+// The least that it can be. The limit is certainly passed if this is above 0.
+pub inline fn Leg.least_past(self, stop: Stop, square: Interval) -> Int {
+  match stop {
+    :too_short => @shortest.units * @shortest.units - square.high
+    :too_long => square.low - @longest.units * @longest.units
+  }
+}
+
+// Returns about how far the cabin's mount can move as each axis changes by `trig.radian`. For a
+// turn, that's the mount's distance from the line that it turns around, which may be 0.
+pub fn Leg.levers(self, spans: Spans) -> [Int; axis_count] {
+  attitude = attitude_over(spans)
+  (x, y, z) = (exactly(@cabin[0]), exactly(@cabin[1]), exactly(@cabin[2]))
+  (rolled_y, rolled_z) = rotated(y, z, attitude.roll)
+  (_, pitched_x) = rotated(rolled_z, x, attitude.pitch)
+  slide = trig.radian
+  [slide, slide, slide, radius(y, z), radius(rolled_z, x), radius(pitched_x, rolled_y)]
+}
+
+fn radius(u: Interval, v: Interval) -> Int { u.squared().plus(v.squared()).high.isqrt() }
 
 pub inline fn squared_length(offset: VectorBounds, position: VectorBounds) -> Interval {
   proved require offset.is_within(max_offset), position.is_within(grid.max_length)

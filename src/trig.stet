@@ -6,6 +6,7 @@ import ./interval { Interval, one }
 
 const quarter_turn = 90_000
 pub const half_turn = 2 * quarter_turn
+pub const radian = 57_296
 
 // The sine of each angle from 0 to a quarter turn, to the nearest step of the fixed point. The
 // build checks that they never fall, which keeps a part's bounds within its whole's.
