@@ -239,9 +239,15 @@ pub fn PoseBox.has(self, point: Point) -> Bool {
 }
 
 // Says whether `part` has at least one pose, and none that this box lacks.
-pub spec fn PoseBox.includes(self, part: PoseBox) -> Bool {
+pub fn PoseBox.includes(self, part: PoseBox) -> Bool {
   every axis in 0..axis_count {
     @sides[axis].first <= part.sides[axis].first <= part.sides[axis].last <= @sides[axis].last
+  }
+}
+
+pub inline fn PoseBox.overlaps(self, other: PoseBox) -> Bool {
+  every axis in 0..axis_count {
+    @sides[axis].first <= other.sides[axis].last and other.sides[axis].first <= @sides[axis].last
   }
 }
 

@@ -137,3 +137,29 @@ test "looking up a pose finds the box that the whole map has" (
   if each(false, true) { rng.shuffle(edit wanted) }
   expect mapper.boxes_at(wanted.map(pair => pair.0)) == wanted.map(pair => pair.1)
 }
+
+test "a region has the worst verdict of its poses, and the lowest limit of their boxes" (
+  seed: u64,
+  resolution: SmallResolution,
+) {
+  (platform, grid) = each(
+    model.random_case(seed),
+    model.random_block_case(seed, max_poses: 5000),
+    model.extreme_block_case(seed, max_poses: 1000),
+  )
+  mapper = Mapper(platform, grid, resolution)
+  var verdicts = Map<Point, Verdict>(), rng = random.new(seed)
+  for marked in mapper.all_boxes() {
+    for point in model.points_in(marked.box) { verdicts[point] = marked.verdict }
+  }
+
+  regions = List.filled_by(10, _ => model.random_box(edit rng, grid, []))
+  for i, found in mapper.verdicts_over(regions) {
+    own = model.points_in(regions[i]).map(point => verdicts[point])
+    limits = own.filter_map(verdict => if verdict is :impossible(limit) { limit } else { none })
+    expect own.has(found)
+    expect (found is :impossible(_)) == not limits.is_empty()
+    expect (found is :reachable) == own.all(verdict => verdict is :reachable)
+    expect mapper.lowest_limit_in(regions[i]) == model.lowest(limits)
+  }
+}

@@ -36,9 +36,14 @@ pub type Stop = too_short | too_long
 // One end of one leg's travel.
 pub data Limit { leg: LegIndex, stop: Stop }
 
+pub const limit_count = 2 * leg_count
+
 // Every limit, from the lowest. That's the order in which they win a tie.
 pub const limits =
-  List.filled_by(2 * leg_count, rank => Limit { leg: u8(rank / 2), stop: Stop.all[rank % 2] })
+  List.filled_by(limit_count, rank => Limit { leg: u8(rank / 2), stop: Stop.all[rank % 2] })
+
+// Its position among `limits`.
+pub fn Limit.rank(self) -> Int { 2 * Int(@leg) + Int(@stop) }
 
 // Returns the first limit that's certainly exceeded at a pose, which needn't be on any grid.
 pub fn Platform.exceeded_limit(self, pose: Pose) -> Limit? {
