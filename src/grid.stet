@@ -35,9 +35,6 @@ pub type Index = i32 where 0 <= it <= 2 * max_length
 // One pose of the grid, with an index for each axis.
 pub type Point = [Index; axis_count]
 
-// A value for each axis.
-pub type Pose = [Int; axis_count]
-
 // The values that some poses span along each axis.
 pub type Spans = [Interval; axis_count]
 
@@ -94,6 +91,12 @@ pub fn value_text(value: Int) -> Text {
   }
 
   text
+}
+
+// As in roll=-10:10, or roll=5 if the span has one value.
+pub fn span_text(axis: Axis, span: Interval) -> Text {
+  first = "{axis.name}={value_text(span.low)}"
+  if span.low == span.high { first } else { "{first}:{value_text(span.high)}" }
 }
 
 pub fn parse_value(text: Str) -> Int? { Thousandths.read(text)?.units }
@@ -179,10 +182,13 @@ pub fn Grid.whole(self) -> PoseBox {
   PoseBox { sides }
 }
 
-pub fn Grid.pose(self, point: Point) -> Pose {
-  var pose = [0; axis_count]
-  for axis, range in @ranges { pose[axis] = range.value(point[axis]) }
-  pose
+// The one pose at the middle of each range.
+pub fn Grid.middle(self) -> PoseBox {
+  claim @has(result)
+
+  var point: Point = [0; axis_count]
+  for axis, range in @ranges { point[axis] = range.last / 2 }
+  PoseBox.only(point)
 }
 
 // Returns the values that a box spans along an axis.

@@ -36,7 +36,8 @@ test "a grid counts its poses, and its whole box spans its ranges" {
   grid = Grid([range(-10, 20, 10), fixed, fixed, fixed, range(0, 4, 1), fixed])
   expect grid.pose_count == 20 and grid.whole().pose_count() == 20
   expect grid.span(grid.whole(), :x) == Interval { low: -10, high: 20 }
-  expect grid.pose([1, 0, 0, 0, 3, 0]) == [0, 0, 0, 0, 3, 0]
+  pose = PoseBox.only([1, 0, 0, 0, 3, 0])
+  expect Axis.all.map(axis => grid.span(pose, axis).low) == [0, 0, 0, 0, 3, 0]
 }
 
 test "an angle can't pass half a turn" {

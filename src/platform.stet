@@ -7,7 +7,7 @@ part exact_legs, proofs/platform
 
 import json { Json }
 import ./fraction { Fraction }
-import ./grid { Pose, Spans, Thousandths, axis_count }
+import ./grid { Spans, Thousandths, axis_count }
 import ./interval { Interval, one }
 import ./trig { ExactTurn, Turn }
 
@@ -45,23 +45,8 @@ pub const limits =
 // Its position among `limits`.
 pub fn Limit.rank(self) -> Int { 2 * Int(@leg) + Int(@stop) }
 
-// Returns the first limit that's certainly exceeded at a pose, which needn't be on any grid.
-pub fn Platform.exceeded_limit(self, pose: Pose) -> Limit? {
-  require every axis in 0..3 { -grid.max_length <= pose[axis] <= grid.max_length }
-
-  [x, y, z, roll, pitch, yaw] =
-    pose.map(value => Interval.exactly(value)) else panic("a pose has six values")
-  attitude = Attitude { roll: Turn.over(roll), pitch: Turn.over(pitch), yaw: Turn.over(yaw) }
-  for index, leg in @legs {
-    match leg.fit(leg.offset(attitude), VectorBounds { x, y, z }) {
-      :too_short => return Limit { leg: u8(index), stop: :too_short }
-      :too_long => return Limit { leg: u8(index), stop: :too_long }
-      :within | :undecided => {}
-    }
-  }
-
-  none
-}
+// As in 3+, for leg 3 too long.
+pub fn Limit.label(self) -> Text { "{@leg + 1}{if @stop is :too_long { "+" } else { "-" }}" }
 
 // Bounds on each coordinate of a vector, in thousandths of a millimeter.
 pub data VectorBounds { x: Interval, y: Interval, z: Interval }

@@ -67,17 +67,6 @@ test upright_fit {
   2001, 3000  => :too_long
 }
 
-test "it names the first limit that a pose exceeds" {
-  trainer = model.trainer()
-  expect trainer.exceeded_limit([0, 0, 582_000, 0, 0, 0]) is none
-  expect trainer.exceeded_limit([0, 0, 583_000, 0, 0, 0]) == Limit { leg: 0, stop: :too_long }
-
-  // A positive pitch lowers the cabin's +x side, where legs 1 and 6 are, and lifts legs 3 and 4.
-  expect trainer.exceeded_limit([0, 0, -500_000, 0, 10_000, 0])
-    == Limit { leg: 0, stop: :too_short }
-  expect trainer.exceeded_limit([0, 0, 500_000, 0, 10_000, 0]) == Limit { leg: 2, stop: :too_long }
-}
-
 fn refusal(from: Str, to: Str) -> Text {
   _ = Platform.parse(model.trainer_json.replace(from, to)) catch e { return "{e}" }
   "accepted"

@@ -1,8 +1,9 @@
 // Draws flat slices through the map, and finds the leg that limits each part of their edges.
 import parallel
-import ./grid { Axis, Grid, Index, Point, Pose, Range }
+import ./grid { Axis, Grid, Index, PoseBox, Range, Side }
 import ./mapper { Mapper, Verdict }
-import ./platform { Limit, Platform }
+import ./platform { Limit }
+import ./way { Way }
 
 // A range with more poses than this is sampled, so that the picture fits a terminal.
 const max_samples = 41
@@ -10,16 +11,14 @@ const max_samples = 41
 pub const legend =
   "## reachable   . impossible   ?? uncertain   3+ leg 3 too long   3- leg 3 too short\n"
 
-// The plane through `anchor` along two axes.
-pub data Slice { across: Axis, up: Axis, anchor: Point } where across != up
+// A plane along two axes. Each cell stands for every combination of the other sides of `held`.
+pub data Slice { across: Axis, up: Axis, held: PoseBox } where across != up
 
 // Every other axis is held at the middle of its range.
 pub fn Slice.through_middle(mapped: Grid, across: Axis, up: Axis) -> Slice {
   require across != up
 
-  var anchor: Point = [0; grid.axis_count]
-  for axis in Axis.all { anchor[Int(axis)] = mapped.range(axis).last / 2 }
-  Slice { across, up, anchor }
+  Slice { across, up, held: mapped.middle() }
 }
 
 // Returns the usual views that this grid has room for, or else one along its first varying axes.
@@ -35,10 +34,10 @@ pub fn default_slices(mapped: Grid) -> List<Slice> {
   planes.map(((across, up)) => Slice.through_middle(mapped, across, up))
 }
 
-// One sampled pose, and what the map says of it.
-data Sample { pose: Pose, verdict: Verdict }
+// The poses that a cell stands for, and what the map says of them.
+data Sample { poses: PoseBox, verdict: Verdict }
 
-// An edge is an impossible pose beside one that isn't.
+// An edge is an impossible cell beside one that isn't.
 type Cell = reachable | uncertain | impossible | edge(Limit)
 
 pub fn Slice.draw(self, mapper: Mapper) -> Text {
@@ -59,7 +58,7 @@ pub fn Slice.draw(self, mapper: Mapper) -> Text {
 fn Slice.title(self, mapped: Grid) -> Text {
   held = Axis.all
     .filter(axis => axis != @across and axis != @up)
-    .map(axis => "{axis.name}={grid.value_text(mapped.pose(@anchor)[Int(axis)])}")
+    .map(axis => grid.span_text(axis, mapped.span(@held, axis)))
   "{heading(mapped, @across)} across, {heading(mapped, @up)} up, at {held.join(" ")}\n"
 }
 
@@ -81,8 +80,7 @@ fn symbol(cell: Cell) -> Text {
     :reachable => "##"
     :uncertain => "??"
     :impossible => " ."
-    :edge(Limit { leg, stop: :too_long }) => "{leg + 1}+"
-    :edge(Limit { leg, stop: :too_short }) => "{leg + 1}-"
+    :edge(limit) => limit.label()
   }
 }
 
@@ -90,24 +88,17 @@ fn symbol(cell: Cell) -> Text {
 fn Slice.cells(self, mapper: Mapper) -> List<List<Cell>> {
   samples = @samples(mapper)
   parallel.filled_by(samples.size, row => {
-    List.filled_by(samples[row].size, column => cell_at(mapper.platform, samples, row, column))
+    List.filled_by(samples[row].size, column => @cell_at(mapper, samples, row, column))
   })
 }
 
 fn Slice.samples(self, mapper: Mapper) -> List<List<Sample>> {
   columns = sampled_indexes(mapper.grid.range(@across))
   parallel.map(sampled_indexes(mapper.grid.range(@up)), row => {
-    points = columns.map(column => {
-      var point = @anchor
-      (point[Int(@across)], point[Int(@up)]) = (column, row)
-      point
-    })
-
-    boxes = mapper.boxes_at(points)
-    List.filled_by(points.size, i => Sample {
-      pose: mapper.grid.pose(points[i]),
-      verdict: boxes[i].verdict,
-    })
+    line = @held.with_side(@up, Side.only(row))
+    regions = columns.map(column => line.with_side(@across, Side.only(column)))
+    verdicts = mapper.verdicts_over(regions)
+    List.filled_by(regions.size, i => Sample { poses: regions[i], verdict: verdicts[i] })
   })
 }
 
@@ -121,53 +112,37 @@ fn sampled_indexes(range: Range) -> List<Index> {
 // Each is a step in rows and in columns: left, right, down and up.
 const directions = [(0, -1), (0, 1), (-1, 0), (1, 0)]
 
-fn cell_at(platform: Platform, samples: [List<Sample>], row: Int, column: Int) -> Cell {
+fn Slice.cell_at(self, mapper: Mapper, samples: [List<Sample>], row: Int, column: Int) -> Cell {
   sample = samples[row][column]
-  own_limit = match sample.verdict {
+  match sample.verdict {
     :reachable => return :reachable
     :uncertain => return :uncertain
-    :impossible(limit) => limit
+    :impossible(_) => {}
   }
 
-  // A coarse map's uncertain poses may be far out of reach, so the cabin has to start from the
-  // nearest pose that isn't. If there's none, all that's known is a limit that's passed here.
-  var cell = Cell.impossible, nearest = max_samples
+  // A coarse map's uncertain cells may be far out of reach, so the cabin has to start from the
+  // nearest cell that isn't. If there's none, all that's known is a limit that's passed here.
+  var is_edge = false, approach: Way? = none, nearest = max_samples
   for (dy, dx) in directions {
+    axis = if dy == 0 { @across } else { @up }
+    to = mapper.grid.span(sample.poses, axis).low
     for distance in 1..nearest {
       start = samples.get(row + distance * dy)?.get(column + distance * dx) else break
       if start.verdict is :impossible(_) { break }
-      if platform.exceeded_limit(start.pose) is none {
-        (cell, nearest) = (:edge(first_limit(platform, start.pose, sample.pose)), distance)
+      is_edge = true
+      way = Way(mapper.platform, mapper.grid, start.poses, axis, to)
+      if start.verdict is :reachable or way.limit_at_start() is none {
+        (approach, nearest) = (way, distance)
         break
       }
-
-      if cell is :impossible { cell = :edge(own_limit) }
     }
   }
 
-  cell
-}
-
-// Returns the limit that stops the cabin as it moves along one axis to an impossible pose. The legs
-// may fit again beyond that limit, so this maps the whole way, in steps of a thousandth.
-fn first_limit(platform: Platform, from: Pose, to: Pose) -> Limit {
-  require platform.exceeded_limit(from) is none
-
-  var ranges = [Range.only(0); grid.axis_count]
-  for axis, edit range in ranges {
-    (low, high) = (min(from[axis], to[axis]), max(from[axis], to[axis]))
-    range = Range.of(low, high, 1) else panic("both poses are on a grid")
+  if not is_edge { return :impossible }
+  limit = match approach {
+    some(way) => way.halt(:lets_by)?.limit
+    none => mapper.lowest_limit_in(sample.poses)
   }
 
-  way = Mapper(platform, Grid(ranges) catch _ { panic("the way is a line within a grid") })
-  boxes = way.plain_work_on(way.whole(), Int.max_value()).marked
-  blocked = boxes.filter(marked => marked.verdict is :impossible(_))
-  nearest = blocked[if from < to { 0 } else { blocked.size - 1 }].box
-  var stopped_at = from
-  for axis, edit value in stopped_at {
-    span = way.grid.span(nearest, Axis.all[axis])
-    value = value.clamp(span.low, span.high)
-  }
-
-  platform.exceeded_limit(stopped_at) else panic("that pose is in an impossible box")
+  :edge(limit else panic("an impossible cell has a pose that's past a limit"))
 }

@@ -1,7 +1,7 @@
 import random
-import ./mapper { Resolution }
+import ./mapper { MarkedBox, Resolution }
 import ./model
-import ./platform { Leg }
+import ./platform { Leg, Platform }
 
 fn random_slice(mapped: Grid, across: Axis, up: Axis) -> Slice {
   Slice.through_middle(mapped, across, if up == across { Axis.all[(Int(up) + 1) % 6] } else { up })
@@ -23,7 +23,7 @@ test "each cell shows the map's verdict, and is an edge just where one should be
   for row, line in cells {
     expect line.size == Int(mapped.range(slice.across).last) + 1
     for column, cell in line {
-      var point = copy slice.anchor
+      var point = slice.held.first_point()
       (point[Int(slice.across)], point[Int(slice.up)]) = (i32(column), i32(row))
       [marked] = boxes.filter(each_box => each_box.box.has(point)) else panic("one box has it")
       neighbors = [(-1, 0), (1, 0), (0, -1), (0, 1)].filter_map(
@@ -37,6 +37,11 @@ test "each cell shows the map's verdict, and is an edge just where one should be
       }
     }
   }
+}
+
+fn Sample.pose(self, mapped: Grid) -> List<Int> {
+  [point] = model.points_in(@poses) else panic("each axis is held at one value")
+  model.pose_at(mapped, point)
 }
 
 // Rounding can hide whether a leg is past a limit, if it's within this many millimeters of it.
@@ -58,8 +63,8 @@ fn limits_passed(platform: Platform, pose: [Int], margin: F64) -> List<Limit> {
 }
 
 // Walks along one axis until a limit is clearly passed. Returns each that may have been the first.
-fn first_limits_passed(platform: Platform, from: Pose, to: Pose) -> List<Limit> {
-  var limits = List<Limit>(), pose = from
+fn first_limits_passed(platform: Platform, from: [Int], to: [Int]) -> List<Limit> {
+  var limits = List<Limit>(), pose = copy from
   loop {
     for limit in limits_passed(platform, pose, -model.float_error) { limits.push_unique(limit) }
     if pose == to or not limits_passed(platform, pose, rounding).is_empty() { return limits }
@@ -77,7 +82,7 @@ fn first_limits_passed(platform: Platform, from: Pose, to: Pose) -> List<Limit> 
 }
 
 // Returns how many millimeters a leg is from its nearer limit.
-fn room_to_move(leg: Leg, pose: Pose) -> F64 {
+fn room_to_move(leg: Leg, pose: [Int]) -> F64 {
   length = model.length(leg, pose)
   min(length - F64(leg.shortest.units) / 1000.0, F64(leg.longest.units) / 1000.0 - length)
 }
@@ -113,7 +118,8 @@ test "each edge names the first limit that's passed on the way from its neighbor
       )
       inside = neighbors.first_where(neighbor => neighbor.verdict is not :impossible(_))
         else panic("it's an edge")
-      expect first_limits_passed(mapper.platform, inside.pose, samples[row][column].pose).has(limit)
+      (from, to) = (inside.pose(mapper.grid), samples[row][column].pose(mapper.grid))
+      expect first_limits_passed(mapper.platform, from, to).has(limit)
     }
   }
 }
@@ -121,7 +127,7 @@ test "each edge names the first limit that's passed on the way from its neighbor
 // Returns the limits that stop the cabin as it comes to a cell from each side, out of the poses
 // that a fine map allows and through those that only a coarse one does.
 fn limits_on_the_way(
-  platform: Platform,
+  mapper: Mapper,
   coarse: [List<Sample>],
   fine: [List<Sample>],
   row: Int,
@@ -132,7 +138,8 @@ fn limits_on_the_way(
     var y = row + dy, x = column + dx
     while coarse.get(y)?.get(x)?.verdict is some(:reachable | :uncertain) {
       if fine[y][x].verdict is not :impossible(_) {
-        limits += first_limits_passed(platform, fine[y][x].pose, fine[row][column].pose)
+        (from, to) = (fine[y][x].pose(mapper.grid), fine[row][column].pose(mapper.grid))
+        limits += first_limits_passed(mapper.platform, from, to)
         break
       }
 
@@ -154,9 +161,10 @@ test "a coarse edge names a limit that stops the cabin, or else one that's passe
   for row, line in slice.cells(mapper) {
     for column, cell in line {
       :edge(limit) = cell else continue
-      stopping = limits_on_the_way(mapper.platform, coarse, fine, row, column)
+      stopping = limits_on_the_way(mapper, coarse, fine, row, column)
       if stopping.is_empty() {
-        expect limits_passed(mapper.platform, fine[row][column].pose, -model.float_error).has(limit)
+        pose = fine[row][column].pose(mapper.grid)
+        expect limits_passed(mapper.platform, pose, -model.float_error).has(limit)
       } else {
         expect stopping.has(limit)
       }
@@ -190,6 +198,80 @@ test "a coarse map names the leg that stops the cabin, though it does so among u
   mapped = model.grid_of([(:x, -100, -100, 1), (:roll, 0, 60, 2)])
   cells = Slice.through_middle(mapped, :roll, :x).cells(Mapper(model.trainer(), mapped, each(1, 4)))
   expect cells[0].filter(cell => cell is :edge(_)) == [:edge(Limit { leg: 4, stop: :too_short })]
+}
+
+// Each pose that a cell stands for, with its box's verdict.
+type PlainCell = List<(List<Int>, Verdict)>
+
+fn Slice.plain_cells(self, mapper: Mapper) -> List<List<PlainCell>> {
+  (across, up) = (mapper.grid.whole().side(@across), mapper.grid.whole().side(@up))
+  shown = @held.with_side(@across, across).with_side(@up, up)
+  var cells = List.filled(up.size(), List.filled(across.size(), PlainCell()))
+  for MarkedBox { box, verdict } in mapper.plain_work_on(mapper.whole(), Int.max_value()).marked {
+    for point in model.points_in(box).filter(point => shown.has(point)) {
+      cells[point[Int(@up)]][point[Int(@across)]].push((model.pose_at(mapper.grid, point), verdict))
+    }
+  }
+
+  cells
+}
+
+fn named_limits(cell: PlainCell) -> List<Limit> {
+  cell.filter_map(((_, verdict)) => if verdict is :impossible(limit) { limit } else { none })
+}
+
+// Moves all of a cell's poses toward another's, a thousandth at a time, until one passes a limit.
+fn plain_first_limit(platform: Platform, from: PlainCell, to: PlainCell) -> Limit {
+  var poses = from.map(((pose, _)) => pose)
+  loop {
+    passed = poses.flat_map(pose => model.limits_at(platform, pose))
+    if model.lowest(passed) is some(limit) { return limit }
+    for i, edit pose in poses {
+      for axis, edit value in pose { value += (to[i].0[axis] - value).sign() }
+    }
+  }
+}
+
+fn plain_cell_at(platform: Platform, cells: [List<PlainCell>], row: Int, column: Int) -> Cell {
+  cell = cells[row][column]
+  if cell.all(((_, verdict)) => verdict is :reachable) { return :reachable }
+  own_limit = model.lowest(named_limits(cell)) else return :uncertain
+  var in_sight = List<(Int, PlainCell)>()
+  for (dy, dx) in [(0, -1), (0, 1), (-1, 0), (1, 0)] {
+    for distance in 1..=cells.size + cells[0].size {
+      other = cells.get(row + distance * dy)?.get(column + distance * dx) else break
+      if not named_limits(other).is_empty() { break }
+      in_sight.push((distance, other))
+    }
+  }
+
+  if in_sight.is_empty() { return :impossible }
+  in_sight.retain(
+    ((_, other)) => other.all(((pose, _)) => model.limits_at(platform, pose).is_empty())
+  )
+  (_, start) = in_sight.min_by(((distance, _)) => distance) else return :edge(own_limit)
+  :edge(plain_first_limit(platform, start, cell))
+}
+
+test "with held ranges, each cell is what trying all of its poses gives" (
+  seed: u64,
+  resolution: SmallResolution,
+  across: Axis,
+  up: Axis,
+) {
+  (platform, small) = model.tiny_case(seed)
+  var slice = random_slice(small, across, up), ranges = copy small.ranges, rng = random.new(seed)
+  for axis in [slice.across, slice.up] {
+    step = if axis.is_angle { 4000 } else { 150 }
+    ranges[Int(axis)] = Range.of(-step, 6 * step, step) else panic("that's a range")
+  }
+
+  mapper = Mapper(platform, Grid(ranges), resolution)
+  slice.held = model.random_box(edit rng, mapper.grid, [])
+  plain = slice.plain_cells(mapper)
+  for row, line in slice.cells(mapper) {
+    for column, cell in line { expect cell == plain_cell_at(platform, plain, row, column) }
+  }
 }
 
 test "a long range is sampled evenly, from end to end" {

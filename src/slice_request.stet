@@ -43,7 +43,8 @@ pub fn SliceRequest.slice(self, mapped: Grid) -> Slice {
 
   var requested = Slice.through_middle(mapped, @across, @up)
   for Hold { axis, value } in @holds {
-    requested.anchor[Int(axis)] = mapped.range(axis).index_of(value) else fail OffGrid { axis }
+    index = mapped.range(axis).index_of(value) else fail OffGrid { axis }
+    requested.held.sides[Int(axis)] = grid.Side.only(index)
   }
 
   requested

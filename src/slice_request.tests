@@ -15,6 +15,6 @@ test "a faulty request is refused" {
 test "an axis is held where it's asked to be, or else at its middle" {
   mapped = model.grid_of([(:roll, -10, 10, 5), (:yaw, 0, 30, 10)])
   expect request("z,x,roll=10").slice(mapped)
-    == Slice { across: :z, up: :x, anchor: [0, 0, 0, 4, 0, 1] }
+    == Slice { across: :z, up: :x, held: grid.PoseBox.only([0, 0, 0, 4, 0, 1]) }
   expect request(each("z,x,roll=7", "z,x,roll=15")).slice(mapped) fails OffGrid { axis: :roll }
 }

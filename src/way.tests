@@ -45,3 +45,17 @@ test "a leg that's too short at one pose and too long at another is named as too
   expect Way(model.trainer(), mapped, mapped.whole(), :x, 0).limit_at_start()
     == Limit { leg: 0, stop: :too_short }
 }
+
+fn trainer_limit_at(z: Int, pitch: Int) -> Limit? {
+  mapped = model.grid_of([(:z, z, z, 1), (:pitch, pitch, pitch, 1)])
+  Way(model.trainer(), mapped, mapped.whole(), :x, 0).limit_at_start()
+}
+
+test "it names the first limit that a pose exceeds" {
+  expect trainer_limit_at(582, 0) is none
+  expect trainer_limit_at(583, 0) == Limit { leg: 0, stop: :too_long }
+
+  // A positive pitch lowers the cabin's +x side, where legs 1 and 6 are, and lifts legs 3 and 4.
+  expect trainer_limit_at(-500, 10) == Limit { leg: 0, stop: :too_short }
+  expect trainer_limit_at(500, 10) == Limit { leg: 2, stop: :too_long }
+}
