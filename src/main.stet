@@ -26,7 +26,7 @@ data Options {
   roll: Range = Range.only(0),   // degrees around x
   pitch: Range = Range.only(0),  // degrees around y, after the roll
   yaw: Range = Range.only(0),    // degrees around z, after the pitch
-  slices: List<SliceRequest>,    // draw this slice, as in x,z or x,z,roll=10
+  slices: List<SliceRequest>,    // draw this slice, as in x,z or x,z,y=50,roll=-10:10
   resolution: Positive = 1,      // don't split a side of N poses or fewer
   boxes: cli.File?,              // save every box to this file, as CSV
   threads: Positive?,            // use at most N threads

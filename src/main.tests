@@ -61,6 +61,25 @@ test "it draws the slices that are asked for, and otherwise the usual ones" with
   })
 }
 
+test "a slice can hold its other axes over ranges" with scenarios {
+  with_tool(() => {
+    ranges = "--x -600:600:200 --z -200:200:100 --roll -10:10:5 --pitch -10:10:5"
+    expect run_command("trainer.json {ranges} --slice x,z,roll=-10:7")
+      == refused("--slice x,z,roll=-10:7 is off the grid, which has --roll -10:10:5")
+    expect run_command("trainer.json {ranges} --slice x,z,roll=5:5")
+      == run_command("trainer.json {ranges} --slice x,z,roll=5")
+
+    // The cabin fits at both ends of this range, but not at its middle.
+    expect run_command("trainer.json --z -4000:0:2000 --slice x,y,z=-4000:0").stdout.ends_with("""
+      x (mm) across, y (mm) up, at z=-4000:0 roll=0 pitch=0 yaw=0
+      0 | .
+        +--
+         0
+
+      """)
+  })
+}
+
 test "it saves every box" with scenarios {
   with_tool(() => {
     arguments = "trainer.json --z -1000:999.5:0.5 --yaw -0.25 --resolution 500"
