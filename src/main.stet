@@ -7,6 +7,7 @@ import io
 import system
 import ./block
 import ./grid { Grid, Range }
+import ./holds { OffGrid }
 import ./mapper { Mapper }
 import ./platform { Platform }
 import ./saving
@@ -14,6 +15,8 @@ import ./slice { Slice }
 import ./slice_request { SliceRequest }
 import ./survey
 import ./tally { Tally }
+import ./travel { Travel }
+import ./travel_request { TravelRequest }
 
 type Positive = Int where it >= 1
 
@@ -27,6 +30,7 @@ data Options {
   pitch: Range = Range.only(0),  // degrees around y, after the roll
   yaw: Range = Range.only(0),    // degrees around z, after the pitch
   slices: List<SliceRequest>,    // draw this slice, as in x,z or x,z,y=50,roll=-10:10
+  travels: List<TravelRequest>,  // show how far these axes can move, as in x,z or x,z,roll=-10:10
   resolution: Positive = 1,      // don't split a side of N poses or fewer
   boxes: cli.File?,              // save every box to this file, as CSV
   threads: Positive?,            // use at most N threads
@@ -40,7 +44,8 @@ Options is cli.Cli {
   roll as "--roll RANGE",
   pitch as "--pitch RANGE",
   yaw as "--yaw RANGE",
-  slices as "--slice AXES"
+  slices as "--slice AXES",
+  travels as "--travel AXES"
 }
 
 // The ways that a run can fail, with any message for the user.
@@ -55,13 +60,21 @@ fn read_grid(options: Options) -> Grid {
   }
 }
 
-fn read_slices(requests: [SliceRequest], grid: Grid) -> List<Slice> {
-  if requests.is_empty() { return slice.default_slices(grid) }
-  requests.map(request => request.slice(grid) catch e {
-    fail Failure.bad_input(
-      "--slice {request} is off the grid, which has --{e.axis.name} {grid.range(e.axis)}"
-    )
+fn read_slices(options: Options, grid: Grid) -> List<Slice> {
+  if options.slices.is_empty() and options.travels.is_empty() { return slice.default_slices(grid) }
+  options.slices.map(request => request.slice(grid) catch e {
+    fail off_grid("--slice {request}", e, grid)
   })
+}
+
+fn read_travels(options: Options, grid: Grid) -> List<Travel> {
+  options.travels.map(request => request.travel(grid) catch e {
+    fail off_grid("--travel {request}", e, grid)
+  })
+}
+
+fn off_grid(option: Str, fault: OffGrid, grid: Grid) -> Failure {
+  :bad_input("{option} is off the grid, which has --{fault.axis.name} {grid.range(fault.axis)}")
 }
 
 fn read_platform(options: Options) -> Platform {
@@ -92,13 +105,15 @@ fn map_grid(mapper: Mapper, options: Options) -> Tally {
 
 fn run(options: Options) {
   grid = read_grid(options)
-  slices = read_slices(options.slices, grid)
+  slices = read_slices(options, grid)
+  travels = read_travels(options, grid)
   mapper = Mapper(read_platform(options), grid, options.resolution)
   if options.threads is some(threads) { cores.at_most(threads) }
   tally = map_grid(mapper, options)
   if tally.total().poses != grid.pose_count { panic("the boxes don't add up to the grid") }
   pictures = slices.map(view => "\n{view.draw(mapper)}").join("")
-  io.with_stdout(print => print("{tally.table()}\n{slice.legend}{pictures}")) catch e {
+  tables = travels.map(travel => "\n{travel.table(mapper.platform, grid)}").join("")
+  io.with_stdout(print => print("{tally.table()}\n{slice.legend}{pictures}{tables}")) catch e {
     fail Failure.write_failed("the output is incomplete: {e.text()}")
   }
 }

@@ -169,10 +169,34 @@ test "bad input is refused" with scenarios {
       == refused("--slice x,y,z=3 is off the grid, which has --z 0:10:5")
     expect run_command("trainer.json --slice x,y,z=-9223372036854775.808")
       == refused("--slice x,y,z=-9223372036854775.808 is off the grid, which has --z 0")
-    for option in ["--x 0:10:3", "--slice x", "--threads 0", "--resolution 0"] {
+    for option in ["--x 0:10:3", "--slice x", "--travel x,x", "--threads 0", "--resolution 0"] {
       result = run_command("trainer.json {option}")
       expect result.exit_code == 2 and result.stderr.contains(option.cut(' ').0)
     }
+  })
+}
+
+test "a bad request is refused before anything is printed or saved" with scenarios {
+  option = each(
+    "--slice x,z,roll=10:-10",
+    "--slice x,z,roll=-10:7",
+    "--travel x,roll,roll=-10:10",
+    "--travel roll,roll=7",
+  )
+  with_tool(() => {
+    result = run_command("trainer.json --roll -10:10:5 --boxes boxes.csv {option}")
+    expect result.exit_code == 2 and result.stderr.contains(option.cut(' ').0)
+    expect result.stdout == "" and read_file("boxes.csv") is none
+  })
+}
+
+test "held ranges and travel change neither the counts nor the saved boxes" with scenarios {
+  with_tool(() => {
+    arguments = "trainer.json --x -900:900:100 --roll -10:10:5"
+    plain = run_command("{arguments} --boxes plain.csv")
+    held = run_command("{arguments} --boxes held.csv --slice x,z,roll=-10:10 --travel x,roll=0:10")
+    expect held.stdout.lines()[..7] == plain.stdout.lines()[..7]
+    expect read_file("held.csv") == read_file("plain.csv")
   })
 }
 

@@ -1,0 +1,84 @@
+import random
+import ./grid { Range }
+import ./model
+import ./platform { Leg }
+
+fn rows(platform: Platform, mapped: Grid, axis: Axis) -> List<Text> {
+  table = Travel { axes: [axis], start: mapped.whole() }.table(platform, mapped)
+  table.lines()[1..].map(line => "{line}")
+}
+
+fn Limit.is_about_passed(self, platform: Platform, pose: [Int]) -> Bool {
+  match @stop {
+    :too_short => model.is_too_short(platform.legs[@leg], pose, -0.01)
+    :too_long => model.is_too_long(platform.legs[@leg], pose, -0.01)
+  }
+}
+
+test "the true lengths keep their limits over a stroke, and its limit comes within a tenth more" (
+  seed: u64,
+  axis: Axis,
+  direction: Direction,
+) {
+  (platform, mapped) = each(model.random_case(seed), model.extreme_block_case(seed, max_poses: 200))
+  var rng = random.new(seed)
+  travel = Travel { axes: [axis], start: model.random_box(edit rng, mapped, [axis]) }
+  stroke = stroke_along(travel.way(platform, mapped, axis, direction))
+  end = tenth * stroke.tenths
+  var beyond = List<List<Int>>()
+  for point in model.points_in(travel.start) {
+    var pose = model.pose_at(mapped, point)
+    from = pose[Int(axis)]
+    for distance in List.filled_by(51, i => end * i / 50) {
+      pose[Int(axis)] = from + direction.sign * distance
+      expect end == 0 or platform.legs.all(leg => model.is_within_limits(leg, pose))
+    }
+
+    for distance in end..=end + tenth {
+      pose[Int(axis)] = from + direction.sign * distance
+      beyond.push(pose)
+    }
+  }
+
+  expect match stroke.limit {
+    some(limit) => beyond.any(pose => limit.is_about_passed(platform, pose))
+    none => beyond.any(pose => pose[Int(axis)].abs() > axis.reach)
+  }
+}
+
+// This leg is exactly 5 mm long at any yaw, but only the right angles have no rounding.
+const taut = Leg { base: [0, 0, -4], cabin: [3, 0, 0], shortest: 0, longest: 5 }
+
+test "a limit that's in doubt stops the cabin, even at the start" {
+  platform = Platform { legs: [taut; 6] }
+  expect rows(platform, model.grid_of([]), :z) == ["z (mm)            -8.0 1+       +0.0 1+"]
+  expect rows(platform, model.grid_of([]), :yaw) == ["yaw (deg)         -0.0 1+       +0.0 1+"]
+  expect rows(platform, model.grid_of([(:yaw, 0, 30, 30)]), :z)
+    == ["z (mm)            -0.0 1+       +0.0 1+"]
+}
+
+test "a start is out of reach only by a limit that's certainly passed" {
+  var platform = Platform { legs: [taut; 6] }
+  platform.legs[3] = Leg { ..taut, longest: 4 }
+  expect rows(platform, model.grid_of([(:yaw, 30, 30, 1)]), :z) == ["out of reach: 4+"]
+}
+
+test "a travel ends at 100 m from zero, where a limit still counts" {
+  leg = Leg { base: [0.001, 0, 0], cabin: [0, 0, 0], shortest: 0, longest: 100_000 }
+  var ranges = [Range.only(0); 6]
+  for (x, expected) in [
+    (grid.max_length, "x (mm)       -199999.9 1+       +0.0 --"),
+    (-50, "x (mm)        -99999.9 1+  +100000.0 --"),
+  ] {
+    ranges[0] = Range.only(x)
+    expect rows(Platform { legs: [leg; 6] }, Grid(ranges), :x) == [expected]
+  }
+}
+
+// Leg 5 is too short from about y=-240 to -360, and the grid steps right over that.
+test "a limit stops the cabin, though the legs fit again beyond it" {
+  mapped = model.grid_of([(:y, -400, 400, 400), (:z, -200, -200, 1), (:yaw, -30, -30, 1)])
+  travel = Travel { axes: [:y], start: mapped.middle() }
+  stroke = stroke_along(travel.way(model.trainer(), mapped, :y, :down))
+  expect stroke.limit == Limit { leg: 4, stop: :too_short } and 2200 < stroke.tenths < 2600
+}
