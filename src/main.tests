@@ -11,6 +11,8 @@ fn with_tool(scene: fn()) {
   scenarios.run(main, autostart: false, files: files, scene)
 }
 
+fn printed(stdout: Str) -> CommandResult { CommandResult { exit_code: 0, stdout } }
+
 fn refused(message: Str) -> CommandResult {
   CommandResult { exit_code: 2, stderr: "reachmap: {message}\n" }
 }
@@ -173,6 +175,200 @@ test "bad input is refused" with scenarios {
       result = run_command("trainer.json {option}")
       expect result.exit_code == 2 and result.stderr.contains(option.cut(' ').0)
     }
+  })
+}
+
+test "it shows the travel on every axis, and then draws no slice" with scenarios {
+  with_tool(() => {
+    expect run_command("trainer.json --travel x,y,z,roll,pitch,yaw") == printed("""
+                           boxes                     poses    share
+      reachable                1                         1  100.00%
+      impossible               0                         0    0.00%
+      uncertain                0                         0    0.00%
+      total                    1                         1  100.00%
+
+      ## reachable   . impossible   ?? uncertain   3+ leg 3 too long   3- leg 3 too short
+
+      travel from x=0 y=0 z=0 roll=0 pitch=0 yaw=0
+      x (mm)          -959.3 1+     +851.9 2+
+      y (mm)          -833.2 3+     +833.2 4+
+      z (mm)          -597.0 2-     +582.2 1+
+      roll (deg)       -25.5 5+      +25.5 2+
+      pitch (deg)      -24.8 3-      +25.2 3+
+      yaw (deg)        -35.6 2+      +35.6 1+
+
+      """)
+  })
+}
+
+test "tables follow the slices, in the order asked" with scenarios {
+  with_tool(() => {
+    arguments = [
+      "trainer.json --x -800:800:100 --y 0:50:50 --z -300:300:100 --roll -20:20:5",
+      "--pitch -20:20:5 --travel x,yaw,roll=-10:10,pitch=-10:10",
+      "--slice x,z,y=50:50,roll=-10:10,pitch=-5:10",
+      "--travel pitch,z,x=-200:300,y=50,z=-100,pitch=5",
+    ]
+
+    expect run_command(arguments.join(" ")) == printed("""
+                           boxes                     poses    share
+      reachable            1,522                     5,968   30.96%
+      impossible           2,057                    13,310   69.04%
+      uncertain                0                         0    0.00%
+      total                3,579                    19,278  100.00%
+
+      ## reachable   . impossible   ?? uncertain   3+ leg 3 too long   3- leg 3 too short
+
+      x (mm) across, z (mm) up, at y=50 roll=-10:10 pitch=-5:10 yaw=0
+       300 | . . . . . .1+1+4+5+5+ . . . . . .
+       200 | . . . .1+1+##########5+ . . . . .
+       100 | . . .1+################5+5+ . . .
+         0 | . . .2-####################5+ . .
+      -100 | . . . .2-2-##########6-6-6- . . .
+      -200 | . . . . . .2-2-##6-6- . . . . . .
+      -300 | . . . . . . . .2- . . . . . . . .
+           +----------------------------------
+            -800                           800
+
+      travel from x=0 y=0 z=0 roll=-10:10 pitch=-10:10 yaw=0
+      x (mm)          -455.6 2-     +520.0 2+
+      yaw (deg)        -17.0 6+      +17.0 1+
+
+      travel from x=-200:300 y=50 z=-100 roll=0 pitch=5 yaw=0
+      pitch (deg)      -23.4 3-      +18.8 6-
+      z (mm)          -244.7 6-     +512.8 4+
+
+      """)
+  })
+}
+
+test "a coarse map has uncertain cells, but the same travel" with scenarios {
+  with_tool(() => {
+    arguments = [
+      "trainer.json --x -1200:1200:100 --y 50 --pitch -10:10:5 --resolution 3",
+      "--slice x,z,pitch=0:10 --travel x,pitch=0:10",
+    ]
+
+    expect run_command(arguments.join(" ")) == printed("""
+                           boxes                     poses    share
+      reachable                4                        70   56.00%
+      impossible               3                        25   20.00%
+      uncertain                4                        30   24.00%
+      total                   11                       125  100.00%
+
+      ## reachable   . impossible   ?? uncertain   3+ leg 3 too long   3- leg 3 too short
+
+      x (mm) across, z (mm) up, at y=50 roll=0 pitch=0:10 yaw=0
+      0 | .1+??????????########################??????5+ . .
+        +--------------------------------------------------
+         -1200                                         1200
+
+      travel from x=0 y=50 z=0 roll=0 pitch=0:10 yaw=0
+      x (mm)          -937.4 1+     +841.4 5+
+
+      """)
+  })
+}
+
+test "a start that's past a limit is out of reach" with scenarios {
+  with_tool(() => {
+    arguments = [
+      "trainer.json --z -4000:0:2000 --slice x,y,z=-4000:0 --travel z,z=0",
+      "--travel x,z=-4000:0",
+    ]
+
+    expect run_command(arguments.join(" ")) == printed("""
+                           boxes                     poses    share
+      reachable                2                         2   66.67%
+      impossible               1                         1   33.33%
+      uncertain                0                         0    0.00%
+      total                    3                         3  100.00%
+
+      ## reachable   . impossible   ?? uncertain   3+ leg 3 too long   3- leg 3 too short
+
+      x (mm) across, y (mm) up, at z=-4000:0 roll=0 pitch=0 yaw=0
+      0 | .
+        +--
+         0
+
+      travel from x=0 y=0 z=0 roll=0 pitch=0 yaw=0
+      z (mm)          -597.0 2-     +582.2 1+
+
+      travel from x=0 y=0 z=-4000:0 roll=0 pitch=0 yaw=0
+      out of reach: 1-
+
+      """)
+  })
+}
+
+test "limits that allow the same printed distance tie, and an axis may have no limit"
+    with scenarios {
+  with_tool(() => {
+    limits = [
+      (1400, "2600"),
+      (1400, "2500.05"),
+      (1500, "2600"),
+      (1400, "2500"),
+      (1500, "2600"),
+      (1400, "2600"),
+    ]
+    legs = limits.map(((shortest, longest)) => {
+      `{"base": [0, 0, -2000], "cabin": [0, 0, 0], "shortest": S, "longest": L}`
+        .replace("S", "{shortest}")
+        .replace("L", longest)
+    })
+
+    write_file("post.json", `{"legs": [` + legs.join(", ") + "]}")
+    expect run_command("post.json --yaw 30 --travel z,x,yaw") == printed("""
+                           boxes                     poses    share
+      reachable                1                         1  100.00%
+      impossible               0                         0    0.00%
+      uncertain                0                         0    0.00%
+      total                    1                         1  100.00%
+
+      ## reachable   . impossible   ?? uncertain   3+ leg 3 too long   3- leg 3 too short
+
+      travel from x=0 y=0 z=0 roll=0 pitch=0 yaw=30
+      z (mm)          -500.0 3-     +500.0 2+
+      x (mm)         -1500.0 2+    +1500.0 2+
+      yaw (deg)       -210.0 --     +150.0 --
+
+      """)
+  })
+}
+
+test "it takes millions of held combinations" with scenarios {
+  with_tool(() => {
+    arguments = [
+      "trainer.json --x -600:600:200 --y 50 --z -200:200:100 --roll -8:8:0.1",
+      "--pitch -8:8:0.1 --yaw -8:8:0.1 --slice x,z,roll=-8:8,pitch=-8:8,yaw=-8:8",
+      "--travel x,y,z,roll=-8:8,pitch=-8:8,yaw=-8:8",
+    ]
+
+    expect run_command(arguments.join(" ")) == printed("""
+                           boxes                     poses    share
+      reachable          381,793               128,305,994   87.84%
+      impossible         372,288                17,758,126   12.16%
+      uncertain              715                       715   <0.01%
+      total              754,796               146,064,835  100.00%
+
+      ## reachable   . impossible   ?? uncertain   3+ leg 3 too long   3- leg 3 too short
+
+      x (mm) across, z (mm) up, at y=50 roll=-8:8 pitch=-8:8 yaw=-8:8
+       200 | . . .1+5+ . .
+       100 | . .1+####5+ .
+         0 | .1+######5+ .
+      -100 | . .2-##6- . .
+      -200 | . . .6- . . .
+           +--------------
+            -600       600
+
+      travel from x=0 y=50 z=0 roll=-8:8 pitch=-8:8 yaw=-8:8
+      x (mm)          -343.6 1+     +378.3 5+
+      y (mm)          -444.7 3+     +344.7 4+
+      z (mm)          -171.1 6-     +184.9 1+
+
+      """)
   })
 }
 
