@@ -196,6 +196,17 @@ pub inline fn Grid.span(self, box: PoseBox, axis: Axis) -> Interval {
   @range(axis).span(box.side(axis))
 }
 
+pub inline fn Grid.spans(self, box: PoseBox) -> Spans {
+  [
+    @span(box, :x),
+    @span(box, :y),
+    @span(box, :z),
+    @span(box, :roll),
+    @span(box, :pitch),
+    @span(box, :yaw),
+  ]
+}
+
 // Says whether a value is in a box's span, at a step or between two.
 pub spec fn Grid.covers(self, box: PoseBox, axis: Axis, value: Fraction) -> Bool {
   @span(box, axis).has(value)

@@ -6,6 +6,7 @@ part definition, regions, true_verdicts, walk, proofs/definition, proofs/walk
 
 import ./batch { Batch, Mark, Sides, VerdictCode }
 import ./grid { Axis, Grid, Point, PoseBox, Side, axis_count }
+import ./inner_bounds { Splits }
 import ./interval { Interval }
 import ./layer
 import ./leg_lanes { Fits, LegLanes, Offsets, Span }

@@ -34,7 +34,7 @@ pub fn Mapper.lowest_limit_in(self, region: PoseBox) -> Limit? {
 }
 
 // Of the map's boxes that overlap the region, as `known` does, this returns the worst or else one
-// that's severe enough. It makes only the splits that lead to them.
+// that's severe enough. It makes only the splits that could lead to a worse one than it has.
 fn Mapper.worst_box(self, region: PoseBox, known: MarkedBox, enough: Int) -> MarkedBox {
   if known.box.includes(region) { return known }
   var worst = known, pending: List<Piece> = [@whole()]
@@ -45,6 +45,7 @@ fn Mapper.worst_box(self, region: PoseBox, known: MarkedBox, enough: Int) -> Mar
         worst = MarkedBox { box: piece.box, verdict }
       }
       :split(axis, open_legs) => {
+        if not @may_be_worse(Piece { box: piece.box, open_legs }, worst.verdict) { continue }
         (lower, upper) = @halves(piece.box, axis, open_legs)
         pending.push(lower)
         pending.push(upper)
@@ -53,4 +54,20 @@ fn Mapper.worst_box(self, region: PoseBox, known: MarkedBox, enough: Int) -> Mar
   }
 
   worst
+}
+
+// Returns false only if none of the piece's boxes has a worse verdict than this.
+fn Mapper.may_be_worse(self, piece: Piece, verdict: Verdict) -> Bool {
+  verdict is :reachable or platform.limits.any(limit => {
+    Verdict.impossible(limit).severity() > verdict.severity() and @may_name(piece, limit)
+  })
+}
+
+// Returns false only if none of the piece's boxes names the limit.
+fn Mapper.may_name(self, piece: Piece, limit: Limit) -> Bool {
+  if (piece.open_legs >> limit.leg) & 1 == 0 { return false }
+  var splits: Splits = [false; axis_count]
+  for axis, side in piece.box.sides { splits[axis] = side.size() > @resolution }
+  leg = @platform.legs[limit.leg]
+  leg.least_past(limit.stop, inner_bounds.square_over(leg, @grid.spans(piece.box), splits)) > 0
 }

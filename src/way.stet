@@ -3,6 +3,7 @@
 // The legs may fit again beyond a limit, so every thousandth of the way counts. That can be far
 // more poses than a grid may have, but the bounds clear most of them a large box at a time.
 import ./grid { Axis, Grid, Point, PoseBox, Side, Spans, axis_count }
+import ./inner_bounds
 import ./interval { Interval }
 import ./platform { Limit, Platform }
 
@@ -58,9 +59,9 @@ fn Way.nearest_stop(self, limit: Limit, doubt: Doubt, reach: Int) -> Point? {
   var nearest: Point? = none, farthest = reach, pending: List<PoseBox> = [@points]
   while pending.pop() is some(next) {
     box = @cut_short(next, farthest) else continue
-    if @overshoot(box, limit) <= 0 { continue }
+    if @overshoot(box, limit, doubt) <= 0 { continue }
     if widest_axis(box, step_lengths) is some(axis) {
-      (sooner, later) = @halves(box, axis, limit)
+      (sooner, later) = @halves(box, axis, limit, doubt)
       pending.push(later)
       pending.push(sooner)
     } else if @is_stopped_at(box.first_point(), limit, doubt) {
@@ -81,9 +82,12 @@ fn Way.is_stopped_at(self, point: Point, limit: Limit, doubt: Doubt) -> Bool {
 }
 
 // The limit can stop the cabin in a box only if this is above 0.
-fn Way.overshoot(self, box: PoseBox, limit: Limit) -> Int {
-  leg = @platform.legs[limit.leg]
-  leg.most_past(limit.stop, leg.square_over(@spans(box)))
+fn Way.overshoot(self, box: PoseBox, limit: Limit, doubt: Doubt) -> Int {
+  (leg, spans) = (@platform.legs[limit.leg], @spans(box))
+  match doubt {
+    :stops => leg.most_past(limit.stop, leg.square_over(spans))
+    :lets_by => leg.least_past(limit.stop, inner_bounds.square_over(leg, spans, [true; axis_count]))
+  }
 }
 
 // Returns the part of a box that's within a distance of the start.
@@ -95,9 +99,10 @@ fn Way.cut_short(self, box: PoseBox, farthest: Int) -> PoseBox? {
 
 // The half that's likelier to have the nearest stop comes first. Without that order, the search
 // could find a slightly nearer stop at each held combination in turn.
-fn Way.halves(self, box: PoseBox, axis: Axis, limit: Limit) -> (PoseBox, PoseBox) {
+fn Way.halves(self, box: PoseBox, axis: Axis, limit: Limit, doubt: Doubt) -> (PoseBox, PoseBox) {
   (lower, upper) = box.halves(axis)
-  is_upper_first = axis != @axis and @overshoot(upper, limit) > @overshoot(lower, limit)
+  is_upper_first =
+    axis != @axis and @overshoot(upper, limit, doubt) > @overshoot(lower, limit, doubt)
   if is_upper_first { (upper, lower) } else { (lower, upper) }
 }
 
@@ -126,6 +131,8 @@ fn Way.step_lengths(self, limit: Limit) -> [Int; axis_count] {
     if axis != @axis { lengths[Int(axis)] *= @grid.range(axis).step }
   }
 
+  // The bounds are exact along a slide, so splitting it clears nothing, and is left until last.
+  if not @axis.is_angle { lengths[Int(@axis)] = 1 }
   lengths
 }
 
