@@ -32,7 +32,7 @@ pub fn Travel.table(self, platform: Platform, mapped: Grid) -> Text {
 }
 
 fn Travel.row(self, platform: Platform, mapped: Grid, axis: Axis) -> Text {
-  strokes = Direction.all.map(direction => {
+  strokes = parallel.map(Direction.all, direction => {
     stroke_along(@way(platform, mapped, axis, direction)).column(direction)
   })
 

@@ -59,11 +59,16 @@ fn Way.nearest_stop(self, limit: Limit, doubt: Doubt, reach: Int) -> Point? {
   var nearest: Point? = none, farthest = reach, pending: List<PoseBox> = [@points]
   while pending.pop() is some(next) {
     box = @cut_short(next, farthest) else continue
-    if @overshoot(box, limit, doubt) <= 0 { continue }
     if widest_axis(box, step_lengths) is some(axis) {
-      (sooner, later) = @halves(box, axis, limit, doubt)
-      pending.push(later)
-      pending.push(sooner)
+      (lower, upper) = box.halves(axis)
+      (below, above) = (@overshoot(lower, limit, doubt), @overshoot(upper, limit, doubt))
+
+      // The half that's likelier to have the nearest stop is pushed last, to be searched first.
+      // Else the search could find a slightly nearer stop at each held combination in turn.
+      is_upper_likelier = axis != @axis and above > below
+      if above > 0 and not is_upper_likelier { pending.push(upper) }
+      if below > 0 { pending.push(lower) }
+      if above > 0 and is_upper_likelier { pending.push(upper) }
     } else if @is_stopped_at(box.first_point(), limit, doubt) {
       (nearest, farthest) = (box.first_point(), Int(box.side(@axis).first) - 1)
     }
@@ -95,15 +100,6 @@ fn Way.cut_short(self, box: PoseBox, farthest: Int) -> PoseBox? {
   Side { first, last } = box.side(@axis)
   if farthest < first { return none }
   box.with_side(@axis, Side { first, last: i32(min(Int(last), farthest)) })
-}
-
-// The half that's likelier to have the nearest stop comes first. Without that order, the search
-// could find a slightly nearer stop at each held combination in turn.
-fn Way.halves(self, box: PoseBox, axis: Axis, limit: Limit, doubt: Doubt) -> (PoseBox, PoseBox) {
-  (lower, upper) = box.halves(axis)
-  is_upper_first =
-    axis != @axis and @overshoot(upper, limit, doubt) > @overshoot(lower, limit, doubt)
-  if is_upper_first { (upper, lower) } else { (lower, upper) }
 }
 
 fn Way.spans(self, box: PoseBox) -> Spans {
