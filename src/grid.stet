@@ -197,6 +197,9 @@ pub inline fn Grid.span(self, box: PoseBox, axis: Axis) -> Interval {
 }
 
 pub inline fn Grid.spans(self, box: PoseBox) -> Spans {
+  claim if @has(box) { are_in_reach(result) }
+  claim every axis in 0..axis_count { result[axis] == @ranges[axis].span(box.sides[axis]) }
+
   [
     @span(box, :x),
     @span(box, :y),
@@ -232,12 +235,16 @@ pub data PoseBox { sides: [Side; axis_count] }
 pub inline fn PoseBox.side(self, axis: Axis) -> Side { @sides[Int(axis)] }
 
 pub fn PoseBox.only(point: Point) -> PoseBox {
+  claim every axis in 0..axis_count { result.sides[axis] == Side.only(point[axis]) }
+
   var sides = [Side.only(0); axis_count]
   for axis, index in point { sides[axis] = Side.only(index) }
   PoseBox { sides }
 }
 
 pub fn PoseBox.first_point(self) -> Point {
+  claim every axis in 0..axis_count { result[axis] == @sides[axis].first }
+
   var point: Point = [0; axis_count]
   for axis, side in @sides { point[axis] = side.first }
   point

@@ -4,9 +4,11 @@
 // narrow: no part's low is higher, and no part's high is lower. So their low is often above their
 // high. That spares a search from visiting each part of a wide region where all the parts are in
 // doubt.
-import ./grid { Spans, axis_count }
-import ./interval { Interval }
-import ./platform { Leg }
+part proofs/inner_bounds
+
+import ./grid { Spans, axis_count, max_length }
+import ./interval { Interval, one }
+import ./platform { Leg, max_offset }
 import ./trig { Turn }
 
 // Says for each axis whether the parts may be narrower than the box.
@@ -15,6 +17,8 @@ pub type Splits = [Bool; axis_count]
 // This takes the same steps as `Leg.square_over`.
 pub fn square_over(leg: Leg, spans: Spans, splits: Splits) -> Interval {
   require grid.are_in_reach(spans)
+  claim never panics
+  claim result.is_within(3 * one * one)
 
   x = Interval.exactly(leg.cabin[0].units)
   y = Interval.exactly(leg.cabin[1].units)
@@ -38,6 +42,10 @@ inline fn turn_over(angles: Interval, is_split: Bool) -> Turn {
 }
 
 inline fn rotated(u: Interval, v: Interval, turn: Turn) -> (Interval, Interval) {
+  proved require u.is_within(max_offset), v.is_within(max_offset), turn.is_in_range()
+  claim never panics
+  claim result.0.is_within(u.reach() + v.reach()) and result.1.is_within(u.reach() + v.reach())
+
   (
     times(u, turn.cosine).minus(times(v, turn.sine)).unscaled(),
     times(u, turn.sine).plus(times(v, turn.cosine)).unscaled(),
@@ -46,6 +54,10 @@ inline fn rotated(u: Interval, v: Interval, turn: Turn) -> (Interval, Interval) 
 
 // This is Kaucher's product. It equals `Interval.times` if each low is below its high.
 inline fn times(a: Interval, b: Interval) -> Interval {
+  proved require a.is_within(max_offset), b.is_within(one)
+  claim never panics
+  claim result.is_within(a.reach() * one)
+
   Interval {
     low: max(positive_product(a.low, b.low), positive_product(-a.high, -b.high))
       - max(positive_product(a.high, -b.low), positive_product(-a.low, b.high)),
@@ -54,9 +66,18 @@ inline fn times(a: Interval, b: Interval) -> Interval {
   }
 }
 
-inline fn positive_product(a: Int, b: Int) -> Int { max(a, 0) * max(b, 0) }
+inline fn positive_product(a: Int, b: Int) -> Int {
+  claim if b <= one { 0 <= result <= max(a, 0) * one }
+
+  max(a, 0) * max(b, 0)
+}
 
 inline fn square_along(mount: Interval, base: Int, position: Interval) -> Interval {
+  proved require mount.is_within(max_offset), position.is_within(max_length)
+  proved require -max_length <= base <= max_length
+  claim never panics
+  claim result.is_within(one * one)
+
   along = mount.minus(Interval.exactly(base)).plus(position)
   (nearest, farthest) = (max(along.low, -along.high), max(-along.low, along.high))
   Interval { low: positive_product(nearest, nearest), high: positive_product(farthest, farthest) }

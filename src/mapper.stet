@@ -2,7 +2,7 @@
 //
 // What happens to a box depends on that box alone, so the map is the same in whatever order, and on
 // whatever thread, its pieces are worked on.
-part definition, regions, true_verdicts, walk, proofs/definition, proofs/walk
+part definition, regions, true_verdicts, walk, proofs/definition, proofs/regions, proofs/walk
 
 import ./batch { Batch, Mark, Sides, VerdictCode }
 import ./grid { Axis, Grid, Point, PoseBox, Side, axis_count }

@@ -38,12 +38,18 @@ pub data Limit { leg: LegIndex, stop: Stop }
 
 pub const limit_count = 2 * leg_count
 
-// Every limit, from the lowest. That's the order in which they win a tie.
-pub const limits =
-  List.filled_by(limit_count, rank => Limit { leg: u8(rank / 2), stop: Stop.all[rank % 2] })
+// The lowest rank wins a tie.
+pub fn Limit.rank(self) -> Int {
+  claim 0 <= result < limit_count and Limit.of_rank(result) == self
 
-// Its position among `limits`.
-pub fn Limit.rank(self) -> Int { 2 * Int(@leg) + Int(@stop) }
+  2 * Int(@leg) + Int(@stop is :too_long)
+}
+
+pub fn Limit.of_rank(rank: Int) -> Limit {
+  require 0 <= rank < limit_count
+
+  Limit { leg: u8(rank / 2), stop: if rank % 2 == 0 { :too_short } else { :too_long } }
+}
 
 // As in 3+, for leg 3 too long.
 pub fn Limit.label(self) -> Text { "{@leg + 1}{if @stop is :too_long { "+" } else { "-" }}" }
@@ -117,6 +123,8 @@ pub inline fn Leg.fit(self, offset: VectorBounds, position: VectorBounds) -> Fit
 // Bounds the square of the leg's length, over poses that needn't be on any grid.
 pub fn Leg.square_over(self, spans: Spans) -> Interval {
   require grid.are_in_reach(spans)
+  claim never panics
+  claim result.is_within(3 * one * one)
 
   squared_length(@offset(attitude_over(spans)), position_over(spans))
 }

@@ -14,19 +14,68 @@ const impossible_severity = 2
 const worst_severity = impossible_severity + platform.limit_count - 1
 
 // A region is impossible if the map calls any of its poses impossible, reachable if it calls them
-// all reachable, and otherwise uncertain. It's quickest if each region is near the one before.
+// all reachable, and otherwise uncertain.
+pub spec fn Mapper.is_verdict_over(self, region: PoseBox, verdict: Verdict) -> Bool {
+  is_impossible = any marked in @map() {
+    marked.box.overlaps(region) and marked.verdict is :impossible(_)
+  }
+
+  is_reachable = every marked in @map() {
+    if marked.box.overlaps(region) { marked.verdict is :reachable }
+  }
+
+  (verdict is :impossible(_)) == is_impossible and (verdict is :reachable) == is_reachable
+}
+
+// Says whether all six legs are within their limits at each of a region's grid poses.
+pub spec fn Mapper.is_truly_reachable(self, region: PoseBox) -> Bool {
+  opaque
+
+  every point: Point, pose: ExactPose {
+    if region.has(point) and @covers(PoseBox.only(point), pose) { @is_true_at(:reachable, pose) }
+  }
+}
+
+// It's quickest if each region is near the one before.
 pub fn Mapper.verdicts_over(self, regions: [PoseBox]) -> List<Verdict> {
   require every region in regions { @grid.has(region) }
+  claim never panics
+  claim result.size == regions.size
+  claim every i in 0..regions.size { @is_verdict_over(regions[i], result[i]) }
+  claim every i in 0..regions.size {
+    if result[i] is :reachable { @is_truly_reachable(regions[i]) }
+  }
 
   corners = @boxes_at(regions.map(region => region.first_point()))
-  List.filled_by(regions.size, i => {
-    @worst_box(regions[i], corners[i], enough: impossible_severity).verdict
-  })
+  List.filled_by(regions.size, i => @verdict_over(regions[i], corners[i]))
+}
+
+fn Mapper.verdict_over(self, region: PoseBox, corner: MarkedBox) -> Verdict {
+  proved require @grid.has(region), @map().has(corner), corner.box.has(region.first_point())
+  claim never panics
+  claim @is_verdict_over(region, result)
+  claim if result is :reachable { @is_truly_reachable(region) } by {
+    reachable_region_is_true(self, region)
+  }
+
+  @worst_box(region, corner, enough: impossible_severity).verdict
 }
 
 // Returns the lowest limit that's named by any box with a pose in the region.
 pub fn Mapper.lowest_limit_in(self, region: PoseBox) -> Limit? {
   require @grid.has(region)
+  claim never panics
+  claim if result is some(lowest) {
+    any marked in @map() {
+      marked.box.overlaps(region) and marked.verdict == :impossible(lowest)
+    }
+  }
+
+  claim every marked in @map() {
+    if marked.box.overlaps(region) and marked.verdict is :impossible(limit) {
+      result is some(lowest) and lowest.rank() <= limit.rank()
+    }
+  }
 
   corner = @boxes_at([region.first_point()])[0]
   :impossible(limit) = @worst_box(region, corner, enough: worst_severity).verdict else return none
@@ -36,9 +85,32 @@ pub fn Mapper.lowest_limit_in(self, region: PoseBox) -> Limit? {
 // Of the map's boxes that overlap the region, as `known` does, this returns the worst or else one
 // that's severe enough. It makes only the splits that could lead to a worse one than it has.
 fn Mapper.worst_box(self, region: PoseBox, known: MarkedBox, enough: Int) -> MarkedBox {
+  proved require @grid.has(region), @map().has(known), known.box.overlaps(region)
+  claim never panics
+  claim @map().has(result) and result.box.overlaps(region)
+  claim result.verdict.severity() >= enough or every marked in @map() {
+    if marked.box.overlaps(region) { marked.verdict.severity() <= result.verdict.severity() }
+  }
+
+  prove every marked in @map() { marked == known or not marked.box.overlaps(known.box) } by {
+    boxes_are_apart(self, @grid.whole(), marked, known)
+  }
+
   if known.box.includes(region) { return known }
   var worst = known, pending: List<Piece> = [@whole()]
   while worst.verdict.severity() < enough and pending.pop() is some(piece) {
+    invariant @map().has(worst) and worst.box.overlaps(region)
+    invariant every other in pending { @is_on_map(other) }
+    invariant every marked in @map() {
+      if marked.box.overlaps(region) and marked.verdict.severity() > worst.verdict.severity() {
+        any other in pending { @map_of(other.box).has(marked) }
+      }
+    }
+
+    prove every marked in @map_of(piece.box) { piece.box.includes(marked.box) } by {
+      box_is_a_part(self, piece.box, marked)
+    }
+
     if not piece.box.overlaps(region) { continue }
     match @decide(piece, @orientation(piece)) {
       :mark(verdict) => if verdict.severity() > worst.verdict.severity() {
@@ -56,18 +128,49 @@ fn Mapper.worst_box(self, region: PoseBox, known: MarkedBox, enough: Int) -> Mar
   worst
 }
 
-// Returns false only if none of the piece's boxes has a worse verdict than this.
 fn Mapper.may_be_worse(self, piece: Piece, verdict: Verdict) -> Bool {
-  verdict is :reachable or platform.limits.any(limit => {
-    Verdict.impossible(limit).severity() > verdict.severity() and @may_name(piece, limit)
-  })
+  proved require @is_sound(piece)
+  claim never panics
+  claim result
+    or every marked in @map_of(piece.box) { marked.verdict.severity() <= verdict.severity() }
+
+  if verdict is :reachable { return true }
+  for rank in 0..worst_severity - verdict.severity() {
+    invariant every marked in @map_of(piece.box) {
+      marked.verdict.severity() <= worst_severity - rank
+    }
+
+    if @may_name(piece, Limit.of_rank(rank)) { return true }
+  }
+
+  false
 }
 
-// Returns false only if none of the piece's boxes names the limit.
 fn Mapper.may_name(self, piece: Piece, limit: Limit) -> Bool {
-  if (piece.open_legs >> limit.leg) & 1 == 0 { return false }
-  var splits: Splits = [false; axis_count]
-  for axis, side in piece.box.sides { splits[axis] = side.size() > @resolution }
+  proved require @is_sound(piece)
+  claim never panics
+  claim every marked in @map_of(piece.box) {
+    if marked.verdict == :impossible(limit) { result }
+  } by {
+    named_limit_is_foreseen(self, piece, marked, limit)
+  }
+
+  (piece.open_legs >> limit.leg) & 1 == 1 and @overshoot(piece.box, limit) > 0
+}
+
+// A box that this one splits into can be past the limit only if this is above 0.
+fn Mapper.overshoot(self, box: PoseBox, limit: Limit) -> Int {
+  proved require @grid.has(box)
+  claim never panics
+
   leg = @platform.legs[limit.leg]
-  leg.least_past(limit.stop, inner_bounds.square_over(leg, @grid.spans(piece.box), splits)) > 0
+  leg.least_past(limit.stop, inner_bounds.square_over(leg, @grid.spans(box), @splits(box)))
+}
+
+fn Mapper.splits(self, box: PoseBox) -> Splits {
+  claim every axis in 0..axis_count { result[axis] == (box.sides[axis].size() > @resolution) }
+
+  var splits: Splits = [false; axis_count]
+  for axis, side in box.sides { splits[axis] = side.size() > @resolution }
+  splits
 }

@@ -5,7 +5,7 @@
 import ./grid { Axis, Grid, Point, PoseBox, Side, Spans, axis_count }
 import ./inner_bounds
 import ./interval { Interval }
-import ./platform { Limit, Platform }
+import ./platform { Limit, Platform, limit_count }
 
 // Says what a limit does at a pose where rounding hides whether it's passed.
 pub type Doubt = stops | lets_by
@@ -30,7 +30,8 @@ pub fn Way.length(self) -> Int { @points.side(@axis).last }
 
 // Returns the lowest limit that's certainly passed at any starting pose.
 pub fn Way.limit_at_start(self) -> Limit? {
-  for limit in platform.limits {
+  for rank in 0..limit_count {
+    limit = Limit.of_rank(rank)
     if @nearest_stop(limit, :lets_by, 0) is not none { return limit }
   }
 
@@ -43,7 +44,8 @@ pub fn Way.halt(self, doubt: Doubt, grain: Int = 1) -> Halt? {
   require grain >= 1
 
   var distance = @length(), stopped_by: Limit? = none
-  for limit in platform.limits {
+  for rank in 0..limit_count {
+    limit = Limit.of_rank(rank)
     stop = @nearest_stop(limit, doubt, distance) else continue
     clear = max(Int(stop[Int(@axis)]) - 1, 0)
     (distance, stopped_by) = (clear - clear % grain, limit)
