@@ -5,6 +5,25 @@ pub spec data ExactVector { x: Fraction, y: Fraction, z: Fraction }
 pub spec data ExactAttitude { roll: ExactTurn, pitch: ExactTurn, yaw: ExactTurn }
 pub spec data ExactPose { position: ExactVector, attitude: ExactAttitude }
 
+pub spec fn ExactPose.value(self, axis: Axis) -> Fraction {
+  match axis {
+    :x => @position.x
+    :y => @position.y
+    :z => @position.z
+    :roll => @attitude.roll.angle
+    :pitch => @attitude.pitch.angle
+    :yaw => @attitude.yaw.angle
+  }
+}
+
+pub spec fn ExactPose.is_at(self, axis: Axis, thousandths: Int) -> Bool {
+  @value(axis) == Fraction.whole(thousandths)
+}
+
+pub spec fn ExactPose.is_genuine(self) -> Bool {
+  @attitude.roll.is_genuine() and @attitude.pitch.is_genuine() and @attitude.yaw.is_genuine()
+}
+
 pub spec fn VectorBounds.has(self, exact: ExactVector) -> Bool {
   @x.has(exact.x) and @y.has(exact.y) and @z.has(exact.z)
 }

@@ -7,7 +7,7 @@ part exact_legs, proofs/platform
 
 import json { Json }
 import ./fraction { Fraction }
-import ./grid { Spans, Thousandths, axis_count }
+import ./grid { Axis, Spans, Thousandths, axis_count }
 import ./interval { Interval, one }
 import ./trig { ExactTurn, Turn }
 

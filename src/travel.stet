@@ -1,7 +1,9 @@
 // How far the cabin can move along each axis alone, at every combination of the held values.
+part proofs/travel
+
 import parallel
-import ./grid { Axis, Grid, PoseBox }
-import ./platform { Limit, Platform }
+import ./grid { Axis, Grid, Point, PoseBox }
+import ./platform { ExactPose, Limit, Platform, leg_count }
 import ./way { Way }
 
 // Distances are in thousandths, and are printed to a tenth.
@@ -33,7 +35,7 @@ pub fn Travel.table(self, platform: Platform, mapped: Grid) -> Text {
 
 fn Travel.row(self, platform: Platform, mapped: Grid, axis: Axis) -> Text {
   strokes = parallel.map(Direction.all, direction => {
-    stroke_along(@way(platform, mapped, axis, direction)).column(direction)
+    @stroke(platform, mapped, axis, direction).column(direction)
   })
 
   "{axis.name} ({axis.unit})".pad_end(column_width) + strokes.join("") + "\n"
@@ -43,9 +45,37 @@ fn Travel.way(self, platform: Platform, mapped: Grid, axis: Axis, direction: Dir
   Way(platform, mapped, @start, axis, to: direction.sign * axis.reach)
 }
 
-fn stroke_along(way: Way) -> Stroke {
-  halt = way.halt(:stops, grain: tenth)
-  Stroke { tenths: (halt?.distance else way.length()) / tenth, limit: halt?.limit }
+// Says whether a pose is one of the grid's, once that has been moved along an axis.
+spec fn is_moved(pose: ExactPose, mapped: Grid, from: Point, axis: Axis, thousandths: Int) -> Bool {
+  pose.is_genuine() and every other: Axis {
+    shift = if other == axis { thousandths } else { 0 }
+    pose.is_at(other, mapped.range(other).value(from[Int(other)]) + shift)
+  }
+}
+
+fn Travel.stroke(
+  self,
+  platform: Platform,
+  mapped: Grid,
+  axis: Axis,
+  direction: Direction,
+) -> Stroke {
+  // All six legs are within their limits at each thousandth of a stroke, from each starting pose.
+  // A stroke of no length may be from a start that's in doubt.
+  claim every from: Point, distance: Int, pose: ExactPose {
+    if result.tenths > 0
+        and 0 <= distance <= tenth * result.tenths
+        and @start.has(from)
+        and is_moved(pose, mapped, from, axis, direction.sign * distance) {
+      every leg in 0..leg_count { platform.legs[leg].has_fit(pose, :within) }
+    }
+  } by {
+    legs_fit_before_stops(@way(platform, mapped, axis, direction), @start, from, distance, pose)
+  }
+
+  path = @way(platform, mapped, axis, direction)
+  halt = path.halt(:stops, grain: tenth)
+  Stroke { tenths: (halt?.distance else path.length()) / tenth, limit: halt?.limit }
 }
 
 fn Stroke.column(self, direction: Direction) -> Text {

@@ -23,7 +23,7 @@ test "the true lengths keep their limits over a stroke, and its limit comes with
   (platform, mapped) = each(model.random_case(seed), model.extreme_block_case(seed, max_poses: 200))
   var rng = random.new(seed)
   travel = Travel { axes: [axis], start: model.random_box(edit rng, mapped, [axis]) }
-  stroke = stroke_along(travel.way(platform, mapped, axis, direction))
+  stroke = travel.stroke(platform, mapped, axis, direction)
   end = tenth * stroke.tenths
   var beyond = List<List<Int>>()
   for point in model.points_in(travel.start) {
@@ -79,6 +79,6 @@ test "a travel ends at 100 m from zero, where a limit still counts" {
 test "a limit stops the cabin, though the legs fit again beyond it" {
   mapped = model.grid_of([(:y, -400, 400, 400), (:z, -200, -200, 1), (:yaw, -30, -30, 1)])
   travel = Travel { axes: [:y], start: mapped.middle() }
-  stroke = stroke_along(travel.way(model.trainer(), mapped, :y, :down))
+  stroke = travel.stroke(model.trainer(), mapped, :y, :down)
   expect stroke.limit == Limit { leg: 4, stop: :too_short } and 2200 < stroke.tenths < 2600
 }

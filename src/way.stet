@@ -2,10 +2,12 @@
 //
 // The legs may fit again beyond a limit, so every thousandth of the way counts. That can be far
 // more poses than a grid may have, but the bounds clear most of them a large box at a time.
+part proofs/way
+
 import ./grid { Axis, Grid, Point, PoseBox, Side, Spans, axis_count }
 import ./inner_bounds
 import ./interval { Interval }
-import ./platform { Limit, Platform, limit_count }
+import ./platform { ExactPose, Limit, Platform, leg_count, limit_count }
 
 // Says what a limit does at a pose where rounding hides whether it's passed.
 pub type Doubt = stops | lets_by
@@ -15,22 +17,74 @@ pub data Halt { distance: Int, limit: Limit }
 
 // A point of a way has the grid's index for each held axis, and for the axis that moves, its
 // distance from the start in thousandths.
-pub type Way { platform: Platform, grid: Grid, axis: Axis, from: Int, to: Int, points: PoseBox }
+pub type Way {
+  pub readonly platform: Platform,
+  pub readonly grid: Grid,
+  pub readonly axis: Axis,
+  pub readonly from: Int,
+  pub readonly to: Int,
+  pub readonly points: PoseBox,
+}
+  claim -@axis.reach <= @from <= @axis.reach and -@axis.reach <= @to <= @axis.reach
+  claim @points.side(@axis).first == 0 and @points.side(@axis).last == max(@to - @from, @from - @to)
+  claim every held in 0..axis_count {
+    held == Int(@axis) or @grid.ranges[held].has(@points.sides[held])
+  }
 
 // The way from each pose of `start`, until the axis has the value `to`.
 pub fn Way.new(platform: Platform, grid: Grid, start: PoseBox, axis: Axis, to: Int) -> Way {
   require grid.has(start), start.side(axis).size() == 1, -axis.reach <= to <= axis.reach
+  claim result.platform == platform and result.grid == grid
+  claim result.axis == axis and result.to == to and result.starts_from(start)
 
   from = grid.span(start, axis).low
   points = start.with_side(axis, Side { first: 0, last: i32((to - from).abs()) })
   Way { platform, grid, axis, from, to, points }
 }
 
+pub spec fn Way.starts_from(self, start: PoseBox) -> Bool {
+  start.side(@axis).size() == 1
+    and @from == @grid.span(start, @axis).low
+    and every held in 0..axis_count {
+      held == Int(@axis) or @points.sides[held] == start.sides[held]
+    }
+}
+
 pub fn Way.length(self) -> Int { @points.side(@axis).last }
+
+pub spec fn Way.distance(self, point: Point) -> Int { point[Int(@axis)] }
+
+pub spec fn Way.value(self, point: Point, axis: Axis) -> Int {
+  if axis != @axis { return @grid.range(axis).value(point[Int(axis)]) }
+  if @to < @from { @from - @distance(point) } else { @from + @distance(point) }
+}
+
+// Says whether a point is on the way, and the bounds at that one pose stop the cabin.
+pub spec fn Way.stops(self, point: Point, limit: Limit, doubt: Doubt) -> Bool {
+  opaque
+
+  claim if result { @points.has(point) }
+
+  @points.has(point) and @is_stopped_at(point, limit, doubt)
+}
 
 // Returns the lowest limit that's certainly passed at any starting pose.
 pub fn Way.limit_at_start(self) -> Limit? {
+  claim if result is some(lowest) {
+    any point: Point { @stops(point, lowest, :lets_by) and @distance(point) == 0 }
+  }
+
+  claim every point: Point, limit: Limit {
+    if @stops(point, limit, :lets_by) and @distance(point) == 0 {
+      result is some(lowest) and lowest.rank() <= limit.rank()
+    }
+  }
+
   for rank in 0..limit_count {
+    invariant every point: Point, lower: Limit {
+      if @stops(point, lower, :lets_by) and lower.rank() < rank { @distance(point) > 0 }
+    }
+
     limit = Limit.of_rank(rank)
     if @nearest_stop(limit, :lets_by, 0) is not none { return limit }
   }
@@ -42,28 +96,85 @@ pub fn Way.limit_at_start(self) -> Limit? {
 // and the limit is the lowest of those that allow no more.
 pub fn Way.halt(self, doubt: Doubt, grain: Int = 1) -> Halt? {
   require grain >= 1
-
-  var distance = @length(), stopped_by: Limit? = none
-  for rank in 0..limit_count {
-    limit = Limit.of_rank(rank)
-    stop = @nearest_stop(limit, doubt, distance) else continue
-    clear = max(Int(stop[Int(@axis)]) - 1, 0)
-    (distance, stopped_by) = (clear - clear % grain, limit)
-    if distance == 0 { break }
+  claim if result is some(halt) {
+    any point: Point {
+      @stops(point, halt.limit, doubt) and halt.distance == room_before(@distance(point), grain)
+    }
   }
 
-  Halt { distance, limit: try stopped_by }
+  claim every point: Point, limit: Limit {
+    if @stops(point, limit, doubt) {
+      result is some(halt) and halt.is_no_later_than(room_before(@distance(point), grain), limit)
+    }
+  }
+
+  var first: Halt? = none
+  for rank in 0..limit_count {
+    invariant if first is some(halt) {
+      halt.limit.rank() < rank and any point: Point {
+        @stops(point, halt.limit, doubt) and halt.distance == room_before(@distance(point), grain)
+      }
+    }
+
+    invariant every point: Point, lower: Limit {
+      if @stops(point, lower, doubt) and lower.rank() < rank {
+        first is some(halt) and halt.is_no_later_than(room_before(@distance(point), grain), lower)
+      }
+    }
+
+    // A higher limit has to allow less, so it has to stop the cabin within the distance so far.
+    if first?.distance == 0 { break }
+    (limit, reach) = (Limit.of_rank(rank), first?.distance else @length())
+    stop = @nearest_stop(limit, doubt, reach) else continue
+    first = Halt { distance: room_before(stop[Int(@axis)], grain), limit }
+  }
+
+  first
+}
+
+pub spec fn Halt.is_no_later_than(self, distance: Int, limit: Limit) -> Bool {
+  @distance < distance or (@distance == distance and @limit.rank() <= limit.rank())
+}
+
+// Returns how far the cabin can go, in whole grains, without getting to a stop.
+pub fn room_before(stop: Int, grain: Int) -> Int {
+  require stop >= 0, grain >= 1
+  claim 0 <= result <= max(stop - 1, 0) < result + grain
+
+  max(stop - 1, 0) / grain * grain
 }
 
 // Returns a point where the limit stops the cabin, as near the start as any and within `reach`.
 fn Way.nearest_stop(self, limit: Limit, doubt: Doubt, reach: Int) -> Point? {
+  claim if result is some(stop) { @stops(stop, limit, doubt) and @distance(stop) <= reach }
+  claim every point: Point {
+    if @stops(point, limit, doubt) and @distance(point) <= reach {
+      result is some(stop) and @distance(stop) <= @distance(point)
+    }
+  }
+
   step_lengths = @step_lengths(limit)
   var nearest: Point? = none, farthest = reach, pending: List<PoseBox> = [@points]
   while pending.pop() is some(next) {
+    invariant every other in pending { @points.includes(other) }
+    invariant match nearest {
+      some(stop) =>
+        @stops(stop, limit, doubt) and farthest + 1 == @distance(stop) and farthest < reach
+      none => farthest == reach
+    }
+
+    invariant every point: Point {
+      if @stops(point, limit, doubt) and @distance(point) <= farthest {
+        pending.sum(other => other.times_covered(point)) == 1
+      }
+    }
+
     box = @cut_short(next, farthest) else continue
     if widest_axis(box, step_lengths) is some(axis) {
       (lower, upper) = box.halves(axis)
       (below, above) = (@overshoot(lower, limit, doubt), @overshoot(upper, limit, doubt))
+      proof stops_are_foreseen(self, lower, limit, doubt)
+      proof stops_are_foreseen(self, upper, limit, doubt)
 
       // The half that's likelier to have the nearest stop is pushed last, to be searched first.
       // Else the search could find a slightly nearer stop at each held combination in turn.
@@ -80,6 +191,9 @@ fn Way.nearest_stop(self, limit: Limit, doubt: Doubt, reach: Int) -> Point? {
 }
 
 fn Way.is_stopped_at(self, point: Point, limit: Limit, doubt: Doubt) -> Bool {
+  proved require @points.has(point)
+  claim never panics
+
   leg = @platform.legs[limit.leg]
   square = leg.square_over(@spans(PoseBox.only(point)))
   match doubt {
@@ -90,6 +204,9 @@ fn Way.is_stopped_at(self, point: Point, limit: Limit, doubt: Doubt) -> Bool {
 
 // The limit can stop the cabin in a box only if this is above 0.
 fn Way.overshoot(self, box: PoseBox, limit: Limit, doubt: Doubt) -> Int {
+  proved require @points.includes(box)
+  claim never panics
+
   (leg, spans) = (@platform.legs[limit.leg], @spans(box))
   match doubt {
     :stops => leg.most_past(limit.stop, leg.square_over(spans))
@@ -105,6 +222,11 @@ fn Way.cut_short(self, box: PoseBox, farthest: Int) -> PoseBox? {
 }
 
 fn Way.spans(self, box: PoseBox) -> Spans {
+  proved require @points.includes(box)
+  claim never panics
+  claim grid.are_in_reach(result)
+  claim every axis in 0..axis_count { result[axis] == @span(box, Axis.all[axis]) }
+
   [
     @span(box, :x),
     @span(box, :y),
@@ -116,6 +238,8 @@ fn Way.spans(self, box: PoseBox) -> Spans {
 }
 
 inline fn Way.span(self, box: PoseBox, axis: Axis) -> Interval {
+  claim if @points.includes(box) { -axis.reach <= result.low <= result.high <= axis.reach }
+
   if axis != @axis { return @grid.span(box, axis) }
   Side { first, last } = box.side(axis)
   if @to < @from { return Interval { low: @from - last, high: @from - first } }
@@ -134,8 +258,12 @@ fn Way.step_lengths(self, limit: Limit) -> [Int; axis_count] {
   lengths
 }
 
-// Returns none for a single point.
 fn widest_axis(box: PoseBox, step_lengths: [Int; axis_count]) -> Axis? {
+  claim match result {
+    some(axis) => box.side(axis).size() > 1
+    none => every axis in 0..axis_count { box.sides[axis].size() <= 1 }
+  }
+
   var chosen: Axis? = none, longest = 0
   for axis in Axis.all {
     steps = box.side(axis).size() - 1

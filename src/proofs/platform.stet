@@ -36,6 +36,41 @@ pub proof fn fit_stays(
   prove leg.shortest.units * leg.shortest.units <= leg.longest.units * leg.longest.units
 }
 
+pub proof fn square_over_narrows(leg: Leg, spans: Spans, part: Spans) {
+  require grid.are_in_reach(spans), grid.are_in_reach(part)
+  require every axis in 0..axis_count { spans[axis].includes(part[axis]) }
+  claim leg.square_over(spans).includes(leg.square_over(part))
+
+  trig.turn_narrows(spans[3], part[3])
+  trig.turn_narrows(spans[4], part[4])
+  trig.turn_narrows(spans[5], part[5])
+  offset_narrows(leg, attitude_over(spans), attitude_over(part))
+  (offset, offset_part) = (leg.offset(attitude_over(spans)), leg.offset(attitude_over(part)))
+  fit_stays(leg, offset, offset_part, position_over(spans), position_over(part))
+}
+
+pub proof fn kept_limits_are_true(leg: Leg, spans: Spans, pose: ExactPose) {
+  require grid.are_in_reach(spans), pose.is_genuine()
+  require every axis: Axis { spans[Int(axis)].has(pose.value(axis)) }
+  require leg.most_past(:too_short, leg.square_over(spans)) <= 0
+  require leg.most_past(:too_long, leg.square_over(spans)) <= 0
+  claim leg.has_fit(pose, :within)
+
+  prove position_over(spans).has(pose.position)
+  prove attitude_over(spans).has(pose.attitude)
+
+  kept_limits_fit(leg, spans)
+}
+
+proof fn kept_limits_fit(leg: Leg, spans: Spans) {
+  require grid.are_in_reach(spans)
+  require leg.most_past(:too_short, leg.square_over(spans)) <= 0
+  require leg.most_past(:too_long, leg.square_over(spans)) <= 0
+  claim leg.fit(leg.offset(attitude_over(spans)), position_over(spans)) is :within
+
+  square_over_narrows(leg, spans, spans)
+}
+
 proof fn rotation_narrows(
   u: Interval,
   u_part: Interval,
