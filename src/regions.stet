@@ -136,10 +136,6 @@ fn Mapper.may_be_worse(self, piece: Piece, verdict: Verdict) -> Bool {
 
   if verdict is :reachable { return true }
   for rank in 0..worst_severity - verdict.severity() {
-    invariant every marked in @map_of(piece.box) {
-      marked.verdict.severity() <= worst_severity - rank
-    }
-
     if @may_name(piece, Limit.of_rank(rank)) { return true }
   }
 

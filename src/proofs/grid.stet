@@ -63,8 +63,3 @@ proof fn volume_splits(box: PoseBox, lower: PoseBox, upper: PoseBox, axis: Int) 
     prove a_turn + b_turn == c_turn
   }
 }
-
-pub proof fn spans_narrow(mapped: Grid, box: PoseBox, part: PoseBox) {
-  require mapped.has(box), box.includes(part)
-  claim every axis in 0..axis_count { mapped.spans(box)[axis].includes(mapped.spans(part)[axis]) }
-}

@@ -91,6 +91,8 @@ proof fn product_surrounds(a: Interval, a_core: Interval, b: Interval, b_core: I
   claim surrounds(a.times(b), times(a_core, b_core))
 
   products_agree(a, b)
+
+  // Each of the product's eight terms moves its end inward.
   product_grows(a.low, b.low, a_core.low, b_core.low)
   product_grows(-a.high, -b.high, -a_core.high, -b_core.high)
   product_grows(a.low, -b.high, a_core.low, -b_core.high)
@@ -103,12 +105,7 @@ proof fn product_surrounds(a: Interval, a_core: Interval, b: Interval, b_core: I
 
 proof fn products_agree(a: Interval, b: Interval) {
   require a.includes(a), b.includes(b), a.is_within(max_offset), b.is_within(one)
-  claim times(a, b) == a.times(b) by {
-    cases a.low < 0
-    cases a.high < 0
-    cases b.low < 0
-    cases b.high < 0
-  }
+  claim times(a, b) == a.times(b)
 }
 
 proof fn square_surrounds(
@@ -126,6 +123,7 @@ proof fn square_surrounds(
   spec outer = mount.minus(Interval.exactly(base)).plus(position)
   claim surrounds(outer.squared(), square_along(mount_core, base, position_core))
 
+  // The core's nearest value is no nearer to 0, and its farthest is no farther.
   core = mount_core.minus(Interval.exactly(base)).plus(position_core)
   (near, core_near) = (max(outer.low, -outer.high), max(core.low, -core.high))
   (far, core_far) = (max(-outer.low, outer.high), max(-core.low, core.high))

@@ -44,7 +44,6 @@ proof fn named_limit_is_foreseen(mapper: Mapper, piece: Piece, marked: MarkedBox
   leg = mapper.platform.legs[limit.leg]
   (spans, own) = (mapper.grid.spans(piece.box), mapper.grid.spans(marked.box))
   named_limit_is_passed(mapper, marked.box, limit)
-  grid.spans_narrow(mapper.grid, piece.box, marked.box)
   inner_bounds.parts_surround(leg, spans, mapper.splits(piece.box), own)
 }
 
