@@ -36,6 +36,51 @@ x (mm) across, z (mm) up, at y=0 roll=0 pitch=5 yaw=0
       -1200                                         1200
 ```
 
+**Only the legs' lengths count.** Joints and collisions don't, so a mirror image of the cabin below the
+base is reachable too.
+
+## Held ranges and travel
+A simulator moves on several axes at once. This shows the room that's left at every tilt up to 10
+degrees, first as a slice and then as a data sheet's travel.
+
+    tmp/reachmap examples/trainer.json --x -800:800:100 --z -400:400:100 --roll -10:10:5 \
+      --pitch -10:10:5 --slice x,z,roll=-10:10,pitch=-10:10 --travel x,yaw,roll=-10:10,pitch=-10:10
+
+```text
+x (mm) across, z (mm) up, at y=0 roll=-10:10 pitch=-10:10 yaw=0
+ 400 | . . . . . . . . . . . . . . . . .
+ 300 | . . . . . . . .1+2+ . . . . . . .
+ 200 | . . . . . .1+1+####2+2+ . . . . .
+ 100 | . . . .1+1+############2+2+ . . .
+   0 | . . .2-####################2+ . .
+-100 | . . . .2-2-############1-1- . . .
+-200 | . . . . . .2-2-####1-1- . . . . .
+-300 | . . . . . . . .2-1- . . . . . . .
+-400 | . . . . . . . . . . . . . . . . .
+     +----------------------------------
+      -800                           800
+
+travel from x=0 y=0 z=0 roll=-10:10 pitch=-10:10 yaw=0
+x (mm)          -455.6 2-     +520.0 2+
+yaw (deg)        -17.0 6+      +17.0 1+
+```
+
+`roll=-10:10` holds roll at each of the grid's values from -10 to 10, and both ends have to be among
+them. **Held values between the grid's steps aren't checked.**
+
+A cell stands for every combination of held values. It's impossible if the map calls any of those poses
+impossible, reachable if it calls them all reachable, and otherwise uncertain. An edge names the first
+limit that's passed on the way to it, at any combination.
+
+A row of travel moves one axis alone, each way from the start, until a leg would pass a limit at any
+combination. It gives the distance, rounded down to a tenth, and that limit.
+- Every thousandth of the way counts, whatever that axis's range and `--resolution` are.
+- A limit that rounding leaves in doubt stops the cabin, even at the start.
+- `--` means that nothing stops it by 100 m or 180 degrees from zero.
+- If a starting pose is certainly past a limit, a line such as `out of reach: 1-` replaces the rows.
+
+Ties go to the lowest leg, and then to too short.
+
 ## Input
 The platform is a JSON file with six legs, numbered from 1, as in examples/trainer.json:
 
@@ -48,7 +93,8 @@ z), all right-handed and about fixed axes, and then moves the origin to x, y, z.
 | Option | What it does |
 |-|-|
 | `--x` `--y` `--z` `--roll` `--pitch` `--yaw` | `FROM:TO:STEP` or one value, in millimeters or degrees. The default is 0 |
-| `--slice x,z,pitch=5` | Draws x across and z up. An axis that isn't named is held at the middle of its range. It can be repeated |
+| `--slice x,z,pitch=5` | Draws x across and z up. It holds other axes at a value or over `FROM:TO`, or else at the middle of their ranges. It can be repeated |
+| `--travel x,z,pitch=-5:5` | Shows the travel along one to six axes, and holds others as a slice does. A moving axis can be given one grid value to start from, as in `z,z=0`. It can be repeated. With no `--slice`, no slice is drawn |
 | `--resolution N` | Doesn't split a side of N poses or fewer. That's quicker, and leaves more uncertain. The default is 1 |
 | `--boxes FILE` | Saves every box as CSV: its ranges, its verdict and, if it's impossible, a leg and its limit |
 | `--threads N` | Uses at most N threads |
@@ -68,6 +114,13 @@ These are the trainer's times on four cores with AVX-512, with all six axes vary
 
 The first takes 1.1 to 1.5 s on one core, and 0.5 s on four with only AVX2. The last is mostly the
 time that it takes to write the file.
+
+With 4 million held combinations, a slice of 41 by 41 cells or a table of travel adds under 0.1 s to
+the trainer's map. Neither tries each combination: src/regions.stet and src/way.stet split only the
+boxes that could change the answer. They're slower if a leg is about as near to a limit all across
+the held angles. A slice over 360,001 yaws took 2.4 s with each base mount under the cabin's origin.
+Travel at every attitude took 12 s with legs that have 0.2 mm to spare, and 28 s with each base mount
+at the cabin's origin and 1 mm to spare.
 
 There are three ways to work on a box, and they all give the same map.
 - **Plain splitting** (src/mapper.stet) bounds a box, halves it and repeats. It finds the slices'
@@ -100,8 +153,6 @@ or it's too small to split, and otherwise halve it. The proofs cover the calls t
 - With `--boxes`, the batches that are turned into rows have each box of the map once, however the
   rounds share them out, and the counts are the map's. Turning them into text and writing it are only
   tested.
-- The box that's looked up for each pose of a slice holds that pose, and is one of the map's. Choosing
-  the poses and drawing them are only tested.
 - Without `--boxes`, the rounds take up each unfinished piece once, and the poses add up to the
   grid's. The counts are the map's **if each block's are, which is only partly proved** (see below).
 - Nothing overflows in plain splitting, the walk, looking up a slice's boxes, or tallying their boxes.
@@ -110,6 +161,21 @@ or it's too small to split, and otherwise halve it. The proofs cover the calls t
 - Once a number in a range or a slice has been read, checking it and showing it can't overflow.
 
 These proofs take it from Stet that parallel work has the same result as a plain loop.
+
+**Slices and travel.** What these say of true lengths assumes the same of sines and cosines.
+- The verdict that's looked up for a cell is impossible just if the map calls one of its poses
+  impossible, and reachable just if the map calls them all reachable. If it's reachable, all six legs
+  are within their limits at each of those poses.
+- Over a travel of more than 0.0, all six legs are within their limits at each thousandth of the way,
+  from each starting pose.
+- The search along a way misses no pose where the bounds stop the cabin, and stops for no other. Of the
+  limits that allow the least distance, it names the lowest. So a travel is no shorter than the bounds
+  make it.
+- The limit that's found for a start that's out of reach is the lowest that the bounds show to be
+  passed there. The one that's found among a cell's own boxes is the lowest that they name.
+
+Turning a request into poses, choosing where an edge's way starts, and writing the picture and the
+table are only tested.
 
 **Four steps of counting a block are proved, but not `Block.tally` as a whole.**
 - The floats' margins are wide enough for any limit, any step and distances up to 700 m. An estimate
@@ -143,8 +209,9 @@ These proofs take it from Stet that parallel work has the same result as a plain
   given. Lengths and verdicts are compared with a textbook rotation matrix.
 - That a single pose is uncertain only within 0.01 mm of a limit.
 - That the output is the same byte for byte on 1, 2, 3 and 8 threads, and that the work ends.
-- That nothing overflows in the rest of the program, such as the blocks and the CSV's text, at the
-  largest inputs. An overflow would stop the program, and never give a wrong answer.
+- That nothing overflows in the rest of the program, such as the blocks, the ways and the CSV's text,
+  at the largest inputs. An overflow would stop the program, and never give a wrong answer.
 - Reading the input, printing the counts, the CSV's text, drawing the slices and the legs that are
-  named on their edges.
+  named on their edges. Slices with held ranges are compared with trying every pose, and travel with
+  the textbook's lengths.
 - That a save which fails, or is stopped by a signal, leaves no unfinished file.

@@ -274,6 +274,16 @@ test "with held ranges, each cell is what trying all of its poses gives" (
   }
 }
 
+// All but leg 4 are exactly at their longest at any yaw, which rounding leaves in doubt.
+test "an edge names a limit that's passed, and not one that's only in doubt on the way" {
+  taut = Leg { base: [0, 0, -4], cabin: [3, 0, 0], shortest: 0, longest: 5 }
+  var platform = Platform { legs: [taut; 6] }
+  platform.legs[3] = Leg { ..taut, base: [3, 0, -4], longest: 4.01 }
+  mapped = model.grid_of([(:yaw, 0, 10, 10)])
+  expect Slice.through_middle(mapped, :yaw, :x).cells(Mapper(platform, mapped))
+    == [[:reachable, :edge(Limit { leg: 3, stop: :too_long })]]
+}
+
 test "a long range is sampled evenly, from end to end" {
   range = Range.of(-grid.max_length, grid.max_length, 1) else panic("that's a range")
   expect sampled_indexes(range) == List.filled_by(41, i => i32(5_000_000 * i))

@@ -82,3 +82,10 @@ test "a limit stops the cabin, though the legs fit again beyond it" {
   stroke = travel.stroke(model.trainer(), mapped, :y, :down)
   expect stroke.limit == Limit { leg: 4, stop: :too_short } and 2200 < stroke.tenths < 2600
 }
+
+test "the largest platform doesn't overflow" {
+  leg = Leg { base: [100_000; 3], cabin: [100_000; 3], shortest: 0, longest: 100_000 }
+  axis = each(Axis.all)
+  row = rows(Platform { legs: [leg; 6] }, model.grid_of([]), axis)[0]
+  expect row.ends_with(if axis.is_angle { "+41.4 1+" } else { "+100000.0 --" })
+}
