@@ -222,12 +222,14 @@ fn named_limits(cell: PlainCell) -> List<Limit> {
 
 // Moves all of a cell's poses toward another's, a thousandth at a time, until one passes a limit.
 fn plain_first_limit(platform: Platform, from: PlainCell, to: PlainCell) -> Limit {
-  var poses = from.map(((pose, _)) => pose)
+  // Sorting pairs up the poses that have the same held values.
+  var poses = from.map(((pose, _)) => pose).sorted()
+  ends = to.map(((pose, _)) => pose).sorted()
   loop {
     passed = poses.flat_map(pose => model.limits_at(platform, pose))
     if model.lowest(passed) is some(limit) { return limit }
     for i, edit pose in poses {
-      for axis, edit value in pose { value += (to[i].0[axis] - value).sign() }
+      for axis, edit value in pose { value += (ends[i][axis] - value).sign() }
     }
   }
 }
