@@ -1,11 +1,9 @@
 # Notes
 
 ## Open questions about the spec
-- **What is the travel from a start that rounding leaves in doubt?** That limit stops the cabin at
-  once, so each row shows `-0.0` and `+0.0`. That's taken to be no travel, so rule 8 doesn't vouch
-  for the start, where a leg may be past its limit by less than 0.01 mm.
-- **Does a travel cover the poses between two thousandths?** It's taken not to. Each thousandth is
-  checked, as no finer pose can be asked for.
+- **Does doubt anywhere in a moving axis's range stop that axis's own row?** It's taken to, as every
+  grid value of the range is a starting pose, just as it is for `out of reach`. So if only TO is in
+  doubt, the row shows `-0.0` as well as `+0.0`, though the way down from FROM may be clear.
 
 ## Rules that must always hold
 1. If the map calls a box reachable, no pose in it takes any leg past either of its limits.
@@ -20,7 +18,9 @@
 7. What's printed is the same with and without `--boxes`. Counting in blocks relies on a half's
    bounds never being wider than its whole's, so any change to the bounds has to keep that true.
 8. Over any travel that's printed, all six legs stay within their limits, at every held combination.
+   A travel covers each thousandth, and nothing finer. One of 0.0 doesn't vouch for its start.
 9. A cell shows `##` only if every pose that it stands for is reachable.
+10. A table of travel is the same at any `--resolution`.
 
 ## Other rules
 - The grid is the poses at whole steps along each of six ranges, and a box is a block of them. Its
@@ -49,13 +49,17 @@
   column. If there's none, it names the lowest limit that its own boxes name.
 - Ties between limits go to the lowest leg, and then to too short.
 - `--travel` names one to six different axes to move, and then its holds. A moving axis may be given
-  one grid value as its start. The tables come after the legend and any slices, in the order asked.
+  a grid value or `FROM:TO` as its start. The tables come after the legend and any slices, in the
+  order asked.
+- A moving axis's own row is measured down from FROM and up from TO, and the other rows hold it over
+  its range. The starting poses are every combination of the ranges' grid values, and none between.
 - Each axis moves alone, a thousandth at a time, whatever its range and `--resolution` are. It stops
   before the first pose where a limit is passed or in doubt, at any held combination. The distance's
   size is rounded down to a tenth, and limits that allow the same printed distance tie.
 - A travel that nothing stops ends at 100 m or 180 degrees from zero, with `--` for its limit.
 - If a starting pose is certainly past a limit, `out of reach` and the lowest such limit replace the
   rows, and the exit code is still 0.
+- Otherwise, if a starting pose is in doubt, there's no travel, and each row shows `-0.0` and `+0.0`.
 - A bad `--slice` or `--travel` exits with 2 and names its option, before anything is printed or saved.
 - An impossible box names the lowest leg that the bounds rule out. Others may be past their limits too.
 - `--boxes` replaces its file only when the map is complete, and refuses the platform's own file.
