@@ -4,7 +4,7 @@
 // more poses than a grid may have, but the bounds clear most of them a large box at a time.
 part proofs/way
 
-import ./grid { Axis, Grid, Point, PoseBox, Side, Spans, axis_count }
+import ./grid { Axis, Grid, Index, Point, PoseBox, Side, Spans, axis_count }
 import ./inner_bounds
 import ./interval { Interval }
 import ./platform { ExactPose, Limit, Platform, leg_count, limit_count }
@@ -15,48 +15,64 @@ pub type Doubt = stops | lets_by
 // The cabin can go this far, and no farther because of the limit.
 pub data Halt { distance: Int, limit: Limit }
 
-// A point of a way has the grid's index for each held axis, and for the axis that moves, its
-// distance from the start in thousandths.
+// A point of a way has the grid's index for each held axis. The axis that moves may start from a
+// range, which ends at `from`. Its index counts the grid's steps across that range, of which there
+// are `start_steps`, and then the thousandths beyond it.
 pub type Way {
   pub readonly platform: Platform,
   pub readonly grid: Grid,
   pub readonly axis: Axis,
+  pub readonly is_down: Bool,
   pub readonly from: Int,
-  pub readonly to: Int,
+  pub readonly start_steps: Index,
   pub readonly points: PoseBox,
 }
-  claim -@axis.reach <= @from <= @axis.reach and -@axis.reach <= @to <= @axis.reach
-  claim @points.side(@axis).first == 0 and @points.side(@axis).last == max(@to - @from, @from - @to)
+  claim @points.side(@axis).first == 0 and @start_steps <= @points.side(@axis).last
+  claim -@axis.reach <= @moved_value(0) <= @axis.reach
+  claim -@axis.reach <= @moved_value(@points.side(@axis).last) <= @axis.reach
   claim every held in 0..axis_count {
     held == Int(@axis) or @grid.ranges[held].has(@points.sides[held])
   }
 
-// The way from each pose of `start`, until the axis has the value `to`.
+// The way from the end of `start` that's nearer to `to`, until the axis has that value. Every pose
+// of `start` is on it, at a distance of 0.
 pub fn Way.new(platform: Platform, grid: Grid, start: PoseBox, axis: Axis, to: Int) -> Way {
-  require grid.has(start), start.side(axis).size() == 1, -axis.reach <= to <= axis.reach
+  require grid.has(start), -axis.reach <= to <= axis.reach
+  require to <= grid.span(start, axis).low or to >= grid.span(start, axis).high
   claim result.platform == platform and result.grid == grid
-  claim result.axis == axis and result.to == to and result.starts_from(start)
+  claim result.axis == axis and result.starts_from(start)
+  claim result.moved_value(result.points.side(axis).last) == to
 
-  from = grid.span(start, axis).low
-  points = start.with_side(axis, Side { first: 0, last: i32((to - from).abs()) })
-  Way { platform, grid, axis, from, to, points }
+  Interval { low, high } = grid.span(start, axis)
+  is_down = to < high
+  from = if is_down { low } else { high }
+  start_steps = i32(start.side(axis).size() - 1)
+  points = start.with_side(axis, Side { first: 0, last: i32(start_steps + (to - from).abs()) })
+  Way { platform, grid, axis, is_down, from, start_steps, points }
 }
 
 pub spec fn Way.starts_from(self, start: PoseBox) -> Bool {
-  start.side(@axis).size() == 1
-    and @from == @grid.span(start, @axis).low
+  Interval { low, high } = @grid.span(start, @axis)
+  @start_steps == start.side(@axis).size() - 1
+    and @from == (if @is_down { low } else { high })
     and every held in 0..axis_count {
       held == Int(@axis) or @points.sides[held] == start.sides[held]
     }
 }
 
-pub fn Way.length(self) -> Int { @points.side(@axis).last }
+pub fn Way.length(self) -> Int { @points.side(@axis).last - @start_steps }
 
-pub spec fn Way.distance(self, point: Point) -> Int { point[Int(@axis)] }
+pub fn Way.distance(self, point: Point) -> Int { max(point[Int(@axis)] - @start_steps, 0) }
 
 pub spec fn Way.value(self, point: Point, axis: Axis) -> Int {
-  if axis != @axis { return @grid.range(axis).value(point[Int(axis)]) }
-  if @to < @from { @from - @distance(point) } else { @from + @distance(point) }
+  index = point[Int(axis)]
+  if axis == @axis { @moved_value(index) } else { @grid.range(axis).value(index) }
+}
+
+pub inline fn Way.moved_value(self, index: Index) -> Int {
+  steps = Int(index) - @start_steps
+  ahead = if steps < 0 { steps * @grid.range(@axis).step } else { steps }
+  if @is_down { @from - ahead } else { @from + ahead }
 }
 
 // Says whether a point is on the way, and the bounds at that one pose stop the cabin.
@@ -126,7 +142,7 @@ pub fn Way.halt(self, doubt: Doubt, grain: Int = 1) -> Halt? {
     if first?.distance == 0 { break }
     (limit, reach) = (Limit.of_rank(rank), first?.distance else @length())
     stop = @nearest_stop(limit, doubt, reach) else continue
-    first = Halt { distance: room_before(stop[Int(@axis)], grain), limit }
+    first = Halt { distance: room_before(@distance(stop), grain), limit }
   }
 
   first
@@ -153,8 +169,8 @@ fn Way.nearest_stop(self, limit: Limit, doubt: Doubt, reach: Int) -> Point? {
     }
   }
 
-  step_lengths = @step_lengths(limit)
-  var nearest: Point? = none, farthest = reach, pending: List<PoseBox> = [@points]
+  levers = @platform.legs[limit.leg].levers(@spans(@points))
+  var nearest: Point? = none, farthest = reach, pending = @stretches()
   while pending.pop() is some(next) {
     invariant every other in pending { @points.includes(other) }
     invariant match nearest {
@@ -170,7 +186,7 @@ fn Way.nearest_stop(self, limit: Limit, doubt: Doubt, reach: Int) -> Point? {
     }
 
     box = @cut_short(next, farthest) else continue
-    if widest_axis(box, step_lengths) is some(axis) {
+    if widest_axis(box, @step_lengths(box, levers)) is some(axis) {
       (lower, upper) = box.halves(axis)
       (below, above) = (@overshoot(lower, limit, doubt), @overshoot(upper, limit, doubt))
       proof stops_are_foreseen(self, lower, limit, doubt)
@@ -178,16 +194,28 @@ fn Way.nearest_stop(self, limit: Limit, doubt: Doubt, reach: Int) -> Point? {
 
       // The half that's likelier to have the nearest stop is pushed last, to be searched first.
       // Else the search could find a slightly nearer stop at each held combination in turn.
-      is_upper_likelier = axis != @axis and above > below
+      is_upper_likelier = @is_held(box, axis) and above > below
       if above > 0 and not is_upper_likelier { pending.push(upper) }
       if below > 0 { pending.push(lower) }
       if above > 0 and is_upper_likelier { pending.push(upper) }
     } else if @is_stopped_at(box.first_point(), limit, doubt) {
-      (nearest, farthest) = (box.first_point(), Int(box.side(@axis).first) - 1)
+      (nearest, farthest) = (box.first_point(), @distance(box.first_point()) - 1)
     }
   }
 
   nearest
+}
+
+// Returns the way's points as boxes that each have even steps, with the nearer one last.
+fn Way.stretches(self) -> List<PoseBox> {
+  onward = @points.with_side(@axis, Side { first: @start_steps, last: @points.side(@axis).last })
+  if @start_steps == 0 { return [onward] }
+  [onward, @points.with_side(@axis, Side { first: 0, last: @start_steps - 1 })]
+}
+
+// Says whether a box within one stretch has the grid's steps along an axis, all at one distance.
+fn Way.is_held(self, box: PoseBox, axis: Axis) -> Bool {
+  axis != @axis or box.side(axis).first < @start_steps
 }
 
 fn Way.is_stopped_at(self, point: Point, limit: Limit, doubt: Doubt) -> Bool {
@@ -217,8 +245,8 @@ fn Way.overshoot(self, box: PoseBox, limit: Limit, doubt: Doubt) -> Int {
 // Returns the part of a box that's within a distance of the start.
 fn Way.cut_short(self, box: PoseBox, farthest: Int) -> PoseBox? {
   Side { first, last } = box.side(@axis)
-  if farthest < first { return none }
-  box.with_side(@axis, Side { first, last: i32(min(Int(last), farthest)) })
+  if farthest < @distance(box.first_point()) { return none }
+  box.with_side(@axis, Side { first, last: i32(min(Int(last), @start_steps + farthest)) })
 }
 
 fn Way.spans(self, box: PoseBox) -> Spans {
@@ -241,20 +269,22 @@ inline fn Way.span(self, box: PoseBox, axis: Axis) -> Interval {
   claim if @points.includes(box) { -axis.reach <= result.low <= result.high <= axis.reach }
 
   if axis != @axis { return @grid.span(box, axis) }
-  Side { first, last } = box.side(axis)
-  if @to < @from { return Interval { low: @from - last, high: @from - first } }
-  Interval { low: @from + first, high: @from + last }
+  (first, last) = (@moved_value(box.side(axis).first), @moved_value(box.side(axis).last))
+  if @is_down { Interval { low: last, high: first } } else { Interval { low: first, high: last } }
 }
 
-// Returns about how far one step along each axis can move the mount of a limit's leg.
-fn Way.step_lengths(self, limit: Limit) -> [Int; axis_count] {
-  var lengths = @platform.legs[limit.leg].levers(@spans(@points))
+// Returns about how far one of a box's steps along each axis can move a mount with these levers.
+fn Way.step_lengths(self, box: PoseBox, levers: [Int; axis_count]) -> [Int; axis_count] {
+  var lengths = levers
   for axis in Axis.all {
-    if axis != @axis { lengths[Int(axis)] *= @grid.range(axis).step }
+    if @is_held(box, axis) {
+      lengths[Int(axis)] *= @grid.range(axis).step
+    } else if not axis.is_angle {
+      // The bounds are exact along a slide, so splitting it clears nothing, and is left until last.
+      lengths[Int(axis)] = 1
+    }
   }
 
-  // The bounds are exact along a slide, so splitting it clears nothing, and is left until last.
-  if not @axis.is_angle { lengths[Int(@axis)] = 1 }
   lengths
 }
 

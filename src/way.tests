@@ -1,15 +1,19 @@
 import random
 import ./model
 
-// Tries each thousandth of the way from each starting pose, and returns the limits that stop the
-// cabin at each distance.
-fn Way.plain_stops(self, start: PoseBox, doubt: Doubt) -> List<List<Limit>> {
+// Tries each starting pose, and then each thousandth of the way from those that are nearest to
+// `to`. Returns the limits that stop the cabin at each distance.
+fn Way.plain_stops(self, start: PoseBox, to: Int, doubt: Doubt) -> List<List<Limit>> {
   poses = model.points_in(start).map(point => model.pose_at(@grid, point))
-  List.filled_by((@to - @from).abs() + 1, distance => poses.flat_map(pose => {
-    var moved = copy pose
-    moved[Int(@axis)] += distance * (@to - @from).sign()
-    model.limits_at(@platform, moved, or_in_doubt: doubt is :stops)
-  }))
+  length = poses.map(pose => (to - pose[Int(@axis)]).abs()).min() else panic("there's a pose")
+  leading = poses.filter(pose => (to - pose[Int(@axis)]).abs() == length)
+  List.filled_by(length + 1, distance => {
+    (if distance == 0 { poses } else { leading }).flat_map(pose => {
+      var moved = copy pose
+      moved[Int(@axis)] += distance * (to - pose[Int(@axis)]).sign()
+      model.limits_at(@platform, moved, or_in_doubt: doubt is :stops)
+    })
+  })
 }
 
 fn plain_halt(stops: [List<Limit>], grain: Int) -> Halt? {
@@ -25,10 +29,11 @@ fn plain_halt(stops: [List<Limit>], grain: Int) -> Halt? {
 test "a way halts just where trying every pose does" (seed: u64, axis: Axis, doubt: Doubt) {
   (platform, mapped) = each(model.tiny_case(seed), model.extreme_block_case(seed, max_poses: 200))
   var rng = random.new(seed)
-  start = model.random_box(edit rng, mapped, [axis])
-  to = mapped.span(start, axis).low + rng.below(2001) - 1000
+  start = model.random_box(edit rng, mapped, if each(true, false) { [axis] } else { [] })
+  (span, beyond) = (mapped.span(start, axis), rng.below(2001) - 1000)
+  to = beyond + if beyond < 0 { span.low } else { span.high }
   way = Way(platform, mapped, start, axis, to)
-  stops = way.plain_stops(start, doubt)
+  stops = way.plain_stops(start, to, doubt)
   for grain in [1, 100] { expect way.halt(doubt, grain) == plain_halt(stops, grain) }
   if doubt is :lets_by { expect way.limit_at_start() == model.lowest(stops[0]) }
 }
@@ -38,6 +43,19 @@ test "the values between a held axis's steps don't count" {
   mapped = model.grid_of([(:z, -4000, 0, 4000)])
   way = Way(model.trainer(), mapped, mapped.whole(), :x, 800_000)
   expect way.limit_at_start() is none and way.halt(each(Doubt.all)) is none
+}
+
+test "nor do those between the steps of the range that it starts from" {
+  mapped = model.grid_of([(:z, -4000, 0, 4000)])
+  way = Way(model.trainer(), mapped, mapped.whole(), :z, each(-4_500_000, -4_000_000, 0, 500_000))
+  expect way.limit_at_start() is none and way.halt(each(Doubt.all)) is none
+}
+
+test "a limit inside that range counts, though the legs fit at both of its ends" {
+  mapped = model.grid_of([(:z, -4000, 0, 2000)])
+  way = Way(model.trainer(), mapped, mapped.whole(), :z, each(-4_500_000, -4_000_000, 0, 500_000))
+  limit = Limit { leg: 0, stop: :too_short }
+  expect way.limit_at_start() == limit and way.halt(each(Doubt.all)) == Halt { distance: 0, limit }
 }
 
 test "a leg that's too short at one pose and too long at another is named as too short" {

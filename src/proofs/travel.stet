@@ -15,7 +15,7 @@ proof fn legs_fit_before_stops(
     path.grid,
     from,
     path.axis,
-    if path.to < path.from { -distance } else { distance },
+    if path.is_down { -distance } else { distance },
   )
   require every point: Point, limit: Limit {
     if path.stops(point, limit, :stops) { distance < path.distance(point) }
