@@ -11,9 +11,9 @@ const tenth = 100
 
 const column_width = 11
 
-// Each of the axes moves in turn, from every pose of `start`.
-pub data Travel { axes: List<Axis>, start: PoseBox }
-  where not axes.is_empty() and every axis in axes { start.side(axis).size() == 1 }
+// Each of the axes moves in turn, from every pose of `start`. Its distances are measured beyond the
+// ends of its own range there.
+pub data Travel { axes: List<Axis>, start: PoseBox } where not axes.is_empty()
 
 table Direction | sign: Int | symbol: Str {
   down          | -1        | "-"

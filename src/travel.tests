@@ -22,13 +22,18 @@ test "the true lengths keep their limits over a stroke, and its limit comes with
 ) {
   (platform, mapped) = each(model.random_case(seed), model.extreme_block_case(seed, max_poses: 200))
   var rng = random.new(seed)
-  travel = Travel { axes: [axis], start: model.random_box(edit rng, mapped, [axis]) }
+  start = model.random_box(edit rng, mapped, if each(true, false) { [axis] } else { [] })
+  travel = Travel { axes: [axis], start }
   stroke = travel.stroke(platform, mapped, axis, direction)
   end = tenth * stroke.tenths
+  span = mapped.span(start, axis)
+  from = if direction is :down { span.low } else { span.high }
   var beyond = List<List<Int>>()
-  for point in model.points_in(travel.start) {
+  for point in model.points_in(start) {
     var pose = model.pose_at(mapped, point)
-    from = pose[Int(axis)]
+    expect end == 0 or platform.legs.all(leg => model.is_within_limits(leg, pose))
+    if end == 0 { beyond.push(pose) }
+    if pose[Int(axis)] != from { continue }
     for distance in List.filled_by(51, i => end * i / 50) {
       pose[Int(axis)] = from + direction.sign * distance
       expect end == 0 or platform.legs.all(leg => model.is_within_limits(leg, pose))
@@ -55,6 +60,33 @@ test "a limit that's in doubt stops the cabin, even at the start" {
   expect rows(platform, model.grid_of([]), :yaw) == ["yaw (deg)         -0.0 1+       +0.0 1+"]
   expect rows(platform, model.grid_of([(:yaw, 0, 30, 30)]), :z)
     == ["z (mm)            -0.0 1+       +0.0 1+"]
+}
+
+// Leg 3 is in doubt only at z=0, which is inside the range.
+test "doubt inside a moving axis's range leaves no travel, and ties go to the lowest limit" {
+  var platform = Platform { legs: [Leg { ..taut, longest: 9 }; 6] }
+  platform.legs[2] = Leg { ..taut, base: [0, 0, 0], shortest: 3, longest: 9 }
+  mapped = model.grid_of([(:z, -2, 4, 2), (:yaw, 30, 30, 1)])
+  expect rows(platform, mapped, :z) == ["z (mm)            -0.0 3-       +0.0 3-"]
+
+  // Now leg 2 is too long within a tenth above the range.
+  platform.legs[1].longest = 8.6
+  expect rows(platform, mapped, :z) == ["z (mm)            -0.0 3-       +0.0 2+"]
+}
+
+test "a range is out of reach by the lowest limit at any of its values" {
+  // Leg 1 is too long at both ends, and too short only at the middle.
+  mapped = model.grid_of([(:z, -6000, 2000, 4000)])
+  expect rows(model.trainer(), mapped, each(Axis.all)) == ["out of reach: 1-"]
+}
+
+test "a range may reach either end of its axis" {
+  leg = Leg { base: [0, 0, 0], cabin: [0, 0, 0], shortest: 0, longest: 100_000 }
+  platform = Platform { legs: [leg; 6] }
+  expect rows(platform, model.grid_of([(:yaw, -180, 180, 90)]), :yaw)
+    == ["yaw (deg)         -0.0 --       +0.0 --"]
+  expect rows(platform, model.grid_of([(:x, -100_000, 99_000, 1000)]), :x)
+    == ["x (mm)            -0.0 --    +1000.0 --"]
 }
 
 test "a start is out of reach only by a limit that's certainly passed" {
