@@ -32,10 +32,6 @@ pub fn Holds.values_of(self, axis: Axis) -> Interval? {
   @holds.first_where(hold => hold.axis == axis)?.values
 }
 
-pub fn Holds.has_range(self, axis: Axis) -> Bool {
-  @holds.any(hold => hold.axis == axis and hold.values.low < hold.values.high)
-}
-
 // The request gives this axis a value that the grid doesn't have.
 pub data OffGrid { axis: Axis }
 

@@ -337,6 +337,81 @@ test "limits that allow the same printed distance tie, and an axis may have no l
   })
 }
 
+test "a moving axis is measured beyond its range, and held over it in the other rows"
+    with scenarios {
+  with_tool(() => {
+    arguments = [
+      "trainer.json --z -600:600:100",
+      "--travel z,z=-100:200 --travel z,z=200:200 --travel z,x,z=100:300",
+    ]
+
+    expect run_command(arguments.join(" ")) == printed("""
+                           boxes                     poses    share
+      reachable                5                        11   84.62%
+      impossible               2                         2   15.38%
+      uncertain                0                         0    0.00%
+      total                    7                        13  100.00%
+
+      ## reachable   . impossible   ?? uncertain   3+ leg 3 too long   3- leg 3 too short
+
+      travel from x=0 y=0 z=-100:200 roll=0 pitch=0 yaw=0
+      z (mm)          -497.0 2-     +382.2 1+
+
+      travel from x=0 y=0 z=200 roll=0 pitch=0 yaw=0
+      z (mm)          -797.0 2-     +382.2 1+
+
+      travel from x=0 y=0 z=100:300 roll=0 pitch=0 yaw=0
+      z (mm)          -697.0 2-     +282.2 1+
+      x (mm)          -574.9 1+     +496.4 2+
+
+      """)
+
+    expect run_command("trainer.json --roll -10:10:5 --travel x,roll,roll=-10:10") == printed("""
+                           boxes                     poses    share
+      reachable                1                         5  100.00%
+      impossible               0                         0    0.00%
+      uncertain                0                         0    0.00%
+      total                    1                         5  100.00%
+
+      ## reachable   . impossible   ?? uncertain   3+ leg 3 too long   3- leg 3 too short
+
+      travel from x=0 y=0 z=0 roll=-10:10 pitch=0 yaw=0
+      x (mm)          -738.6 1+     +591.8 2+
+      roll (deg)       -15.5 5+      +15.5 2+
+
+      """)
+  })
+}
+
+test "all six axes can move from ranges" with scenarios {
+  with_tool(() => {
+    arguments = [
+      "trainer.json --x -100:100:100 --y -100:100:100 --z -100:100:100",
+      "--roll -5:5:5 --pitch -5:5:5 --yaw -5:5:5",
+      "--travel x,y,z,roll,pitch,yaw,x=-100:100,y=-100:100,z=-100:100,roll=-5:5,pitch=-5:5,yaw=-5:5",
+    ]
+
+    expect run_command(arguments.join(" ")) == printed("""
+                           boxes                     poses    share
+      reachable                1                       729  100.00%
+      impossible               0                         0    0.00%
+      uncertain                0                         0    0.00%
+      total                    1                       729  100.00%
+
+      ## reachable   . impossible   ?? uncertain   3+ leg 3 too long   3- leg 3 too short
+
+      travel from x=-100:100 y=-100:100 z=-100:100 roll=-5:5 pitch=-5:5 yaw=-5:5
+      x (mm)          -310.6 1+     +310.9 2+
+      y (mm)          -327.1 3+     +327.1 4+
+      z (mm)          -141.6 1-     +168.4 1+
+      roll (deg)        -6.7 2-       +6.7 5-
+      pitch (deg)       -7.8 3-       +9.5 3+
+      yaw (deg)        -10.4 6+      +10.4 1+
+
+      """)
+  })
+}
+
 test "it takes millions of held combinations" with scenarios {
   with_tool(() => {
     arguments = [
@@ -376,7 +451,8 @@ test "a bad request is refused before anything is printed or saved" with scenari
   option = each(
     "--slice x,z,roll=10:-10",
     "--slice x,z,roll=-10:7",
-    "--travel x,roll,roll=-10:10",
+    "--travel x,roll,roll=10:-10",
+    "--travel x,roll,roll=-10:7",
     "--travel roll,roll=7",
   )
   with_tool(() => {

@@ -1,9 +1,9 @@
-// The travels that a user asks for, written as in x,z or x,z,roll=-10:10,z=50.
+// The travels that a user asks for, written as in x,z or x,z,roll=-10:10,z=-50:50.
 import ./grid { Axis, Grid }
 import ./holds { Holds }
 import ./travel { Travel }
 
-// No axis moves twice, and one that moves has at most one value to start from.
+// No axis moves twice. A hold on one that moves says where it starts.
 pub type TravelRequest { axes: List<Axis>, holds: Holds }
 
 pub TravelRequest is Shown {
@@ -11,7 +11,7 @@ pub TravelRequest is Shown {
 }
 
 pub TravelRequest is FromText {
-  misfit = "must name axes to move, each once, and may then give each one start and hold others at a value or a rising FROM:TO, as in x,z or x,z,z=50,roll=-10:10"
+  misfit = "must name axes to move, each once, and may then give any axis one value or a rising FROM:TO, as in x,z or x,z,z=-50:50,roll=10"
 
   fn read(text: Str) -> TravelRequest? {
     parts = text.split(',').list()
@@ -23,7 +23,7 @@ pub TravelRequest is FromText {
     }
 
     holds = try Holds.read(parts[axes.size..])
-    if axes.is_empty() or axes.any(axis => holds.has_range(axis)) { return none }
+    if axes.is_empty() { return none }
     TravelRequest { axes, holds }
   }
 }
