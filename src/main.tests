@@ -301,24 +301,29 @@ test "a start that's past a limit is out of reach" with scenarios {
   })
 }
 
+// Saves a platform whose legs all stand under the cabin's origin, and differ only in their limits.
+fn write_post() {
+  limits = [
+    (1400, "2600"),
+    (1400, "2500.05"),
+    (1500, "2600"),
+    (1400, "2500"),
+    (1500, "2600"),
+    (1400, "2600"),
+  ]
+  legs = limits.map(((shortest, longest)) => {
+    `{"base": [0, 0, -2000], "cabin": [0, 0, 0], "shortest": S, "longest": L}`
+      .replace("S", "{shortest}")
+      .replace("L", longest)
+  })
+
+  write_file("post.json", `{"legs": [` + legs.join(", ") + "]}")
+}
+
 test "limits that allow the same printed distance tie, and an axis may have no limit"
     with scenarios {
   with_tool(() => {
-    limits = [
-      (1400, "2600"),
-      (1400, "2500.05"),
-      (1500, "2600"),
-      (1400, "2500"),
-      (1500, "2600"),
-      (1400, "2600"),
-    ]
-    legs = limits.map(((shortest, longest)) => {
-      `{"base": [0, 0, -2000], "cabin": [0, 0, 0], "shortest": S, "longest": L}`
-        .replace("S", "{shortest}")
-        .replace("L", longest)
-    })
-
-    write_file("post.json", `{"legs": [` + legs.join(", ") + "]}")
+    write_post()
     expect run_command("post.json --yaw 30 --travel z,x,yaw") == printed("""
                            boxes                     poses    share
       reachable                1                         1  100.00%
@@ -409,6 +414,99 @@ test "all six axes can move from ranges" with scenarios {
       yaw (deg)        -10.4 6+      +10.4 1+
 
       """)
+  })
+}
+
+test "moving ranges mix with single starts, held ranges and slices" with scenarios {
+  with_tool(() => {
+    arguments = [
+      "trainer.json --x -600:600:200 --y 50 --z -200:200:100 --roll -10:10:2.5 --pitch -10:10:5",
+      "--travel pitch,x,z,x=-200:0,z=-100,roll=-2.5:5,pitch=0:10 --slice x,z,roll=-2.5:5",
+    ]
+
+    expect run_command(arguments.join(" ")) == printed("""
+                           boxes                     poses    share
+      reachable              240                     1,302   82.67%
+      impossible             142                       273   17.33%
+      uncertain                0                         0    0.00%
+      total                  382                     1,575  100.00%
+
+      ## reachable   . impossible   ?? uncertain   3+ leg 3 too long   3- leg 3 too short
+
+      x (mm) across, z (mm) up, at y=50 roll=-2.5:5 pitch=0 yaw=0
+       200 |1+##########2+
+       100 |##############
+         0 |##############
+      -100 |##############
+      -200 |5-############
+           +--------------
+            -600       600
+
+      travel from x=-200:0 y=50 z=-100 roll=-2.5:5 pitch=0:10 yaw=0
+      pitch (deg)      -18.4 3-      +14.1 5-
+      x (mm)          -329.2 5-     +567.6 6-
+      z (mm)          -151.8 5-     +387.3 4+
+
+      """)
+  })
+}
+
+test "a range is within reach or out of it, whatever a coarse map leaves uncertain" with scenarios {
+  with_tool(() => {
+    arguments = [
+      "trainer.json --x -1000:1000:100 --resolution 4",
+      "--travel x,x=-900:800 --travel y,x,x=0:900",
+    ]
+
+    expect run_command(arguments.join(" ")) == printed("""
+                           boxes                     poses    share
+      reachable                4                        16   76.19%
+      impossible               1                         2    9.52%
+      uncertain                1                         3   14.29%
+      total                    6                        21  100.00%
+
+      ## reachable   . impossible   ?? uncertain   3+ leg 3 too long   3- leg 3 too short
+
+      travel from x=-900:800 y=0 z=0 roll=0 pitch=0 yaw=0
+      x (mm)           -59.3 1+      +51.9 2+
+
+      travel from x=0:900 y=0 z=0 roll=0 pitch=0 yaw=0
+      out of reach: 2+
+
+      """)
+  })
+}
+
+test "a range's travel has the same ties, and may have no limit" with scenarios {
+  with_tool(() => {
+    write_post()
+    arguments = ["post.json --z -100:100:50 --yaw -90:90:30", "--travel yaw,z,z=-50:100,yaw=-30:90"]
+
+    expect run_command(arguments.join(" ")) == printed("""
+                           boxes                     poses    share
+      reachable                1                        35  100.00%
+      impossible               0                         0    0.00%
+      uncertain                0                         0    0.00%
+      total                    1                        35  100.00%
+
+      ## reachable   . impossible   ?? uncertain   3+ leg 3 too long   3- leg 3 too short
+
+      travel from x=0 y=0 z=-50:100 roll=0 pitch=0 yaw=-30:90
+      yaw (deg)       -150.0 --      +90.0 --
+      z (mm)          -450.0 3-     +400.0 2+
+
+      """)
+  })
+}
+
+test "a moving range needs two grid values, in order" with scenarios {
+  with_tool(() => {
+    arguments = "trainer.json --x -200:200:100 --travel"
+    expect run_command("{arguments} x,x=-200:150")
+      == refused("--travel x,x=-200:150 is off the grid, which has --x -200:200:100")
+    result = run_command("{arguments} x,x=100:-100")
+    expect result.exit_code == 2 and result.stdout == "" and result.stderr.contains("--travel")
+    expect result.stderr.contains("give any axis one value or a rising FROM:TO")
   })
 }
 
