@@ -2,7 +2,7 @@
 part proofs/travel
 
 import parallel
-import ./grid { Axis, Grid, Point, PoseBox }
+import ./grid { Axis, Grid, Point, PoseBox, Side }
 import ./platform { ExactPose, Limit, Platform, leg_count }
 import ./way { Way }
 
@@ -53,6 +53,10 @@ spec fn is_moved(pose: ExactPose, mapped: Grid, from: Point, axis: Axis, thousan
   }
 }
 
+spec fn Direction.end_of(self, side: Side) -> Int {
+  if self is :down { side.first } else { side.last }
+}
+
 fn Travel.stroke(
   self,
   platform: Platform,
@@ -60,12 +64,14 @@ fn Travel.stroke(
   axis: Axis,
   direction: Direction,
 ) -> Stroke {
-  // All six legs are within their limits at each thousandth of a stroke, from each starting pose.
-  // A stroke of no length may be from a start that's in doubt.
+  // All six legs are within their limits at each starting pose, and at each thousandth of a stroke
+  // from those at that end of the axis's range. A stroke of no length may be from a start that's in
+  // doubt.
   claim every from: Point, distance: Int, pose: ExactPose {
     if result.tenths > 0
         and 0 <= distance <= tenth * result.tenths
         and @start.has(from)
+        and (distance == 0 or from[Int(axis)] == direction.end_of(@start.side(axis)))
         and is_moved(pose, mapped, from, axis, direction.sign * distance) {
       every leg in 0..leg_count { platform.legs[leg].has_fit(pose, :within) }
     }

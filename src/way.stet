@@ -208,6 +208,11 @@ fn Way.nearest_stop(self, limit: Limit, doubt: Doubt, reach: Int) -> Point? {
 
 // Returns the way's points as boxes that each have even steps, with the nearer one last.
 fn Way.stretches(self) -> List<PoseBox> {
+  claim every box in result { @points.includes(box) }
+  claim every point: Point {
+    result.sum(box => box.times_covered(point)) == @points.times_covered(point)
+  }
+
   onward = @points.with_side(@axis, Side { first: @start_steps, last: @points.side(@axis).last })
   if @start_steps == 0 { return [onward] }
   [onward, @points.with_side(@axis, Side { first: 0, last: @start_steps - 1 })]

@@ -1,6 +1,19 @@
 // Why the legs fit all along a stroke.
 part of travel
 
+// Counts the grid's steps to a starting pose, from the end of the range that the way leaves behind.
+spec fn steps_across(path: Way, start: PoseBox, from: Point) -> Int {
+  (side, index) = (start.side(path.axis), Int(from[Int(path.axis)]))
+  if path.is_down { side.last - index } else { index - side.first }
+}
+
+// Each value of the range that a way starts from is on that way.
+proof fn start_is_on_way(path: Way, start: PoseBox, from: Point) {
+  require path.starts_from(start), start.has(from)
+  claim path.moved_value(i32(steps_across(path, start, from)))
+    == path.grid.range(path.axis).value(from[Int(path.axis)])
+}
+
 // The legs fit at any distance that comes before each of a way's stops.
 proof fn legs_fit_before_stops(
   path: Way,
@@ -10,6 +23,7 @@ proof fn legs_fit_before_stops(
   pose: ExactPose,
 ) {
   require path.starts_from(start), start.has(from), 0 <= distance <= path.length()
+  require distance == 0 or steps_across(path, start, from) == path.start_steps
   require is_moved(
     pose,
     path.grid,
@@ -23,7 +37,9 @@ proof fn legs_fit_before_stops(
 
   claim every leg in 0..leg_count { path.platform.legs[leg].has_fit(pose, :within) }
 
-  point = PoseBox.only(from).with_side(path.axis, grid.Side.only(i32(distance))).first_point()
+  start_is_on_way(path, start, from)
+  index = i32(steps_across(path, start, from) + distance)
+  point = PoseBox.only(from).with_side(path.axis, Side.only(index)).first_point()
   prove path.points.has(point) and path.distance(point) == distance
   prove every axis: Axis { pose.is_at(axis, path.value(point, axis)) }
   way.legs_fit_where_none_stops(path, point, pose)
