@@ -31,3 +31,41 @@ expect_quick_and_same --x $wide:0.001 --y $wide:0.001 --z -50:49.999:0.001 --rol
   --resolution 1000000 --travel pitch,yaw,x=$wide,y=$wide,z=-50:49.999,roll=-2:1.9
 grep -q '^total .* 1,000,000,000,000,000,000 ' expected
 grep -q '^yaw (deg) ' expected
+
+# Prints the tables that the last run made.
+tables() { sed -n '/^travel from/,$p' expected; }
+
+# A moving axis's range has over a million values, and ends within a millimeter of a limit.
+expect_quick_and_same --z -600:600:0.001 --travel z,z=-597:582 --travel z,z=-597:582.3
+tables > found
+cmp found - <<END
+travel from x=0 y=0 z=-597:582 roll=0 pitch=0 yaw=0
+z (mm)            -0.0 2-       +0.2 1+
+
+travel from x=0 y=0 z=-597:582.3 roll=0 pitch=0 yaw=0
+out of reach: 1+
+END
+
+# All six axes move from ranges. The fine grid is nearly the largest, and its worst poses are the
+# coarse one's, so the table is the same for both, at any resolution.
+all=x,y,z,roll,pitch,yaw,x=-100:100,y=-100:100,z=-100:100,roll=-5:5,pitch=-5:5,yaw=-5:5
+cat > six_rows <<END
+travel from x=-100:100 y=-100:100 z=-100:100 roll=-5:5 pitch=-5:5 yaw=-5:5
+x (mm)          -310.6 1+     +310.9 2+
+y (mm)          -327.1 3+     +327.1 4+
+z (mm)          -141.6 1-     +168.4 1+
+roll (deg)        -6.7 2-       +6.7 5-
+pitch (deg)       -7.8 3-       +9.5 3+
+yaw (deg)        -10.4 6+      +10.4 1+
+END
+for resolution in 1 3 1000000; do
+  for step in 100 0.001; do
+    expect_quick_and_same --x -100:100:$step --y -100:100:$step --z -100:100:$step \
+      --roll -5:5:2.5 --pitch -5:5:2.5 --yaw -5:5:5 --resolution $resolution --travel $all
+    tables | cmp six_rows -
+  done
+done
+
+# This is the longest range that an axis can have.
+expect_quick_and_same --x -100000:100000:0.001 --travel x,x=-100000:100000
+grep -qx 'out of reach: 1+' expected
