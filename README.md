@@ -81,6 +81,28 @@ combination. It gives the distance, rounded down to a tenth, and that limit.
 
 Ties go to the lowest leg, and then to too short.
 
+An axis that moves can have a range too. This shows the room that's left around a required motion of
+100 mm and 5 degrees each way, on all six axes at once.
+
+    tmp/reachmap examples/trainer.json --x -100:100:100 --y -100:100:100 --z -100:100:100 \
+      --roll -5:5:5 --pitch -5:5:5 --yaw -5:5:5 \
+      --travel x,y,z,roll,pitch,yaw,x=-100:100,y=-100:100,z=-100:100,roll=-5:5,pitch=-5:5,yaw=-5:5
+
+```text
+travel from x=-100:100 y=-100:100 z=-100:100 roll=-5:5 pitch=-5:5 yaw=-5:5
+x (mm)          -310.6 1+     +310.9 2+
+y (mm)          -327.1 3+     +327.1 4+
+z (mm)          -141.6 1-     +168.4 1+
+roll (deg)        -6.7 2-       +6.7 5-
+pitch (deg)       -7.8 3-       +9.5 3+
+yaw (deg)        -10.4 6+      +10.4 1+
+```
+
+An axis's own row is measured down from FROM and up from TO, so here z can go from -241.6 to 268.4.
+The other rows hold it over its range. Each grid value of the range is a start, so one that's past a
+limit makes the table `out of reach`, and one that's in doubt leaves no travel. **Inside the range,
+values between the grid's steps aren't checked,** even for its own row.
+
 ## Input
 The platform is a JSON file with six legs, numbered from 1, as in examples/trainer.json:
 
@@ -94,7 +116,7 @@ z), all right-handed and about fixed axes, and then moves the origin to x, y, z.
 |-|-|
 | `--x` `--y` `--z` `--roll` `--pitch` `--yaw` | `FROM:TO:STEP` or one value, in millimeters or degrees. The default is 0 |
 | `--slice x,z,pitch=5` | Draws x across and z up. It holds other axes at a value or over `FROM:TO`, or else at the middle of their ranges. It can be repeated |
-| `--travel x,z,pitch=-5:5` | Shows the travel along one to six axes, and holds others as a slice does. A moving axis can be given one grid value to start from, as in `z,z=0`. It can be repeated. With no `--slice`, no slice is drawn |
+| `--travel x,z,pitch=-5:5` | Shows the travel along one to six axes, and holds others as a slice does. A moving axis can be given a grid value or `FROM:TO` to start from, as in `z,z=0` or `z,z=-100:200`. It can be repeated. With no `--slice`, no slice is drawn |
 | `--resolution N` | Doesn't split a side of N poses or fewer. That's quicker, and leaves more uncertain. The default is 1 |
 | `--boxes FILE` | Saves every box as CSV: its ranges, its verdict and, if it's impossible, a leg and its limit |
 | `--threads N` | Uses at most N threads |
@@ -120,7 +142,9 @@ the trainer's map. Neither tries each combination: src/regions.stet and src/way.
 boxes that could change the answer. They're slower if a leg is about as near to a limit all across
 the held angles. A slice over 360,001 yaws took 2.4 s with each base mount under the cabin's origin.
 Travel at every attitude took 12 s with legs that have 0.2 mm to spare, and 28 s with each base mount
-at the cabin's origin and 1 mm to spare.
+at the cabin's origin and 1 mm to spare. On that platform, a row for yaw took 100 s with roll and
+pitch held at each degree up to 80. On the trainer, a moving axis's range of millions of values adds
+under 0.1 s.
 
 There are three ways to work on a box, and they all give the same map.
 - **Plain splitting** (src/mapper.stet) bounds a box, halves it and repeats. It finds the slices'
@@ -166,8 +190,8 @@ These proofs take it from Stet that parallel work has the same result as a plain
 - The verdict that's looked up for a cell is impossible just if the map calls one of its poses
   impossible, and reachable just if the map calls them all reachable. If it's reachable, all six legs
   are within their limits at each of those poses.
-- Over a travel of more than 0.0, all six legs are within their limits at each thousandth of the way,
-  from each starting pose.
+- Over a travel of more than 0.0, all six legs are within their limits at each starting pose, and at
+  each thousandth of the way from those at that end of the moving axis's range.
 - The search along a way misses no pose where the bounds stop the cabin, and stops for no other. Of the
   limits that allow the least distance, it names the lowest. So a travel is no shorter than the bounds
   make it.
@@ -208,7 +232,8 @@ table are only tested.
 - Turning grid steps into values, and the order and direction of the turns, which the proofs take as
   given. Lengths and verdicts are compared with a textbook rotation matrix.
 - That a single pose is uncertain only within 0.01 mm of a limit.
-- That the output is the same byte for byte on 1, 2, 3 and 8 threads, and that the work ends.
+- That the output is the same byte for byte on 1, 2, 3 and 8 threads, that a table of travel is the
+  same at any resolution, and that the work ends.
 - That nothing overflows in the rest of the program, such as the blocks, the ways and the CSV's text,
   at the largest inputs. An overflow would stop the program, and never give a wrong answer.
 - Reading the input, printing the counts, the CSV's text, drawing the slices and the legs that are
