@@ -41,7 +41,7 @@ pub fn Way.new(platform: Platform, grid: Grid, start: PoseBox, axis: Axis, to: I
   require to <= grid.span(start, axis).low or to >= grid.span(start, axis).high
   claim result.platform == platform and result.grid == grid
   claim result.axis == axis and result.starts_from(start)
-  claim result.moved_value(result.points.side(axis).last) == to
+  claim to == result.from + if result.is_down { -result.length() } else { result.length() }
 
   Interval { low, high } = grid.span(start, axis)
   is_down = to < high
@@ -62,14 +62,19 @@ pub spec fn Way.starts_from(self, start: PoseBox) -> Bool {
 
 pub fn Way.length(self) -> Int { @points.side(@axis).last - @start_steps }
 
-pub fn Way.distance(self, point: Point) -> Int { max(point[Int(@axis)] - @start_steps, 0) }
-
-pub spec fn Way.value(self, point: Point, axis: Axis) -> Int {
-  index = point[Int(axis)]
-  if axis == @axis { @moved_value(index) } else { @grid.range(axis).value(index) }
+pub spec fn Way.distance(self, point: Point) -> Int {
+  if point[Int(@axis)] <= @start_steps { 0 } else { point[Int(@axis)] - @start_steps }
 }
 
-pub inline fn Way.moved_value(self, index: Index) -> Int {
+pub spec fn Way.value(self, point: Point, axis: Axis) -> Int {
+  if axis != @axis { return @grid.range(axis).value(point[Int(axis)]) }
+  behind = max(@start_steps - point[Int(axis)], 0) * @grid.range(axis).step
+  if @is_down { @from + behind - @distance(point) } else { @from - behind + @distance(point) }
+}
+
+inline fn Way.moved_distance(self, index: Index) -> Int { max(Int(index) - @start_steps, 0) }
+
+inline fn Way.moved_value(self, index: Index) -> Int {
   steps = Int(index) - @start_steps
   ahead = if steps < 0 { steps * @grid.range(@axis).step } else { steps }
   if @is_down { @from - ahead } else { @from + ahead }
@@ -142,7 +147,7 @@ pub fn Way.halt(self, doubt: Doubt, grain: Int = 1) -> Halt? {
     if first?.distance == 0 { break }
     (limit, reach) = (Limit.of_rank(rank), first?.distance else @length())
     stop = @nearest_stop(limit, doubt, reach) else continue
-    first = Halt { distance: room_before(@distance(stop), grain), limit }
+    first = Halt { distance: room_before(@moved_distance(stop[Int(@axis)]), grain), limit }
   }
 
   first
@@ -199,7 +204,7 @@ fn Way.nearest_stop(self, limit: Limit, doubt: Doubt, reach: Int) -> Point? {
       if below > 0 { pending.push(lower) }
       if above > 0 and is_upper_likelier { pending.push(upper) }
     } else if @is_stopped_at(box.first_point(), limit, doubt) {
-      (nearest, farthest) = (box.first_point(), @distance(box.first_point()) - 1)
+      (nearest, farthest) = (box.first_point(), @moved_distance(box.side(@axis).first) - 1)
     }
   }
 
@@ -250,7 +255,7 @@ fn Way.overshoot(self, box: PoseBox, limit: Limit, doubt: Doubt) -> Int {
 // Returns the part of a box that's within a distance of the start.
 fn Way.cut_short(self, box: PoseBox, farthest: Int) -> PoseBox? {
   Side { first, last } = box.side(@axis)
-  if farthest < @distance(box.first_point()) { return none }
+  if farthest < @moved_distance(first) { return none }
   box.with_side(@axis, Side { first, last: i32(min(Int(last), @start_steps + farthest)) })
 }
 

@@ -7,13 +7,6 @@ spec fn steps_across(path: Way, start: PoseBox, from: Point) -> Int {
   if path.is_down { side.last - index } else { index - side.first }
 }
 
-// Each value of the range that a way starts from is on that way.
-proof fn start_is_on_way(path: Way, start: PoseBox, from: Point) {
-  require path.starts_from(start), start.has(from)
-  claim path.moved_value(i32(steps_across(path, start, from)))
-    == path.grid.range(path.axis).value(from[Int(path.axis)])
-}
-
 // The legs fit at any distance that comes before each of a way's stops.
 proof fn legs_fit_before_stops(
   path: Way,
@@ -37,7 +30,6 @@ proof fn legs_fit_before_stops(
 
   claim every leg in 0..leg_count { path.platform.legs[leg].has_fit(pose, :within) }
 
-  start_is_on_way(path, start, from)
   index = i32(steps_across(path, start, from) + distance)
   point = PoseBox.only(from).with_side(path.axis, Side.only(index)).first_point()
   prove path.points.has(point) and path.distance(point) == distance
