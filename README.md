@@ -186,30 +186,31 @@ or it's too small to split, and otherwise halve it. The proofs cover the calls t
 
 These proofs take it from Stet that parallel work has the same result as a plain loop.
 
-**Slices and travel.** What these say of true lengths assumes the same of sines and cosines.
-- The verdict that's looked up for a cell is impossible just if the map calls one of its poses
-  impossible, and reachable just if the map calls them all reachable. If it's reachable, all six legs
-  are within their limits at each of those poses.
-- Over a travel of more than 0.0, all six legs are within their limits at each starting pose, and at
-  each thousandth of the way from those at that end of the moving axis's range.
-- The search along a way misses no pose where the bounds stop the cabin, and stops for no other. Of the
-  limits that allow the least distance, it names the lowest. So a travel is no shorter than the bounds
-  make it.
-- The limit that's found for a start that's out of reach is the lowest that the bounds show to be
-  passed there. The one that's found among a cell's own boxes is the lowest that they name.
+**Slices and travel.** These assume the same of sines and cosines. A held or moving axis's range
+counts only at the grid's steps, so nothing is proved of the values between them.
+- A cell is impossible just if the map calls one of its poses impossible, and reachable just if the
+  map calls them all reachable. If it's reachable, all six legs are within their limits at each one.
+- If a travel is more than 0.0, all six legs are within their limits at each starting pose, and at
+  each thousandth of that distance down from FROM or up from TO.
+- The search for a travel's or an edge's limit finds the first that the bounds flag on the way, and
+  the lowest on a tie. For `out of reach` it finds the lowest that they flag at the start. For a coarse
+  edge with no cell to start from, it finds the lowest that the edge's own boxes name.
 
-Turning a request into poses, choosing where an edge's way starts, and writing the picture and the
-table are only tested.
+No proof rules out a false alarm. So it's only tested that a travel isn't too short, and that the
+limit named for a travel, an edge or `out of reach` really stops the cabin. Turning a request into
+poses, choosing the cell that an edge is approached from, and writing the picture and the table are
+only tested too.
 
-**Four steps of counting a block are proved, but not `Block.tally` as a whole.**
-- The floats' margins are wide enough for any limit, any step and distances up to 700 m. An estimate
-  of where a limit cuts a column, by a root or by a polynomial, is within its tolerance of the exact
-  level, wherever that could change a count.
-- A tile's bounds on that level hold it too. Both of these suppose that the floats for the distances
-  are within the block's blur of the exact ones, and inside the tile's range (`Cut.is_set_up`). The
-  exact level is taken to be the one that 64-bit floats give.
-- Redoing one cut in integers finds just the poses whose bound is within the limit.
-- If the boxes that pass each test are counted right, the tally that's made from them is the map's.
+**Counting a block is only partly proved.** It affects just the counts that are printed without
+`--boxes`. For counts that don't rely on it, add `--boxes /dev/null`, which is slower. A block
+estimates in floats the height at which a leg meets a limit, and these steps of that are proved:
+- The margin allowed for an estimate covers its error, wherever that could change a count. So does the
+  margin for a group of neighboring columns. Both are for distances up to 700 m, and take 64-bit
+  floats as exact. They suppose that the distances going in are as accurate as the block takes them
+  to be (`Cut.is_set_up`).
+- Redoing an estimate in integers finds just the poses whose bound is within the limit.
+- If the block is right about how many boxes the bounds keep within the limits, and how many they
+  don't rule out, the counts that it makes from those are the map's.
 
 ## What's checked on every run
 - That the boxes' poses add up to the grid's. That can't catch a slip inside a block, whose
