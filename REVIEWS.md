@@ -69,3 +69,61 @@ README.md or NOTES.md names each of these gaps. The inputs use the trainer, unle
 - A platform's file that's cut short, doubled or piped in, or has a repeated key or a byte order mark.
 - Saving over the platform's file by a link, through a link, to a pipe, to a full disk, twice at once,
   and under four signals.
+
+## 2027-01-08, at f84e519
+This review looked where the one above didn't. I found one small bug, and no wrong answer, panic or
+lost data. The code hasn't changed, so the slow row of travel is still open.
+
+### Bug: a killed save can leave a large hidden file that later saves don't remove
+Start two saves to one name, kill the second, and let the first finish. Then save again.
+
+    big="--x -1200:1200:40 --y -1200:1200:40 --z -720:720:40 --roll -30:30:2 --pitch -30:30:2 --yaw -30:30:2"
+    reachmap trainer.json $big --threads 1 --boxes a.csv & sleep 0.2
+    reachmap trainer.json $big --threads 1 --boxes a.csv & sleep 1
+    kill -KILL $!; wait
+    reachmap trainer.json --boxes a.csv; ls -lA
+
+- **Right:** no hidden file is left. NOTES.md says "SIGKILL leaves a hidden file, until the next save
+  to that name."
+- **Seen:** `.a.csv.0eee5bb517eccbf6-2.saving~` was still there after four more saves, in each of three
+  tries. It held 350 to 580 MB. a.csv itself was fine, and a save that's killed while it's the only one
+  is cleaned up as promised.
+
+### For the owner to decide
+1. **A very fine map is over 20 times slower if the ground's origin is far from the platform.** Make
+   near.json by dividing each of the trainer's numbers by 10, and far.json by then adding 20000 to each
+   base's x. These print the same counts, in **2 s and 46 s** on four cores:
+
+       rest="--y -0.6:0.6:0.02 --z 57.6:58.8:0.02 --roll -0.3:0.3:0.01 --pitch -0.3:0.3:0.01 --yaw -0.3:0.3:0.01"
+       reachmap near.json --x -0.6:0.6:0.02 $rest
+       reachmap far.json --x 19999.4:20000.6:0.02 $rest
+
+   At 5 m it takes 19 s. By README.md this grid suits blocks and `--boxes /dev/null` is slower, but that
+   cuts the 46 s to 15 s. I don't count it as a bug, since it takes half a billion boxes to get there,
+   and the trainer's usual fine map still takes 0.4 s at 20 m.
+2. **Angles don't wrap at 180 degrees.** Negate the x and y of each of the trainer's `cabin` mounts, so
+   that it rests at a yaw of 180. `--yaw 180 --travel yaw` prints `-35.6 2+  +0.0 --`, though it can turn
+   35.6 degrees each way. `--yaw 175:185:5` is refused, so one request can't ask for 5 degrees each way.
+3. **The counts include the mirror image below the base.** On the trainer, with x and y at
+   `-1200:1200:100`, `--z -700:700:100` has 1,353 reachable poses and `--z -4700:700:100` has 2,706.
+   README.md warns of it, but the output doesn't.
+4. **Two small things about input.** A range that's given twice, as in `--x -500:500:100 --x 0`, drops
+   the first without a word. A coordinate of `1.1e-13`, which a script may write for zero, is refused
+   as "out of range", when its fault is too many decimals.
+
+### What I tried
+- Coarse slices, at resolutions of 2 to 8, with held ranges and sampled axes: 9.5 million cells against
+  the saved boxes. I checked 371,000 edges against a separate model that solves for each limit, and
+  125,000 that had no cell to start from against their own boxes.
+- The ticket's first "must hold": those 19,500 requests, each with a travel too, printed the same as a
+  build from before the ticket (b51264d).
+- Other shapes of platform: hung from above, on a wall, nearly flat, with level legs, with shared
+  mounts, and far from the origin. 1,000 large maps, of up to 311 million boxes, printed the same with
+  and without `--boxes`. 47 more printed the same with AVX2 alone, under valgrind.
+- Time, with up to millions of held combinations: 3,600 slices, and about 390,000 tables of travel, most
+  of them out of reach. None took more than a few seconds on one thread. Four grids with only two to
+  five axes varying each ran about three times as fast on four threads as on one.
+- Pipes that stall for two minutes on input or output, a pipe that doesn't block, and a closed or full
+  standard output. A save that's suspended for two minutes, hung up on under nohup, cut off by a limit
+  on file size, or has its folder moved or removed. Signals after a save, during a slow travel.
+- Odd numbers in options and in JSON, deeply nested JSON, odd file names, and huge values of `--threads`.
