@@ -1,10 +1,12 @@
 // These tests run the real main on a simulated machine.
+import json
 import server/scenarios {
   CommandResult, main_host, read_file, run_command, set_disk_fault, start_command, write_file,
 }
 import tasks
 import unix { SignalKind }
 import ./model
+import ./platform { Leg }
 
 fn with_tool(scene: fn()) {
   files: [(Str, [u8])] = [("trainer.json", model.trainer_json), ("empty.json", `{}`)]
@@ -494,6 +496,108 @@ test "a range's travel has the same ties, and may have no limit" with scenarios 
       travel from x=0 y=0 z=-50:100 roll=0 pitch=0 yaw=-30:90
       yaw (deg)       -150.0 --      +90.0 --
       z (mm)          -450.0 3-     +400.0 2+
+
+      """)
+  })
+}
+
+// Both ends of each range are within reach, and the grid has no value between them.
+test "a stop between a moving axis's steps puts the table out of reach" with scenarios {
+  with_tool(() => {
+    arguments = [
+      "trainer.json --x -500:500:1000 --z -250 --pitch -15 --travel x,x=-500:500",
+      "--travel z,x=-500:500 --travel z,x,x=-500:500 --travel x,x=500",
+    ]
+
+    expect run_command(arguments.join(" ")) == printed("""
+                           boxes                     poses    share
+      reachable                2                         2  100.00%
+      impossible               0                         0    0.00%
+      uncertain                0                         0    0.00%
+      total                    2                         2  100.00%
+
+      ## reachable   . impossible   ?? uncertain   3+ leg 3 too long   3- leg 3 too short
+
+      travel from x=-500:500 y=0 z=-250 roll=0 pitch=-15 yaw=0
+      out of reach: 3-
+
+      travel from x=-500:500 y=0 z=-250 roll=0 pitch=-15 yaw=0
+      z (mm)            -5.7 3-     +355.7 1+
+
+      travel from x=-500:500 y=0 z=-250 roll=0 pitch=-15 yaw=0
+      out of reach: 3-
+
+      travel from x=500 y=0 z=-250 roll=0 pitch=-15 yaw=0
+      x (mm)           -26.2 3-     +478.3 2+
+
+      """)
+
+    result = run_command("trainer.json --z -3500:-500:3000 --travel z,z=-3500:-500")
+    expect result.stdout.ends_with("z=-3500:-500 roll=0 pitch=0 yaw=0\nout of reach: 1-\n")
+  })
+}
+
+test "inside a moving range, a leg may be at its limit but not a thousandth past it"
+    with scenarios {
+  with_tool(() => {
+    write_post()
+    arguments = [
+      "post.json --x -100:200:300 --z -500.001:-500:0.001",
+      "--travel x,x=-100:200,z=-500 --travel x,x=-100:200,z=-500.001",
+    ]
+
+    expect run_command(arguments.join(" ")) == printed("""
+                           boxes                     poses    share
+      reachable                2                         4  100.00%
+      impossible               0                         0    0.00%
+      uncertain                0                         0    0.00%
+      total                    2                         4  100.00%
+
+      ## reachable   . impossible   ?? uncertain   3+ leg 3 too long   3- leg 3 too short
+
+      travel from x=-100:200 y=0 z=-500 roll=0 pitch=0 yaw=0
+      x (mm)         -1900.0 2+    +1800.0 2+
+
+      travel from x=-100:200 y=0 z=-500.001 roll=0 pitch=0 yaw=0
+      out of reach: 3-
+
+      """)
+  })
+}
+
+// Leg 2 is too short around a yaw of 0, and leg 5 is too long around 180.
+test "the lowest limit anywhere in a moving range is named, even if the grid meets another"
+    with scenarios {
+  idle = Leg { base: [0, 0, -2000], cabin: [0, 0, 0], shortest: 1400, longest: 2600 }
+  crank = Leg { ..idle, base: [500, 0, -2000], cabin: [500, 0, 0] }
+  legs = [idle, Leg { ..crank, shortest: 2010 }, idle, idle, Leg { ..crank, longest: 2200 }, idle]
+  with_tool(() => {
+    write_file("crank.json", json.encode(Platform { legs }))
+    arguments = [
+      "crank.json --yaw -60:180:120 --resolution 3 --travel yaw,yaw=-60:60",
+      "--travel yaw,yaw=-60:180 --travel yaw,yaw=60:180 --travel yaw,yaw=60",
+    ]
+
+    expect run_command(arguments.join(" ")) == printed("""
+                           boxes                     poses    share
+      reachable                0                         0    0.00%
+      impossible               0                         0    0.00%
+      uncertain                1                         3  100.00%
+      total                    1                         3  100.00%
+
+      ## reachable   . impossible   ?? uncertain   3+ leg 3 too long   3- leg 3 too short
+
+      travel from x=0 y=0 z=0 roll=0 pitch=0 yaw=-60:60
+      out of reach: 2-
+
+      travel from x=0 y=0 z=0 roll=0 pitch=0 yaw=-60:180
+      out of reach: 2-
+
+      travel from x=0 y=0 z=0 roll=0 pitch=0 yaw=60:180
+      out of reach: 5+
+
+      travel from x=0 y=0 z=0 roll=0 pitch=0 yaw=60
+      yaw (deg)        -36.8 2-      +72.8 5+
 
       """)
   })

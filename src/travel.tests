@@ -74,6 +74,19 @@ test "doubt inside a moving axis's range leaves no travel, and ties go to the lo
   expect rows(platform, mapped, :z) == ["z (mm)            -0.0 3-       +0.0 2+"]
 }
 
+test "doubt between a moving axis's steps stops only its own row, and on a step stops every row" {
+  var platform = Platform { legs: [Leg { ..taut, longest: 9 }; 6] }
+  platform.legs[2] = Leg { ..taut, base: [0, 0, 0], shortest: 3, longest: 9 }
+  for (step, x_row) in [
+    (6, "x (mm)            -0.9 3-       +1.2 1+"),
+    (2, "x (mm)            -0.0 3-       +0.0 3-"),
+  ] {
+    mapped = model.grid_of([(:z, -2, 4, step), (:yaw, 30, 30, 1)])
+    table = Travel { axes: [:x, :z], start: mapped.whole() }.table(platform, mapped)
+    expect table.lines()[1..] == [x_row, "z (mm)            -0.0 3-       +0.0 3-"]
+  }
+}
+
 test "a range is out of reach by the lowest limit at any of its values" {
   // Leg 1 is too long at both ends, and too short only at the middle.
   mapped = model.grid_of([(:z, -6000, 2000, 4000)])
