@@ -106,6 +106,43 @@ pub fn tiny_case(seed: u64) -> (Platform, Grid) {
   (platform, Grid(ranges))
 }
 
+// Returns a grid of up to 9 poses along two axes, and legs that only just fit at those poses. So a
+// leg often passes a limit between two steps, or is left in doubt there.
+pub fn snug_case(seed: u64, axes: [Axis; 2]) -> (Platform, Grid) {
+  var rng = random.new(seed), ranges = [Range.only(0); 6], platform = trainer()
+  for axis in axes {
+    reach = if axis.is_angle { 4000 } else { 500 }
+    (start, steps, step) = (-rng.below(reach), rng.below(3), 1 + rng.below(reach))
+    ranges[Int(axis)] = Range.of(start, start + steps * step, step) else panic("that's a range")
+  }
+
+  mapped = Grid(ranges)
+  for edit leg in platform.legs {
+    size = any_size(edit rng, 1_000_000)
+    for edit coordinate in leg.base { coordinate = Thousandths.units(signed(edit rng, size)) }
+    for edit coordinate in leg.cabin { coordinate = Thousandths.units(signed(edit rng, size)) }
+    lengths = points_in(mapped.whole()).map(point => length(leg, pose_at(mapped, point))).sorted()
+    least = (1000.0 * lengths[0]).floor().to_int() else panic("that's a length")
+    most = (1000.0 * lengths[lengths.size - 1]).ceil().to_int() else panic("that's a length")
+    leg.shortest = Thousandths.units(max(least - rng.below(12), 0))
+    leg.longest = Thousandths.units(most + rng.below(12))
+  }
+
+  (platform, mapped)
+}
+
+// Returns each thousandth of a box's range along an axis, at every combination of its other sides.
+pub fn poses_along(mapped: Grid, box: PoseBox, axis: Axis) -> List<List<Int>> {
+  Interval { low, high } = mapped.span(box, axis)
+  points_in(box.with_side(axis, Side.only(0))).flat_map(point => {
+    List.filled_by(high - low + 1, i => {
+      var pose = pose_at(mapped, point)
+      pose[Int(axis)] = low + i
+      pose
+    })
+  })
+}
+
 // Makes a grid from each axis's start, end and step, in whole millimeters and degrees.
 pub fn grid_of(ranges: [(Axis, Int, Int, Int)]) -> Grid {
   var all = [Range.only(0); 6]

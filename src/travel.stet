@@ -3,6 +3,7 @@ part proofs/travel
 
 import parallel
 import ./grid { Axis, Grid, Point, PoseBox, Side }
+import ./interval { Interval }
 import ./platform { ExactPose, Limit, Platform, leg_count }
 import ./way { Way }
 
@@ -45,16 +46,20 @@ fn Travel.way(self, platform: Platform, mapped: Grid, axis: Axis, direction: Dir
   Way(platform, mapped, @start, axis, to: direction.sign * axis.reach)
 }
 
-// Says whether a pose is one of the grid's, once that has been moved along an axis.
-spec fn is_moved(pose: ExactPose, mapped: Grid, from: Point, axis: Axis, thousandths: Int) -> Bool {
+// Says whether a pose is one of the grid's, once that has been moved along an axis to some value.
+spec fn is_moved(pose: ExactPose, mapped: Grid, from: Point, axis: Axis, value: Int) -> Bool {
   pose.is_genuine() and every other: Axis {
-    shift = if other == axis { thousandths } else { 0 }
-    pose.is_at(other, mapped.range(other).value(from[Int(other)]) + shift)
+    held = mapped.range(other).value(from[Int(other)])
+    pose.is_at(other, if other == axis { value } else { held })
   }
 }
 
-spec fn Direction.end_of(self, side: Side) -> Int {
-  if self is :down { side.first } else { side.last }
+// Says whether a value is in a range, or at most some distance beyond it in this direction.
+spec fn Direction.reaches(self, value: Int, range: Interval, distance: Int) -> Bool {
+  match self {
+    :down => range.low - distance <= value <= range.high
+    :up => range.low <= value <= range.high + distance
+  }
 }
 
 fn Travel.stroke(
@@ -64,19 +69,18 @@ fn Travel.stroke(
   axis: Axis,
   direction: Direction,
 ) -> Stroke {
-  // All six legs are within their limits at each starting pose, and at each thousandth of a stroke
-  // from those at that end of the axis's range. A stroke of no length may be from a start that's in
+  // All six legs are within their limits at each thousandth of the axis's range and of the stroke
+  // beyond it, at every held combination. A stroke of no length may be from a range that's in
   // doubt.
-  claim every from: Point, distance: Int, pose: ExactPose {
+  claim every from: Point, value: Int, pose: ExactPose {
     if result.tenths > 0
-        and 0 <= distance <= tenth * result.tenths
         and @start.has(from)
-        and (distance == 0 or from[Int(axis)] == direction.end_of(@start.side(axis)))
-        and is_moved(pose, mapped, from, axis, direction.sign * distance) {
+        and direction.reaches(value, mapped.span(@start, axis), tenth * result.tenths)
+        and is_moved(pose, mapped, from, axis, value) {
       every leg in 0..leg_count { platform.legs[leg].has_fit(pose, :within) }
     }
   } by {
-    legs_fit_before_stops(@way(platform, mapped, axis, direction), @start, from, distance, pose)
+    legs_fit_before_stops(@way(platform, mapped, axis, direction), @start, from, value, pose)
   }
 
   path = @way(platform, mapped, axis, direction)

@@ -51,6 +51,32 @@ test "the true lengths keep their limits over a stroke, and its limit comes with
   }
 }
 
+test "a table says of the moving ranges what trying each thousandth of them does" (
+  seed: u64,
+  first: Axis,
+  second: Axis,
+) {
+  (platform, mapped) = model.snug_case(seed, [first, second])
+  axes: List<Axis> = if first == second or each(true, false) { [first] } else { [first, second] }
+  lines = Travel { axes, start: mapped.whole() }.table(platform, mapped)
+    .lines()[1..]
+    .map(line => "{line}")
+  swept = axes.map(axis => model.poses_along(mapped, mapped.whole(), axis))
+  passed = swept.flat_map(poses => poses.flat_map(pose => model.limits_at(platform, pose)))
+  if model.lowest(passed) is some(limit) {
+    expect lines == ["out of reach: {limit.label()}"]
+    return
+  }
+
+  expect lines.size == axes.size
+  for i, poses in swept {
+    expect lines[i].starts_with("{axes[i].name} (")
+    if poses.any(pose => not model.limits_at(platform, pose, or_in_doubt: true).is_empty()) {
+      expect lines[i].contains(" -0.0 ") and lines[i].contains(" +0.0 ")
+    }
+  }
+}
+
 // This leg is exactly 5 mm long at any yaw, but only the right angles have no rounding.
 const taut = Leg { base: [0, 0, -4], cabin: [3, 0, 0], shortest: 0, longest: 5 }
 

@@ -1,38 +1,33 @@
 // Why the legs fit all along a stroke.
 part of travel
 
-// Counts the grid's steps to a starting pose, from the end of the range that the way leaves behind.
-spec fn steps_across(path: Way, start: PoseBox, from: Point) -> Int {
-  (side, index) = (start.side(path.axis), Int(from[Int(path.axis)]))
-  if path.is_down { side.last - index } else { index - side.first }
+// How far a value is beyond the range that a way starts from. It's negative inside that range.
+spec fn ahead(path: Way, value: Int) -> Int {
+  if path.is_down { path.from - value } else { value - path.from }
 }
 
-// The legs fit at any distance that comes before each of a way's stops.
+// The legs fit at any value that comes before each of a way's stops.
 proof fn legs_fit_before_stops(
   path: Way,
   start: PoseBox,
   from: Point,
-  distance: Int,
+  value: Int,
   pose: ExactPose,
 ) {
-  require path.starts_from(start), start.has(from), 0 <= distance <= path.length()
-  require distance == 0 or steps_across(path, start, from) == path.start_steps
-  require is_moved(
-    pose,
-    path.grid,
-    from,
-    path.axis,
-    if path.is_down { -distance } else { distance },
-  )
+  spec range = path.grid.span(start, path.axis)
+
+  require path.starts_from(start), start.has(from)
+  require range.low - range.high <= ahead(path, value) <= path.length()
+  require is_moved(pose, path.grid, from, path.axis, value)
   require every point: Point, limit: Limit {
-    if path.stops(point, limit, :stops) { distance < path.distance(point) }
+    if path.stops(point, limit, :stops) { max(ahead(path, value), 0) < path.distance(point) }
   }
 
   claim every leg in 0..leg_count { path.platform.legs[leg].has_fit(pose, :within) }
 
-  index = i32(steps_across(path, start, from) + distance)
+  index = i32(path.start_steps + ahead(path, value))
   point = PoseBox.only(from).with_side(path.axis, Side.only(index)).first_point()
-  prove path.points.has(point) and path.distance(point) == distance
+  prove path.points.has(point) and path.distance(point) == max(ahead(path, value), 0)
   prove every axis: Axis { pose.is_at(axis, path.value(point, axis)) }
   way.legs_fit_where_none_stops(path, point, pose)
 }
