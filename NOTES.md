@@ -1,9 +1,7 @@
 # Notes
 
 ## Open questions about the spec
-- **Does doubt anywhere in a moving axis's range stop that axis's own row?** It's taken to, as every
-  grid value of the range is a starting pose, just as it is for `out of reach`. So if only TO is in
-  doubt, the row shows `-0.0` as well as `+0.0`, though the way down from FROM may be clear.
+None.
 
 ## Rules that must always hold
 1. If the map calls a box reachable, no pose in it takes any leg past either of its limits.
@@ -17,8 +15,9 @@
    cabin there.
 7. What's printed is the same with and without `--boxes`. Counting in blocks relies on a half's
    bounds never being wider than its whole's, so any change to the bounds has to keep that true.
-8. Over any travel that's printed, all six legs stay within their limits, at every held combination.
-   A travel covers each thousandth, and nothing finer. One of 0.0 doesn't vouch for its start.
+8. If a row of travel shows any room, all six legs are within their limits at every thousandth from
+   its minus end to its plus end, at every held combination. Nothing finer is covered, and a row that
+   shows no room doesn't vouch for its start.
 9. A cell shows `##` only if every pose that it stands for is reachable.
 10. A table of travel is the same at any `--resolution`.
 
@@ -52,14 +51,17 @@
   a grid value or `FROM:TO` as its start. The tables come after the legend and any slices, in the
   order asked.
 - A moving axis's own row is measured down from FROM and up from TO, and the other rows hold it over
-  its range. The starting poses are every combination of the ranges' grid values, and none between.
+  its range's grid values. The starting poses are every combination of the ranges' grid values.
+- Each thousandth of a moving axis's range counts too, at every combination of the other axes' grid
+  values. Poses that are between steps on two axes at once don't.
 - Each axis moves alone, a thousandth at a time, whatever its range and `--resolution` are. It stops
   before the first pose where a limit is passed or in doubt, at any held combination. The distance's
   size is rounded down to a tenth, and limits that allow the same printed distance tie.
 - A travel that nothing stops ends at 100 m or 180 degrees from zero, with `--` for its limit.
-- If a starting pose is certainly past a limit, `out of reach` and the lowest such limit replace the
-  rows, and the exit code is still 0.
-- Otherwise, if a starting pose is in doubt, there's no travel, and each row shows `-0.0` and `+0.0`.
+- If any of those poses is certainly past a limit, `out of reach` and the lowest such limit replace
+  the rows, and the exit code is still 0.
+- Otherwise, doubt at a starting pose leaves every row at `-0.0` and `+0.0`. Doubt between the steps
+  of a moving axis's range does that only to its own row.
 - A bad `--slice` or `--travel` exits with 2 and names its option, before anything is printed or saved.
 - An impossible box names the lowest leg that the bounds rule out. Others may be past their limits too.
 - `--boxes` replaces its file only when the map is complete, and refuses the platform's own file.

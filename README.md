@@ -99,9 +99,12 @@ yaw (deg)        -10.4 6+      +10.4 1+
 ```
 
 An axis's own row is measured down from FROM and up from TO, so here z can go from -241.6 to 268.4.
-The other rows hold it over its range. Each grid value of the range is a start, so one that's past a
-limit makes the table `out of reach`, and one that's in doubt leaves no travel. **Inside the range,
-values between the grid's steps aren't checked,** even for its own row.
+The other rows hold it at its range's grid values.
+- Every thousandth of each moving axis's range counts, at every combination of the other axes' grid
+  values. **Poses that are between steps on two axes at once aren't checked.**
+- If any of those is certainly past a limit, the table is `out of reach`, by the lowest such limit.
+- Otherwise, doubt at one leaves that axis's row at `-0.0` and `+0.0`. Doubt at a starting pose on the
+  grid does so for every row.
 
 ## Input
 The platform is a JSON file with six legs, numbered from 1, as in examples/trainer.json:
@@ -186,20 +189,20 @@ or it's too small to split, and otherwise halve it. The proofs cover the calls t
 
 These proofs take it from Stet that parallel work has the same result as a plain loop.
 
-**Slices and travel.** These assume the same of sines and cosines. A held or moving axis's range
-counts only at the grid's steps, so nothing is proved of the values between them.
+**Slices and travel.** These assume the same of sines and cosines. A held axis's range counts only
+at the grid's steps, so nothing is proved of the values between them.
 - A cell is impossible just if the map calls one of its poses impossible, and reachable just if the
   map calls them all reachable. If it's reachable, all six legs are within their limits at each one.
-- If a travel is more than 0.0, all six legs are within their limits at each starting pose, and at
-  each thousandth of that distance down from FROM or up from TO.
+- If a travel is more than 0.0, all six legs are within their limits at each thousandth from FROM to
+  TO, and of that distance down from FROM or up from TO, at every held combination.
 - The search for a travel's or an edge's limit finds the first that the bounds flag on the way, and
-  the lowest on a tie. For `out of reach` it finds the lowest that they flag at the start. For a coarse
-  edge with no cell to start from, it finds the lowest that the edge's own boxes name.
+  the lowest on a tie. For `out of reach` it finds the lowest that they flag in one axis's range. For
+  a coarse edge with no cell to start from, it finds the lowest that the edge's own boxes name.
 
 No proof rules out a false alarm. So it's only tested that a travel isn't too short, and that the
 limit named for a travel, an edge or `out of reach` really stops the cabin. Turning a request into
-poses, choosing the cell that an edge is approached from, and writing the picture and the table are
-only tested too.
+poses, taking the lowest limit of several moving ranges, choosing the cell that an edge is approached
+from, and writing the picture and the table are only tested too.
 
 **Counting a block is only partly proved.** It affects just the counts that are printed without
 `--boxes`. For counts that don't rely on it, add `--boxes /dev/null`, which is slower. A block

@@ -12,8 +12,8 @@ const tenth = 100
 
 const column_width = 11
 
-// Each of the axes moves in turn, from every pose of `start`. Its distances are measured beyond the
-// ends of its own range there.
+// Each of the axes moves in turn, across its own range in `start` and then beyond each end, while
+// the others are held at their grid values there.
 pub data Travel { axes: List<Axis>, start: PoseBox } where not axes.is_empty()
 
 table Direction | sign: Int | symbol: Str {
@@ -27,11 +27,20 @@ data Stroke { tenths: Int, limit: Limit? }
 pub fn Travel.table(self, platform: Platform, mapped: Grid) -> Text {
   values = Axis.all.map(axis => grid.span_text(axis, mapped.span(@start, axis)))
   title = "travel from {values.join(" ")}\n"
-  if @way(platform, mapped, @axes[0], :up).limit_at_start() is some(limit) {
+  if @limit_in_ranges(platform, mapped) is some(limit) {
     return "{title}out of reach: {limit.label()}\n"
   }
 
   title + parallel.map(@axes, axis => @row(platform, mapped, axis)).join("")
+}
+
+// Returns the lowest limit that's certainly passed at any thousandth of a moving axis's range.
+fn Travel.limit_in_ranges(self, platform: Platform, mapped: Grid) -> Limit? {
+  // Any axis's way has all of the grid's starting poses, and only one with a range adds to them.
+  var axes = @axes.filter(axis => @start.side(axis).size() > 1)
+  if axes.is_empty() { axes.push(@axes[0]) }
+  limits = parallel.map(axes, axis => @way(platform, mapped, axis, :up).limit_at_start())
+  limits.filter_map(limit => limit).min_by(limit => limit.rank())
 }
 
 fn Travel.row(self, platform: Platform, mapped: Grid, axis: Axis) -> Text {

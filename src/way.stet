@@ -16,8 +16,8 @@ pub type Doubt = stops | lets_by
 pub data Halt { distance: Int, limit: Limit }
 
 // A point of a way has the grid's index for each held axis. The axis that moves may start from a
-// range, which ends at `from`. Its index counts the grid's steps across that range, of which there
-// are `start_steps`, and then the thousandths beyond it.
+// range, which ends at `from` and is `start_steps` thousandths long. Its index counts thousandths,
+// across that range and then beyond it.
 pub type Way {
   pub readonly platform: Platform,
   pub readonly grid: Grid,
@@ -34,8 +34,8 @@ pub type Way {
     held == Int(@axis) or @grid.ranges[held].has(@points.sides[held])
   }
 
-// The way from the end of `start` that's nearer to `to`, until the axis has that value. Every pose
-// of `start` is on it, at a distance of 0.
+// The way from the end of `start` that's nearer to `to`, until the axis has that value. Each
+// thousandth of the axis's range in `start` is on it, at a distance of 0.
 pub fn Way.new(platform: Platform, grid: Grid, start: PoseBox, axis: Axis, to: Int) -> Way {
   require grid.has(start), -axis.reach <= to <= axis.reach
   require to <= grid.span(start, axis).low or to >= grid.span(start, axis).high
@@ -46,14 +46,14 @@ pub fn Way.new(platform: Platform, grid: Grid, start: PoseBox, axis: Axis, to: I
   Interval { low, high } = grid.span(start, axis)
   is_down = to < high
   from = if is_down { low } else { high }
-  start_steps = i32(start.side(axis).size() - 1)
+  start_steps = i32(high - low)
   points = start.with_side(axis, Side { first: 0, last: i32(start_steps + (to - from).abs()) })
   Way { platform, grid, axis, is_down, from, start_steps, points }
 }
 
 pub spec fn Way.starts_from(self, start: PoseBox) -> Bool {
   Interval { low, high } = @grid.span(start, @axis)
-  @start_steps == start.side(@axis).size() - 1
+  @start_steps == high - low
     and @from == (if @is_down { low } else { high })
     and every held in 0..axis_count {
       held == Int(@axis) or @points.sides[held] == start.sides[held]
@@ -68,15 +68,14 @@ pub spec fn Way.distance(self, point: Point) -> Int {
 
 pub spec fn Way.value(self, point: Point, axis: Axis) -> Int {
   if axis != @axis { return @grid.range(axis).value(point[Int(axis)]) }
-  behind = max(@start_steps - point[Int(axis)], 0) * @grid.range(axis).step
+  behind = max(@start_steps - point[Int(axis)], 0)
   if @is_down { @from + behind - @distance(point) } else { @from - behind + @distance(point) }
 }
 
 inline fn Way.moved_distance(self, index: Index) -> Int { max(Int(index) - @start_steps, 0) }
 
 inline fn Way.moved_value(self, index: Index) -> Int {
-  steps = Int(index) - @start_steps
-  ahead = if steps < 0 { steps * @grid.range(@axis).step } else { steps }
+  ahead = Int(index) - @start_steps
   if @is_down { @from - ahead } else { @from + ahead }
 }
 
@@ -89,7 +88,7 @@ pub spec fn Way.stops(self, point: Point, limit: Limit, doubt: Doubt) -> Bool {
   @points.has(point) and @is_stopped_at(point, limit, doubt)
 }
 
-// Returns the lowest limit that's certainly passed at any starting pose.
+// Returns the lowest limit that's certainly passed anywhere in the range that the way starts from.
 pub fn Way.limit_at_start(self) -> Limit? {
   claim if result is some(lowest) {
     any point: Point { @stops(point, lowest, :lets_by) and @distance(point) == 0 }
@@ -174,8 +173,8 @@ fn Way.nearest_stop(self, limit: Limit, doubt: Doubt, reach: Int) -> Point? {
     }
   }
 
-  levers = @platform.legs[limit.leg].levers(@spans(@points))
-  var nearest: Point? = none, farthest = reach, pending = @stretches()
+  step_lengths = @step_lengths(@platform.legs[limit.leg].levers(@spans(@points)))
+  var nearest: Point? = none, farthest = reach, pending: List<PoseBox> = [@points]
   while pending.pop() is some(next) {
     invariant every other in pending { @points.includes(other) }
     invariant match nearest {
@@ -191,7 +190,7 @@ fn Way.nearest_stop(self, limit: Limit, doubt: Doubt, reach: Int) -> Point? {
     }
 
     box = @cut_short(next, farthest) else continue
-    if widest_axis(box, @step_lengths(box, levers)) is some(axis) {
+    if widest_axis(box, step_lengths) is some(axis) {
       (lower, upper) = box.halves(axis)
       (below, above) = (@overshoot(lower, limit, doubt), @overshoot(upper, limit, doubt))
       proof stops_are_foreseen(self, lower, limit, doubt)
@@ -199,7 +198,8 @@ fn Way.nearest_stop(self, limit: Limit, doubt: Doubt, reach: Int) -> Point? {
 
       // The half that's likelier to have the nearest stop is pushed last, to be searched first.
       // Else the search could find a slightly nearer stop at each held combination in turn.
-      is_upper_likelier = @is_held(box, axis) and above > below
+      is_as_near = upper.side(@axis).first <= max(box.side(@axis).first, @start_steps)
+      is_upper_likelier = is_as_near and above > below
       if above > 0 and not is_upper_likelier { pending.push(upper) }
       if below > 0 { pending.push(lower) }
       if above > 0 and is_upper_likelier { pending.push(upper) }
@@ -209,23 +209,6 @@ fn Way.nearest_stop(self, limit: Limit, doubt: Doubt, reach: Int) -> Point? {
   }
 
   nearest
-}
-
-// Returns the way's points as boxes that each have even steps, with the nearer one last.
-fn Way.stretches(self) -> List<PoseBox> {
-  claim every box in result { @points.includes(box) }
-  claim every point: Point {
-    result.sum(box => box.times_covered(point)) == @points.times_covered(point)
-  }
-
-  onward = @points.with_side(@axis, Side { first: @start_steps, last: @points.side(@axis).last })
-  if @start_steps == 0 { return [onward] }
-  [onward, @points.with_side(@axis, Side { first: 0, last: @start_steps - 1 })]
-}
-
-// Says whether a box within one stretch has the grid's steps along an axis, all at one distance.
-fn Way.is_held(self, box: PoseBox, axis: Axis) -> Bool {
-  axis != @axis or box.side(axis).first < @start_steps
 }
 
 fn Way.is_stopped_at(self, point: Point, limit: Limit, doubt: Doubt) -> Bool {
@@ -283,11 +266,11 @@ inline fn Way.span(self, box: PoseBox, axis: Axis) -> Interval {
   if @is_down { Interval { low: last, high: first } } else { Interval { low: first, high: last } }
 }
 
-// Returns about how far one of a box's steps along each axis can move a mount with these levers.
-fn Way.step_lengths(self, box: PoseBox, levers: [Int; axis_count]) -> [Int; axis_count] {
+// Returns about how far one step along each axis can move a mount with these levers.
+fn Way.step_lengths(self, levers: [Int; axis_count]) -> [Int; axis_count] {
   var lengths = levers
   for axis in Axis.all {
-    if @is_held(box, axis) {
+    if axis != @axis {
       lengths[Int(axis)] *= @grid.range(axis).step
     } else if not axis.is_angle {
       // The bounds are exact along a slide, so splitting it clears nothing, and is left until last.

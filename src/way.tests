@@ -1,10 +1,11 @@
 import random
+import ./grid { Range }
 import ./model
 
-// Tries each starting pose, and then each thousandth of the way from those that are nearest to
+// Tries each thousandth of the starting range, and then of the way from the end that's nearest to
 // `to`. Returns the limits that stop the cabin at each distance.
 fn Way.plain_stops(self, start: PoseBox, to: Int, doubt: Doubt) -> List<List<Limit>> {
-  poses = model.points_in(start).map(point => model.pose_at(@grid, point))
+  poses = model.poses_along(@grid, start, @axis)
   length = poses.map(pose => (to - pose[Int(@axis)]).abs()).min() else panic("there's a pose")
   leading = poses.filter(pose => (to - pose[Int(@axis)]).abs() == length)
   List.filled_by(length + 1, distance => {
@@ -26,10 +27,21 @@ fn plain_halt(stops: [List<Limit>], grain: Int) -> Halt? {
   halts.min_by(halt => (halt.distance, halt.limit.leg, halt.limit.stop is :too_long))
 }
 
+// Shortens an axis's steps, so that a test can try each thousandth of its range.
+fn with_short_steps(mapped: Grid, axis: Axis) -> Grid {
+  var ranges = mapped.ranges
+  (start, last, step) =
+    (mapped.range(axis).start, mapped.range(axis).last, min(mapped.range(axis).step, 300))
+  ranges[Int(axis)] = Range.of(start, start + last * step, step) else panic("that's a range")
+  Grid(ranges)
+}
+
 test "a way halts just where trying every pose does" (seed: u64, axis: Axis, doubt: Doubt) {
-  (platform, mapped) = each(model.tiny_case(seed), model.extreme_block_case(seed, max_poses: 200))
+  (platform, drawn) = each(model.tiny_case(seed), model.extreme_block_case(seed, max_poses: 200))
+  is_single = each(true, false)
+  mapped = if is_single { drawn } else { with_short_steps(drawn, axis) }
   var rng = random.new(seed)
-  start = model.random_box(edit rng, mapped, if each(true, false) { [axis] } else { [] })
+  start = model.random_box(edit rng, mapped, if is_single { [axis] } else { [] })
   (span, beyond) = (mapped.span(start, axis), rng.below(2001) - 1000)
   to = beyond + if beyond < 0 { span.low } else { span.high }
   way = Way(platform, mapped, start, axis, to)
@@ -45,14 +57,8 @@ test "the values between a held axis's steps don't count" {
   expect way.limit_at_start() is none and way.halt(each(Doubt.all)) is none
 }
 
-test "nor do those between the steps of the range that it starts from" {
-  mapped = model.grid_of([(:z, -4000, 0, 4000)])
-  way = Way(model.trainer(), mapped, mapped.whole(), :z, each(-4_500_000, -4_000_000, 0, 500_000))
-  expect way.limit_at_start() is none and way.halt(each(Doubt.all)) is none
-}
-
-test "a limit inside that range counts, though the legs fit at both of its ends" {
-  mapped = model.grid_of([(:z, -4000, 0, 2000)])
+test "a limit inside the range that it starts from counts, on a step or between two" {
+  mapped = model.grid_of([(:z, -4000, 0, each(2000, 4000))])
   way = Way(model.trainer(), mapped, mapped.whole(), :z, each(-4_500_000, -4_000_000, 0, 500_000))
   limit = Limit { leg: 0, stop: :too_short }
   expect way.limit_at_start() == limit and way.halt(each(Doubt.all)) == Halt { distance: 0, limit }
