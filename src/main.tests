@@ -649,6 +649,43 @@ test "it takes millions of held combinations" with scenarios {
   })
 }
 
+// The trainer with its cabin's origin at the pilot's head, and a taller platform that's like that.
+const head_json: [u8] = embed "../examples/head.json"
+const tall_json: [u8] = embed "../examples/tall.json"
+
+// In each, some leg is at its worst well inside the held angles, where its length hardly changes.
+test "a row is quick even if a leg is about as long across millions of held angles" with scenarios {
+  (options, expected) = each(
+    (
+      [
+        "head.json --y -200 --pitch -10:10:0.001 --yaw -10:10:0.001",
+        "--travel roll,pitch=-10:10,yaw=-10:10",
+      ],
+      "roll (deg)        -1.5 3+       +9.1 2+",
+    ),
+    (
+      [
+        "head.json --y -200 --roll -5:5:0.001 --pitch -5:5:0.001 --yaw -5:5:0.001",
+        "--travel roll,roll=-5:5,pitch=-5:5,yaw=-5:5",
+      ],
+      "roll (deg)        -7.6 6+      +12.3 2+",
+    ),
+    (
+      [
+        "tall.json --y -100:100:100 --z -50:50:50 --roll -15:15:0.001 --pitch -5:5:0.001 --yaw -15:15:0.001",
+        "--resolution 1000000 --travel z,y=-100:100,z=-50:50,roll=-15:15,pitch=-5:5,yaw=-15:15",
+      ],
+      "z (mm)          -247.5 3-     +128.3 3+",
+    ),
+  )
+  with_tool(() => {
+    write_file("head.json", head_json)
+    write_file("tall.json", tall_json)
+    result = run_command(options.join(" "))
+    expect result.exit_code == 0 and result.stdout.lines()[9..] == [expected]
+  })
+}
+
 test "a bad request is refused before anything is printed or saved" with scenarios {
   option = each(
     "--slice x,z,roll=10:-10",
