@@ -294,6 +294,38 @@ fn any_size(edit rng: random.Rng, most: Int) -> Int {
 
 fn signed(edit rng: random.Rng, reach: Int) -> Int { rng.below(2 * reach + 1) - reach }
 
+// Returns a platform like the trainer, with its cabin's origin anywhere. Half the time that's near
+// a leg's line, so that turning hardly changes that leg's length, and the leg is near a limit.
+pub fn with_any_origin(edit rng: random.Rng) -> Platform {
+  var platform = random_platform(edit rng)
+  var origin = List.filled_by(3, _ => signed(edit rng, 2_000_000))
+  if rng.below(2) == 0 {
+    edit leg = platform.legs[rng.below(6)]
+    percent = signed(edit rng, 100)
+    for i in 0..3 {
+      beyond = (leg.cabin[i].units - leg.base[i].units) * percent / 100
+      origin[i] = leg.cabin[i].units + beyond + signed(edit rng, 10_000)
+    }
+
+    // If the origin is beyond the cabin's mount, the leg is at its shortest at rest.
+    rest = (1000.0 * length(leg, [0; 6])).round().to_int() else panic("that's a length")
+    if percent > 0 {
+      leg.shortest = Thousandths.units(rest - rng.below(20_000))
+    } else {
+      leg.longest = Thousandths.units(rest + rng.below(20_000))
+    }
+  }
+
+  for edit leg in platform.legs {
+    for i in 0..3 {
+      leg.base[i] -= Thousandths.units(origin[i])
+      leg.cabin[i] -= Thousandths.units(origin[i])
+    }
+  }
+
+  platform
+}
+
 fn random_platform(edit rng: random.Rng) -> Platform {
   var platform = trainer()
   for edit leg in platform.legs {

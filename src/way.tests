@@ -50,6 +50,37 @@ test "a way halts just where trying every pose does" (seed: u64, axis: Axis, dou
   if doubt is :lets_by { expect way.limit_at_start() == model.lowest(stops[0]) }
 }
 
+// Each angle is held within some degrees of 0.
+fn angles_within(degrees: [Int], step: Int) -> Grid {
+  var ranges = [Range.only(0); 6]
+  for i, reach in degrees {
+    ranges[3 + i] = Range.of(-1000 * reach, 1000 * reach, step) else panic("that's a range")
+  }
+
+  Grid(ranges)
+}
+
+// These have up to 10^12 combinations, so a search that can't clear them in bulk runs out of time.
+// With a grain of 1, it has to settle the poses that are within rounding of a limit.
+test "a way is quick over fine ranges of angles, wherever the cabin's origin is" (
+  seed: u64,
+  axis: Axis,
+  doubt: Doubt,
+) {
+  var rng = random.new(seed)
+  platform = model.with_any_origin(edit rng)
+  degrees = List.filled_by(3, _ => 1 + rng.below(5))
+  to = if rng.below(2) == 0 { -axis.reach } else { axis.reach }
+  grain = each(1, 100)
+  (fine, coarse) = (angles_within(degrees, 1), angles_within(degrees, 500))
+  distances = [fine, coarse].map(mapped => {
+    way = Way(platform, mapped, mapped.whole(), axis, to)
+    way.halt(doubt, grain)?.distance else way.length()
+  })
+
+  expect distances[0] <= distances[1]
+}
+
 // Half way between these heights, the cabin would be on the floor.
 test "the values between a held axis's steps don't count" {
   mapped = model.grid_of([(:z, -4000, 0, 4000)])
