@@ -9,11 +9,20 @@ pub const half_turn = 2 * quarter_turn
 pub const radian = 57_296
 
 // The sine of each angle from 0 to a quarter turn, to the nearest step of the fixed point. The
-// build checks that they never fall, which keeps a part's bounds within its whole's.
+// build checks that they never fall, which keeps a part's bounds within its whole's, and that each
+// makes a point near the circle with its cosine.
 type Sines { by_angle: List<Ratio> }
   where by_angle.size == quarter_turn + 1
-    and by_angle[0] < by_angle[1]
+    and 0 == by_angle[0] < by_angle[1]
+    and by_angle[quarter_turn] == one
     and every angle in 0..quarter_turn { by_angle[angle] <= by_angle[angle + 1] }
+    and every angle in 0..=quarter_turn {
+      is_near_circle(by_angle[angle], by_angle[quarter_turn - angle])
+    }
+
+fn is_near_circle(sine: Ratio, cosine: Ratio) -> Bool {
+  (Int(sine) * sine + Int(cosine) * cosine - one * one).abs() <= 2 * one
+}
 
 const sines = Sines {
   by_angle: List.filled_by(quarter_turn + 1, angle => {
@@ -69,6 +78,11 @@ pub spec fn Turn.includes(self, part: Turn) -> Bool {
 }
 
 pub spec fn Turn.is_in_range(self) -> Bool { @sine.is_within(one) and @cosine.is_within(one) }
+
+// These limit how wide one angle's bounds are, and how far their lows' squares are from adding up
+// to 1.
+pub const max_width = 2
+pub const circle_error = 7 * one
 
 pub fn Turn.over(angles: Interval) -> Turn {
   require -half_turn <= angles.low <= angles.high <= half_turn
