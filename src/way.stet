@@ -4,10 +4,12 @@
 // more poses than a grid may have, but the bounds clear most of them a large box at a time.
 part proofs/way
 
+import ./close_bounds
 import ./grid { Axis, Grid, Index, Point, PoseBox, Side, Spans, axis_count }
 import ./inner_bounds
 import ./interval { Interval }
 import ./platform { ExactPose, Limit, Platform, leg_count, limit_count }
+import ./trig
 
 // Says what a limit does at a pose where rounding hides whether it's passed.
 pub type Doubt = stops | lets_by
@@ -106,7 +108,7 @@ pub fn Way.limit_at_start(self) -> Limit? {
     }
 
     limit = Limit.of_rank(rank)
-    if @nearest_stop(limit, :lets_by, 0) is not none { return limit }
+    if @nearest_stop(limit, :lets_by, 0, 1) is not none { return limit }
   }
 
   none
@@ -145,7 +147,7 @@ pub fn Way.halt(self, doubt: Doubt, grain: Int = 1) -> Halt? {
     // A higher limit has to allow less, so it has to stop the cabin within the distance so far.
     if first?.distance == 0 { break }
     (limit, reach) = (Limit.of_rank(rank), first?.distance else @length())
-    stop = @nearest_stop(limit, doubt, reach) else continue
+    stop = @nearest_stop(limit, doubt, reach, grain) else continue
     first = Halt { distance: room_before(@moved_distance(stop[Int(@axis)]), grain), limit }
   }
 
@@ -164,22 +166,26 @@ pub fn room_before(stop: Int, grain: Int) -> Int {
   max(stop - 1, 0) / grain * grain
 }
 
-// Returns a point where the limit stops the cabin, as near the start as any and within `reach`.
-fn Way.nearest_stop(self, limit: Limit, doubt: Doubt, reach: Int) -> Point? {
+// Returns a point within `reach` where the limit stops the cabin, in as few whole grains as any.
+fn Way.nearest_stop(self, limit: Limit, doubt: Doubt, reach: Int, grain: Int) -> Point? {
+  require grain >= 1
   claim if result is some(stop) { @stops(stop, limit, doubt) and @distance(stop) <= reach }
   claim every point: Point {
     if @stops(point, limit, doubt) and @distance(point) <= reach {
-      result is some(stop) and @distance(stop) <= @distance(point)
+      result is some(stop)
+        and room_before(@distance(stop), grain) <= room_before(@distance(point), grain)
     }
   }
 
-  step_lengths = @step_lengths(@platform.legs[limit.leg].levers(@spans(@points)))
+  levers = @platform.legs[limit.leg].levers(@spans(@points))
+  (step_lengths, narrow) = (@step_lengths(levers), narrow_length(levers))
   var nearest: Point? = none, farthest = reach, pending: List<PoseBox> = [@points]
   while pending.pop() is some(next) {
     invariant every other in pending { @points.includes(other) }
     invariant match nearest {
-      some(stop) =>
-        @stops(stop, limit, doubt) and farthest + 1 == @distance(stop) and farthest < reach
+      some(stop) => @stops(stop, limit, doubt)
+        and @distance(stop) <= reach
+        and farthest == room_before(@distance(stop), grain)
       none => farthest == reach
     }
 
@@ -190,7 +196,7 @@ fn Way.nearest_stop(self, limit: Limit, doubt: Doubt, reach: Int) -> Point? {
     }
 
     box = @cut_short(next, farthest) else continue
-    if widest_axis(box, step_lengths) is some(axis) {
+    if axis_to_split(box, step_lengths, narrow) is some(axis) {
       (lower, upper) = box.halves(axis)
       (below, above) = (@overshoot(lower, limit, doubt), @overshoot(upper, limit, doubt))
       proof stops_are_foreseen(self, lower, limit, doubt)
@@ -204,7 +210,9 @@ fn Way.nearest_stop(self, limit: Limit, doubt: Doubt, reach: Int) -> Point? {
       if below > 0 { pending.push(lower) }
       if above > 0 and is_upper_likelier { pending.push(upper) }
     } else if @is_stopped_at(box.first_point(), limit, doubt) {
-      (nearest, farthest) = (box.first_point(), @moved_distance(box.side(@axis).first) - 1)
+      nearest = box.first_point()
+      farthest = room_before(@moved_distance(box.side(@axis).first), grain)
+      if farthest == 0 { break }
     }
   }
 
@@ -224,15 +232,18 @@ fn Way.is_stopped_at(self, point: Point, limit: Limit, doubt: Doubt) -> Bool {
 }
 
 // The limit can stop the cabin in a box only if this is above 0.
-fn Way.overshoot(self, box: PoseBox, limit: Limit, doubt: Doubt) -> Int {
+fn Way.overshoot(self, box: PoseBox, limit: Limit, doubt: Doubt) -> i128 {
   proved require @points.includes(box)
   claim never panics
 
   (leg, spans) = (@platform.legs[limit.leg], @spans(box))
-  match doubt {
+  usual = match doubt {
     :stops => leg.most_past(limit.stop, leg.square_over(spans))
     :lets_by => leg.least_past(limit.stop, inner_bounds.square_over(leg, spans, [true; axis_count]))
   }
+
+  if usual <= 0 { return usual }
+  min(i128(usual), close_bounds.overshoot(leg, limit.stop, spans, doubt is :stops))
 }
 
 // Returns the part of a box that's within a distance of the start.
@@ -273,7 +284,7 @@ fn Way.step_lengths(self, levers: [Int; axis_count]) -> [Int; axis_count] {
     if axis != @axis {
       lengths[Int(axis)] *= @grid.range(axis).step
     } else if not axis.is_angle {
-      // The bounds are exact along a slide, so splitting it clears nothing, and is left until last.
+      // The bounds lose nothing along a slide, so splitting it is left until last.
       lengths[Int(axis)] = 1
     }
   }
@@ -281,7 +292,14 @@ fn Way.step_lengths(self, levers: [Int; axis_count]) -> [Int; axis_count] {
   lengths
 }
 
-fn widest_axis(box: PoseBox, step_lengths: [Int; axis_count]) -> Axis? {
+// The close bounds are loose by about the square of a mount's move over its lever. Returns the
+// move, in the units of a step's length, for which that's a thousandth.
+fn narrow_length(levers: [Int; axis_count]) -> Int {
+  trig.radian * max(levers[3], max(levers[4], levers[5])).isqrt()
+}
+
+// Picks the side along which the mount moves the farthest, until that's no more than `narrow`.
+fn axis_to_split(box: PoseBox, step_lengths: [Int; axis_count], narrow: Int) -> Axis? {
   claim match result {
     some(axis) => box.side(axis).size() > 1
     none => every axis in 0..axis_count { box.sides[axis].size() <= 1 }
@@ -292,6 +310,14 @@ fn widest_axis(box: PoseBox, step_lengths: [Int; axis_count]) -> Axis? {
     steps = box.side(axis).size() - 1
     length = steps * step_lengths[Int(axis)]
     if steps > 0 and (chosen is none or length > longest) { (chosen, longest) = (axis, length) }
+  }
+
+  // Only rounding can hide whether so small a box has a stop. The close bounds know it exactly for
+  // each turn that's down to one value, but only in the order of the turns.
+  if longest <= narrow {
+    for axis in [Axis.roll, :pitch, :yaw] {
+      if box.side(axis).size() > 1 and step_lengths[Int(axis)] > 0 { return axis }
+    }
   }
 
   chosen

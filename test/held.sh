@@ -69,3 +69,13 @@ done
 # This is the longest range that an axis can have.
 expect_quick_and_same --x -100000:100000:0.001 --travel x,x=-100000:100000
 grep -qx 'out of reach: 1+' expected
+
+# Leg 3's length hardly changes along a ridge through these angles. At 247.6 mm down, it is within
+# rounding of its limit all along that ridge, which is the hardest case for the search.
+platform=$(dirname "$0")/../examples/tall.json
+held=y=-100.001:100.001,z=-50:50,roll=-15:15,pitch=-5:5,yaw=-15:15
+for resolution in 1000000 5000; do
+  expect_quick_and_same --y -100.001:100.001:100.001 --z -50:50:50 --roll -15:15:0.001 \
+    --pitch -5:5:0.001 --yaw -15:15:0.001 --resolution $resolution --travel z,$held
+  grep -qx 'z (mm)          -247.5 3-     +128.3 3+' expected
+done
