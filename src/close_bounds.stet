@@ -7,9 +7,11 @@
 //
 // They don't bound the true length, but what the usual bounds say of each single pose. So they
 // allow for its rounding.
-import ./grid { Spans }
+part proofs/close_bounds
+
+import ./grid { Spans, axis_count, max_length }
 import ./interval { Interval, fraction_bits, one }
-import ./platform { Leg, Stop }
+import ./platform { Leg, Stop, max_offset }
 import ./trig { Turn }
 
 // Weights are in fixed point, with this many bits of fraction.
@@ -26,6 +28,7 @@ data Weights { low: Weight, high: Weight }
 // No pose's `Leg.least_past` is more than this. With `or_in_doubt`, nor is its `Leg.most_past`.
 pub fn overshoot(leg: Leg, stop: Stop, spans: Spans, or_in_doubt: Bool) -> i128 {
   require grid.are_in_reach(spans)
+  claim never panics
 
   x = Interval.exactly(leg.cabin[0].units)
   y = Interval.exactly(leg.cabin[1].units)
@@ -64,6 +67,11 @@ fn tangent(
   stop: Stop,
   or_in_doubt: Bool,
 ) -> (Weights, Int) {
+  proved require mount.is_within(max_offset), position.is_within(max_length)
+  proved require -max_length <= base <= max_length
+  claim never panics
+  claim result.0.reach() <= 1 << 47
+
   (center, stray) = (middle(mount), radius(mount))
   low: Bounded = center - base + position.low
   high: Bounded = center - base + position.high
@@ -98,6 +106,12 @@ fn unturned(
   v: Interval,
   turn: Turn,
 ) -> (Weights, Weights, i128) {
+  proved require on_u.reach() + on_v.reach() <= 1 << 50
+  proved require u.is_within(max_offset), v.is_within(max_offset), turn.is_in_range()
+  claim never panics
+  claim max(result.0.reach(), result.1.reach()) <= on_u.reach() + on_v.reach()
+  claim -(1 << 91) <= result.2 <= 1 << 91
+
   (cosine, sine) = (middle(turn.cosine), middle(turn.sine))
   swing = most_on_arc(
     on_u.net() * middle(u) + on_v.net() * middle(v),
@@ -108,6 +122,8 @@ fn unturned(
   u_error = product_error(u, turn.cosine) + product_error(v, turn.sine)
   v_error = product_error(u, turn.sine) + product_error(v, turn.cosine)
   error = on_u.size() * u_error + on_v.size() * v_error
+  proof product_is_within(on_u.size(), 1 << 53, u_error, 1 << 63)
+  proof product_is_within(on_v.size(), 1 << 53, v_error, 1 << 63)
 
   // A pose's own bounds are rounded outward, and the new weights are rounded down.
   rounding = on_u.outward() + on_v.outward() + 2 * (max(-u.low, u.high) + max(-v.low, v.high))
@@ -127,6 +143,10 @@ inline fn product_error(a: Interval, ratio: Interval) -> Int {
 // middles of their bounds. The part of the sum that points outward hardly changes, as they're on a
 // circle.
 fn most_on_arc(on_cosine: Sum, on_sine: Sum, turn: Turn) -> i128 {
+  proved require on_cosine.abs() <= 1 << 82, on_sine.abs() <= 1 << 82, turn.is_in_range()
+  claim never panics
+  claim -(1 << 120) <= result <= 1 << 120
+
   (cosine, sine) = (middle(turn.cosine), middle(turn.sine))
   (cosine_stray, sine_stray) = (radius(turn.cosine), radius(turn.sine))
   outward: Weight = Int((on_cosine * cosine + on_sine * sine) >> (2 * fraction_bits + 1))
@@ -145,7 +165,11 @@ fn most_on_arc(on_cosine: Sum, on_sine: Sum, turn: Turn) -> i128 {
 inline fn middle(a: Interval) -> Bounded { (a.low + a.high) >> 1 }
 inline fn radius(a: Interval) -> Bounded { a.high - middle(a) }
 
+spec fn Weights.reach(self) -> Int { max(max(-@low, @low), max(-@high, @high)) }
+
 inline fn Weights.of(self, bounds: Interval) -> Sum {
+  claim result == @sum(bounds)
+
   low: Bounded = bounds.low
   high: Bounded = bounds.high
   i128(@low) * low + i128(@high) * high
@@ -159,6 +183,10 @@ inline fn Weights.outward(self) -> i128 { max(-@low, 0) + max(@high, 0) }
 
 // Returns the weights on a coordinate that goes into two others, each by some ratio.
 fn mixed(a: Weights, a_ratio: Bounded, b: Weights, b_ratio: Bounded) -> Weights {
+  proved require a.reach() + b.reach() <= 1 << 50
+  claim never panics
+  claim result.reach() <= a.reach() + b.reach()
+
   (from_a, from_b) = (a.times(a_ratio), b.times(b_ratio))
   Weights {
     low: Int((from_a.0 + from_b.0) >> fraction_bits),
@@ -168,6 +196,11 @@ fn mixed(a: Weights, a_ratio: Bounded, b: Weights, b_ratio: Bounded) -> Weights 
 
 // A negative ratio swaps the ends of a coordinate's bounds.
 inline fn Weights.times(self, ratio: Bounded) -> (i128, i128) {
+  claim every end in [result.0, result.1] { -@reach() * one <= end <= @reach() * one } by {
+    product_is_within(@low, @reach(), ratio, one)
+    product_is_within(@high, @reach(), ratio, one)
+  }
+
   (low, high) = (i128(@low) * ratio, i128(@high) * ratio)
   if ratio < 0 { (high, low) } else { (low, high) }
 }

@@ -1,5 +1,5 @@
 import random
-import ./grid { Axis, axis_count, max_length }
+import ./grid { Axis }
 
 fn past(leg: Leg, stop: Stop, pose: Spans, or_in_doubt: Bool) -> Int {
   square = leg.square_over(pose)

@@ -84,6 +84,13 @@ pub spec fn Turn.is_in_range(self) -> Bool { @sine.is_within(one) and @cosine.is
 pub const max_width = 2
 pub const circle_error = 7 * one
 
+pub spec fn Turn.is_on_circle(self) -> Bool {
+  excess = @sine.low * @sine.low + @cosine.low * @cosine.low - one * one
+  -circle_error <= excess <= circle_error
+    and @sine.high - @sine.low <= max_width
+    and @cosine.high - @cosine.low <= max_width
+}
+
 pub fn Turn.over(angles: Interval) -> Turn {
   require -half_turn <= angles.low <= angles.high <= half_turn
   claim never panics

@@ -71,7 +71,7 @@ proof fn kept_limits_fit(leg: Leg, spans: Spans) {
   square_over_narrows(leg, spans, spans)
 }
 
-proof fn rotation_narrows(
+pub proof fn rotation_narrows(
   u: Interval,
   u_part: Interval,
   v: Interval,

@@ -56,3 +56,22 @@ pub proof fn tested_turns_are_genuine(angle: Int, exact: ExactTurn) {
     interval.whole_holds(wide.cosine, narrow.cosine, exact.cosine)
   }
 }
+
+pub proof fn one_angle_is_on_circle(angle: Interval) {
+  require -half_turn <= angle.low <= half_turn, angle.low == angle.high
+  claim Turn.over(angle).is_on_circle()
+
+  small = min(angle.low.abs(), half_turn - angle.low.abs())
+  (sine, cosine) = (sines.by_angle[small], sines.by_angle[quarter_turn - small])
+  prove is_near_circle(sine, cosine)
+  prove -2 * one <= sine * sine + cosine * cosine - one * one <= 2 * one
+
+  turn = Turn.over(angle)
+  squares_are_near(turn.sine.low.abs(), Int(sine).abs())
+  squares_are_near(turn.cosine.low.abs(), Int(cosine).abs())
+}
+
+proof fn squares_are_near(a: Int, b: Int) {
+  require 0 <= a <= one, 0 <= b <= one, -1 <= a - b <= 1
+  claim -2 * one <= a * a - b * b <= 2 * one
+}

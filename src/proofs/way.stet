@@ -25,6 +25,8 @@ proof fn stop_is_foreseen(way: Way, box: PoseBox, point: Point, limit: Limit, do
     :stops => platform.square_over_narrows(leg, spans, own)
     :lets_by => inner_bounds.parts_surround(leg, spans, [true; axis_count], own)
   }
+
+  close_bounds.poses_are_covered(leg, limit.stop, spans, doubt is :stops, own)
 }
 
 proof fn span_narrows(way: Way, box: PoseBox, part: PoseBox, axis: Axis) {
