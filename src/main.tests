@@ -701,6 +701,28 @@ test "a bad request is refused before anything is printed or saved" with scenari
   })
 }
 
+test "an option that's given twice is refused before anything is printed or saved" with scenarios {
+  (option, first, second) = each(
+    ("--x", "-500:500:100", "0"),
+    ("--y", "0", "0"),
+    ("--z", "0", "100"),
+    ("--roll", "0", "0"),
+    ("--pitch", "0", "5"),
+    ("--yaw", "0:10:5", "0:10:5"),
+    ("--resolution", "1", "1"),
+    ("--threads", "1", "2"),
+    ("--boxes", "a.csv", "b.csv"),
+  )
+  repeat = each("{option} {second}", "{option}={second}")
+  saving = if option == "--boxes" { "" } else { " --boxes a.csv" }
+  with_tool(() => {
+    names = file_names()
+    result = run_command("trainer.json {option} {first}{saving} {repeat}")
+    expect result.exit_code == 2 and result.stdout == "" and file_names() == names
+    expect result.stderr.contains("{option} was given twice")
+  })
+}
+
 test "held ranges and travel change neither the counts nor the saved boxes" with scenarios {
   with_tool(() => {
     arguments = "trainer.json --x -900:900:100 --roll -10:10:5"
