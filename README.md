@@ -124,6 +124,9 @@ z), all right-handed and about fixed axes, and then moves the origin to x, y, z.
 | `--boxes FILE` | Saves every box as CSV: its ranges, its verdict and, if it's impossible, a leg and its limit |
 | `--threads N` | Uses at most N threads |
 
+Only `--slice` and `--travel` can be repeated. Any other option that's given twice is refused, even
+with the same value.
+
 Numbers can have three decimals. The bounds are in 64-bit integers, so lengths go up to 100 m and a
 grid up to 10^18 poses. Angles are from -180 to 180. The exit code is 2 for bad input, and 3 if the
 boxes can't be saved.
