@@ -180,6 +180,15 @@ test "bad input is refused" with scenarios {
   })
 }
 
+test "a tiny coordinate is refused for its digits" with scenarios {
+  number = each("1.1e-13", "1e-4", "0.0001")
+  with_tool(() => {
+    write_file("tiny.json", model.trainer_json.replace("1103.2, 0", "1103.2, {number}"))
+    expect run_command("tiny.json")
+      == refused(`tiny.json: "legs[0].cabin[2]": must have at most 3 digits after the point`)
+  })
+}
+
 test "it shows the travel on every axis, and then draws no slice" with scenarios {
   with_tool(() => {
     expect run_command("trainer.json --travel x,y,z,roll,pitch,yaw") == printed("""
