@@ -83,3 +83,35 @@ test "a faulty platform is refused, with the place and the reason" {
     == `"legs[0]": line 3: longst isn't allowed here. Did you mean longest?`
   expect Platform.parse(`{"legs": []}`) fails json.Error { path: "legs", .. }
 }
+
+type Digits = Int where -999_999 <= it <= 999_999
+type Exponent = Int where -30 <= it <= -1
+
+// Writes digits times a negative power of ten with no exponent, as in -0.0012.
+fn written_out(digits: Int, exponent: Int) -> Text {
+  padded = digits.abs().zero_pad(1 - exponent)
+  point = padded.size + exponent
+  "{if digits < 0 { "-" } else { "" }}{padded[..point]}.{padded[point..]}"
+}
+
+test "a number gets the same answer with an exponent as without one" (
+  digits: Digits,
+  exponent: Exponent,
+) {
+  (field, mark) = (each("1772.7", "1103.2", "1850", "2850"), each("e", "E"))
+  expect refusal(field, "{digits}{mark}{exponent}") == refusal(field, written_out(digits, exponent))
+}
+
+test "only a number that's too large is called out of range" {
+  for number in ["1e-400", "-1e-99999999999999999999", "1.2345e0", "9.99999999e+4"] {
+    expect refusal("1772.7", number)
+      == `"legs[0].base[0]": must have at most 3 digits after the point`
+  }
+
+  for number in ["1e19", "-1e400", "1.2345e30"] {
+    expect refusal("1772.7", number) == `"legs[0].base[0]": is out of range`
+  }
+
+  // Here the fault is that it's a number at all.
+  expect refusal("[1772.7, 312.6, -2000]", "1e-4") == refusal("[1772.7, 312.6, -2000]", "1")
+}
