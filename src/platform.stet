@@ -26,7 +26,22 @@ pub data Leg is Json {
 
 pub data Platform is Json { legs: [Leg; leg_count] }
 
-pub fn Platform.parse(source: [u8]) -> Platform { json.decode_strict<Platform>(source) }
+pub fn Platform.parse(source: [u8]) -> Platform {
+  json.decode_strict<Platform>(source) catch e {
+    if not is_too_fine(e, source) { fail e }
+    fail json.Error { ..e, reason: "must have at most 3 digits after the point" }
+  }
+}
+
+const number_chars = ascii_set("+-.0123456789Ee")
+
+// If a number has an exponent, std/json calls it out of range for too many digits, as in 1e-4.
+fn is_too_fine(fault: json.Error, source: [u8]) -> Bool {
+  start = fault.offset else return false
+  "{fault.reason}" == "is out of range"
+    and source[start..source.skip(start, number_chars)].to_float() is some(millimeters)
+    and 1000.0 * millimeters.abs() <= F64(grid.max_length)
+}
 
 // A leg's position in the platform's list. Users count legs from 1.
 pub type LegIndex = u8 where it < leg_count

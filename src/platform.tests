@@ -112,6 +112,13 @@ test "only a number that's too large is called out of range" {
     expect refusal("1772.7", number) == `"legs[0].base[0]": is out of range`
   }
 
+  // The reader skips a byte order mark, which mustn't shift where the number is looked for.
+  marked = concat(["\u{feff}", model.trainer_json.replace("1772.7", "1e-4")])
+  expect Platform.parse(marked) fails json.Error {
+    reason: "must have at most 3 digits after the point",
+    ..,
+  }
+
   // Here the fault is that it's a number at all.
   expect refusal("[1772.7, 312.6, -2000]", "1e-4") == refusal("[1772.7, 312.6, -2000]", "1")
 }
