@@ -1,7 +1,8 @@
 // These tests run the real main on a simulated machine.
 import json
 import server/scenarios {
-  CommandResult, main_host, read_file, run_command, set_disk_fault, start_command, write_file,
+  CommandResult, HostProcess, main_host, read_file, run_command, set_disk_fault, start_command,
+  write_file,
 }
 import tasks
 import unix { SignalKind }
@@ -140,6 +141,8 @@ test "a full disk stops it, and leaves the old file" with scenarios {
 
 fn file_names() -> List<Text> { main_host().edit_disk(disk => disk.files.keys().sorted()) }
 
+fn written_names() -> List<Text> { file_names().filter(name => read_file(name) != "") }
+
 test "a signal at any point of a save leaves the old file or the new one, and no other"
     with scenarios {
   (signal, delay) = (each(SignalKind.int, :term, :hup), Duration.from_ms(5 + 10 * each(0..25)))
@@ -158,6 +161,52 @@ test "a signal at any point of a save leaves the old file or the new one, and no
     expect process.wait_for_exit(1m) == if has_ended { 0 } else { Int(signal.exit_code()) }
     expect file_names() == names
     expect read_file("boxes.csv") == complete or (not has_ended and read_file("boxes.csv") == "old")
+  })
+}
+
+type Fate = killed | interrupted | still_running
+type Fates = List<Fate> where it.size <= 8
+
+// Some of these are named much as a save's hidden file is.
+const own_files = [".boxes.csv.saving~", ".boxes.csv.0123456789abcdef-2.saving~", "boxes.csv~"]
+
+test "a save removes what killed ones left, and spares running ones and the user's files" (
+  fates: Fates,
+) with scenarios {
+  with_tool(() => {
+    arguments = "trainer.json --boxes boxes.csv"
+    for name in own_files { write_file(name, "mine") }
+    expect run_command(arguments).exit_code == 0
+    (complete, names) = (read_file("boxes.csv"), file_names())
+
+    // Each save is suspended once it has written to its hidden file.
+    set_disk_fault(:slow(10ms), optional: true)
+    var saves = List<HostProcess>()
+    for _ in fates {
+      written = written_names().size
+      process = start_command(arguments)
+      while written_names().size == written { _ = tasks.sleep(1ms) }
+      process.signal(:stop)
+      saves.push(process)
+    }
+
+    for i, fate in fates {
+      if fate is :still_running { continue }
+      saves[i].signal(if fate is :killed { :kill } else { :term })
+      if fate is :interrupted { saves[i].signal(:cont) }
+      expect saves[i].wait_for_exit(1m) is not none
+    }
+
+    expect run_command(arguments).exit_code == 0
+    expect file_names().size == names.size + fates.count(fate => fate is :still_running)
+    for i, fate in fates {
+      if fate is not :still_running { continue }
+      saves[i].signal(:cont)
+      expect saves[i].wait_for_exit(1m) == 0
+    }
+
+    expect file_names() == names and read_file("boxes.csv") == complete
+    expect own_files.all(name => read_file(name) == "mine")
   })
 }
 
