@@ -66,6 +66,6 @@ None.
 - An impossible box names the lowest leg that the bounds rule out. Others may be past their limits too.
 - `--boxes` replaces its file only when the map is complete, and refuses the platform's own file.
   Ctrl-C, SIGTERM or SIGHUP stops a save and removes its unfinished file. Ctrl-C does so even if a
-  script started the run with `&`. SIGKILL leaves a hidden file, until the next save to that name.
+  script started the run with `&`. SIGKILL leaves a hidden file, which README.md describes.
 - If a run's checks on its own counts fail, it stops with exit code 101 and prints no map.
 - A share is shown as 0.00% or 100.00% only if it's exactly that.

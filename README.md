@@ -131,6 +131,15 @@ Numbers can have three decimals. The bounds are in 64-bit integers, so lengths g
 grid up to 10^18 poses. Angles are from -180 to 180. The exit code is 2 for bad input, and 3 if the
 boxes can't be saved.
 
+`--boxes a.csv` writes to a hidden file beside a.csv, and renames it once it's complete. That file has
+a name like `.a.csv.0eee5bb517eccbf6.saving~`. Saves that overlap add `-2`, `-3` and so on before
+`.saving~`. If a save is killed by SIGKILL or a crash, the next save to that name removes its file,
+and leaves those of saves that are still running.
+
+**A hidden file stays if its number is above 8,** which takes many saves to one name at once, or two
+that start in the same millisecond. It also stays on a disk that has no locks, or if you may not
+remove it. When no save to that name is running, any such file is safe to delete.
+
 ## Speed
 These are the trainer's times on four cores with AVX-512, with all six axes varying.
 

@@ -10,6 +10,9 @@ import ./mapper { Mapper }
 import ./survey { Survey }
 import ./tally { Tally }
 
+// Each hidden file that's cleared costs every save a little, so only this many are.
+const hidden_files_cleared = 8
+
 // Returns the tally of the boxes that were saved.
 pub fn save_boxes(mapper: Mapper, path: Path) -> Tally {
   claim if succeeds {
@@ -21,14 +24,12 @@ pub fn save_boxes(mapper: Mapper, path: Path) -> Tally {
 
   // A save that fails removes its unfinished file, which may have gigabytes. A pipe has no such
   // file, and a write to it can block, so there a signal is left to end the program at once.
-  caught: List<SignalKind> = if is_ordinary_file(path, follow: true) {
-    [:int, :term, :hup]
-  } else {
-    []
-  }
+  is_replaced = is_ordinary_file(path, follow: true)
+  caught: List<SignalKind> = if is_replaced { [:int, :term, :hup] } else { [] }
 
   // `until_signal` would do too, but it makes a large save about 15% slower.
   sockets.receive_signals(caught, signals => {
+    if is_replaced { clear_hidden_files(path, hidden_files_cleared) }
     if is_ordinary_file(path, follow: false) {
       save_to_file(edit listing, rows, path, signals)
     } else {
@@ -47,6 +48,20 @@ fn is_ordinary_file(path: Path, follow: Bool) -> Bool {
   if "{path}".starts_with("/dev/fd/") { return false }
   found = file_details.metadata(path, follow) catch _ { return false }
   if found is some(details) { details.kind is :file } else { true }
+}
+
+// Removes what killed saves to this path left. A save takes the first hidden name that no running
+// save has, and removes any file there. So this begins several saves at once, and abandons them
+// all. `file_changes.remove_temps` would need access to the whole folder, and goes beyond this
+// path.
+fn clear_hidden_files(path: Path, count: Int) {
+  if count == 0 { return }
+
+  // If a save can't even begin, the real one will report the reason.
+  io.save_or_print(path, _ => {
+    clear_hidden_files(path, count - 1)
+    fail io.error(path, :canceled)
+  }) catch _ {}
 }
 
 // If a signal has come, this fails, and the signal ends the program once main returns.

@@ -25,6 +25,12 @@ cmp expected.csv target.csv
 "$PROGRAM" "$platform" $large --boxes /dev/stdout | cat > piped
 cat expected.csv expected | cmp - piped
 
+# A link to standard output only looks like a file, and has no hidden files to clear.
+ln -s /dev/stdout stdout.csv
+"$PROGRAM" "$platform" --boxes stdout.csv > printed 2> errors
+grep -q '^x_from,' printed
+cmp /dev/null errors
+
 # The boxes are counted in another way when they aren't saved.
 for threads in 1 2 3 8; do
   "$PROGRAM" "$platform" $large --threads $threads | cmp expected -
