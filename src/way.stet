@@ -11,6 +11,9 @@ import ./interval { Interval }
 import ./platform { ExactPose, Limit, Platform, leg_count, limit_count }
 import ./trig
 
+// Most searches end within this many splits, and the close bounds would only slow them down.
+const usual_splits = 256
+
 // Says what a limit does at a pose where rounding hides whether it's passed.
 pub type Doubt = stops | lets_by
 
@@ -180,6 +183,7 @@ fn Way.nearest_stop(self, limit: Limit, doubt: Doubt, reach: Int, grain: Int) ->
   levers = @platform.legs[limit.leg].levers(@spans(@points))
   (step_lengths, narrow) = (@step_lengths(levers), narrow_length(levers))
   var nearest: Point? = none, farthest = reach, pending: List<PoseBox> = [@points]
+  var patience = usual_splits
   while pending.pop() is some(next) {
     invariant every other in pending { @points.includes(other) }
     invariant match nearest {
@@ -198,9 +202,12 @@ fn Way.nearest_stop(self, limit: Limit, doubt: Doubt, reach: Int, grain: Int) ->
     box = @cut_short(next, farthest) else continue
     if axis_to_split(box, step_lengths, narrow) is some(axis) {
       (lower, upper) = box.halves(axis)
-      (below, above) = (@overshoot(lower, limit, doubt), @overshoot(upper, limit, doubt))
-      proof stops_are_foreseen(self, lower, limit, doubt)
-      proof stops_are_foreseen(self, upper, limit, doubt)
+      is_close = patience == 0
+      if not is_close { patience -= 1 }
+      below = @overshoot(lower, limit, doubt, is_close)
+      above = @overshoot(upper, limit, doubt, is_close)
+      proof stops_are_foreseen(self, lower, limit, doubt, is_close)
+      proof stops_are_foreseen(self, upper, limit, doubt, is_close)
 
       // The half that's likelier to have the nearest stop is pushed last, to be searched first.
       // Else the search could find a slightly nearer stop at each held combination in turn.
@@ -232,7 +239,7 @@ fn Way.is_stopped_at(self, point: Point, limit: Limit, doubt: Doubt) -> Bool {
 }
 
 // The limit can stop the cabin in a box only if this is above 0.
-fn Way.overshoot(self, box: PoseBox, limit: Limit, doubt: Doubt) -> i128 {
+fn Way.overshoot(self, box: PoseBox, limit: Limit, doubt: Doubt, is_close: Bool) -> i128 {
   proved require @points.includes(box)
   claim never panics
 
@@ -242,7 +249,7 @@ fn Way.overshoot(self, box: PoseBox, limit: Limit, doubt: Doubt) -> i128 {
     :lets_by => leg.least_past(limit.stop, inner_bounds.square_over(leg, spans, [true; axis_count]))
   }
 
-  if usual <= 0 { return usual }
+  if usual <= 0 or not is_close { return usual }
   min(i128(usual), close_bounds.overshoot(leg, limit.stop, spans, doubt is :stops))
 }
 
