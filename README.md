@@ -136,9 +136,9 @@ a name like `.a.csv.0eee5bb517eccbf6.saving~`. Saves that overlap add `-2`, `-3`
 `.saving~`. If a save is killed by SIGKILL or a crash, the next save to that name removes its file,
 and leaves those of saves that are still running.
 
-**A hidden file stays if its number is above 8,** which takes many saves to one name at once, or two
-that start in the same millisecond. It also stays on a disk that has no locks, or if you may not
-remove it. When no save to that name is running, any such file is safe to delete.
+**A hidden file stays if its number is above 8,** which takes many saves to one name at once or, rarely,
+two that start together. It also stays on a disk that has no locks, or if you may not remove
+it. When no save to that name is running, any such file is safe to delete.
 
 ## Speed
 These are the trainer's times on four cores with AVX-512, with all six axes varying.
@@ -154,12 +154,19 @@ time that it takes to write the file.
 
 With 4 million held combinations, a slice of 41 by 41 cells or a table of travel adds under 0.1 s to
 the trainer's map. Neither tries each combination: src/regions.stet and src/way.stet split only the
-boxes that could change the answer. They're slower if a leg is about as near to a limit all across
-the held angles. A slice over 360,001 yaws took 2.4 s with each base mount under the cabin's origin.
-Travel at every attitude took 12 s with legs that have 0.2 mm to spare, and 28 s with each base mount
-at the cabin's origin and 1 mm to spare. On that platform, a row for yaw took 100 s with roll and
-pitch held at each degree up to 80. On the trainer, a moving axis's range of millions of values adds
-under 0.1 s.
+boxes that could change the answer.
+
+On a platform of the usual shape, a table of travel takes under a second, wherever the cabin's origin
+is. That's so even with all three angles held at every thousandth, and a leg within rounding of a
+limit. Where a leg's length hardly changes across the held angles, the search goes by
+src/close_bounds.stet.
+
+**What's still slow** is a leg that stays within a few millimeters of a limit across wide ranges of
+two or three angles. That takes a leg whose length hardly depends on the attitude, as when its base
+mount is at the cabin's origin. With six such legs and 1 mm to spare, a row for yaw takes 4 s with
+roll and pitch held at each degree up to 80. With all three angles held at every thousandth of a full
+turn, it takes over 100 s. Coarser steps or narrower ranges make it quicker. The map itself also
+takes long over very fine ranges that cross the envelope, unless `--resolution` is large.
 
 There are three ways to work on a box, and they all give the same map.
 - **Plain splitting** (src/mapper.stet) bounds a box, halves it and repeats. It finds the slices'
@@ -210,6 +217,8 @@ at the grid's steps, so nothing is proved of the values between them.
 - The search for a travel's or an edge's limit finds the first that the bounds flag on the way, and
   the lowest on a tie. For `out of reach` it finds the lowest that they flag in one axis's range. For
   a coarse edge with no cell to start from, it finds the lowest that the edge's own boxes name.
+- The close bounds, which speed up that search, never clear a box that has a pose that's flagged, and
+  can't overflow.
 
 No proof rules out a false alarm. So it's only tested that a travel isn't too short, and that the
 limit named for a travel, an edge or `out of reach` really stops the cabin. Turning a request into
@@ -255,4 +264,6 @@ estimates in floats the height at which a leg meets a limit, and these steps of 
 - Reading the input, printing the counts, the CSV's text, drawing the slices and the legs that are
   named on their edges. Slices with held ranges are compared with trying every pose, and travel with
   the textbook's lengths.
-- That a save which fails, or is stopped by a signal, leaves no unfinished file.
+- That a travel is quick, on platforms with any origin.
+- That a save which fails, or is stopped by a signal that it can catch, leaves no unfinished file.
+  That the next save removes what up to eight killed ones left, and nothing else.
