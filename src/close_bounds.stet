@@ -196,10 +196,7 @@ fn mixed(a: Weights, a_ratio: Bounded, b: Weights, b_ratio: Bounded) -> Weights 
 
 // A negative ratio swaps the ends of a coordinate's bounds.
 inline fn Weights.times(self, ratio: Bounded) -> (i128, i128) {
-  claim every end in [result.0, result.1] { -@reach() * one <= end <= @reach() * one } by {
-    product_is_within(@low, @reach(), ratio, one)
-    product_is_within(@high, @reach(), ratio, one)
-  }
+  claim every end in [result.0, result.1] { -@reach() * one <= end <= @reach() * one }
 
   (low, high) = (i128(@low) * ratio, i128(@high) * ratio)
   if ratio < 0 { (high, low) } else { (low, high) }

@@ -160,9 +160,6 @@ proof fn square_is_above_tangent(low: Int, high: Int, at: Int, shift: Int) {
 
   spec nearest = max(low, min(high, 0))
   claim (at + shift) * (at + shift) >= nearest * nearest + 2 * nearest * shift
-
-  prove (at + shift - nearest) * (at + shift - nearest) >= 0
-  prove nearest * (at - nearest) >= 0
 }
 
 proof fn square_is_below_chord(low: Int, high: Int, at: Int, shift: Int, stray: Int) {
@@ -172,11 +169,6 @@ proof fn square_is_below_chord(low: Int, high: Int, at: Int, shift: Int, stray: 
   spec far = if low + high < 0 { low } else { high }
   claim (at + shift) * (at + shift)
     <= 2 * far * shift + max(far * far, near * near + 2 * (high - low) * stray) + stray * stray
-
-  prove (at + shift) * (at + shift)
-    <= max((low + shift) * (low + shift), (high + shift) * (high + shift))
-  product_is_within(shift, stray, shift, stray)
-  product_is_within(near - far, high - low, shift, stray)
 }
 
 proof fn unturning_holds(
@@ -208,9 +200,8 @@ proof fn unturning_holds(
   rounding_holds(on_u, fine_u)
   rounding_holds(on_v, fine_v)
 
+  // Each of the four products is nearly linear. The one that's subtracted has its weights negated.
   negated = on_u.negated()
-  sums_split(on_u, u_cosine, v_sine)
-  sums_split(on_v, u_sine, v_cosine)
   weighted_product_holds(on_u, u, own_u, turn.cosine, own_turn.cosine)
   weighted_product_holds(negated, v, own_v, turn.sine, own_turn.sine)
   weighted_product_holds(on_v, u, own_u, turn.sine, own_turn.sine)
@@ -232,17 +223,6 @@ proof fn unturning_holds(
     + on_v.size() * (product_error(u, turn.sine) + product_error(v, turn.cosine))
   prove negated.sum_times(sine, own_v) == on_u.sum_times(-sine, own_v)
   prove negated.size() == on_u.size() and negated.net() == -on_u.net()
-  spec (across, up) = (own_turn.cosine.low - cosine, own_turn.sine.low - sine)
-  prove swing
-    == on_u.net() * middle(u) * across
-      + negated.net() * middle(v) * up
-      + on_v.net() * middle(u) * up
-      + on_v.net() * middle(v) * across
-  prove error
-    == on_u.size() * product_error(u, turn.cosine)
-      + negated.size() * product_error(v, turn.sine)
-      + on_v.size() * product_error(u, turn.sine)
-      + on_v.size() * product_error(v, turn.cosine)
   prove on_u.sum(u_cosine) + negated.sum(v_sine) + on_v.sum(u_sine) + on_v.sum(v_cosine)
     <= linear + swing + error
 
@@ -251,19 +231,9 @@ proof fn unturning_holds(
   mixing_holds(on_u, -sine, on_v, cosine, own_v, max(-v.low, v.high))
 }
 
-proof fn sums_split(weights: Weights, a: Interval, b: Interval) {
-  require a.is_within(max_offset * one), b.is_within(max_offset * one)
-  claim weights.sum(a.plus(b)) == weights.sum(a) + weights.sum(b)
-  claim weights.sum(a.minus(b)) == weights.sum(a) + weights.negated().sum(b)
-}
-
 proof fn rounding_holds(weights: Weights, fine: Interval) {
   require fine.is_within(2 * max_offset * one)
   claim (weights.sum(fine.unscaled()) - weights.outward()) * one <= weights.sum(fine)
-
-  (below, above) = (fine.low - fine.unscaled().low * one, fine.unscaled().high * one - fine.high)
-  prove -weights.low * below <= max(-weights.low, 0) * one
-  prove weights.high * above <= max(weights.high, 0) * one
 }
 
 proof fn mixing_holds(
@@ -315,7 +285,6 @@ proof fn weighted_product_holds(
   prove low <= high
   product_is_within(weights.low, weights.low.abs(), product.low - low - swing, error)
   product_is_within(weights.high, weights.high.abs(), product.high - high - swing, error)
-  prove weights.sum_times(middle(ratio), own_a) == weights.low * low + weights.high * high
 }
 
 proof fn product_returns(a: Interval, ratio: Interval) {
@@ -338,7 +307,6 @@ proof fn product_is_nearly_linear(
   claim -product_error(a, ratio) <= value * factor - linear <= product_error(a, ratio)
 
   product_is_within(value - middle(a), radius(a), factor - middle(ratio), radius(ratio))
-  product_is_within(middle(a), middle(a).abs(), factor - least, trig.max_width)
 }
 
 proof fn arc_holds(on_cosine: Sum, on_sine: Sum, turn: Turn, own: Turn) {
@@ -354,8 +322,6 @@ proof fn arc_holds(on_cosine: Sum, on_sine: Sum, turn: Turn, own: Turn) {
   spec (by_cosine, by_sine) = (on_cosine - 2 * outward * cosine, on_sine - 2 * outward * sine)
   product_is_within(by_cosine, max(by_cosine, -by_cosine), across, radius(turn.cosine))
   product_is_within(by_sine, max(by_sine, -by_sine), up, radius(turn.sine))
-  product_is_within(across, radius(turn.cosine), across, radius(turn.cosine))
-  product_is_within(up, radius(turn.sine), up, radius(turn.sine))
 
   spec radial = 2 * (cosine * across + sine * up)
   spec gap = one * one - cosine * cosine - sine * sine
@@ -363,8 +329,6 @@ proof fn arc_holds(on_cosine: Sum, on_sine: Sum, turn: Turn, own: Turn) {
     - trig.circle_error
     - radius(turn.cosine) * radius(turn.cosine)
     - radius(turn.sine) * radius(turn.sine)
-  prove across * across >= 0 and up * up >= 0
-  prove least <= radial <= gap + trig.circle_error
   order_is_kept(max(outward, 0), radial, gap + trig.circle_error)
   order_is_kept(max(-outward, 0), least, radial)
 }

@@ -63,7 +63,6 @@ pub proof fn one_angle_is_on_circle(angle: Interval) {
 
   small = min(angle.low.abs(), half_turn - angle.low.abs())
   (sine, cosine) = (sines.by_angle[small], sines.by_angle[quarter_turn - small])
-  prove is_near_circle(sine, cosine)
   prove -2 * one <= sine * sine + cosine * cosine - one * one <= 2 * one
 
   turn = Turn.over(angle)
