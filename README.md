@@ -136,9 +136,9 @@ a name like `.a.csv.0eee5bb517eccbf6.saving~`. Saves that overlap add `-2`, `-3`
 `.saving~`. If a save is killed by SIGKILL or a crash, the next save to that name removes its file,
 and leaves those of saves that are still running.
 
-**A hidden file stays if its number is above 8,** which takes many saves to one name at once or, rarely,
-two that start together. It also stays on a disk that has no locks, or if you may not remove
-it. When no save to that name is running, any such file is safe to delete.
+**A hidden file stays if its number is above 8.** That takes many saves to one name at once or, rarely,
+two that start together. One also stays on a disk that has no locks, or if you may not remove it.
+When no save to that name is running, any such file is safe to delete.
 
 ## Speed
 These are the trainer's times on four cores with AVX-512, with all six axes varying.
