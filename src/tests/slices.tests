@@ -1,17 +1,14 @@
 // The slices that the command draws, alone and beside tables of travel.
 import server/scenarios { run_command }
-import ./command { printed, refused, with_tool }
+import ./command { Counts, printed, refused, with_tool }
 
 test "it draws the slices that are asked for, and otherwise the usual ones" with scenarios {
   with_tool(() => {
     ranges = "trainer.json --x -9:9:9 --y -9:9:9 --z -600:600:600"
     usual = run_command(ranges).stdout
     expect usual == run_command("{ranges} --slice x,y --slice x,z").stdout
-    expect run_command("{ranges} --slice y,z,x=9").stdout.ends_with("""
-      100.00%
-
-      ## reachable   . impossible   ?? uncertain   3+ leg 3 too long   3- leg 3 too short
-
+    counts = Counts { reachable: (1, 9), impossible: (3, 18) }
+    expect run_command("{ranges} --slice y,z,x=9") == printed(counts, """
       y (mm) across, z (mm) up, at x=9 roll=0 pitch=0 yaw=0
        600 |2+2+5+
          0 |######
@@ -50,16 +47,8 @@ test "tables follow the slices, in the order asked" with scenarios {
       "--slice x,z,y=50:50,roll=-10:10,pitch=-5:10",
       "--travel pitch,z,x=-200:300,y=50,z=-100,pitch=5",
     ]
-
-    expect run_command(arguments.join(" ")) == printed("""
-                           boxes                     poses    share
-      reachable            1,522                     5,968   30.96%
-      impossible           2,057                    13,310   69.04%
-      uncertain                0                         0    0.00%
-      total                3,579                    19,278  100.00%
-
-      ## reachable   . impossible   ?? uncertain   3+ leg 3 too long   3- leg 3 too short
-
+    counts = Counts { reachable: (1522, 5968), impossible: (2057, 13_310) }
+    expect run_command(arguments.join(" ")) == printed(counts, """
       x (mm) across, z (mm) up, at y=50 roll=-10:10 pitch=-5:10 yaw=0
        300 | . . . . . .1+1+4+5+5+ . . . . . .
        200 | . . . .1+1+##########5+ . . . . .
@@ -89,16 +78,8 @@ test "a coarse map has uncertain cells, but the same travel" with scenarios {
       "trainer.json --x -1200:1200:100 --y 50 --pitch -10:10:5 --resolution 3",
       "--slice x,z,pitch=0:10 --travel x,pitch=0:10",
     ]
-
-    expect run_command(arguments.join(" ")) == printed("""
-                           boxes                     poses    share
-      reachable                4                        70   56.00%
-      impossible               3                        25   20.00%
-      uncertain                4                        30   24.00%
-      total                   11                       125  100.00%
-
-      ## reachable   . impossible   ?? uncertain   3+ leg 3 too long   3- leg 3 too short
-
+    counts = Counts { reachable: (4, 70), impossible: (3, 25), uncertain: (4, 30) }
+    expect run_command(arguments.join(" ")) == printed(counts, """
       x (mm) across, z (mm) up, at y=50 roll=0 pitch=0:10 yaw=0
       0 | .1+??????????########################??????5+ . .
         +--------------------------------------------------
@@ -117,16 +98,8 @@ test "moving ranges mix with single starts, held ranges and slices" with scenari
       "trainer.json --x -600:600:200 --y 50 --z -200:200:100 --roll -10:10:2.5 --pitch -10:10:5",
       "--travel pitch,x,z,x=-200:0,z=-100,roll=-2.5:5,pitch=0:10 --slice x,z,roll=-2.5:5",
     ]
-
-    expect run_command(arguments.join(" ")) == printed("""
-                           boxes                     poses    share
-      reachable              240                     1,302   82.67%
-      impossible             142                       273   17.33%
-      uncertain                0                         0    0.00%
-      total                  382                     1,575  100.00%
-
-      ## reachable   . impossible   ?? uncertain   3+ leg 3 too long   3- leg 3 too short
-
+    counts = Counts { reachable: (240, 1302), impossible: (142, 273) }
+    expect run_command(arguments.join(" ")) == printed(counts, """
       x (mm) across, z (mm) up, at y=50 roll=-2.5:5 pitch=0 yaw=0
        200 |1+##########2+
        100 |##############
@@ -152,16 +125,13 @@ test "it takes millions of held combinations" with scenarios {
       "--pitch -8:8:0.1 --yaw -8:8:0.1 --slice x,z,roll=-8:8,pitch=-8:8,yaw=-8:8",
       "--travel x,y,z,roll=-8:8,pitch=-8:8,yaw=-8:8",
     ]
+    counts = Counts {
+      reachable: (381_793, 128_305_994),
+      impossible: (372_288, 17_758_126),
+      uncertain: (715, 715),
+    }
 
-    expect run_command(arguments.join(" ")) == printed("""
-                           boxes                     poses    share
-      reachable          381,793               128,305,994   87.84%
-      impossible         372,288                17,758,126   12.16%
-      uncertain              715                       715   <0.01%
-      total              754,796               146,064,835  100.00%
-
-      ## reachable   . impossible   ?? uncertain   3+ leg 3 too long   3- leg 3 too short
-
+    expect run_command(arguments.join(" ")) == printed(counts, """
       x (mm) across, z (mm) up, at y=50 roll=-8:8 pitch=-8:8 yaw=-8:8
        200 | . . .1+5+ . .
        100 | . .1+####5+ .

@@ -2,19 +2,12 @@
 import json
 import server/scenarios { run_command, write_file }
 import ../platform { Leg, Platform }
-import ./command { printed, with_tool }
+import ./command { Counts, printed, with_tool }
 
 test "it shows the travel on every axis, and then draws no slice" with scenarios {
   with_tool(() => {
-    expect run_command("trainer.json --travel x,y,z,roll,pitch,yaw") == printed("""
-                           boxes                     poses    share
-      reachable                1                         1  100.00%
-      impossible               0                         0    0.00%
-      uncertain                0                         0    0.00%
-      total                    1                         1  100.00%
-
-      ## reachable   . impossible   ?? uncertain   3+ leg 3 too long   3- leg 3 too short
-
+    counts = Counts { reachable: (1, 1) }
+    expect run_command("trainer.json --travel x,y,z,roll,pitch,yaw") == printed(counts, """
       travel from x=0 y=0 z=0 roll=0 pitch=0 yaw=0
       x (mm)          -959.3 1+     +851.9 2+
       y (mm)          -833.2 3+     +833.2 4+
@@ -33,16 +26,8 @@ test "a start that's past a limit is out of reach" with scenarios {
       "trainer.json --z -4000:0:2000 --slice x,y,z=-4000:0 --travel z,z=0",
       "--travel x,z=-4000:0",
     ]
-
-    expect run_command(arguments.join(" ")) == printed("""
-                           boxes                     poses    share
-      reachable                2                         2   66.67%
-      impossible               1                         1   33.33%
-      uncertain                0                         0    0.00%
-      total                    3                         3  100.00%
-
-      ## reachable   . impossible   ?? uncertain   3+ leg 3 too long   3- leg 3 too short
-
+    counts = Counts { reachable: (2, 2), impossible: (1, 1) }
+    expect run_command(arguments.join(" ")) == printed(counts, """
       x (mm) across, y (mm) up, at z=-4000:0 roll=0 pitch=0 yaw=0
       0 | .
         +--
@@ -81,15 +66,8 @@ test "limits that allow the same printed distance tie, and an axis may have no l
     with scenarios {
   with_tool(() => {
     write_post()
-    expect run_command("post.json --yaw 30 --travel z,x,yaw") == printed("""
-                           boxes                     poses    share
-      reachable                1                         1  100.00%
-      impossible               0                         0    0.00%
-      uncertain                0                         0    0.00%
-      total                    1                         1  100.00%
-
-      ## reachable   . impossible   ?? uncertain   3+ leg 3 too long   3- leg 3 too short
-
+    counts = Counts { reachable: (1, 1) }
+    expect run_command("post.json --yaw 30 --travel z,x,yaw") == printed(counts, """
       travel from x=0 y=0 z=0 roll=0 pitch=0 yaw=30
       z (mm)          -500.0 3-     +500.0 2+
       x (mm)         -1500.0 2+    +1500.0 2+
@@ -106,16 +84,8 @@ test "a moving axis is measured beyond its range, and held over it in the other 
       "trainer.json --z -600:600:100",
       "--travel z,z=-100:200 --travel z,z=200:200 --travel z,x,z=100:300",
     ]
-
-    expect run_command(arguments.join(" ")) == printed("""
-                           boxes                     poses    share
-      reachable                5                        11   84.62%
-      impossible               2                         2   15.38%
-      uncertain                0                         0    0.00%
-      total                    7                        13  100.00%
-
-      ## reachable   . impossible   ?? uncertain   3+ leg 3 too long   3- leg 3 too short
-
+    counts = Counts { reachable: (5, 11), impossible: (2, 2) }
+    expect run_command(arguments.join(" ")) == printed(counts, """
       travel from x=0 y=0 z=-100:200 roll=0 pitch=0 yaw=0
       z (mm)          -497.0 2-     +382.2 1+
 
@@ -127,16 +97,14 @@ test "a moving axis is measured beyond its range, and held over it in the other 
       x (mm)          -574.9 1+     +496.4 2+
 
       """)
+  })
+}
 
-    expect run_command("trainer.json --roll -10:10:5 --travel x,roll,roll=-10:10") == printed("""
-                           boxes                     poses    share
-      reachable                1                         5  100.00%
-      impossible               0                         0    0.00%
-      uncertain                0                         0    0.00%
-      total                    1                         5  100.00%
-
-      ## reachable   . impossible   ?? uncertain   3+ leg 3 too long   3- leg 3 too short
-
+test "a moving angle is measured and held in the same way" with scenarios {
+  with_tool(() => {
+    arguments = "trainer.json --roll -10:10:5 --travel x,roll,roll=-10:10"
+    counts = Counts { reachable: (1, 5) }
+    expect run_command(arguments) == printed(counts, """
       travel from x=0 y=0 z=0 roll=-10:10 pitch=0 yaw=0
       x (mm)          -738.6 1+     +591.8 2+
       roll (deg)       -15.5 5+      +15.5 2+
@@ -152,16 +120,8 @@ test "all six axes can move from ranges" with scenarios {
       "--roll -5:5:5 --pitch -5:5:5 --yaw -5:5:5",
       "--travel x,y,z,roll,pitch,yaw,x=-100:100,y=-100:100,z=-100:100,roll=-5:5,pitch=-5:5,yaw=-5:5",
     ]
-
-    expect run_command(arguments.join(" ")) == printed("""
-                           boxes                     poses    share
-      reachable                1                       729  100.00%
-      impossible               0                         0    0.00%
-      uncertain                0                         0    0.00%
-      total                    1                       729  100.00%
-
-      ## reachable   . impossible   ?? uncertain   3+ leg 3 too long   3- leg 3 too short
-
+    counts = Counts { reachable: (1, 729) }
+    expect run_command(arguments.join(" ")) == printed(counts, """
       travel from x=-100:100 y=-100:100 z=-100:100 roll=-5:5 pitch=-5:5 yaw=-5:5
       x (mm)          -310.6 1+     +310.9 2+
       y (mm)          -327.1 3+     +327.1 4+
@@ -180,16 +140,8 @@ test "a range is within reach or out of it, whatever a coarse map leaves uncerta
       "trainer.json --x -1000:1000:100 --resolution 4",
       "--travel x,x=-900:800 --travel y,x,x=0:900",
     ]
-
-    expect run_command(arguments.join(" ")) == printed("""
-                           boxes                     poses    share
-      reachable                4                        16   76.19%
-      impossible               1                         2    9.52%
-      uncertain                1                         3   14.29%
-      total                    6                        21  100.00%
-
-      ## reachable   . impossible   ?? uncertain   3+ leg 3 too long   3- leg 3 too short
-
+    counts = Counts { reachable: (4, 16), impossible: (1, 2), uncertain: (1, 3) }
+    expect run_command(arguments.join(" ")) == printed(counts, """
       travel from x=-900:800 y=0 z=0 roll=0 pitch=0 yaw=0
       x (mm)           -59.3 1+      +51.9 2+
 
@@ -204,16 +156,8 @@ test "a range's travel has the same ties, and may have no limit" with scenarios 
   with_tool(() => {
     write_post()
     arguments = ["post.json --z -100:100:50 --yaw -90:90:30", "--travel yaw,z,z=-50:100,yaw=-30:90"]
-
-    expect run_command(arguments.join(" ")) == printed("""
-                           boxes                     poses    share
-      reachable                1                        35  100.00%
-      impossible               0                         0    0.00%
-      uncertain                0                         0    0.00%
-      total                    1                        35  100.00%
-
-      ## reachable   . impossible   ?? uncertain   3+ leg 3 too long   3- leg 3 too short
-
+    counts = Counts { reachable: (1, 35) }
+    expect run_command(arguments.join(" ")) == printed(counts, """
       travel from x=0 y=0 z=-50:100 roll=0 pitch=0 yaw=-30:90
       yaw (deg)       -150.0 --      +90.0 --
       z (mm)          -450.0 3-     +400.0 2+
@@ -229,16 +173,8 @@ test "a stop between a moving axis's steps puts the table out of reach" with sce
       "trainer.json --x -500:500:1000 --z -250 --pitch -15 --travel x,x=-500:500",
       "--travel z,x=-500:500 --travel z,x,x=-500:500 --travel x,x=500",
     ]
-
-    expect run_command(arguments.join(" ")) == printed("""
-                           boxes                     poses    share
-      reachable                2                         2  100.00%
-      impossible               0                         0    0.00%
-      uncertain                0                         0    0.00%
-      total                    2                         2  100.00%
-
-      ## reachable   . impossible   ?? uncertain   3+ leg 3 too long   3- leg 3 too short
-
+    counts = Counts { reachable: (2, 2) }
+    expect run_command(arguments.join(" ")) == printed(counts, """
       travel from x=-500:500 y=0 z=-250 roll=0 pitch=-15 yaw=0
       out of reach: 3-
 
@@ -266,16 +202,8 @@ test "inside a moving range, a leg may be at its limit but not a thousandth past
       "post.json --x -100:200:300 --z -500.001:-500:0.001",
       "--travel x,x=-100:200,z=-500 --travel x,x=-100:200,z=-500.001",
     ]
-
-    expect run_command(arguments.join(" ")) == printed("""
-                           boxes                     poses    share
-      reachable                2                         4  100.00%
-      impossible               0                         0    0.00%
-      uncertain                0                         0    0.00%
-      total                    2                         4  100.00%
-
-      ## reachable   . impossible   ?? uncertain   3+ leg 3 too long   3- leg 3 too short
-
+    counts = Counts { reachable: (2, 4) }
+    expect run_command(arguments.join(" ")) == printed(counts, """
       travel from x=-100:200 y=0 z=-500 roll=0 pitch=0 yaw=0
       x (mm)         -1900.0 2+    +1800.0 2+
 
@@ -298,16 +226,8 @@ test "the lowest limit anywhere in a moving range is named, even if the grid mee
       "crank.json --yaw -60:180:120 --resolution 3 --travel yaw,yaw=-60:60",
       "--travel yaw,yaw=-60:180 --travel yaw,yaw=60:180 --travel yaw,yaw=60",
     ]
-
-    expect run_command(arguments.join(" ")) == printed("""
-                           boxes                     poses    share
-      reachable                0                         0    0.00%
-      impossible               0                         0    0.00%
-      uncertain                1                         3  100.00%
-      total                    1                         3  100.00%
-
-      ## reachable   . impossible   ?? uncertain   3+ leg 3 too long   3- leg 3 too short
-
+    counts = Counts { uncertain: (1, 3) }
+    expect run_command(arguments.join(" ")) == printed(counts, """
       travel from x=0 y=0 z=0 roll=0 pitch=0 yaw=-60:60
       out of reach: 2-
 
