@@ -22,6 +22,14 @@ test "bad input is refused" with scenarios {
   })
 }
 
+test "a leg whose limits are swapped is refused" with scenarios {
+  with_tool(() => {
+    write_file("swapped.json", model.trainer_json.replace("1850", "2851"))
+    expect run_command("swapped.json")
+      == refused(`swapped.json: "legs[0]": shortest is more than longest`)
+  })
+}
+
 test "a tiny coordinate is refused for its digits" with scenarios {
   number = each("1.1e-13", "1e-4", "0.0001")
   with_tool(() => {

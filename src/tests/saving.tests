@@ -42,7 +42,7 @@ test "it says when the boxes can't be saved, and never saves them over the platf
     result = run_command("trainer.json --boxes missing/boxes.csv")
     expect result.exit_code == 3 and result.stdout == ""
     expect result.stderr.starts_with("reachmap: the boxes weren't saved: ")
-    expect run_command("trainer.json --boxes ./trainer.json")
+    expect run_command("trainer.json --boxes {each("trainer.json", "./trainer.json")}")
       == refused("--boxes would overwrite the platform's file")
     expect read_file("trainer.json") == model.trainer_json.utf8_lossy()
   })

@@ -20,6 +20,73 @@ test "it draws the slices that are asked for, and otherwise the usual ones" with
   })
 }
 
+test "the usual slices are x,y and x,z and roll,pitch" with scenarios {
+  with_tool(() => {
+    arguments = [
+      "trainer.json --x -900:900:300 --y -900:900:450 --z -600:600:300",
+      "--roll -30:30:10 --pitch -30:30:15",
+    ]
+    counts = Counts { reachable: (74, 104), impossible: (561, 6021) }
+    expect run_command(arguments.join(" ")) == printed(counts, """
+      x (mm) across, y (mm) up, at z=0 roll=0 pitch=0 yaw=0
+       900 | .1+4+4+4+5+ .
+       450 |1+##########5+
+         0 |############2+
+      -450 |6+##########2+
+      -900 | .6+3+3+3+2+ .
+           +--------------
+            -900       900
+
+      x (mm) across, z (mm) up, at y=0 roll=0 pitch=0 yaw=0
+       600 | . .1+3+2+ . .
+       300 |1+1+######2+ .
+         0 |############2+
+      -300 |2-2-##########
+      -600 | . .2-2-1-1-1-
+           +--------------
+            -900       900
+
+      roll (deg) across, pitch (deg) up, at x=0 y=0 z=0 yaw=0
+       30 | . .4+3+3+ . .
+       15 | .2-######5- .
+        0 |5+##########2+
+      -15 | .6+######1+ .
+      -30 | . .3-3-4- . .
+          +--------------
+           -30         30
+
+      """)
+  })
+}
+
+test "a long range is sampled, and a share is never rounded to none or all" with scenarios {
+  with_tool(() => {
+    arguments = "trainer.json --z -597.1:582:0.001"
+    counts = Counts { reachable: (17, 1_179_070), impossible: (4, 31) }
+    expect run_command(arguments) == printed(counts, """
+      z (mm, 41 of 1,179,101 values) across, x (mm) up, at y=0 roll=0 pitch=0 yaw=0
+      0 |2-################################################################################
+        +----------------------------------------------------------------------------------
+         -597.1                                                                         582
+
+      """)
+  })
+}
+
+test "a coarse edge may be beside uncertain cells" with scenarios {
+  with_tool(() => {
+    arguments = "trainer.json --x -100 --roll 0:60:2 --resolution 4 --slice roll,x"
+    counts = Counts { reachable: (2, 12), impossible: (1, 15), uncertain: (1, 4) }
+    expect run_command(arguments) == printed(counts, """
+      roll (deg) across, x (mm) up, at y=0 z=0 pitch=0 yaw=0
+      -100 |########################????????5- . . . . . . . . . . . . . .
+           +--------------------------------------------------------------
+            0                                                           60
+
+      """)
+  })
+}
+
 test "a slice can hold its other axes over ranges" with scenarios {
   with_tool(() => {
     ranges = "--x -600:600:200 --z -200:200:100 --roll -10:10:5 --pitch -10:10:5"

@@ -194,6 +194,23 @@ test "a stop between a moving axis's steps puts the table out of reach" with sce
   })
 }
 
+// Leg 3 is exactly at its shortest at z=0, where the yaw's rounding leaves it in doubt.
+test "doubt between a moving axis's steps stops only its own row" with scenarios {
+  with_tool(() => {
+    idle = Leg { base: [0, 0, -4000], cabin: [3000, 0, 0], shortest: 0, longest: 9000 }
+    legs = [idle, idle, Leg { ..idle, base: [0, 0, 0], shortest: 3000 }, idle, idle, idle]
+    write_file("graze.json", json.encode(Platform { legs }))
+    arguments = "graze.json --z -2000:4000:6000 --yaw 30 --travel x,z,z=-2000:4000"
+    counts = Counts { reachable: (2, 2) }
+    expect run_command(arguments) == printed(counts, """
+      travel from x=0 y=0 z=-2000:4000 roll=0 pitch=0 yaw=30
+      x (mm)          -939.7 3-    +1242.4 1+
+      z (mm)            -0.0 3-       +0.0 3-
+
+      """)
+  })
+}
+
 test "inside a moving range, a leg may be at its limit but not a thousandth past it"
     with scenarios {
   with_tool(() => {
