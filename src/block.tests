@@ -1,5 +1,6 @@
 import ./grid { Grid, Range, Thousandths }
-import ./model
+import ./tests/generators
+import ./tests/samples
 import ./platform { Leg, Platform }
 
 type SmallResolution = Int where 1 <= it <= 3
@@ -15,7 +16,7 @@ test "a block's tally is that of the boxes that it splits into" (
   seed: u64,
   resolution: SmallResolution,
 ) {
-  (platform, grid) = model.random_block_case(seed, max_poses: 20_000)
+  (platform, grid) = generators.random_block_case(seed, max_poses: 20_000)
   expect_plain_tally(Mapper(platform, grid, resolution))
 }
 
@@ -23,16 +24,16 @@ test "that holds for platforms and grids that are nothing like the trainer's" (
   seed: u64,
   resolution: SmallResolution,
 ) {
-  (platform, grid) = model.extreme_block_case(seed, max_poses: 5000)
+  (platform, grid) = generators.extreme_block_case(seed, max_poses: 5000)
   expect_plain_tally(Mapper(platform, grid, resolution))
 }
 
 // The claims on `survey.count` suppose this of any box, and not just of a whole grid.
 test "it holds for a box within a grid" (seed: u64, is_extreme: Bool, turns: List<Bool>) {
   (platform, grid) = if is_extreme {
-    model.extreme_block_case(seed, max_poses: 20_000)
+    generators.extreme_block_case(seed, max_poses: 20_000)
   } else {
-    model.random_block_case(seed, max_poses: 20_000)
+    generators.random_block_case(seed, max_poses: 20_000)
   }
 
   mapper = Mapper(platform, grid)
@@ -47,7 +48,7 @@ test "it holds for a box within a grid" (seed: u64, is_extreme: Bool, turns: Lis
 
 // Lengths are scaled by a share of 1,000. The largest are no longer exact as floats.
 test "that holds for a platform of any size" (seed: u64) {
-  (platform, grid) = model.random_block_case(seed, max_poses: 5000)
+  (platform, grid) = generators.random_block_case(seed, max_poses: 5000)
   var scaled = copy platform, ranges = copy grid.ranges
   share = each(1, 20, 30_000)
   for edit leg in scaled.legs {
@@ -70,7 +71,7 @@ fn scale(length: Thousandths, share: Int) -> Thousandths {
 
 // At steps of a few thousandths of a millimeter, most estimates are too near a pose to be trusted.
 test "it holds when the steps are as fine as the floats' error" (seed: u64, step: FineStep) {
-  (platform, _) = model.random_block_case(seed, max_poses: 1)
+  (platform, _) = generators.random_block_case(seed, max_poses: 1)
   var ranges = [Range.only(3000); 6]
   ranges[2] = Range.of(-1_000_000, 1_000_000, 1) else panic("that's a range")
   heights = Mapper(platform, Grid(ranges))
@@ -95,7 +96,7 @@ test "it holds when the steps are as fine as the floats' error" (seed: u64, step
 // Many poses of this grid are exactly 9 or 15 mm from the base's mount.
 test "a leg that's exactly at a limit is within it" {
   leg = Leg { base: [0, 0, -1], cabin: [0, 0, 0], shortest: 9, longest: 15 }
-  grid = model.grid_of([(:x, -15, 15, 1), (:y, -2, 12, 1), (:z, 0, 16, 1)])
+  grid = samples.grid_of([(:x, -15, 15, 1), (:y, -2, 12, 1), (:z, 0, 16, 1)])
   expect_plain_tally(Mapper(Platform { legs: [leg; 6] }, grid))
 }
 
@@ -105,7 +106,7 @@ test "a leg that's just either side of a limit is told apart" {
   (shortest, longest) =
     (Thousandths.units(81_000 * size) + off, Thousandths.units(99_000 * size) + off)
   leg = Leg { base: [0, 0, 0], cabin: [0, 0, 0], shortest, longest }
-  grid = model.grid_of([
+  grid = samples.grid_of([
     (:x, 0, 50 * size, size),
     (:y, 10 * size, 40 * size, size),
     (:z, 50 * size, 99 * size, size),
@@ -117,17 +118,17 @@ test "poses that rounding leaves uncertain are counted as such" {
   // These steps of a thousandth of a millimeter cross the top of the envelope at a tilt.
   var ranges = [Range.only(5000); 6]
   ranges[2] = Range.of(200_000, 500_000, 1) else panic("that's a range")
-  heights = Mapper(model.trainer(), Grid(ranges))
+  heights = Mapper(samples.trainer(), Grid(ranges))
   boxes = heights.plain_work_on(heights.whole(), Int.max_value()).marked
   uncertain = boxes.first_where(marked => marked.verdict is :uncertain) else panic("there's one")
   (z, step) = (heights.grid.span(uncertain.box, :z).low, each(1, 10, 1000, 10_000))
   ranges[2] = Range.of(z - 30 * step, z + 30 * step, step) else panic("that's a range")
   ranges[0] = Range.of(4990, 5010, 1) else panic("that's a range")
-  expect_plain_tally(Mapper(model.trainer(), Grid(ranges)))
+  expect_plain_tally(Mapper(samples.trainer(), Grid(ranges)))
 }
 
 fn is_block(ranges: [(grid.Axis, Int, Int, Int)]) -> Bool {
-  mapper = Mapper(model.trainer(), model.grid_of(ranges))
+  mapper = Mapper(samples.trainer(), samples.grid_of(ranges))
   Block.of(mapper, mapper.grid.whole()) is not none
 }
 

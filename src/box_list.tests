@@ -1,7 +1,7 @@
 import random
 import ./batch { VerdictCode }
 import ./grid { PoseBox, Range, Side }
-import ./model
+import ./tests/model
 
 type Value = Int where -grid.max_length <= it <= grid.max_length
 

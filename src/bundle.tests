@@ -1,12 +1,12 @@
 import ./grid { Axis }
 import ./layer
 import ./mapper { Mapper }
-import ./model
+import ./tests/generators
 
 test "each lane has the offsets of its own angles, which lie between the bundle's ends" (
   seed: u64,
 ) {
-  (platform, mapped) = model.random_case(seed)
+  (platform, mapped) = generators.random_case(seed)
   (whole, axes) = (mapped.whole(), [Axis.roll, :pitch, :yaw])
   tables = [
     TurnTable(mapped.range(:roll), whole.side(:roll)),

@@ -6,7 +6,7 @@ import ./column { Test, all_limits }
 import ./interval { Interval }
 import ./layer { Angles }
 import ./mapper { Mapper }
-import ./model
+import ./tests/generators
 import ./platform { Platform, VectorBounds }
 import ./rise { Cut }
 
@@ -92,9 +92,9 @@ test "each lane's estimate is that of a cut whose margins are proved" (
   is_extreme: Bool,
 ) {
   (platform, mapped) = if is_extreme {
-    model.extreme_block_case(seed, max_poses: 100_000)
+    generators.extreme_block_case(seed, max_poses: 100_000)
   } else {
-    model.random_block_case(seed, max_poses: 100_000)
+    generators.random_block_case(seed, max_poses: 100_000)
   }
 
   var rng = random.new(seed)

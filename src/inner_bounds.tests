@@ -1,14 +1,14 @@
 import random
 import ./grid { Axis }
-import ./model
+import ./tests/generators
 
 test "no part's bounds are narrower, and they're the usual ones if nothing is split" (
   seed: u64,
   splits: Splits,
 ) {
   (platform, mapped) =
-    each(model.random_case(seed), model.extreme_block_case(seed, max_poses: 1000))
-  var rng = random.new(seed), part = model.random_box(edit rng, mapped, [])
+    each(generators.random_case(seed), generators.extreme_block_case(seed, max_poses: 1000))
+  var rng = random.new(seed), part = generators.random_box(edit rng, mapped, [])
   for axis in Axis.all {
     if not splits[Int(axis)] { part = part.with_side(axis, mapped.whole().side(axis)) }
   }

@@ -1,4 +1,5 @@
-import ./model
+import ./tests/generators
+import ./tests/samples
 
 type SmallResolution = Int where 1 <= it <= 3
 
@@ -37,16 +38,16 @@ test "the layers have each box that splitting can make, once" (
   seed: u64,
   resolution: SmallResolution,
 ) {
-  (platform, grid) = model.random_block_case(seed, max_poses: 2000)
+  (platform, grid) = generators.random_block_case(seed, max_poses: 2000)
   expect_each_box_once(Mapper(platform, grid, resolution))
 }
 
 test "they do when sides tie, even because no angle moves a mount" {
-  var platform = model.trainer()
+  var platform = samples.trainer()
   if each(false, true) {
     for edit leg in platform.legs { leg.cabin = [0; 3] }
   }
 
-  grid = model.grid_of([(:x, 0, 4, 1), (:z, 0, 4, 2), (:roll, 0, 4, 1), (:yaw, 0, 6, 1)])
+  grid = samples.grid_of([(:x, 0, 4, 1), (:z, 0, 4, 2), (:roll, 0, 4, 1), (:yaw, 0, 6, 1)])
   expect_each_box_once(Mapper(platform, grid))
 }

@@ -1,6 +1,8 @@
 import random
 import ./grid { Range }
-import ./model
+import ./tests/generators
+import ./tests/model
+import ./tests/samples
 import ./platform { Leg, Stop }
 
 type SmallResolution = Int where 1 <= it <= 3
@@ -24,7 +26,7 @@ fn Mapper.plain_boxes(self, box: PoseBox) -> List<MarkedBox> {
 }
 
 test "it marks the same boxes as the plain version" (seed: u64, resolution: SmallResolution) {
-  (platform, grid) = model.random_case(seed)
+  (platform, grid) = generators.random_case(seed)
   mapper = Mapper(platform, grid, resolution)
   expect mapper.all_boxes() == mapper.plain_boxes(grid.whole())
 }
@@ -56,7 +58,7 @@ test "every pose is in one box, whose verdict is true of it" (
   seed: u64,
   resolution: SmallResolution,
 ) {
-  (platform, grid) = model.random_case(seed)
+  (platform, grid) = generators.random_case(seed)
   expect_true_verdicts(platform, grid, resolution)
 }
 
@@ -64,7 +66,7 @@ test "so it is on platforms that are nothing like the trainer" (
   seed: u64,
   resolution: SmallResolution,
 ) {
-  (platform, grid) = model.extreme_block_case(seed, max_poses: 1000)
+  (platform, grid) = generators.extreme_block_case(seed, max_poses: 1000)
   expect_true_verdicts(platform, grid, resolution)
 }
 
@@ -78,7 +80,7 @@ test "a single pose is uncertain only within a hundredth of a millimeter of a li
   heights = Range.of(200_000, 500_000, 1) else panic("that's a range")
   var ranges = [Range.only(5000); 6]
   ranges[Int(Axis.z)] = heights
-  (platform, grid) = (model.trainer(), Grid(ranges))
+  (platform, grid) = (samples.trainer(), Grid(ranges))
   uncertain = Mapper(platform, grid).all_boxes().filter(marked => marked.verdict is :uncertain)
   expect not uncertain.is_empty()
   for marked in uncertain {
@@ -89,7 +91,7 @@ test "a single pose is uncertain only within a hundredth of a millimeter of a li
 
 test "a leg that's exactly at a limit is within it" {
   leg = Leg { base: [0, 0, 0], cabin: [3, 0, 0], shortest: 5, longest: 5 }
-  mapper = Mapper(Platform { legs: [leg; 6] }, model.grid_of([(:z, 3, 5, 1)]))
+  mapper = Mapper(Platform { legs: [leg; 6] }, samples.grid_of([(:z, 3, 5, 1)]))
   expect mapper.all_boxes().map(marked => marked.verdict) == [
     :impossible(Limit { leg: 0, stop: :too_short }),
     :reachable,
@@ -101,13 +103,13 @@ test "the largest platform and ranges don't overflow" {
   leg = Leg { base: [-100_000; 3], cabin: [100_000; 3], shortest: 0, longest: 100_000 }
   positions = [Axis.x, :y, :z].map(axis => (axis, -100_000, 100_000, 100_000))
   angles = [Axis.roll, :pitch, :yaw].map(axis => (axis, -180, 180, each(90, 360)))
-  grid = model.grid_of(positions + angles)
+  grid = samples.grid_of(positions + angles)
   boxes = Mapper(Platform { legs: [leg; 6] }, grid).all_boxes()
   expect boxes.sum(marked => marked.box.pose_count()) == grid.pose_count
 }
 
 test "work that runs out of budget can be resumed, to the same boxes" (seed: u64, spare: u8) {
-  (platform, grid) = model.random_case(seed)
+  (platform, grid) = generators.random_case(seed)
   (mapper, budget) = (Mapper(platform, grid), Int(spare) + 1)
   var boxes = List<MarkedBox>(), pieces: List<Piece> = [mapper.whole()]
   while pieces.pop() is some(piece) {
@@ -126,7 +128,7 @@ test "looking up a pose finds the box that the whole map has" (
   seed: u64,
   resolution: SmallResolution,
 ) {
-  (platform, grid) = model.random_case(seed)
+  (platform, grid) = generators.random_case(seed)
   mapper = Mapper(platform, grid, resolution)
   var wanted = List<(Point, MarkedBox)>(), rng = random.new(seed)
   for marked in mapper.all_boxes() {
@@ -143,9 +145,9 @@ test "a region has the worst verdict of its poses, and the lowest limit of their
   resolution: SmallResolution,
 ) {
   (platform, grid) = each(
-    model.random_case(seed),
-    model.random_block_case(seed, max_poses: 5000),
-    model.extreme_block_case(seed, max_poses: 1000),
+    generators.random_case(seed),
+    generators.random_block_case(seed, max_poses: 5000),
+    generators.extreme_block_case(seed, max_poses: 1000),
   )
   mapper = Mapper(platform, grid, resolution)
   var verdicts = Map<Point, Verdict>(), rng = random.new(seed)
@@ -153,7 +155,7 @@ test "a region has the worst verdict of its poses, and the lowest limit of their
     for point in model.points_in(marked.box) { verdicts[point] = marked.verdict }
   }
 
-  regions = List.filled_by(10, _ => model.random_box(edit rng, grid, []))
+  regions = List.filled_by(10, _ => generators.random_box(edit rng, grid, []))
   for i, found in mapper.verdicts_over(regions) {
     own = model.points_in(regions[i]).map(point => verdicts[point])
     limits = own.filter_map(verdict => if verdict is :impossible(limit) { limit } else { none })

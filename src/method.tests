@@ -1,8 +1,8 @@
-import ./model
+import ./tests/samples
 
 fn best(ranges: [(Axis, Int, Int, Int)]) -> Method {
-  grid = model.grid_of(ranges)
-  Method.best(Mapper(model.trainer(), grid), grid.whole(), BlockRule {})
+  grid = samples.grid_of(ranges)
+  Method.best(Mapper(samples.trainer(), grid), grid.whole(), BlockRule {})
 }
 
 fn positions(step: Int) -> List<(Axis, Int, Int, Int)> {

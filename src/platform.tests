@@ -1,4 +1,5 @@
-import ./model
+import ./tests/model
+import ./tests/samples
 
 type Distance = Int where -grid.max_length <= it <= grid.max_length
 type Angle = Int where -trig.half_turn <= it <= trig.half_turn
@@ -68,7 +69,7 @@ test upright_fit {
 }
 
 fn refusal(from: Str, to: Str) -> Text {
-  _ = Platform.parse(model.trainer_json.replace(from, to)) catch e { return "{e}" }
+  _ = Platform.parse(samples.trainer_json.replace(from, to)) catch e { return "{e}" }
   "accepted"
 }
 
@@ -113,7 +114,7 @@ test "only a number that's too large is called out of range" {
   }
 
   // The reader skips a byte order mark, which mustn't shift where the number is looked for.
-  marked = concat(["\u{feff}", model.trainer_json.replace("1772.7", "1e-4")])
+  marked = concat(["\u{feff}", samples.trainer_json.replace("1772.7", "1e-4")])
   expect Platform.parse(marked) fails json.Error {
     reason: "must have at most 3 digits after the point",
     ..,

@@ -1,6 +1,8 @@
 import random
 import ./mapper { MarkedBox, Resolution }
-import ./model
+import ./tests/generators
+import ./tests/model
+import ./tests/samples
 import ./platform { Leg, Platform }
 
 fn random_slice(mapped: Grid, across: Axis, up: Axis) -> Slice {
@@ -15,7 +17,7 @@ test "each cell shows the map's verdict, and is an edge just where one should be
   across: Axis,
   up: Axis,
 ) {
-  (platform, mapped) = model.random_case(seed)
+  (platform, mapped) = generators.random_case(seed)
   (mapper, slice) = (Mapper(platform, mapped, resolution), random_slice(mapped, across, up))
   boxes = mapper.plain_work_on(mapper.whole(), Int.max_value()).marked
   cells = slice.cells(mapper)
@@ -100,9 +102,9 @@ fn random_wide_slice(seed: u64, resolution: Resolution) -> (Mapper, Slice) {
     ranges.push((axis, middle - steps * step, middle + steps * step, step))
   }
 
-  mapped = model.grid_of(ranges)
+  mapped = samples.grid_of(ranges)
   (
-    Mapper(model.random_case(seed).0, mapped, resolution),
+    Mapper(generators.random_case(seed).0, mapped, resolution),
     Slice.through_middle(mapped, axes[0], axes[1]),
   )
 }
@@ -173,10 +175,10 @@ test "a coarse edge names a limit that stops the cabin, or else one that's passe
 }
 
 test "an edge names the leg that stops the cabin first, though others are out one step away" {
-  (platform, _) = model.random_case(u64(each(0..4)))
+  (platform, _) = generators.random_case(u64(each(0..4)))
   (axis, direction) = (each(Axis.all), each(-1, 1))
   far = direction * if axis.is_angle { 70 } else { 1300 }
-  mapped = model.grid_of([(axis, min(far, 0), max(far, 0), far.abs())])
+  mapped = samples.grid_of([(axis, min(far, 0), max(far, 0), far.abs())])
   [slice] = default_slices(mapped) else panic("one axis has one slice")
   cells = slice.cells(Mapper(platform, mapped))[0]
   :edge(limit) = cells[if far < 0 { 0 } else { 1 }] else panic("that pose is out of reach")
@@ -187,16 +189,17 @@ test "an edge names the leg that stops the cabin first, though others are out on
 
 // Leg 5 is too short from about y=-240 to -360. Beyond that the legs fit again, as far as -460.
 test "an edge names the leg that stops the cabin first, though the legs fit again beyond it" {
-  mapped = model.grid_of([(:y, -800, 0, 800), (:z, -200, -200, 1), (:yaw, -30, -30, 1)])
-  expect Slice.through_middle(mapped, :y, :x).cells(Mapper(model.trainer(), mapped))
+  mapped = samples.grid_of([(:y, -800, 0, 800), (:z, -200, -200, 1), (:yaw, -30, -30, 1)])
+  expect Slice.through_middle(mapped, :y, :x).cells(Mapper(samples.trainer(), mapped))
     == [[:edge(Limit { leg: 4, stop: :too_short }), :reachable]]
 }
 
 // The cabin can't roll as far as 26 degrees. By 30, which is still uncertain, leg 2 is too long
 // too.
 test "a coarse map names the leg that stops the cabin, though it does so among uncertain poses" {
-  mapped = model.grid_of([(:x, -100, -100, 1), (:roll, 0, 60, 2)])
-  cells = Slice.through_middle(mapped, :roll, :x).cells(Mapper(model.trainer(), mapped, each(1, 4)))
+  mapped = samples.grid_of([(:x, -100, -100, 1), (:roll, 0, 60, 2)])
+  cells =
+    Slice.through_middle(mapped, :roll, :x).cells(Mapper(samples.trainer(), mapped, each(1, 4)))
   expect cells[0].filter(cell => cell is :edge(_)) == [:edge(Limit { leg: 4, stop: :too_short })]
 }
 
@@ -261,7 +264,7 @@ test "with held ranges, each cell is what trying all of its poses gives" (
   across: Axis,
   up: Axis,
 ) {
-  (platform, small) = model.tiny_case(seed)
+  (platform, small) = generators.tiny_case(seed)
   var slice = random_slice(small, across, up), ranges = copy small.ranges, rng = random.new(seed)
   for axis in [slice.across, slice.up] {
     step = if axis.is_angle { 4000 } else { 150 }
@@ -269,7 +272,7 @@ test "with held ranges, each cell is what trying all of its poses gives" (
   }
 
   mapper = Mapper(platform, Grid(ranges), resolution)
-  slice.held = model.random_box(edit rng, mapper.grid, [])
+  slice.held = generators.random_box(edit rng, mapper.grid, [])
   plain = slice.plain_cells(mapper)
   for row, line in slice.cells(mapper) {
     for column, cell in line { expect cell == plain_cell_at(platform, plain, row, column) }
@@ -281,7 +284,7 @@ test "an edge names a limit that's passed, and not one that's only in doubt on t
   taut = Leg { base: [0, 0, -4], cabin: [3, 0, 0], shortest: 0, longest: 5 }
   var platform = Platform { legs: [taut; 6] }
   platform.legs[3] = Leg { ..taut, base: [3, 0, -4], longest: 4.01 }
-  mapped = model.grid_of([(:yaw, 0, 10, 10)])
+  mapped = samples.grid_of([(:yaw, 0, 10, 10)])
   expect Slice.through_middle(mapped, :yaw, :x).cells(Mapper(platform, mapped))
     == [[:reachable, :edge(Limit { leg: 3, stop: :too_long })]]
 }
@@ -292,7 +295,7 @@ test "a long range is sampled evenly, from end to end" {
 }
 
 fn default_planes(varying: [Axis]) -> List<(Axis, Axis)> {
-  mapped = model.grid_of(varying.map(axis => (axis, 0, 1, 1)))
+  mapped = samples.grid_of(varying.map(axis => (axis, 0, 1, 1)))
   default_slices(mapped).map(slice => (slice.across, slice.up))
 }
 
@@ -305,8 +308,8 @@ test "the default slices follow the axes that vary" {
 }
 
 test "a picture has its title, labels and edges" {
-  mapped = model.grid_of([(:x, -1200, 1200, 300), (:z, -600, 600, 300), (:yaw, 0, 2, 1)])
-  expect Slice.through_middle(mapped, :x, :z).draw(Mapper(model.trainer(), mapped)) == """
+  mapped = samples.grid_of([(:x, -1200, 1200, 300), (:z, -600, 600, 300), (:yaw, 0, 2, 1)])
+  expect Slice.through_middle(mapped, :x, :z).draw(Mapper(samples.trainer(), mapped)) == """
     x (mm) across, z (mm) up, at y=0 roll=0 pitch=0 yaw=1
      600 | . . .1+3+5+ . . .
      300 | .1+1+######5+ . .

@@ -1,6 +1,6 @@
 import ./grid { Side }
 import ./holds { OffGrid }
-import ./model
+import ./tests/samples
 
 fn request(text: Str) -> SliceRequest { SliceRequest.read(text) else panic("that's a request") }
 
@@ -15,7 +15,7 @@ test "a faulty request is refused" {
 }
 
 test "an axis is held where it's asked to be, or else at its middle" {
-  mapped = model.grid_of([(:roll, -10, 10, 5), (:yaw, 0, 30, 10)])
+  mapped = samples.grid_of([(:roll, -10, 10, 5), (:yaw, 0, 30, 10)])
   expect request("z,x,roll=10").slice(mapped)
     == Slice { across: :z, up: :x, held: grid.PoseBox.only([0, 0, 0, 4, 0, 1]) }
   expect request(each("z,x,roll=7", "z,x,roll=15")).slice(mapped) fails OffGrid { axis: :roll }
@@ -27,7 +27,7 @@ test "a held range has two values, in order" {
 }
 
 test "a range is held from one grid value to another, and never along the slice" {
-  mapped = model.grid_of([(:roll, -10, 10, 5)])
+  mapped = samples.grid_of([(:roll, -10, 10, 5)])
   expect request("x,z,roll=-5:10").slice(mapped).held.side(:roll) == Side { first: 1, last: 4 }
   expect request("x,z,roll=5:5") == request("x,z,roll=5")
   expect SliceRequest.read("x,roll,roll=-5:10") is none

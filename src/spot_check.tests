@@ -1,14 +1,14 @@
-import ./model
+import ./tests/samples
 
 test "a sample is a small part that the limits cut, if there is one" {
-  grid = model.grid_of([(:x, -1200, 1200, 25), (:z, -700, 700, 25), (:roll, -30, 30, 1)])
-  mapper = Mapper(model.trainer(), grid, each(1, 2))
+  grid = samples.grid_of([(:x, -1200, 1200, 25), (:z, -700, 700, 25), (:roll, -30, 30, 1)])
+  mapper = Mapper(samples.trainer(), grid, each(1, 2))
   piece = sample(mapper, mapper.whole()) else panic("the envelope crosses this grid")
   expect sample_size / 4 < most_boxes(mapper, piece.box) <= sample_size
   expect mapper.plain_work_on(piece, Int.max_value()).marked.size > 1
 }
 
 test "there's none if the bounds settle everything" {
-  mapper = Mapper(model.trainer(), model.grid_of([(:z, -100, 100, 10)]))
+  mapper = Mapper(samples.trainer(), samples.grid_of([(:z, -100, 100, 10)]))
   expect sample(mapper, mapper.whole()) is none
 }

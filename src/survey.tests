@@ -1,5 +1,6 @@
 import ./mapper { MarkedBox }
-import ./model
+import ./tests/generators
+import ./tests/samples
 
 type SmallCount = Int where 1 <= it <= 20
 
@@ -20,7 +21,7 @@ test "at any pace, it finds the boxes of one unbroken run" (
   pieces_per_round: SmallCount,
   boxes_at_once: SmallCount,
 ) {
-  (platform, grid) = model.random_case(seed)
+  (platform, grid) = generators.random_case(seed)
   mapper = Mapper(platform, grid)
   pace = Pace { boxes_per_piece, pieces_per_round, boxes_at_once }
   boxes = all_batches(mapper, pace, batch => batch.boxes()).flatten()
@@ -41,9 +42,9 @@ test "at any pace, it counts the boxes of one unbroken run" (
   pace: [SmallCount; 3],
 ) {
   (platform, grid) = if has_long_sides {
-    model.random_block_case(seed, 5000)
+    generators.random_block_case(seed, 5000)
   } else {
-    model.random_case(seed)
+    generators.random_case(seed)
   }
 
   mapper = Mapper(platform, grid, resolution)
@@ -60,7 +61,7 @@ test "at any pace, it counts the boxes of one unbroken run" (
 }
 
 test "a survey's tally is that of its boxes, once it has found them all" {
-  (platform, grid) = model.random_block_case(u64(each(0..8)), 5000)
+  (platform, grid) = generators.random_block_case(u64(each(0..8)), 5000)
   mapper = Mapper(platform, grid)
   var survey = Survey(mapper, Pace { boxes_per_piece: 7, pieces_per_round: 5, boxes_at_once: 20 })
   var boxes = List<MarkedBox>()
@@ -69,17 +70,17 @@ test "a survey's tally is that of its boxes, once it has found them all" {
 }
 
 test "a grid that's too tall for a block, and reaches below the base, is counted in parts" {
-  grid = model.grid_of([(:x, -1500, 1500, 250), (:z, -5000, 1000, 40), (:roll, -10, 10, 5)])
-  mapper = Mapper(model.trainer(), grid)
+  grid = samples.grid_of([(:x, -1500, 1500, 250), (:z, -5000, 1000, 40), (:roll, -10, 10, 5)])
+  mapper = Mapper(samples.trainer(), grid)
   expect count(mapper, Pace {
     block_rule: BlockRule { least_boxes: 100, most_waste: F64.infinity() },
   }) == Tally.of(mapper.plain_work_on(mapper.whole(), Int.max_value()).marked)
 }
 
 test "work that's all in one corner of the grid is still shared out in small batches" {
-  grid = model.grid_of([(:x, -2000, 100_000, 10), (:y, -2000, 100_000, 10)])
+  grid = samples.grid_of([(:x, -2000, 100_000, 10), (:y, -2000, 100_000, 10)])
   sizes = all_batches(
-    Mapper(model.trainer(), grid),
+    Mapper(samples.trainer(), grid),
     Pace { boxes_per_piece: 16 },
     batch => batch.marks.size,
   )

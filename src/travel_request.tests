@@ -1,5 +1,5 @@
 import ./holds { OffGrid }
-import ./model
+import ./tests/samples
 
 fn request(text: Str) -> TravelRequest { TravelRequest.read(text) else panic("that's a request") }
 
@@ -15,14 +15,14 @@ test "a faulty request is refused" {
 }
 
 test "an axis starts at the grid value that it's given, or else at its middle" {
-  mapped = model.grid_of([(:z, -10, 10, 5), (:yaw, 0, 30, 10)])
+  mapped = samples.grid_of([(:z, -10, 10, 5), (:yaw, 0, 30, 10)])
   expect request(each("yaw,z,z=10", "yaw,z,z=10:10")).travel(mapped)
     == Travel { axes: [:yaw, :z], start: grid.PoseBox.only([0, 0, 4, 0, 0, 1]) }
   expect request(each("z,z=7", "x,z=0:15")).travel(mapped) fails OffGrid { axis: :z }
 }
 
 test "an axis that moves can start from a range of grid values" {
-  mapped = model.grid_of([(:z, -10, 10, 5), (:yaw, 0, 30, 10)])
+  mapped = samples.grid_of([(:z, -10, 10, 5), (:yaw, 0, 30, 10)])
   expect request("yaw,z,z=-10:10,yaw=0:30").travel(mapped)
     == Travel { axes: [:yaw, :z], start: mapped.whole() }
   expect request(each("z,z=-7:5", "z,z=0:7", "z,z=0:15")).travel(mapped) fails OffGrid { axis: :z }

@@ -1,6 +1,8 @@
 import random
 import ./grid { Range }
-import ./model
+import ./tests/generators
+import ./tests/model
+import ./tests/samples
 
 // Tries each thousandth of the starting range, and then of the way from the end that's nearest to
 // `to`. Returns the limits that stop the cabin at each distance.
@@ -37,11 +39,12 @@ fn with_short_steps(mapped: Grid, axis: Axis) -> Grid {
 }
 
 test "a way halts just where trying every pose does" (seed: u64, axis: Axis, doubt: Doubt) {
-  (platform, drawn) = each(model.tiny_case(seed), model.extreme_block_case(seed, max_poses: 200))
+  (platform, drawn) =
+    each(generators.tiny_case(seed), generators.extreme_block_case(seed, max_poses: 200))
   is_single = each(true, false)
   mapped = if is_single { drawn } else { with_short_steps(drawn, axis) }
   var rng = random.new(seed)
-  start = model.random_box(edit rng, mapped, if is_single { [axis] } else { [] })
+  start = generators.random_box(edit rng, mapped, if is_single { [axis] } else { [] })
   (span, beyond) = (mapped.span(start, axis), rng.below(2001) - 1000)
   to = beyond + if beyond < 0 { span.low } else { span.high }
   way = Way(platform, mapped, start, axis, to)
@@ -68,7 +71,7 @@ test "a way is quick over fine ranges of angles, wherever the cabin's origin is"
   doubt: Doubt,
 ) {
   var rng = random.new(seed)
-  platform = model.with_any_origin(edit rng)
+  platform = generators.with_any_origin(edit rng)
   degrees = List.filled_by(3, _ => 1 + rng.below(5))
   to = if rng.below(2) == 0 { -axis.reach } else { axis.reach }
   grain = each(1, 100)
@@ -83,27 +86,27 @@ test "a way is quick over fine ranges of angles, wherever the cabin's origin is"
 
 // Half way between these heights, the cabin would be on the floor.
 test "the values between a held axis's steps don't count" {
-  mapped = model.grid_of([(:z, -4000, 0, 4000)])
-  way = Way(model.trainer(), mapped, mapped.whole(), :x, 800_000)
+  mapped = samples.grid_of([(:z, -4000, 0, 4000)])
+  way = Way(samples.trainer(), mapped, mapped.whole(), :x, 800_000)
   expect way.limit_at_start() is none and way.halt(each(Doubt.all)) is none
 }
 
 test "a limit inside the range that it starts from counts, on a step or between two" {
-  mapped = model.grid_of([(:z, -4000, 0, each(2000, 4000))])
-  way = Way(model.trainer(), mapped, mapped.whole(), :z, each(-4_500_000, -4_000_000, 0, 500_000))
+  mapped = samples.grid_of([(:z, -4000, 0, each(2000, 4000))])
+  way = Way(samples.trainer(), mapped, mapped.whole(), :z, each(-4_500_000, -4_000_000, 0, 500_000))
   limit = Limit { leg: 0, stop: :too_short }
   expect way.limit_at_start() == limit and way.halt(each(Doubt.all)) == Halt { distance: 0, limit }
 }
 
 test "a leg that's too short at one pose and too long at another is named as too short" {
-  mapped = model.grid_of([(:z, each(-6000, -2000), 2000, 4000)])
-  expect Way(model.trainer(), mapped, mapped.whole(), :x, 0).limit_at_start()
+  mapped = samples.grid_of([(:z, each(-6000, -2000), 2000, 4000)])
+  expect Way(samples.trainer(), mapped, mapped.whole(), :x, 0).limit_at_start()
     == Limit { leg: 0, stop: :too_short }
 }
 
 fn trainer_limit_at(z: Int, pitch: Int) -> Limit? {
-  mapped = model.grid_of([(:z, z, z, 1), (:pitch, pitch, pitch, 1)])
-  Way(model.trainer(), mapped, mapped.whole(), :x, 0).limit_at_start()
+  mapped = samples.grid_of([(:z, z, z, 1), (:pitch, pitch, pitch, 1)])
+  Way(samples.trainer(), mapped, mapped.whole(), :x, 0).limit_at_start()
 }
 
 test "it names the first limit that a pose exceeds" {

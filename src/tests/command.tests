@@ -1,10 +1,10 @@
 // Runs the real main on a simulated machine, for the tests in this folder.
 import server/scenarios { CommandResult, main_host }
 import ../main
-import ../model
+import ./samples
 
 pub fn with_tool(scene: fn()) {
-  files: [(Str, [u8])] = [("trainer.json", model.trainer_json), ("empty.json", `{}`)]
+  files: [(Str, [u8])] = [("trainer.json", samples.trainer_json), ("empty.json", `{}`)]
   scenarios.run(main.main, autostart: false, files: files, scene)
 }
 

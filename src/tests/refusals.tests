@@ -1,6 +1,6 @@
 // The input that the command refuses.
 import server/scenarios { read_file, run_command, write_file }
-import ../model
+import ./samples
 import ./command { file_names, refused, with_tool }
 
 test "bad input is refused" with scenarios {
@@ -24,7 +24,7 @@ test "bad input is refused" with scenarios {
 
 test "a leg whose limits are swapped is refused" with scenarios {
   with_tool(() => {
-    write_file("swapped.json", model.trainer_json.replace("1850", "2851"))
+    write_file("swapped.json", samples.trainer_json.replace("1850", "2851"))
     expect run_command("swapped.json")
       == refused(`swapped.json: "legs[0]": shortest is more than longest`)
   })
@@ -33,7 +33,7 @@ test "a leg whose limits are swapped is refused" with scenarios {
 test "a tiny coordinate is refused for its digits" with scenarios {
   number = each("1.1e-13", "1e-4", "0.0001")
   with_tool(() => {
-    write_file("tiny.json", model.trainer_json.replace("1103.2, 0", "1103.2, {number}"))
+    write_file("tiny.json", samples.trainer_json.replace("1103.2, 0", "1103.2, {number}"))
     expect run_command("tiny.json")
       == refused(`tiny.json: "legs[0].cabin[2]": must have at most 3 digits after the point`)
   })

@@ -1,7 +1,8 @@
 // What --boxes saves, and what happens when it can't.
 import server/scenarios { main_host, read_file, run_command, write_file }
 import ../mapper { Mapper }
-import ../model
+import ./model
+import ./samples
 import ../survey
 import ./command { refused, with_tool }
 
@@ -24,8 +25,8 @@ test "it saves every box" with scenarios {
 
 // The claims stop at the batches. This grid takes several rounds of them, and many pages of rows.
 test "a file that's written in many parts has each box of the map once" with scenarios {
-  mapped = model.grid_of([(:x, -1200, 1200, 20), (:z, -700, 700, 20), (:roll, -30, 30, 2)])
-  mapper = Mapper(model.trainer(), mapped)
+  mapped = samples.grid_of([(:x, -1200, 1200, 20), (:z, -700, 700, 20), (:roll, -30, 30, 2)])
+  mapper = Mapper(samples.trainer(), mapped)
   boxes = mapper.plain_work_on(mapper.whole(), Int.max_value()).marked
   expect boxes.size > 2 * survey.Pace {}.boxes_per_piece
   with_tool(() => {
@@ -44,7 +45,7 @@ test "it says when the boxes can't be saved, and never saves them over the platf
     expect result.stderr.starts_with("reachmap: the boxes weren't saved: ")
     expect run_command("trainer.json --boxes {each("trainer.json", "./trainer.json")}")
       == refused("--boxes would overwrite the platform's file")
-    expect read_file("trainer.json") == model.trainer_json.utf8_lossy()
+    expect read_file("trainer.json") == samples.trainer_json.utf8_lossy()
   })
 }
 

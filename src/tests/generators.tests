@@ -1,88 +1,25 @@
-// What the tests share: sample platforms and grids, and lengths worked out in the textbook way.
+// Draws platforms, grids and boxes at random. The same seed always gives the same ones.
 import random
-import ./grid { Axis, Grid, Point, PoseBox, Range, Side, Thousandths, max_length, value_text }
-import ./interval { Interval }
-import ./mapper { Mapper, MarkedBox }
-import ./platform { Attitude, Leg, Limit, Platform, VectorBounds, squared_length }
-import ./trig { Turn }
+import ../grid { Axis, Grid, PoseBox, Range, Side, Thousandths, max_length }
+import ../mapper { Mapper }
+import ../platform { Leg, Platform }
+import ./model { length, points_in, pose_at }
+import ./samples { trainer }
 
-pub const trainer_json: [u8] = embed "../examples/trainer.json"
-
-pub fn trainer() -> Platform { Platform.parse(trainer_json) }
-
-// Returns a leg's length in millimeters, by floats and a rotation matrix. The pose is x, y, z,
-// roll, pitch and yaw, each in thousandths.
-pub fn length(leg: Leg, pose: [Int]) -> F64 {
-  [x, y, z, roll, pitch, yaw] = pose.map(value => F64(value) / 1000.0) else panic("six values")
-  (sr, cr) = (roll.to_radians().sin(), roll.to_radians().cos())
-  (sp, cp) = (pitch.to_radians().sin(), pitch.to_radians().cos())
-  (sy, cy) = (yaw.to_radians().sin(), yaw.to_radians().cos())
-  matrix = [
-    [cy * cp, cy * sp * sr - sy * cr, cy * sp * cr + sy * sr],
-    [sy * cp, sy * sp * sr + cy * cr, sy * sp * cr - cy * sr],
-    [-sp, cp * sr, cp * cr],
-  ]
-
-  var square = 0.0
-  for row, position in [x, y, z] {
-    var along = position - F64(leg.base[row].units) / 1000.0
-    for column in 0..3 {
-      along += matrix[row][column] * F64(leg.cabin[column].units) / 1000.0
-    }
-
-    square += along * along
+// Returns the trainer with its mounts and limits moved at random, and a grid of up to 4,096 poses
+// that usually crosses its envelope. One grid in four has angles from the whole circle.
+pub fn random_case(seed: u64) -> (Platform, Grid) {
+  var rng = random.new(seed)
+  platform = random_platform(edit rng)
+  max_angle = if rng.below(4) == 0 { 180_000 } else { 20_000 }
+  var ranges = [Range.only(0); 6]
+  for axis in Axis.all {
+    reach = if axis.is_angle { max_angle } else { 500_000 }
+    (start, steps, step) = (-rng.below(reach + 1), rng.below(4), 1 + rng.below(reach / 3))
+    ranges[Int(axis)] = Range.of(start, start + steps * step, step) else panic("that's a range")
   }
 
-  square.sqrt()
-}
-
-// This is far more than the floats' error, and a thousandth of the program's own rounding.
-pub const float_error = 1e-6
-
-pub fn is_within_limits(leg: Leg, pose: [Int]) -> Bool {
-  not is_too_short(leg, pose, float_error) and not is_too_long(leg, pose, float_error)
-}
-
-// Says whether the leg is too short by more than a margin in millimeters, which may be negative.
-pub fn is_too_short(leg: Leg, pose: [Int], margin: F64) -> Bool {
-  length(leg, pose) < F64(leg.shortest.units) / 1000.0 - margin
-}
-
-pub fn is_too_long(leg: Leg, pose: [Int], margin: F64) -> Bool {
-  length(leg, pose) > F64(leg.longest.units) / 1000.0 + margin
-}
-
-// Returns the limits, from the lowest, that the program's bounds at one pose show to be passed.
-// With `or_in_doubt`, it adds those that they don't show to be kept.
-pub fn limits_at(platform: Platform, pose: [Int], or_in_doubt: Bool = false) -> List<Limit> {
-  [x, y, z, roll, pitch, yaw] = pose.map(value => Interval.exactly(value)) else panic("six values")
-  attitude = Attitude { roll: Turn.over(roll), pitch: Turn.over(pitch), yaw: Turn.over(yaw) }
-  if [x, y, z].any(span => span.low.abs() > max_length) { panic("no pose is that far") }
-  var limits = List<Limit>()
-  for index, leg in platform.legs {
-    Interval { low, high } = squared_length(leg.offset(attitude), VectorBounds { x, y, z })
-    (short, long) = if or_in_doubt { (low, high) } else { (high, low) }
-    if short < leg.shortest.units.pow(2) { limits.push(Limit { leg: u8(index), stop: :too_short }) }
-    if long > leg.longest.units.pow(2) { limits.push(Limit { leg: u8(index), stop: :too_long }) }
-  }
-
-  limits
-}
-
-pub fn lowest(limits: [Limit]) -> Limit? {
-  limits.min_by(limit => (limit.leg, limit.stop is :too_long))
-}
-
-// Returns any box of the grid that has just one value along each of the `single` axes.
-pub fn random_box(edit rng: random.Rng, mapped: Grid, single: [Axis]) -> PoseBox {
-  var box = mapped.whole()
-  for axis, edit side in box.sides {
-    a = i32(rng.below(side.size()))
-    b = if single.has(Axis.all[axis]) { a } else { i32(rng.below(side.size())) }
-    side = Side { first: min(a, b), last: max(a, b) }
-  }
-
-  box
+  (platform, Grid(ranges))
 }
 
 // Returns a platform a few millimeters across, and a grid that usually crosses its envelope. A test
@@ -129,85 +66,6 @@ pub fn snug_case(seed: u64, axes: [Axis; 2]) -> (Platform, Grid) {
   }
 
   (platform, mapped)
-}
-
-// Returns each thousandth of a box's range along an axis, at every combination of its other sides.
-pub fn poses_along(mapped: Grid, box: PoseBox, axis: Axis) -> List<List<Int>> {
-  Interval { low, high } = mapped.span(box, axis)
-  points_in(box.with_side(axis, Side.only(0))).flat_map(point => {
-    List.filled_by(high - low + 1, i => {
-      var pose = pose_at(mapped, point)
-      pose[Int(axis)] = low + i
-      pose
-    })
-  })
-}
-
-// Makes a grid from each axis's start, end and step, in whole millimeters and degrees.
-pub fn grid_of(ranges: [(Axis, Int, Int, Int)]) -> Grid {
-  var all = [Range.only(0); 6]
-  for (axis, start, end, step) in ranges {
-    all[Int(axis)] = Range.of(1000 * start, 1000 * end, 1000 * step) else panic("that's a range")
-  }
-
-  Grid(all)
-}
-
-pub fn pose_at(grid: Grid, point: Point) -> List<Int> {
-  Axis.all.map(axis => grid.range(axis).start + grid.range(axis).step * Int(point[Int(axis)]))
-}
-
-pub fn points_in(box: PoseBox) -> List<Point> {
-  var points: List<Point> = [[0; 6]]
-  for axis, side in box.sides {
-    var longer = List<Point>()
-    for point in points {
-      for index in side.first..=side.last {
-        var next = point
-        next[axis] = index
-        longer.push(next)
-      }
-    }
-
-    points = longer
-  }
-
-  points
-}
-
-// Writes boxes as the CSV should have them.
-pub fn plain_rows(mapped: Grid, boxes: [MarkedBox]) -> Text {
-  var rows = ""
-  for marked in boxes {
-    for axis in Axis.all {
-      span = mapped.span(marked.box, axis)
-      rows.add("{value_text(span.low)},{value_text(span.high)},")
-    }
-
-    match marked.verdict {
-      :reachable => rows.add("reachable,,\n")
-      :impossible(limit) => rows.add("impossible,{limit.leg + 1},{limit.stop.name}\n")
-      :uncertain => rows.add("uncertain,,\n")
-    }
-  }
-
-  rows
-}
-
-// Returns the trainer with its mounts and limits moved at random, and a grid of up to 4,096 poses
-// that usually crosses its envelope. One grid in four has angles from the whole circle.
-pub fn random_case(seed: u64) -> (Platform, Grid) {
-  var rng = random.new(seed)
-  platform = random_platform(edit rng)
-  max_angle = if rng.below(4) == 0 { 180_000 } else { 20_000 }
-  var ranges = [Range.only(0); 6]
-  for axis in Axis.all {
-    reach = if axis.is_angle { max_angle } else { 500_000 }
-    (start, steps, step) = (-rng.below(reach + 1), rng.below(4), 1 + rng.below(reach / 3))
-    ranges[Int(axis)] = Range.of(start, start + steps * step, step) else panic("that's a range")
-  }
-
-  (platform, Grid(ranges))
 }
 
 // Returns such a platform and a grid with longer sides, which are uneven in their sizes and steps.
@@ -287,13 +145,6 @@ fn extreme_leg(edit rng: random.Rng, mapped: Grid, size: Int, radius: Int) -> Le
   leg
 }
 
-// Returns a number up to `most`, with each number of digits about as likely.
-fn any_size(edit rng: random.Rng, most: Int) -> Int {
-  rng.below((most >> rng.below(most.to_radix(2, 1).size)) + 1)
-}
-
-fn signed(edit rng: random.Rng, reach: Int) -> Int { rng.below(2 * reach + 1) - reach }
-
 // Returns a platform like the trainer, with its cabin's origin anywhere. Half the time that's near
 // a leg's line, so that turning hardly changes that leg's length, and the leg is near a limit.
 pub fn with_any_origin(edit rng: random.Rng) -> Platform {
@@ -338,4 +189,23 @@ fn random_platform(edit rng: random.Rng) -> Platform {
   platform
 }
 
+// Returns any box of the grid that has just one value along each of the `single` axes.
+pub fn random_box(edit rng: random.Rng, mapped: Grid, single: [Axis]) -> PoseBox {
+  var box = mapped.whole()
+  for axis, edit side in box.sides {
+    a = i32(rng.below(side.size()))
+    b = if single.has(Axis.all[axis]) { a } else { i32(rng.below(side.size())) }
+    side = Side { first: min(a, b), last: max(a, b) }
+  }
+
+  box
+}
+
 fn jitter(edit rng: random.Rng) -> Thousandths { Thousandths.units(rng.below(200_001) - 100_000) }
+
+// Returns a number up to `most`, with each number of digits about as likely.
+fn any_size(edit rng: random.Rng, most: Int) -> Int {
+  rng.below((most >> rng.below(most.to_radix(2, 1).size)) + 1)
+}
+
+fn signed(edit rng: random.Rng, reach: Int) -> Int { rng.below(2 * reach + 1) - reach }
