@@ -1,14 +1,13 @@
 import ./grid { Grid, Range, Thousandths }
-import ./tests/generators
+import ./tests/generators { SmallResolution }
 import ./tests/samples
 import ./platform { Leg, Platform }
 
-type SmallResolution = Int where 1 <= it <= 3
 type FineStep = Int where 1 <= it <= 50
 
 fn expect_plain_tally(mapper: Mapper) {
   block = Block.of(mapper, mapper.grid.whole()) else panic("that's a block")
-  plain = Tally.of(mapper.plain_work_on(mapper.whole(), Int.max_value()).marked)
+  plain = Tally.of(samples.plain_map(mapper))
   expect block.tally() == plain and block.tally(job_size: 5) == plain
 }
 
@@ -43,7 +42,7 @@ test "it holds for a box within a grid" (seed: u64, is_extreme: Bool, turns: Lis
   }
 
   block = Block.of(mapper, piece.box) else panic("part of a block is a block")
-  expect block.tally() == Tally.of(mapper.plain_work_on(piece, Int.max_value()).marked)
+  expect block.tally() == Tally.of(samples.plain_map_of(mapper, piece))
 }
 
 // Lengths are scaled by a share of 1,000. The largest are no longer exact as floats.
@@ -59,7 +58,7 @@ test "that holds for a platform of any size" (seed: u64) {
 
   for edit range in ranges[..3] {
     (start, step) = (range.start * share / 1000, max(range.step * share / 1000, 1))
-    range = Range.of(start, start + step * range.last, step) else panic("that's a range")
+    range = samples.stepped(start, range.last, step)
   }
 
   expect_plain_tally(Mapper(scaled, Grid(ranges)))
@@ -73,9 +72,9 @@ fn scale(length: Thousandths, share: Int) -> Thousandths {
 test "it holds when the steps are as fine as the floats' error" (seed: u64, step: FineStep) {
   (platform, _) = generators.random_block_case(seed, max_poses: 1)
   var ranges = [Range.only(3000); 6]
-  ranges[2] = Range.of(-1_000_000, 1_000_000, 1) else panic("that's a range")
+  ranges[2] = samples.range(-1_000_000, 1_000_000, 1)
   heights = Mapper(platform, Grid(ranges))
-  boxes = heights.plain_work_on(heights.whole(), Int.max_value()).marked
+  boxes = samples.plain_map(heights)
   reachable = boxes
     .filter(marked => marked.verdict is :reachable)
     .map(marked => heights.grid.span(marked.box, :z))
@@ -86,8 +85,7 @@ test "it holds when the steps are as fine as the floats' error" (seed: u64, step
     (edge, 20, step),
     (3000, 1, 1),
   ] {
-    ranges[axis] = Range.of(middle - steps * by_step, middle + steps * by_step, by_step)
-      else panic("that's a range")
+    ranges[axis] = samples.range(middle - steps * by_step, middle + steps * by_step, by_step)
   }
 
   expect_plain_tally(Mapper(platform, Grid(ranges)))
@@ -117,13 +115,13 @@ test "a leg that's just either side of a limit is told apart" {
 test "poses that rounding leaves uncertain are counted as such" {
   // These steps of a thousandth of a millimeter cross the top of the envelope at a tilt.
   var ranges = [Range.only(5000); 6]
-  ranges[2] = Range.of(200_000, 500_000, 1) else panic("that's a range")
+  ranges[2] = samples.range(200_000, 500_000, 1)
   heights = Mapper(samples.trainer(), Grid(ranges))
-  boxes = heights.plain_work_on(heights.whole(), Int.max_value()).marked
+  boxes = samples.plain_map(heights)
   uncertain = boxes.first_where(marked => marked.verdict is :uncertain) else panic("there's one")
   (z, step) = (heights.grid.span(uncertain.box, :z).low, each(1, 10, 1000, 10_000))
-  ranges[2] = Range.of(z - 30 * step, z + 30 * step, step) else panic("that's a range")
-  ranges[0] = Range.of(4990, 5010, 1) else panic("that's a range")
+  ranges[2] = samples.range(z - 30 * step, z + 30 * step, step)
+  ranges[0] = samples.range(4990, 5010, 1)
   expect_plain_tally(Mapper(samples.trainer(), Grid(ranges)))
 }
 

@@ -2,6 +2,7 @@ import random
 import ./batch { VerdictCode }
 import ./grid { PoseBox, Range, Side }
 import ./tests/model
+import ./tests/samples
 
 type Value = Int where -grid.max_length <= it <= grid.max_length
 
@@ -23,21 +24,18 @@ test "the rows are the plain version's, on short axes and long ones" (
   seed: u64,
   verdicts: List<VerdictCode>,
 ) {
-  var rng = random.new(seed), ranges = [Range.only(0); axis_count]
-  long_axis = rng.below(axis_count)
-  for i, axis in Axis.all {
-    reach = if axis.is_angle { 180_000 } else { grid.max_length }
-    steps = if i == long_axis {
+  var rng = random.new(seed)
+  long_axis = Axis.all[rng.below(axis_count)]
+  mapped = samples.grid_by(Axis.all, axis => {
+    steps = if axis == long_axis {
       max_listed - 2 + rng.below(4) * rng.below(4000)
     } else {
       rng.below(9)
     }
 
-    (start, step) = (-rng.below(reach + 1), 1 + rng.below(reach / (steps + 1)))
-    ranges[i] = Range.of(start, start + steps * step, step) else panic("that's a range")
-  }
+    samples.stepped(-rng.below(axis.reach + 1), steps, 1 + rng.below(axis.reach / (steps + 1)))
+  })
 
-  mapped = Grid(ranges)
   var marked = Batch {}
   for verdict in verdicts {
     var sides = mapped.whole().sides

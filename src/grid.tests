@@ -1,6 +1,4 @@
-fn range(start: Int, end: Int, step: Int) -> Range {
-  Range.of(start, end, step) else panic("that's a range")
-}
+import ./tests/samples { range }
 
 const fixed = Range.only(0)
 

@@ -1,7 +1,5 @@
-import ./tests/generators
+import ./tests/generators { SmallResolution }
 import ./tests/samples
-
-type SmallResolution = Int where 1 <= it <= 3
 
 // Lists every box that splitting makes if none is ever settled.
 fn add_splits(mapper: Mapper, box: PoseBox, edit boxes: List<(PoseBox, Role)>) {

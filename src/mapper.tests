@@ -1,11 +1,9 @@
 import random
 import ./grid { Range }
-import ./tests/generators
+import ./tests/generators { SmallResolution }
 import ./tests/model
 import ./tests/samples
 import ./platform { Leg, Stop }
-
-type SmallResolution = Int where 1 <= it <= 3
 
 fn Mapper.all_boxes(self) -> List<MarkedBox> { @work_on(@whole(), Int.max_value()).0.boxes() }
 
@@ -39,13 +37,8 @@ fn expect_true_verdicts(platform: Platform, grid: Grid, resolution: Int) {
       seen.add(point)
       pose = model.pose_at(grid, point)
       match marked.verdict {
-        :reachable => expect platform.legs.all(leg => model.is_within_limits(leg, pose))
-        :impossible(Limit { leg, stop: :too_short }) => {
-          expect model.is_too_short(platform.legs[leg], pose, -model.float_error)
-        }
-        :impossible(Limit { leg, stop: :too_long }) => {
-          expect model.is_too_long(platform.legs[leg], pose, -model.float_error)
-        }
+        :reachable => expect model.is_reachable(platform, pose)
+        :impossible(limit) => expect model.is_past(platform, limit, pose, -model.float_error)
         :uncertain => expect marked.box.sides.all(side => side.size() <= resolution)
       }
     }
@@ -70,14 +63,9 @@ test "so it is on platforms that are nothing like the trainer" (
   expect_true_verdicts(platform, grid, resolution)
 }
 
-fn is_near_a_limit(leg: Leg, pose: [Int]) -> Bool {
-  length = model.length(leg, pose)
-  [leg.shortest, leg.longest].any(limit => length.is_near(F64(limit.units) / 1000.0, 0.01))
-}
-
 test "a single pose is uncertain only within a hundredth of a millimeter of a limit" {
   // These steps of a thousandth of a millimeter cross the top of the envelope at a tilt.
-  heights = Range.of(200_000, 500_000, 1) else panic("that's a range")
+  heights = samples.range(200_000, 500_000, 1)
   var ranges = [Range.only(5000); 6]
   ranges[Int(Axis.z)] = heights
   (platform, grid) = (samples.trainer(), Grid(ranges))
@@ -85,7 +73,9 @@ test "a single pose is uncertain only within a hundredth of a millimeter of a li
   expect not uncertain.is_empty()
   for marked in uncertain {
     [point] = model.points_in(marked.box) else panic("it's a single pose")
-    expect platform.legs.any(leg => is_near_a_limit(leg, model.pose_at(grid, point)))
+    pose = model.pose_at(grid, point)
+    expect model.limits_passed(platform, pose, -model.rounding)
+      != model.limits_passed(platform, pose, model.rounding)
   }
 }
 

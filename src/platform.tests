@@ -46,7 +46,7 @@ test "at a single pose, the bounds are within a hundredth of a millimeter" (
   pose = position.map(v => Int(v)) + angles.map(v => Int(v))
   (least, most) = length_bounds(leg, pose.map(value => Interval.exactly(value)))
   expect least - model.float_error <= model.length(leg, pose) <= most + model.float_error
-  expect most - least < 0.01
+  expect most - least < model.rounding
 }
 
 fn upright_fit(low: Int, high: Int) -> Fit {

@@ -1,15 +1,13 @@
 import random
 import ./mapper { MarkedBox, Resolution }
-import ./tests/generators
+import ./tests/generators { SmallResolution }
 import ./tests/model
-import ./tests/samples
+import ./tests/samples { taut }
 import ./platform { Leg, Platform }
 
 fn random_slice(mapped: Grid, across: Axis, up: Axis) -> Slice {
   Slice.through_middle(mapped, across, if up == across { Axis.all[(Int(up) + 1) % 6] } else { up })
 }
-
-type SmallResolution = Int where 1 <= it <= 3
 
 test "each cell shows the map's verdict, and is an edge just where one should be" (
   seed: u64,
@@ -19,7 +17,7 @@ test "each cell shows the map's verdict, and is an edge just where one should be
 ) {
   (platform, mapped) = generators.random_case(seed)
   (mapper, slice) = (Mapper(platform, mapped, resolution), random_slice(mapped, across, up))
-  boxes = mapper.plain_work_on(mapper.whole(), Int.max_value()).marked
+  boxes = samples.plain_map(mapper)
   cells = slice.cells(mapper)
   expect cells.size == Int(mapped.range(slice.up).last) + 1
   for row, line in cells {
@@ -46,30 +44,17 @@ fn Sample.pose(self, mapped: Grid) -> List<Int> {
   model.pose_at(mapped, point)
 }
 
-// Rounding can hide whether a leg is past a limit, if it's within this many millimeters of it.
-const rounding = 0.01
-
-fn limits_passed(platform: Platform, pose: [Int], margin: F64) -> List<Limit> {
-  var limits = List<Limit>()
-  for index, leg in platform.legs {
-    if model.is_too_short(leg, pose, margin) {
-      limits.push(Limit { leg: u8(index), stop: :too_short })
-    }
-
-    if model.is_too_long(leg, pose, margin) {
-      limits.push(Limit { leg: u8(index), stop: :too_long })
-    }
-  }
-
-  limits
-}
-
 // Walks along one axis until a limit is clearly passed. Returns each that may have been the first.
 fn first_limits_passed(platform: Platform, from: [Int], to: [Int]) -> List<Limit> {
   var limits = List<Limit>(), pose = copy from
   loop {
-    for limit in limits_passed(platform, pose, -model.float_error) { limits.push_unique(limit) }
-    if pose == to or not limits_passed(platform, pose, rounding).is_empty() { return limits }
+    for limit in model.limits_passed(platform, pose, -model.float_error) {
+      limits.push_unique(limit)
+    }
+
+    if pose == to or not model.limits_passed(platform, pose, model.rounding).is_empty() {
+      return limits
+    }
 
     // On these platforms, a thousandth of a degree moves a mount by less than 0.03 mm.
     room = platform.legs.map(leg => room_to_move(leg, pose)).min() else panic("there are six legs")
@@ -92,8 +77,8 @@ fn room_to_move(leg: Leg, pose: [Int]) -> F64 {
 // Returns a slice whose rows are far apart, so that the cabin may leave the envelope and come back
 // between two of them. The other axes are held near the floor of the envelope, which has ridges.
 fn random_wide_slice(seed: u64, resolution: Resolution) -> (Mapper, Slice) {
-  var rng = random.new(seed), axes = copy Axis.all, ranges = List<(Axis, Int, Int, Int)>()
-  rng.shuffle(edit axes)
+  var rng = random.new(seed), ranges = List<(Axis, Int, Int, Int)>()
+  axes = generators.shuffled_axes(edit rng)
   for i, axis in axes {
     reach = if axis.is_angle { 60 } else { 1200 }
     middle = if axis is :z { -rng.below(400) } else { rng.below(reach / 4) - reach / 8 }
@@ -166,7 +151,7 @@ test "a coarse edge names a limit that stops the cabin, or else one that's passe
       stopping = limits_on_the_way(mapper, coarse, fine, row, column)
       if stopping.is_empty() {
         pose = fine[row][column].pose(mapper.grid)
-        expect limits_passed(mapper.platform, pose, -model.float_error).has(limit)
+        expect model.limits_passed(mapper.platform, pose, -model.float_error).has(limit)
       } else {
         expect stopping.has(limit)
       }
@@ -210,7 +195,7 @@ fn Slice.plain_cells(self, mapper: Mapper) -> List<List<PlainCell>> {
   (across, up) = (mapper.grid.whole().side(@across), mapper.grid.whole().side(@up))
   shown = @held.with_side(@across, across).with_side(@up, up)
   var cells = List.filled(up.size(), List.filled(across.size(), PlainCell()))
-  for MarkedBox { box, verdict } in mapper.plain_work_on(mapper.whole(), Int.max_value()).marked {
+  for MarkedBox { box, verdict } in samples.plain_map(mapper) {
     for point in model.points_in(box).filter(point => shown.has(point)) {
       cells[point[Int(@up)]][point[Int(@across)]].push((model.pose_at(mapper.grid, point), verdict))
     }
@@ -268,7 +253,7 @@ test "with held ranges, each cell is what trying all of its poses gives" (
   var slice = random_slice(small, across, up), ranges = copy small.ranges, rng = random.new(seed)
   for axis in [slice.across, slice.up] {
     step = if axis.is_angle { 4000 } else { 150 }
-    ranges[Int(axis)] = Range.of(-step, 6 * step, step) else panic("that's a range")
+    ranges[Int(axis)] = samples.range(-step, 6 * step, step)
   }
 
   mapper = Mapper(platform, Grid(ranges), resolution)
@@ -281,7 +266,6 @@ test "with held ranges, each cell is what trying all of its poses gives" (
 
 // All but leg 4 are exactly at their longest at any yaw, which rounding leaves in doubt.
 test "an edge names a limit that's passed, and not one that's only in doubt on the way" {
-  taut = Leg { base: [0, 0, -4], cabin: [3, 0, 0], shortest: 0, longest: 5 }
   var platform = Platform { legs: [taut; 6] }
   platform.legs[3] = Leg { ..taut, base: [3, 0, -4], longest: 4.01 }
   mapped = samples.grid_of([(:yaw, 0, 10, 10)])
@@ -290,7 +274,7 @@ test "an edge names a limit that's passed, and not one that's only in doubt on t
 }
 
 test "a long range is sampled evenly, from end to end" {
-  range = Range.of(-grid.max_length, grid.max_length, 1) else panic("that's a range")
+  range = samples.range(-grid.max_length, grid.max_length, 1)
   expect sampled_indexes(range) == List.filled_by(41, i => i32(5_000_000 * i))
 }
 

@@ -5,7 +5,7 @@ test "a sample is a small part that the limits cut, if there is one" {
   mapper = Mapper(samples.trainer(), grid, each(1, 2))
   piece = sample(mapper, mapper.whole()) else panic("the envelope crosses this grid")
   expect sample_size / 4 < most_boxes(mapper, piece.box) <= sample_size
-  expect mapper.plain_work_on(piece, Int.max_value()).marked.size > 1
+  expect samples.plain_map_of(mapper, piece).size > 1
 }
 
 test "there's none if the bounds settle everything" {

@@ -1,5 +1,5 @@
 import ./mapper { MarkedBox }
-import ./tests/generators
+import ./tests/generators { SmallResolution }
 import ./tests/samples
 
 type SmallCount = Int where 1 <= it <= 20
@@ -29,11 +29,9 @@ test "at any pace, it finds the boxes of one unbroken run" (
   // Only the rounds set the order.
   whole_rounds = Pace { ..pace, boxes_at_once: Int.max_value() }
   expect boxes == all_batches(mapper, whole_rounds, batch => batch.boxes()).flatten()
-  unbroken = mapper.plain_work_on(mapper.whole(), Int.max_value()).marked
+  unbroken = samples.plain_map(mapper)
   expect boxes.sorted_by(corner) == unbroken.sorted_by(corner)
 }
-
-type SmallResolution = Int where 1 <= it <= 3
 
 test "at any pace, it counts the boxes of one unbroken run" (
   seed: u64,
@@ -57,7 +55,7 @@ test "at any pace, it counts the boxes of one unbroken run" (
     },
   })
 
-  expect counted == Tally.of(mapper.plain_work_on(mapper.whole(), Int.max_value()).marked)
+  expect counted == Tally.of(samples.plain_map(mapper))
 }
 
 test "a survey's tally is that of its boxes, once it has found them all" {
@@ -74,7 +72,7 @@ test "a grid that's too tall for a block, and reaches below the base, is counted
   mapper = Mapper(samples.trainer(), grid)
   expect count(mapper, Pace {
     block_rule: BlockRule { least_boxes: 100, most_waste: F64.infinity() },
-  }) == Tally.of(mapper.plain_work_on(mapper.whole(), Int.max_value()).marked)
+  }) == Tally.of(samples.plain_map(mapper))
 }
 
 test "work that's all in one corner of the grid is still shared out in small batches" {

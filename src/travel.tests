@@ -2,19 +2,12 @@ import random
 import ./grid { Range }
 import ./tests/generators
 import ./tests/model
-import ./tests/samples
+import ./tests/samples { taut }
 import ./platform { Leg }
 
 fn rows(platform: Platform, mapped: Grid, axis: Axis) -> List<Text> {
   table = Travel { axes: [axis], start: mapped.whole() }.table(platform, mapped)
   table.lines()[1..].map(line => "{line}")
-}
-
-fn Limit.is_about_passed(self, platform: Platform, pose: [Int]) -> Bool {
-  match @stop {
-    :too_short => model.is_too_short(platform.legs[@leg], pose, -0.01)
-    :too_long => model.is_too_long(platform.legs[@leg], pose, -0.01)
-  }
 }
 
 test "the true lengths keep their limits over a stroke, and its limit comes within a tenth more" (
@@ -34,12 +27,12 @@ test "the true lengths keep their limits over a stroke, and its limit comes with
   var beyond = List<List<Int>>()
   for point in model.points_in(start) {
     var pose = model.pose_at(mapped, point)
-    expect end == 0 or platform.legs.all(leg => model.is_within_limits(leg, pose))
+    expect end == 0 or model.is_reachable(platform, pose)
     if end == 0 { beyond.push(pose) }
     if pose[Int(axis)] != from { continue }
     for distance in List.filled_by(51, i => end * i / 50) {
       pose[Int(axis)] = from + direction.sign * distance
-      expect end == 0 or platform.legs.all(leg => model.is_within_limits(leg, pose))
+      expect end == 0 or model.is_reachable(platform, pose)
     }
 
     for distance in end..=end + tenth {
@@ -49,7 +42,7 @@ test "the true lengths keep their limits over a stroke, and its limit comes with
   }
 
   expect match stroke.limit {
-    some(limit) => beyond.any(pose => limit.is_about_passed(platform, pose))
+    some(limit) => beyond.any(pose => model.is_past(platform, limit, pose, -model.rounding))
     none => beyond.any(pose => pose[Int(axis)].abs() > axis.reach)
   }
 }
@@ -79,9 +72,6 @@ test "a table says of the moving ranges what trying each thousandth of them does
     }
   }
 }
-
-// This leg is exactly 5 mm long at any yaw, but only the right angles have no rounding.
-const taut = Leg { base: [0, 0, -4], cabin: [3, 0, 0], shortest: 0, longest: 5 }
 
 test "a limit that's in doubt stops the cabin, even at the start" {
   platform = Platform { legs: [taut; 6] }

@@ -32,9 +32,8 @@ fn plain_halt(stops: [List<Limit>], grain: Int) -> Halt? {
 // Shortens an axis's steps, so that a test can try each thousandth of its range.
 fn with_short_steps(mapped: Grid, axis: Axis) -> Grid {
   var ranges = mapped.ranges
-  (start, last, step) =
-    (mapped.range(axis).start, mapped.range(axis).last, min(mapped.range(axis).step, 300))
-  ranges[Int(axis)] = Range.of(start, start + last * step, step) else panic("that's a range")
+  edit range = ranges[Int(axis)]
+  range = samples.stepped(range.start, range.last, min(range.step, 300))
   Grid(ranges)
 }
 
@@ -57,7 +56,7 @@ test "a way halts just where trying every pose does" (seed: u64, axis: Axis, dou
 fn angles_within(degrees: [Int], step: Int) -> Grid {
   var ranges = [Range.only(0); 6]
   for i, reach in degrees {
-    ranges[3 + i] = Range.of(-1000 * reach, 1000 * reach, step) else panic("that's a range")
+    ranges[3 + i] = samples.range(-1000 * reach, 1000 * reach, step)
   }
 
   Grid(ranges)

@@ -4,7 +4,9 @@ import ../grid { Axis, Grid, PoseBox, Range, Side, Thousandths, max_length }
 import ../mapper { Mapper }
 import ../platform { Leg, Platform }
 import ./model { length, points_in, pose_at }
-import ./samples { trainer }
+import ./samples { grid_by, stepped, trainer }
+
+pub type SmallResolution = Int where 1 <= it <= 3
 
 // Returns the trainer with its mounts and limits moved at random, and a grid of up to 4,096 poses
 // that usually crosses its envelope. One grid in four has angles from the whole circle.
@@ -12,14 +14,12 @@ pub fn random_case(seed: u64) -> (Platform, Grid) {
   var rng = random.new(seed)
   platform = random_platform(edit rng)
   max_angle = if rng.below(4) == 0 { 180_000 } else { 20_000 }
-  var ranges = [Range.only(0); 6]
-  for axis in Axis.all {
+  mapped = grid_by(Axis.all, axis => {
     reach = if axis.is_angle { max_angle } else { 500_000 }
-    (start, steps, step) = (-rng.below(reach + 1), rng.below(4), 1 + rng.below(reach / 3))
-    ranges[Int(axis)] = Range.of(start, start + steps * step, step) else panic("that's a range")
-  }
+    stepped(-rng.below(reach + 1), rng.below(4), 1 + rng.below(reach / 3))
+  })
 
-  (platform, Grid(ranges))
+  (platform, mapped)
 }
 
 // Returns a platform a few millimeters across, and a grid that usually crosses its envelope. A test
@@ -33,27 +33,23 @@ pub fn tiny_case(seed: u64) -> (Platform, Grid) {
     leg.longest = Thousandths.units(leg.longest.units / 1000)
   }
 
-  var ranges = [Range.only(0); 6]
-  for axis in Axis.all {
+  mapped = grid_by(Axis.all, axis => {
     reach = if axis.is_angle { 12_000 } else { 300 }
-    (start, steps, step) = (-rng.below(reach), rng.below(4), 1 + rng.below(reach / 2))
-    ranges[Int(axis)] = Range.of(start, start + steps * step, step) else panic("that's a range")
-  }
+    stepped(-rng.below(reach), rng.below(4), 1 + rng.below(reach / 2))
+  })
 
-  (platform, Grid(ranges))
+  (platform, mapped)
 }
 
 // Returns a grid of up to 9 poses along two axes, and legs that only just fit at those poses. So a
 // leg often passes a limit between two steps, or is left in doubt there.
 pub fn snug_case(seed: u64, axes: [Axis; 2]) -> (Platform, Grid) {
-  var rng = random.new(seed), ranges = [Range.only(0); 6], platform = trainer()
-  for axis in axes {
+  var rng = random.new(seed), platform = trainer()
+  mapped = grid_by(axes, axis => {
     reach = if axis.is_angle { 4000 } else { 500 }
-    (start, steps, step) = (-rng.below(reach), rng.below(3), 1 + rng.below(reach))
-    ranges[Int(axis)] = Range.of(start, start + steps * step, step) else panic("that's a range")
-  }
+    stepped(-rng.below(reach), rng.below(3), 1 + rng.below(reach))
+  })
 
-  mapped = Grid(ranges)
   for edit leg in platform.legs {
     size = any_size(edit rng, 1_000_000)
     for edit coordinate in leg.base { coordinate = Thousandths.units(signed(edit rng, size)) }
@@ -71,44 +67,35 @@ pub fn snug_case(seed: u64, axes: [Axis; 2]) -> (Platform, Grid) {
 // Returns such a platform and a grid with longer sides, which are uneven in their sizes and steps.
 // The cabin stays above the base, and the grid usually crosses its envelope.
 pub fn random_block_case(seed: u64, max_poses: Int) -> (Platform, Grid) {
-  var rng = random.new(seed), axes = copy Axis.all, room = max_poses
+  var rng = random.new(seed), room = max_poses
   platform = random_platform(edit rng)
-  rng.shuffle(edit axes)
-  var ranges = [Range.only(0); 6]
-  for axis in axes {
-    size = 1 + rng.below(min(room, if rng.below(4) == 0 { 63 } else { 9 }))
-    room /= size
+  mapped = grid_by(shuffled_axes(edit rng), axis => {
+    count = side_size(edit rng, edit room)
     reach = if axis.is_angle { 15_000 } else { 600_000 }
-    step = 1 + rng.below(2 * reach / size)
-    start = -rng.below(reach + 1)
-    ranges[Int(axis)] =
-      Range.of(start, start + (size - 1) * step, step) else panic("that's a range")
-  }
+    step = 1 + rng.below(2 * reach / count)
+    stepped(-rng.below(reach + 1), count - 1, step)
+  })
 
-  (platform, Grid(ranges))
+  (platform, mapped)
 }
 
 // Returns a block that's nothing like the trainer's. Its legs are from hundredths of a millimeter
 // to tens of meters long, and may be nearly flat. It may be far from the origin, and at any angles.
 // Many limits are within a thousandth of a millimeter of the leg's length at one of its poses.
 pub fn extreme_block_case(seed: u64, max_poses: Int) -> (Platform, Grid) {
-  var rng = random.new(seed), axes = copy Axis.all, room = max_poses
+  var rng = random.new(seed), room = max_poses
   size = 30 + any_size(edit rng, 12_000_000)
   distance = if rng.below(3) == 0 { 40_000_000 } else { size }
   coarseness = 1 + any_size(edit rng, 100_000)
-  rng.shuffle(edit axes)
-  var ranges = [Range.only(0); 6]
-  for axis in axes {
-    count = 1 + rng.below(min(room, if rng.below(4) == 0 { 63 } else { 9 }))
-    room /= count
+  mapped = grid_by(shuffled_axes(edit rng), axis => {
+    count = side_size(edit rng, edit room)
     (reach, width) = if axis.is_angle { (120_000, 59_000) } else { (distance, size) }
     start = signed(edit rng, reach)
     step = 1 + rng.below(1 + width / count / if rng.below(4) == 0 { 1 } else { coarseness })
-    ranges[Int(axis)] =
-      Range.of(start, start + (count - 1) * step, step) else panic("that's a range")
-  }
+    stepped(start, count - 1, step)
+  })
 
-  (mapped, radius) = (Grid(ranges), any_size(edit rng, size / 2))
+  radius = any_size(edit rng, size / 2)
   var platform = trainer()
   for edit leg in platform.legs { leg = extreme_leg(edit rng, mapped, size, radius) }
   (platform, mapped)
@@ -199,6 +186,19 @@ pub fn random_box(edit rng: random.Rng, mapped: Grid, single: [Axis]) -> PoseBox
   }
 
   box
+}
+
+pub fn shuffled_axes(edit rng: random.Rng) -> List<Axis> {
+  var axes = copy Axis.all
+  rng.shuffle(edit axes)
+  axes
+}
+
+// Returns how many poses a block has along one side, and leaves the others what's left of `room`.
+fn side_size(edit rng: random.Rng, edit room: Int) -> Int {
+  size = 1 + rng.below(min(room, if rng.below(4) == 0 { 63 } else { 9 }))
+  room /= size
+  size
 }
 
 fn jitter(edit rng: random.Rng) -> Thousandths { Thousandths.units(rng.below(200_001) - 100_000) }

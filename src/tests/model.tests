@@ -2,7 +2,7 @@
 import ../grid { Axis, Grid, Point, PoseBox, Side, max_length, value_text }
 import ../interval { Interval }
 import ../mapper { MarkedBox }
-import ../platform { Attitude, Leg, Limit, Platform, VectorBounds, squared_length }
+import ../platform { Attitude, Leg, Limit, Platform, Stop, VectorBounds, squared_length }
 import ../trig { Turn }
 
 // Returns a leg's length in millimeters, by floats and a rotation matrix. The pose is x, y, z,
@@ -34,17 +34,33 @@ pub fn length(leg: Leg, pose: [Int]) -> F64 {
 // This is far more than the floats' error, and a thousandth of the program's own rounding.
 pub const float_error = 1e-6
 
-pub fn is_within_limits(leg: Leg, pose: [Int]) -> Bool {
-  not is_too_short(leg, pose, float_error) and not is_too_long(leg, pose, float_error)
+// Rounding can hide from the program whether a leg is past a limit, within this many millimeters.
+pub const rounding = 0.01
+
+// Says whether a leg is past a limit by more than a margin in millimeters, which may be negative.
+pub fn is_past(platform: Platform, limit: Limit, pose: [Int], margin: F64) -> Bool {
+  leg = platform.legs[limit.leg]
+  match limit.stop {
+    :too_short => length(leg, pose) < F64(leg.shortest.units) / 1000.0 - margin
+    :too_long => length(leg, pose) > F64(leg.longest.units) / 1000.0 + margin
+  }
 }
 
-// Says whether the leg is too short by more than a margin in millimeters, which may be negative.
-pub fn is_too_short(leg: Leg, pose: [Int], margin: F64) -> Bool {
-  length(leg, pose) < F64(leg.shortest.units) / 1000.0 - margin
+// Returns each limit that `is_past`, from the lowest.
+pub fn limits_passed(platform: Platform, pose: [Int], margin: F64) -> List<Limit> {
+  var limits = List<Limit>()
+  for leg in 0..platform.legs.size {
+    for stop in [Stop.too_short, :too_long] {
+      limit = Limit { leg: u8(leg), stop }
+      if is_past(platform, limit, pose, margin) { limits.push(limit) }
+    }
+  }
+
+  limits
 }
 
-pub fn is_too_long(leg: Leg, pose: [Int], margin: F64) -> Bool {
-  length(leg, pose) > F64(leg.longest.units) / 1000.0 + margin
+pub fn is_reachable(platform: Platform, pose: [Int]) -> Bool {
+  limits_passed(platform, pose, float_error).is_empty()
 }
 
 // Returns the limits, from the lowest, that the program's bounds at one pose show to be passed.

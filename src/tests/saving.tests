@@ -27,7 +27,7 @@ test "it saves every box" with scenarios {
 test "a file that's written in many parts has each box of the map once" with scenarios {
   mapped = samples.grid_of([(:x, -1200, 1200, 20), (:z, -700, 700, 20), (:roll, -30, 30, 2)])
   mapper = Mapper(samples.trainer(), mapped)
-  boxes = mapper.plain_work_on(mapper.whole(), Int.max_value()).marked
+  boxes = samples.plain_map(mapper)
   expect boxes.size > 2 * survey.Pace {}.boxes_per_piece
   with_tool(() => {
     arguments = "trainer.json --x -1200:1200:20 --z -700:700:20 --roll -30:30:2 --boxes boxes.csv"
