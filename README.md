@@ -153,13 +153,13 @@ The first takes 1.1 to 1.5 s on one core, and 0.5 s on four with only AVX2. The 
 time that it takes to write the file.
 
 With 4 million held combinations, a slice of 41 by 41 cells or a table of travel adds under 0.1 s to
-the trainer's map. Neither tries each combination: src/regions.stet and src/way.stet split only the
+the trainer's map. Neither tries each combination: src/map/regions.stet and src/views/way.stet split only the
 boxes that could change the answer.
 
 On a platform of the usual shape, a table of travel takes under a second, wherever the cabin's origin
 is. That's so even with all three angles held at every thousandth, and a leg within rounding of a
 limit. Where a leg's length hardly changes across the held angles, the search goes by
-src/close_bounds.stet.
+src/geometry/close_bounds.stet.
 
 **What's still slow** is a leg that stays within a few millimeters of a limit across wide ranges of
 two or three angles. That takes a leg whose length hardly depends on the attitude, as when its base
@@ -169,17 +169,17 @@ turn, it takes over 100 s. Coarser steps or narrower ranges make it quicker. The
 takes long over very fine ranges that cross the envelope, unless `--resolution` is large.
 
 There are three ways to work on a box, and they all give the same map.
-- **Plain splitting** (src/mapper.stet) bounds a box, halves it and repeats. It finds the slices'
+- **Plain splitting** (src/map/mapper.stet) bounds a box, halves it and repeats. It finds the slices'
   boxes, and counts a grid that only moves or only turns.
-- **The walk** (src/walk.stet) makes the same splits, but bounds each box of angles only once, and
+- **The walk** (src/map/walk.stet) makes the same splits, but bounds each box of angles only once, and
   all the legs in one vector. It finds the boxes for `--boxes`, and counts what doesn't suit blocks.
-- **Blocks** (src/block.stet) count the boxes that the last levels of splitting would make, a whole
+- **Blocks** (src/blocks/block.stet) count the boxes that the last levels of splitting would make, a whole
   column along z at a time. They find where each limit cuts a column in floats, and redo it in
   integers if rounding could change the count. They suit a grid whose steps all move a mount about
   as far, with the cabin above the base. Other grids can take many times longer for each box.
 
 ## What's proved
-src/definition.stet says what the map is: bound all six legs over a box, mark it if that settles it
+src/map/definition.stet says what the map is: bound all six legs over a box, mark it if that settles it
 or it's too small to split, and otherwise halve it. The proofs cover the calls that return.
 
 **The map keeps the rules.**

@@ -5,18 +5,18 @@ import cli
 import cores
 import io
 import system
-import ./block
-import ./grid { Grid, Range }
-import ./holds { OffGrid }
-import ./mapper { Mapper }
-import ./platform { Platform }
-import ./saving
-import ./slice { Slice }
-import ./slice_request { SliceRequest }
-import ./survey
-import ./tally { Tally }
-import ./travel { Travel }
-import ./travel_request { TravelRequest }
+import ./blocks/block
+import ./csv/saving
+import ./geometry/grid { Grid, Range }
+import ./geometry/platform { Platform }
+import ./input/holds { OffGrid }
+import ./input/slice_request { SliceRequest }
+import ./input/travel_request { TravelRequest }
+import ./map/mapper { Mapper }
+import ./map/survey
+import ./map/tally { Tally }
+import ./views/slice { Slice }
+import ./views/travel { Travel }
 
 type Positive = Int where it >= 1
 

@@ -1,8 +1,8 @@
 // Draws platforms, grids and boxes at random. The same seed always gives the same ones.
 import random
-import ../grid { Axis, Grid, PoseBox, Range, Side, Thousandths, max_length }
-import ../mapper { Mapper }
-import ../platform { Leg, Platform }
+import ../geometry/grid { Axis, Grid, PoseBox, Range, Side, Thousandths, max_length }
+import ../geometry/platform { Leg, Platform }
+import ../map/mapper { Mapper }
 import ./model { length, points_in, pose_at }
 import ./samples { grid_by, stepped, trainer }
 

@@ -1,9 +1,9 @@
 // The slow, plain model that the tests compare the program with, and that a reader has to trust.
-import ../grid { Axis, Grid, Point, PoseBox, Side, max_length, value_text }
-import ../interval { Interval }
-import ../mapper { MarkedBox }
-import ../platform { Attitude, Leg, Limit, Platform, Stop, VectorBounds, squared_length }
-import ../trig { Turn }
+import ../geometry/grid { Axis, Grid, Point, PoseBox, Side, max_length, value_text }
+import ../geometry/interval { Interval }
+import ../geometry/platform { Attitude, Leg, Limit, Platform, Stop, VectorBounds, squared_length }
+import ../geometry/trig { Turn }
+import ../map/mapper { MarkedBox }
 
 // Returns a leg's length in millimeters, by floats and a rotation matrix. The pose is x, y, z,
 // roll, pitch and yaw, each in thousandths.

@@ -1,7 +1,7 @@
 // The input that the command refuses.
 import server/scenarios { read_file, run_command, write_file }
-import ./samples
 import ./command { file_names, refused, with_tool }
+import ./samples
 
 test "bad input is refused" with scenarios {
   with_tool(() => {

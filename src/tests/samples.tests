@@ -1,7 +1,7 @@
 // The fixed platforms that tests share, and short ways to write a grid and to map it.
-import ../grid { Axis, Grid, Range }
-import ../mapper { Mapper, MarkedBox, Piece }
-import ../platform { Leg, Platform }
+import ../geometry/grid { Axis, Grid, Range }
+import ../geometry/platform { Leg, Platform }
+import ../map/mapper { Mapper, MarkedBox, Piece }
 
 pub const trainer_json: [u8] = embed "../../examples/trainer.json"
 

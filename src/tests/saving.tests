@@ -1,10 +1,10 @@
 // What --boxes saves, and what happens when it can't.
 import server/scenarios { main_host, read_file, run_command, write_file }
-import ../mapper { Mapper }
+import ../map/mapper { Mapper }
+import ../map/survey
+import ./command { refused, with_tool }
 import ./model
 import ./samples
-import ../survey
-import ./command { refused, with_tool }
 
 test "it saves every box" with scenarios {
   with_tool(() => {

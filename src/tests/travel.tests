@@ -1,7 +1,7 @@
 // The tables of travel that the command prints.
 import json
 import server/scenarios { run_command, write_file }
-import ../platform { Leg, Platform }
+import ../geometry/platform { Leg, Platform }
 import ./command { Counts, printed, with_tool }
 
 test "it shows the travel on every axis, and then draws no slice" with scenarios {
