@@ -17,7 +17,7 @@ pub fn run(mapper: Mapper, whole: Piece) {
 
   piece = sample(mapper, whole) else return
   part = Block.of(mapper, piece.box) else panic("part of a block is a block")
-  plain = mapper.plain_work_on(piece, Int.max_value())
+  plain = mapper.split_plainly(piece, Int.max_value())
   proof tally.start_is_countable(mapper, piece, plain.marked, plain.unfinished)
   if part.tally() != Tally.of(plain.marked) { panic("a block's counts aren't those of its boxes") }
 }

@@ -6,9 +6,9 @@ import masks
 import ../geometry/platform { Platform }
 import ./bundle { Bundle }
 import ./column { Bound, Test }
-import ./doubt { Doubt, excess, rounded }
 import ./estimate { Estimates, Estimator, Plan, tile_size }
 import ./gauge { Gauge, Row, greater, lanes, lesser, whole_number }
+import ./recount { Recount, excess, rounded }
 import ./sheet { Passes, Sheet }
 import ./tile { Patch, Rises, Tiles, tile_side }
 
@@ -24,7 +24,7 @@ pub type Sweep {
   tops: Estimates = Estimates(:top),
   // These are for each Test. They're exact, as a block has fewer than 2^24 positions.
   sums: [Row; 2] = [[0.0; lanes]; 2],
-  doubts: List<Doubt> = [],
+  recounts: List<Recount> = [],
 }
 
 pub fn Sweep.new() -> Sweep { Sweep {} }
@@ -45,21 +45,21 @@ pub fn Sweep.count(
   tiles: Tiles,
 ) -> Passes {
   @sums = [[0.0; lanes]; 2]
-  @doubts.clear()
+  @recounts.clear()
   @estimate_tiles(sheet, gauge, bundle, tiles)
   var counts = [0; 2]
   for test, sums in @sums {
     for k in 0..lanes { counts[test] += bundle.weights[k] * whole_number(sums[k]) }
   }
 
-  for found in @doubts {
+  for found in @recounts {
     counts[Int(found.test)] += found.correction(sheet, platform, bundle)
   }
 
   Passes { within: counts[0], possible: counts[1] }
 }
 
-// The integer work on doubts has to stay out of here, or the build makes no version for AVX-512.
+// The integer work on recounts has to stay out of here, or the build makes no version for AVX-512.
 simd fn Sweep.estimate_tiles(edit self, sheet: Sheet, gauge: Gauge, bundle: Bundle, tiles: Tiles) {
   if sheet.has_single_columns and bundle.width * gauge.levels_per_length < max_thin_width {
     @pass(sheet, gauge, bundle, tiles, :both)
@@ -107,7 +107,7 @@ simd fn Sweep.add_up_by_tables(edit self, sheet: Sheet, patch: Patch, live: u16,
     patch,
     live,
     tests,
-    (bottom, top) => F32(i32(tables.count(doubt.window_of(bottom, top)))),
+    (bottom, top) => F32(i32(tables.count(recount.window_of(bottom, top)))),
   )
 }
 
@@ -129,7 +129,7 @@ inline fn Sweep.add_up(
   tests: Tests,
   count: fn(F32, F32) -> F32,
 ) {
-  var sum = [F32(0); lanes], tiles = live, doubted: u32 = 0
+  var sum = [F32(0); lanes], tiles = live, unsure_tiles: u32 = 0
   while tiles != 0 {
     tile = tiles.trailing_zeros()
     (xs, ys) = sheet.strips(patch, tile)
@@ -147,8 +147,8 @@ inline fn Sweep.add_up(
       for k in 0..lanes { sum[k] = strip_sum[k].mul_add(xs.weights[i], sum[k]) }
     }
 
-    doubtful = doubt.doubtful_excess(@plan.tolerances[tile])
-    doubted |= u32(masks.bitmask_x16(k => least[k] <= doubtful) != 0) << tile
+    unsure = recount.unsure_excess(@plan.tolerances[tile])
+    unsure_tiles |= u32(masks.bitmask_x16(k => least[k] <= unsure) != 0) << tile
     tiles &= tiles - 1
   }
 
@@ -160,23 +160,23 @@ inline fn Sweep.add_up(
     for k in 0..lanes { @sums[1][k] += sum[k] }
   }
 
-  while doubted != 0 {
-    tile = doubted.trailing_zeros()
-    @add_doubts(sheet, patch, tile, tests)
-    doubted &= doubted - 1
+  while unsure_tiles != 0 {
+    tile = unsure_tiles.trailing_zeros()
+    @add_recounts(sheet, patch, tile, tests)
+    unsure_tiles &= unsure_tiles - 1
   }
 }
 
-simd fn Sweep.add_doubts(edit self, sheet: Sheet, patch: Patch, tile: Int, tests: Tests) {
-  doubtful = doubt.doubtful_excess(@plan.tolerances[tile])
+simd fn Sweep.add_recounts(edit self, sheet: Sheet, patch: Patch, tile: Int, tests: Tests) {
+  unsure = recount.unsure_excess(@plan.tolerances[tile])
 
   // If the estimates are any closer than this, no box passes however they're rounded.
-  least_gap = F32(sheet.stack.least_gap(tests.last)) - 2.0 - doubtful
+  least_gap = F32(sheet.stack.least_gap(tests.last)) - 2.0 - unsure
   var found = [u16(0); tile_size], columns: u32 = 0
   for column in 0..tile_size {
     (bottom, top) = @ends(patch, tile, column)
     found[column] = masks.bitmask_x16(k => {
-      (lesser(excess(bottom[k]), excess(top[k])) <= doubtful) & (top[k] - bottom[k] >= least_gap)
+      (lesser(excess(bottom[k]), excess(top[k])) <= unsure) & (top[k] - bottom[k] >= least_gap)
     })
 
     columns |= u32(found[column] != 0) << column
@@ -187,7 +187,7 @@ simd fn Sweep.add_doubts(edit self, sheet: Sheet, patch: Patch, tile: Int, tests
     lane = found[column].trailing_zeros()
     (bottom, top) = @ends(patch, tile, column)
     for test in Int(tests.first)..=Int(tests.last) {
-      @doubts.push(Doubt {
+      @recounts.push(Recount {
         test: Test.all[test],
         x_strip: patch.x_strip[tile],
         y_strip: patch.y_strip[tile],
@@ -198,7 +198,7 @@ simd fn Sweep.add_doubts(edit self, sheet: Sheet, patch: Patch, tile: Int, tests
         tile_top: patch.top[tile],
         bottom: bottom[lane],
         top: top[lane],
-        doubtful,
+        unsure,
       })
     }
 

@@ -26,7 +26,7 @@ type Sum = i128 where -(1 << 88) <= it <= 1 << 88
 data Weights { low: Weight, high: Weight }
 
 // No pose's `Leg.least_past` is more than this. With `or_in_doubt`, nor is its `Leg.most_past`.
-pub fn overshoot(leg: Leg, stop: Stop, spans: Spans, or_in_doubt: Bool) -> i128 {
+pub fn farthest_past(leg: Leg, stop: Stop, spans: Spans, or_in_doubt: Bool) -> i128 {
   require grid.are_in_reach(spans)
   claim never panics
 

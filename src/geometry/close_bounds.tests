@@ -39,7 +39,7 @@ test "no pose of a box is farther past a limit, for any leg and any size of box"
   pose = pose_within(edit rng, each(1000, max_length), trig.half_turn)
   for most in [0, 1, 30, 1000, 100_000, 2 * max_length] {
     spans = box_around(edit rng, pose, most)
-    expect past(leg, stop, pose, or_in_doubt) <= overshoot(leg, stop, spans, or_in_doubt)
+    expect past(leg, stop, pose, or_in_doubt) <= farthest_past(leg, stop, spans, or_in_doubt)
   }
 }
 
@@ -52,6 +52,6 @@ test "they're close where the length hardly changes, and the usual bounds aren't
 
   // The square changes by this much for each thousandth of a millimeter.
   thousandth = 2 * radial.shortest.units
-  expect overshoot(radial, :too_short, spans, each(true, false)) < 20 * thousandth
+  expect farthest_past(radial, :too_short, spans, each(true, false)) < 20 * thousandth
   expect radial.most_past(:too_short, radial.square_over(spans)) > 1000 * thousandth
 }

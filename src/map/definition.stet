@@ -50,11 +50,12 @@ spec fn Mapper.is_widest(self, box: PoseBox, axis: Int) -> Bool {
   require 0 <= axis < axis_count
 
   box.sides[axis].size() > @resolution and every other in 0..axis_count {
-    box.sides[other].size() <= @resolution or @travel(box, other) <= @travel(box, axis)
+    box.sides[other].size() <= @resolution or @mount_move(box, other) <= @mount_move(box, axis)
   }
 }
 
-spec fn Mapper.travel(self, box: PoseBox, axis: Int) -> Int {
+// How far a mount can move across one of a box's sides.
+spec fn Mapper.mount_move(self, box: PoseBox, axis: Int) -> Int {
   require 0 <= axis < axis_count
 
   (box.sides[axis].size() - 1) * @step_lengths[axis]

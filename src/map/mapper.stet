@@ -84,7 +84,7 @@ pub fn Mapper.whole(self) -> Piece {
 }
 
 // Maps the piece until `budget` boxes have been marked, and hands back the rest.
-pub fn Mapper.plain_work_on(self, piece: Piece, budget: Int) -> Progress {
+pub fn Mapper.split_plainly(self, piece: Piece, budget: Int) -> Progress {
   require budget > 0, @grid.has(piece.box)
   claim never panics except ["deep recursion"]
   claim if @is_sound(piece) { @carries_on(piece, result.marked, result.unfinished) }

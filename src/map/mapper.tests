@@ -5,7 +5,7 @@ import ../tests/generators { SmallResolution }
 import ../tests/model
 import ../tests/samples
 
-fn Mapper.all_boxes(self) -> List<MarkedBox> { @work_on(@whole(), Int.max_value()).0.boxes() }
+fn Mapper.all_boxes(self) -> List<MarkedBox> { @walk(@whole(), Int.max_value()).0.boxes() }
 
 // The plain version bounds all six legs afresh for each box, and has no budget.
 fn Mapper.plain_boxes(self, box: PoseBox) -> List<MarkedBox> {
@@ -103,10 +103,10 @@ test "work that runs out of budget can be resumed, to the same boxes" (seed: u64
   (mapper, budget) = (Mapper(platform, grid), Int(spare) + 1)
   var boxes = List<MarkedBox>(), pieces: List<Piece> = [mapper.whole()]
   while pieces.pop() is some(piece) {
-    (marked, unfinished) = mapper.work_on(piece, budget)
+    (marked, unfinished) = mapper.walk(piece, budget)
     progress = Progress { marked: marked.boxes(), unfinished }
     expect 1 <= progress.marked.size <= budget
-    expect progress == mapper.plain_work_on(piece, budget)
+    expect progress == mapper.split_plainly(piece, budget)
     boxes.extend(progress.marked)
     pieces.extend(progress.unfinished.reversed())
   }

@@ -5,8 +5,8 @@ import ../blocks/tile { tile_side }
 import ../geometry/grid { Axis, PoseBox, axis_count }
 import ./mapper { Mapper }
 
-// `blocks` splits the box until its parts are blocks, `walk` is `work_on` and `plain` is
-// `plain_work_on`.
+// `blocks` splits the box until its parts are blocks, `walk` is `Mapper.walk` and `plain` is
+// `Mapper.split_plainly`.
 pub type Method = blocks | walk | plain
 
 // A block only repays the work of setting it up if it could split into `least_boxes`. At its best
@@ -23,7 +23,7 @@ pub fn Method.best(mapper: Mapper, box: PoseBox, rule: BlockRule) -> Method {
   if min(counts[0], counts[1]) >= least_reuse { :walk } else { :plain }
 }
 
-// With steps along z that are finer than this share of a leg, too many estimates are doubtful.
+// With steps along z that are finer than this share of a leg, too many estimates are unsure.
 const most_steps_per_leg = 50_000
 
 fn suits_blocks(mapper: Mapper, box: PoseBox, rule: BlockRule) -> Bool {

@@ -151,16 +151,16 @@ fn Mapper.may_name(self, piece: Piece, limit: Limit) -> Bool {
     named_limit_is_foreseen(self, piece, marked, limit)
   }
 
-  (piece.open_legs >> limit.leg) & 1 == 1 and @overshoot(piece.box, limit) > 0
+  (piece.open_legs >> limit.leg) & 1 == 1 and @may_be_past(piece.box, limit)
 }
 
-// A box that this one splits into can be past the limit only if this is above 0.
-fn Mapper.overshoot(self, box: PoseBox, limit: Limit) -> Int {
+// If this is false, no box that this one splits into is found to be past the limit.
+fn Mapper.may_be_past(self, box: PoseBox, limit: Limit) -> Bool {
   proved require @grid.has(box)
   claim never panics
 
   leg = @platform.legs[limit.leg]
-  leg.least_past(limit.stop, inner_bounds.square_over(leg, @grid.spans(box), @splits(box)))
+  leg.least_past(limit.stop, inner_bounds.square_over(leg, @grid.spans(box), @splits(box))) > 0
 }
 
 fn Mapper.splits(self, box: PoseBox) -> Splits {

@@ -16,15 +16,15 @@ import ./mapper { Mapper, MarkedBox, Piece, map_keeps_volume, too_many_boxes, vo
 import ./method { BlockRule, Method }
 import ./tally { Tally }
 
-type Count = Int where it >= 1
+type Quota = Int where it >= 1
 
 // A round should be long beside one piece, so that threads seldom wait for the last of them, and
 // short enough that its results don't take much memory.
 pub data Pace {
-  boxes_per_piece: Count = 2048,
-  pieces_per_round: Count = 1024,
+  boxes_per_piece: Quota = 2048,
+  pieces_per_round: Quota = 1024,
   // A Survey takes on pieces until they could make this many boxes.
-  boxes_at_once: Count = 65_536,
+  boxes_at_once: Quota = 65_536,
   block_rule: BlockRule = BlockRule {},
 }
 
@@ -114,7 +114,7 @@ pub fn Survey.next<R: Owned>(edit self, digest: pure fn(Batch) -> R) -> List<R> 
   spec pending = @round[@done..]
   count = count_at_once(@mapper, @round[@done..], @pace)
   results = parallel.map(@round[@done..@done + count], piece => {
-    (marked, outcome) = walk(@mapper, piece, @pace)
+    (marked, outcome) = walk_some(@mapper, piece, @pace)
     (digest(marked), outcome, remembered(marked))
   })
 
@@ -217,8 +217,8 @@ fn count_some(mapper: Mapper, piece: Piece, pace: Pace) -> Outcome {
   claim if block.are_counted_right(mapper) { result.tally.counts(result.boxes) }
 
   progress = match Method.best(mapper, piece.box, pace.block_rule) {
-    :plain => mapper.plain_work_on(piece, pace.boxes_per_piece)
-    :walk => return walk(mapper, piece, pace).1
+    :plain => mapper.split_plainly(piece, pace.boxes_per_piece)
+    :walk => return walk_some(mapper, piece, pace).1
     :blocks => {
       stepped = mapper.step(piece)
       if stepped.marked.is_empty() and Block.of(mapper, piece.box) is some(found) {
@@ -243,13 +243,13 @@ fn count_some(mapper: Mapper, piece: Piece, pace: Pace) -> Outcome {
   }
 }
 
-fn walk(mapper: Mapper, piece: Piece, pace: Pace) -> (Batch, Outcome) {
+fn walk_some(mapper: Mapper, piece: Piece, pace: Pace) -> (Batch, Outcome) {
   proved require mapper.is_sound(piece)
   claim never panics except [too_many_boxes, "deep recursion"]
   claim result.1.is_of(mapper, piece) and result.1.boxes == result.0.listed()
   claim result.1.tally.counts(result.1.boxes)
 
-  (marked, unfinished) = mapper.work_on(piece, pace.boxes_per_piece)
+  (marked, unfinished) = mapper.walk(piece, pace.boxes_per_piece)
   proof tally.start_is_countable(mapper, piece, marked.listed(), unfinished)
   outcome = Outcome {
     tally: Tally.of_batch(marked),

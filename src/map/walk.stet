@@ -1,4 +1,4 @@
-// The quick way to split a piece, which marks the same boxes in the same order as `plain_work_on`.
+// The quick way to split a piece, which marks the same boxes in the same order as `split_plainly`.
 //
 // A box of positions is always split in the same way, whatever the angles are, and so is a box of
 // angles. So each is split and bounded just once, and the walk only has to choose which goes next.
@@ -21,7 +21,7 @@ type Walk {
 }
 
 // Maps the piece until `budget` boxes have been marked, and hands back the rest.
-pub fn Mapper.work_on(self, piece: Piece, budget: Int) -> (Batch, List<Piece>) {
+pub fn Mapper.walk(self, piece: Piece, budget: Int) -> (Batch, List<Piece>) {
   require budget > 0, @grid.has(piece.box)
   claim never panics except [too_many_boxes, "deep recursion"]
   claim result.0.is_complete() and result.0.is_countable()

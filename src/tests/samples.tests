@@ -38,7 +38,7 @@ pub fn grid_of(ranges: [(Axis, Int, Int, Int)]) -> Grid {
 
 // Returns all of a piece's boxes by plain splitting, which is proved to give the map's.
 pub fn plain_map_of(mapper: Mapper, piece: Piece) -> List<MarkedBox> {
-  mapper.plain_work_on(piece, Int.max_value()).marked
+  mapper.split_plainly(piece, Int.max_value()).marked
 }
 
 pub fn plain_map(mapper: Mapper) -> List<MarkedBox> { plain_map_of(mapper, mapper.whole()) }

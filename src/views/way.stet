@@ -204,8 +204,8 @@ fn Way.nearest_stop(self, limit: Limit, doubt: Doubt, reach: Int, grain: Int) ->
       (lower, upper) = box.halves(axis)
       is_close = patience == 0
       if not is_close { patience -= 1 }
-      below = @overshoot(lower, limit, doubt, is_close)
-      above = @overshoot(upper, limit, doubt, is_close)
+      below = @risk(lower, limit, doubt, is_close)
+      above = @risk(upper, limit, doubt, is_close)
       proof stops_are_foreseen(self, lower, limit, doubt, is_close)
       proof stops_are_foreseen(self, upper, limit, doubt, is_close)
 
@@ -239,7 +239,7 @@ fn Way.is_stopped_at(self, point: Point, limit: Limit, doubt: Doubt) -> Bool {
 }
 
 // The limit can stop the cabin in a box only if this is above 0.
-fn Way.overshoot(self, box: PoseBox, limit: Limit, doubt: Doubt, is_close: Bool) -> i128 {
+fn Way.risk(self, box: PoseBox, limit: Limit, doubt: Doubt, is_close: Bool) -> i128 {
   proved require @points.includes(box)
   claim never panics
 
@@ -250,7 +250,7 @@ fn Way.overshoot(self, box: PoseBox, limit: Limit, doubt: Doubt, is_close: Bool)
   }
 
   if usual <= 0 or not is_close { return usual }
-  min(i128(usual), close_bounds.overshoot(leg, limit.stop, spans, doubt is :stops))
+  min(i128(usual), close_bounds.farthest_past(leg, limit.stop, spans, doubt is :stops))
 }
 
 // Returns the part of a box that's within a distance of the start.

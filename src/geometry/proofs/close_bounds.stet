@@ -27,7 +27,7 @@ pub proof fn poses_are_covered(leg: Leg, stop: Stop, spans: Spans, or_in_doubt: 
 
   spec square = leg.square_over(pose)
   spec past = if or_in_doubt { leg.most_past(stop, square) } else { leg.least_past(stop, square) }
-  claim past <= overshoot(leg, stop, spans, or_in_doubt)
+  claim past <= farthest_past(leg, stop, spans, or_in_doubt)
 
   x = Interval.exactly(leg.cabin[0].units)
   y = Interval.exactly(leg.cabin[1].units)
@@ -89,7 +89,7 @@ pub proof fn poses_are_covered(leg: Leg, stop: Stop, spans: Spans, or_in_doubt: 
   spec rests = along_x.1 + along_y.1 + along_z.1
   spec sum = along_x.0.sum(own_yawed.0) + along_y.0.sum(own_yawed.1) + along_z.0.sum(own_pitched.0)
   prove sum <= before_yaw + unyawed.2
-  prove overshoot(leg, stop, spans, or_in_doubt)
+  prove farthest_past(leg, stop, spans, or_in_doubt)
     == ((before_yaw + unyawed.2) >> weight_bits) + rests + leg.most_past(stop, Interval.exactly(0))
 }
 

@@ -37,7 +37,7 @@ proof fn boxes_are_apart(mapper: Mapper, box: PoseBox, a: MarkedBox, b: MarkedBo
 proof fn named_limit_is_foreseen(mapper: Mapper, piece: Piece, marked: MarkedBox, limit: Limit) {
   require mapper.is_sound(piece), mapper.map_of(piece.box).has(marked)
   require marked.verdict == :impossible(limit)
-  claim has_leg(piece.open_legs, limit.leg) and mapper.overshoot(piece.box, limit) > 0
+  claim has_leg(piece.open_legs, limit.leg) and mapper.may_be_past(piece.box, limit)
 
   box_is_a_part(mapper, piece.box, marked)
   fit_is_inherited(mapper, piece.box, marked.box, limit.leg)

@@ -5,7 +5,7 @@ proof fn stops_are_foreseen(way: Way, box: PoseBox, limit: Limit, doubt: Doubt, 
   require way.points.includes(box)
   claim every point: Point {
     if box.times_covered(point) == 1 and way.stops(point, limit, doubt) {
-      way.overshoot(box, limit, doubt, is_close) > 0
+      way.risk(box, limit, doubt, is_close) > 0
     }
   } by {
     stop_is_foreseen(way, box, point, limit, doubt, is_close)
@@ -21,7 +21,7 @@ proof fn stop_is_foreseen(
   is_close: Bool,
 ) {
   require way.points.includes(box), box.has(point), way.stops(point, limit, doubt)
-  claim way.overshoot(box, limit, doubt, is_close) > 0
+  claim way.risk(box, limit, doubt, is_close) > 0
 
   (leg, spans, own) = (way.platform.legs[limit.leg], way.spans(box), way.spans(PoseBox.only(point)))
   prove every axis in 0..axis_count { spans[axis].includes(own[axis]) } by {

@@ -34,7 +34,7 @@ test "an estimate is trusted only if all the levels that it allows have the same
     for steps in -20..=20 {
       estimate = nudged(F32(level) - 0.5 + 2.0 * tolerance + 1e-7, steps)
       is_clear = F64(estimate) + 0.5 - 2.0 * F64(tolerance) >= F64(rounded(estimate))
-      expect is_clear or excess(estimate) <= doubtful_excess(tolerance)
+      expect is_clear or excess(estimate) <= unsure_excess(tolerance)
     }
   }
 }

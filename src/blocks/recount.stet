@@ -11,10 +11,10 @@ const rounder: F32 = 12_582_912.0
 
 pub inline fn rounded(estimate: F32) -> F32 { (estimate + rounder) - rounder }
 
-// An estimate is doubtful if this is at most `doubtful_excess`.
+// An estimate is unsure if this is at most `unsure_excess`.
 pub inline fn excess(estimate: F32) -> F32 { estimate - rounded(estimate) }
 
-pub inline fn doubtful_excess(tolerance: F32) -> F32 { 2.0 * tolerance - 0.5 }
+pub inline fn unsure_excess(tolerance: F32) -> F32 { 2.0 * tolerance - 0.5 }
 
 // A window is empty if its bottom is above the stack or its top is below it, by however much.
 pub inline fn window_of(bottom: F32, top: F32) -> Window {
@@ -26,8 +26,8 @@ pub inline fn window_of(bottom: F32, top: F32) -> Window {
 
 inline fn low_bits(sum: F32) -> u8 { u8.wrap(sum.bits()) & column.max_height }
 
-// A column that was counted by estimates that can't both be trusted.
-pub data Doubt {
+// A column to count again, as its two estimates can't both be trusted.
+pub data Recount {
   test: Test,
   x_strip: u32,
   y_strip: u32,
@@ -38,17 +38,17 @@ pub data Doubt {
   tile_top: F32,
   bottom: F32,
   top: F32,
-  doubtful: F32,
+  unsure: F32,
 }
 
 const top_limits: LimitSet = (1 << leg_count) - 1
 const bottom_limits: LimitSet = top_limits << leg_count
 
 // Returns how much the estimates left out of the count.
-pub inline fn Doubt.correction(self, sheet: Sheet, platform: Platform, bundle: Bundle) -> Int {
+pub inline fn Recount.correction(self, sheet: Sheet, platform: Platform, bundle: Bundle) -> Int {
   (xs, i) = (sheet.x_strips[@x_strip], @column / tile_side)
   (ys, j) = (sheet.y_strips[@y_strip], @column % tile_side)
-  (redoes_bottom, redoes_top) = (excess(@bottom) <= @doubtful, excess(@top) <= @doubtful)
+  (redoes_bottom, redoes_top) = (excess(@bottom) <= @unsure, excess(@top) <= @unsure)
   start = window_of(
     if redoes_bottom { @tile_bottom } else { @bottom },
     if redoes_top { @tile_top } else { @top },
