@@ -5,7 +5,7 @@
 part proofs/block
 
 import parallel
-import ../geometry/grid { Axis, PoseBox }
+import ../geometry/grid { Axis, PoseBox, Sides }
 import ../geometry/platform { Attitude, Leg, leg_count }
 import ../map/mapper { Mapper, verdict_is_inherited }
 import ../map/tally { Count, Figure, Tally }
@@ -13,7 +13,7 @@ import ./bundle { Bundle, TurnTable }
 import ./column { Test, limit_count }
 import ./gauge { Gauge, lanes }
 import ./hull { Hull }
-import ./layer { Angles, Layer }
+import ./layer { Layer }
 import ./sheet { Passes, Sheet }
 import ./sweep { Sweep }
 import ./tile { Tiles, tile_side }
@@ -50,7 +50,7 @@ pub fn Block.of(mapper: Mapper, box: PoseBox) -> Block? {
 const angles_per_job = 512
 
 // A job counts a sheet's boxes within some angles, or else only those with just these angles.
-data Job { sheet: Int, angles: Angles, has_parts: Bool }
+data Job { sheet: Int, angles: Sides, has_parts: Bool }
 
 pub fn Block.tally(self, job_size: Int = angles_per_job) -> Tally {
   claim result.shares_out(@box.volume())
@@ -63,9 +63,7 @@ pub fn Block.tally(self, job_size: Int = angles_per_job) -> Tally {
     }
   }
 
-  for i, sheet in sheets {
-    add_jobs(edit jobs, i, sheet.layer, layer.angles_of(@box), job_size)
-  }
+  for i, sheet in sheets { add_jobs(edit jobs, i, sheet.layer, @box.angles(), job_size) }
 
   var splittable = Passes {}, smallest = Passes {}, poses = Passes {}
   for i, passes in parallel.map(jobs, job => @count(sheets[job.sheet], job)) {
@@ -123,7 +121,7 @@ pub spec fn are_counted_right(mapper: Mapper) -> Bool {
   }
 }
 
-fn add_jobs(edit jobs: List<Job>, sheet: Int, counted: Layer, angles: Angles, job_size: Int) {
+fn add_jobs(edit jobs: List<Job>, sheet: Int, counted: Layer, angles: Sides, job_size: Int) {
   count = counted.count(angles)
   if count == 0 { return }
   if count <= job_size { return jobs.push(Job { sheet, angles, has_parts: true }) }
@@ -142,7 +140,7 @@ fn Block.count(self, sheet: Sheet, job: Job) -> Passes {
   @count_within(sheet, job.angles, sheet.tiles, Int.max_value(), edit scratch)
 }
 
-data Scratch { boxes: List<Angles> = [], bundle: Bundle = Bundle(), sweep: Sweep = Sweep() }
+data Scratch { boxes: List<Sides> = [], bundle: Bundle = Bundle(), sweep: Sweep = Sweep() }
 
 // The tiles are narrowed again once the angles have been cut down by this much.
 const narrowing_ratio = 4
@@ -152,7 +150,7 @@ const narrowing_ratio = 4
 fn Block.count_within(
   self,
   sheet: Sheet,
-  angles: Angles,
+  angles: Sides,
   tiles: Tiles,
   narrowed_for: Int,
   edit scratch: Scratch,
@@ -181,7 +179,7 @@ fn Block.count_within(
 }
 
 // Bounds the offsets of the legs whose bits are set.
-fn Block.hulls(self, sheet: Sheet, angles: Angles, legs: u32) -> [Hull; limit_count] {
+fn Block.hulls(self, sheet: Sheet, angles: Sides, legs: u32) -> [Hull; limit_count] {
   attitude = Attitude {
     roll: @turns[0].get(angles[0]),
     pitch: @turns[1].get(angles[1]),
@@ -201,7 +199,7 @@ fn Block.hulls(self, sheet: Sheet, angles: Angles, legs: u32) -> [Hull; limit_co
 fn Block.count_alone(
   self,
   sheet: Sheet,
-  angles: Angles,
+  angles: Sides,
   tiles: Tiles,
   edit scratch: Scratch,
 ) -> Passes {

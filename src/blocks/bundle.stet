@@ -1,5 +1,5 @@
 // Bounds the legs' offsets for up to 16 boxes of angles at once, with one box in each lane.
-import ../geometry/grid { Range, Side }
+import ../geometry/grid { Range, Side, Sides }
 import ../geometry/interval { Interval, one }
 import ../geometry/leg_lanes
 import ../geometry/platform { Attitude, Leg, VectorBounds, leg_count }
@@ -7,7 +7,6 @@ import ../geometry/trig { PackedTurn, Ratio, Turn }
 import ./column { Bound, Stack, Unit, limit_count }
 import ./gauge { Gauge, Row, greater, lanes }
 import ./hull { Ends, Hull }
-import ./layer { Angles }
 
 // The turn for every side that splitting makes along one axis.
 pub type TurnTable { first: Int, turns: List<PackedTurn> }
@@ -56,7 +55,7 @@ pub type Bundle {
 
 pub fn Bundle.new() -> Bundle { Bundle {} }
 
-pub fn Bundle.set_angles(edit self, boxes: [Angles], tables: [TurnTable; 3], unit: Unit) {
+pub fn Bundle.set_angles(edit self, boxes: [Sides], tables: [TurnTable; 3], unit: Unit) {
   require 1 <= boxes.size <= lanes
 
   for lane in 0..lanes {

@@ -15,9 +15,9 @@ test "each lane has the offsets of its own angles, which lie between the bundle'
   ]
 
   stack = Stack(mapped.range(:z), whole.side(:z), [whole.side(:z)], :boxes)
-  var listed = List<Angles>(), bundle = Bundle()
+  var listed = List<Sides>(), bundle = Bundle()
   for each_layer in layer.layers_of(Mapper(platform, mapped), whole) {
-    each_layer.list(layer.angles_of(whole), edit listed)
+    each_layer.list(whole.angles(), edit listed)
   }
 
   for boxes in listed.chunks(lanes - 1) {

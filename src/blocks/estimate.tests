@@ -1,5 +1,6 @@
 // The margins are proved for one Cut. These tests check that each lane of the vectors is one.
 import random
+import ../geometry/grid { Sides }
 import ../geometry/interval { Interval }
 import ../geometry/platform { Platform, VectorBounds }
 import ../map/mapper { Mapper }
@@ -7,7 +8,7 @@ import ../tests/generators
 import ./bundle { TurnTable }
 import ./column { Test, all_limits }
 import ./hull
-import ./layer { Angles }
+import ./layer
 import ./rise { Cut }
 
 // A patch that has been narrowed and estimated, as a Sweep does it.
@@ -110,8 +111,8 @@ test "each lane's estimate is that of a cut whose margins are proved" (
     layers[max(rng.below(layers.size), rng.below(2) * (layers.size - 1))],
     :boxes,
   )
-  var listed = List<Angles>(), bundle = Bundle()
-  sheet.layer.list(layer.angles_of(box), edit listed)
+  var listed = List<Sides>(), bundle = Bundle()
+  sheet.layer.list(box.angles(), edit listed)
   bundle.set_angles(
     listed[rng.below(listed.size)..].first_items(lanes),
     [

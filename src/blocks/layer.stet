@@ -3,11 +3,8 @@
 // Which side of a box is split depends only on the sizes of its sides. So splitting can be seen as
 // a series of stages, each of which halves every side of one size along one axis. The boxes at any
 // stage form a lattice, with every choice of a side along each axis.
-import ../geometry/grid { Axis, PoseBox, Side, axis_count }
+import ../geometry/grid { Axis, PoseBox, Side, Sides, axis_count }
 import ../map/mapper { Mapper }
-
-// A box's sides along roll, pitch and yaw.
-pub type Angles = [Side; 3]
 
 // A stage is known by the largest side that's left along each axis.
 type Stage = [Int; axis_count]
@@ -15,13 +12,13 @@ type Stage = [Int; axis_count]
 // A layer has either boxes that are split unless they're settled, or ones too small to split.
 pub type Role = splittable | smallest
 
-// A layer has a box for each choice of an x, a y, a z and one of its Angles.
+// A layer has a box for each choice of an x, a y, a z and one of its boxes of angles.
 pub type Layer {
   pub readonly role: Role,
   pub readonly xs: List<Side>,
   pub readonly ys: List<Side>,
   pub readonly zs: List<Side>,
-  // Its Angles are those left at `stage`, or else those split between `since` and `stage`.
+  // Its angles are those left at `stage`, or else those split between `since` and `stage`.
   stage: Stage,
   since: Stage?,
   step_lengths: [Int; axis_count],
@@ -91,22 +88,20 @@ fn add_parts(edit parts: List<Side>, side: Side, largest: Int) {
   add_parts(edit parts, upper, largest)
 }
 
-pub fn angles_of(box: PoseBox) -> Angles { [box.side(:roll), box.side(:pitch), box.side(:yaw)] }
-
-// Says whether some Angles that splitting makes are among the layer's own.
-pub inline fn Layer.has(self, angles: Angles) -> Bool {
+// Says whether some angles that splitting makes are among the layer's own.
+pub inline fn Layer.has(self, angles: Sides) -> Bool {
   match @since {
     none => is_left_at(@stage, angles)
     some(since) => is_left_at(since, angles) and not is_left_at(@stage, angles)
   }
 }
 
-inline fn is_left_at(stage: Stage, angles: Angles) -> Bool {
+inline fn is_left_at(stage: Stage, angles: Sides) -> Bool {
   angles[0].size() <= stage[3] and angles[1].size() <= stage[4] and angles[2].size() <= stage[5]
 }
 
-// Splits some Angles as the mapper would, unless the layer has none that are smaller.
-pub inline fn Layer.halves(self, angles: Angles) -> (Angles, Angles)? {
+// Splits some angles as the mapper would, unless the layer has none that are smaller.
+pub inline fn Layer.halves(self, angles: Sides) -> (Sides, Sides)? {
   var chosen = 0, longest = -1
   for i in 0..3 {
     size = angles[i].size()
@@ -120,23 +115,23 @@ pub inline fn Layer.halves(self, angles: Angles) -> (Angles, Angles)? {
   (lower, upper)
 }
 
-// Adds all of the layer's Angles that are within these.
-pub fn Layer.list(self, angles: Angles, edit found: List<Angles>) {
+// Adds all of the layer's boxes of angles that are within these.
+pub fn Layer.list(self, angles: Sides, edit found: List<Sides>) {
   if @has(angles) { found.push(angles) }
   (lower, upper) = @halves(angles) else return
   @list(lower, edit found)
   @list(upper, edit found)
 }
 
-// Returns how many Angles `list` would add.
-pub fn Layer.count(self, angles: Angles) -> Int {
+// Returns how many boxes of angles `list` would add.
+pub fn Layer.count(self, angles: Sides) -> Int {
   left = count_left_at(@stage, angles)
 
   // Each split adds one to the number that are left.
   if @since is some(since) { left - count_left_at(since, angles) } else { left }
 }
 
-fn count_left_at(stage: Stage, angles: Angles) -> Int {
+fn count_left_at(stage: Stage, angles: Sides) -> Int {
   var count = 1
   for i, side in angles { count *= part_count(side.size(), stage[3 + i]) }
   count

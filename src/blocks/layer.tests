@@ -15,9 +15,9 @@ fn expect_each_box_once(mapper: Mapper) {
   var expected = List<(PoseBox, Role)>(), found = List<(PoseBox, Role)>()
   add_splits(mapper, whole, edit expected)
   for layer in layers_of(mapper, whole) {
-    var listed = List<Angles>()
-    layer.list(angles_of(whole), edit listed)
-    expect listed.size == layer.count(angles_of(whole))
+    var listed = List<Sides>()
+    layer.list(whole.angles(), edit listed)
+    expect listed.size == layer.count(whole.angles())
     for angles in listed {
       for x in layer.xs {
         for y in layer.ys {

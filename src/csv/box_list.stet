@@ -1,6 +1,6 @@
 // Writes boxes as CSV. No cell ever needs quotes.
-import ../geometry/grid { Axis, Grid, Index, Range, axis_count }
-import ../map/batch { Batch, Mark, Sides }
+import ../geometry/grid { Axis, Grid, Index, Range, Sides, axis_count }
+import ../map/batch { Batch, Mark }
 
 pub fn header() -> Text {
   Axis.all.map(axis => "{axis.name}_from,{axis.name}_to,").join("") + "verdict,leg,limit\n"

@@ -232,7 +232,16 @@ pub inline fn Side.halves(self) -> (Side, Side) {
 
 pub data PoseBox { sides: [Side; axis_count] }
 
+// A box's sides along x, y and z, or along roll, pitch and yaw.
+pub type Sides = [Side; 3]
+
+pub inline fn PoseBox.of(position: Sides, angles: Sides) -> PoseBox {
+  PoseBox { sides: [position[0], position[1], position[2], angles[0], angles[1], angles[2]] }
+}
+
 pub inline fn PoseBox.side(self, axis: Axis) -> Side { @sides[Int(axis)] }
+pub inline fn PoseBox.position(self) -> Sides { [@sides[0], @sides[1], @sides[2]] }
+pub inline fn PoseBox.angles(self) -> Sides { [@sides[3], @sides[4], @sides[5]] }
 
 pub fn PoseBox.only(point: Point) -> PoseBox {
   claim every axis in 0..axis_count { result.sides[axis] == Side.only(point[axis]) }
@@ -297,10 +306,10 @@ pub spec fn PoseBox.is_countable(self) -> Bool { @includes(self) and 1 <= @volum
 pub inline fn PoseBox.pose_count(self) -> Int {
   claim result == @volume()
 
-  poses_in([@sides[0], @sides[1], @sides[2]]) * poses_in([@sides[3], @sides[4], @sides[5]])
+  poses_in(@position()) * poses_in(@angles())
 }
 
-pub inline fn poses_in(sides: [Side; 3]) -> Int {
+pub inline fn poses_in(sides: Sides) -> Int {
   claim result == volume_of(sides[0], sides[1], sides[2])
 
   sides[0].size() * sides[1].size() * sides[2].size()

@@ -1,11 +1,8 @@
 // Marked boxes, each as a choice of a box of positions and a box of angles. Far fewer of those are
 // needed than there are marks, so work that's done for each of them is shared.
-import ../geometry/grid { PoseBox, Side }
+import ../geometry/grid { PoseBox, Side, Sides }
 import ../geometry/platform { Limit, Stop, leg_count }
 import ./mapper { MarkedBox, Verdict }
-
-// The sides along x, y and z, or along roll, pitch and yaw.
-pub type Sides = [Side; 3]
 
 // A verdict's place in `verdicts`. It's quicker to look one up than to branch on it.
 pub type VerdictCode = u8 where it < verdict_count
@@ -24,14 +21,10 @@ pub data Mark { position: u32, angles: u32, verdict: VerdictCode }
 
 pub data Batch { positions: List<Sides> = [], angles: List<Sides> = [], marks: List<Mark> = [] }
 
-pub inline fn box_of(position: Sides, angles: Sides) -> PoseBox {
-  PoseBox { sides: [position[0], position[1], position[2], angles[0], angles[1], angles[2]] }
-}
-
 pub fn Batch.box(self, position: Int, angles: Int) -> PoseBox {
   require 0 <= position < @positions.size, 0 <= angles < @angles.size
 
-  box_of(@positions[position], @angles[angles])
+  PoseBox.of(@positions[position], @angles[angles])
 }
 
 pub spec fn Batch.is_complete(self) -> Bool {
@@ -53,7 +46,10 @@ pub spec fn Batch.listed(self) -> [MarkedBox] {
 pub spec fn meaning(positions: [Sides], angles: [Sides], mark: Mark) -> MarkedBox {
   nowhere = [Side { first: 0, last: 0 }; 3]
   MarkedBox {
-    box: box_of(positions.get(mark.position) else nowhere, angles.get(mark.angles) else nowhere),
+    box: PoseBox.of(
+      positions.get(mark.position) else nowhere,
+      angles.get(mark.angles) else nowhere,
+    ),
     verdict: verdicts[mark.verdict],
   }
 }

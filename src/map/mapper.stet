@@ -4,8 +4,7 @@
 // whatever thread, its pieces are worked on.
 part definition, regions, true_verdicts, walk, proofs/definition, proofs/regions, proofs/walk
 
-import ../blocks/layer
-import ../geometry/grid { Axis, Grid, Point, PoseBox, Side, axis_count }
+import ../geometry/grid { Axis, Grid, Point, PoseBox, Side, Sides, axis_count }
 import ../geometry/inner_bounds { Splits }
 import ../geometry/interval { Interval }
 import ../geometry/leg_lanes { Fits, LegLanes, Offsets, Span }
@@ -13,7 +12,7 @@ import ../geometry/platform {
   Attitude, ExactPose, Fit, Limit, Platform, Stop, VectorBounds, leg_count,
 }
 import ../geometry/trig { PackedTurn, Turn }
-import ./batch { Batch, Mark, Sides, VerdictCode }
+import ./batch { Batch, Mark, VerdictCode }
 
 pub type Verdict = reachable | impossible(Limit) | uncertain
 

@@ -157,8 +157,8 @@ simd fn Walk.start(edit self, mapper: Mapper, piece: Piece) {
   claim @is_good(mapper)
   claim if mapper.is_sound(piece) { mapper.carries_on(piece, @batch.listed(), @unfinished) }
 
-  (sides, angles) = (piece.box.sides, layer.angles_of(piece.box))
-  @add_position(mapper, [sides[0], sides[1], sides[2]])
+  angles = piece.box.angles()
+  @add_position(mapper, piece.box.position())
   @add_angles(mapper, angles, [
     mapper.turn(0, angles),
     mapper.turn(1, angles),

@@ -24,7 +24,7 @@ pub proof fn factors_are_countable(box: PoseBox) {
   claim is_countable([box.sides[3], box.sides[4], box.sides[5]])
 }
 
-pub spec fn is_countable(sides: [Side; 3]) -> Bool {
+pub spec fn is_countable(sides: Sides) -> Bool {
   1 <= volume_of(sides[0], sides[1], sides[2]) <= max_poses
 }
 

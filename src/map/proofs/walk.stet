@@ -136,14 +136,14 @@ proof fn lanes_are_the_boxes(
 ) {
   require mapper.has_sides(position, 0), mapper.are_spans(spans, position)
   require mapper.has_sides(angles, 3), mapper.are_offsets(offsets, turns, angles)
-  claim mapper.grid.has(batch.box_of(position, angles))
+  claim mapper.grid.has(PoseBox.of(position, angles))
   claim every leg in 0..leg_count {
     leg_lanes.can_fit(offsets.of(leg), leg_lanes.position_of(spans))
-      and mapper.fit(batch.box_of(position, angles), leg)
+      and mapper.fit(PoseBox.of(position, angles), leg)
         == mapper.platform.legs[leg].fit(offsets.of(leg), leg_lanes.position_of(spans))
   }
 
-  box = batch.box_of(position, angles)
+  box = PoseBox.of(position, angles)
   attitude = mapper.attitude(box)
   prove leg_lanes.attitude_of(turns) == attitude
   prove leg_lanes.position_of(spans) == mapper.position(box)
@@ -194,20 +194,20 @@ proof fn judgment_is_right(mapper: Mapper, piece: Piece, fits: Fits) {
 proof fn priorities_pick_the_widest(mapper: Mapper, position: Sides, angles: Sides) {
   require mapper.has_sides(position, 0), mapper.has_sides(angles, 3)
   claim {
-    box = batch.box_of(position, angles)
+    box = PoseBox.of(position, angles)
     (by_position, by_angles) = (mapper.top_priority(position, 0), mapper.top_priority(angles, 3))
     if by_position > by_angles {
       by_position >= 0
         and mapper.splits_into(
           box,
-          batch.box_of(half_of(position, by_position, false), angles),
-          batch.box_of(half_of(position, by_position, true), angles),
+          PoseBox.of(half_of(position, by_position, false), angles),
+          PoseBox.of(half_of(position, by_position, true), angles),
         )
     } else if by_angles >= 0 {
       mapper.splits_into(
         box,
-        batch.box_of(position, half_of(angles, by_angles, false)),
-        batch.box_of(position, half_of(angles, by_angles, true)),
+        PoseBox.of(position, half_of(angles, by_angles, false)),
+        PoseBox.of(position, half_of(angles, by_angles, true)),
       )
     } else {
       mapper.settled_verdict(box) is not none
@@ -215,7 +215,7 @@ proof fn priorities_pick_the_widest(mapper: Mapper, position: Sides, angles: Sid
     }
   }
 
-  box = batch.box_of(position, angles)
+  box = PoseBox.of(position, angles)
   top = max(mapper.top_priority(position, 0), mapper.top_priority(angles, 3))
   prove mapper.grid.has(box)
   prove every axis in 0..axis_count { mapper.priority(box.sides[axis], axis) <= top }
@@ -241,10 +241,10 @@ proof fn batch_is_countable(mapper: Mapper, walk: Walk) {
 
   first = [Side { first: 0, last: 0 }; 3]
   prove every sides in walk.batch.positions { grid.is_countable(sides) } by {
-    grid.boxes_are_countable(mapper.grid, batch.box_of(sides, first))
+    grid.boxes_are_countable(mapper.grid, PoseBox.of(sides, first))
   }
 
   prove every sides in walk.batch.angles { grid.is_countable(sides) } by {
-    grid.boxes_are_countable(mapper.grid, batch.box_of(first, sides))
+    grid.boxes_are_countable(mapper.grid, PoseBox.of(first, sides))
   }
 }
