@@ -10,6 +10,7 @@ import ./csv/saving
 import ./geometry/grid { Grid, Range }
 import ./geometry/platform { Platform }
 import ./input/holds { OffGrid }
+import ./input/platform_file
 import ./input/slice_request { SliceRequest }
 import ./input/travel_request { TravelRequest }
 import ./map/mapper { Mapper }
@@ -79,7 +80,7 @@ fn off_grid(option: Str, fault: OffGrid, grid: Grid) -> Failure {
 
 fn read_platform(options: Options) -> Platform {
   source = io.read(options.platform.path()) catch e { fail Failure.bad_input("{e}") }
-  Platform.parse(source) catch e { fail Failure.bad_input("{options.platform.text()}: {e}") }
+  platform_file.parse(source) catch e { fail Failure.bad_input("{options.platform.text()}: {e}") }
 }
 
 fn map_grid(mapper: Mapper, options: Options) -> Tally {

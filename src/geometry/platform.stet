@@ -1,9 +1,9 @@
-// The platform's legs, and bounds on their lengths over a box of poses.
+// The platform's legs and their limits. leg_bounds.stet bounds their lengths over a box of poses.
 //
 // A pose turns the cabin about its own origin, first by roll around x, then by pitch around y and
 // then by yaw around z, and then moves it to its position. A leg reaches from its mount on the base
 // to wherever that leaves its mount on the cabin.
-part exact_legs, proofs/platform
+part exact_legs, leg_bounds, proofs/leg_bounds
 
 import json { Json }
 import ./fraction { Fraction }
@@ -25,23 +25,6 @@ pub data Leg is Json {
 } where shortest <= longest, "shortest is more than longest"
 
 pub data Platform is Json { legs: [Leg; leg_count] }
-
-pub fn Platform.parse(source: [u8]) -> Platform {
-  json.decode_strict<Platform>(source) catch e {
-    if not is_too_fine(e, source) { fail e }
-    fail json.Error { ..e, reason: "must have at most 3 digits after the point" }
-  }
-}
-
-const number_chars = ascii_set("+-.0123456789Ee")
-
-// If a number has an exponent, std/json calls it out of range for too many digits, as in 1e-4.
-fn is_too_fine(fault: json.Error, source: [u8]) -> Bool {
-  start = fault.offset else return false
-  "{fault.reason}" == "is out of range"
-    and source[start..source.skip(start, number_chars)].to_float() is some(millimeters)
-    and 1000.0 * millimeters.abs() <= F64(grid.max_length)
-}
 
 // A leg's position in the platform's list. Users count legs from 1.
 pub type LegIndex = u8 where it < leg_count
@@ -68,149 +51,3 @@ pub fn Limit.of_rank(rank: Int) -> Limit {
 
 // As in 3+, for leg 3 too long.
 pub fn Limit.label(self) -> Text { "{@leg + 1}{if @stop is :too_long { "+" } else { "-" }}" }
-
-// Bounds on each coordinate of a vector, in thousandths of a millimeter.
-pub data VectorBounds { x: Interval, y: Interval, z: Interval }
-
-pub data Attitude { roll: Turn, pitch: Turn, yaw: Turn }
-
-pub spec fn VectorBounds.includes(self, part: VectorBounds) -> Bool {
-  @x.includes(part.x) and @y.includes(part.y) and @z.includes(part.z)
-}
-
-pub spec fn Attitude.includes(self, part: Attitude) -> Bool {
-  @roll.includes(part.roll) and @pitch.includes(part.pitch) and @yaw.includes(part.yaw)
-}
-
-// Bounds add up where a turn mixes two coordinates, so an offset's can reach this far from 0.
-pub const max_offset = 6 * grid.max_length
-
-pub spec fn VectorBounds.is_within(self, reach: Int) -> Bool {
-  @x.is_within(reach) and @y.is_within(reach) and @z.is_within(reach)
-}
-
-pub spec fn Attitude.is_in_range(self) -> Bool {
-  @roll.is_in_range() and @pitch.is_in_range() and @yaw.is_in_range()
-}
-
-// How a leg's length compares with its limits. All but `undecided` hold throughout a box.
-pub type Fit = within | too_short | too_long | undecided
-
-// Bounds the vector along the leg while the cabin is at position zero. This is most of the work,
-// and boxes that differ only in their positions can share it.
-pub inline fn Leg.offset(self, attitude: Attitude) -> VectorBounds {
-  proved require attitude.is_in_range()
-  claim never panics
-  claim result.is_within(max_offset)
-  claim every exact: ExactAttitude {
-    if attitude.has(exact) { result.has(@exact_offset(exact)) }
-  }
-
-  (x, y, z) = (exactly(@cabin[0]), exactly(@cabin[1]), exactly(@cabin[2]))
-  (rolled_y, rolled_z) = rotated(y, z, attitude.roll)
-  (pitched_z, pitched_x) = rotated(rolled_z, x, attitude.pitch)
-  (yawed_x, yawed_y) = rotated(pitched_x, rolled_y, attitude.yaw)
-  VectorBounds {
-    x: yawed_x.minus(exactly(@base[0])),
-    y: yawed_y.minus(exactly(@base[1])),
-    z: pitched_z.minus(exactly(@base[2])),
-  }
-}
-
-// Compares squares, so that no root has to be rounded.
-pub inline fn Leg.fit(self, offset: VectorBounds, position: VectorBounds) -> Fit {
-  proved require offset.is_within(max_offset), position.is_within(grid.max_length)
-  claim never panics
-  claim every pose: ExactPose {
-    if offset.has(@exact_offset(pose.attitude)) and position.has(pose.position) {
-      @has_fit(pose, result)
-    }
-  }
-
-  square = squared_length(offset, position)
-  least = @shortest.units * @shortest.units
-  most = @longest.units * @longest.units
-  if square.high < least { return :too_short }
-  if square.low > most { return :too_long }
-  if least <= square.low and square.high <= most { :within } else { :undecided }
-}
-
-// Bounds the square of the leg's length, over poses that needn't be on any grid.
-pub fn Leg.square_over(self, spans: Spans) -> Interval {
-  require grid.are_in_reach(spans)
-  claim never panics
-  claim result.is_within(3 * one * one)
-
-  squared_length(@offset(attitude_over(spans)), position_over(spans))
-}
-
-inline fn position_over(spans: Spans) -> VectorBounds {
-  VectorBounds { x: spans[0], y: spans[1], z: spans[2] }
-}
-
-inline fn attitude_over(spans: Spans) -> Attitude {
-  Attitude { roll: Turn.over(spans[3]), pitch: Turn.over(spans[4]), yaw: Turn.over(spans[5]) }
-}
-
-// The most that a squared length can be past a limit's square. The limit is kept unless it's
-// above 0.
-pub inline fn Leg.most_past(self, stop: Stop, square: Interval) -> Int {
-  match stop {
-    :too_short => @shortest.units * @shortest.units - square.low
-    :too_long => square.high - @longest.units * @longest.units
-  }
-}
-
-// The least that it can be. The limit is certainly passed if this is above 0.
-pub inline fn Leg.least_past(self, stop: Stop, square: Interval) -> Int {
-  match stop {
-    :too_short => @shortest.units * @shortest.units - square.high
-    :too_long => square.low - @longest.units * @longest.units
-  }
-}
-
-// Returns about how far the cabin's mount can move as each axis changes by `trig.radian`. For a
-// turn, that's the mount's distance from the line that it turns around, which may be 0.
-pub fn Leg.levers(self, spans: Spans) -> [Int; axis_count] {
-  attitude = attitude_over(spans)
-  (x, y, z) = (exactly(@cabin[0]), exactly(@cabin[1]), exactly(@cabin[2]))
-  (rolled_y, rolled_z) = rotated(y, z, attitude.roll)
-  (_, pitched_x) = rotated(rolled_z, x, attitude.pitch)
-  slide = trig.radian
-  [slide, slide, slide, radius(y, z), radius(rolled_z, x), radius(pitched_x, rolled_y)]
-}
-
-fn radius(u: Interval, v: Interval) -> Int { u.squared().plus(v.squared()).high.isqrt() }
-
-pub inline fn squared_length(offset: VectorBounds, position: VectorBounds) -> Interval {
-  proved require offset.is_within(max_offset), position.is_within(grid.max_length)
-  claim never panics
-  claim every a: ExactVector, b: ExactVector {
-    if offset.has(a) and position.has(b) { result.has(exact_squared_length(a, b)) }
-  }
-
-  x = offset.x.plus(position.x).squared()
-  y = offset.y.plus(position.y).squared()
-  z = offset.z.plus(position.z).squared()
-  x.plus(y).plus(z)
-}
-
-// Turns a point in a plane, from the u axis toward the v axis.
-pub inline fn rotated(u: Interval, v: Interval, turn: Turn) -> (Interval, Interval) {
-  proved require u.is_within(max_offset), v.is_within(max_offset), turn.is_in_range()
-  claim never panics
-  claim result.0.is_within(u.reach() + v.reach()) and result.1.is_within(u.reach() + v.reach())
-  claim every a: Fraction, b: Fraction, exact: ExactTurn {
-    if u.has(a) and v.has(b) and turn.has(exact) {
-      result.0.has(a.times(exact.cosine).minus(b.times(exact.sine)).over(one))
-        and result.1.has(a.times(exact.sine).plus(b.times(exact.cosine)).over(one))
-    }
-  }
-
-  (
-    u.times(turn.cosine).minus(v.times(turn.sine)).unscaled(),
-    u.times(turn.sine).plus(v.times(turn.cosine)).unscaled(),
-  )
-}
-
-inline fn exactly(coordinate: Coordinate) -> Interval { Interval.exactly(coordinate.units) }

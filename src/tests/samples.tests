@@ -1,11 +1,12 @@
 // The fixed platforms that tests share, and short ways to write a grid and to map it.
 import ../geometry/grid { Axis, Grid, Range }
 import ../geometry/platform { Leg, Platform }
+import ../input/platform_file
 import ../map/mapper { Mapper, MarkedBox, Piece }
 
 pub const trainer_json: [u8] = embed "../../examples/trainer.json"
 
-pub fn trainer() -> Platform { Platform.parse(trainer_json) }
+pub fn trainer() -> Platform { platform_file.parse(trainer_json) }
 
 // This leg is exactly 5 mm long at any yaw, but only the right angles have no rounding.
 pub const taut = Leg { base: [0, 0, -4], cabin: [3, 0, 0], shortest: 0, longest: 5 }
