@@ -6,14 +6,15 @@ part proofs/block
 
 import parallel
 import ../geometry/grid { Axis, PoseBox, Sides }
-import ../geometry/platform { Attitude, Leg, leg_count }
+import ../geometry/platform { Attitude, Leg, limit_count }
 import ../map/mapper { Mapper, verdict_is_inherited }
 import ../map/tally { Count, Figure, Tally }
 import ./bundle { Bundle, TurnTable }
-import ./column { Test, limit_count }
+import ./column { Test }
 import ./gauge { Gauge, lanes }
 import ./hull { Hull }
 import ./layer { Layer }
+import ./limit_set { End }
 import ./sheet { Passes, Sheet }
 import ./sweep { Sweep }
 import ./tile { Tiles, tile_side }
@@ -190,7 +191,7 @@ fn Block.hulls(self, sheet: Sheet, angles: Sides, legs: u32) -> [Hull; limit_cou
   for i, leg in @mapper.platform.legs {
     if (legs >> i) & 1 == 0 { continue }
     hull = Hull.around(leg.offset(attitude), sheet.stack.lowest)
-    (hulls[i], hulls[leg_count + i]) = (hull, hull)
+    (hulls[End.top.slot(i)], hulls[End.bottom.slot(i)]) = (hull, hull)
   }
 
   hulls

@@ -2,11 +2,12 @@
 import ../geometry/grid { Range, Side, Sides }
 import ../geometry/interval { Interval, one }
 import ../geometry/leg_lanes
-import ../geometry/platform { Attitude, Leg, VectorBounds, leg_count }
+import ../geometry/platform { Attitude, Leg, VectorBounds, leg_count, limit_count }
 import ../geometry/trig { PackedTurn, Ratio, Turn }
-import ./column { Bound, Stack, Unit, limit_count }
+import ./column { Bound, Stack, Unit }
 import ./gauge { Gauge, Row, greater, lanes }
 import ./hull { Ends, Hull }
+import ./limit_set { End }
 
 // The turn for every side that splitting makes along one axis.
 pub type TurnTable { first: Int, turns: List<PackedTurn> }
@@ -152,7 +153,8 @@ pub inline fn Bundle.hulls(self, shortest: Bound, longest: Bound) -> [Hull; limi
   var hulls = [Hull {}; limit_count]
   for leg in 0..leg_count {
     (x, y, z) = (@offsets[leg][0].ends, @offsets[leg][1].ends, @offsets[leg][2].ends)
-    (hulls[leg], hulls[leg_count + leg]) = (Hull.of(x, y, z, longest), Hull.of(x, y, z, shortest))
+    hulls[End.top.slot(leg)] = Hull.of(x, y, z, longest)
+    hulls[End.bottom.slot(leg)] = Hull.of(x, y, z, shortest)
   }
 
   hulls

@@ -7,6 +7,7 @@ part proofs/column
 import ../geometry/grid { Range, Side }
 import ../geometry/interval { Interval }
 import ../geometry/platform { Leg, VectorBounds, leg_count }
+import ./limit_set { LimitSet }
 
 // A column has at most this many poses from top to bottom, so that a vector can hold its tables.
 pub const max_height = 63
@@ -20,12 +21,6 @@ pub type Test = within | possible
 
 // One end of the bounds on a leg's length, or both at once.
 pub type Bound = lower | upper | both
-
-// Bit i stands for leg i being too long, and bit i + leg_count for its being too short.
-pub type LimitSet = u32
-
-pub const limit_count = 2 * leg_count
-pub const all_limits: LimitSet = (1 << limit_count) - 1
 
 // No leg is too short from `bottom` on, and none is too long before `top`. They may have crossed.
 pub data Window { bottom: Level, top: Level }
@@ -117,12 +112,13 @@ pub inline fn Stack.narrowed(
 ) -> Window {
   var bottom = window.bottom, top = window.top, remaining = limits
   while remaining != 0 {
-    limit = remaining.trailing_zeros()
-    if limit < leg_count {
-      longest = legs[limit].longest.units
-      top = min(top, @poses_up_to(longest * longest, foot(limit), test is :within))
+    slot = remaining.trailing_zeros()
+    leg = limit_set.leg_of(slot)
+    if limit_set.end_of(slot) is :top {
+      longest = legs[leg].longest.units
+      top = min(top, @poses_up_to(longest * longest, foot(leg), test is :within))
     } else {
-      (leg, shortest) = (limit - leg_count, legs[limit - leg_count].shortest.units)
+      shortest = legs[leg].shortest.units
       bottom = max(bottom, @poses_up_to(shortest * shortest - 1, foot(leg), test is :possible))
     }
 

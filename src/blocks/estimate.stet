@@ -1,9 +1,10 @@
 // Estimates the window of every column in a patch of tiles, with a lane for each box of angles.
 import masks
-import ../geometry/platform { leg_count }
+import ../geometry/platform { limit_count }
 import ./bundle { Along, Bundle }
-import ./column { Bound, LimitSet, limit_count }
+import ./column { Bound }
 import ./gauge { Gauge, Row, greater, lanes, lesser }
+import ./limit_set { End, LimitSet }
 import ./rise { less_square }
 import ./root { Polynomial, term_count }
 import ./sheet { Sheet }
@@ -14,8 +15,6 @@ pub const tile_size = tile_side * tile_side
 // An estimate for each column of a tile. It's a level plus the tile's tolerance, less a half. So it
 // rounds to an end of the column's window, unless it's within twice the tolerance of the next down.
 pub type Levels = [Row; tile_size]
-
-pub type End = top | bottom
 
 // One end's Levels for each tile of a patch. Filling them in afresh would take as long as a cut, so
 // a tile that hasn't been cut yet shares an extra one, which is infinitely far away.
@@ -35,18 +34,14 @@ inline fn Estimates.cut(edit self, tile: Int, end: End, level: fn(Int, Int, Int)
   for i in 0..tile_side {
     for j in 0..tile_side {
       var row = copy @levels[place][tile_side * i + j]
-      for k in 0..lanes { row[k] = end.tighter(level(i, j, k), row[k]) }
+      for k in 0..lanes { row[k] = tighter(end, level(i, j, k), row[k]) }
       @levels[tile][tile_side * i + j] = row
     }
   }
 }
 
-inline fn End.first_limit(self) -> Int {
-  if self is :top { 0 } else { leg_count }
-}
-
-inline fn End.tighter(self, a: F32, b: F32) -> F32 {
-  if self is :top { lesser(a, b) } else { greater(a, b) }
+inline fn tighter(end: End, a: F32, b: F32) -> F32 {
+  if end is :top { lesser(a, b) } else { greater(a, b) }
 }
 
 // A cut is one limit in one tile, and has the number leg * lanes + tile. Working through a set of
@@ -102,16 +97,16 @@ inline fn Plan.prepare_end(
   rises: Rises,
   edit error: Row,
 ) {
-  var methods = Methods {}, legs = (limits >> end.first_limit()) & ((1 << leg_count) - 1)
+  var methods = Methods {}, legs = end.legs_in(limits)
   while legs != 0 {
     leg = legs.trailing_zeros()
-    limit = end.first_limit() + leg
-    bit = LimitSet(1) << limit
+    slot = end.slot(leg)
+    bit = LimitSet(1) << slot
     var terms = [[F32(0); lanes]; term_count]
     for k in 0..lanes {
-      bounds = rises.of(limit, k)
+      bounds = rises.of(slot, k)
       known = bounds.middle()
-      @middles[limit][k] = less_square(gauge.squares[limit], known)
+      @middles[slot][k] = less_square(gauge.squares[slot], known)
       near = root.terms_near(known, gauge.levels_per_length, bounds.suits(:cubic))
       (terms[0][k], terms[1][k], terms[2][k], terms[3][k]) = (near[0], near[1], near[2], near[3])
       (terms[4][k], terms[5][k], terms[6][k]) = (near[4], near[5], near[6])
@@ -119,10 +114,10 @@ inline fn Plan.prepare_end(
       error[k] = if patch.limits[k] & bit != 0 { greater(error[k], own) } else { error[k] }
     }
 
-    for t in 0..term_count { @terms[limit][t] = terms[t] }
+    for t in 0..term_count { @terms[slot][t] = terms[t] }
     tiles = masks.bitmask_x16(k => patch.limits[k] & bit != 0)
-    cubic = tiles & masks.bitmask_x16(k => rises.of(limit, k).suits(:cubic))
-    either = tiles & masks.bitmask_x16(k => rises.of(limit, k).suits(:sextic))
+    cubic = tiles & masks.bitmask_x16(k => rises.of(slot, k).suits(:cubic))
+    either = tiles & masks.bitmask_x16(k => rises.of(slot, k).suits(:sextic))
     methods.cubic.add(leg, cubic)
     methods.sextic.add(leg, either ^ cubic)
     methods.roots.add(leg, tiles ^ either)
@@ -167,10 +162,10 @@ inline fn Estimator.cut_by_polynomial(
 ) {
   (leg, tile) = (cut / lanes, cut % lanes)
   (xs, ys) = @sheet.strips(@patch, tile)
-  (offset, limit) = (@bundle.offsets[leg], end.first_limit() + leg)
+  (offset, slot) = (@bundle.offsets[leg], end.slot(leg))
   (scale, bias) = (@gauge.levels_per_length, 0.5 + @plan.tolerances[tile])
   var terms = [F32(0); term_count], start = [F32(0); lanes]
-  for t in 0..term_count { terms[t] = @plan.terms[limit][t][tile] }
+  for t in 0..term_count { terms[t] = @plan.terms[slot][t][tile] }
   for k in 0..lanes {
     start[k] = polynomial.start(terms[0], foot(offset[2], k, bound), scale, bias)
   }
@@ -179,7 +174,7 @@ inline fn Estimator.cut_by_polynomial(
   for i in 0..tile_side {
     for k in 0..lanes {
       dx = distance(offset[0], k, xs.low[i], xs.high[i], bound)
-      room[i][k] = less_square(@plan.middles[limit][tile], dx)
+      room[i][k] = less_square(@plan.middles[slot][tile], dx)
       dy[i][k] = distance(offset[1], k, ys.low[i], ys.high[i], bound)
     }
   }
@@ -192,7 +187,7 @@ inline fn Estimator.cut_by_polynomial(
 inline fn Estimator.cut_by_roots(self, cut: Int, end: End, bound: Bound, edit found: Estimates) {
   (leg, tile) = (cut / lanes, cut % lanes)
   (xs, ys) = @sheet.strips(@patch, tile)
-  (offset, square) = (@bundle.offsets[leg], @gauge.squares[end.first_limit() + leg])
+  (offset, square) = (@bundle.offsets[leg], @gauge.squares[end.slot(leg)])
   (scale, bias) = (@gauge.levels_per_length, 0.5 + @plan.tolerances[tile])
   found.cut(tile, end, (i, j, k) => {
     dx = distance(offset[0], k, xs.low[i], xs.high[i], bound)

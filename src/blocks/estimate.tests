@@ -2,11 +2,11 @@
 import random
 import ../geometry/grid { Sides }
 import ../geometry/interval { Interval }
-import ../geometry/platform { Platform, VectorBounds }
+import ../geometry/platform { Platform, VectorBounds, leg_count }
 import ../map/mapper { Mapper }
 import ../tests/generators
 import ./bundle { TurnTable }
-import ./column { Test, all_limits }
+import ./column { Test }
 import ./hull
 import ./layer
 import ./rise { Cut }
@@ -32,16 +32,17 @@ fn Scene.cut(
   tile: Int,
   column: Int,
   lane: Int,
-  limit: Int,
+  end: End,
+  leg: Int,
   bound: Bound,
   is_upper: Bool,
 ) -> Cut {
-  (sheet, patch, leg) = (@estimator.sheet, @estimator.patch, limit % leg_count)
+  (sheet, patch, slot) = (@estimator.sheet, @estimator.patch, end.slot(leg))
   ((xs, ys), i, j) = (sheet.strips(patch, tile), column / tile_side, column % tile_side)
   exact = sheet.stack.foot(@estimator.bundle.offset(leg, lane), xs.spans[i], ys.spans[j])
   (own, floats) = (@mapper.platform.legs[leg], @estimator.bundle.offsets[leg])
   Cut {
-    limit: i32(if limit < leg_count { own.longest.units } else { own.shortest.units }),
+    limit: i32(if end is :top { own.longest.units } else { own.shortest.units }),
     step: i32(sheet.stack.step),
     least_rise: i32(@least_rise),
     exact_dx: exact_distance(exact.x, is_upper),
@@ -50,8 +51,8 @@ fn Scene.cut(
     dx: distance(floats[0], lane, xs.low[i], xs.high[i], bound),
     dy: distance(floats[1], lane, ys.low[j], ys.high[j], bound),
     foot: foot(floats[2], lane, bound),
-    x: @hulls[limit].x.distances(patch.x_low[tile], patch.x_high[tile]),
-    y: @hulls[limit].y.distances(patch.y_low[tile], patch.y_high[tile]),
+    x: @hulls[slot].x.distances(patch.x_low[tile], patch.x_high[tile]),
+    y: @hulls[slot].y.distances(patch.y_low[tile], patch.y_high[tile]),
     blur: @blur,
   }
 }
@@ -73,15 +74,16 @@ fn Scene.expect_cuts(
 ) {
   allowed = @estimator.plan.tolerances[tile]
   var tightest = if end is :top { F32.infinity() } else { -F32.infinity() }
-  for limit in end.first_limit()..end.first_limit() + leg_count {
+  for leg in 0..leg_count {
+    slot = end.slot(leg)
     for is_upper in [bound is not :lower, bound is :upper] {
-      cut = @cut(tile, column, lane, limit, bound, is_upper)
+      cut = @cut(tile, column, lane, end, leg, bound, is_upper)
       expect cut.is_set_up()
-      expect 0.0 <= @hulls[limit].lowest_foot <= cut.foot <= @hulls[limit].highest_foot <= 700.0
-      if (@estimator.patch.limits[tile] >> limit) & 1 == 0 { continue }
+      expect 0.0 <= @hulls[slot].lowest_foot <= cut.foot <= @hulls[slot].highest_foot <= 700.0
+      if (@estimator.patch.limits[tile] >> slot) & 1 == 0 { continue }
       expect cut.error() <= rise.max_error and cut.tolerance(cut.error()) <= allowed
       expect cut.is_estimated_by(plain_estimate(cut, allowed), allowed)
-      tightest = end.tighter(tightest, plain_estimate(cut, allowed))
+      tightest = tighter(end, tightest, plain_estimate(cut, allowed))
     }
   }
 

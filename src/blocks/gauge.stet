@@ -1,6 +1,6 @@
 // What's needed to estimate, in 32-bit floats, where a limit cuts the columns of one block.
-import ../geometry/platform { Leg, VectorBounds, leg_count }
-import ./column { Stack, limit_count }
+import ../geometry/platform { Leg, VectorBounds, leg_count, limit_count }
+import ./limit_set { End }
 
 pub const lanes = 16
 
@@ -42,8 +42,8 @@ pub fn Gauge.new(
 ) -> Gauge {
   var squares = [F32(0); limit_count], least_rise = Int.max_value(), farthest = 0
   for i, leg in legs {
-    squares[i] = squared(leg.longest.units)
-    squares[leg_count + i] = squared(leg.shortest.units)
+    squares[End.top.slot(i)] = squared(leg.longest.units)
+    squares[End.bottom.slot(i)] = squared(leg.shortest.units)
     least_rise = min(least_rise, offsets[i].z.low + position.z.low)
     farthest = max(farthest, extent(offsets[i]) + extent(position))
   }

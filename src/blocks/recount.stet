@@ -1,8 +1,9 @@
 // Turns estimates into windows, and redoes in integers the ends that are too near a pose to trust.
-import ../geometry/platform { Platform, leg_count }
+import ../geometry/platform { Platform }
 import ./bundle { Bundle }
-import ./column { LimitSet, Test, Window, limit_count }
+import ./column { Test, Window }
 import ./gauge { greater, lesser }
+import ./limit_set { End, LimitSet }
 import ./sheet { Sheet }
 import ./tile { tile_side }
 
@@ -41,9 +42,6 @@ pub data Recount {
   unsure: F32,
 }
 
-const top_limits: LimitSet = (1 << leg_count) - 1
-const bottom_limits: LimitSet = top_limits << leg_count
-
 // Returns how much the estimates left out of the count.
 pub inline fn Recount.correction(self, sheet: Sheet, platform: Platform, bundle: Bundle) -> Int {
   (xs, i) = (sheet.x_strips[@x_strip], @column / tile_side)
@@ -53,8 +51,8 @@ pub inline fn Recount.correction(self, sheet: Sheet, platform: Platform, bundle:
     if redoes_bottom { @tile_bottom } else { @bottom },
     if redoes_top { @tile_top } else { @top },
   )
-  redone =
-    (if redoes_bottom { bottom_limits } else { 0 }) | (if redoes_top { top_limits } else { 0 })
+  redone = (if redoes_bottom { End.bottom.limits() } else { 0 })
+    | (if redoes_top { End.top.limits() } else { 0 })
   stack = sheet.stack
   exact = stack.narrowed(start, @test, platform.legs, @limits & redone, leg => {
     stack.foot(bundle.offset(leg, @lane), xs.spans[i], ys.spans[j])

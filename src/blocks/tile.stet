@@ -3,10 +3,11 @@
 import masks
 import ../geometry/grid { Range, Side }
 import ../geometry/interval { Interval }
-import ../geometry/platform { leg_count }
-import ./column { LimitSet, Stack, Test, Unit, Window, all_limits, limit_count }
+import ../geometry/platform { limit_count }
+import ./column { Stack, Test, Unit, Window }
 import ./gauge { Gauge, Row, greater, lanes, lesser }
 import ./hull { Hull }
+import ./limit_set { End, LimitSet, all_limits }
 import ./rise { Rise }
 
 pub const tile_side = 4
@@ -92,7 +93,7 @@ inline fn Tiles.add_lane(edit self) -> (Int, Int) {
 pub simd fn Tiles.legs(self) -> u32 {
   var limits: LimitSet = 0
   for patch in @patches { limits |= patch.all_limits() }
-  (limits | (limits >> leg_count)) & ((1 << leg_count) - 1)
+  End.top.legs_in(limits) | End.bottom.legs_in(limits)
 }
 
 // Returns the tiles that may have a possible box, at the angles that the hulls hold.
@@ -125,8 +126,8 @@ pub data Rises {
   noise: [Row; limit_count] = [[0.0; lanes]; limit_count],
 }
 
-pub inline fn Rises.of(self, limit: Int, tile: Int) -> Rise {
-  Rise { low: @low[limit][tile], high: @high[limit][tile], noise: @noise[limit][tile] }
+pub inline fn Rises.of(self, slot: Int, tile: Int) -> Rise {
+  Rise { low: @low[slot][tile], high: @high[slot][tile], noise: @noise[slot][tile] }
 }
 
 // Narrows each tile's window and drops the limits that no longer cut it. Returns a bit for each
@@ -147,17 +148,17 @@ pub inline fn Patch.narrow(
   // First each limit narrows the windows as far as it's certain to.
   var bottom = copy @bottom, top = copy @top, remaining = limits
   while remaining != 0 {
-    limit = remaining.trailing_zeros()
-    hull = hulls[limit]
-    @bound_rises(hull, gauge.squares[limit], blur, limit, edit rises)
-    if limit < leg_count {
+    slot = remaining.trailing_zeros()
+    hull = hulls[slot]
+    @bound_rises(hull, gauge.squares[slot], blur, slot, edit rises)
+    if limit_set.end_of(slot) is :top {
       for k in 0..lanes {
-        top[k] = lesser(top[k], rise.level(rises.high[limit][k], hull.lowest_foot, scale, over))
+        top[k] = lesser(top[k], rise.level(rises.high[slot][k], hull.lowest_foot, scale, over))
       }
     } else {
       for k in 0..lanes {
         bottom[k] =
-          greater(bottom[k], rise.level(rises.low[limit][k], hull.highest_foot, scale, under))
+          greater(bottom[k], rise.level(rises.low[slot][k], hull.highest_foot, scale, under))
       }
     }
 
@@ -170,16 +171,16 @@ pub inline fn Patch.narrow(
   var kept = [LimitSet(0); lanes]
   remaining = limits
   while remaining != 0 {
-    limit = remaining.trailing_zeros()
-    (hull, bit) = (hulls[limit], LimitSet(1) << limit)
-    if limit < leg_count {
+    slot = remaining.trailing_zeros()
+    (hull, bit) = (hulls[slot], LimitSet(1) << slot)
+    if limit_set.end_of(slot) is :top {
       for k in 0..lanes {
-        lowest = rise.level(rises.low[limit][k], hull.highest_foot, scale, under)
+        lowest = rise.level(rises.low[slot][k], hull.highest_foot, scale, under)
         kept[k] |= if lowest < top[k] { bit } else { 0 }
       }
     } else {
       for k in 0..lanes {
-        highest = rise.level(rises.high[limit][k], hull.lowest_foot, scale, over)
+        highest = rise.level(rises.high[slot][k], hull.lowest_foot, scale, over)
         kept[k] |= if highest >= bottom[k] + 1.0 { bit } else { 0 }
       }
     }
@@ -204,7 +205,7 @@ inline fn Patch.bound_rises(
   hull: Hull,
   square: F32,
   blur: F32,
-  limit: Int,
+  slot: Int,
   edit rises: Rises,
 ) {
   var low = [F32(0); lanes], high = [F32(0); lanes], noise = [F32(0); lanes]
@@ -214,5 +215,5 @@ inline fn Patch.bound_rises(
     (low[k], high[k], noise[k]) = (found.low, found.high, found.noise)
   }
 
-  (rises.low[limit], rises.high[limit], rises.noise[limit]) = (low, high, noise)
+  (rises.low[slot], rises.high[slot], rises.noise[slot]) = (low, high, noise)
 }

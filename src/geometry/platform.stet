@@ -36,7 +36,7 @@ pub data Limit { leg: LegIndex, stop: Stop }
 
 pub const limit_count = 2 * leg_count
 
-// The lowest rank wins a tie.
+// Numbers the limits by leg, with too short first. The lowest rank wins a tie.
 pub fn Limit.rank(self) -> Int {
   claim 0 <= result < limit_count and Limit.of_rank(result) == self
 

@@ -1,20 +1,20 @@
 // Marked boxes, each as a choice of a box of positions and a box of angles. Far fewer of those are
 // needed than there are marks, so work that's done for each of them is shared.
 import ../geometry/grid { PoseBox, Side, Sides }
-import ../geometry/platform { Limit, Stop, leg_count }
+import ../geometry/platform { Limit, limit_count }
 import ./mapper { MarkedBox, Verdict }
 
 // A verdict's place in `verdicts`. It's quicker to look one up than to branch on it.
 pub type VerdictCode = u8 where it < verdict_count
 
-pub const verdict_count = 2 * leg_count + 2
+pub const verdict_count = limit_count + 2
 pub const uncertain_code: VerdictCode = verdict_count - 1
 
-// Each leg is too long and then too short, and after those come reachable and uncertain.
-pub const verdicts: List<Verdict> = List.filled_by(2 * leg_count, code => {
-  stop: Stop = if code % 2 == 0 { :too_long } else { :too_short }
-  Verdict.impossible(Limit { leg: u8(code / 2), stop })
-}) + [Verdict.reachable, Verdict.uncertain]
+// An impossible box's code is its limit's rank, and after those come reachable and uncertain.
+pub const verdicts: List<Verdict> = List.filled_by(
+  limit_count,
+  rank => Verdict.impossible(Limit.of_rank(rank)),
+) + [Verdict.reachable, Verdict.uncertain]
 
 // `position` and `angles` are places in a batch's lists.
 pub data Mark { position: u32, angles: u32, verdict: VerdictCode }

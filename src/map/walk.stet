@@ -211,13 +211,13 @@ inline fn Walk.visit(
 inline fn judge(fits: Fits, open_legs: LegSet) -> (LegSet, VerdictCode) {
   claim never panics
 
-  too_short = fits.too_short & open_legs
-  exceeded = too_short | (fits.too_long & open_legs)
+  too_long = fits.too_long & open_legs
+  exceeded = too_long | (fits.too_short & open_legs)
   still_open = if exceeded == 0 { fits.not_within & open_legs } else { 0 }
 
-  // If no leg is past a limit, this gives the code for reachable.
+  // This is `Limit.rank` with no branch. If no leg is past a limit, it's the code for reachable.
   leg = (exceeded | (1 << leg_count)).trailing_zeros()
-  (still_open, u8(2 * leg) + ((too_short >> leg) & 1))
+  (still_open, u8(2 * leg) + ((too_long >> leg) & 1))
 }
 
 simd fn Walk.split(edit self, mapper: Mapper, position: u32, angles: u32, open_legs: LegSet) {

@@ -178,7 +178,7 @@ proof fn judgment_is_right(mapper: Mapper, piece: Piece, fits: Fits) {
     first = exceeded.trailing_zeros()
     prove every lower in 0..first { not has_leg(exceeded, lower) }
     first_limit_is_named(mapper, piece.box, first)
-    prove still_open == 0 and verdict == 2 * first + Int(mapper.fit(piece.box, first) is :too_short)
+    prove still_open == 0 and verdict == 2 * first + Int(mapper.fit(piece.box, first) is :too_long)
     prove mapper.settled_verdict(piece.box) == batch.verdicts[verdict] by { cases first }
   } else {
     prove every leg in 0..leg_count {
