@@ -48,10 +48,13 @@ inline fn tighter(end: End, a: F32, b: F32) -> F32 {
 // them in one loop avoids a branch for each tile, which the processor couldn't predict.
 data Cuts { low: u64 = 0, high: u64 = 0 }
 
+// A leg takes a bit for each tile of a patch, so `low` has room for this many. `high` has the rest.
+const legs_per_word = 64 / lanes
+
 inline fn Cuts.add(edit self, leg: Int, tiles: u16) {
-  bits = u64(tiles) << (lanes * (leg % 4))
-  @low |= if leg < 4 { bits } else { 0 }
-  @high |= if leg < 4 { 0 } else { bits }
+  bits = u64(tiles) << (lanes * (leg % legs_per_word))
+  @low |= if leg < legs_per_word { bits } else { 0 }
+  @high |= if leg < legs_per_word { 0 } else { bits }
 }
 
 inline fn Cuts.is_empty(self) -> Bool { @low | @high == 0 }

@@ -60,14 +60,18 @@ pub inline fn Patch.all_limits(self) -> LimitSet {
   limits
 }
 
+// Tiles are listed in bands this many wide, so that a patch's 16 lanes hold a square of them. It
+// comes from `lanes`, and only happens to equal `tile_side`. Any width would give the same counts.
+const patch_side = lanes.isqrt()
+
 // Tiles that are near each other share a patch, as they tend to share their limits.
 pub type Tiles { pub readonly patches: List<Patch> = [], count: Size = 0 }
 
 pub fn Tiles.new(x_strips: [Strip], y_strips: [Strip], stack: Stack) -> Tiles {
   var tiles = Tiles {}
-  for band in 0..y_strips.size by 4 {
+  for band in 0..y_strips.size by patch_side {
     for x, x_strip in x_strips {
-      for y in band..min(band + 4, y_strips.size) {
+      for y in band..min(band + patch_side, y_strips.size) {
         (index, lane) = tiles.add_lane()
         edit patch = tiles.patches[index]
         (patch.x_strip[lane], patch.y_strip[lane]) = (u32(x), u32(y))
