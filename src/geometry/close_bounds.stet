@@ -11,7 +11,7 @@ part proofs/close_bounds
 
 import ./grid { Spans, axis_count, max_length }
 import ./interval { Interval, fraction_bits, one }
-import ./platform { Leg, Stop, max_offset }
+import ./platform { Doubt, Leg, Stop, max_offset }
 import ./trig { Turn }
 
 // Weights are in fixed point, with this many bits of fraction.
@@ -25,8 +25,8 @@ type Sum = i128 where -(1 << 88) <= it <= 1 << 88
 // What a sum multiplies each end of a coordinate's bounds by, at a single pose.
 data Weights { low: Weight, high: Weight }
 
-// No pose's `Leg.least_past` is more than this. With `or_in_doubt`, nor is its `Leg.most_past`.
-pub fn farthest_past(leg: Leg, stop: Stop, spans: Spans, or_in_doubt: Bool) -> i128 {
+// No pose's `Leg.least_past` is more than this. If doubt stops, nor is its `Leg.most_past`.
+pub fn farthest_past(leg: Leg, stop: Stop, spans: Spans, doubt: Doubt) -> i128 {
   require grid.are_in_reach(spans)
   claim never panics
 
@@ -38,9 +38,9 @@ pub fn farthest_past(leg: Leg, stop: Stop, spans: Spans, or_in_doubt: Bool) -> i
   (pitched_z, pitched_x) = platform.rotated(rolled_z, x, pitch)
   (yawed_x, yawed_y) = platform.rotated(pitched_x, rolled_y, yaw)
 
-  (on_yawed_x, x_rest) = tangent(yawed_x, leg.base[0].units, spans[0], stop, or_in_doubt)
-  (on_yawed_y, y_rest) = tangent(yawed_y, leg.base[1].units, spans[1], stop, or_in_doubt)
-  (on_pitched_z, z_rest) = tangent(pitched_z, leg.base[2].units, spans[2], stop, or_in_doubt)
+  (on_yawed_x, x_rest) = tangent(yawed_x, leg.base[0].units, spans[0], stop, doubt)
+  (on_yawed_y, y_rest) = tangent(yawed_y, leg.base[1].units, spans[1], stop, doubt)
+  (on_pitched_z, z_rest) = tangent(pitched_z, leg.base[2].units, spans[2], stop, doubt)
   (on_pitched_x, on_rolled_y, yaw_rest) = unturned(on_yawed_x, on_yawed_y, pitched_x, rolled_y, yaw)
   (on_rolled_z, on_x, pitch_rest) = unturned(on_pitched_z, on_pitched_x, rolled_z, x, pitch)
   (on_y, on_z, roll_rest) = unturned(on_rolled_y, on_rolled_z, y, z, roll)
@@ -65,7 +65,7 @@ fn tangent(
   base: Int,
   position: Interval,
   stop: Stop,
-  or_in_doubt: Bool,
+  doubt: Doubt,
 ) -> (Weights, Int) {
   proved require mount.is_within(max_offset), position.is_within(max_length)
   proved require -max_length <= base <= max_length
@@ -93,7 +93,7 @@ fn tangent(
 
   // A limit is in doubt if the worse end is past it, and certainly passed if the better end is.
   weight = slope * (1 << weight_bits)
-  (on_low, on_high) = if (slope >= 0) == or_in_doubt { (0, weight) } else { (weight, 0) }
+  (on_low, on_high) = if (slope >= 0) == (doubt is :stops) { (0, weight) } else { (weight, 0) }
   (Weights { low: on_low, high: on_high }, most - slope * center)
 }
 

@@ -1,9 +1,9 @@
 import random
 import ./grid { Axis }
 
-fn past(leg: Leg, stop: Stop, pose: Spans, or_in_doubt: Bool) -> Int {
+fn past(leg: Leg, stop: Stop, pose: Spans, doubt: Doubt) -> Int {
   square = leg.square_over(pose)
-  if or_in_doubt { leg.most_past(stop, square) } else { leg.least_past(stop, square) }
+  if doubt is :stops { leg.most_past(stop, square) } else { leg.least_past(stop, square) }
 }
 
 // Returns a box that reaches up to some thousandths from a pose, along each axis that it varies on.
@@ -33,13 +33,13 @@ test "no pose of a box is farther past a limit, for any leg and any size of box"
   leg: Leg,
   seed: u64,
   stop: Stop,
-  or_in_doubt: Bool,
+  doubt: Doubt,
 ) {
   var rng = random.new(seed)
   pose = pose_within(edit rng, each(1000, max_length), trig.half_turn)
   for most in [0, 1, 30, 1000, 100_000, 2 * max_length] {
     spans = box_around(edit rng, pose, most)
-    expect past(leg, stop, pose, or_in_doubt) <= farthest_past(leg, stop, spans, or_in_doubt)
+    expect past(leg, stop, pose, doubt) <= farthest_past(leg, stop, spans, doubt)
   }
 }
 
@@ -52,6 +52,6 @@ test "they're close where the length hardly changes, and the usual bounds aren't
 
   // The square changes by this much for each thousandth of a millimeter.
   thousandth = 2 * radial.shortest.units
-  expect farthest_past(radial, :too_short, spans, each(true, false)) < 20 * thousandth
+  expect farthest_past(radial, :too_short, spans, each(Doubt.all)) < 20 * thousandth
   expect radial.most_past(:too_short, radial.square_over(spans)) > 1000 * thousandth
 }

@@ -51,3 +51,6 @@ pub fn Limit.of_rank(rank: Int) -> Limit {
 
 // As in 3+, for leg 3 too long.
 pub fn Limit.label(self) -> Text { "{@leg + 1}{if @stop is :too_long { "+" } else { "-" }}" }
+
+// Says what a limit does at a pose where rounding hides whether it's passed.
+pub type Doubt = stops | lets_by

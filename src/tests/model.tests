@@ -1,7 +1,9 @@
 // The slow, plain model that the tests compare the program with, and that a reader has to trust.
 import ../geometry/grid { Axis, Grid, Point, PoseBox, Side, max_length, value_text }
 import ../geometry/interval { Interval }
-import ../geometry/platform { Attitude, Leg, Limit, Platform, Stop, VectorBounds, squared_length }
+import ../geometry/platform {
+  Attitude, Doubt, Leg, Limit, Platform, Stop, VectorBounds, squared_length,
+}
 import ../geometry/trig { Turn }
 import ../map/mapper { MarkedBox }
 
@@ -63,16 +65,17 @@ pub fn is_reachable(platform: Platform, pose: [Int]) -> Bool {
   limits_passed(platform, pose, float_error).is_empty()
 }
 
-// Returns the limits, from the lowest, that the program's bounds at one pose show to be passed.
-// With `or_in_doubt`, it adds those that they don't show to be kept.
-pub fn limits_at(platform: Platform, pose: [Int], or_in_doubt: Bool = false) -> List<Limit> {
+// Returns the limits, from the lowest, that the program's bounds at one pose show to be passed. If
+// doubt stops, it adds those that they don't show to be kept. This alone uses the program's bounds,
+// so that a search can be checked to the last thousandth.
+pub fn limits_at(platform: Platform, pose: [Int], doubt: Doubt = :lets_by) -> List<Limit> {
   [x, y, z, roll, pitch, yaw] = pose.map(value => Interval.exactly(value)) else panic("six values")
   attitude = Attitude { roll: Turn.over(roll), pitch: Turn.over(pitch), yaw: Turn.over(yaw) }
   if [x, y, z].any(span => span.low.abs() > max_length) { panic("no pose is that far") }
   var limits = List<Limit>()
   for index, leg in platform.legs {
     Interval { low, high } = squared_length(leg.offset(attitude), VectorBounds { x, y, z })
-    (short, long) = if or_in_doubt { (low, high) } else { (high, low) }
+    (short, long) = if doubt is :stops { (low, high) } else { (high, low) }
     if short < leg.shortest.units.pow(2) { limits.push(Limit { leg: u8(index), stop: :too_short }) }
     if long > leg.longest.units.pow(2) { limits.push(Limit { leg: u8(index), stop: :too_long }) }
   }

@@ -67,7 +67,7 @@ test "a table says of the moving ranges what trying each thousandth of them does
   expect lines.size == axes.size
   for i, poses in swept {
     expect lines[i].starts_with("{axes[i].name} (")
-    if poses.any(pose => not model.limits_at(platform, pose, or_in_doubt: true).is_empty()) {
+    if poses.any(pose => not model.limits_at(platform, pose, doubt: :stops).is_empty()) {
       expect lines[i].contains(" -0.0 ") and lines[i].contains(" +0.0 ")
     }
   }

@@ -8,14 +8,11 @@ import ../geometry/close_bounds
 import ../geometry/grid { Axis, Grid, Index, Point, PoseBox, Side, Spans, axis_count }
 import ../geometry/inner_bounds
 import ../geometry/interval { Interval }
-import ../geometry/platform { ExactPose, Limit, Platform, leg_count, limit_count }
+import ../geometry/platform { Doubt, ExactPose, Limit, Platform, leg_count, limit_count }
 import ../geometry/trig
 
 // Most searches end within this many splits, and the close bounds would only slow them down.
 const usual_splits = 256
-
-// Says what a limit does at a pose where rounding hides whether it's passed.
-pub type Doubt = stops | lets_by
 
 // The cabin can go this far, and no farther because of the limit.
 pub data Halt { distance: Int, limit: Limit }
@@ -250,7 +247,7 @@ fn Way.risk(self, box: PoseBox, limit: Limit, doubt: Doubt, is_close: Bool) -> i
   }
 
   if usual <= 0 or not is_close { return usual }
-  min(i128(usual), close_bounds.farthest_past(leg, limit.stop, spans, doubt is :stops))
+  min(i128(usual), close_bounds.farthest_past(leg, limit.stop, spans, doubt))
 }
 
 // Returns the part of a box that's within a distance of the start.

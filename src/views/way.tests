@@ -14,7 +14,7 @@ fn Way.plain_stops(self, start: PoseBox, to: Int, doubt: Doubt) -> List<List<Lim
     (if distance == 0 { poses } else { leading }).flat_map(pose => {
       var moved = copy pose
       moved[Int(@axis)] += distance * (to - pose[Int(@axis)]).sign()
-      model.limits_at(@platform, moved, or_in_doubt: doubt is :stops)
+      model.limits_at(@platform, moved, doubt)
     })
   })
 }

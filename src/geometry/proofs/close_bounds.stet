@@ -2,10 +2,10 @@
 part of close_bounds
 
 // The end of a square's bounds that's compared with a limit, negated if less is worse.
-spec fn signed(square: Interval, stop: Stop, or_in_doubt: Bool) -> Int {
+spec fn signed(square: Interval, stop: Stop, doubt: Doubt) -> Int {
   match stop {
-    :too_short => if or_in_doubt { -square.low } else { -square.high }
-    :too_long => if or_in_doubt { square.high } else { square.low }
+    :too_short => if doubt is :stops { -square.low } else { -square.high }
+    :too_long => if doubt is :stops { square.high } else { square.low }
   }
 }
 
@@ -19,15 +19,20 @@ spec fn Weights.sum_times(self, ratio: Int, bounds: Interval) -> Int {
 
 spec fn Weights.negated(self) -> Weights { Weights { low: -@high, high: -@low } }
 
-pub proof fn poses_are_covered(leg: Leg, stop: Stop, spans: Spans, or_in_doubt: Bool, pose: Spans) {
+pub proof fn poses_are_covered(leg: Leg, stop: Stop, spans: Spans, doubt: Doubt, pose: Spans) {
   require grid.are_in_reach(spans), grid.are_in_reach(pose)
   require every axis in 0..axis_count {
     spans[axis].includes(pose[axis]) and pose[axis].low == pose[axis].high
   }
 
   spec square = leg.square_over(pose)
-  spec past = if or_in_doubt { leg.most_past(stop, square) } else { leg.least_past(stop, square) }
-  claim past <= farthest_past(leg, stop, spans, or_in_doubt)
+  spec past = if doubt is :stops {
+    leg.most_past(stop, square)
+  } else {
+    leg.least_past(stop, square)
+  }
+
+  claim past <= farthest_past(leg, stop, spans, doubt)
 
   x = Interval.exactly(leg.cabin[0].units)
   y = Interval.exactly(leg.cabin[1].units)
@@ -51,12 +56,12 @@ pub proof fn poses_are_covered(leg: Leg, stop: Stop, spans: Spans, or_in_doubt: 
   platform.rotation_narrows(pitched.1, own_pitched.1, rolled.0, own_rolled.0, yaw, own_yaw)
 
   (base_x, base_y, base_z) = (leg.base[0].units, leg.base[1].units, leg.base[2].units)
-  along_x = tangent(yawed.0, base_x, spans[0], stop, or_in_doubt)
-  along_y = tangent(yawed.1, base_y, spans[1], stop, or_in_doubt)
-  along_z = tangent(pitched.0, base_z, spans[2], stop, or_in_doubt)
-  tangent_holds(yawed.0, own_yawed.0, base_x, spans[0], pose[0], stop, or_in_doubt)
-  tangent_holds(yawed.1, own_yawed.1, base_y, spans[1], pose[1], stop, or_in_doubt)
-  tangent_holds(pitched.0, own_pitched.0, base_z, spans[2], pose[2], stop, or_in_doubt)
+  along_x = tangent(yawed.0, base_x, spans[0], stop, doubt)
+  along_y = tangent(yawed.1, base_y, spans[1], stop, doubt)
+  along_z = tangent(pitched.0, base_z, spans[2], stop, doubt)
+  tangent_holds(yawed.0, own_yawed.0, base_x, spans[0], pose[0], stop, doubt)
+  tangent_holds(yawed.1, own_yawed.1, base_y, spans[1], pose[1], stop, doubt)
+  tangent_holds(pitched.0, own_pitched.0, base_z, spans[2], pose[2], stop, doubt)
 
   unyawed = unturned(along_x.0, along_y.0, pitched.1, rolled.0, yaw)
   unpitched = unturned(along_z.0, unyawed.0, rolled.1, x, pitch)
@@ -89,7 +94,7 @@ pub proof fn poses_are_covered(leg: Leg, stop: Stop, spans: Spans, or_in_doubt: 
   spec rests = along_x.1 + along_y.1 + along_z.1
   spec sum = along_x.0.sum(own_yawed.0) + along_y.0.sum(own_yawed.1) + along_z.0.sum(own_pitched.0)
   prove sum <= before_yaw + unyawed.2
-  prove farthest_past(leg, stop, spans, or_in_doubt)
+  prove farthest_past(leg, stop, spans, doubt)
     == ((before_yaw + unyawed.2) >> weight_bits) + rests + leg.most_past(stop, Interval.exactly(0))
 }
 
@@ -100,15 +105,15 @@ proof fn tangent_holds(
   position: Interval,
   at: Interval,
   stop: Stop,
-  or_in_doubt: Bool,
+  doubt: Doubt,
 ) {
   require mount.is_within(max_offset), position.is_within(max_length)
   require -max_length <= base <= max_length
   require mount.includes(own), position.includes(at), at.low == at.high
 
-  spec line = tangent(mount, base, position, stop, or_in_doubt)
+  spec line = tangent(mount, base, position, stop, doubt)
   spec square = own.minus(Interval.exactly(base)).plus(at).squared()
-  claim (signed(square, stop, or_in_doubt) - line.1) * (1 << weight_bits) <= line.0.sum(own)
+  claim (signed(square, stop, doubt) - line.1) * (1 << weight_bits) <= line.0.sum(own)
 
   // The line is above the signed square at each value of the coordinate, and one of those gives the
   // end of the square's bounds.
@@ -117,16 +122,16 @@ proof fn tangent_holds(
   prove square.low == nearest * nearest
   prove square.high == max(along.low * along.low, along.high * along.high)
   prove square.low <= min(along.low * along.low, along.high * along.high)
-  line_is_above(mount, own.low, base, position, at.low, stop, or_in_doubt)
-  line_is_above(mount, own.high, base, position, at.low, stop, or_in_doubt)
-  line_is_above(mount, nearest + base - at.low, base, position, at.low, stop, or_in_doubt)
+  line_is_above(mount, own.low, base, position, at.low, stop, doubt)
+  line_is_above(mount, own.high, base, position, at.low, stop, doubt)
+  line_is_above(mount, nearest + base - at.low, base, position, at.low, stop, doubt)
 
   spec slope = line.0.low + line.0.high
   spec (at_low, at_high) = (slope * own.low, slope * own.high)
   order_is_kept(max(slope, 0), nearest + base - at.low, own.high)
   order_is_kept(max(-slope, 0), own.low, nearest + base - at.low)
   prove slope * (nearest + base - at.low) <= max(at_low, at_high)
-  prove line.0.sum(own) == if or_in_doubt { max(at_low, at_high) } else { min(at_low, at_high) }
+  prove line.0.sum(own) == if doubt is :stops { max(at_low, at_high) } else { min(at_low, at_high) }
 }
 
 proof fn line_is_above(
@@ -136,13 +141,13 @@ proof fn line_is_above(
   position: Interval,
   at: Int,
   stop: Stop,
-  or_in_doubt: Bool,
+  doubt: Doubt,
 ) {
   require mount.is_within(max_offset), position.is_within(max_length)
   require -max_length <= base <= max_length
   require mount.low <= value <= mount.high, position.low <= at <= position.high
 
-  spec line = tangent(mount, base, position, stop, or_in_doubt)
+  spec line = tangent(mount, base, position, stop, doubt)
   spec square = (value - base + at) * (value - base + at)
   claim ((if stop is :too_short { -square } else { square }) - line.1) * (1 << weight_bits)
     <= (line.0.low + line.0.high) * value

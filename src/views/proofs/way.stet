@@ -33,7 +33,7 @@ proof fn stop_is_foreseen(
     :lets_by => inner_bounds.parts_surround(leg, spans, [true; axis_count], own)
   }
 
-  close_bounds.poses_are_covered(leg, limit.stop, spans, doubt is :stops, own)
+  close_bounds.poses_are_covered(leg, limit.stop, spans, doubt, own)
 }
 
 proof fn span_narrows(way: Way, box: PoseBox, part: PoseBox, axis: Axis) {
