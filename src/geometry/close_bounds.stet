@@ -11,7 +11,7 @@ part proofs/close_bounds
 
 import ./grid { Spans, axis_count, max_length }
 import ./interval { Interval, fraction_bits, one }
-import ./platform { Doubt, Leg, Stop, max_offset }
+import ./platform { Attitude, Doubt, Leg, Mount, Stop, max_offset }
 import ./trig { Turn }
 
 // Weights are in fixed point, with this many bits of fraction.
@@ -30,28 +30,25 @@ pub fn farthest_past(leg: Leg, stop: Stop, spans: Spans, doubt: Doubt) -> i128 {
   require grid.are_in_reach(spans)
   claim never panics
 
-  x = Interval.exactly(leg.cabin[0].units)
-  y = Interval.exactly(leg.cabin[1].units)
-  z = Interval.exactly(leg.cabin[2].units)
-  (roll, pitch, yaw) = (Turn.over(spans[3]), Turn.over(spans[4]), Turn.over(spans[5]))
-  (rolled_y, rolled_z) = platform.rotated(y, z, roll)
-  (pitched_z, pitched_x) = platform.rotated(rolled_z, x, pitch)
-  (yawed_x, yawed_y) = platform.rotated(pitched_x, rolled_y, yaw)
+  attitude = platform.attitude_over(spans)
+  Attitude { roll, pitch, yaw } = attitude
+  Mount { at_rest, rolled, pitched, yawed } = leg.mount(attitude)
 
-  (on_yawed_x, x_rest) = tangent(yawed_x, leg.base[0].units, spans[0], stop, doubt)
-  (on_yawed_y, y_rest) = tangent(yawed_y, leg.base[1].units, spans[1], stop, doubt)
-  (on_pitched_z, z_rest) = tangent(pitched_z, leg.base[2].units, spans[2], stop, doubt)
-  (on_pitched_x, on_rolled_y, yaw_rest) = unturned(on_yawed_x, on_yawed_y, pitched_x, rolled_y, yaw)
-  (on_rolled_z, on_x, pitch_rest) = unturned(on_pitched_z, on_pitched_x, rolled_z, x, pitch)
-  (on_y, on_z, roll_rest) = unturned(on_rolled_y, on_rolled_z, y, z, roll)
+  (on_yawed_x, x_rest) = tangent(yawed.x, leg.base[0].units, spans[0], stop, doubt)
+  (on_yawed_y, y_rest) = tangent(yawed.y, leg.base[1].units, spans[1], stop, doubt)
+  (on_pitched_z, z_rest) = tangent(yawed.z, leg.base[2].units, spans[2], stop, doubt)
+  (on_pitched_x, on_rolled_y, yaw_rest) =
+    unturned(on_yawed_x, on_yawed_y, pitched.x, pitched.y, yaw)
+  (on_rolled_z, on_x, pitch_rest) = unturned(on_pitched_z, on_pitched_x, rolled.z, rolled.x, pitch)
+  (on_y, on_z, roll_rest) = unturned(on_rolled_y, on_rolled_z, at_rest.y, at_rest.z, roll)
 
   // The box's poses all round alike up to the first turn that varies, so the sum is exact there.
   before_yaw = if spans[3].low < spans[3].high {
-    on_x.of(x) + on_y.of(y) + on_z.of(z) + roll_rest + pitch_rest
+    on_x.of(at_rest.x) + on_y.of(at_rest.y) + on_z.of(at_rest.z) + roll_rest + pitch_rest
   } else if spans[4].low < spans[4].high {
-    on_x.of(x) + on_rolled_y.of(rolled_y) + on_rolled_z.of(rolled_z) + pitch_rest
+    on_x.of(rolled.x) + on_rolled_y.of(rolled.y) + on_rolled_z.of(rolled.z) + pitch_rest
   } else {
-    on_pitched_x.of(pitched_x) + on_rolled_y.of(rolled_y) + on_pitched_z.of(pitched_z)
+    on_pitched_x.of(pitched.x) + on_rolled_y.of(pitched.y) + on_pitched_z.of(pitched.z)
   }
 
   signed_square = ((before_yaw + yaw_rest) >> weight_bits) + x_rest + y_rest + z_rest

@@ -14,7 +14,8 @@ import ./trig { Turn }
 // Says for each axis whether the parts may be narrower than the box.
 pub type Splits = [Bool; axis_count]
 
-// This takes the same steps as `Leg.square_over`.
+// This takes the same steps as `Leg.square_over`, but with a product that allows a low above its
+// high.
 pub fn square_over(leg: Leg, spans: Spans, splits: Splits) -> Interval {
   require grid.are_in_reach(spans)
   claim never panics

@@ -28,6 +28,30 @@ pub spec fn Attitude.is_in_range(self) -> Bool {
 // How a leg's length compares with its limits. All but `undecided` hold throughout a box.
 pub type Fit = within | too_short | too_long | undecided
 
+// Bounds on a leg's mount on the cabin, before the turns and after each of them.
+pub data Mount {
+  at_rest: VectorBounds,
+  rolled: VectorBounds,
+  pitched: VectorBounds,
+  yawed: VectorBounds,
+}
+
+pub inline fn Leg.mount(self, attitude: Attitude) -> Mount {
+  proved require attitude.is_in_range()
+  claim never panics
+
+  (x, y, z) = (exactly(@cabin[0]), exactly(@cabin[1]), exactly(@cabin[2]))
+  (rolled_y, rolled_z) = rotated(y, z, attitude.roll)
+  (pitched_z, pitched_x) = rotated(rolled_z, x, attitude.pitch)
+  (yawed_x, yawed_y) = rotated(pitched_x, rolled_y, attitude.yaw)
+  Mount {
+    at_rest: VectorBounds { x, y, z },
+    rolled: VectorBounds { x, y: rolled_y, z: rolled_z },
+    pitched: VectorBounds { x: pitched_x, y: rolled_y, z: pitched_z },
+    yawed: VectorBounds { x: yawed_x, y: yawed_y, z: pitched_z },
+  }
+}
+
 // Bounds the vector along the leg while the cabin is at position zero. This is most of the work,
 // and boxes that differ only in their positions can share it.
 pub inline fn Leg.offset(self, attitude: Attitude) -> VectorBounds {
@@ -38,14 +62,11 @@ pub inline fn Leg.offset(self, attitude: Attitude) -> VectorBounds {
     if attitude.has(exact) { result.has(@exact_offset(exact)) }
   }
 
-  (x, y, z) = (exactly(@cabin[0]), exactly(@cabin[1]), exactly(@cabin[2]))
-  (rolled_y, rolled_z) = rotated(y, z, attitude.roll)
-  (pitched_z, pitched_x) = rotated(rolled_z, x, attitude.pitch)
-  (yawed_x, yawed_y) = rotated(pitched_x, rolled_y, attitude.yaw)
+  VectorBounds { x, y, z } = @mount(attitude).yawed
   VectorBounds {
-    x: yawed_x.minus(exactly(@base[0])),
-    y: yawed_y.minus(exactly(@base[1])),
-    z: pitched_z.minus(exactly(@base[2])),
+    x: x.minus(exactly(@base[0])),
+    y: y.minus(exactly(@base[1])),
+    z: z.minus(exactly(@base[2])),
   }
 }
 
@@ -80,7 +101,7 @@ inline fn position_over(spans: Spans) -> VectorBounds {
   VectorBounds { x: spans[0], y: spans[1], z: spans[2] }
 }
 
-inline fn attitude_over(spans: Spans) -> Attitude {
+pub inline fn attitude_over(spans: Spans) -> Attitude {
   Attitude { roll: Turn.over(spans[3]), pitch: Turn.over(spans[4]), yaw: Turn.over(spans[5]) }
 }
 
@@ -104,12 +125,16 @@ pub inline fn Leg.least_past(self, stop: Stop, square: Interval) -> Int {
 // Returns about how far the cabin's mount can move as each axis changes by `trig.radian`. For a
 // turn, that's the mount's distance from the line that it turns around, which may be 0.
 pub fn Leg.levers(self, spans: Spans) -> [Int; axis_count] {
-  attitude = attitude_over(spans)
-  (x, y, z) = (exactly(@cabin[0]), exactly(@cabin[1]), exactly(@cabin[2]))
-  (rolled_y, rolled_z) = rotated(y, z, attitude.roll)
-  (_, pitched_x) = rotated(rolled_z, x, attitude.pitch)
+  Mount { at_rest, rolled, pitched, .. } = @mount(attitude_over(spans))
   slide = trig.radian
-  [slide, slide, slide, radius(y, z), radius(rolled_z, x), radius(pitched_x, rolled_y)]
+  [
+    slide,
+    slide,
+    slide,
+    radius(at_rest.y, at_rest.z),
+    radius(rolled.z, rolled.x),
+    radius(pitched.x, pitched.y),
+  ]
 }
 
 fn radius(u: Interval, v: Interval) -> Int { u.squared().plus(v.squared()).high.isqrt() }

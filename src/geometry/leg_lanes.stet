@@ -78,7 +78,8 @@ pub simd fn LegLanes.offsets(self, turns: [PackedTurn; 3]) -> Offsets {
   Offsets { low: lows, minus_high: minus_highs }
 }
 
-// Bounds where a mount on the cabin is after the turns, just as `Leg.offset` does.
+// Bounds where a mount on the cabin is after the turns, just as `Leg.mount` does. It has its own
+// copy of them so that it can keep each step in 32 bits.
 pub inline fn turned(
   x: Coordinate,
   y: Coordinate,
