@@ -122,23 +122,6 @@ pub inline fn Leg.least_past(self, stop: Stop, square: Interval) -> Int {
   }
 }
 
-// Returns about how far the cabin's mount can move as each axis changes by `trig.radian`. For a
-// turn, that's the mount's distance from the line that it turns around, which may be 0.
-pub fn Leg.levers(self, spans: Spans) -> [Int; axis_count] {
-  Mount { at_rest, rolled, pitched, .. } = @mount(attitude_over(spans))
-  slide = trig.radian
-  [
-    slide,
-    slide,
-    slide,
-    radius(at_rest.y, at_rest.z),
-    radius(rolled.z, rolled.x),
-    radius(pitched.x, pitched.y),
-  ]
-}
-
-fn radius(u: Interval, v: Interval) -> Int { u.squared().plus(v.squared()).high.isqrt() }
-
 pub inline fn squared_length(offset: VectorBounds, position: VectorBounds) -> Interval {
   proved require offset.is_within(max_offset), position.is_within(grid.max_length)
   claim never panics

@@ -1,28 +1,12 @@
 // Why the boxes that a search drops have no stop, and why the legs fit wherever there's none.
 part of way
 
-proof fn stops_are_foreseen(way: Way, box: PoseBox, limit: Limit, doubt: Doubt, is_close: Bool) {
-  require way.points.includes(box)
-  claim every point: Point {
-    if box.times_covered(point) == 1 and way.stops(point, limit, doubt) {
-      way.risk(box, limit, doubt, is_close) > 0
-    }
-  } by {
-    stop_is_foreseen(way, box, point, limit, doubt, is_close)
-  }
-}
+proof fn stop_is_foreseen(search: Search, box: PoseBox, point: Point) {
+  require search.way.points.includes(box), box.has(point)
+  require search.way.stops(point, search.limit, search.doubt)
+  claim search.risk(box) > 0
 
-proof fn stop_is_foreseen(
-  way: Way,
-  box: PoseBox,
-  point: Point,
-  limit: Limit,
-  doubt: Doubt,
-  is_close: Bool,
-) {
-  require way.points.includes(box), box.has(point), way.stops(point, limit, doubt)
-  claim way.risk(box, limit, doubt, is_close) > 0
-
+  (way, limit, doubt) = (search.way, search.limit, search.doubt)
   (leg, spans, own) = (way.platform.legs[limit.leg], way.spans(box), way.spans(PoseBox.only(point)))
   prove every axis in 0..axis_count { spans[axis].includes(own[axis]) } by {
     span_narrows(way, box, PoseBox.only(point), Axis.all[axis])
