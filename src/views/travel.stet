@@ -36,11 +36,16 @@ pub fn Travel.table(self, platform: Platform, mapped: Grid) -> Text {
 
 // Returns the lowest limit that's certainly passed at any thousandth of a moving axis's range.
 fn Travel.limit_in_ranges(self, platform: Platform, mapped: Grid) -> Limit? {
-  // Any axis's way has all of the grid's starting poses, and only one with a range adds to them.
-  var axes = @axes.filter(axis => @start.side(axis).size() > 1)
-  if axes.is_empty() { axes.push(@axes[0]) }
-  limits = parallel.map(axes, axis => @way(platform, mapped, axis, :up).limit_at_start())
+  limits =
+    parallel.map(@axes_to_search(), axis => @way(platform, mapped, axis, :up).limit_at_start())
   limits.filter_map(limit => limit).min_by(limit => limit.rank())
+}
+
+// Each axis's way starts from the grid's starting poses, and from the thousandths between them in
+// its own range. So the widest axis's way covers that of any which has no range.
+fn Travel.axes_to_search(self) -> List<Axis> {
+  widest = @axes.max_by(axis => @start.side(axis).size()) else panic("a travel has an axis")
+  @axes.filter(axis => axis == widest or @start.side(axis).size() > 1)
 }
 
 fn Travel.row(self, platform: Platform, mapped: Grid, axis: Axis) -> Text {
