@@ -2,7 +2,7 @@
 // as the two claims here hold. search.stet has what the answer does depend on.
 import ../geometry/grid { Axis, Grid, PoseBox, Spans, axis_count }
 import ../geometry/interval { Interval }
-import ../geometry/platform { Leg, Mount }
+import ../geometry/platform { Attitude, Leg, Mount }
 import ../geometry/trig
 
 pub type Guide {
@@ -32,10 +32,14 @@ pub fn Guide.new(leg: Leg, spans: Spans, mapped: Grid, moving: Axis) -> Guide {
   Guide { step_moves, tiny_move }
 }
 
+const no_turn = trig.Turn.over(Interval.exactly(0))
+
 // Returns about how far the leg's mount can move as each axis changes by `trig.radian`. For a turn,
 // that's the mount's distance from the line that it turns around, which may be 0.
 fn levers_of(leg: Leg, spans: Spans) -> [Int; axis_count] {
-  Mount { at_rest, rolled, pitched, .. } = leg.mount(platform.attitude_over(spans))
+  // No lever depends on the yaw, so this spares the work of bounding it.
+  attitude = Attitude { ..platform.attitude_over(spans), yaw: no_turn }
+  Mount { at_rest, rolled, pitched, .. } = leg.mount(attitude)
   roll = radius(at_rest.y, at_rest.z)
   pitch = radius(rolled.z, rolled.x)
   yaw = radius(pitched.x, pitched.y)

@@ -175,7 +175,7 @@ fn Way.is_stopped_at(self, point: Point, limit: Limit, doubt: Doubt) -> Bool {
   }
 }
 
-fn Way.spans(self, box: PoseBox) -> Spans {
+inline fn Way.spans(self, box: PoseBox) -> Spans {
   proved require @points.includes(box)
   claim never panics
   claim grid.are_in_reach(result)
