@@ -293,6 +293,7 @@ inline fn Mapper.decide(self, piece: Piece, orientation: Orientation) -> Decisio
   }
 
   if open_legs == 0 { return :mark(:reachable) }
+  proof open_box_is_split(self, piece.box, open_legs.trailing_zeros())
   axis = @axis_to_split(piece.box) else return :mark(:uncertain)
   :split(axis, open_legs)
 }

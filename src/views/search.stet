@@ -22,6 +22,7 @@ fn Way.nearest_stop(self, limit: Limit, doubt: Doubt, reach: Int, grain: Int) ->
   var search = Search { way: self, limit, doubt, guide, pending: [@points] }
   var nearest: Point? = none, farthest = reach
   while search.pending.pop() is some(next) {
+    invariant search.way == self and search.limit == limit and search.doubt == doubt
     invariant every other in search.pending { @points.includes(other) }
     invariant match nearest {
       some(stop) => @stops(stop, limit, doubt)

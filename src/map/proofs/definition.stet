@@ -134,6 +134,18 @@ proof fn first_limit_is_named(mapper: Mapper, box: PoseBox, leg: Int) {
   }
 }
 
+// If no leg is past a limit and one is undecided, the map splits the box if it can.
+proof fn open_box_is_split(mapper: Mapper, box: PoseBox, open_leg: Int) {
+  require mapper.grid.has(box), 0 <= open_leg < leg_count
+  claim if mapper.fit(box, open_leg) is :undecided
+      and every leg in 0..leg_count { mapper.fit(box, leg) is :within | :undecided } {
+    mapper.map_of(box) == match mapper.widest_axis(box) {
+      some(axis) => mapper.map_of(box.halves(axis).0) + mapper.map_of(box.halves(axis).1)
+      none => [MarkedBox { box, verdict: :uncertain }]
+    }
+  }
+}
+
 // Says whether a piece is one that splitting the whole grid could come to.
 spec fn Mapper.is_on_map(self, piece: Piece) -> Bool {
   @is_sound(piece) and every marked in @map_of(piece.box) { @map().has(marked) }
