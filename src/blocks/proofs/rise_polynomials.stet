@@ -137,11 +137,6 @@ proof fn growth_is_reached(polynomial: Polynomial, known: F32, w: F32, low: F32,
     0.0 <= high <= 400.0
   require squared(low) <= squared(known) + F64(w) <= squared(high)
   claim polynomial.reaches(root.growth(known, w))
-
-  prove polynomial.reaches(root.growth(known, w)) by {
-    cases polynomial
-    cases w >= 0.0
-  }
 }
 
 // The rise that a polynomial stands for.

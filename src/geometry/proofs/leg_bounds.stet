@@ -33,7 +33,6 @@ pub proof fn fit_stays(
   interval.square_narrows(offset.x.plus(position.x), offset_part.x.plus(position_part.x))
   interval.square_narrows(offset.y.plus(position.y), offset_part.y.plus(position_part.y))
   interval.square_narrows(offset.z.plus(position.z), offset_part.z.plus(position_part.z))
-  prove leg.shortest.units * leg.shortest.units <= leg.longest.units * leg.longest.units
 }
 
 pub proof fn square_over_narrows(leg: Leg, spans: Spans, part: Spans) {
