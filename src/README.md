@@ -26,7 +26,8 @@ They all give the same map. map/method.stet picks one, and map/survey.stet share
   a time. They suit a grid whose steps all move a mount about as far, with the cabin above the base.
 
 ## Counting a block
-These are the steps, from the outside in. spot_check.stet tries them against plain splitting on each run.
+These are the steps, from the outside in. spot_check.stet tries them against plain splitting on each
+run.
 
 | Step | Files in blocks/ |
 |-|-|
