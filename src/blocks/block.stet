@@ -17,7 +17,7 @@ import ./layer { Layer }
 import ./limit_set { End }
 import ./sheet { Passes, Sheet }
 import ./sweep { Sweep }
-import ./tile { Tiles, tile_side }
+import ./tile { Tiles }
 
 // This keeps a block's tables small, and its counts exact in floats.
 const max_side = 128

@@ -1,11 +1,11 @@
 // Bounds the legs' offsets for up to 16 boxes of angles at once, with one box in each lane.
 import ../geometry/grid { Range, Side, Sides }
-import ../geometry/interval { Interval, one }
+import ../geometry/interval { Interval }
 import ../geometry/leg_lanes
 import ../geometry/platform { Attitude, Leg, VectorBounds, leg_count, limit_count }
 import ../geometry/trig { PackedTurn, Ratio, Turn }
 import ./column { Bound, Stack, Unit }
-import ./gauge { Gauge, Row, greater, lanes }
+import ./gauge { Gauge, Row, lanes }
 import ./hull { Ends, Hull }
 import ./limit_set { End }
 

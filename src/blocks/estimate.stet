@@ -8,7 +8,7 @@ import ./limit_set { End, LimitSet }
 import ./rise { less_square }
 import ./root { Polynomial, term_count }
 import ./sheet { Sheet }
-import ./tile { Patch, Rises, Strip, tile_side }
+import ./tile { Patch, Rises, tile_side }
 
 pub const tile_size = tile_side * tile_side
 

@@ -2,11 +2,11 @@
 import random
 import ../geometry/grid { Sides }
 import ../geometry/interval { Interval }
-import ../geometry/platform { Platform, VectorBounds, leg_count }
+import ../geometry/platform { leg_count }
 import ../map/mapper { Mapper }
 import ../tests/generators
 import ./bundle { TurnTable }
-import ./column { Test }
+import ./column
 import ./hull
 import ./layer
 import ./rise { Cut }

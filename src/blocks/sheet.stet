@@ -1,6 +1,6 @@
 // A layer of a block, made ready to be counted.
 import ../geometry/grid { Grid, PoseBox }
-import ./column { Stack, Test, Unit }
+import ./column { Stack, Unit }
 import ./layer { Layer }
 import ./tile { Patch, Strip, Tiles }
 

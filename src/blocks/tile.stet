@@ -4,7 +4,7 @@ import masks
 import ../geometry/grid { Range, Side }
 import ../geometry/interval { Interval }
 import ../geometry/platform { limit_count }
-import ./column { Stack, Test, Unit, Window }
+import ./column { Stack, Test, Unit }
 import ./gauge { Gauge, Row, greater, lanes, lesser }
 import ./hull { Hull }
 import ./limit_set { End, LimitSet, all_limits }

@@ -1,5 +1,5 @@
 // Writes boxes as CSV. No cell ever needs quotes.
-import ../geometry/grid { Axis, Grid, Index, Range, Sides, axis_count }
+import ../geometry/grid { Axis, Grid, Index, Sides, axis_count }
 import ../map/batch { Batch, Mark }
 
 pub fn header() -> Text {

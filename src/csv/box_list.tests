@@ -1,5 +1,5 @@
 import random
-import ../geometry/grid { PoseBox, Range, Side }
+import ../geometry/grid
 import ../map/batch { VerdictCode }
 import ../tests/model
 import ../tests/samples

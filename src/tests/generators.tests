@@ -1,6 +1,6 @@
 // Draws platforms, grids and boxes at random. The same seed always gives the same ones.
 import random
-import ../geometry/grid { Axis, Grid, PoseBox, Range, Side, Thousandths, max_length }
+import ../geometry/grid { Axis, Grid, PoseBox, Side, Thousandths, max_length }
 import ../geometry/platform { Leg, Platform }
 import ../map/mapper { Mapper }
 import ./model { length, points_in, pose_at }
